@@ -1,0 +1,74 @@
+// Boils any run of changes down to one entry for each thing. It never looks at a world, so the
+// answer is right whatever the player came into the scene with.
+import ./world { Change, Count, Id, Setting, World, count_after, last_setting, leads_to }
+
+// Take up to `spend` of an item, and then give `gain`. A single difference wouldn't do, since
+// paying 5 coins and getting 5 back leaves a penniless player 5 coins richer.
+pub data Trade { spend: Count = 0, gain: Count = 0 }
+
+pub data Net { trades: Map<Id, Trade> = Map(), settings: Map<Id, Setting> = Map() }
+
+spec fn traded(start: Int, trade: Trade?) -> Int {
+  if trade is some(it) { max(start - it.spend, 0) + it.gain } else { start }
+}
+
+pub spec fn sums_up(net: Net, changes: [Change]) -> Bool {
+  (every id: Id { net.settings.get(id) == last_setting(id, changes) }) and every id: Id {
+    every start: Count {
+      traded(start, net.trades.get(id)) == count_after(start, id, changes)
+    }
+  }
+}
+
+// How many of an item some changes hand over in all.
+pub spec fn total_given(item: Id, changes: [Change]) -> Int {
+  changes.sum(change => if change is :give(id, count) and id == item { count } else { 0 })
+}
+
+pub fn Net.gain(self, item: Id) -> Count { @trades.get(item)?.gain else 0 }
+
+pub fn Net.of(changes: [Change]) -> Net {
+  claim sums_up(result, changes)
+  claim every item: Id { result.gain(item) <= total_given(item, changes) }
+
+  var net = Net {}
+  for done, change in changes {
+    invariant sums_up(net, changes[..done])
+    invariant every item: Id { net.gain(item) <= total_given(item, changes[..done]) }
+
+    net.add(change)
+  }
+
+  net
+}
+
+fn Net.add(edit self, change: Change) {
+  match change {
+    :give(id, count) => @trades.get_or_insert(id, Trade {}).gain += count
+    :spend(id, count) => {
+      edit trade = @trades.get_or_insert(id, Trade {})
+      canceled = min(trade.gain, count)
+      trade.gain -= canceled
+      trade.spend += count - canceled
+    }
+    :set(id, setting) => @settings[id] = setting
+  }
+}
+
+// Makes all the changes at once, as a skip does.
+pub fn Net.applied_to(self, start: World) -> World {
+  claim every changes: [Change] {
+    if sums_up(self, changes) { leads_to(start, changes, result) }
+  }
+
+  var world = start
+  for id, edit count in world.counts {
+    if @trades.get(id) is some(trade) { count = max(count - trade.spend, 0) + trade.gain }
+  }
+
+  for id, edit setting in world.settings {
+    if @settings.get(id) is some(last) { setting = last }
+  }
+
+  world
+}

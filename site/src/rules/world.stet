@@ -1,0 +1,74 @@
+// The lasting state of a game, and the changes that a scene makes to it.
+import json { Json }
+
+pub const columns = 14
+pub const rows = 5
+
+pub type Id = Int
+pub type Count = Int where it >= 0
+pub type Column = Int where 0 <= it < columns
+pub type Row = Int where 0 <= it < rows
+
+// A square of the stage's floor. Row 0 is at the back.
+pub data Spot is Json { column: Column, row: Row }
+
+// A door, a story flag or a key item is on or off. A character is at a spot, or between two.
+pub type Setting = on | off | at(Spot) | walking
+
+pub type Change = give(Id, Count) | spend(Id, Count) | set(Id, Setting)
+
+pub data World { counts: Map<Id, Count> = Map(), settings: Map<Id, Setting> = Map() }
+
+// How many of an item are left after some changes. Nobody can spend more than they have.
+pub spec fn count_after(start: Int, item: Id, changes: [Change]) -> Int {
+  last = changes.last() else return start
+  before = count_after(start, item, changes[..changes.size - 1])
+  match last {
+    :give(id, count) if id == item => before + count
+    :spend(id, count) if id == item => max(before - count, 0)
+    else => before
+  }
+}
+
+// What some changes last set a thing to, if they set it at all.
+pub spec fn last_setting(thing: Id, changes: [Change]) -> Setting? {
+  last = changes.last() else return none
+  match last {
+    :set(id, setting) if id == thing => setting
+    else => last_setting(thing, changes[..changes.size - 1])
+  }
+}
+
+// Whether making these changes in order turns `start` into `end`, with nothing added or dropped.
+pub spec fn leads_to(start: World, changes: [Change], end: World) -> Bool {
+  every id: Id {
+    end.counts.has(id) == start.counts.has(id)
+      and end.settings.has(id) == start.settings.has(id)
+      and (if start.counts.has(id) { end.counts[id] == count_after(start.counts[id], id, changes) })
+      and (if start.settings.has(id) {
+        end.settings[id] == (last_setting(id, changes) else start.settings[id])
+      })
+  }
+}
+
+// Makes the changes one at a time, as watching does.
+pub fn World.after(self, changes: [Change]) -> World {
+  claim leads_to(self, changes, result)
+
+  var world = self
+  for done, change in changes {
+    invariant leads_to(self, changes[..done], world)
+
+    world.apply(change)
+  }
+
+  world
+}
+
+pub fn World.apply(edit self, change: Change) {
+  match change {
+    :give(id, count) => if edit @counts.get(id) is some(held) { held += count }
+    :spend(id, count) => if edit @counts.get(id) is some(held) { held = max(held - count, 0) }
+    :set(id, setting) => if @settings.has(id) { @settings[id] = setting }
+  }
+}
