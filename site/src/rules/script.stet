@@ -1,0 +1,88 @@
+// A script is a scene as the game runs it: one list of cues, in order, that covers every branch.
+import ./world { Change, Id, World }
+
+// Time is counted in tenths of a second.
+pub type Tick = Int
+
+pub data Answer { choice: Id, option: Id }
+
+// The option that's taken at each choice.
+pub type Picks = Map<Id, Id>
+
+// `hold` and `release` begin and end a temporary change. A `mark` changes nothing, but is still a
+// boundary to check, such as the start of a line of dialogue.
+pub type Action = change(Change) | hold | release | ask(options: List<Id>, default: Id?) | mark
+
+// A cue plays only if the player has given all the answers that it `needs`.
+pub data Cue { time: Tick, clip: Id, needs: List<Answer> = [], action: Action }
+
+pub fn Cue.plays(self, picks: Picks) -> Bool {
+  @needs.all(need => picks.get(need.choice) == need.option)
+}
+
+pub fn is_asked(cues: [Cue], choice: Id) -> Bool {
+  cues.any(cue => cue.clip == choice and cue.action is :ask(_, _))
+}
+
+pub type Script { pub readonly cues: List<Cue> }
+  // No cue depends on an answer that's still to come.
+  claim every at in 0..@cues.size {
+    every need in @cues[at].needs { is_asked(@cues[..at], need.choice) }
+  }
+
+// Returns none if a cue comes before a choice that it depends on.
+pub fn Script.of(take cues: List<Cue>) -> Script? {
+  for at, cue in cues {
+    if not cue.needs.all(need => is_asked(cues[..at], need.choice)) { return none }
+  }
+
+  Script { cues }
+}
+
+// All that's true of the game at one moment. `held` has the temporary changes that are in force.
+pub data State { world: World, held: List<Id> = [] }
+
+pub fn lasting_changes(cues: [Cue], picks: Picks) -> List<Change> {
+  claim result == changes_in(cues, picks)
+
+  var changes = List<Change>()
+  for done, cue in cues {
+    invariant changes == changes_in(cues[..done], picks)
+
+    if cue.action is :change(change) and cue.plays(picks) { changes.push(change) }
+  }
+
+  changes
+}
+
+pub spec fn changes_in(cues: [Cue], picks: Picks) -> [Change] {
+  last = cues.last() else return []
+  before = changes_in(cues[..cues.size - 1], picks)
+  if last.action is :change(change) and last.plays(picks) { before + [change] } else { before }
+}
+
+// The temporary changes that these cues begin and don't end.
+pub fn still_held(cues: [Cue], picks: Picks) -> List<Id> {
+  var held = List<Id>()
+  for cue in cues {
+    if cue.action is :hold and cue.plays(picks) { held.push(cue.clip) }
+    if cue.action is :release and cue.plays(picks) { held.retain(id => id != cue.clip) }
+  }
+
+  held
+}
+
+// The state once the first `played` cues have gone by.
+pub fn Script.watch_until(self, played: Size, start: World, picks: Picks) -> State {
+  require played <= @cues.size
+
+  seen = @cues[..played]
+  State { world: start.after(lasting_changes(seen, picks)), held: still_held(seen, picks) }
+}
+
+// The state when the scene is over. Its end undoes any temporary change that's still in force.
+pub fn Script.watch(self, start: World, picks: Picks) -> State {
+  claim result.held.is_empty()
+
+  State { world: start.after(lasting_changes(@cues, picks)) }
+}
