@@ -1,0 +1,90 @@
+// The ways through a script, and the choices that a skip can't answer by itself.
+import ./script { Cue, Picks, Script }
+import ./world { Id, World }
+
+// Every branch is checked after every edit, so a scene can't have more than this.
+pub const max_branches = 64
+
+// The answers on each way through the script, or none if there are too many ways.
+pub fn all_picks(script: Script) -> List<Picks>? {
+  var found: List<Picks> = [Map()]
+  for cue in script.cues {
+    :ask(options, _) = cue.action else continue
+    found = found.flat_map(picks => forks(picks, cue, options))
+    if found.size > max_branches { return none }
+  }
+
+  found
+}
+
+fn forks(picks: Picks, question: Cue, options: [Id]) -> List<Picks> {
+  if not question.plays(picks) { return [picks] }
+  options.map(option => with_pick(picks, question.clip, option))
+}
+
+pub fn with_pick(take picks: Picks, choice: Id, option: Id) -> Picks {
+  picks[choice] = option
+  picks
+}
+
+pub data Branch { picks: Picks, ending: World }
+
+// Two branches that end differently, though they disagree on only one choice.
+pub data Fork { one: Branch, other: Branch }
+
+// Shows that the answer to a choice can change how the scene ends, if it can.
+pub fn deciding_fork(branches: [Branch], choice: Id) -> Fork? {
+  claim (result is none) == every one in branches {
+    every other in branches { not is_decided_by(choice, one, other) }
+  }
+
+  for one in branches {
+    for other in branches {
+      if is_decided_by(choice, one, other) { return Fork { one, other } }
+    }
+  }
+
+  none
+}
+
+fn is_decided_by(choice: Id, one: Branch, other: Branch) -> Bool {
+  one.picks.has(choice)
+    and other.picks.has(choice)
+    and one.picks.all((asked, option) => agrees(other.picks, asked, option) == (asked != choice))
+    and one.ending != other.ending
+}
+
+fn agrees(picks: Picks, choice: Id, option: Id) -> Bool {
+  (picks.get(choice) else option) == option
+}
+
+// What a skip answers for the player. Where there's no default it takes the first option, which
+// is only allowed for a choice that can't change the ending.
+pub fn default_picks(script: Script) -> Picks {
+  var picks = Picks()
+  for cue in script.cues {
+    :ask(options, default) = cue.action else continue
+    picks[cue.clip] = default else options.first() else continue
+  }
+
+  picks
+}
+
+// The choices that have no default although they can change the ending, each with the evidence.
+pub fn missing_defaults(script: Script, branches: [Branch]) -> Map<Id, Fork> {
+  var missing = Map<Id, Fork>()
+  for cue in script.cues {
+    :ask(_, none) = cue.action else continue
+    missing[cue.clip] = deciding_fork(branches, cue.clip) else continue
+  }
+
+  missing
+}
+
+// The first choice in `unseen` at which a skip has to stop and ask, because it mustn't guess.
+pub fn first_stop(unseen: [Cue], picks: Picks, undecided: [Id]) -> Id? {
+  claim (result is none)
+    == every cue in unseen { not (undecided.has(cue.clip) and cue.plays(picks)) }
+
+  unseen.first_where(cue => undecided.has(cue.clip) and cue.plays(picks))?.clip
+}

@@ -1,0 +1,70 @@
+import ./script { Answer }
+import ./world { Change }
+
+const coins = 0
+const start = World { counts: Map.of([coins], id => (id, 0)) }
+
+// Choice 10 has the options 11 and 12, choice 20 has 21 and 22, and so on.
+fn answers(options: [Id]) -> List<Answer> {
+  options.map(option => Answer { choice: option / 10 * 10, option })
+}
+
+fn ask(choice: Id, after: [Id] = [], default: Id? = none) -> Cue {
+  Cue {
+    time: 0,
+    clip: choice,
+    needs: answers(after),
+    action: :ask(options: [choice + 1, choice + 2], default: default),
+  }
+}
+
+fn does(change: Change, after: [Id] = []) -> Cue {
+  Cue { time: 0, clip: 1, needs: answers(after), action: :change(change) }
+}
+
+fn script_of(cues: [Cue]) -> Script { Script.of(cues) else panic("the cues are in order") }
+
+fn missing(cues: [Cue]) -> List<Id> {
+  script = script_of(cues)
+  ways = all_picks(script) else panic("there are few branches")
+  branches = ways.map(picks => Branch { picks, ending: script.watch(start, picks).world })
+  missing_defaults(script, branches).keys()
+}
+
+test "a choice inside a branch forks only that branch" {
+  ways = all_picks(script_of([ask(10), ask(20, after: [12])])) else []
+  expect ways.map(picks => picks.values()) == [[11], [12, 21], [12, 22]]
+}
+
+test "a script with no choices has one branch" { expect all_picks(script_of([]))?.size == 1 }
+
+test "six choices in a row fit, and seven don't" {
+  expect all_picks(script_of(List.filled_by(6, n => ask(10 * n + 10))))?.size == 64
+  expect all_picks(script_of(List.filled_by(7, n => ask(10 * n + 10)))) is none
+}
+
+test "only a choice that can change the ending needs a default" {
+  expect missing([ask(10), ask(20), does(:give(coins, 1), after: [22])]) == [20]
+  expect missing([ask(10, default: 11), does(:give(coins, 1), after: [12])]) == []
+}
+
+test "answers that reach the same ending in different ways need no default" {
+  gifts = [does(:give(coins, 2), after: [11]), does(:give(coins, 5), after: [12])]
+  expect missing([ask(10)] + gifts + [does(:spend(coins, 3), after: [12])]) == []
+}
+
+test "a choice that leads to one that matters needs a default too" {
+  cues = [ask(10), ask(20, after: [12]), does(:give(coins, 1), after: [12, 22])]
+  expect missing(cues) == [10, 20]
+}
+
+test "a choice needs a default even if it only matters after another one" {
+  cues = [ask(10), ask(20), does(:give(coins, 1), after: [12]), does(:spend(coins, 1), after: [22])]
+  expect missing(cues) == [10, 20]
+}
+
+test "a skip stops only at a choice that's on its way" {
+  cues = [ask(10), ask(20, after: [12])]
+  expect first_stop(cues, with_pick(Picks(), 10, 12), [20]) == 20
+  expect first_stop(cues, with_pick(Picks(), 10, 11), [20]) is none
+}
