@@ -1,0 +1,94 @@
+// Turns a scene's clips into a script, and refuses a scene that makes no sense.
+import ./branches { all_picks, max_branches }
+import ./scene { Clip, Kind, Scene, max_options, min_options, switched }
+import ./script { Action, Answer, Cue, Script }
+
+pub table Flaw      | message: Str {
+  repeated_id       | "Two parts of the scene have the same id."
+  wrong_subject     | "A clip is about something that isn't in the cast, or is of the wrong kind."
+  wrong_options     | "A choice needs two to four answers, and its default has to be one of them."
+  before_its_choice | "A clip comes before the choice that it depends on."
+  too_many_branches | "A scene can have at most 64 branches, so that all of them can be checked."
+}
+
+expect Flaw.too_many_branches.message.contains("{max_branches}")
+
+pub fn compile(scene: Scene) -> Script {
+  ids = scene.ids()
+  if Set.of(ids).size != ids.size { fail Flaw.repeated_id }
+  if not scene.clips.all(clip => has_right_subject(scene, clip)) { fail Flaw.wrong_subject }
+  if not scene.clips.all(has_right_options) { fail Flaw.wrong_options }
+
+  var timed = List<(Phase, Cue)>()
+  for clip in scene.clips { timed.append(cues_of(clip, needs_of(scene, clip))) }
+  timed.sort_by(((phase, cue)) => (cue.time, Int(phase)))
+
+  script = Script.of(timed.map(pair => pair.1)) else fail Flaw.before_its_choice
+  if all_picks(script) is none { fail Flaw.too_many_branches }
+  script
+}
+
+pub fn flaw_in(scene: Scene) -> Flaw? {
+  _ = compile(scene) catch flaw { return flaw }
+  none
+}
+
+// The earliest that a clip can start on a branch of `choice`. A choice has to be strictly later,
+// so that no two of them can wait for each other.
+pub fn earliest_after(choice: Clip, clip: Clip) -> Int {
+  if clip.event is :choice(_) { choice.start + 1 } else { choice.start }
+}
+
+// All the answers that lead to a clip, with the nearest first.
+pub fn needs_of(scene: Scene, clip: Clip) -> List<Answer> fails Flaw {
+  option = clip.only_after else return []
+  choice = scene.choice_with(option) else fail Flaw.before_its_choice
+  if clip.start < earliest_after(choice, clip) { fail Flaw.before_its_choice }
+  [Answer { choice: choice.id, option }] + needs_of(scene, choice)
+}
+
+// The order of the cues that fall on one tick. Within a phase, they keep the order of their clips.
+type Phase = ending | asking | starting
+
+fn cues_of(clip: Clip, needs: [Answer]) -> List<(Phase, Cue)> {
+  (first, last) = actions_of(clip)
+  phase = if clip.event is :choice(_) { Phase.asking } else { Phase.starting }
+  var cues: List<(Phase, Cue)> = [
+    (phase, Cue { time: clip.start, clip: clip.id, needs, action: first }),
+  ]
+  if clip.has_length() {
+    cues.push((:ending, Cue { time: clip.end(), clip: clip.id, needs, action: last }))
+  }
+
+  cues
+}
+
+// What happens when a clip starts, and when it ends.
+fn actions_of(clip: Clip) -> (Action, Action) {
+  match clip.event {
+    :walk(it) => (:change(:set(it.character, :walking)), :change(:set(it.character, :at(it.to))))
+    :line(_) => (:mark, :mark)
+    :choice(it) => (:ask(options: it.options.map(option => option.id), default: it.default), :mark)
+    :switch(it) => (:change(:set(it.thing, switched(it.is_on))), :mark)
+    :transfer(it) if it.is_gift => (:change(:give(it.supply, it.amount)), :mark)
+    :transfer(it) => (:change(:spend(it.supply, it.amount)), :mark)
+    :hold(_) => (:hold, :release)
+  }
+}
+
+fn has_right_subject(scene: Scene, clip: Clip) -> Bool {
+  subject = clip.subject() else return true
+  kind = scene.thing(subject)?.kind else return false
+  match clip.event {
+    :walk(_) | :line(_) | :choice(_) => kind == :character
+    :switch(_) => kind.is_switch()
+    :transfer(_) => kind == :supply
+    :hold(_) => kind.is_on_stage()
+  }
+}
+
+fn has_right_options(clip: Clip) -> Bool {
+  :choice(choice) = clip.event else return true
+  if choice.default is some(id) and not choice.options.any(it => it.id == id) { return false }
+  min_options <= choice.options.size <= max_options
+}

@@ -1,0 +1,52 @@
+// A small scene that tests share, whose outcomes are easy to work out by hand.
+import ./scene { Choice, Clip, Event, Hold, Option, Scene, Switch, Thing, Transfer, Walk }
+import ./world { Id, Spot }
+
+pub const hero = 1
+pub const door = 2
+pub const key = 3
+pub const coins = 4
+pub const toll = 20
+pub const pay = 21
+pub const refuse = 22
+
+pub fn question(id: Id, default: Id? = none) -> Event {
+  options = [Option { id: id + 1, label: "Pay" }, Option { id: id + 2, label: "Refuse" }]
+  :choice(Choice { prompt: "Pay?", options, default })
+}
+
+pub fn transfer(amount: Int) -> Event {
+  :transfer(Transfer { supply: coins, amount: amount.abs(), is_gift: amount > 0 })
+}
+
+pub fn turn_on(thing: Id) -> Event { :switch(Switch { thing, is_on: true }) }
+
+pub fn walk_to(column: Int) -> Event {
+  :walk(Walk { character: hero, to: Spot { column, row: 0 } })
+}
+
+pub fn scene_of(clips: [Clip]) -> Scene {
+  Scene {
+    title: "Toll",
+    things: [
+      Thing { id: hero, kind: :character, name: "Hero" },
+      Thing { id: door, kind: :door, name: "Door" },
+      Thing { id: key, kind: :key_item, name: "Key" },
+      Thing { id: coins, kind: :supply, name: "Coins", stock: 5 },
+    ],
+    clips,
+  }
+}
+
+// The hero walks and finds 2 coins. Paying 3 of them buys the key, and the door opens either way.
+pub fn toll_scene(default: Id? = none) -> Scene {
+  scene_of([
+    Clip { id: 10, start: 0, length: 50, event: :hold(Hold { override: :controls }) },
+    Clip { id: 11, start: 0, length: 20, event: walk_to(4) },
+    Clip { id: 12, start: 10, event: transfer(2) },
+    Clip { id: toll, start: 20, event: question(toll, default) },
+    Clip { id: 13, start: 20, only_after: pay, event: transfer(-3) },
+    Clip { id: 14, start: 30, only_after: pay, event: turn_on(key) },
+    Clip { id: 15, start: 40, event: turn_on(door) },
+  ])
+}

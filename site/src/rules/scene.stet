@@ -1,0 +1,169 @@
+// A scene as its designer lays it out, which is also what's saved.
+import json { Json }
+import ./script { Tick }
+import ./world { Id, Setting, Spot, World }
+
+pub const ticks_per_second = 10
+pub const latest_start = 600 * ticks_per_second
+pub const longest_clip = 120 * ticks_per_second
+pub const min_options = 2
+pub const max_options = 4
+
+pub type Start = Int where 0 <= it <= latest_start, "must be from 0 to 600 seconds"
+pub type Length = Int where 1 <= it <= longest_clip, "must be from 0.1 to 120 seconds"
+pub type Amount = Int where 1 <= it <= 9999, "must be from 1 to 9999"
+pub type Stock = Int where 0 <= it <= 9999, "must be from 0 to 9999"
+
+// A key item is one of a kind, so it's either held or not. A supply is counted.
+pub table Kind | label: Str   | plural: Str {
+  character    | "Character"  | "Characters"
+  door         | "Door"       | "Doors"
+  key_item     | "Key item"   | "Key items"
+  supply       | "Supply"     | "Supplies"
+  flag         | "Story flag" | "Story flags"
+}
+
+pub type Look = hood | helmet | wizard | crown | cap
+pub type Tint = teal | red | gold | violet | blue | green
+pub type Emblem = key | coins | map | gem | potion | letter | sword | shield
+pub type Backdrop = castle | vault | forest
+
+pub table Override | label: Str {
+  controls         | "Hide controls"
+  camera           | "Borrow camera"
+  bars             | "Letterbox"
+  lights           | "Dim lights"
+}
+
+// Something that a scene can change, and how it is when the scene begins. Each kind uses only the
+// fields that suit it.
+pub data Thing {
+  key id: Id,
+  kind: Kind,
+  name: Text,
+  spot: Spot = Spot { column: 0, row: 0 },
+  is_on: Bool = false,
+  stock: Stock = 0,
+  look: Look = :hood,
+  tint: Tint = :teal,
+  emblem: Emblem = :key,
+}
+
+pub data Walk { character: Id, to: Spot }
+
+// A line with no speaker is the narrator's.
+pub data Line { speaker: Id?, text: Text }
+pub data Option { key id: Id, label: Text }
+pub data Choice { prompt: Text, options: List<Option>, default: Id? = none }
+
+// Opens or closes a door, sets or clears a flag, or gives or takes a key item.
+pub data Switch { thing: Id, is_on: Bool }
+pub data Transfer { supply: Id, amount: Amount, is_gift: Bool }
+
+// A temporary change. `focus` is the character or door that a borrowed camera looks at.
+pub data Hold { override: Override, focus: Id? = none, lasts_to_end: Bool = false }
+
+pub type Event =
+  | walk(Walk)
+  | line(Line)
+  | choice(Choice)
+  | switch(Switch)
+  | transfer(Transfer)
+  | hold(Hold)
+
+// `only_after` is the option that the player must have picked for this clip to play.
+pub data Clip {
+  key id: Id,
+  start: Start,
+  length: Length = 20,
+  only_after: Id? = none,
+  event: Event,
+}
+
+pub data Scene { title: Text, backdrop: Backdrop = :castle, things: List<Thing>, clips: List<Clip> }
+
+pub Kind is Json
+pub Look is Json
+pub Tint is Json
+pub Emblem is Json
+pub Backdrop is Json
+pub Override is Json
+pub Thing is Json
+pub Walk is Json
+pub Line is Json
+pub Option is Json
+pub Choice is Json
+pub Switch is Json
+pub Transfer is Json
+pub Hold is Json
+pub Event is Json { tag = :member("type") }
+pub Clip is Json
+pub Scene is Json
+
+pub fn Kind.is_switch(self) -> Bool { self is :door | :key_item | :flag }
+pub fn Kind.is_on_stage(self) -> Bool { self is :character | :door }
+
+pub fn switched(is_on: Bool) -> Setting {
+  if is_on { :on } else { :off }
+}
+
+// Whether the clip takes time. The rest happen in an instant, and their `length` isn't used.
+pub fn Clip.has_length(self) -> Bool {
+  match @event {
+    :walk(_) | :line(_) => true
+    :hold(hold) => not hold.lasts_to_end
+    else => false
+  }
+}
+
+pub fn Clip.end(self) -> Tick {
+  if @has_length() { @start + @length } else { @start }
+}
+
+pub fn Clip.options(self) -> List<Option> {
+  if @event is :choice(choice) { choice.options } else { [] }
+}
+
+// The thing that the clip is about.
+pub fn Clip.subject(self) -> Id? {
+  match @event {
+    :walk(walk) => walk.character
+    :line(line) => line.speaker
+    :choice(_) => none
+    :switch(switch) => switch.thing
+    :transfer(transfer) => transfer.supply
+    :hold(hold) => hold.focus
+  }
+}
+
+pub fn Scene.thing(self, id: Id) -> read Thing? { @things.first_where(thing => thing.id == id) }
+pub fn Scene.clip(self, id: Id) -> read Clip? { @clips.first_where(clip => clip.id == id) }
+pub fn Scene.things_of(self, kind: Kind) -> List<Thing> { @things.filter(it => it.kind == kind) }
+
+// The choices, in the order that they're asked.
+pub fn Scene.choices(self) -> List<Clip> {
+  @clips.filter(clip => clip.event is :choice(_)).sorted_by(clip => clip.start)
+}
+
+pub fn Scene.choice_with(self, option: Id) -> read Clip? {
+  @clips.first_where(clip => clip.event is :choice(it) and it.options.any(o => o.id == option))
+}
+
+// Things, clips and options all draw on one set of ids.
+pub fn Scene.ids(self) -> List<Id> {
+  @things.map(thing => thing.id)
+    + @clips.flat_map(clip => [clip.id] + clip.options().map(option => option.id))
+}
+
+pub fn Scene.starting_world(self) -> World {
+  var world = World {}
+  for thing in @things {
+    match thing.kind {
+      :supply => world.counts[thing.id] = thing.stock
+      :character => world.settings[thing.id] = :at(thing.spot)
+      else => world.settings[thing.id] = switched(thing.is_on)
+    }
+  }
+
+  world
+}
