@@ -1,0 +1,90 @@
+// Compares skipping with watching, at every boundary of every branch.
+import ./branches { Branch, Fork, all_picks, default_picks, first_stop, missing_defaults }
+import ./script { Picks, Script, State, Tick, lasting_changes }
+import ./skipping { SkipList, skip, skip_list }
+import ./world { Id, World }
+
+// The scene lingers for a second after its last cue.
+const tail: Tick = 10
+
+// The page always skips by its list. The other two are what games often do instead, and are only
+// here so that a designer can see what they would break.
+pub table Method | label: Str {
+  list           | "Skip list"
+  cut            | "Bare cut"
+  replay         | "Replay all"
+}
+
+pub data Audit {
+  script: Script,
+  start: World,
+  branches: List<Branch>,
+  defaults: Picks,
+  missing: Map<Id, Fork>,
+}
+
+pub fn Audit.new(script: Script, start: World) -> Audit {
+  ways = all_picks(script) else panic("a scene with too many branches doesn't compile")
+  branches = ways.map(picks => Branch { picks, ending: script.watch(start, picks).world })
+  missing = missing_defaults(script, branches)
+  Audit { script, start, branches, defaults: default_picks(script), missing }
+}
+
+pub fn duration(script: Script, picks: Picks) -> Tick {
+  (script.cues.last_where(cue => cue.plays(picks))?.time else 0) + tail
+}
+
+// A place where a player can skip: just after the cues of one tick, or while a choice is waiting.
+pub data Boundary { time: Tick, played: Size, waiting_at: Id? = none }
+
+pub fn boundaries(script: Script, picks: Picks) -> List<Boundary> {
+  var found = List<Boundary>(), time = 0
+  for played, cue in script.cues {
+    if not cue.plays(picks) { continue }
+    if cue.time > time { found.push(Boundary { time, played }) }
+    time = cue.time
+    if cue.action is :ask(_, _) { found.push(Boundary { time, played, waiting_at: cue.clip }) }
+  }
+
+  found.push(Boundary { time, played: script.cues.size })
+  found
+}
+
+// `stop` is a choice that the skip would have to ask. The rest then assumes its first option.
+pub data Comparison { list: SkipList, stop: Id?, watched: State, skipped: State }
+
+pub fn Audit.compare(self, played: Size, picks: Picks, method: Method) -> Comparison {
+  list = skip_list(@script, played, picks, @defaults)
+  Comparison {
+    stop: first_stop(@script.cues[played..], list.picks, @missing.keys()),
+    watched: @script.watch(@start, list.picks),
+    skipped: match method {
+      :list => skip(@script, played, @start, picks, @defaults)
+      :cut => @script.watch_until(played, @start, picks)
+      :replay => {
+        now = @script.watch_until(played, @start, picks)
+        State { world: now.world.after(lasting_changes(@script.cues, list.picks)) }
+      }
+    },
+    list,
+  }
+}
+
+pub type Verdict = same | asks | differs
+
+pub fn Comparison.verdict(self) -> Verdict {
+  if @watched != @skipped { return :differs }
+  if @stop is none { :same } else { :asks }
+}
+
+// The verdict holds from the boundary until the next one.
+pub data Check { at: Boundary, until: Tick, verdict: Verdict }
+
+pub fn Audit.check_branch(self, picks: Picks, method: Method) -> List<Check> {
+  places = boundaries(@script, picks)
+  List.filled_by(places.size, i => Check {
+    at: places[i],
+    until: places.get(i + 1)?.time else duration(@script, picks),
+    verdict: @compare(places[i].played, picks, method).verdict(),
+  })
+}

@@ -1,0 +1,42 @@
+import ./branches { with_pick }
+import ./compile { compile }
+import ./fixtures { coins, key, pay, refuse, scene_of, toll, toll_scene }
+import ./scene { Scene }
+import ./world { Setting }
+
+fn audit_of(scene: Scene) -> Audit { Audit(compile(scene), scene.starting_world()) }
+
+fn picking(option: Id) -> Picks { with_pick(Picks(), toll, option) }
+
+fn verdicts(scene: Scene, option: Id, method: Method) -> Text {
+  checks = audit_of(scene).check_branch(picking(option), method)
+  checks.map(check => "{check.at.time}-{check.until} {check.verdict.name}").join(", ")
+}
+
+test "with no default, a skip has to ask until the choice is answered" {
+  expect verdicts(toll_scene(), refuse, :list)
+    == "0-10 asks, 10-20 asks, 20-20 asks, 20-40 same, 40-50 same, 50-60 same"
+}
+
+test "with a default, every boundary matches" {
+  expect verdicts(toll_scene(default: refuse), pay, :list)
+    == "0-10 same, 10-20 same, 20-20 same, 20-30 same, 30-40 same, 40-50 same, 50-60 same"
+}
+
+test "a bare cut is wrong until the controls are back" {
+  expect verdicts(toll_scene(default: pay), refuse, :cut)
+    == "0-10 differs, 10-20 differs, 20-20 differs, 20-40 differs, 40-50 differs, 50-60 same"
+  cut = audit_of(toll_scene(default: pay)).compare(0, picking(pay), :cut)
+  expect cut.watched.world.settings.get(key) == Setting.on
+  expect cut.skipped.world.settings.get(key) == Setting.off
+}
+
+test "replaying everything gives the coins twice" {
+  expect verdicts(toll_scene(default: refuse), refuse, :replay)
+    .starts_with("0-10 same, 10-20 differs")
+  replayed = audit_of(toll_scene(default: refuse)).compare(3, picking(refuse), :replay)
+  expect replayed.watched.world.counts.get(coins) == 7
+  expect replayed.skipped.world.counts.get(coins) == 9
+}
+
+test "an empty scene has one boundary" { expect verdicts(scene_of([]), pay, :list) == "0-10 same" }
