@@ -1,0 +1,151 @@
+// The edits that a designer makes to a scene. Each keeps a choice and its branches together.
+import ./compile { earliest_after }
+import ./scene {
+  Choice, Clip, Event, Kind, Look, Option, Scene, Start, Thing, Tint, latest_start, max_options,
+  min_options,
+}
+import ./script { Tick }
+import ./world { Id, Spot, columns, rows }
+
+fn unused_id(scene: Scene) -> Id {
+  used = Set.of(scene.ids())
+  var id = 1
+  while used.has(id) { id += 1 }
+  id
+}
+
+// Each new thing of a kind gets a place and a look of its own, so that none hides another.
+pub fn add_thing(edit scene: Scene, kind: Kind) -> Id {
+  id = unused_id(scene)
+  count = scene.things_of(kind).size
+  scene.things.push(Thing {
+    id,
+    kind,
+    name: "{kind.label} {count + 1}",
+    spot: Spot {
+      column: (3 + count * 3) % columns,
+      row: if kind == :door { 0 } else { (2 + count) % rows },
+    },
+    look: Look.all[count % Look.all.size],
+    tint: Tint.all[count % Tint.all.size],
+    emblem: if kind == :supply { :coins } else { :key },
+  })
+
+  id
+}
+
+// The clips that are about the thing go with it.
+pub fn remove_thing(edit scene: Scene, id: Id) {
+  scene.things.retain(thing => thing.id != id)
+  scene.clips.retain(clip => clip.subject() != id)
+}
+
+// A choice's options are given fresh ids, and its default follows them.
+pub fn add_clip(edit scene: Scene, clip: Clip) -> Id {
+  id = unused_id(scene)
+  var added = Clip { ..clip, id }
+  if edit added.event is :choice(choice) { choice = Choice { prompt: choice.prompt, options: [] } }
+  scene.clips.push(added)
+
+  if clip.event is :choice(original) {
+    for option in original.options {
+      new_option = add_option(edit scene, id, option.label)
+      if original.default == option.id {
+        change_choice(edit scene, id, it => it.default = new_option)
+      }
+    }
+  }
+
+  id
+}
+
+pub fn change_clip(edit scene: Scene, id: Id, change: fn(edit Clip)) {
+  if edit scene.clips.first_where(clip => clip.id == id) is some(clip) { change(edit clip) }
+}
+
+pub fn change_choice(edit scene: Scene, id: Id, change: fn(edit Choice)) {
+  change_clip(edit scene, id, clip => if edit clip.event is :choice(choice) { change(edit choice) })
+}
+
+// The clips that play only after one of these options, directly or through further choices.
+fn clips_under(scene: Scene, options: [Id]) -> List<Id> {
+  scene.clips
+    .filter(clip => clip.only_after is some(option) and options.has(option))
+    .flat_map(clip => family(scene, clip))
+}
+
+// A clip, with all that's on its branches if it's a choice.
+pub fn family(scene: Scene, clip: Clip) -> List<Id> {
+  options = clip.options().map(option => option.id)
+  if options.is_empty() { [clip.id] } else { [clip.id] + clips_under(scene, options) }
+}
+
+pub fn remove_clip(edit scene: Scene, id: Id) {
+  doomed = family(scene, scene.clip(id) else return)
+  scene.clips.retain(clip => not doomed.has(clip.id))
+}
+
+// Moves a clip and its family as near to `start` as they can go.
+pub fn move_clip(edit scene: Scene, id: Id, start: Tick) {
+  clip = scene.clip(id) else return
+  shift(edit scene, family(scene, clip), start - clip.start)
+}
+
+// Moves a clip along with everything that starts at or after it, to open or close a gap.
+pub fn move_with_the_rest(edit scene: Scene, id: Id, start: Tick) {
+  from = scene.clip(id)?.start else return
+  shift(
+    edit scene,
+    scene.clips.filter(clip => clip.start >= from).map(clip => clip.id),
+    start - from,
+  )
+}
+
+fn shift(edit scene: Scene, ids: [Id], wanted: Tick) {
+  moving = scene.clips.filter(clip => ids.has(clip.id))
+  least = moving.map(clip => earliest_start(scene, clip, ids) - clip.start).max() else return
+  most = moving.map(clip => latest_start - clip.start).min() else return
+  distance = min(max(wanted, least), most)
+  for edit clip in scene.clips {
+    if ids.has(clip.id) { clip.start += distance }
+  }
+}
+
+// A clip can't pass the choice that it depends on, unless that's moving too.
+fn earliest_start(scene: Scene, clip: Clip, moving: [Id]) -> Tick {
+  choice = scene.choice_with(clip.only_after else return 0) else return 0
+  if moving.has(choice.id) { 0 } else { earliest_after(choice, clip) }
+}
+
+// The choices on whose branches a clip could be put.
+pub fn possible_parents(scene: Scene, clip: Clip) -> List<Clip> {
+  own = family(scene, clip)
+  scene.choices().filter(choice => not own.has(choice.id))
+}
+
+// Puts a clip on a branch, or on all of them. If it was before that choice, it moves up to it.
+pub fn set_branch(edit scene: Scene, id: Id, option: Id?) {
+  start = scene.clip(id)?.start else return
+  change_clip(edit scene, id, clip => clip.only_after = option)
+  move_clip(edit scene, id, start)
+}
+
+pub fn add_option(edit scene: Scene, id: Id, label: Str) -> Id? {
+  if (try scene.clip(id)).options().size >= max_options { return none }
+  option = Option { id: unused_id(scene), label }
+  change_choice(edit scene, id, choice => choice.options.push(option))
+  option.id
+}
+
+// The clips on the option's branch go with it.
+pub fn remove_option(edit scene: Scene, option: Id) {
+  owner = copy (scene.choice_with(option) else return)
+  if owner.options().size <= min_options { return }
+
+  doomed = clips_under(scene, [option])
+  scene.clips.retain(clip => not doomed.has(clip.id))
+  change_choice(edit scene, owner.id, choice => {
+    choice.options.retain(it => it.id != option)
+    if choice.default == option { choice.default = none }
+  })
+}

@@ -1,0 +1,64 @@
+import ./compile { flaw_in }
+import ./fixtures { coins, door, pay, question, refuse, toll, toll_scene, turn_on }
+
+fn starts(scene: Scene) -> List<(Id, Int)> { scene.clips.map(clip => (clip.id, Int(clip.start))) }
+
+fn clip_ids(scene: Scene) -> List<Id> { scene.clips.map(clip => clip.id) }
+
+test "a choice takes its branches along when it moves" {
+  var scene = toll_scene()
+  move_clip(edit scene, toll, 25)
+  expect starts(scene) == [(10, 0), (11, 0), (12, 10), (toll, 25), (13, 25), (14, 35), (15, 40)]
+}
+
+test "a clip stops at its choice, and at either end of the timeline" {
+  var scene = toll_scene()
+  move_clip(edit scene, 14, 0)
+  move_clip(edit scene, 12, -50)
+  move_clip(edit scene, 15, 99_999)
+  expect [14, 12, 15].map(id => Int(scene.clip(id)?.start else -1)) == [20, 0, latest_start]
+}
+
+test "moving the rest opens a gap" {
+  var scene = toll_scene()
+  move_with_the_rest(edit scene, 14, 37)
+  expect starts(scene) == [(10, 0), (11, 0), (12, 10), (toll, 20), (13, 20), (14, 37), (15, 47)]
+}
+
+test "a clip that's put on a branch moves up to its choice" {
+  var scene = toll_scene()
+  set_branch(edit scene, 12, refuse)
+  expect scene.clip(12)?.start == 20
+}
+
+test "removing a choice removes its branches, however deep" {
+  var scene = toll_scene()
+  scene.clips.push(Clip { id: 30, start: 30, only_after: refuse, event: question(30) })
+  scene.clips.push(Clip { id: 40, start: 30, only_after: 31, event: turn_on(door) })
+  remove_clip(edit scene, toll)
+  expect clip_ids(scene) == [10, 11, 12, 15]
+}
+
+test "removing an option removes its clips and its being the default, but two options stay" {
+  var scene = toll_scene(default: pay)
+  remove_option(edit scene, pay)
+  expect scene == toll_scene(default: pay)
+
+  _ = add_option(edit scene, toll, "Run")
+  remove_option(edit scene, pay)
+  expect clip_ids(scene) == [10, 11, 12, toll, 15] and flaw_in(scene) is none
+}
+
+test "removing a thing removes its clips" {
+  var scene = toll_scene()
+  remove_thing(edit scene, coins)
+  expect clip_ids(scene) == [10, 11, toll, 14, 15]
+}
+
+test "a copy of a choice has its own options, and the same default" {
+  var scene = toll_scene(default: refuse)
+  original = copy (scene.clip(toll) else panic("it's in the fixture"))
+  id = add_clip(edit scene, original)
+  expect scene.clip(id)?.event is some(:choice(choice)) and choice.default == choice.options[1].id
+  expect flaw_in(scene) is none
+}
