@@ -1,0 +1,97 @@
+// What the stage shows at one moment of a branch.
+import ./scene { Clip, Scene, Thing }
+import ./script { Cue, Picks, Script, Tick }
+import ./world { Id, Spot }
+
+pub const ms_per_tick = 100
+
+// A lasting change is announced on the stage for this long.
+const notice_ms = 1500
+
+// How far a player has got. `answered` has the choices that no longer hold the scene up.
+pub data Playhead { ms: Int = 0, answered: List<Id> = [] }
+
+// The playhead at `time`, once the first `played` cues have gone by.
+pub fn Playhead.at(script: Script, time: Tick, played: Size) -> Playhead {
+  asked = script.cues[..played].filter(cue => cue.action is :ask(_, _))
+  Playhead { ms: time * ms_per_tick, answered: asked.map(cue => cue.clip) }
+}
+
+// The position of the next choice that will hold the scene up.
+fn Playhead.next_question(self, script: Script, picks: Picks) -> Size? {
+  script.cues.find_where(cue => {
+    cue.action is :ask(_, _)
+      and cue.time * ms_per_tick >= @ms
+      and cue.plays(picks)
+      and not @answered.has(cue.clip)
+  })
+}
+
+pub fn Playhead.cues_played(self, script: Script, picks: Picks) -> Size {
+  due = script.cues.count(cue => cue.time * ms_per_tick <= @ms)
+  min(due, @next_question(script, picks) else due)
+}
+
+pub fn Playhead.waiting_at(self, script: Script, picks: Picks) -> Id? {
+  question = script.cues[try @next_question(script, picks)]
+  if question.time * ms_per_tick == @ms { question.clip } else { none }
+}
+
+// Moves on by `ms`, but never past a choice that hasn't been answered.
+pub fn Playhead.advance(edit self, ms: Int, script: Script, picks: Picks) {
+  stop = @next_question(script, picks).map(at => script.cues[at].time * ms_per_tick)
+  @ms = min(@ms + ms, stop else @ms + ms)
+}
+
+// The clips that these cues play on one branch, in the order that they start.
+pub fn clips_on(scene: Scene, cues: [Cue], picks: Picks) -> List<Clip> {
+  playing = Set.of(cues.filter(cue => cue.plays(picks)).map(cue => cue.clip))
+  scene.clips.filter(clip => playing.has(clip.id)).sorted_by(clip => clip.start)
+}
+
+pub fn is_running(clip: Clip, ms: Int) -> Bool {
+  clip.start * ms_per_tick <= ms < clip.end() * ms_per_tick
+}
+
+pub fn is_news(clip: Clip, ms: Int) -> Bool {
+  clip.event is :switch(_) | :transfer(_) and 0 <= ms - clip.start * ms_per_tick < notice_ms
+}
+
+// Where a character is drawn, in columns and rows.
+pub data Pose { column: F64, row: F64, is_walking: Bool = false, faces_left: Bool = false }
+
+pub fn Pose.standing(spot: Spot) -> Pose {
+  Pose {
+    column: F64(spot.column),
+    row: F64(spot.row),
+    faces_left: spot.column * 2 >= world.columns,
+  }
+}
+
+// A character reaches each walk's spot just as that walk ends, as the script has it. So where two
+// walks overlap, the one that ends later waits for the other.
+pub fn pose_of(character: Thing, clips: [Clip], ms: Int) -> Pose {
+  var from = character.spot, free_at = 0
+  walks = clips.filter(clip => clip.event is :walk(walk) and walk.character == character.id)
+  for clip in walks.sorted_by(clip => clip.end()) {
+    :walk(walk) = clip.event else continue
+    (sets_off, arrives) = (max(clip.start * ms_per_tick, free_at), clip.end() * ms_per_tick)
+    if ms <= sets_off and ms < arrives { break }
+    if ms < arrives {
+      return between(from, walk.to, F64(ms - sets_off) / F64(arrives - sets_off))
+    }
+
+    (from, free_at) = (walk.to, arrives)
+  }
+
+  Pose.standing(from)
+}
+
+fn between(from: Spot, to: Spot, progress: F64) -> Pose {
+  Pose {
+    column: F64(from.column) + F64(to.column - from.column) * progress,
+    row: F64(from.row) + F64(to.row - from.row) * progress,
+    is_walking: from != to,
+    faces_left: to.column < from.column,
+  }
+}
