@@ -27,6 +27,19 @@ pub fn with_pick(take picks: Picks, choice: Id, option: Id) -> Picks {
   picks
 }
 
+// The branch that has the `wanted` answers where it can, and the first option everywhere else.
+pub fn settle_picks(script: Script, wanted: Picks) -> Picks {
+  var picks = Picks()
+  for cue in script.cues {
+    :ask(options, _) = cue.action else continue
+    if not cue.plays(picks) { continue }
+    liked = options.first_where(option => wanted.get(cue.clip) == option)
+    picks[cue.clip] = liked else options.first() else continue
+  }
+
+  picks
+}
+
 pub data Branch { picks: Picks, ending: World }
 
 // Two branches that end differently, though they disagree on only one choice.

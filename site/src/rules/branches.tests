@@ -68,3 +68,9 @@ test "a skip stops only at a choice that's on its way" {
   expect first_stop(cues, with_pick(Picks(), 10, 12), [20]) == 20
   expect first_stop(cues, with_pick(Picks(), 10, 11), [20]) is none
 }
+
+test "a wish for an option that's gone, or out of reach, is dropped" {
+  script = script_of([ask(10), ask(20, after: [12])])
+  expect settle_picks(script, with_pick(with_pick(Picks(), 10, 99), 20, 22)).values() == [11]
+  expect settle_picks(script, with_pick(Picks(), 10, 12)).values() == [12, 21]
+}

@@ -1,0 +1,61 @@
+// The preview: which branch is showing, and how far into it the playhead is.
+import ../rules/audit { duration }
+import ../rules/branches { settle_picks }
+import ../rules/script { Picks }
+import ../rules/staging { Playhead, clips_on, ms_per_tick }
+import ../rules/world { Id }
+import ./document
+
+// An edit may remove an option that's wanted, or shorten the scene, so these two are only wishes.
+var wanted_picks = Picks()
+var wanted_playhead = Playhead {}
+
+pub var is_playing = false
+
+pub live picks = settle_picks(document.script, @wanted_picks)
+pub live length_ms = duration(document.script, @picks) * ms_per_tick
+pub live playhead = Playhead { ..@wanted_playhead, ms: min(@wanted_playhead.ms, @length_ms) }
+pub live played = @playhead.cues_played(document.script, @picks)
+pub live is_over = @playhead.ms == @length_ms
+
+// The choice that's on the stage.
+pub live question: Id? = @playhead.waiting_at(document.script, @picks)
+
+pub live started_clips = clips_on(document.scene, document.script.cues[..@played], @picks)
+
+pub live state = if @is_over {
+  document.script.watch(document.start, @picks)
+} else {
+  document.script.watch_until(@played, document.start, @picks)
+}
+
+task run_clock {
+  run while @is_playing and @question is none
+
+  var last_frame = await Window.next_frame()
+  loop {
+    now = await Window.next_frame()
+
+    // A hidden tab gets no frames, so a long gap counts as a short one.
+    elapsed = (now.round() - last_frame.round()).to_int_clamped(0, 250)
+    last_frame = now
+    @wanted_playhead.advance(elapsed, document.script, @picks)
+    if @is_over { @is_playing = false }
+  }
+}
+
+pub fn play_or_pause() {
+  if @is_over { seek(0) }
+  @is_playing = not @is_playing
+}
+
+pub fn seek(ms: Int) {
+  @is_playing = false
+  @wanted_playhead = Playhead { ms: ms.clamp(0, @length_ms) }
+}
+
+pub fn answer(choice: Id, option: Id) {
+  @wanted_picks[choice] = option
+  @wanted_playhead.answered.push(choice)
+  @is_playing = true
+}

@@ -1,0 +1,77 @@
+.belongings, .gamepad, .subtitles, .question {
+  position: absolute;
+  z-index: 2;
+  color: white;
+  font-size: max(11px, 2.2cqw);
+}
+
+.belongings, .gamepad, .subtitles { pointer-events: none }
+
+.belongings {
+  inset: 1.4cqw 1.4cqw auto;
+  display: flex;
+  flex-wrap: wrap;
+  gap: 0.4em;
+  margin: 0;
+  padding: 0;
+  font-size: max(10px, 1.8cqw);
+}
+
+.belongings li {
+  display: flex;
+  align-items: center;
+  gap: 0.4em;
+  margin: 0;
+  padding: 0.2em 0.7em;
+  border: 1px solid rgb(255 255 255 / 0.18);
+  border-radius: 1em;
+  background: rgb(12 12 22 / 0.75);
+  transition: background 0.3s, color 0.3s;
+}
+
+.belongings .flag { border-style: dashed }
+.belongings .changed { background: #ffd479; color: #241a05 }
+
+.gamepad { inset: auto 2.5cqw 2.5cqw; display: flex; align-items: end; gap: 0.5em }
+
+.gamepad span {
+  display: grid;
+  place-items: center;
+  width: 2.3em;
+  aspect-ratio: 1;
+  border: 2px solid rgb(255 255 255 / 0.4);
+  border-radius: 50%;
+  background: rgb(0 0 0 / 0.3);
+  font-weight: 700;
+}
+
+.gamepad .stick { margin-right: auto; font-size: 1.6em }
+.gamepad .a { margin-bottom: 1.4em }
+
+.subtitles { inset: auto 10cqw 1.6cqw; display: grid; justify-items: center; gap: 0.3em }
+
+.subtitles p {
+  margin: 0;
+  padding: 0.35em 0.9em;
+  border-radius: 0.5em;
+  background: rgb(8 8 16 / 0.82);
+  text-align: center;
+  overflow-wrap: anywhere;
+}
+
+.narration { font-style: italic }
+
+.question {
+  inset: auto 0 0;
+  display: grid;
+  justify-items: center;
+  gap: 0.6em;
+  padding: 2.4em 1em 1em;
+  background: linear-gradient(transparent, rgb(8 8 16 / 0.92) 35%);
+  text-align: center;
+}
+
+.question p { margin: 0; font-weight: 600; overflow-wrap: anywhere }
+.question div { display: flex; flex-wrap: wrap; justify-content: center; gap: 0.6em }
+.question button { border-color: var(--choice); background: rgb(40 28 70 / 0.9); font-size: inherit }
+.question button:hover { background: var(--choice); color: #1a1030 }

@@ -1,0 +1,73 @@
+// What's drawn over the stage, as the game's own interface would be.
+import icons { Icon }
+import ../rules/scene { Thing }
+import ../rules/staging { is_news, is_running }
+import ../rules/wording
+import ../rules/world { Id, World }
+import ../state/document
+import ../state/preview
+import ./figure { ThingIcon, color_of }
+
+fn is_carried(thing: Thing, world: World) -> Bool {
+  match thing.kind {
+    :supply => (world.counts.get(thing.id) else 0) > 0
+    :key_item | :flag => world.settings.get(thing.id) == some(:on)
+    :character | :door => false
+  }
+}
+
+// The inventory and the story flags. One that has just changed lights up.
+pub view Belongings() {
+  live carried = document.scene.things.filter(thing => is_carried(thing, preview.state.world))
+  live changed = preview.started_clips
+    .filter(clip => is_news(clip, preview.playhead.ms))
+    .filter_map(clip => clip.subject())
+
+  <ul class="belongings" aria-label="Inventory and flags">
+    for thing in @carried {
+      <li class.flag={thing.kind == :flag} class.changed={@changed.has(thing.id)}>
+        <ThingIcon thing={thing}/>
+        if preview.state.world.counts.get(thing.id) is some(count) { "{count} " }
+        {wording.name(thing)}
+      </li>
+    }
+  </ul>
+}
+
+pub view Gamepad() {
+  <div class="gamepad" role="img" aria-label="The player's controls">
+    <span class="stick"><Icon name={icons.move}/></span>
+    <span class="b">"B"</span>
+    <span class="a">"A"</span>
+  </div>
+}
+
+pub view Subtitles() {
+  <div class="subtitles">
+    for clip in preview.started_clips {
+      :line(line) = clip.event else continue
+      if not is_running(clip, preview.playhead.ms) { continue }
+      <p class.narration={line.speaker is none}>
+        if line.speaker is some(id) and document.scene.thing(id) is some(speaker) {
+          <b style.color={color_of(speaker.tint)}>"{wording.name(speaker)} "</b>
+        }
+        {wording.or_else(line.text, "…")}
+      </p>
+    }
+  </div>
+}
+
+pub view Question(id: Id) {
+  clip = document.scene.clip(id) else return
+
+  <div class="question" role="group" aria-label="Choice">
+    <p>{wording.clip_label(document.scene, clip)}</p>
+    <div>
+      for option in clip.options() {
+        <button on.click={preview.answer(id, option.id)}>
+          {wording.option_label(document.scene, option.id)}
+        </button>
+      }
+    </div>
+  </div>
+}

@@ -1,0 +1,13 @@
+// Ways for page tests to read what the page shows.
+import test_tabs { BrowserTab, css }
+
+pub fn belongings(tab: BrowserTab) -> List<Text> { tab.texts(css(".belongings li")) }
+
+pub fn clock(tab: BrowserTab) -> Text { tab.texts(css(".clock")).join("") }
+
+pub fn has_controls(tab: BrowserTab) -> Bool { tab.count(css(".gamepad")) == 1 }
+
+// Whether the stage describes something so, as in "North gate, open".
+pub fn shows(tab: BrowserTab, description: Str) -> Bool {
+  tab.count(css(".stage [aria-label='{description}']")) == 1
+}
