@@ -30,6 +30,19 @@ pub fn Audit.new(script: Script, start: World) -> Audit {
   Audit { script, start, branches, defaults: default_picks(script), missing }
 }
 
+// The audit as it is once the player has answered some of the choices that a skip stopped at.
+pub fn Audit.with_answers(self, answers: Picks) -> Audit {
+  var audit = self
+  for choice, option in answers {
+    if @missing.has(choice) and @branches.any(branch => branch.picks.get(choice) == option) {
+      audit.defaults[choice] = option
+      audit.missing.retain((id, _) => id != choice)
+    }
+  }
+
+  audit
+}
+
 pub fn duration(script: Script, picks: Picks) -> Tick {
   (script.cues.last_where(cue => cue.plays(picks))?.time else 0) + tail
 }

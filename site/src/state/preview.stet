@@ -12,18 +12,35 @@ var wanted_playhead = Playhead {}
 
 pub var is_playing = false
 
+// Once Skip has been pressed, this has the player's answers to the choices that it stopped at.
+var skip_answers: Picks? = none
+
 pub live picks = settle_picks(document.script, @wanted_picks)
 pub live length_ms = duration(document.script, @picks) * ms_per_tick
 pub live playhead = Playhead { ..@wanted_playhead, ms: min(@wanted_playhead.ms, @length_ms) }
 pub live played = @playhead.cues_played(document.script, @picks)
 pub live is_over = @playhead.ms == @length_ms
 
+// What skipping at the playhead comes to, whether or not Skip has been pressed.
+pub live audit = document.audit.with_answers(@skip_answers else Picks())
+pub live comparison = @audit.compare(@played, @picks, :list)
+
+pub live is_skipping = @skip_answers is not none
+pub live has_skipped = @is_skipping and @comparison.stop is none
+pub live can_skip = not @is_skipping and not @is_over
+
 // The choice that's on the stage.
-pub live question: Id? = @playhead.waiting_at(document.script, @picks)
+pub live question: Id? = if @is_skipping {
+  @comparison.stop
+} else {
+  @playhead.waiting_at(document.script, @picks)
+}
 
 pub live started_clips = clips_on(document.scene, document.script.cues[..@played], @picks)
 
-pub live state = if @is_over {
+pub live state = if @has_skipped {
+  @comparison.skipped
+} else if @is_over {
   document.script.watch(document.start, @picks)
 } else {
   document.script.watch_until(@played, document.start, @picks)
@@ -46,15 +63,30 @@ task run_clock {
 
 pub fn play_or_pause() {
   if @is_over { seek(0) }
+  @skip_answers = none
   @is_playing = not @is_playing
 }
 
 pub fn seek(ms: Int) {
   @is_playing = false
+  @skip_answers = none
   @wanted_playhead = Playhead { ms: ms.clamp(0, @length_ms) }
 }
 
+pub fn skip() {
+  if not @can_skip { return }
+  @is_playing = false
+  @skip_answers = Picks()
+}
+
+pub fn take_back_skip() { @skip_answers = none }
+
 pub fn answer(choice: Id, option: Id) {
+  if edit @skip_answers is some(answers) {
+    answers[choice] = option
+    return
+  }
+
   @wanted_picks[choice] = option
   @wanted_playhead.answered.push(choice)
   @is_playing = true

@@ -59,6 +59,7 @@
   overflow-wrap: anywhere;
 }
 
+.subtitles .skipped { outline: 1px solid var(--same) }
 .narration { font-style: italic }
 
 .question {
@@ -71,7 +72,8 @@
   text-align: center;
 }
 
+.question small { color: var(--asks); font-size: 0.85em }
 .question p { margin: 0; font-weight: 600; overflow-wrap: anywhere }
 .question div { display: flex; flex-wrap: wrap; justify-content: center; gap: 0.6em }
-.question button { border-color: var(--choice); background: rgb(40 28 70 / 0.9); font-size: inherit }
+.question button { box-shadow: 0 0 0 1px var(--choice); background: rgb(40 28 70 / 0.9); font-size: inherit }
 .question button:hover { background: var(--choice); color: #1a1030 }

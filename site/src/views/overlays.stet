@@ -1,7 +1,7 @@
 // What's drawn over the stage, as the game's own interface would be.
 import icons { Icon }
 import ../rules/scene { Thing }
-import ../rules/staging { is_news, is_running }
+import ../rules/staging { is_news, is_running, ms_per_tick }
 import ../rules/wording
 import ../rules/world { Id, World }
 import ../state/document
@@ -57,10 +57,21 @@ pub view Subtitles() {
   </div>
 }
 
+pub view Skipped() {
+  <div class="subtitles" role="status">
+    <p class="skipped">
+      "Skipped at {wording.seconds(preview.playhead.ms / ms_per_tick)}. This is where the player lands."
+    </p>
+  </div>
+}
+
 pub view Question(id: Id) {
   clip = document.scene.clip(id) else return
 
   <div class="question" role="group" aria-label="Choice">
+    if preview.is_skipping {
+      <small>"This choice has no default, so the skip has to stop and ask."</small>
+    }
     <p>{wording.clip_label(document.scene, clip)}</p>
     <div>
       for option in clip.options() {

@@ -1,4 +1,4 @@
-.castle { --sky-top: #0d1333; --sky-bottom: #3a3f7d; --wall: #4a4e6e; --distant: #1a1f47; --far: #45445f; --near: #25243a }
+.castle { --sky-top: #0d1333; --sky-bottom: #3a3f7d; --wall: #4a4e6e; --distant: #0b0f29; --far: #45445f; --near: #25243a }
 .vault { --sky-top: #141a26; --sky-bottom: #2b3d4d; --wall: #41586b; --far: #364a58; --near: #18222c }
 .forest { --sky-top: #4b4a8c; --sky-bottom: #ff9e6b; --wall: #6b4a32; --distant: #27444a; --far: #4d6b3e; --near: #243a27 }
 

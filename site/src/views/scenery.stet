@@ -38,8 +38,8 @@ pub view Scenery(backdrop: Backdrop) {
     for n in 0..34 {
       <ellipse
         class="stone"
-        cx={n * 197 % 800}
-        cy={254 + n * 71 % 190}
+        cx={n * n * 131 % 797}
+        cy={254 + n * 53 % 190}
         rx={12 + n % 4 * 5}
         ry={3 + n % 3}
       />

@@ -5,7 +5,7 @@ import ../rules/wording
 import ../state/document
 import ../state/preview
 import ./figure { Figure }
-import ./overlays { Belongings, Gamepad, Question, Subtitles }
+import ./overlays { Belongings, Gamepad, Question, Skipped, Subtitles }
 import ./scenery { Doorway, Scenery, height, wall_foot, width, x_of, y_of }
 
 const close_up = 1.6
@@ -52,7 +52,13 @@ pub view Stage() {
     </svg>
     <Belongings/>
     if not is_in_force(:controls) { <Gamepad/> }
-    if preview.question is some(id) { <Question id={id}/> } else { <Subtitles/> }
+    if preview.question is some(id) {
+      <Question id={id}/>
+    } else if preview.has_skipped {
+      <Skipped/>
+    } else {
+      <Subtitles/>
+    }
   </div>
 }
 

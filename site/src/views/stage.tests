@@ -1,4 +1,4 @@
-import test_tabs { css, open_tab, wait }
+import test_tabs { BrowserTab, css, open_tab, wait }
 import ./reading { belongings, clock, has_controls, shows }
 
 with test_tabs
@@ -20,4 +20,51 @@ test "watching waits at the choice, and ends with all that the branch gives" {
   expect belongings(tab) == ["Brass key", "7 Coins", "2 Tonics", "Paid the toll"]
   expect shows(tab, "North gate, open") and shows(tab, "Wren, at H1") and has_controls(tab)
   expect clock(tab) == "19.8s / 19.8s" and tab.is_visible("Watch")
+}
+
+test "a skip in mid-walk gives the key, places everyone and gives back the controls" {
+  tab = open_tab("/")
+  tab.click("Watch")
+  wait(1s)
+  expect shows(tab, "Wren, mid-walk") and not has_controls(tab)
+
+  tab.click("Skip now")
+  expect belongings(tab) == ["Brass key", "7 Coins", "2 Tonics", "Paid the toll"]
+  expect shows(tab, "North gate, open") and shows(tab, "Wren, at H1") and shows(tab, "Brann, at J1")
+  expect tab.attribute(css(".character[aria-label^=Wren]"), "transform") == "translate(427 256)"
+  expect has_controls(tab)
+
+  tab.click("Take back skip")
+  expect belongings(tab) == ["12 Coins"] and shows(tab, "Wren, mid-walk")
+}
+
+test "a skip doesn't take the toll or give the tonics a second time, and returns the camera" {
+  tab = open_tab("/")
+  tab.set_frame_rate(10)
+  tab.click("Watch")
+  wait(6s)
+  tab.click("Pay the toll")
+  wait(10s)
+  expect belongings(tab) == ["Brass key", "7 Coins", "2 Tonics", "Paid the toll"]
+  expect camera(tab).contains("scale: 1.6")
+
+  tab.click("Skip now")
+  expect belongings(tab) == ["Brass key", "7 Coins", "2 Tonics", "Paid the toll"]
+  expect camera(tab).contains("scale: 1;")
+}
+
+fn camera(tab: BrowserTab) -> Text { tab.attribute(css(".camera"), "style") else "" }
+
+test "a skip stops to ask a choice that has no default, and then finishes" {
+  tab = open_tab("/")
+  tab.set_frame_rate(10)
+  tab.click("Watch")
+  wait(6s)
+  tab.click("Bluff")
+  tab.click("Skip now")
+  expect tab.is_visible("This choice has no default, so the skip has to stop and ask.")
+  expect belongings(tab) == ["12 Coins"]
+
+  tab.click("Eight coins")
+  expect belongings(tab) == ["Brass key", "4 Coins"] and has_controls(tab)
 }

@@ -25,5 +25,14 @@ pub view Transport() {
       <b>{seconds(preview.playhead.ms / ms_per_tick)}</b>
       " / {seconds(preview.length_ms / ms_per_tick)}"
     </span>
+    if preview.is_skipping {
+      <button on.click={preview.take_back_skip()}>
+        <Icon name={icons.undo_2}/> "Take back skip"
+      </button>
+    } else {
+      <button class="primary" disabled={not preview.can_skip} on.click={preview.skip()}>
+        <Icon name={icons.skip_forward}/> "Skip now"
+      </button>
+    }
   </div>
 }
