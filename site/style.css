@@ -19,4 +19,24 @@
 
 .portrait { flex: none; width: 1.5em; height: 1.5em }
 
-.theater { display: grid; gap: 8px; max-width: 800px }
+h2 { margin: 0; font-size: 1.1rem }
+
+h3 {
+  margin: 0 0 6px;
+  color: var(--muted-foreground);
+  font-size: 11px;
+  font-weight: 600;
+  letter-spacing: 0.06em;
+  text-transform: uppercase;
+}
+
+.editor main {
+  display: grid;
+  grid-template: "inspector theater findings" auto "timeline timeline findings" 1fr / 290px minmax(0, 1fr) 370px;
+  gap: 10px;
+  padding: 10px;
+}
+
+.panel { min-width: 0; padding: 14px; border: 1px solid var(--border); border-radius: var(--radius); background: var(--card) }
+.theater { grid-area: theater; display: grid; align-content: start; gap: 8px }
+.findings { grid-area: findings }

@@ -1,4 +1,5 @@
 import widgets/tooltips
+import ./views/skip_report { SkipReport }
 import ./views/stage { Stage }
 import ./views/transport { Transport }
 
@@ -9,6 +10,7 @@ view Page() {
         <Stage/>
         <Transport/>
       </section>
+      <div class="panel findings"><SkipReport/></div>
     </main>
     <tooltips.Tooltips/>
   </div>

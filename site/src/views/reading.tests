@@ -11,3 +11,15 @@ pub fn has_controls(tab: BrowserTab) -> Bool { tab.count(css(".gamepad")) == 1 }
 pub fn shows(tab: BrowserTab, description: Str) -> Bool {
   tab.count(css(".stage [aria-label='{description}']")) == 1
 }
+
+pub fn to_apply(tab: BrowserTab) -> List<Text> { tab.texts(css(".to-apply li")) }
+
+pub fn verdict(tab: BrowserTab) -> Text { tab.texts(css(".report header .badge")).join("") }
+
+// Each row of the table of endings, as in "Coins | 7 | 7 | 12 (wrong)".
+pub fn endings(tab: BrowserTab) -> List<Text> {
+  tab.texts(css(".endings tbody td"))
+    .filter(text => text != "")
+    .chunks(4)
+    .map(cells => cells.join(" | "))
+}

@@ -1,0 +1,58 @@
+import test_tabs { css, open_tab, wait }
+import ./reading { endings, to_apply, verdict }
+
+with test_tabs
+
+test "at the start, the list has all that the default branch does" {
+  tab = open_tab("/")
+  expect verdict(tab) == "Same as watching"
+  expect tab.texts(css(".choices li")) == ["How do you get past him? “Pay the toll”, by default"]
+  expect to_apply(tab) == [
+    "Give Brass key", "Take 5 Coins", "Give 2 Tonics", "Set Paid the toll", "Put Wren at H1",
+    "Put Brann at J1", "Open North gate", "Show the controls",
+  ]
+  expect endings(tab) == [
+    "Brass key | held | held | not held (wrong)",
+    "Sewer map | not held | not held | not held",
+    "Coins | 7 | 7 | 12 (wrong)",
+    "Tonics | 2 | 2 | 0 (wrong)",
+    "Paid the toll | set | set | not set (wrong)",
+    "Owes Moth | not set | not set | not set",
+    "Wren | at H1 | at H1 | mid-walk (wrong)",
+    "Brann | at J1 | at J1 | at H2 (wrong)",
+    "Moth | at M3 | at M3 | at M3",
+    "North gate | open | open | closed (wrong)",
+    "Temporary | undone | undone | 1 left on (wrong)",
+  ]
+}
+
+test "what has happened leaves the list, and at the end it's empty" {
+  tab = open_tab("/")
+  tab.set_frame_rate(10)
+  tab.click("Watch")
+  wait(6s)
+  tab.click("Pay the toll")
+  wait(5s)
+  expect tab.texts(css(".done")) == ["Take 5 Coins · Set Paid the toll · Give Brass key"]
+  expect to_apply(tab) == [
+    "Give 2 Tonics", "Put Wren at H1", "Put Brann at J1", "Open North gate", "Show the controls",
+  ]
+
+  wait(15s)
+  expect to_apply(tab) == [] and endings(tab).all(row => not row.contains("wrong"))
+}
+
+test "a choice with no default is called out until the player answers it" {
+  tab = open_tab("/")
+  tab.set_frame_rate(10)
+  tab.click("Watch")
+  wait(6s)
+  tab.click("Bluff")
+  expect verdict(tab) == "Has to stop and ask"
+  expect tab.texts(css(".choices small")) == ["No default. What follows supposes “A favor”."]
+
+  tab.click("Skip now")
+  tab.click("Eight coins")
+  expect tab.texts(css(".choices small")) == ["“Eight coins”, as the player answered"]
+  expect to_apply(tab)[..2] == ["Give Brass key", "Take 8 Coins"]
+}
