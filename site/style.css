@@ -8,7 +8,6 @@
   --radius: 8px;
 
   /* The colors of the tracks, and of the three verdicts. */
-  --line: #8fb4e8;
   --choice: #c4a3ff;
   --lasting: #ffd479;
   --temporary: #8f9bb3;
@@ -40,3 +39,23 @@ h3 {
 .panel { min-width: 0; padding: 14px; border: 1px solid var(--border); border-radius: var(--radius); background: var(--card) }
 .theater { grid-area: theater; display: grid; align-content: start; gap: 8px }
 .findings { grid-area: findings }
+.timeline { grid-area: timeline; align-self: start; padding: 0; overflow: hidden; container-type: inline-size }
+
+/* A row of the timeline has a head that stays put, and then a part that scrolls. */
+.timeline-row { display: grid; grid-template-columns: var(--head) var(--width) }
+.timeline-row + .timeline-row { border-top: 1px solid rgb(255 255 255 / 0.05) }
+
+.row-head {
+  position: sticky;
+  left: 0;
+  z-index: 3;
+  display: flex;
+  align-items: center;
+  gap: 6px;
+  min-width: 0;
+  padding-inline: 10px 4px;
+  border-right: 1px solid var(--border);
+  background: var(--card);
+  font-size: 13px;
+  white-space: nowrap;
+}

@@ -1,6 +1,7 @@
 import widgets/tooltips
 import ./views/skip_report { SkipReport }
 import ./views/stage { Stage }
+import ./views/timeline { Timeline }
 import ./views/transport { Transport }
 
 view Page() {
@@ -10,6 +11,7 @@ view Page() {
         <Stage/>
         <Transport/>
       </section>
+      <Timeline/>
       <div class="panel findings"><SkipReport/></div>
     </main>
     <tooltips.Tooltips/>

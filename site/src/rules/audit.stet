@@ -9,10 +9,10 @@ const tail: Tick = 10
 
 // The page always skips by its list. The other two are what games often do instead, and are only
 // here so that a designer can see what they would break.
-pub table Method | label: Str {
-  list           | "Skip list"
-  cut            | "Bare cut"
-  replay         | "Replay all"
+pub table Method | label: Str   | meaning: Str {
+  list           | "Skip list"  | "Applies what's left, and undoes what's temporary"
+  cut            | "Bare cut"   | "What if a skip only stopped the scene?"
+  replay         | "Replay all" | "What if a skip ran every change from the top?"
 }
 
 pub data Audit {

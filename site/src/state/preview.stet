@@ -1,5 +1,5 @@
 // The preview: which branch is showing, and how far into it the playhead is.
-import ../rules/audit { duration }
+import ../rules/audit { Boundary, duration }
 import ../rules/branches { settle_picks }
 import ../rules/script { Picks }
 import ../rules/staging { Playhead, clips_on, ms_per_tick }
@@ -71,6 +71,16 @@ pub fn seek(ms: Int) {
   @is_playing = false
   @skip_answers = none
   @wanted_playhead = Playhead { ms: ms.clamp(0, @length_ms) }
+}
+
+pub fn show_branch(branch: Picks) {
+  @wanted_picks = branch
+  seek(@playhead.ms)
+}
+
+pub fn go_to(branch: Picks, boundary: Boundary) {
+  show_branch(branch)
+  @wanted_playhead = Playhead.at(document.script, boundary.time, boundary.played)
 }
 
 pub fn skip() {

@@ -23,3 +23,17 @@ pub fn endings(tab: BrowserTab) -> List<Text> {
     .chunks(4)
     .map(cells => cells.join(" | "))
 }
+
+// Moves the playhead to a time in tenths of a second.
+pub fn scrub(tab: BrowserTab, time: Int) { tab.type("Playhead", "{time}") }
+
+pub fn track(tab: BrowserTab, name: Str) -> List<Text> {
+  tab.texts(css("[aria-label='{name} track'] .clip"))
+}
+
+pub fn branches(tab: BrowserTab) -> List<Text> { tab.texts(css(".branch")) }
+
+// How many skip points are the same as watching, have to ask, and differ.
+pub fn tally(tab: BrowserTab) -> List<Int> {
+  tab.texts(css(".tally li")).map(text => text.cut(' ').0.to_int() else -1)
+}

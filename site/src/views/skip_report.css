@@ -5,7 +5,7 @@ p { margin: 0 }
 
 ul { display: grid; gap: 3px; margin: 0; padding: 0 }
 li { display: flex; align-items: center; gap: 8px; margin: 0; overflow-wrap: anywhere }
-li > :global(svg) { flex: none; width: 18px; height: 16px }
+li > :global(svg) { flex: none; width: 21px }
 
 .to-apply :global(svg) { color: var(--lasting) }
 .undo :global(svg) { color: var(--temporary) }
@@ -15,5 +15,6 @@ li > :global(svg) { flex: none; width: 18px; height: 16px }
 .done { color: var(--muted-foreground); overflow-wrap: anywhere }
 
 .endings { margin-bottom: 6px; font-size: 12.5px }
-.endings :global(:is(th, td)) { height: auto; padding: 3px 6px }
+.endings :global(table) { width: 100%; min-width: 0 }
+.endings :global(:is(th, td)) { min-width: 0; height: auto; padding: 3px 6px; vertical-align: middle }
 mark { padding: 1px 4px; margin-inline: -4px; border-radius: 4px; background: rgb(244 105 95 / 0.18); color: #ff9d95 }

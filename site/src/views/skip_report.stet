@@ -4,6 +4,8 @@ import extra/data_table
 import ../rules/report { Pending, Row }
 import ../rules/staging { ms_per_tick }
 import ../rules/wording
+import ../rules/audit { Method }
+import ../state/checking
 import ../state/document
 import ../state/preview
 import ./figure { ThingIcon }
@@ -99,20 +101,22 @@ view AlreadyDone() {
 }
 
 view Endings() {
+  live rival: Method = if checking.method == :replay { :replay } else { :cut }
+
   // Once the scene is over there's nothing left to cut.
   live other = if preview.is_over {
     preview.state
   } else {
-    preview.audit.compare(preview.played, preview.picks, :cut).skipped
+    preview.audit.compare(preview.played, preview.picks, @rival).skipped
   }
 
   live rows =
     report.rows(document.scene, preview.comparison.watched, preview.comparison.skipped, @other)
   live columns = [
-    data_table.column("name", "What", sortable: false, cell_class: "wrap"),
-    data_table.column("watched", "Watched", sortable: false),
-    data_table.column("skipped", "Skipped", sortable: false),
-    data_table.column("other", "Bare cut", sortable: false),
+    data_table.column("name", "What", sortable: false, width: 96, cell_class: "wrap"),
+    data_table.column("watched", "Watched", sortable: false, width: 74),
+    data_table.column("skipped", "Skipped", sortable: false, width: 74),
+    data_table.column("other", @rival.label, sortable: false, width: 78),
   ]
   live table = data_table.table(@rows, row => row.id, @columns, is_paged: false)
 
@@ -124,9 +128,7 @@ view Endings() {
       }
     </data_table.Table>
     <p class="muted">
-      <small>
-        "A bare cut just stops the scene, with no list. Red is what it would get wrong."
-      </small>
+      <small>"{@rival.meaning} Red is what that would get wrong."</small>
     </p>
   </div>
 }

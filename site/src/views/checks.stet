@@ -1,0 +1,82 @@
+// A strip for each branch, which has the verdict on a skip from each of its boundaries.
+import ../rules/audit { Check, Method, Verdict }
+import ../rules/wording
+import ../state/checking { Strip }
+import ../state/document
+import ../state/preview
+
+table describe(verdict: Verdict) -> Str {
+  :same    => "same as watching"
+  :asks    => "must ask"
+  :differs => "different"
+}
+
+fn count(verdict: Verdict) -> Int {
+  checking.strips.sum(strip => strip.checks.count(check => check.verdict == verdict))
+}
+
+pub view Checks(scale: F64) {
+  <div class="heading">
+    <div class="pinned">
+      <h2>"Skipping on each branch"</h2>
+      <ul class="tally" aria-label="Skip points">
+        for verdict in Verdict.all {
+          <li><i class={verdict.name}></i> "{count(verdict)} {describe(verdict)}"</li>
+        }
+      </ul>
+      <div class="segmented" role="group" aria-label="Way of skipping to check">
+        for method in Method.all {
+          <button
+            class="small"
+            aria-pressed={checking.method == method}
+            data-tip={method.meaning}
+            on.click={checking.choose_method(method)}
+          >
+            {method.label}
+          </button>
+        }
+      </div>
+    </div>
+  </div>
+  <div class="strips">
+    for at, strip in checking.strips key at { <BranchStrip strip={strip} scale={scale}/> }
+  </div>
+}
+
+view BranchStrip(strip: Strip, scale: F64) {
+  live name = wording.branch_name(document.scene, strip.picks)
+  live is_showing = strip.picks == preview.picks
+
+  <div class="timeline-row strip" class.showing={@is_showing}>
+    <div class="row-head">
+      <button
+        class="plain branch"
+        aria-label="Show {@name}"
+        aria-pressed={@is_showing}
+        data-tip={@name}
+        on.click={preview.show_branch(strip.picks)}
+      >
+        <span>{@name}</span>
+      </button>
+    </div>
+    <div class="points">
+      for at, check in strip.checks key at {
+        <button
+          class="plain point {check.verdict.name}"
+          class.waiting={check.at.waiting_at is not none}
+          tabindex="-1"
+          aria-label="{@name}, {caption(check)}"
+          data-tip={caption(check)}
+          style.left="{F64(check.at.time) * scale}px"
+          style.width="{F64(check.until - check.at.time) * scale}px"
+          on.click={preview.go_to(strip.picks, check.at)}
+        ></button>
+      }
+    </div>
+  </div>
+}
+
+fn caption(check: Check) -> Text {
+  place = if check.at.waiting_at is none { "from" } else { "at the choice at" }
+  "{place} {wording.seconds(check.at.time)}: {describe(check.verdict)}"
+}

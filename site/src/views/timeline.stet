@@ -1,0 +1,92 @@
+// The timeline: a ruler, the tracks of the branch that's showing, and the checks of every branch.
+import icons { Icon }
+import page
+import ../rules/staging { ms_per_tick }
+import ../rules/tracks { ruler_step, span }
+import ../rules/scene { ticks_per_second }
+import ../rules/wording
+import ../state/document
+import ../state/preview
+import ./checks { Checks }
+import ./lanes { Tracks }
+
+const max_zoom = 32
+
+// Narrower than this, the clips couldn't be read, so the timeline scrolls instead.
+const least_width = 640.0
+
+var zoom = 1
+var room = 800.0
+
+pub view Timeline() {
+  live ticks = span(document.scene)
+  live width = max(@room, least_width) * F64(@zoom)
+  live scale = @width / F64(@ticks)
+
+  task measure {
+    loop {
+      await next_draw()
+      if page.rect("#timeline") is some(box) and page.rect("#timeline-corner") is some(corner) {
+        @room = (box.width - corner.width).floor() - 1.0
+      }
+
+      await Window.wait_for(["resize"])
+    }
+  }
+
+  <section class="panel timeline" aria-label="Timeline">
+    <div id="timeline" class="scroller">
+      <div class="sheet" style.--width="{@width}px">
+        <Ruler ticks={@ticks} scale={@scale}/>
+        <Tracks scale={@scale}/>
+        <Checks scale={@scale}/>
+        <div
+          class="playhead"
+          style.translate="{F64(preview.playhead.ms) / F64(ms_per_tick) * @scale}px"
+        ></div>
+      </div>
+    </div>
+  </section>
+}
+
+view Ruler(ticks: Int, scale: F64) {
+  step = ruler_step(scale)
+
+  <div class="timeline-row">
+    <div id="timeline-corner" class="row-head">
+      <h2>"Timeline"</h2>
+      <button
+        class="ghost icon small"
+        aria-label="Zoom out"
+        disabled={@zoom == 1}
+        on.click={@zoom /= 2}
+      >
+        <Icon name={icons.zoom_out}/>
+      </button>
+      <button
+        class="ghost icon small"
+        aria-label="Zoom in"
+        disabled={@zoom == max_zoom}
+        on.click={@zoom *= 2}
+      >
+        <Icon name={icons.zoom_in}/>
+      </button>
+    </div>
+    <div class="ruler">
+      for n in 0..(ticks - step / 2).ceil_div(step) {
+        <span aria-hidden="true" style.left="{F64(n * step) * scale}px">
+          "{n * step / ticks_per_second}s"
+        </span>
+      }
+      <input
+        type="range"
+        aria-label="Playhead"
+        aria-valuetext={wording.seconds(preview.playhead.ms / ms_per_tick)}
+        min="0"
+        max={ticks}
+        value={preview.playhead.ms / ms_per_tick}
+        on.input={preview.seek(value * ms_per_tick)}
+      />
+    </div>
+  </div>
+}
