@@ -59,3 +59,12 @@ h3 {
   font-size: 13px;
   white-space: nowrap;
 }
+
+/* The inspector is as tall as the stage, and scrolls if it needs more. */
+.inspector { grid-area: inspector; contain: size; overflow-y: auto; padding: 10px 14px; scrollbar-width: thin }
+.fields { display: grid; grid-template-columns: minmax(0, 1fr); gap: 10px }
+.fields > header { display: flex; align-items: center; gap: 2px; margin-inline: -8px }
+.fields > header h2 { margin-right: auto }
+.fields p { margin: 0 }
+.fields label { gap: 3px }
+.pair { display: grid; grid-template-columns: repeat(2, minmax(0, 1fr)); gap: 8px }

@@ -1,4 +1,8 @@
+import widgets/toasts
 import widgets/tooltips
+import ./state/selection
+import ./views/clip_inspector { ClipInspector }
+import ./views/top_bar { TopBar }
 import ./views/skip_report { SkipReport }
 import ./views/stage { Stage }
 import ./views/timeline { Timeline }
@@ -6,7 +10,11 @@ import ./views/transport { Transport }
 
 view Page() {
   <div class="editor dark">
+    <TopBar/>
     <main>
+      <section class="panel inspector" aria-label="Inspector">
+        if selection.clip is some(clip) { <ClipInspector key={clip.id} clip={clip}/> }
+      </section>
       <section class="theater" aria-label="Preview">
         <Stage/>
         <Transport/>
@@ -14,6 +22,7 @@ view Page() {
       <Timeline/>
       <div class="panel findings"><SkipReport/></div>
     </main>
+    <toasts.ToastList/>
     <tooltips.Tooltips/>
   </div>
 }

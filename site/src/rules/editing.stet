@@ -1,8 +1,8 @@
 // The edits that a designer makes to a scene. Each keeps a choice and its branches together.
 import ./compile { earliest_after }
 import ./scene {
-  Choice, Clip, Event, Kind, Look, Option, Scene, Start, Thing, Tint, latest_start, max_options,
-  min_options,
+  Switch, Transfer, longest_clip, Choice, Clip, Event, Kind, Look, Option, Scene, Start, Thing,
+  Tint, latest_start, max_options, min_options,
 }
 import ./script { Tick }
 import ./world { Id, Spot, columns, rows }
@@ -83,6 +83,19 @@ pub fn family(scene: Scene, clip: Clip) -> List<Id> {
 pub fn remove_clip(edit scene: Scene, id: Id) {
   doomed = family(scene, scene.clip(id) else return)
   scene.clips.retain(clip => not doomed.has(clip.id))
+}
+
+pub fn resize_clip(edit scene: Scene, id: Id, length: Tick) {
+  change_clip(edit scene, id, clip => clip.length = length.clamp(1, longest_clip))
+}
+
+// The likeliest lasting change to a thing, which is the opposite of how it starts.
+pub fn lasting_change(thing: Thing) -> Event {
+  if thing.kind == :supply {
+    return :transfer(Transfer { supply: thing.id, amount: 1, is_gift: true })
+  }
+
+  :switch(Switch { thing: thing.id, is_on: not thing.is_on })
 }
 
 // Moves a clip and its family as near to `start` as they can go.

@@ -6,13 +6,14 @@ import ./world { Id, Setting, Spot, World }
 pub const ticks_per_second = 10
 pub const latest_start = 600 * ticks_per_second
 pub const longest_clip = 120 * ticks_per_second
+pub const max_amount = 9999
 pub const min_options = 2
 pub const max_options = 4
 
 pub type Start = Int where 0 <= it <= latest_start, "must be from 0 to 600 seconds"
 pub type Length = Int where 1 <= it <= longest_clip, "must be from 0.1 to 120 seconds"
-pub type Amount = Int where 1 <= it <= 9999, "must be from 1 to 9999"
-pub type Stock = Int where 0 <= it <= 9999, "must be from 0 to 9999"
+pub type Amount = Int where 1 <= it <= max_amount, "must be from 1 to 9999"
+pub type Stock = Int where 0 <= it <= max_amount, "must be from 0 to 9999"
 
 // A key item is one of a kind, so it's either held or not. A supply is counted.
 pub table Kind | label: Str   | plural: Str {

@@ -1,6 +1,8 @@
 // The designer's scenes, which are saved in the browser, and what's worked out from the open one.
 import json { Json }
 import storage
+import extra/undo
+import widgets/toasts
 import ../rules/audit { Audit }
 import ../rules/compile { compile, flaw_in }
 import ../rules/examples
@@ -15,7 +17,16 @@ fn first_library() -> Library {
   Library { scenes: [examples.north_gate(), examples.vault()] }
 }
 
-live library = storage.slot("cutscenes", first_library())
+var history = undo.History<Library>.new(max_steps: 200)
+
+// The field that was last typed in. More typing there joins the same step of the history.
+var typing_in: Text? = none
+
+// Undo would erase what another tab has just saved, so the history is dropped when one does.
+live library = storage.slot("cutscenes", first_library(), on.outside_change: forget_history())
+
+pub live can_undo = @history.can_undo()
+pub live can_redo = @history.can_redo()
 
 pub live scene: Scene = @library.value.scenes[@library.value.open]
 
@@ -23,3 +34,42 @@ pub live scene: Scene = @library.value.scenes[@library.value.open]
 pub live script = compile(@scene) catch _ { panic("only sound scenes are kept") }
 pub live start = @scene.starting_world()
 pub live audit = Audit(@script, @start)
+
+// Edits the open scene. If that would leave it with a flaw, this says why and returns false.
+pub fn change(make_change: fn(edit Scene), field: Text? = none) -> ignorable Bool {
+  var changed = @scene
+  make_change(edit changed)
+  if flaw_in(changed) is some(flaw) {
+    toasts.show(flaw.message, kind: :error)
+    return false
+  }
+
+  var next = copy @library.value
+  next.scenes[next.open] = changed
+  save(next, field: field)
+  true
+}
+
+fn save(next: Library, field: Text? = none) {
+  if next == @library.value { return }
+  if field is none or field != @typing_in { @history.record(@library.value) }
+  @typing_in = field
+  @library.set(next)
+}
+
+pub fn go_back() {
+  var earlier = copy @library.value
+  if @history.undo(edit earlier) { @library.set(earlier) }
+  @typing_in = none
+}
+
+pub fn go_forward() {
+  var later = copy @library.value
+  if @history.redo(edit later) { @library.set(later) }
+  @typing_in = none
+}
+
+fn forget_history() {
+  @history.clear()
+  @typing_in = none
+}

@@ -83,6 +83,15 @@ pub fn go_to(branch: Picks, boundary: Boundary) {
   @wanted_playhead = Playhead.at(document.script, boundary.time, boundary.played)
 }
 
+// Goes to the moment when a clip starts, on a branch that plays it.
+pub fn show_clip(id: Id) {
+  at = document.script.cues.find_where(cue => cue.clip == id) else return
+  cue = document.script.cues[at]
+  var branch = copy @picks
+  for need in cue.needs { branch[need.choice] = need.option }
+  go_to(branch, Boundary { time: cue.time, played: at })
+}
+
 pub fn skip() {
   if not @can_skip { return }
   @is_playing = false

@@ -31,3 +31,5 @@
 }
 
 .needs-default { --tone: var(--asks); background: var(--asks); color: #241a05; font-weight: 600 }
+.clip:hover { filter: brightness(1.2) }
+.clip[aria-pressed=true] { z-index: 1; outline: 2px solid white }

@@ -6,6 +6,7 @@ import ../rules/tracks { Bar, Track, bars, track_of, tracks_of }
 import ../rules/wording
 import ../state/document
 import ../state/preview
+import ../state/selection
 import ./figure { ThingIcon, color_of }
 
 const lane_height = 25
@@ -82,6 +83,8 @@ view ClipBar(bar: Bar) {
     class.on-branch={bar.clip.only_after is not none}
     class.needs-default={@needs_default}
     aria-label="{bar.label}, at {wording.seconds(bar.clip.start)}{if @needs_default { ", needs a default" } else { "" }}"
+    aria-pressed={selection.id == bar.clip.id}
+    on.click={selection.select_clip(bar.clip.id)}
     style.left="{bar.left}px"
     style.width="{bar.width}px"
     style.top="{bar.lane * lane_height + 3}px"

@@ -37,3 +37,11 @@ pub fn branches(tab: BrowserTab) -> List<Text> { tab.texts(css(".branch")) }
 pub fn tally(tab: BrowserTab) -> List<Int> {
   tab.texts(css(".tally li")).map(text => text.cut(' ').0.to_int() else -1)
 }
+
+pub fn headline(tab: BrowserTab) -> Text { tab.texts(css(".headline")).join("") }
+
+// Types in a field that waits for Enter, such as a number.
+pub fn enter(tab: BrowserTab, field: Str, text: Str) {
+  tab.type(field, text)
+  tab.press("enter")
+}

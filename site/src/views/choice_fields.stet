@@ -1,0 +1,57 @@
+// The fields for a choice: its question, its answers, and the one that a skip takes.
+import ../rules/report
+import ../rules/scene { Choice, Option }
+import ../rules/wording
+import ../rules/world { Id }
+import ../state/document
+import ../state/selection { set_event }
+
+pub view ChoiceFields(id: Id, choice: Choice) {
+  fn rename(at: Size, label: Str) {
+    var renamed = choice
+    renamed.options[at].label = label
+    set_event(:choice(renamed), field: "answer {at}")
+  }
+
+  <input
+    id="words"
+    aria-label="Question"
+    placeholder="What's the question?"
+    value={choice.prompt}
+    on.input={set_event(:choice(Choice { ..choice, prompt: value }), field: "prompt")}
+  />
+  <div class="answers">
+    for at, option in choice.options {
+      <div class="answer">
+        <input
+          aria-label="Answer {at + 1}"
+          placeholder="Answer {at + 1}"
+          value={option.label}
+          on.input={rename(at, value)}
+        />
+      </div>
+    }
+  </div>
+  <label>
+    "A skip answers"
+    <select
+      value={choice.default}
+      on.change={set_event(:choice(Choice { ..choice, default: value }))}
+    >
+      <option value="">"No default"</option>
+      for option in choice.options {
+        <option value={option.id}>{wording.option_label(document.scene, option.id)}</option>
+      }
+    </select>
+  </label>
+  if document.audit.missing.get(id) is some(fork) {
+    <div class="stakes">
+      <b>"Pick a default. The answer changes the ending:"</b>
+      <ul>
+        for at, stake in report.stakes(document.scene, fork) key at { <li>{stake}</li> }
+      </ul>
+    </div>
+  } else if choice.default is none {
+    <p class="muted">"Every answer ends the same way, so this needs no default."</p>
+  }
+}

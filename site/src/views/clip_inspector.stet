@@ -1,0 +1,84 @@
+// The form for the clip that's selected.
+import icons { Icon }
+import ../rules/editing
+import ../rules/scene { Clip, Event }
+import ../rules/script { Tick }
+import ../rules/wording
+import ../state/document
+import ../state/selection
+import ./choice_fields { ChoiceFields }
+import ./event_fields { HoldFields, LastingFields, LineFields, WalkFields }
+
+// One unit of this is one tick.
+type Seconds = Decimal(1)
+
+fn heading(event: Event) -> Str {
+  match event {
+    :walk(_) => "Move"
+    :line(_) => "Line"
+    :choice(_) => "Choice"
+    :switch(_) | :transfer(_) => "Lasting change"
+    :hold(_) => "Temporary change"
+  }
+}
+
+pub view ClipInspector(clip: Clip) {
+  <div class="fields">
+    <header>
+      <button
+        class="ghost icon"
+        aria-label="Back to the cast"
+        data-tip="Back to the cast"
+        on.click={selection.clear()}
+      >
+        <Icon name={icons.arrow_left}/>
+      </button>
+      <h2>{heading(clip.event)}</h2>
+    </header>
+    match clip.event {
+      :walk(walk) => <WalkFields walk={walk}/>
+      :line(line) => <LineFields line={line}/>
+      :choice(choice) => <ChoiceFields id={clip.id} choice={choice}/>
+      :switch(_) | :transfer(_) => <LastingFields clip={clip}/>
+      :hold(hold) => <HoldFields hold={hold}/>
+    }
+    <BranchField clip={clip}/>
+    <div class="pair">
+      <TimeField label="Starts (seconds)" time={clip.start} on.set={selection.move_to(value)}/>
+      if clip.has_length() {
+        <TimeField label="Lasts (seconds)" time={clip.length} on.set={selection.set_length(value)}/>
+      }
+    </div>
+  </div>
+}
+
+view TimeField(label: Str, time: Tick, on.set: Tick) {
+  <label>
+    {label}
+    <input
+      type="number"
+      min="0"
+      step="0.1"
+      value={Seconds.units(time)}
+      on.change={on.set(value.units)}
+    />
+  </label>
+}
+
+view BranchField(clip: Clip) {
+  <label>
+    "Plays"
+    <select value={clip.only_after} on.change={selection.set_branch(value)}>
+      <option value="">"On every branch"</option>
+      for choice in editing.possible_parents(document.scene, clip) {
+        <optgroup label={wording.clip_label(document.scene, choice)}>
+          for option in choice.options() {
+            <option value={option.id}>
+              "Only after “{wording.option_label(document.scene, option.id)}”"
+            </option>
+          }
+        </optgroup>
+      }
+    </select>
+  </label>
+}

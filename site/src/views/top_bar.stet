@@ -1,0 +1,54 @@
+// The bar along the top: the scene's title, the overall verdict, and the page's commands.
+import icons { Icon }
+import ../state/document
+import ../state/selection
+
+pub view TopBar() {
+  <header>
+    <h1><Icon name={icons.clapperboard}/> "Safe to Skip"</h1>
+    <input
+      class="title"
+      aria-label="Scene title"
+      placeholder="Untitled scene"
+      value={document.scene.title}
+      on.input={document.change(scene => scene.title = value, field: "title")}
+    />
+    <Headline/>
+    <div class="commands">
+      <button
+        class="ghost icon"
+        aria-label="Undo"
+        data-tip="Undo"
+        disabled={not document.can_undo}
+        on.click={document.go_back()}
+      >
+        <Icon name={icons.undo_2}/>
+      </button>
+      <button
+        class="ghost icon"
+        aria-label="Redo"
+        data-tip="Redo"
+        disabled={not document.can_redo}
+        on.click={document.go_forward()}
+      >
+        <Icon name={icons.redo_2}/>
+      </button>
+    </div>
+  </header>
+}
+
+view Headline() {
+  live missing = document.audit.missing.keys()
+
+  <div class="headline" role="status">
+    if @missing.first() is some(first) {
+      <button class="unsafe" on.click={selection.select_clip(first)}>
+        <Icon name={icons.triangle_alert}/>
+        "{@missing.size.with_noun("choice needs", "choices need")} a default"
+        <Icon name={icons.arrow_right}/>
+      </button>
+    } else {
+      <span class="safe"><Icon name={icons.shield_check}/> "Safe to skip at any moment"</span>
+    }
+  </div>
+}
