@@ -1,6 +1,8 @@
 // The clip or the thing that's being edited, and the commands that act on it.
+import widgets/toasts
 import ../rules/editing
-import ../rules/scene { Clip, Event, Thing }
+import ../rules/staging { ms_per_tick }
+import ../rules/scene { Clip, Event, Scene, latest_start }
 import ../rules/script { Tick }
 import ../rules/world { Id }
 import ./document
@@ -41,4 +43,49 @@ pub fn set_branch(option: Id?) {
   chosen = @id else return
   document.change(scene => editing.set_branch(edit scene, chosen, option))
   preview.show_clip(chosen)
+}
+
+// Adds a clip at the playhead, on every branch.
+pub fn add_clip(event: Event) {
+  start = (preview.playhead.ms / ms_per_tick).clamp(0, latest_start)
+  insert(Clip { id: 0, start, event })
+  if event is :line(_) | :choice(_) { Window.focus("words") }
+}
+
+// The copy follows the original, on the same branch.
+pub fn duplicate() {
+  original = @clip else return
+  insert(Clip { ..original, start: (original.end() + 5).clamp(0, latest_start) })
+}
+
+fn insert(new_clip: Clip) {
+  var added = 0
+  if document.change(scene => added = editing.add_clip(edit scene, new_clip)) { select_clip(added) }
+}
+
+pub fn add_option() {
+  chosen = @id else return
+  document.change(scene => _ = editing.add_option(edit scene, chosen, ""))
+}
+
+pub fn remove_option(option: Id) {
+  delete(scene => editing.remove_option(edit scene, option), own_clips: 0)
+}
+
+pub fn remove() {
+  chosen = @clip?.id else return
+  delete(scene => editing.remove_clip(edit scene, chosen), own_clips: 1)
+  clear()
+}
+
+// Other clips may go too, even on branches that aren't showing, so this says how many did.
+fn delete(make_change: fn(edit Scene), own_clips: Int) {
+  before = document.scene.clips.size
+  document.change(make_change)
+  others = before - document.scene.clips.size - own_clips
+  if others > 0 {
+    toasts.show(
+      "Also deleted {others.with_noun("clip", "clips")} that depended on it. Undo brings everything back."
+    )
+  }
 }

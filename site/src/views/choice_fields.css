@@ -1,4 +1,5 @@
 .answers { display: grid; gap: 4px; padding-left: 8px; border-left: 2px solid var(--choice) }
+.link { justify-self: start; font-size: 12.5px }
 .answer { display: flex; gap: 2px }
 .answer input { flex: 1; min-width: 0 }
 

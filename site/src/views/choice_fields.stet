@@ -1,6 +1,7 @@
 // The fields for a choice: its question, its answers, and the one that a skip takes.
+import icons { Icon }
 import ../rules/report
-import ../rules/scene { Choice, Option }
+import ../rules/scene { Choice, max_options, min_options }
 import ../rules/wording
 import ../rules/world { Id }
 import ../state/document
@@ -29,7 +30,19 @@ pub view ChoiceFields(id: Id, choice: Choice) {
           value={option.label}
           on.input={rename(at, value)}
         />
+        if choice.options.size > min_options {
+          <button
+            class="ghost icon"
+            aria-label="Delete answer {at + 1}"
+            on.click={selection.remove_option(option.id)}
+          >
+            <Icon name={icons.x}/>
+          </button>
+        }
       </div>
+    }
+    if choice.options.size < max_options {
+      <button class="link" on.click={selection.add_option()}>"Add an answer"</button>
     }
   </div>
   <label>

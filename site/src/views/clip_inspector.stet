@@ -34,6 +34,22 @@ pub view ClipInspector(clip: Clip) {
         <Icon name={icons.arrow_left}/>
       </button>
       <h2>{heading(clip.event)}</h2>
+      <button
+        class="ghost icon"
+        aria-label="Duplicate"
+        data-tip="Duplicate"
+        on.click={selection.duplicate()}
+      >
+        <Icon name={icons.copy_icon}/>
+      </button>
+      <button
+        class="ghost icon"
+        aria-label="Delete"
+        data-tip="Delete"
+        on.click={selection.remove()}
+      >
+        <Icon name={icons.trash_2}/>
+      </button>
     </header>
     match clip.event {
       :walk(walk) => <WalkFields walk={walk}/>

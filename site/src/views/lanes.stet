@@ -7,6 +7,7 @@ import ../rules/wording
 import ../state/document
 import ../state/preview
 import ../state/selection
+import ./add_clip { AddClip }
 import ./figure { ThingIcon, color_of }
 
 const lane_height = 25
@@ -53,6 +54,7 @@ view TrackRow(track: Track, clips: List<Clip>, scale: F64) {
     <div class="row-head">
       <TrackIcon track={track}/>
       <span class="name">{@name}</span>
+      <AddClip track={track}/>
     </div>
     <div class="lanes" style.height="{@lanes * lane_height + 3}px">
       for bar in @placed key bar.clip.id { <ClipBar bar={bar}/> }
