@@ -114,6 +114,18 @@ pub fn move_with_the_rest(edit scene: Scene, id: Id, start: Tick) {
   )
 }
 
+// How a clip is being dragged: by itself, with all that follows it, or by its end.
+pub type Grip = body | with_the_rest | end
+
+pub fn drag_clip(edit scene: Scene, id: Id, grip: Grip, distance: Tick) {
+  clip = copy (scene.clip(id) else return)
+  match grip {
+    :body => move_clip(edit scene, id, clip.start + distance)
+    :with_the_rest => move_with_the_rest(edit scene, id, clip.start + distance)
+    :end => if clip.has_length() { resize_clip(edit scene, id, clip.length + distance) }
+  }
+}
+
 fn shift(edit scene: Scene, ids: [Id], wanted: Tick) {
   moving = scene.clips.filter(clip => ids.has(clip.id))
   least = moving.map(clip => earliest_start(scene, clip, ids) - clip.start).max() else return

@@ -34,6 +34,11 @@ pub fn move_to(start: Tick) {
   preview.show_clip(chosen)
 }
 
+pub fn drag(dragged: Id, grip: editing.Grip, distance: Tick) {
+  document.change(scene => editing.drag_clip(edit scene, dragged, grip, distance))
+  select_clip(dragged)
+}
+
 pub fn set_length(length: Tick) {
   chosen = @id else return
   document.change(scene => editing.resize_clip(edit scene, chosen, length))

@@ -17,6 +17,7 @@
   color: color-mix(in srgb, var(--tone) 35%, white);
   font-size: 12px;
   white-space: nowrap;
+  cursor: grab;
 }
 
 .clip span { overflow: hidden; text-overflow: ellipsis }
@@ -33,3 +34,4 @@
 .needs-default { --tone: var(--asks); background: var(--asks); color: #241a05; font-weight: 600 }
 .clip:hover { filter: brightness(1.2) }
 .clip[aria-pressed=true] { z-index: 1; outline: 2px solid white }
+.resizable::after { content: ""; position: absolute; inset: 0 0 0 auto; width: min(8px, 33%); cursor: ew-resize }
