@@ -34,6 +34,10 @@ pub fn add_thing(edit scene: Scene, kind: Kind) -> Id {
   id
 }
 
+pub fn replace_thing(edit scene: Scene, thing: Thing) {
+  if edit scene.things.first_where(it => it.id == thing.id) is some(found) { found = thing }
+}
+
 // The clips that are about the thing go with it.
 pub fn remove_thing(edit scene: Scene, id: Id) {
   scene.things.retain(thing => thing.id != id)

@@ -2,15 +2,23 @@
 import widgets/toasts
 import ../rules/editing
 import ../rules/staging { ms_per_tick }
-import ../rules/scene { Clip, Event, Scene, latest_start }
+import ../rules/scene { Clip, Event, Kind, Scene, Thing, Walk, latest_start }
 import ../rules/script { Tick }
-import ../rules/world { Id }
+import ../rules/world { Id, Spot }
 import ./document
 import ./preview
 
 pub var id: Id? = none
 
 pub live clip: Clip? = if @id is some(id) { document.scene.clip(id) } else { none }
+
+pub live thing: Thing? = if @id is some(id) { document.scene.thing(id) } else { none }
+
+// The spot that a click on the stage's floor would change.
+pub live spot: Spot? = match @clip?.event {
+  some(:walk(walk)) => walk.to
+  else => if @thing is some(thing) and thing.kind.is_on_stage() { thing.spot } else { none }
+}
 
 pub fn clear() { @id = none }
 
@@ -19,12 +27,18 @@ pub fn select_clip(chosen: Id) {
   preview.show_clip(chosen)
 }
 
+// A thing's form is about how it starts, so the preview goes back there.
+pub fn select_thing(chosen: Id) {
+  @id = chosen
+  preview.seek(0)
+}
+
 // `field` names a text field, so that a burst of typing there is one step to undo.
 pub fn set_event(event: Event, field: Str? = none) {
   chosen = @id else return
   document.change(
     scene => editing.change_clip(edit scene, chosen, it => it.event = event),
-    field: field.map(name => "{chosen} {name}"),
+    field: field_key(field),
   )
 }
 
@@ -48,6 +62,25 @@ pub fn set_branch(option: Id?) {
   chosen = @id else return
   document.change(scene => editing.set_branch(edit scene, chosen, option))
   preview.show_clip(chosen)
+}
+
+pub fn set_thing(changed: Thing, field: Str? = none) {
+  document.change(scene => editing.replace_thing(edit scene, changed), field: field_key(field))
+}
+
+fn field_key(field: Str?) -> Text? { "{try @id} {try field}" }
+
+// Sets where the selected move ends, or where the selected character or door starts.
+pub fn place(to: Spot) {
+  if @clip?.event is some(:walk(walk)) { set_event(:walk(Walk { ..walk, to })) }
+  if @thing is some(placed) { set_thing(Thing { ..placed, spot: to }) }
+}
+
+pub fn add_thing(kind: Kind) {
+  var added = 0
+  document.change(scene => added = editing.add_thing(edit scene, kind))
+  select_thing(added)
+  Window.focus("words")
 }
 
 // Adds a clip at the playhead, on every branch.
@@ -78,8 +111,13 @@ pub fn remove_option(option: Id) {
 }
 
 pub fn remove() {
-  chosen = @clip?.id else return
-  delete(scene => editing.remove_clip(edit scene, chosen), own_clips: 1)
+  chosen = @id else return
+  if @clip is none {
+    delete(scene => editing.remove_thing(edit scene, chosen), own_clips: 0)
+  } else {
+    delete(scene => editing.remove_clip(edit scene, chosen), own_clips: 1)
+  }
+
   clear()
 }
 

@@ -10,6 +10,7 @@ import ../state/document
 import ../state/preview
 import ../state/selection { add_clip }
 import ./figure { ThingIcon }
+import ./icon_button { IconButton }
 
 pub view AddClip(track: Track) {
   match track {
@@ -68,9 +69,7 @@ view TemporaryItems() {
 }
 
 view Plus(label: Str, on.click) {
-  <button class="ghost icon small" aria-label={label} data-tip={label} on.click={on.click()}>
-    <Icon name={icons.plus}/>
-  </button>
+  <IconButton class="small" label={label} icon={icons.plus} on.click={on.click()}/>
 }
 
 view PlusMenu(label: Str, children: view()) {

@@ -6,6 +6,7 @@ import ../rules/wording
 import ../rules/world { Id }
 import ../state/document
 import ../state/selection { set_event }
+import ./icon_button { IconButton }
 
 pub view ChoiceFields(id: Id, choice: Choice) {
   fn rename(at: Size, label: Str) {
@@ -31,13 +32,11 @@ pub view ChoiceFields(id: Id, choice: Choice) {
           on.input={rename(at, value)}
         />
         if choice.options.size > min_options {
-          <button
-            class="ghost icon"
-            aria-label="Delete answer {at + 1}"
+          <IconButton
+            label="Delete answer {at + 1}"
+            icon={icons.x}
             on.click={selection.remove_option(option.id)}
-          >
-            <Icon name={icons.x}/>
-          </button>
+          />
         }
       </div>
     }

@@ -1,5 +1,4 @@
 // The form for the clip that's selected.
-import icons { Icon }
 import ../rules/editing
 import ../rules/scene { Clip, Event }
 import ../rules/script { Tick }
@@ -8,6 +7,7 @@ import ../state/document
 import ../state/selection
 import ./choice_fields { ChoiceFields }
 import ./event_fields { HoldFields, LastingFields, LineFields, WalkFields }
+import ./inspector_header { InspectorHeader }
 
 // One unit of this is one tick.
 type Seconds = Decimal(1)
@@ -24,33 +24,7 @@ fn heading(event: Event) -> Str {
 
 pub view ClipInspector(clip: Clip) {
   <div class="fields">
-    <header>
-      <button
-        class="ghost icon"
-        aria-label="Back to the cast"
-        data-tip="Back to the cast"
-        on.click={selection.clear()}
-      >
-        <Icon name={icons.arrow_left}/>
-      </button>
-      <h2>{heading(clip.event)}</h2>
-      <button
-        class="ghost icon"
-        aria-label="Duplicate"
-        data-tip="Duplicate"
-        on.click={selection.duplicate()}
-      >
-        <Icon name={icons.copy_icon}/>
-      </button>
-      <button
-        class="ghost icon"
-        aria-label="Delete"
-        data-tip="Delete"
-        on.click={selection.remove()}
-      >
-        <Icon name={icons.trash_2}/>
-      </button>
-    </header>
+    <InspectorHeader title={heading(clip.event)}/>
     match clip.event {
       :walk(walk) => <WalkFields walk={walk}/>
       :line(line) => <LineFields line={line}/>

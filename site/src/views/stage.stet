@@ -2,9 +2,12 @@
 import ../rules/scene { Hold, Override, Thing }
 import ../rules/staging { Pose, pose_of }
 import ../rules/wording
+import ../rules/world { Spot }
 import ../state/document
 import ../state/preview
+import ../state/selection
 import ./figure { Figure }
+import ./floor_marks { FloorMarks }
 import ./overlays { Belongings, Gamepad, Question, Skipped, Subtitles }
 import ./scenery { Doorway, Scenery, height, wall_foot, width, x_of, y_of }
 
@@ -13,6 +16,13 @@ const close_up = 1.6
 live holds: List<Hold> = preview.state.held.filter_map(id => {
   if document.scene.clip(id)?.event is some(:hold(hold)) { hold } else { none }
 })
+
+// While something is being placed, the floor is marked out and the camera shows all of it.
+live spot_to_place: Spot? = if preview.is_playing or preview.is_skipping {
+  none
+} else {
+  selection.spot
+}
 
 fn is_in_force(override: Override) -> Bool { @holds.any(hold => hold.override == override) }
 
@@ -27,6 +37,7 @@ fn pose_now(character: Thing) -> Pose {
 
 // The point that a borrowed camera looks at.
 fn camera_target() -> (F64, F64)? {
+  if @spot_to_place is not none { return none }
   hold = try @holds.last_where(hold => hold.override == :camera)
   thing = try document.scene.thing(hold.focus else return (width / 2.0, wall_foot))
   if thing.kind == :door { return (x_of(F64(thing.spot.column)), wall_foot - 20.0) }
@@ -48,6 +59,7 @@ pub view Stage() {
         for character in document.scene.things_of(:character).sorted_by(it => pose_now(it).row) {
           <Character character={character} pose={pose_now(character)}/>
         }
+        if @spot_to_place is some(spot) { <FloorMarks chosen={spot}/> }
       </g>
     </svg>
     <Belongings/>

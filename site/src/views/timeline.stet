@@ -8,6 +8,7 @@ import ../rules/wording
 import ../state/document
 import ../state/preview
 import ./checks { Checks }
+import ./icon_button { IconButton }
 import ./lanes { Tracks }
 
 const max_zoom = 32
@@ -55,22 +56,20 @@ view Ruler(ticks: Int, scale: F64) {
   <div class="timeline-row">
     <div id="timeline-corner" class="row-head">
       <h2>"Timeline"</h2>
-      <button
-        class="ghost icon small"
-        aria-label="Zoom out"
+      <IconButton
+        class="small"
+        label="Zoom out"
+        icon={icons.zoom_out}
         disabled={@zoom == 1}
         on.click={@zoom /= 2}
-      >
-        <Icon name={icons.zoom_out}/>
-      </button>
-      <button
-        class="ghost icon small"
-        aria-label="Zoom in"
+      />
+      <IconButton
+        class="small"
+        label="Zoom in"
+        icon={icons.zoom_in}
         disabled={@zoom == max_zoom}
         on.click={@zoom *= 2}
-      >
-        <Icon name={icons.zoom_in}/>
-      </button>
+      />
     </div>
     <div class="ruler">
       for n in 0..(ticks - step / 2).ceil_div(step) {

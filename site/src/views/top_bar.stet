@@ -2,6 +2,7 @@
 import icons { Icon }
 import ../state/document
 import ../state/selection
+import ./icon_button { IconButton }
 
 pub view TopBar() {
   <header>
@@ -15,24 +16,18 @@ pub view TopBar() {
     />
     <Headline/>
     <div class="commands">
-      <button
-        class="ghost icon"
-        aria-label="Undo"
-        data-tip="Undo"
+      <IconButton
+        label="Undo"
+        icon={icons.undo_2}
         disabled={not document.can_undo}
         on.click={document.go_back()}
-      >
-        <Icon name={icons.undo_2}/>
-      </button>
-      <button
-        class="ghost icon"
-        aria-label="Redo"
-        data-tip="Redo"
+      />
+      <IconButton
+        label="Redo"
+        icon={icons.redo_2}
         disabled={not document.can_redo}
         on.click={document.go_forward()}
-      >
-        <Icon name={icons.redo_2}/>
-      </button>
+      />
     </div>
   </header>
 }

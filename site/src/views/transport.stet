@@ -3,17 +3,11 @@ import icons { Icon }
 import ../rules/staging { ms_per_tick }
 import ../rules/wording { seconds }
 import ../state/preview
+import ./icon_button { IconButton }
 
 pub view Transport() {
   <div class="transport">
-    <button
-      class="ghost icon"
-      aria-label="Back to the start"
-      data-tip="Back to the start"
-      on.click={preview.seek(0)}
-    >
-      <Icon name={icons.rotate_ccw}/>
-    </button>
+    <IconButton label="Back to the start" icon={icons.rotate_ccw} on.click={preview.seek(0)}/>
     <button class="play" on.click={preview.play_or_pause()}>
       if preview.is_playing {
         <Icon name={icons.pause}/> "Pause"
