@@ -7,6 +7,7 @@ import ../rules/audit { Audit }
 import ../rules/compile { compile, flaw_in }
 import ../rules/examples
 import ../rules/scene { Scene }
+import ../rules/wording
 
 // Only a scene that compiles is ever kept, so the rest of the page can rely on having a script.
 type SoundScene = Scene where flaw_in(it) is none
@@ -28,12 +29,24 @@ live library = storage.slot("cutscenes", first_library(), on.outside_change: for
 pub live can_undo = @history.can_undo()
 pub live can_redo = @history.can_redo()
 
+pub live titles = @library.value.scenes.map(scene => wording.title(scene))
+pub live open_index: Int = @library.value.open
 pub live scene: Scene = @library.value.scenes[@library.value.open]
 
 // These are separate steps so that a change of words alone doesn't run the checks again.
 pub live script = compile(@scene) catch _ { panic("only sound scenes are kept") }
 pub live start = @scene.starting_world()
 pub live audit = Audit(@script, @start)
+
+task report_unreadable {
+  run while @library.is_unreadable
+
+  toasts.show(
+    "Your saved scenes couldn't be read, so these are the examples.",
+    kind: :error,
+    duration: 0s,
+  )
+}
 
 // Edits the open scene. If that would leave it with a flaw, this says why and returns false.
 pub fn change(make_change: fn(edit Scene), field: Text? = none) -> ignorable Bool {
@@ -48,6 +61,24 @@ pub fn change(make_change: fn(edit Scene), field: Text? = none) -> ignorable Boo
   next.scenes[next.open] = changed
   save(next, field: field)
   true
+}
+
+// Looking at another scene isn't a step to undo.
+pub fn open(index: Size) {
+  @library.set(Library { ..@library.value, open: index })
+  @typing_in = none
+}
+
+pub fn add(added: Scene) {
+  save(Library { scenes: @library.value.scenes + [added], open: @library.value.scenes.size })
+}
+
+// There's always a scene to work on, so the last one gives way to a blank.
+pub fn remove_open_scene() {
+  var scenes = @library.value.scenes
+  _ = scenes.remove(@open_index)
+  if scenes.is_empty() { scenes.push(examples.blank()) }
+  save(Library { open: min(@open_index, scenes.size - 1), scenes })
 }
 
 fn save(next: Library, field: Text? = none) {

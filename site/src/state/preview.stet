@@ -73,6 +73,11 @@ pub fn seek(ms: Int) {
   @wanted_playhead = Playhead { ms: ms.clamp(0, @length_ms) }
 }
 
+pub fn reset() {
+  @wanted_picks.clear()
+  seek(0)
+}
+
 pub fn show_branch(branch: Picks) {
   @wanted_picks = branch
   seek(@playhead.ms)

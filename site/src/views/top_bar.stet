@@ -3,6 +3,7 @@ import icons { Icon }
 import ../state/document
 import ../state/selection
 import ./icon_button { IconButton }
+import ./scene_menu { SceneMenus }
 
 pub view TopBar() {
   <header>
@@ -28,6 +29,7 @@ pub view TopBar() {
         disabled={not document.can_redo}
         on.click={document.go_forward()}
       />
+      <SceneMenus/>
     </div>
   </header>
 }

@@ -1,0 +1,71 @@
+import test_tabs { BrowserTab, css, open_blank_tab, open_tab, role, wait }
+import ./reading { branches, clock, headline, scrub, to_apply }
+
+with test_tabs
+
+fn pick(tab: BrowserTab, menu: Str, item: Str) {
+  tab.click(menu)
+  tab.click(item)
+}
+
+fn import_text(tab: BrowserTab, text: Str) {
+  tab.add_file("scene.json", "application/json", text.bytes)
+  tab.type(css("input[type=file]"), "scene.json")
+  wait(1s)
+}
+
+test "another scene opens at its start, with nothing selected" {
+  tab = open_tab("/")
+  tab.click("Give Brass key, at 8.8s")
+  pick(tab, "Scenes", "The Queen's Vault")
+  expect clock(tab) == "0.0s / 17.6s" and tab.is_visible("Cast and props")
+  expect branches(tab)
+    == ["Joke › Trade", "Joke › Grab the opal", "Bow › Trade", "Bow › Grab the opal"]
+  expect headline(tab) == "Safe to skip at any moment"
+  expect tab.texts(css(".choices small")) == ["Every answer ends the same", "“Trade”, by default"]
+}
+
+test "deleting every scene leaves a blank one, and Undo brings them back" {
+  tab = open_tab("/")
+  pick(tab, "Scenes", "Delete this scene")
+  pick(tab, "Scenes", "Delete this scene")
+  expect tab.value("Scene title") == "Untitled scene" and to_apply(tab) == []
+  tab.click("Undo")
+  tab.click("Undo")
+  expect tab.value("Scene title") == "The North Gate"
+}
+
+test "an exported scene is imported beside the others" {
+  tab = open_tab("/")
+  pick(tab, "Export", "Scene, to edit later")
+  expect tab.downloads().map(file => file.name) == ["the-north-gate.scene.json"]
+
+  import_text(tab, tab.downloads()[0].text().replace("The North Gate", "Imported"))
+  tab.click("Scenes")
+  expect tab.texts(role(:menuitemradio)) == ["The North Gate", "The Queen's Vault", "Imported"]
+}
+
+test "a file that isn't a scene changes nothing" {
+  tab = open_tab("/")
+  import_text(tab, "hello")
+  expect tab.has_text(css(".toasts"), "That file can't be opened.") and tab.is_disabled("Undo")
+}
+
+test "the skip lists can't be exported until the choice has a default" {
+  tab = open_tab("/")
+  pick(tab, "Export", "Skip lists, for your game")
+  expect tab.downloads().is_empty()
+  tab.type("A skip answers", "A favor")
+  pick(tab, "Export", "Skip lists, for your game")
+  expect tab.downloads().map(file => file.name) == ["the-north-gate.skips.json"]
+}
+
+test "saved text that makes no sense gives way to the examples" {
+  tab = open_tab("/")
+  tab.type("Scene title", "Mine")
+  saved = tab.stored(:local, "cutscenes") else ""
+  tab.store(:local, "cutscenes", saved.replace(`"only_after":21`, `"only_after":999`))
+  tab.reload()
+  expect tab.value("Scene title") == "The North Gate"
+  expect tab.has_text(css(".toasts"), "couldn't be read")
+}
