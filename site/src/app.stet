@@ -1,9 +1,12 @@
+import widgets/shortcuts
 import widgets/toasts
 import widgets/tooltips
+import ./state/commands
 import ./state/selection
 import ./views/cast { Cast }
 import ./views/clip_inspector { ClipInspector }
 import ./views/top_bar { TopBar }
+import ./views/help { Help }
 import ./views/skip_report { SkipReport }
 import ./views/stage { Stage }
 import ./views/thing_inspector { ThingInspector }
@@ -11,7 +14,12 @@ import ./views/timeline { Timeline }
 import ./views/transport { Transport }
 
 view Page() {
-  <div class="editor dark">
+  var keys = shortcuts.Listener()
+
+  <div
+    class="editor dark"
+    on.keydown={if @keys.press(event, commands.all) is some(command) { commands.run(command) }}
+  >
     <TopBar/>
     <main>
       <section class="panel inspector" aria-label="Inspector">
@@ -30,6 +38,7 @@ view Page() {
       <Timeline/>
       <div class="panel findings"><SkipReport/></div>
     </main>
+    if commands.shows_help { <Help/> }
     <toasts.ToastList/>
     <tooltips.Tooltips/>
   </div>

@@ -1,5 +1,5 @@
 // The preview: which branch is showing, and how far into it the playhead is.
-import ../rules/audit { Boundary, duration }
+import ../rules/audit { Boundary, boundaries, duration }
 import ../rules/branches { settle_picks }
 import ../rules/script { Picks }
 import ../rules/staging { Playhead, clips_on, ms_per_tick }
@@ -86,6 +86,24 @@ pub fn show_branch(branch: Picks) {
 pub fn go_to(branch: Picks, boundary: Boundary) {
   show_branch(branch)
   @wanted_playhead = Playhead.at(document.script, boundary.time, boundary.played)
+}
+
+pub fn step_forward() {
+  ahead = boundaries(document.script, @picks).first_where(it => progress_at(it) > progress())
+  if ahead is some(boundary) { go_to(@picks, boundary) } else { seek(@length_ms) }
+}
+
+pub fn step_back() {
+  behind = boundaries(document.script, @picks).last_where(it => progress_at(it) < progress())
+  go_to(@picks, behind else return)
+}
+
+// The time alone can't tell before a choice from after it, so the cues that have played count too.
+fn progress() -> (Int, Int) { (@playhead.ms, @played) }
+
+fn progress_at(boundary: Boundary) -> (Int, Int) {
+  there = Playhead.at(document.script, boundary.time, boundary.played)
+  (there.ms, there.cues_played(document.script, @picks))
 }
 
 // Goes to the moment when a clip starts, on a branch that plays it.

@@ -1,5 +1,6 @@
 // The bar along the top: the scene's title, the overall verdict, and the page's commands.
 import icons { Icon }
+import ../state/commands
 import ../state/document
 import ../state/selection
 import ./icon_button { IconButton }
@@ -30,6 +31,11 @@ pub view TopBar() {
         on.click={document.go_forward()}
       />
       <SceneMenus/>
+      <IconButton
+        label="Help"
+        icon={icons.circle_question_mark}
+        on.click={commands.set_help(true)}
+      />
     </div>
   </header>
 }

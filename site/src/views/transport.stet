@@ -8,6 +8,7 @@ import ./icon_button { IconButton }
 pub view Transport() {
   <div class="transport">
     <IconButton label="Back to the start" icon={icons.rotate_ccw} on.click={preview.seek(0)}/>
+    <IconButton label="Previous boundary" icon={icons.chevron_left} on.click={preview.step_back()}/>
     <button class="play" on.click={preview.play_or_pause()}>
       if preview.is_playing {
         <Icon name={icons.pause}/> "Pause"
@@ -15,6 +16,7 @@ pub view Transport() {
         <Icon name={icons.play}/> "Watch"
       }
     </button>
+    <IconButton label="Next boundary" icon={icons.chevron_right} on.click={preview.step_forward()}/>
     <span class="clock">
       <b>{seconds(preview.playhead.ms / ms_per_tick)}</b>
       " / {seconds(preview.length_ms / ms_per_tick)}"
