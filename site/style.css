@@ -29,9 +29,15 @@ h3 {
   text-transform: uppercase;
 }
 
+/* The stage takes what height the timeline leaves, and the side panels share the spare width. */
+.editor {
+  --stage-width: max(560px, (100dvh - 510px) * 16 / 9);
+  --columns: minmax(290px, 1fr) minmax(0, var(--stage-width)) minmax(370px, 1fr);
+}
+
 .editor main {
   display: grid;
-  grid-template: "inspector theater findings" auto "timeline timeline findings" 1fr / 290px minmax(0, 1fr) 370px;
+  grid-template: "inspector theater findings" auto "timeline timeline findings" 1fr / var(--columns);
   gap: 10px;
   padding: 10px;
 }
@@ -39,7 +45,7 @@ h3 {
 .panel { min-width: 0; padding: 14px; border: 1px solid var(--border); border-radius: var(--radius); background: var(--card) }
 .theater { grid-area: theater; display: grid; align-content: start; gap: 8px }
 .findings { grid-area: findings }
-.timeline { grid-area: timeline; align-self: start; padding: 0; overflow: hidden; container-type: inline-size }
+.timeline { grid-area: timeline; align-self: start; padding: 0; overflow: hidden }
 
 /* A row of the timeline has a head that stays put, and then a part that scrolls. */
 .timeline-row { display: grid; grid-template-columns: var(--head) var(--width) }
@@ -68,3 +74,16 @@ h3 {
 .fields p { margin: 0 }
 .fields label { gap: 3px }
 .pair { display: grid; grid-template-columns: repeat(2, minmax(0, 1fr)); gap: 8px }
+
+@media (width < 1180px) {
+  .editor main {
+    grid-template: "inspector theater" "timeline timeline" "findings findings" / 290px minmax(0, 1fr);
+  }
+
+  .inspector { min-height: 360px }
+}
+
+@media (width < 760px) {
+  .editor main { grid-template: "theater" "timeline" "inspector" "findings" / minmax(0, 1fr) }
+  .inspector { contain: none; min-height: 0 }
+}

@@ -51,3 +51,20 @@ test "random use never breaks the page" {
   set_time_limit(120s)
   open_tab("/").run_random_steps(80)
 }
+
+test "the page fits a phone, a tablet and a laptop" {
+  tab = open_tab("/")
+  tab.resize(each(360, 800, 1280), 800)
+  tab.click("1 choice needs a default")
+  expect not tab.overflows_horizontally(css("html"))
+    and not tab.overflows_horizontally(css(".endings"))
+}
+
+test "a zoomed timeline scrolls to the playhead" {
+  tab = open_tab("/")
+  tab.click("Zoom in")
+  tab.click("Zoom in")
+  tab.click("1 choice needs a default")
+  (playhead, frame) = (tab.bounding_box(css(".playhead")), tab.bounding_box(css("#timeline")))
+  expect frame.x + 210.0 < playhead.x < frame.x + frame.width
+}

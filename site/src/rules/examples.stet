@@ -72,7 +72,7 @@ pub fn north_gate() -> Scene {
   ]
   bluffing: List<Clip> = [
     at(50, says(wren, "Stand aside. I'm the royal inspector of gates."), length: 28),
-    at(60, walk(moth, 7, 3), length: 22),
+    at(60, walk(moth, 3, 2), length: 22),
     at(80, says(moth, "He won't buy that. But I have a spare key…"), length: 28),
     at(108, asks("What do you offer Moth?", [(favor, "A favor"), (buy, "Eight coins")], none)),
   ]

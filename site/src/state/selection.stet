@@ -44,7 +44,7 @@ pub fn set_event(event: Event, field: Str? = none) {
 
 pub fn move_to(start: Tick) {
   chosen = @id else return
-  document.change(scene => editing.move_clip(edit scene, chosen, start))
+  document.change(scene => editing.move_clip(edit scene, chosen, start), field: field_key("start"))
   preview.show_clip(chosen)
 }
 
@@ -55,7 +55,10 @@ pub fn drag(dragged: Id, grip: editing.Grip, distance: Tick) {
 
 pub fn set_length(length: Tick) {
   chosen = @id else return
-  document.change(scene => editing.resize_clip(edit scene, chosen, length))
+  document.change(
+    scene => editing.resize_clip(edit scene, chosen, length),
+    field: field_key("length"),
+  )
 }
 
 pub fn set_branch(option: Id?) {

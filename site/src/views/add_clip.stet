@@ -49,10 +49,13 @@ view LastingItems() {
   live things = document.scene.things.filter(thing => thing.kind != :character)
 
   for thing in @things {
-    event = editing.lasting_change(thing)
     <menus.MenuItem on.click={add_clip(editing.lasting_change(thing))}>
       <ThingIcon thing={thing}/>
-      {wording.clip_label(document.scene, Clip { id: 0, start: 0, event })}
+      {wording.clip_label(document.scene, Clip {
+        id: 0,
+        start: 0,
+        event: editing.lasting_change(thing),
+      })}
     </menus.MenuItem>
   }
   if @things.is_empty() {

@@ -47,6 +47,8 @@ test "a new choice needs a default only once something hangs on it" {
 test "a choice that would make too many branches is refused" {
   tab = open_tab("/")
   for _ in 0..5 { tab.click("Add a choice") }
+  expect branches(tab).size == 6
+  tab.click("Show all 48 branches")
   expect branches(tab).size == 48
   expect tab.has_text(css(".toasts"), "at most 64 branches")
 }

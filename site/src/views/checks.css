@@ -1,18 +1,14 @@
-.heading { border-block: 1px solid var(--border) }
-
-/* The heading stays in view while the timeline scrolls sideways. */
-.pinned {
-  position: sticky;
-  left: 0;
-  z-index: 3;
+header {
   display: flex;
   flex-wrap: wrap;
   align-items: center;
   gap: 6px 14px;
-  width: 100cqw;
-  padding: 4px 10px;
-  background: color-mix(in srgb, white 3%, var(--card));
+  padding: 4px 4px 4px 10px;
+  border-bottom: 1px solid var(--border);
 }
+
+.strips { border-block: 1px solid var(--border) }
+.more { position: sticky; left: 0; margin: 2px 0; padding-left: 38px; font-size: 12.5px }
 
 h2 { min-width: 196px; font-size: 1rem }
 .segmented { margin-left: auto }
@@ -27,7 +23,7 @@ i { width: 10px; height: 10px; border-radius: 2px; background: var(--fill) }
 .differs { --fill: repeating-linear-gradient(45deg, var(--differs) 0 2px, #a8342c 2px 4px) }
 
 .branch { display: flex; align-items: center; justify-content: start; gap: 8px; width: 100%; min-width: 0; height: 26px; color: var(--muted-foreground) }
-.branch span { overflow: hidden; text-overflow: ellipsis }
+.branch span { overflow: hidden; text-overflow: ellipsis; white-space: nowrap }
 .branch::before { content: ""; flex: none; width: 12px; height: 12px; margin-inline: 5px 3px; border: 1.5px solid; border-radius: 50% }
 .showing .branch { background: none; color: var(--foreground); font-weight: 600 }
 .showing .branch::before { border: 4px solid var(--choice) }

@@ -15,31 +15,46 @@ fn count(verdict: Verdict) -> Int {
   checking.strips.sum(strip => strip.checks.count(check => check.verdict == verdict))
 }
 
-pub view Checks(scale: F64) {
-  <div class="heading">
-    <div class="pinned">
-      <h2>"Skipping on each branch"</h2>
-      <ul class="tally" aria-label="Skip points">
-        for verdict in Verdict.all {
-          <li><i class={verdict.name}></i> "{count(verdict)} {describe(verdict)}"</li>
-        }
-      </ul>
-      <div class="segmented" role="group" aria-label="Way of skipping to check">
-        for method in Method.all {
-          <button
-            class="small"
-            aria-pressed={checking.method == method}
-            data-tip={method.meaning}
-            on.click={checking.choose_method(method)}
-          >
-            {method.label}
-          </button>
-        }
-      </div>
+pub view Tally() {
+  <header>
+    <h2>"Every place to skip"</h2>
+    <ul class="tally" aria-label="Skip points">
+      for verdict in Verdict.all {
+        <li><i class={verdict.name}></i> "{count(verdict)} {describe(verdict)}"</li>
+      }
+    </ul>
+    <div class="segmented" role="group" aria-label="Way of skipping to check">
+      for method in Method.all {
+        <button
+          class="small"
+          aria-pressed={checking.method == method}
+          data-tip={method.meaning}
+          on.click={checking.choose_method(method)}
+        >
+          {method.label}
+        </button>
+      }
     </div>
-  </div>
+  </header>
+}
+
+// More strips than this would push the tracks out of sight, so the rest wait to be asked for.
+const usual_strips = 6
+
+pub view Strips(scale: F64) {
+  var shows_all = false
+
   <div class="strips">
-    for at, strip in checking.strips key at { <BranchStrip strip={strip} scale={scale}/> }
+    for at, strip in checking.strips key at {
+      if @shows_all or at < usual_strips or strip.picks == preview.picks {
+        <BranchStrip strip={strip} scale={scale}/>
+      }
+    }
+    if checking.strips.size > usual_strips {
+      <button class="link more" on.click={@shows_all = not @shows_all}>
+        if @shows_all { "Show fewer branches" } else { "Show all {checking.strips.size} branches" }
+      </button>
+    }
   </div>
 }
 

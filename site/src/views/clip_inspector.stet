@@ -8,9 +8,7 @@ import ../state/selection
 import ./choice_fields { ChoiceFields }
 import ./event_fields { HoldFields, LastingFields, LineFields, WalkFields }
 import ./inspector_header { InspectorHeader }
-
-// One unit of this is one tick.
-type Seconds = Decimal(1)
+import ./number_field { NumberField }
 
 fn heading(event: Event) -> Str {
   match event {
@@ -45,13 +43,7 @@ pub view ClipInspector(clip: Clip) {
 view TimeField(label: Str, time: Tick, on.set: Tick) {
   <label>
     {label}
-    <input
-      type="number"
-      min="0"
-      step="0.1"
-      value={Seconds.units(time)}
-      on.change={on.set(value.units)}
-    />
+    <NumberField units={time} places={1} on.set={on.set(value)}/>
   </label>
 }
 

@@ -96,3 +96,15 @@ test "an edit in another tab shows, and can't be undone from this one" {
   other.type("Scene title", "Theirs")
   expect tab.value("Scene title") == "Theirs" and tab.is_disabled("Undo")
 }
+
+test "a half-typed time is left alone until it's finished, and a blank one changes nothing" {
+  tab = open_tab("/")
+  tab.click("Give Brass key, at 8.8s")
+  tab.type("Starts (seconds)", "1")
+  expect tab.value("Starts (seconds)") == "1"
+  tab.type("Starts (seconds)", "12.34")
+  enter(tab, "Starts (seconds)", "")
+  expect tab.value("Starts (seconds)") == "12.3" and tab.is_visible("Give Brass key, at 12.3s")
+  tab.click("Undo")
+  expect tab.value("Starts (seconds)") == "8.8"
+}

@@ -5,6 +5,7 @@ import ../rules/wording
 import ../rules/world { Id, Spot, columns, rows }
 import ../state/document
 import ../state/selection { set_event }
+import ./number_field { NumberField }
 
 view ThingOptions(things: List<Thing>) {
   for thing in things { <option value={thing.id}>{wording.name(thing)}</option> }
@@ -94,13 +95,13 @@ view TransferFields(transfer: Transfer) {
     off_label="Take"
     on.pick={set_event(:transfer(Transfer { ..transfer, is_gift: value }))}
   />
-  <input
-    type="number"
+  <NumberField
     aria-label="How many"
-    min="1"
-    max={max_amount}
-    value={Int(transfer.amount)}
-    on.change={set_event(:transfer(Transfer { ..transfer, amount: value.clamp(1, max_amount) }))}
+    units={transfer.amount}
+    on.set={set_event(
+      :transfer(Transfer { ..transfer, amount: value.clamp(1, max_amount) }),
+      field: "amount",
+    )}
   />
 }
 

@@ -23,6 +23,7 @@ pub view FloorMarks(chosen: Spot) {
 view Mark(spot: Spot, chosen: Spot) {
   <g
     class="mark"
+    role="presentation"
     class.chosen={spot == chosen}
     data-spot={spot_name(spot)}
     transform="translate({x_of(F64(spot.column))} {y_of(F64(spot.row))})"
@@ -30,6 +31,8 @@ view Mark(spot: Spot, chosen: Spot) {
   >
     <rect x="-27" y="-14" width="54" height="28"/>
     <ellipse rx="17" ry="7"/>
-    if spot == chosen { <path d="M0 0c-12-16-11-28 0-28s12 12 0 28z"/> }
+    if spot == chosen and selection.clip is not none {
+      <path d="M0 0c-12-16-11-28 0-28s12 12 0 28z"/>
+    }
   </g>
 }

@@ -60,6 +60,7 @@
 }
 
 .subtitles .skipped { outline: 1px solid var(--same) }
+.hint { color: #cfd3e6; font-size: 0.85em }
 .narration { font-style: italic }
 
 .question {

@@ -6,6 +6,7 @@ import ../rules/wording
 import ../rules/world { Id, World }
 import ../state/document
 import ../state/preview
+import ../state/selection
 import ./figure { ThingIcon, color_of }
 
 fn is_carried(thing: Thing, world: World) -> Bool {
@@ -42,8 +43,24 @@ pub view Gamepad() {
   </div>
 }
 
+fn hint() -> Str? {
+  if preview.is_playing { return none }
+  if selection.clip?.event is some(:walk(_)) {
+    return "Click the floor to set where this move ends."
+  }
+
+  if selection.spot is not none { return "Click the floor to set the starting place." }
+  if preview.playhead.ms > 0 or selection.id is not none { return none }
+  if document.scene.clips.is_empty() {
+    return "Nothing happens yet. Press a track's + to add a clip."
+  }
+
+  "Watch the scene, and skip whenever you like. It should end the same way."
+}
+
 pub view Subtitles() {
   <div class="subtitles">
+    if hint() is some(text) { <p class="hint">{text}</p> }
     for clip in preview.started_clips {
       :line(line) = clip.event else continue
       if not is_running(clip, preview.playhead.ms) { continue }

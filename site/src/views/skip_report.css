@@ -1,5 +1,5 @@
-.report { display: grid; grid-template-columns: minmax(0, 1fr); align-content: start; gap: 14px }
-header { display: flex; flex-wrap: wrap; align-items: center; justify-content: space-between; gap: 8px }
+.report { display: grid; grid-template-columns: repeat(auto-fit, minmax(min(100%, 330px), 1fr)); align-content: start; gap: 14px 24px }
+header { grid-column: 1 / -1; display: flex; flex-wrap: wrap; align-items: center; justify-content: space-between; gap: 8px }
 h2 { font-variant-numeric: tabular-nums }
 p { margin: 0 }
 

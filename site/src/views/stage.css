@@ -37,3 +37,7 @@ text {
 @media (prefers-reduced-motion: reduce) {
   .camera { transition: none }
 }
+
+@container (width < 480px) {
+  text { font-size: 20px }
+}

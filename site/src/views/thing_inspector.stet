@@ -5,6 +5,7 @@ import ../state/selection { set_thing }
 import ./event_fields { SpotFields }
 import ./figure { ThingIcon }
 import ./inspector_header { InspectorHeader }
+import ./number_field { NumberField }
 
 pub view ThingInspector(thing: Thing) {
   <div class="fields">
@@ -57,12 +58,9 @@ pub view ThingInspector(thing: Thing) {
     if thing.kind == :supply {
       <label>
         "The player has"
-        <input
-          type="number"
-          min="0"
-          max={max_amount}
-          value={Int(thing.stock)}
-          on.change={set_thing(Thing { ..thing, stock: value.clamp(0, max_amount) })}
+        <NumberField
+          units={thing.stock}
+          on.set={set_thing(Thing { ..thing, stock: value.clamp(0, max_amount) }, field: "stock")}
         />
       </label>
     }

@@ -1,6 +1,6 @@
 .scroller { overflow-x: auto; scrollbar-width: thin }
 .sheet { --head: 210px; position: relative; width: calc(var(--head) + var(--width)); min-width: 100%; overflow: clip }
-h2 { margin-right: auto; font-size: 1rem }
+h3 { margin: 0 auto 0 0 }
 
 .ruler { position: relative; height: 32px; background: rgb(255 255 255 / 0.03) }
 
@@ -37,6 +37,5 @@ input::-moz-range-thumb { width: 1px; border: 0 }
 }
 
 @media (width < 700px) {
-  .sheet { --head: 136px }
-  h2 { font-size: 12px }
+  .sheet { --head: 150px }
 }

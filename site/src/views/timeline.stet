@@ -1,4 +1,5 @@
 // The timeline: a ruler, the tracks of the branch that's showing, and the checks of every branch.
+import browser
 import icons { Icon }
 import page
 import ../rules/staging { ms_per_tick }
@@ -7,7 +8,7 @@ import ../rules/scene { ticks_per_second }
 import ../rules/wording
 import ../state/document
 import ../state/preview
-import ./checks { Checks }
+import ./checks { Strips, Tally }
 import ./icon_button { IconButton }
 import ./lanes { Tracks }
 
@@ -23,6 +24,7 @@ pub view Timeline() {
   live ticks = span(document.scene)
   live width = max(@room, least_width) * F64(@zoom)
   live scale = @width / F64(@ticks)
+  live playhead_x = F64(preview.playhead.ms) / F64(ms_per_tick) * @scale
 
   task measure {
     loop {
@@ -35,16 +37,24 @@ pub view Timeline() {
     }
   }
 
+  task keep_playhead_in_view {
+    restart on preview.playhead.ms, @zoom
+
+    await next_draw()
+    scroller = browser.document.element("div#timeline")
+    if not (0.0 <= @playhead_x - scroller.scroll_left <= @room) {
+      scroller.scroll_left = @playhead_x - @room / 4.0
+    }
+  }
+
   <section class="panel timeline" aria-label="Timeline">
+    <Tally/>
     <div id="timeline" class="scroller">
       <div class="sheet" style.--width="{@width}px">
         <Ruler ticks={@ticks} scale={@scale}/>
+        <Strips scale={@scale}/>
         <Tracks scale={@scale}/>
-        <Checks scale={@scale}/>
-        <div
-          class="playhead"
-          style.translate="{F64(preview.playhead.ms) / F64(ms_per_tick) * @scale}px"
-        ></div>
+        <div class="playhead" style.translate="{@playhead_x}px"></div>
       </div>
     </div>
   </section>
@@ -55,7 +65,7 @@ view Ruler(ticks: Int, scale: F64) {
 
   <div class="timeline-row">
     <div id="timeline-corner" class="row-head">
-      <h2>"Timeline"</h2>
+      <h3>"Branches"</h3>
       <IconButton
         class="small"
         label="Zoom out"

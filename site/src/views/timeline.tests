@@ -12,7 +12,7 @@ test "the tracks show the clips of the branch that's picked" {
 
   tab.click("Show Bluff › Eight coins")
   expect track(tab, "Lasting") == ["Take 8 Coins", "Give Brass key", "Open North gate"]
-  expect track(tab, "Moth") == ["To H4"]
+  expect track(tab, "Moth") == ["To D3"]
   expect tab.is_visible("What do you offer Moth?, at 10.8s, needs a default")
 }
 

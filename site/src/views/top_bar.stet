@@ -9,14 +9,16 @@ import ./scene_menu { SceneMenus }
 pub view TopBar() {
   <header>
     <h1><Icon name={icons.clapperboard}/> "Safe to Skip"</h1>
-    <input
-      class="title"
-      aria-label="Scene title"
-      placeholder="Untitled scene"
-      value={document.scene.title}
-      on.input={document.change(scene => scene.title = value, field: "title")}
-    />
-    <Headline/>
+    <div class="middle">
+      <input
+        class="title"
+        aria-label="Scene title"
+        placeholder="Untitled scene"
+        value={document.scene.title}
+        on.input={document.change(scene => scene.title = value, field: "title")}
+      />
+      <Headline/>
+    </div>
     <div class="commands">
       <IconButton
         label="Undo"

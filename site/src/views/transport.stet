@@ -8,7 +8,12 @@ import ./icon_button { IconButton }
 pub view Transport() {
   <div class="transport">
     <IconButton label="Back to the start" icon={icons.rotate_ccw} on.click={preview.seek(0)}/>
-    <IconButton label="Previous boundary" icon={icons.chevron_left} on.click={preview.step_back()}/>
+    <IconButton
+      class="wide-only"
+      label="Previous boundary"
+      icon={icons.chevron_left}
+      on.click={preview.step_back()}
+    />
     <button class="play" on.click={preview.play_or_pause()}>
       if preview.is_playing {
         <Icon name={icons.pause}/> "Pause"
@@ -16,7 +21,12 @@ pub view Transport() {
         <Icon name={icons.play}/> "Watch"
       }
     </button>
-    <IconButton label="Next boundary" icon={icons.chevron_right} on.click={preview.step_forward()}/>
+    <IconButton
+      class="wide-only"
+      label="Next boundary"
+      icon={icons.chevron_right}
+      on.click={preview.step_forward()}
+    />
     <span class="clock">
       <b>{seconds(preview.playhead.ms / ms_per_tick)}</b>
       " / {seconds(preview.length_ms / ms_per_tick)}"
