@@ -21,6 +21,18 @@ pub fn track_of(clip: Clip) -> Track {
   }
 }
 
+// Lines, and one character's moves, follow each other. So a new one waits for those under way.
+// `clips` are in the order that they start.
+pub fn free_time(clips: [Clip], track: Track, wanted: Tick) -> Tick {
+  if track is not :walks(_) | :dialogue { return wanted }
+  var time = wanted
+  for clip in clips {
+    if track_of(clip) == track and clip.start <= time < clip.end() { time = clip.end() }
+  }
+
+  time
+}
+
 // How much time the timeline shows, which leaves room to add to the longest branch.
 pub fn span(scene: Scene) -> Tick {
   max((scene.clips.map(clip => clip.end()).max() else 0) + 30, 120).round_up(10)

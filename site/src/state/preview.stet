@@ -3,10 +3,11 @@ import ../rules/audit { Boundary, boundaries, duration }
 import ../rules/branches { settle_picks }
 import ../rules/script { Picks }
 import ../rules/staging { Playhead, clips_on, ms_per_tick }
+import ../rules/tracks { span }
 import ../rules/world { Id }
 import ./document
 
-// An edit may remove an option that's wanted, or shorten the scene, so these two are only wishes.
+// An edit may remove an option that's wanted, or shorten the timeline, so these are only wishes.
 var wanted_picks = Picks()
 var wanted_playhead = Playhead {}
 
@@ -17,9 +18,12 @@ var skip_answers: Picks? = none
 
 pub live picks = settle_picks(document.script, @wanted_picks)
 pub live length_ms = duration(document.script, @picks) * ms_per_tick
-pub live playhead = Playhead { ..@wanted_playhead, ms: min(@wanted_playhead.ms, @length_ms) }
+
+// The playhead can be put past the scene's end, since that's where new clips are often wanted.
+live last_ms = span(document.scene) * ms_per_tick
+pub live playhead = Playhead { ..@wanted_playhead, ms: min(@wanted_playhead.ms, @last_ms) }
 pub live played = @playhead.cues_played(document.script, @picks)
-pub live is_over = @playhead.ms == @length_ms
+pub live is_over = @playhead.ms >= @length_ms
 
 // What skipping at the playhead comes to, whether or not Skip has been pressed.
 pub live audit = document.audit.with_answers(@skip_answers else Picks())
@@ -57,7 +61,7 @@ task run_clock {
     elapsed = (now.round() - last_frame.round()).to_int_clamped(0, 250)
     last_frame = now
     @wanted_playhead.advance(elapsed, document.script, @picks)
-    if @is_over { @is_playing = false }
+    if @is_over { seek(@length_ms) }
   }
 }
 
@@ -70,7 +74,7 @@ pub fn play_or_pause() {
 pub fn seek(ms: Int) {
   @is_playing = false
   @skip_answers = none
-  @wanted_playhead = Playhead { ms: ms.clamp(0, @length_ms) }
+  @wanted_playhead = Playhead { ms: ms.clamp(0, @last_ms) }
 }
 
 pub fn reset() {
@@ -90,7 +94,7 @@ pub fn go_to(branch: Picks, boundary: Boundary) {
 
 pub fn step_forward() {
   ahead = boundaries(document.script, @picks).first_where(it => progress_at(it) > progress())
-  if ahead is some(boundary) { go_to(@picks, boundary) } else { seek(@length_ms) }
+  if ahead is some(boundary) { go_to(@picks, boundary) } else if not @is_over { seek(@length_ms) }
 }
 
 pub fn step_back() {

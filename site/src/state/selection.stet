@@ -1,9 +1,10 @@
 // The clip or the thing that's being edited, and the commands that act on it.
 import widgets/toasts
 import ../rules/editing
-import ../rules/staging { ms_per_tick }
 import ../rules/scene { Clip, Event, Kind, Scene, Thing, Walk, latest_start }
 import ../rules/script { Tick }
+import ../rules/staging { clips_on, ms_per_tick }
+import ../rules/tracks { free_time, track_of }
 import ../rules/world { Id, Spot }
 import ./document
 import ./preview
@@ -88,8 +89,10 @@ pub fn add_thing(kind: Kind) {
 
 // Adds a clip at the playhead, on every branch.
 pub fn add_clip(event: Event) {
-  start = (preview.playhead.ms / ms_per_tick).clamp(0, latest_start)
-  insert(Clip { id: 0, start, event })
+  added = Clip { id: 0, start: 0, event }
+  others = clips_on(document.scene, document.script.cues, preview.picks)
+  start = free_time(others, track_of(added), preview.playhead.ms / ms_per_tick)
+  insert(Clip { ..added, start: start.clamp(0, latest_start) })
   if event is :line(_) | :choice(_) { Window.focus("words") }
 }
 

@@ -81,3 +81,21 @@ test "a duplicate is on the same branch" {
   tab.click("Show Bluff › A favor")
   expect track(tab, "Lasting").all(label => not label.contains("Tonics"))
 }
+
+test "a scene is built from nothing, and skipping it gives the key" {
+  tab = open_tab("/")
+  tab.click("Scenes")
+  tab.click("New scene")
+  tab.click("Add a line")
+  tab.click("Add a line")
+  expect tab.is_visible("Hero: …, at 0.0s") and tab.is_visible("Hero: …, at 2.0s")
+
+  scrub(tab, 90)
+  tab.click("Add a lasting change")
+  tab.click(role(:menuitem, "Give Key"))
+  expect tab.is_visible("Give Key, at 9.0s")
+  tab.click("Back to the start")
+  expect belongings(tab) == []
+  tab.click("Skip now")
+  expect belongings(tab) == ["Key"]
+}

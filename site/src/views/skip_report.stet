@@ -13,7 +13,13 @@ import ./figure { ThingIcon }
 pub view SkipReport() {
   <section class="report" aria-labelledby="report-title">
     <header>
-      <h2 id="report-title">"A skip at {wording.seconds(preview.playhead.ms / ms_per_tick)}"</h2>
+      <h2 id="report-title">
+        if preview.is_over {
+          "The scene is over"
+        } else {
+          "A skip at {wording.seconds(preview.playhead.ms / ms_per_tick)}"
+        }
+      </h2>
       match preview.comparison.verdict() {
         :same => <span class="badge success"><Icon name={icons.check}/> "Same as watching"</span>
         :asks => <span class="badge warning">"Has to stop and ask"</span>

@@ -33,7 +33,7 @@ test "scrubbing back takes away what hadn't been given yet" {
   scrub(tab, 87)
   expect belongings(tab) == ["7 Coins", "Paid the toll"]
   scrub(tab, 210)
-  expect clock(tab) == "19.8s / 19.8s" and tab.is_disabled("Skip now")
+  expect tab.is_visible("The scene is over") and tab.is_disabled("Skip now")
 }
 
 // Every branch has 13 times at which something happens, and a choice at 5.0s. Paying adds 9 times,
