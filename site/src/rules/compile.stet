@@ -3,17 +3,27 @@ import ./branches { all_picks, max_branches }
 import ./scene { Clip, Kind, Scene, max_options, min_options, switched }
 import ./script { Action, Answer, Cue, Script }
 
+pub const max_clips = 300
+const max_things = 60
+
 pub table Flaw      | message: Str {
   repeated_id       | "Two parts of the scene have the same id."
   wrong_subject     | "A clip is about something that isn't in the cast, or is of the wrong kind."
   wrong_options     | "A choice needs two to four answers, and its default has to be one of them."
   before_its_choice | "A clip comes before the choice that it depends on."
   too_many_branches | "A scene can have at most 64 branches, so that all of them can be checked."
+  too_many_clips    | "A scene can have at most 300 clips, so that checking it stays quick."
+  too_many_things   | "A scene can have at most 60 characters and props."
 }
 
 expect Flaw.too_many_branches.message.contains("{max_branches}")
+expect Flaw.too_many_clips.message.contains("{max_clips}")
+expect Flaw.too_many_things.message.contains("{max_things}")
 
 pub fn compile(scene: Scene) -> Script {
+  if scene.clips.size > max_clips { fail Flaw.too_many_clips }
+  if scene.things.size > max_things { fail Flaw.too_many_things }
+
   ids = scene.ids()
   if Set.of(ids).size != ids.size { fail Flaw.repeated_id }
   if not scene.clips.all(clip => has_right_subject(scene, clip)) { fail Flaw.wrong_subject }

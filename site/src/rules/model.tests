@@ -1,7 +1,7 @@
 // Builds scenes by random edits, and checks the audit against a plain model that reads the clips.
 import ./audit { Audit, Boundary, boundaries }
 import ./branches { with_pick }
-import ./compile { compile }
+import ./compile { compile, max_clips }
 import ./editing
 import ./fixtures { door, key, question, toll_scene, transfer, walk_to }
 import ./scene { Clip, Event, Hold, Scene, Switch }
@@ -36,6 +36,9 @@ fn nth(ids: [Id], n: Few) -> Id? {
 }
 
 fn make(edit scene: Scene, step: Edit) {
+  // The page refuses to add to a scene that's full.
+  if scene.clips.size == max_clips and step is :add(_, _, _, _) | :add_choice(_, _, _) { return }
+
   clips = scene.clips.map(clip => clip.id)
   options = scene.clips.flat_map(clip => clip.options().map(option => option.id))
   match step {

@@ -46,9 +46,7 @@ pub fn lasting_changes(cues: [Cue], picks: Picks) -> List<Change> {
   claim result == changes_in(cues, picks)
 
   var changes = List<Change>()
-  for done, cue in cues {
-    invariant changes == changes_in(cues[..done], picks)
-
+  for cue in cues {
     if cue.action is :change(change) and cue.plays(picks) { changes.push(change) }
   }
 

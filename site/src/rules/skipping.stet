@@ -103,39 +103,4 @@ proof fn changes_split(cues: [Cue], at: Size, picks: Picks) {
 proof fn leads_on(start: World, first: [Change], middle: World, second: [Change], end: World) {
   require leads_to(start, first, middle) and leads_to(middle, second, end)
   claim leads_to(start, first + second, end)
-
-  prove every id: Id {
-    last_setting(id, first + second)
-      == if last_setting(id, second) is none {
-        last_setting(id, first)
-      } else {
-        last_setting(id, second)
-      }
-  } by {
-    settings_join(id, first, second)
-  }
-
-  prove every id, count in start.counts {
-    count_after(count, id, first + second) == count_after(count_after(count, id, first), id, second)
-  } by {
-    counts_join(count, id, first, second)
-  }
-}
-
-proof fn settings_join(id: Id, first: [Change], second: [Change]) {
-  claim last_setting(id, first + second)
-    == if last_setting(id, second) is none {
-      last_setting(id, first)
-    } else {
-      last_setting(id, second)
-    }
-
-  if second.size > 0 { settings_join(id, first, second[..second.size - 1]) }
-}
-
-proof fn counts_join(count: Int, id: Id, first: [Change], second: [Change]) {
-  claim count_after(count, id, first + second)
-    == count_after(count_after(count, id, first), id, second)
-
-  if second.size > 0 { counts_join(count, id, first, second[..second.size - 1]) }
 }

@@ -8,7 +8,7 @@ pub const ms_per_tick = 100
 // A lasting change is announced on the stage for this long.
 const notice_ms = 1500
 
-// How far a player has got. `answered` has the choices that no longer hold the scene up.
+// How far a player has got. `answered` has the choices at that very moment that are behind them.
 pub data Playhead { ms: Int = 0, answered: List<Id> = [] }
 
 // The playhead at `time`, once the first `played` cues have gone by.
@@ -20,10 +20,9 @@ pub fn Playhead.at(script: Script, time: Tick, played: Size) -> Playhead {
 // The position of the next choice that will hold the scene up.
 fn Playhead.next_question(self, script: Script, picks: Picks) -> Size? {
   script.cues.find_where(cue => {
-    cue.action is :ask(_, _)
-      and cue.time * ms_per_tick >= @ms
-      and cue.plays(picks)
-      and not @answered.has(cue.clip)
+    due = cue.time * ms_per_tick
+    is_behind = due < @ms or (due == @ms and @answered.has(cue.clip))
+    cue.action is :ask(_, _) and cue.plays(picks) and not is_behind
   })
 }
 
@@ -40,7 +39,8 @@ pub fn Playhead.waiting_at(self, script: Script, picks: Picks) -> Id? {
 // Moves on by `ms`, but never past a choice that hasn't been answered.
 pub fn Playhead.advance(edit self, ms: Int, script: Script, picks: Picks) {
   stop = @next_question(script, picks).map(at => script.cues[at].time * ms_per_tick)
-  @ms = min(@ms + ms, stop else @ms + ms)
+  next = min(@ms + ms, stop else @ms + ms)
+  if next != @ms { self = Playhead { ms: next } }
 }
 
 // The clips that these cues play on one branch, in the order that they start.

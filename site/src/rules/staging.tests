@@ -36,3 +36,10 @@ test "overlapping walks each reach their spot on time" {
   twin = Clip { id: 12, start: 30, length: 10, event: walk_to(5) }
   expect columns_at([long, short, twin], [1500, 2000, 3000, 4000]) == [1.0, 2.0, 5.0, 5.0]
 }
+
+test "a choice that was answered is asked again if an edit puts it ahead of the playhead" {
+  (script, picks) = (compile(toll_scene()), with_pick(Picks(), toll, pay))
+  var playhead = Playhead { ms: 500, answered: [toll] }
+  playhead.advance(60_000, script, picks)
+  expect playhead.waiting_at(script, picks) == toll
+}

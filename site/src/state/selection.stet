@@ -82,7 +82,7 @@ pub fn place(to: Spot) {
 
 pub fn add_thing(kind: Kind) {
   var added = 0
-  document.change(scene => added = editing.add_thing(edit scene, kind))
+  if not document.change(scene => added = editing.add_thing(edit scene, kind)) { return }
   select_thing(added)
   Window.focus("words")
 }
@@ -93,7 +93,6 @@ pub fn add_clip(event: Event) {
   others = clips_on(document.scene, document.script.cues, preview.picks)
   start = free_time(others, track_of(added), preview.playhead.ms / ms_per_tick)
   insert(Clip { ..added, start: start.clamp(0, latest_start) })
-  if event is :line(_) | :choice(_) { Window.focus("words") }
 }
 
 // The copy follows the original, on the same branch.
@@ -104,7 +103,9 @@ pub fn duplicate() {
 
 fn insert(new_clip: Clip) {
   var added = 0
-  if document.change(scene => added = editing.add_clip(edit scene, new_clip)) { select_clip(added) }
+  if not document.change(scene => added = editing.add_clip(edit scene, new_clip)) { return }
+  select_clip(added)
+  if new_clip.event is :line(_) | :choice(_) { Window.focus("words") }
 }
 
 pub fn add_option() {

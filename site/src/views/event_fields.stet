@@ -81,7 +81,12 @@ pub view LastingFields(clip: Clip) {
     }
     if clip.event is :transfer(transfer) { <TransferFields transfer={transfer}/> }
   </div>
-  <p class="muted">"This outlasts the scene, so a skip before it has to apply it."</p>
+  <p class="muted">
+    "This outlasts the scene, so a skip before it has to apply it."
+    if clip.event is :transfer(transfer) and not transfer.is_gift {
+      " A player who has too few is left with none."
+    }
+  </p>
 }
 
 fn change_subject(id: Id) {

@@ -26,9 +26,9 @@ live spot_to_place: Spot? = if preview.is_playing or preview.is_skipping {
 
 fn is_in_force(override: Override) -> Bool { @holds.any(hold => hold.override == override) }
 
-// A character who's standing is drawn where the game's state says, and not where a clip does.
+// After a skip, a character is drawn where the skip put them, and not where the clips would.
 fn pose_now(character: Thing) -> Pose {
-  if preview.state.world.settings.get(character.id) is some(:at(spot)) {
+  if preview.has_skipped and preview.state.world.settings.get(character.id) is some(:at(spot)) {
     return Pose.standing(spot)
   }
 

@@ -1,5 +1,5 @@
 import test_tabs { BrowserTab, css, open_tab, wait }
-import ./reading { belongings, clock, has_controls, shows }
+import ./reading { belongings, clock, has_controls, scrub, shows }
 
 with test_tabs
 
@@ -67,4 +67,14 @@ test "a skip stops to ask a choice that has no default, and then finishes" {
 
   tab.click("Eight coins")
   expect belongings(tab) == ["Brass key", "4 Coins"] and has_controls(tab)
+}
+
+test "a character whose moves overlap walks on from the first spot, and doesn't jump" {
+  tab = open_tab("/")
+  tab.click("Wren to H1, at 15.0s")
+  tab.type("Starts (seconds)", "1")
+
+  // She reaches F3 at 2.2s and H1 at 3.6s, so at 2.9s she's at G2.
+  scrub(tab, 29)
+  expect tab.attribute(css(".character[aria-label^=Wren]"), "transform") == "translate(373 284)"
 }

@@ -1,0 +1,41 @@
+// The largest scene that the page accepts.
+import test_tabs { css, open_tab, wait }
+import ./rules/files { write_scene }
+import ./rules/fixtures { key, question, scene_of, transfer, turn_on, walk_to }
+import ./rules/scene { Clip, Scene }
+import ./views/reading { belongings, tally }
+
+fn largest_scene() -> Scene {
+  choices = List.filled_by(6, n => Clip {
+    id: 10 * n + 10,
+    start: 400 * n + 5,
+    event: question(10 * n + 10, 10 * n + 11),
+  })
+
+  others = List.filled_by(294, n => Clip {
+    id: 100 + n,
+    start: 10 * n,
+    length: 7,
+    event: if n % 2 == 0 { walk_to(n % 14) } else { transfer(1) },
+  })
+
+  scene_of(choices + others)
+}
+
+test "the largest scene is checked in full, and can be edited and skipped" with test_tabs {
+  set_time_limit(120s)
+  tab = open_tab("/")
+  tab.add_file("large.json", "application/json", write_scene(largest_scene()).bytes)
+  tab.type(css("input[type=file]"), "large.json")
+  wait(1s)
+
+  // Each branch has 294 starts, 147 arrivals, and a point before and after each of 6 choices.
+  expect tally(tab) == [64 * (294 + 147 + 12), 0, 0]
+  tab.click("Add a line")
+  expect tab.has_text(css(".toasts"), "at most 300 clips")
+
+  tab.click("Edit Coins")
+  tab.type("The player has", "3")
+  tab.click("Skip now")
+  expect belongings(tab) == ["150 Coins"]
+}
