@@ -41,3 +41,10 @@ test "the skip lists follow the default until the choice, and the player after i
   ]
   expect points[3].apply == [Step { id: 2, name: "Door", set: true }]
 }
+
+test "a door that closes and an item that's taken are written as off" {
+  plan = json.decode<Plan>(skip_lists(examples.vault()) else "")
+  switches = plan.branches[0].skip_points[0].apply.filter_map(step => (step.name, try step.set))
+  expect switches
+    == [("Vault door", true), ("Stairs", false), ("Moon opal", true), ("Old sword", false)]
+}

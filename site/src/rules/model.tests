@@ -95,6 +95,17 @@ fn model_ending(scene: Scene, picks: Picks) -> World {
   world
 }
 
+// A clip that starts on the same tick as a choice waits for its answer.
+fn model_held(scene: Scene, picks: Picks, at: Boundary) -> List<Id> {
+  in_force = scene.clips.filter(clip => {
+    :hold(hold) = clip.event else return false
+    has_begun = clip.start < at.time or (clip.start == at.time and at.waiting_at is none)
+    has_begun and (hold.lasts_to_end or clip.end() > at.time) and model_plays(scene, clip, picks)
+  })
+
+  in_force.map(clip => clip.id).sorted()
+}
+
 // Every way to answer every choice, even one that's never reached.
 fn every_answer_sheet(scene: Scene) -> List<Picks> {
   var sheets: List<Picks> = [Picks()]
@@ -139,6 +150,7 @@ test "a skip that doesn't stop to ask ends as the model does, whatever it had to
     for at in boundaries(audit.script, sheet) {
       comparison = audit.compare(at.played, sheet, :list)
       expect comparison.verdict() != :differs
+      expect comparison.list.undo.sorted() == model_held(scene, sheet, at)
       if comparison.stop is none {
         expect comparison.skipped
           == State { world: model_ending(scene, with_defaults(scene, sheet, at)) }

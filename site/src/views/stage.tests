@@ -78,3 +78,22 @@ test "a character whose moves overlap walks on from the first spot, and doesn't 
   scrub(tab, 29)
   expect tab.attribute(css(".character[aria-label^=Wren]"), "transform") == "translate(373 284)"
 }
+
+test "a skip draws the doors as they end, and takes away the letterbox and the dark" {
+  tab = open_tab("/")
+  tab.click("Scenes")
+  tab.click("The Queen's Vault")
+  tab.click("Show Bow › Grab the opal")
+  expect open_leaves(tab, "Stairs") == 2 and open_leaves(tab, "Vault door") == 0
+  scrub(tab, 120)
+  expect tab.count(css(".letterboxed.dimmed")) == 1
+
+  tab.click("Skip now")
+  expect open_leaves(tab, "Stairs") == 0 and open_leaves(tab, "Vault door") == 2
+  expect tab.count(css(".letterboxed, .dimmed")) == 0
+  expect belongings(tab) == ["Moon opal", "Old sword", "Cursed"]
+}
+
+fn open_leaves(tab: BrowserTab, door: Str) -> Int {
+  tab.count(css("[aria-label^='{door},'] .leaf.open"))
+}

@@ -22,6 +22,9 @@ test "a clip, its skip point and the playhead line up" {
   walk = tab.bounding_box("Wren to H1, at 15.0s")
   expect (walk.x - tab.bounding_box(css(".playhead")).x).abs() < 1.0
   expect (walk.x - tab.bounding_box("Pay the toll, from 15.0s: same as watching").x).abs() < 1.0
+  scrub(tab, 154)
+  point = tab.bounding_box("Pay the toll, from 15.0s: same as watching")
+  expect (point.x + point.width - tab.bounding_box(css(".playhead")).x).abs() < 1.0
   scrub(tab, 176)
   expect (walk.x + walk.width - tab.bounding_box(css(".playhead")).x).abs() < 1.0
 }
