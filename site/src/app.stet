@@ -1,3 +1,4 @@
+import site
 import widgets/shortcuts
 import widgets/toasts
 import widgets/tooltips
@@ -12,6 +13,9 @@ import ./views/stage { Stage }
 import ./views/thing_inspector { ThingInspector }
 import ./views/timeline { Timeline }
 import ./views/transport { Transport }
+
+// The built site works in any folder.
+const config = site.Config { base: "./" }
 
 view Page() {
   var keys = shortcuts.Listener()
