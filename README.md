@@ -29,8 +29,8 @@ Scenes are saved in the browser, and can be exported and imported. Press ? for t
 ## The rules that it keeps
 
 The page compiles a scene's clips to a *script*, which is one list of cues for all its branches.
-These are **proved** in [skipping.stet](site/src/rules/skipping.stet), for any script, any point in
-it, any answers and any starting inventory:
+These are **proved**, mostly in [skipping.stet](site/src/rules/skipping.stet), for any script, any
+point in it, any answers and any starting inventory:
 
 1. **Skipping ends as watching does.** Items, flags, doors and positions are exactly those of
    someone who watched it all with the same choices. The answers that the player has given stand,
