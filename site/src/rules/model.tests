@@ -1,71 +1,11 @@
-// Builds scenes by random edits, and checks the audit against a plain model that reads the clips.
+// A plain model that reads the clips, against which the audit of random scenes is checked.
 import ./audit { Audit, Boundary, boundaries }
 import ./branches { with_pick }
-import ./compile { compile, max_clips }
-import ./editing
-import ./fixtures { door, key, question, toll_scene, transfer, walk_to }
-import ./scene { Clip, Event, Hold, Scene, Switch }
+import ./compile { compile }
+import ./random_scenes { Recipe, scene_from }
+import ./scene { Clip, Scene }
 import ./script { Picks, State }
 import ./world { Id, World }
-
-type Few = u8 where it < 6
-
-type Edit =
-  | add(what: Few, detail: Few, start: Few, branch: Few)
-  | add_choice(start: Few, branch: Few, default: Few)
-  | move(clip: Few, start: Few)
-  | move_the_rest(clip: Few, start: Few)
-  | rebranch(clip: Few, branch: Few)
-  | add_option(clip: Few)
-  | remove_option(branch: Few)
-  | remove(clip: Few)
-
-fn event_of(what: Few, detail: Few) -> Event {
-  match what {
-    0 => walk_to(detail)
-    1 => transfer(detail + 1)
-    2 => transfer(-2 * Int(detail) - 1)
-    3 => :switch(Switch { thing: key, is_on: detail % 2 == 0 })
-    4 => :switch(Switch { thing: door, is_on: detail % 2 == 0 })
-    else => :hold(Hold { override: :camera, lasts_to_end: detail == 0 })
-  }
-}
-
-fn nth(ids: [Id], n: Few) -> Id? {
-  if ids.is_empty() { none } else { ids[n % ids.size] }
-}
-
-fn make(edit scene: Scene, step: Edit) {
-  // The page refuses to add to a scene that's full.
-  if scene.clips.size == max_clips and step is :add(_, _, _, _) | :add_choice(_, _, _) { return }
-
-  clips = scene.clips.map(clip => clip.id)
-  options = scene.clips.flat_map(clip => clip.options().map(option => option.id))
-  match step {
-    :add(what, detail, start, branch) => {
-      clip = Clip { id: 0, start, length: detail + 1, event: event_of(what, detail) }
-      id = editing.add_clip(edit scene, clip)
-      editing.set_branch(edit scene, id, options.get(branch))
-    }
-    :add_choice(start, branch, default) => if scene.choices().size < 3 {
-      event = question(0, if default is 1 | 2 { default } else { none })
-      id = editing.add_clip(edit scene, Clip { id: 0, start, event })
-      editing.set_branch(edit scene, id, options.get(branch))
-    }
-    :move(n, start) => editing.move_clip(edit scene, nth(clips, n) else return, start)
-    :move_the_rest(n, start) =>
-      editing.move_with_the_rest(edit scene, nth(clips, n) else return, start)
-    :rebranch(n, branch) => {
-      clip = copy (scene.clip(nth(clips, n) else return) else return)
-      allowed = editing.possible_parents(scene, clip).flat_map(it => it.options().map(o => o.id))
-      editing.set_branch(edit scene, clip.id, allowed.get(branch))
-    }
-    :add_option(n) => _ =
-      editing.add_option(edit scene, nth(scene.choices().map(it => it.id), n) else return, "More")
-    :remove_option(n) => editing.remove_option(edit scene, nth(options, n) else return)
-    :remove(n) => editing.remove_clip(edit scene, nth(clips, n) else return)
-  }
-}
 
 fn model_plays(scene: Scene, clip: Clip, picks: Picks) -> Bool {
   option = clip.only_after else return true
@@ -117,6 +57,12 @@ fn every_answer_sheet(scene: Scene) -> List<Picks> {
   sheets
 }
 
+// The answers to just those choices that are asked.
+fn reached(scene: Scene, sheet: Picks) -> Picks {
+  asked = scene.choices().filter(choice => model_plays(scene, choice, sheet))
+  Map.of(asked, choice => (choice.id, sheet[choice.id]))
+}
+
 // The player keeps the answers that they've given, and a default overrides any other.
 fn with_defaults(scene: Scene, take sheet: Picks, at: Boundary) -> Picks {
   for clip in scene.choices() {
@@ -135,14 +81,14 @@ fn is_waiting_for(scene: Scene, clip: Clip, at: Boundary) -> Bool {
 }
 
 test "a skip that doesn't stop to ask ends as the model does, whatever it had to guess" (
-  steps: List<Edit>,
+  recipe: Recipe,
 ) {
   set_time_limit(120s)
-  var scene = toll_scene()
-  for step in steps { make(edit scene, step) }
-
+  scene = scene_from(recipe)
   audit = Audit(compile(scene), scene.starting_world())
-  for sheet in every_answer_sheet(scene) {
+  sheets = every_answer_sheet(scene)
+  expect audit.branches.all(it => sheets.any(sheet => it.picks == reached(scene, sheet)))
+  for sheet in sheets {
     ending = model_ending(scene, sheet)
     expect audit.branches.count(it => it.picks.all((id, option) => sheet.get(id) == option)) == 1
     expect audit.script.watch(audit.start, sheet).world == ending
@@ -160,12 +106,10 @@ test "a skip that doesn't stop to ask ends as the model does, whatever it had to
 }
 
 test "a choice is marked just when changing that answer alone can change the ending" (
-  steps: List<Edit>,
+  recipe: Recipe,
 ) {
   set_time_limit(120s)
-  var scene = toll_scene()
-  for step in steps { make(edit scene, step) }
-
+  scene = scene_from(recipe)
   (audit, sheets) = (Audit(compile(scene), scene.starting_world()), every_answer_sheet(scene))
   for clip in scene.choices() {
     :choice(choice) = clip.event else continue
