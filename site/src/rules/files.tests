@@ -1,6 +1,6 @@
 import ./compile { compile }
 import ./examples
-import ./fixtures { pay, refuse, toll_scene }
+import ./fixtures { pay, refuse, toll, toll_scene }
 
 fn skip_lists(scene: Scene) -> Text? {
   write_skip_lists(scene, Audit(compile(scene), scene.starting_world()))
@@ -33,6 +33,7 @@ test "the skip lists follow the default until the choice, and the player after i
   expect points.map(point => point.from_ms) == [0, 1000, 2000, 2000, 4000, 5000]
   expect points.map(point => point.ends_as[0].id) == [pay, pay, pay, refuse, refuse, refuse]
   expect points.map(point => point.undo.size) == [1, 1, 1, 1, 1, 0]
+  expect points[2].waiting_at == Named { id: toll, name: "Pay?" }
   expect points[0].apply == [
     Step { id: 1, name: "Hero", place: Spot { column: 4, row: 0 } },
     Step { id: 2, name: "Door", set: true },

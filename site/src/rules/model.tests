@@ -47,7 +47,7 @@ fn model_held(scene: Scene, picks: Picks, at: Boundary) -> List<Id> {
 }
 
 // Every way to answer every choice, even one that's never reached.
-fn every_answer_sheet(scene: Scene) -> List<Picks> {
+pub fn every_answer_sheet(scene: Scene) -> List<Picks> {
   var sheets: List<Picks> = [Picks()]
   for choice in scene.choices() {
     sheets =
