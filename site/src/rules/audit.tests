@@ -1,6 +1,6 @@
 import ./branches { with_pick }
 import ./compile { compile }
-import ./fixtures { coins, key, pay, refuse, scene_of, toll, toll_scene }
+import ./fixtures { coins, key, pay, refuse, scene_of, tip, toll, toll_scene, two_choice_scene }
 import ./scene { Scene }
 import ./world { Setting }
 
@@ -40,3 +40,18 @@ test "replaying everything gives the coins twice" {
 }
 
 test "an empty scene has one boundary" { expect verdicts(scene_of([]), pay, :list) == "0-10 same" }
+
+test "a skip stops at each choice that needs a default, one after the other" {
+  audit = audit_of(two_choice_scene())
+  expect audit.compare(0, Picks(), :list).stop == toll
+  expect audit.with_answers(picking(refuse)).compare(0, Picks(), :list).stop == tip
+
+  done = audit.with_answers(with_pick(picking(refuse), tip, tip + 2)).compare(0, Picks(), :list)
+  expect done.stop is none and done.skipped.world.counts.get(coins) == 5 + 2 + 10
+}
+
+test "an answer can't replace a default, or be one that the choice doesn't have" {
+  (settled, open) = (audit_of(toll_scene(default: pay)), audit_of(toll_scene()))
+  expect settled.with_answers(picking(refuse)) == settled
+  expect open.with_answers(picking(99)) == open
+}

@@ -9,6 +9,7 @@ pub const coins = 4
 pub const toll = 20
 pub const pay = 21
 pub const refuse = 22
+pub const tip = 30
 
 pub fn question(id: Id, default: Id? = none) -> Event {
   options = [Option { id: id + 1, label: "Pay" }, Option { id: id + 2, label: "Refuse" }]
@@ -49,4 +50,14 @@ pub fn toll_scene(default: Id? = none) -> Scene {
     Clip { id: 14, start: 30, only_after: pay, event: turn_on(key) },
     Clip { id: 15, start: 40, event: turn_on(door) },
   ])
+}
+
+// After the toll comes a second choice, at which refusing is worth 10 coins. Neither has a default.
+pub fn two_choice_scene() -> Scene {
+  scene_of(
+    toll_scene().clips + [
+      Clip { id: tip, start: 45, event: question(tip) },
+      Clip { id: 16, start: 45, only_after: tip + 2, event: transfer(10) },
+    ]
+  )
 }

@@ -105,6 +105,29 @@ test "a skip that doesn't stop to ask ends as the model does, whatever it had to
   }
 }
 
+test "a skip asks each marked choice on its way, and ends as the model does with those answers" (
+  recipe: Recipe,
+) {
+  set_time_limit(120s)
+  scene = scene_from(recipe)
+  audit = Audit(compile(scene), scene.starting_world())
+  for sheet in every_answer_sheet(scene) {
+    var answers = Picks()
+    while audit.with_answers(answers).compare(0, Picks(), :list).stop is some(choice) {
+      expect audit.missing.has(choice) and not answers.has(choice)
+      answers[choice] = sheet[choice]
+    }
+
+    comparison = audit.with_answers(answers).compare(0, Picks(), :list)
+    on_the_way = reached(scene, comparison.list.picks).filter((id, _) => audit.missing.has(id))
+    expect answers.keys() == on_the_way.keys() and answers == on_the_way
+
+    before_it_all = Boundary { time: -1, played: 0 }
+    expect comparison.skipped.world
+      == model_ending(scene, with_defaults(scene, sheet, before_it_all))
+  }
+}
+
 test "a choice is marked just when changing that answer alone can change the ending" (
   recipe: Recipe,
 ) {

@@ -117,4 +117,3 @@ fn make(edit scene: Scene, step: Edit) {
     }
   }
 }
-

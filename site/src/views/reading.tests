@@ -1,5 +1,5 @@
 // Ways for page tests to read what the page shows.
-import test_tabs { BrowserTab, css }
+import test_tabs { BrowserTab, css, wait }
 
 pub fn belongings(tab: BrowserTab) -> List<Text> { tab.texts(css(".belongings li")) }
 
@@ -44,4 +44,10 @@ pub fn headline(tab: BrowserTab) -> Text { tab.texts(css(".headline")).join("") 
 pub fn enter(tab: BrowserTab, field: Str, text: Str) {
   tab.type(field, text)
   tab.press("enter")
+}
+
+pub fn import_text(tab: BrowserTab, text: Str) {
+  tab.add_file("scene.json", "application/json", text.bytes)
+  tab.type(css("input[type=file]"), "scene.json")
+  wait(1s)
 }

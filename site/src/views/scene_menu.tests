@@ -1,17 +1,11 @@
-import test_tabs { BrowserTab, css, open_blank_tab, open_tab, role, wait }
-import ./reading { branches, clock, headline, scrub, to_apply }
+import test_tabs { BrowserTab, css, open_blank_tab, open_tab, role }
+import ./reading { branches, clock, headline, import_text, scrub, to_apply }
 
 with test_tabs
 
 fn pick(tab: BrowserTab, menu: Str, item: Str) {
   tab.click(menu)
   tab.click(item)
-}
-
-fn import_text(tab: BrowserTab, text: Str) {
-  tab.add_file("scene.json", "application/json", text.bytes)
-  tab.type(css("input[type=file]"), "scene.json")
-  wait(1s)
 }
 
 test "another scene opens at its start, with nothing selected" {

@@ -1,5 +1,7 @@
 import test_tabs { BrowserTab, css, open_tab, wait }
-import ./reading { belongings, clock, has_controls, scrub, shows }
+import ../rules/files { write_scene }
+import ../rules/fixtures { two_choice_scene }
+import ./reading { belongings, clock, has_controls, import_text, scrub, shows }
 
 with test_tabs
 
@@ -67,6 +69,24 @@ test "a skip stops to ask a choice that has no default, and then finishes" {
 
   tab.click("Eight coins")
   expect belongings(tab) == ["Brass key", "4 Coins"] and has_controls(tab)
+}
+
+test "a skip asks both of two choices that have no default, and gives nothing until it has" {
+  tab = open_tab("/")
+  import_text(tab, write_scene(two_choice_scene()))
+  tab.click("Skip now")
+  tab.click(css(".question button", text: "Pay"))
+  expect tab.count(css(".question")) == 1 and belongings(tab) == ["5 Coins"]
+  expect tab.texts(css(".choices small"))
+    == ["“Pay”, as the player answered", "No default. What follows supposes “Pay”."]
+
+  tab.click(css(".question button", text: "Refuse"))
+  expect belongings(tab) == ["Key", "14 Coins"] and has_controls(tab)
+
+  // The answers belong to that skip, so the next one asks again.
+  tab.click("Take back skip")
+  tab.click("Skip now")
+  expect tab.count(css(".must-ask")) == 2 and belongings(tab) == ["5 Coins"]
 }
 
 test "a character whose moves overlap walks on from the first spot, and doesn't jump" {
