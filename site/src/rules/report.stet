@@ -34,8 +34,16 @@ fn setting_entries(thing: Thing, changes: Net, now: World) -> List<Entry> {
   [Entry { thing, text, is_already_so: now.settings.get(thing.id) == setting }]
 }
 
+spec fn makes(scene: Scene, id: Id, override: Override) -> Bool {
+  scene.clip(id) is some(clip) and clip.event is :hold(hold) and hold.override == override
+}
+
 // The kinds of temporary change that these clips make, with each kind once.
 pub fn overrides_of(scene: Scene, clips: [Id]) -> List<Override> {
+  claim every override: Override {
+    result.count_of(override) == if any id in clips { makes(scene, id, override) } { 1 } else { 0 }
+  }
+
   Override.all.filter(override => {
     clips.any(id => scene.clip(id)?.event is some(:hold(hold)) and hold.override == override)
   })

@@ -1,5 +1,5 @@
 // A script is a scene as the game runs it: one list of cues, in order, that covers every branch.
-import ./world { Change, Id, World }
+import ./world { Change, Id, World, leads_to }
 
 // Time is counted in tenths of a second.
 pub type Tick = Int
@@ -59,10 +59,22 @@ pub spec fn changes_in(cues: [Cue], picks: Picks) -> [Change] {
   if last.action is :change(change) and last.plays(picks) { before + [change] } else { before }
 }
 
-// The temporary changes that these cues begin and don't end.
+// Whether one of these cues begins the clip's temporary change, and no later one ends it.
+pub spec fn is_in_force(cues: [Cue], picks: Picks, clip: Id) -> Bool {
+  any at, cue in cues {
+    cue.clip == clip and cue.action is :hold and cue.plays(picks) and every later in at..cues.size {
+      not (cues[later].clip == clip and cues[later].action is :release and cues[later].plays(picks))
+    }
+  }
+}
+
 pub fn still_held(cues: [Cue], picks: Picks) -> List<Id> {
+  claim every clip: Id { result.has(clip) == is_in_force(cues, picks, clip) }
+
   var held = List<Id>()
-  for cue in cues {
+  for done, cue in cues {
+    invariant every clip: Id { held.has(clip) == is_in_force(cues[..done], picks, clip) }
+
     if cue.action is :hold and cue.plays(picks) { held.push(cue.clip) }
     if cue.action is :release and cue.plays(picks) { held.retain(id => id != cue.clip) }
   }
@@ -73,6 +85,10 @@ pub fn still_held(cues: [Cue], picks: Picks) -> List<Id> {
 // The state once the first `played` cues have gone by.
 pub fn Script.watch_until(self, played: Size, start: World, picks: Picks) -> State {
   require played <= @cues.size
+  claim leads_to(start, changes_in(@cues[..played], picks), result.world)
+  claim every clip: Id {
+    result.held.has(clip) == is_in_force(@cues[..played], picks, clip)
+  }
 
   seen = @cues[..played]
   State { world: start.after(lasting_changes(seen, picks)), held: still_held(seen, picks) }
@@ -80,6 +96,7 @@ pub fn Script.watch_until(self, played: Size, start: World, picks: Picks) -> Sta
 
 // The state when the scene is over. Its end undoes any temporary change that's still in force.
 pub fn Script.watch(self, start: World, picks: Picks) -> State {
+  claim leads_to(start, changes_in(@cues, picks), result.world)
   claim result.held.is_empty()
 
   State { world: start.after(lasting_changes(@cues, picks)) }

@@ -1,6 +1,8 @@
 // What a skip has to do, and the proof that it ends where watching would.
 import ./net { Net, total_given }
-import ./script { Cue, Picks, Script, State, changes_in, is_asked, lasting_changes, still_held }
+import ./script {
+  Cue, Picks, Script, State, changes_in, is_asked, is_in_force, lasting_changes, still_held,
+}
 import ./world { Change, Id, World, count_after, last_setting, leads_to }
 
 // `picks` is the branch that the skip finishes, and `undo` has the temporary changes to end.
@@ -26,7 +28,9 @@ pub fn skip_list(script: Script, played: Size, picks: Picks, defaults: Picks) ->
   }
 
   claim net.sums_up(result.changes, changes_in(unseen, result.picks))
-  claim result.undo == still_held(seen, picks)
+
+  // It undoes each temporary change that has begun and not ended, and no other.
+  claim every clip: Id { result.undo.has(clip) == is_in_force(seen, picks, clip) }
 
   finished = finish_picks(script.cues[..played], picks, defaults)
   SkipList {
