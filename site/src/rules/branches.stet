@@ -1,23 +1,111 @@
 // The ways through a script, and the choices that a skip can't answer by itself.
-import ./script { Cue, Picks, Script }
+import ./script { Cue, Picks, Script, is_asked }
 import ./world { Id, World }
+
+part proofs/branches
 
 // Every branch is checked after every edit, so a scene can't have more than this.
 pub const max_branches = 64
 
+// Whether `picks` has one of the options for each choice that it reaches, and no other answers.
+pub spec fn is_way(cues: [Cue], picks: Picks) -> Bool {
+  (every choice: Id {
+    if picks.has(choice) { is_asked(cues, choice) }
+  })
+    and every cue in cues {
+      if cue.action is :ask(options, _) {
+        picks.has(cue.clip) == cue.plays(picks)
+          and if picks.get(cue.clip) is some(option) { options.has(option) }
+      }
+    }
+}
+
+// Whether a sheet has one of the options for every choice, even one that it never reaches.
+pub spec fn answers_all(cues: [Cue], sheet: SpecMap<Id, Id>) -> Bool {
+  every cue in cues {
+    if cue.action is :ask(options, _) {
+      sheet.get(cue.clip) is some(option) and options.has(option)
+    }
+  }
+}
+
+// Whether each of the answers in `picks` is the sheet's.
+pub spec fn follows(picks: Picks, sheet: SpecMap<Id, Id>) -> Bool {
+  every choice: Id {
+    if picks.has(choice) { sheet.get(choice) == picks.get(choice) }
+  }
+}
+
 // The answers on each way through the script, or none if there are too many ways.
 pub fn all_picks(script: Script) -> List<Picks>? {
+  // No branch is made up.
+  claim if result is some(ways) {
+    every picks in ways { is_way(script.cues, picks) }
+  }
+
+  // None is missed, however the choices are answered.
+  claim if result is some(ways) {
+    every sheet: SpecMap<Id, Id> {
+      if answers_all(script.cues, sheet) {
+        any picks in ways { follows(picks, sheet) }
+      }
+    }
+  }
+
   var found: List<Picks> = [Map()]
-  for cue in script.cues {
+  for done, cue in script.cues {
+    invariant every picks in found { is_way(script.cues[..done], picks) }
+    invariant every sheet: SpecMap<Id, Id> {
+      if answers_all(script.cues, sheet) {
+        any picks in found { follows(picks, sheet) }
+      }
+    }
+
     :ask(options, _) = cue.action else continue
-    found = found.flat_map(picks => forks(picks, cue, options))
+    spec before = found
+    found = fork_all(found, cue, options)
+    prove every next in found { is_way(script.cues[..done + 1], next) } by {
+      prove every picks in before {
+        if is_fork(picks, cue, options, next) { is_way(script.cues[..done + 1], next) }
+      } by {
+        fork_is_way(script, done, options, picks, next)
+      }
+    }
+
+    prove every sheet: SpecMap<Id, Id> {
+      if answers_all(script.cues, sheet) {
+        any picks in found { follows(picks, sheet) }
+      }
+    } by {
+      prove every picks in before {
+        if follows(picks, sheet) {
+          any next in found { follows(next, sheet) }
+        }
+      } by {
+        some_fork_follows(picks, cue, options, found, sheet)
+      }
+    }
+
     if found.size > max_branches { return none }
   }
 
   found
 }
 
+fn fork_all(found: [Picks], question: Cue, options: [Id]) -> List<Picks> {
+  claim every next in result {
+    any picks in found { is_fork(picks, question, options, next) }
+  }
+
+  claim every picks in found { has_every_fork(picks, question, options, result) }
+
+  found.flat_map(picks => forks(picks, question, options))
+}
+
 fn forks(picks: Picks, question: Cue, options: [Id]) -> List<Picks> {
+  claim every next in result { is_fork(picks, question, options, next) }
+  claim has_every_fork(picks, question, options, result)
+
   if not question.plays(picks) { return [picks] }
   options.map(option => with_pick(picks, question.clip, option))
 }

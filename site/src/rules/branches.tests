@@ -31,6 +31,13 @@ fn missing(cues: [Cue]) -> List<Id> {
   missing_defaults(script, branches).keys()
 }
 
+test "a script is refused if its branches wouldn't make sense" {
+  expect Script.of([ask(10), ask(10)]) is none
+  expect Script.of([ask(10, default: 21)]) is none
+  expect Script.of([Cue { time: 0, clip: 10, action: :ask(options: [], default: none) }]) is none
+  expect Script.of([ask(10), ask(20, after: [12]), does(:give(coins, 1), after: [22])]) is none
+}
+
 test "a choice inside a branch forks only that branch" {
   ways = all_picks(script_of([ask(10), ask(20, after: [12])])) else []
   expect ways.map(picks => picks.values()) == [[11], [12, 21], [12, 22]]

@@ -20,9 +20,9 @@ pub fn Cue.plays(self, picks: Picks) -> Bool {
   @needs.all(need => picks.get(need.choice) == need.option)
 }
 
-pub fn is_asked(cues: [Cue], choice: Id) -> Bool {
-  cues.any(cue => cue.clip == choice and cue.action is :ask(_, _))
-}
+pub fn Cue.asks(self, choice: Id) -> Bool { @clip == choice and @action is :ask(_, _) }
+
+pub fn is_asked(cues: [Cue], choice: Id) -> Bool { cues.any(cue => cue.asks(choice)) }
 
 pub type Script { pub readonly cues: List<Cue> }
   // No cue depends on an answer that's still to come.
@@ -30,13 +30,42 @@ pub type Script { pub readonly cues: List<Cue> }
     every need in @cues[at].needs { is_asked(@cues[..at], need.choice) }
   }
 
-// Returns none if a cue comes before a choice that it depends on.
+  // A cue on a choice's branch also needs all that the choice does.
+  claim every at, cue in @cues {
+    every need in cue.needs {
+      any question in @cues[..at] {
+        question.asks(need.choice) and every outer in question.needs { cue.needs.has(outer) }
+      }
+    }
+  }
+
+  // Each choice is asked once, and has an option for a skip to take.
+  claim every at, cue in @cues {
+    if cue.action is :ask(options, default) {
+      not is_asked(@cues[..at], cue.clip)
+        and not options.is_empty()
+        and options.has(default else options[0])
+    }
+  }
+
+// Returns none if the cues would break one of a script's claims.
 pub fn Script.of(take cues: List<Cue>) -> Script? {
   for at, cue in cues {
-    if not cue.needs.all(need => is_asked(cues[..at], need.choice)) { return none }
+    if not can_follow(cues[..at], cue) { return none }
   }
 
   Script { cues }
+}
+
+fn can_follow(earlier: [Cue], cue: Cue) -> Bool {
+  if cue.action is :ask(options, default) {
+    first = options.first() else return false
+    if is_asked(earlier, cue.clip) or not options.has(default else first) { return false }
+  }
+
+  cue.needs.all(need => earlier.any(question => {
+    question.asks(need.choice) and question.needs.all(outer => cue.needs.has(outer))
+  }))
 }
 
 // All that's true of the game at one moment. `held` has the temporary changes that are in force.

@@ -1,0 +1,50 @@
+// The steps of the proof that every branch is found.
+part of branches
+
+spec fn adds_pick(picks: Picks, choice: Id, option: Id, next: Picks) -> Bool {
+  every id: Id {
+    next.get(id) == if id == choice { some(option) } else { picks.get(id) }
+  }
+}
+
+spec fn is_fork(picks: Picks, question: Cue, options: [Id], next: Picks) -> Bool {
+  if not question.plays(picks) { return identical(next, picks) }
+  any option in options { adds_pick(picks, question.clip, option, next) }
+}
+
+spec fn has_every_fork(picks: Picks, question: Cue, options: [Id], found: [Picks]) -> Bool {
+  if not question.plays(picks) {
+    return any next in found { identical(next, picks) }
+  }
+
+  every option in options {
+    any next in found { adds_pick(picks, question.clip, option, next) }
+  }
+}
+
+// No earlier cue depends on a new answer, so adding one leaves the way so far as it was.
+proof fn fork_is_way(script: Script, at: Size, options: [Id], picks: Picks, next: Picks) {
+  require at < script.cues.size
+    and script.cues[at].action is :ask(offered, _)
+    and offered == options
+  require is_way(script.cues[..at], picks) and is_fork(picks, script.cues[at], options, next)
+  claim is_way(script.cues[..at + 1], next)
+
+  prove every i in 0..=at {
+    every need in script.cues[i].needs { need.choice != script.cues[at].clip }
+  }
+
+  prove every i in 0..=at { script.cues[i].plays(picks) == script.cues[i].plays(next) }
+}
+
+proof fn some_fork_follows(
+  picks: Picks,
+  question: Cue,
+  options: [Id],
+  found: [Picks],
+  sheet: SpecMap<Id, Id>,
+) {
+  require has_every_fork(picks, question, options, found) and follows(picks, sheet)
+  require sheet.get(question.clip) is some(option) and options.has(option)
+  claim any next in found { follows(next, sheet) }
+}
