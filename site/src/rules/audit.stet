@@ -1,5 +1,8 @@
 // Compares skipping with watching, at every boundary of every branch.
-import ./branches { Branch, Fork, all_picks, default_picks, first_stop, missing_defaults }
+import ./branches {
+  Branch, Fork, all_picks, answers_all, are_all_branches, default_picks, first_stop, lacks_default,
+  matters, missing_defaults,
+}
 import ./script { Picks, Script, State, Tick, lasting_changes }
 import ./skipping { SkipList, skip, skip_list }
 import ./world { Id, World }
@@ -15,15 +18,40 @@ pub table Method | label: Str   | meaning: Str {
   replay         | "Replay all" | "What if a skip ran every change from the top?"
 }
 
-pub data Audit {
-  script: Script,
-  start: World,
-  branches: List<Branch>,
-  defaults: Picks,
-  missing: Map<Id, Fork>,
+// `answered` has the choices that a skip stopped at and the player then answered. Those answers
+// are in `defaults`.
+pub type Audit {
+  pub readonly script: Script,
+  pub readonly start: World,
+  pub readonly branches: List<Branch>,
+  pub readonly defaults: Picks,
+  pub readonly missing: Map<Id, Fork>,
+  pub readonly answered: List<Id> = [],
 }
+  claim are_all_branches(@script.cues, @start, @branches)
+
+  // A skip has an option for each choice, which is the designer's default wherever there is one.
+  claim every cue in @script.cues {
+    if cue.action is :ask(options, default) {
+      @defaults.get(cue.clip) is some(option)
+        and options.has(option)
+        and option == (default else option)
+    }
+  }
+
+  // A choice is marked just when it can change the ending and nobody has said what to answer.
+  claim every choice: Id {
+    @missing.has(choice)
+      == (lacks_default(@script.cues, choice)
+        and matters(@branches, choice)
+        and not @answered.has(choice))
+  }
 
 pub fn Audit.new(script: Script, start: World) -> Audit {
+  claim identical(result.script, script)
+    and identical(result.start, start)
+    and result.answered.is_empty()
+
   ways = all_picks(script) else panic("a scene with too many branches doesn't compile")
   branches = ways.map(picks => Branch { picks, ending: script.watch(start, picks).world })
   missing = missing_defaults(script, branches)
@@ -32,15 +60,32 @@ pub fn Audit.new(script: Script, start: World) -> Audit {
 
 // The audit as it is once the player has answered some of the choices that a skip stopped at.
 pub fn Audit.with_answers(self, answers: Picks) -> Audit {
-  var audit = self
-  for choice, option in answers {
-    if @missing.has(choice) and @branches.any(branch => branch.picks.get(choice) == option) {
-      audit.defaults[choice] = option
-      audit.missing.retain((id, _) => id != choice)
+  // An answer settles its own choice and no other, and only if that was marked.
+  claim every choice: Id {
+    if answers.get(choice) is some(option) and @awaits(choice, option) {
+      result.answered.has(choice) and result.defaults.get(choice) == option
+    } else {
+      result.answered.has(choice) == @answered.has(choice)
+        and result.defaults.get(choice) == @defaults.get(choice)
     }
   }
 
-  audit
+  claim identical(result.script, @script) and identical(result.start, @start)
+
+  var defaults = @defaults, missing = @missing, answered = @answered
+  for choice, option in answers {
+    if @awaits(choice, option) {
+      defaults[choice] = option
+      missing.retain((id, _) => id != choice)
+      answered.push(choice)
+    }
+  }
+
+  Audit { ..self, defaults, missing, answered }
+}
+
+fn Audit.awaits(self, choice: Id, option: Id) -> Bool {
+  @missing.has(choice) and @branches.any(branch => branch.picks.get(choice) == option)
 }
 
 pub fn duration(script: Script, picks: Picks) -> Tick {

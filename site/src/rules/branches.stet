@@ -1,6 +1,6 @@
 // The ways through a script, and the choices that a skip can't answer by itself.
-import ./script { Cue, Picks, Script, is_asked }
-import ./world { Id, World }
+import ./script { Cue, Picks, Script, changes_in, is_asked }
+import ./world { Id, World, leads_to }
 
 part proofs/branches
 
@@ -117,12 +117,18 @@ pub fn with_pick(take picks: Picks, choice: Id, option: Id) -> Picks {
 
 // The branch that has the `wanted` answers where it can, and the first option everywhere else.
 pub fn settle_picks(script: Script, wanted: Picks) -> Picks {
+  claim is_way(script.cues, result)
+
   var picks = Picks()
-  for cue in script.cues {
+  for done, cue in script.cues {
+    invariant is_way(script.cues[..done], picks)
+
     :ask(options, _) = cue.action else continue
     if not cue.plays(picks) { continue }
+    spec before = picks
     liked = options.first_where(option => wanted.get(cue.clip) == option)
     picks[cue.clip] = liked else options.first() else continue
+    proof fork_is_way(script, done, options, before, picks)
   }
 
   picks
@@ -130,14 +136,43 @@ pub fn settle_picks(script: Script, wanted: Picks) -> Picks {
 
 pub data Branch { picks: Picks, ending: World }
 
+// Whether these are all the ways through the cues, each with the ending that it leads to.
+pub spec fn are_all_branches(cues: [Cue], start: World, branches: [Branch]) -> Bool {
+  (every it in branches {
+    is_way(cues, it.picks) and leads_to(start, changes_in(cues, it.picks), it.ending)
+  })
+    and every sheet: SpecMap<Id, Id> {
+      if answers_all(cues, sheet) {
+        any it in branches { follows(it.picks, sheet) }
+      }
+    }
+}
+
 // Two branches that end differently, though they disagree on only one choice.
 pub data Fork { one: Branch, other: Branch }
 
+// Whether the two branches show that the answer to `choice` alone can change the ending.
+pub spec fn shows_stakes(choice: Id, one: Branch, other: Branch) -> Bool {
+  one.ending != other.ending
+    and one.picks.has(choice)
+    and other.picks.has(choice)
+    and every id: Id {
+      if one.picks.has(id) and other.picks.has(id) {
+        (one.picks[id] != other.picks[id]) == (id == choice)
+      }
+    }
+}
+
+pub spec fn matters(branches: [Branch], choice: Id) -> Bool {
+  any one in branches {
+    any other in branches { shows_stakes(choice, one, other) }
+  }
+}
+
 // Shows that the answer to a choice can change how the scene ends, if it can.
 pub fn deciding_fork(branches: [Branch], choice: Id) -> Fork? {
-  claim (result is none) == every one in branches {
-    every other in branches { not is_decided_by(choice, one, other) }
-  }
+  claim (result is not none) == matters(branches, choice)
+  claim if result is some(fork) { shows_stakes(choice, fork.one, fork.other) }
 
   for one in branches {
     for other in branches {
@@ -149,6 +184,8 @@ pub fn deciding_fork(branches: [Branch], choice: Id) -> Fork? {
 }
 
 fn is_decided_by(choice: Id, one: Branch, other: Branch) -> Bool {
+  claim result == shows_stakes(choice, one, other)
+
   one.picks.has(choice)
     and other.picks.has(choice)
     and one.picks.all((asked, option) => agrees(other.picks, asked, option) == (asked != choice))
@@ -162,6 +199,12 @@ fn agrees(picks: Picks, choice: Id, option: Id) -> Bool {
 // What a skip answers for the player. Where there's no default it takes the first option, which
 // is only allowed for a choice that can't change the ending.
 pub fn default_picks(script: Script) -> Picks {
+  claim every cue in script.cues {
+    if cue.action is :ask(options, default) {
+      result.get(cue.clip) == some(default else options[0])
+    }
+  }
+
   var picks = Picks()
   for cue in script.cues {
     :ask(options, default) = cue.action else continue
@@ -171,8 +214,16 @@ pub fn default_picks(script: Script) -> Picks {
   picks
 }
 
+pub spec fn lacks_default(cues: [Cue], choice: Id) -> Bool {
+  any cue in cues { cue.clip == choice and cue.action is :ask(_, none) }
+}
+
 // The choices that have no default although they can change the ending, each with the evidence.
 pub fn missing_defaults(script: Script, branches: [Branch]) -> Map<Id, Fork> {
+  claim every choice: Id {
+    result.has(choice) == (lacks_default(script.cues, choice) and matters(branches, choice))
+  }
+
   var missing = Map<Id, Fork>()
   for cue in script.cues {
     :ask(_, none) = cue.action else continue
@@ -186,6 +237,9 @@ pub fn missing_defaults(script: Script, branches: [Branch]) -> Map<Id, Fork> {
 pub fn first_stop(unseen: [Cue], picks: Picks, undecided: [Id]) -> Id? {
   claim (result is none)
     == every cue in unseen { not (undecided.has(cue.clip) and cue.plays(picks)) }
+  claim if result is some(choice) {
+    undecided.has(choice) and any cue in unseen { cue.clip == choice and cue.plays(picks) }
+  }
 
   unseen.first_where(cue => undecided.has(cue.clip) and cue.plays(picks))?.clip
 }

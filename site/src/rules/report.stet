@@ -60,18 +60,18 @@ pub table undo_text(override: Override) -> Str {
 pub type Ruling = by_default | by_player | any_will_do | must_ask
 pub data Pending { key choice: Id, option: Id, ruling: Ruling }
 
-pub fn pending_choices(audit: Audit, played: Size, picks: Picks, answered: [Id]) -> List<Pending> {
+pub fn pending_choices(audit: Audit, played: Size, picks: Picks) -> List<Pending> {
   audit.script.cues[played..].filter_map(cue => {
     :ask(_, default) = cue.action else return none
     if not cue.plays(picks) { return none }
     ruling: Ruling = if default is not none {
       :by_default
-    } else if not audit.missing.has(cue.clip) {
-      :any_will_do
-    } else if answered.has(cue.clip) {
+    } else if audit.answered.has(cue.clip) {
       :by_player
-    } else {
+    } else if audit.missing.has(cue.clip) {
       :must_ask
+    } else {
+      :any_will_do
     }
 
     Pending { choice: cue.clip, option: try picks.get(cue.clip), ruling }

@@ -34,9 +34,8 @@ pub view SkipReport() {
 }
 
 view PendingChoices() {
-  live answered = document.audit.missing.keys().filter(id => not preview.audit.missing.has(id))
   live pending =
-    report.pending_choices(document.audit, preview.played, preview.comparison.list.picks, @answered)
+    report.pending_choices(preview.audit, preview.played, preview.comparison.list.picks)
 
   if @pending.is_empty() { return }
   <div>
