@@ -1,11 +1,13 @@
 // Compares skipping with watching, at every boundary of every branch.
 import ./branches {
-  Branch, Fork, all_picks, answers_all, are_all_branches, default_picks, first_stop, lacks_default,
+  Branch, Fork, all_picks, are_all_branches, default_picks, first_stop, is_way, lacks_default,
   matters, missing_defaults,
 }
-import ./script { Picks, Script, State, Tick, lasting_changes }
+import ./script { Picks, Script, State, Tick, changes_in, lasting_changes }
 import ./skipping { SkipList, skip, skip_list }
-import ./world { Id, World }
+import ./world { Id, World, leads_to }
+
+part proofs/audit
 
 // The scene lingers for a second after its last cue.
 const tail: Tick = 10
@@ -111,9 +113,48 @@ pub fn boundaries(script: Script, picks: Picks) -> List<Boundary> {
 // `stop` is a choice that the skip would have to ask. The rest then assumes its first option.
 pub data Comparison { list: SkipList, stop: Id?, watched: State, skipped: State }
 
+// Whether a player who has seen `played` cues could go on to answer as `way` does, and still take
+// each default and keep to each answer that they gave the skip. Their other answers are free.
+pub spec fn Audit.could_go_on_as(self, played: Size, picks: Picks, way: Picks) -> Bool {
+  is_way(@script.cues, way) and every at, cue in @script.cues {
+    if cue.action is :ask(_, default) and way.has(cue.clip) {
+      if at < played {
+        way.get(cue.clip) == picks.get(cue.clip)
+      } else if default is not none {
+        way.get(cue.clip) == default
+      } else if @answered.has(cue.clip) {
+        way.get(cue.clip) == @defaults.get(cue.clip)
+      }
+    }
+  }
+}
+
 pub fn Audit.compare(self, played: Size, picks: Picks, method: Method) -> Comparison {
+  require played <= @script.cues.size
+
+  // The page's own skip ends as watching does, with nothing temporary left in force.
+  claim if method == :list {
+    result.skipped == result.watched and result.skipped.held.is_empty()
+  }
+
+  // It never guesses at a choice that matters. If it doesn't stop, it ends the same as watching
+  // does for every answer to the choices that have no default.
+  claim if method == :list and result.stop is none {
+    every way: Picks {
+      if @could_go_on_as(played, picks, way) {
+        leads_to(@start, changes_in(@script.cues, way), result.skipped.world)
+      }
+    }
+  }
+
+  // It stops only at a marked choice that's still to come on its way.
+  claim if result.stop is some(choice) {
+    @missing.has(choice)
+      and any cue in @script.cues[played..] { cue.clip == choice and cue.plays(result.list.picks) }
+  }
+
   list = skip_list(@script, played, picks, @defaults)
-  Comparison {
+  comparison = Comparison {
     stop: first_stop(@script.cues[played..], list.picks, @missing.keys()),
     watched: @script.watch(@start, list.picks),
     skipped: match method {
@@ -126,6 +167,16 @@ pub fn Audit.compare(self, played: Size, picks: Picks, method: Method) -> Compar
     },
     list,
   }
+
+  prove every way: Picks {
+    if method == :list and comparison.stop is none and @could_go_on_as(played, picks, way) {
+      leads_to(@start, changes_in(@script.cues, way), comparison.skipped.world)
+    }
+  } by {
+    guesses_are_harmless(self, played, picks, comparison.list.picks, way, comparison.skipped.world)
+  }
+
+  comparison
 }
 
 pub type Verdict = same | asks | differs
