@@ -1,7 +1,8 @@
 // Turns a scene's clips into a script, and refuses a scene that makes no sense.
 import ./branches { all_picks, max_branches }
+import ./meaning { Deed, does, is_due, is_on_branch, is_played, plays_each_once }
 import ./scene { Clip, Kind, Scene, max_options, min_options, switched }
-import ./script { Action, Answer, Cue, Script }
+import ./script { Action, Answer, Cue, Picks, Script }
 
 pub const max_clips = 300
 const max_things = 60
@@ -21,6 +22,12 @@ expect Flaw.too_many_clips.message.contains("{max_clips}")
 expect Flaw.too_many_things.message.contains("{max_things}")
 
 pub fn compile(scene: Scene) -> Script {
+  // Each change that the designer put on a branch is played there exactly once.
+  claim if succeeds { plays_each_once(result.cues, scene) }
+  claim if succeeds {
+    every at in 1..result.cues.size { result.cues[at - 1].time <= result.cues[at].time }
+  }
+
   if scene.clips.size > max_clips { fail Flaw.too_many_clips }
   if scene.things.size > max_things { fail Flaw.too_many_things }
 
@@ -30,7 +37,17 @@ pub fn compile(scene: Scene) -> Script {
   if not scene.clips.all(has_right_options) { fail Flaw.wrong_options }
 
   var timed = List<(Phase, Cue)>()
-  for clip in scene.clips { timed.append(cues_of(clip, needs_of(scene, clip))) }
+  for done, clip in scene.clips {
+    invariant every picks: Picks {
+      every deed: Deed {
+        timed.count(pair => is_played(deed, pair.1, picks))
+          == scene.clips[..done].count(it => is_due(deed, scene, it, picks))
+      }
+    }
+
+    timed.append(cues_of(clip, needs_of(scene, clip)))
+  }
+
   timed.sort_by(((phase, cue)) => (cue.time, Int(phase)))
 
   script = Script.of(timed.map(pair => pair.1)) else fail Flaw.before_its_choice
@@ -51,6 +68,13 @@ pub fn earliest_after(choice: Clip, clip: Clip) -> Int {
 
 // All the answers that lead to a clip, with the nearest first.
 pub fn needs_of(scene: Scene, clip: Clip) -> List<Answer> fails Flaw {
+  claim if succeeds {
+    every picks: Picks {
+      (every need in result { picks.get(need.choice) == need.option })
+        == is_on_branch(scene, clip, picks)
+    }
+  }
+
   option = clip.only_after else return []
   choice = scene.choice_with(option) else fail Flaw.before_its_choice
   if clip.start < earliest_after(choice, clip) { fail Flaw.before_its_choice }

@@ -125,6 +125,10 @@ pub fn Clip.options(self) -> List<Option> {
   if @event is :choice(choice) { choice.options } else { [] }
 }
 
+spec fn Clip.offers(self, option: Id) -> Bool {
+  @event is :choice(choice) and any it in choice.options { it.id == option }
+}
+
 // The thing that the clip is about.
 pub fn Clip.subject(self) -> Id? {
   match @event {
@@ -147,6 +151,9 @@ pub fn Scene.choices(self) -> List<Clip> {
 }
 
 pub fn Scene.choice_with(self, option: Id) -> read Clip? {
+  claim if result is some(choice) { @clips.has(choice) and choice.offers(option) }
+  claim (result is none) == every clip in @clips { not clip.offers(option) }
+
   @clips.first_where(clip => clip.event is :choice(it) and it.options.any(o => o.id == option))
 }
 
@@ -157,6 +164,11 @@ pub fn Scene.ids(self) -> List<Id> {
 }
 
 pub fn Scene.starting_world(self) -> World {
+  // A change to a thing that a world lacks does nothing, so one that's left out would go unchecked.
+  claim every thing in @things {
+    if thing.kind == :supply { result.counts.has(thing.id) } else { result.settings.has(thing.id) }
+  }
+
   var world = World {}
   for thing in @things {
     match thing.kind {
