@@ -1,8 +1,13 @@
 // Turns a scene's clips into a script, and refuses a scene that makes no sense.
-import ./branches { all_picks, max_branches }
-import ./meaning { Deed, does, is_due, is_on_branch, is_played, plays_each_once }
+import ./branches {
+  Branch, all_picks, answers_all, are_all_branches, follows, max_branches, plays_as_taken,
+}
+import ./meaning { answers_every_choice, are_in_order, is_on_branch, match_up, plays_each_once }
 import ./scene { Clip, Kind, Scene, max_options, min_options, switched }
 import ./script { Action, Answer, Cue, Picks, Script }
+import ./world { World }
+
+part proofs/compile
 
 pub const max_clips = 300
 const max_things = 60
@@ -22,11 +27,11 @@ expect Flaw.too_many_clips.message.contains("{max_clips}")
 expect Flaw.too_many_things.message.contains("{max_things}")
 
 pub fn compile(scene: Scene) -> Script {
-  // Each change that the designer put on a branch is played there exactly once.
+  // Each change that the designer put on a branch is played there exactly once, and in its turn.
   claim if succeeds { plays_each_once(result.cues, scene) }
-  claim if succeeds {
-    every at in 1..result.cues.size { result.cues[at - 1].time <= result.cues[at].time }
-  }
+  claim if succeeds { are_in_order(result.cues, scene.clips) }
+  claim if succeeds { match_up(result.cues, scene) }
+  claim if succeeds { scene.clips.all_distinct(clip => clip.id) }
 
   if scene.clips.size > max_clips { fail Flaw.too_many_clips }
   if scene.things.size > max_things { fail Flaw.too_many_things }
@@ -38,12 +43,9 @@ pub fn compile(scene: Scene) -> Script {
 
   var timed = List<(Phase, Cue)>()
   for done, clip in scene.clips {
-    invariant every picks: Picks {
-      every deed: Deed {
-        timed.count(pair => is_played(deed, pair.1, picks))
-          == scene.clips[..done].count(it => is_due(deed, scene, it, picks))
-      }
-    }
+    invariant counts_match(timed, scene, scene.clips[..done])
+    invariant come_from(timed, scene, scene.clips[..done])
+    invariant keep_clip_order(timed, scene.clips[..done])
 
     timed.append(cues_of(clip, needs_of(scene, clip)))
   }
@@ -53,6 +55,32 @@ pub fn compile(scene: Scene) -> Script {
   script = Script.of(timed.map(pair => pair.1)) else fail Flaw.before_its_choice
   if all_picks(script) is none { fail Flaw.too_many_branches }
   script
+}
+
+// However a player answers, one of the branches that are checked has just the clips that they see.
+pub proof fn no_branch_is_missed(
+  scene: Scene,
+  script: Script,
+  start: World,
+  branches: [Branch],
+  sheet: Picks,
+) {
+  require compile(scene) returns it and identical(it, script)
+  require are_all_branches(script.cues, start, branches) and answers_every_choice(scene, sheet)
+  claim any branch in branches {
+    every clip in scene.clips {
+      is_on_branch(scene, clip, branch.picks) == is_on_branch(scene, clip, sheet)
+    }
+  }
+
+  prove answers_all(script.cues, SpecMap.of(sheet))
+  prove every branch in branches {
+    if follows(branch.picks, SpecMap.of(sheet)) {
+      every cue in script.cues { cue.plays(branch.picks) == cue.plays(sheet) }
+    }
+  } by {
+    plays_as_taken(script, script.cues.size, branch.picks, sheet)
+  }
 }
 
 pub fn flaw_in(scene: Scene) -> Flaw? {

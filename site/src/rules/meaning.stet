@@ -58,3 +58,51 @@ pub spec fn is_played(deed: Deed, cue: Cue, picks: Picks) -> Bool {
 pub spec fn is_due(deed: Deed, scene: Scene, clip: Clip, picks: Picks) -> Bool {
   is_on_branch(scene, clip, picks) and clip.id == deed.clip and does(clip, deed.time, deed.action)
 }
+
+pub spec fn are_in_order(cues: [Cue], clips: [Clip]) -> Bool {
+  every later in 0..cues.size {
+    every at in 0..later { comes_before(cues[at], cues[later], clips) }
+  }
+}
+
+// On one tick, clips end first, then choices are asked, and then the other clips start. Clips that
+// tie go in the order that they were added.
+spec fn comes_before(first: Cue, second: Cue, clips: [Clip]) -> Bool {
+  any i, one in clips {
+    one.id == first.clip and any j, other in clips {
+      other.id == second.clip
+        and (first.time, step_of(one, first.time), i)
+          < (second.time, step_of(other, second.time), j)
+    }
+  }
+}
+
+pub spec fn step_of(clip: Clip, time: Tick) -> Int {
+  if time > clip.start { 0 } else if clip.event is :choice(_) { 1 } else { 2 }
+}
+
+// Whether each cue has its clip, and each clip a cue, even where no branch plays them.
+pub spec fn match_up(cues: [Cue], scene: Scene) -> Bool {
+  (every cue in cues {
+    any clip in scene.clips { stands_for(cue, scene, clip) }
+  })
+    and every clip in scene.clips {
+      any cue in cues { stands_for(cue, scene, clip) }
+    }
+}
+
+// Whether the cue is something that the clip does, and plays on the same branches.
+pub spec fn stands_for(cue: Cue, scene: Scene, clip: Clip) -> Bool {
+  cue.clip == clip.id
+    and does(clip, cue.time, cue.action)
+    and every picks: Picks { cue.plays(picks) == is_on_branch(scene, clip, picks) }
+}
+
+// Whether a sheet has one of the options for every choice, even one that it never reaches.
+pub spec fn answers_every_choice(scene: Scene, sheet: Picks) -> Bool {
+  every clip in scene.clips {
+    if clip.event is :choice(it) {
+      any option in it.options { sheet.get(clip.id) == option.id }
+    }
+  }
+}

@@ -159,8 +159,18 @@ pub fn Scene.choice_with(self, option: Id) -> read Clip? {
 
 // Things, clips and options all draw on one set of ids.
 pub fn Scene.ids(self) -> List<Id> {
-  @things.map(thing => thing.id)
-    + @clips.flat_map(clip => [clip.id] + clip.options().map(option => option.id))
+  claim if result.all_distinct(id => id) { @clips.all_distinct(clip => clip.id) }
+
+  var ids = @things.map(thing => thing.id)
+  for done, clip in @clips {
+    invariant every it in @clips[..done] { ids.has(it.id) }
+    invariant if ids.all_distinct(id => id) { @clips[..done].all_distinct(it => it.id) }
+
+    ids.push(clip.id)
+    ids.append(clip.options().map(option => option.id))
+  }
+
+  ids
 }
 
 pub fn Scene.starting_world(self) -> World {
