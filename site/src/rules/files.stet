@@ -4,14 +4,14 @@ import unicode
 import ./audit { Audit, Boundary, boundaries }
 import ./branches { settle_picks }
 import ./compile { flaw_in }
-import ./net { Net }
-import ./report { overrides_of }
-import ./scene { Override, Scene }
-import ./script { Picks }
+import ./net { Net, sums_up }
+import ./report { makes, overrides_of }
+import ./scene { Override, Scene, Thing }
+import ./script { Picks, changes_in, is_in_force }
 import ./skipping { skip_list }
 import ./staging { ms_per_tick }
 import ./wording
-import ./world { Id, Spot }
+import ./world { Change, Count, Id, Setting, Spot, count_after, last_setting }
 
 pub data Unreadable { reason: Text }
 
@@ -47,6 +47,26 @@ data Step is Json {
   place: Spot? = none,
 }
 
+// Whether a game that runs the step leaves the thing as the changes would, however it was before.
+// With no step, it leaves the thing alone.
+spec fn has_effect_of(step: Step?, thing: Thing, changes: [Change]) -> Bool {
+  if thing.kind != :supply {
+    return step?.take_up_to is none
+      and step?.give is none
+      and match last_setting(thing.id, changes) {
+        none => step is none
+        some(:at(spot)) => step?.place == spot and step?.set is none
+        some(setting) =>
+          setting != :walking and step?.set == (setting == :on) and step?.place is none
+      }
+  }
+
+  step?.set is none and step?.place is none and every held: Count {
+    max(held - (step?.take_up_to else 0), 0) + (step?.give else 0)
+      == count_after(held, thing.id, changes)
+  }
+}
+
 data SkipPoint is Json {
   from_ms: Int,
   waiting_at: Named?,
@@ -60,6 +80,8 @@ data Plan is Json { scene: Text, branches: List<BranchPlan> }
 
 // Returns none while a choice needs a default, since some of the lists would then be guesses.
 pub fn write_skip_lists(scene: Scene, audit: Audit) -> Text? {
+  claim (result is not none) == audit.missing.is_empty()
+
   if not audit.missing.is_empty() { return none }
   branches = audit.branches.map(branch => BranchPlan {
     answers: answers(scene, branch.picks),
@@ -71,6 +93,25 @@ pub fn write_skip_lists(scene: Scene, audit: Audit) -> Text? {
 }
 
 fn skip_point(scene: Scene, audit: Audit, picks: Picks, at: Boundary) -> SkipPoint {
+  require at.played <= audit.script.cues.size
+
+  spec seen = audit.script.cues[..at.played]
+  spec taken = skip_list(audit.script, at.played, picks, audit.defaults).picks
+  spec unplayed = changes_in(audit.script.cues[at.played..], taken)
+
+  // The steps do just what the cues that haven't played would, and no thing has two of them.
+  claim if scene.things.all_distinct(thing => thing.id) {
+    result.apply.all_distinct(step => step.id) and every thing in scene.things {
+      has_effect_of(result.apply.first_where(step => step.id == thing.id), thing, unplayed)
+    }
+  }
+
+  claim every override: Override {
+    result.undo.has(override) == any clip: Id {
+      is_in_force(seen, picks, clip) and makes(scene, clip, override)
+    }
+  }
+
   list = skip_list(audit.script, at.played, picks, audit.defaults)
   SkipPoint {
     from_ms: at.time * ms_per_tick,
@@ -86,17 +127,25 @@ fn answers(scene: Scene, picks: Picks) -> List<Named> {
 }
 
 fn steps(scene: Scene, changes: Net) -> List<Step> {
-  scene.things.filter_map(thing => {
-    step = Step { id: thing.id, name: wording.name(thing) }
-    if changes.trades.get(thing.id) is some(trade) {
-      return Step { ..step, take_up_to: trade.spend, give: trade.gain }
-    }
+  scene.things.filter_map(thing => step_for(thing, changes))
+}
 
-    match try changes.settings.get(thing.id) {
-      :at(spot) => Step { ..step, place: spot }
-      :on => Step { ..step, set: true }
-      :off => Step { ..step, set: false }
-      :walking => panic("every walk that starts also ends")
-    }
-  })
+fn step_for(thing: Thing, net: Net) -> Step? {
+  claim if result is some(step) { step.id == thing.id }
+  claim every changes: [Change] {
+    if sums_up(net, changes) { has_effect_of(result, thing, changes) }
+  }
+
+  step = Step { id: thing.id, name: wording.name(thing) }
+  if thing.kind == :supply {
+    trade = try net.trades.get(thing.id)
+    return Step { ..step, take_up_to: trade.spend, give: trade.gain }
+  }
+
+  match try net.settings.get(thing.id) {
+    :at(spot) => Step { ..step, place: spot }
+    :on => Step { ..step, set: true }
+    :off => Step { ..step, set: false }
+    :walking => panic("every walk that starts also ends")
+  }
 }

@@ -34,7 +34,7 @@ fn setting_entries(thing: Thing, changes: Net, now: World) -> List<Entry> {
   [Entry { thing, text, is_already_so: now.settings.get(thing.id) == setting }]
 }
 
-spec fn makes(scene: Scene, id: Id, override: Override) -> Bool {
+pub spec fn makes(scene: Scene, id: Id, override: Override) -> Bool {
   scene.clip(id) is some(clip) and clip.event is :hold(hold) and hold.override == override
 }
 
