@@ -1,6 +1,9 @@
-import ./branches { with_pick }
+import ./branches { settle_picks, with_pick }
 import ./compile { compile }
 import ./fixtures { hero, pay, refuse, scene_of, toll, toll_scene, walk_to }
+import ./game { watch }
+import ./model { every_answer_sheet }
+import ./random_scenes { Recipe, scene_from }
 
 test "the playhead waits at a choice, however long a frame takes" {
   (script, picks) = (compile(toll_scene()), with_pick(Picks(), toll, pay))
@@ -42,4 +45,36 @@ test "a choice that was answered is asked again if an edit puts it ahead of the 
   var playhead = Playhead { ms: 500, answered: [toll] }
   playhead.advance(60_000, script, picks)
   expect playhead.waiting_at(script, picks) == toll
+}
+
+type FrameMs = Int where 16 <= it <= 250
+
+test "at each frame, the preview has what a game that plays the clips has" (
+  recipe: Recipe,
+  frame: FrameMs,
+  n: u8,
+) {
+  set_time_limit(120s)
+  scene = scene_from(recipe)
+  (script, start, sheets) = (compile(scene), scene.starting_world(), every_answer_sheet(scene))
+  picks = settle_picks(script, sheets[n % sheets.size])
+  moments = watch(scene, start, picks.values())
+
+  var playhead = Playhead {}, asked = List<Id>()
+  while playhead.ms / ms_per_tick <= (moments.last()?.tick else 0) {
+    (tick, waiting_at) = (playhead.ms / ms_per_tick, playhead.waiting_at(script, picks))
+    game = moments.first_where(it => it.tick == tick and it.waiting_at == waiting_at)
+      else panic("the game has no such moment")
+    state = script.watch_until(playhead.cues_played(script, picks), start, picks)
+    expect state.world == game.world and state.held == game.holds.map(clip => clip.id)
+
+    if waiting_at is some(choice) {
+      asked.push(choice)
+      playhead.answered.push(choice)
+    } else {
+      playhead.advance(frame, script, picks)
+    }
+  }
+
+  expect asked == moments.filter_map(it => it.waiting_at)
 }
