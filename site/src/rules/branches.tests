@@ -50,6 +50,11 @@ test "six choices in a row fit, and seven don't" {
   expect all_picks(script_of(List.filled_by(7, n => ask(10 * n + 10)))) is none
 }
 
+test "a 65th branch is one too many" {
+  expect all_picks(script_of([ask(10)] + List.filled_by(6, n => ask(10 * n + 20, after: [11]))))
+    is none
+}
+
 test "only a choice that can change the ending needs a default" {
   expect missing([ask(10), ask(20), does(:give(coins, 1), after: [22])]) == [20]
   expect missing([ask(10, default: 11), does(:give(coins, 1), after: [12])]) == []

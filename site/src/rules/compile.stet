@@ -2,7 +2,9 @@
 import ./branches {
   Branch, all_picks, answers_all, are_all_branches, follows, max_branches, plays_as_taken,
 }
-import ./meaning { answers_every_choice, are_in_order, is_on_branch, match_up, plays_each_once }
+import ./meaning {
+  answers_every_choice, are_in_order, is_on_branch, match_up, plays_each_once, takes_effect,
+}
 import ./scene { Clip, Kind, Scene, max_options, min_options, switched }
 import ./script { Action, Answer, Cue, Picks, Script }
 import ./world { World }
@@ -31,7 +33,13 @@ pub fn compile(scene: Scene) -> Script {
   claim if succeeds { plays_each_once(result.cues, scene) }
   claim if succeeds { are_in_order(result.cues, scene.clips) }
   claim if succeeds { match_up(result.cues, scene) }
-  claim if succeeds { scene.clips.all_distinct(clip => clip.id) }
+  claim if succeeds {
+    every clip in scene.clips { takes_effect(clip, scene.starting_world()) }
+  }
+
+  claim if succeeds {
+    scene.clips.all_distinct(clip => clip.id) and scene.things.all_distinct(thing => thing.id)
+  }
 
   if scene.clips.size > max_clips { fail Flaw.too_many_clips }
   if scene.things.size > max_things { fail Flaw.too_many_things }

@@ -1,6 +1,8 @@
 import ./fixtures {
   coins, door, pay, question, refuse, scene_of, toll, toll_scene, transfer, turn_on,
 }
+import ./scene { Choice, Event, Hold, Line, Option, Thing, Transfer, Walk }
+import ./world { Id, Spot }
 
 test "on one tick, endings come first, then a choice, and then what it starts" {
   cues = compile(toll_scene()).cues
@@ -25,6 +27,46 @@ test "a scene that makes no sense is refused" {
   expect flaw_in(toll_scene(default: 99)) == :wrong_options
   expect flaw_in(scene_of([Clip { id: 10, start: 0, only_after: pay, event: transfer(1) }]))
     == :before_its_choice
+}
+
+fn kinds_allowed(event: Event) -> List<Kind> {
+  Kind.all.filter(kind => {
+    things = [Thing { id: 1, kind, name: "" }]
+    flaw_in(Scene { title: "", things, clips: [Clip { id: 2, start: 0, event }] }) is none
+  })
+}
+
+test "each sort of clip can only be about the kinds of thing that suit it" {
+  spot = Spot { column: 0, row: 0 }
+  expect kinds_allowed(:walk(Walk { character: 1, to: spot })) == [:character]
+  expect kinds_allowed(:line(Line { speaker: 1, text: "" })) == [:character]
+  expect kinds_allowed(turn_on(1)) == [:door, :key_item, :flag]
+  expect kinds_allowed(:transfer(Transfer { supply: 1, amount: 1, is_gift: true })) == [:supply]
+  expect kinds_allowed(:hold(Hold { override: :camera, focus: 1 })) == [:character, :door]
+}
+
+fn flaw_with_options(ids: [Id]) -> Flaw? {
+  choice = Choice { prompt: "", options: ids.map(id => Option { id, label: "" }) }
+  flaw_in(scene_of([Clip { id: 10, start: 0, event: :choice(choice) }]))
+}
+
+test flaw_with_options {
+  []                   => :wrong_options
+  [11]                 => :wrong_options
+  [11, 12]             => none
+  [11, 12, 13, 14]     => none
+  [11, 12, 13, 14, 15] => :wrong_options
+  [11, 11]             => :repeated_id
+}
+
+test "a scene can have 300 clips and 60 things, and no more" {
+  clips = List.filled_by(301, n => Clip { id: 10 + n, start: 6000, event: transfer(1) })
+  expect flaw_in(scene_of(clips[..300])) is none
+  expect flaw_in(scene_of(clips)) == :too_many_clips
+
+  things = List.filled_by(61, id => Thing { id, kind: :flag, name: "" })
+  expect flaw_in(Scene { title: "", things: things[..60], clips: [] }) is none
+  expect flaw_in(Scene { title: "", things, clips: [] }) == :too_many_things
 }
 
 test "two choices can't wait for each other" {

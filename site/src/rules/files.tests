@@ -1,6 +1,7 @@
 import ./compile { compile }
 import ./examples
 import ./fixtures { pay, refuse, toll, toll_scene }
+import ./random_scenes { Recipe, scene_from }
 
 fn skip_lists(scene: Scene) -> Text? {
   write_skip_lists(scene, Audit(compile(scene), scene.starting_world()))
@@ -11,10 +12,18 @@ test "a scene reads back as it was written" {
   expect read_scene(write_scene(scene)) == scene
 }
 
+test "a random scene reads back too" (recipe: Recipe) {
+  scene = scene_from(recipe)
+  expect read_scene(write_scene(scene)) == scene
+}
+
 test "a damaged file is refused" {
   expect read_scene("[]") fails Unreadable { .. }
   expect read_scene(
     write_scene(toll_scene()).replace(`"start": 10`, `"start": -1`)
+  ) fails Unreadable { .. }
+  expect read_scene(
+    write_scene(toll_scene()).replace(`"start": 10`, `"start": 6001`)
   ) fails Unreadable { .. }
   expect read_scene(write_scene(toll_scene(default: 99))) fails Unreadable { .. }
 }

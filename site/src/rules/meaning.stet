@@ -2,7 +2,7 @@
 // mustn't share that module's code.
 import ./scene { Clip, Scene }
 import ./script { Action, Cue, Picks, Tick }
-import ./world { Id }
+import ./world { Id, World }
 
 // Whether the player has picked the option that the clip waits for, at a choice that they reached.
 pub spec fn is_on_branch(scene: Scene, clip: Clip, picks: Picks) -> Bool {
@@ -104,5 +104,16 @@ pub spec fn answers_every_choice(scene: Scene, sheet: Picks) -> Bool {
     if clip.event is :choice(it) {
       any option in it.options { sheet.get(clip.id) == option.id }
     }
+  }
+}
+
+// Whether the world has what the clip changes. If it didn't, the change would be lost in watching
+// and skipping alike, and no comparison would show it.
+pub spec fn takes_effect(clip: Clip, world: World) -> Bool {
+  match clip.event {
+    :walk(it) => world.settings.has(it.character)
+    :switch(it) => world.settings.has(it.thing)
+    :transfer(it) => world.counts.has(it.supply)
+    else => true
   }
 }

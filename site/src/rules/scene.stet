@@ -159,12 +159,16 @@ pub fn Scene.choice_with(self, option: Id) -> read Clip? {
 
 // Things, clips and options all draw on one set of ids.
 pub fn Scene.ids(self) -> List<Id> {
-  claim if result.all_distinct(id => id) { @clips.all_distinct(clip => clip.id) }
+  claim if result.all_distinct(id => id) {
+    @clips.all_distinct(clip => clip.id) and @things.all_distinct(thing => thing.id)
+  }
 
   var ids = @things.map(thing => thing.id)
   for done, clip in @clips {
     invariant every it in @clips[..done] { ids.has(it.id) }
-    invariant if ids.all_distinct(id => id) { @clips[..done].all_distinct(it => it.id) }
+    invariant if ids.all_distinct(id => id) {
+      @clips[..done].all_distinct(it => it.id) and @things.all_distinct(thing => thing.id)
+    }
 
     ids.push(clip.id)
     ids.append(clip.options().map(option => option.id))
@@ -177,6 +181,16 @@ pub fn Scene.starting_world(self) -> World {
   // A change to a thing that a world lacks does nothing, so one that's left out would go unchecked.
   claim every thing in @things {
     if thing.kind == :supply { result.counts.has(thing.id) } else { result.settings.has(thing.id) }
+  }
+
+  claim if @things.all_distinct(thing => thing.id) {
+    every thing in @things {
+      match thing.kind {
+        :supply => result.counts.get(thing.id) == thing.stock
+        :character => result.settings.get(thing.id) == some(:at(thing.spot))
+        else => result.settings.get(thing.id) == some(if thing.is_on { :on } else { :off })
+      }
+    }
   }
 
   var world = World {}
