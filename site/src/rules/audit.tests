@@ -1,7 +1,9 @@
 import ./branches { with_pick }
 import ./compile { compile }
-import ./fixtures { coins, key, pay, refuse, scene_of, tip, toll, toll_scene, two_choice_scene }
-import ./scene { Scene }
+import ./fixtures {
+  coins, key, pay, refuse, scene_of, tip, toll, toll_scene, transfer, two_choice_scene,
+}
+import ./scene { Clip, Scene }
 import ./world { Setting }
 
 fn audit_of(scene: Scene) -> Audit { Audit(compile(scene), scene.starting_world()) }
@@ -37,6 +39,13 @@ test "replaying everything gives the coins twice" {
   replayed = audit_of(toll_scene(default: refuse)).compare(3, picking(refuse), :replay)
   expect replayed.watched.world.counts.get(coins) == 7
   expect replayed.skipped.world.counts.get(coins) == 9
+}
+
+test "a branch ends after its own last cue, and not another's" {
+  scene =
+    scene_of(toll_scene().clips + [Clip { id: 16, start: 90, only_after: pay, event: transfer(1) }])
+  expect verdicts(scene, pay, :list).ends_with("50-90 same, 90-100 same")
+  expect verdicts(scene, refuse, :list).ends_with("40-50 same, 50-60 same")
 }
 
 test "an empty scene has one boundary" { expect verdicts(scene_of([]), pay, :list) == "0-10 same" }

@@ -11,6 +11,14 @@ test "a choice takes its branches along when it moves" {
   expect starts(scene) == [(10, 0), (11, 0), (12, 10), (toll, 25), (13, 25), (14, 35), (15, 40)]
 }
 
+test "a choice takes its branches along, however deep" {
+  var scene = toll_scene()
+  scene.clips.push(Clip { id: 30, start: 30, only_after: refuse, event: question(30) })
+  scene.clips.push(Clip { id: 40, start: 90, only_after: 31, event: turn_on(door) })
+  move_clip(edit scene, toll, 15)
+  expect starts(scene)[7..] == [(30, 25), (40, 85)]
+}
+
 test "a clip stops at its choice, and at either end of the timeline" {
   var scene = toll_scene()
   move_clip(edit scene, 14, 0)
@@ -47,6 +55,14 @@ test "removing an option removes its clips and its being the default, but two op
   _ = add_option(edit scene, toll, "Run")
   remove_option(edit scene, pay)
   expect clip_ids(scene) == [10, 11, 12, toll, 15] and flaw_in(scene) is none
+}
+
+test "removing an option leaves the other branches and their default" {
+  var scene = toll_scene(default: pay)
+  _ = add_option(edit scene, toll, "Run")
+  remove_option(edit scene, refuse)
+  expect clip_ids(scene) == clip_ids(toll_scene())
+  expect scene.clip(toll)?.event is some(:choice(choice)) and choice.default == pay
 }
 
 test "removing a thing removes its clips" {

@@ -1,0 +1,55 @@
+import ./branches { with_pick }
+import ./compile { compile }
+import ./fixtures { coins, door, key, pay, question, refuse, scene_of, toll, toll_scene }
+import ./scene { Clip }
+import ./world { Change, Count }
+
+fn audit_of(scene: Scene) -> Audit { Audit(compile(scene), scene.starting_world()) }
+
+fn listed(changes: [Change]) -> List<(Text, Bool)> {
+  scene = toll_scene()
+  entries(scene, Net.of(changes), scene.starting_world()).map(it => (it.text, it.is_already_so))
+}
+
+test "the list takes before it gives, since the order matters to a player who's short" {
+  expect listed([:spend(coins, 9), :give(coins, 2)])
+    == [("Take 9 Coins", false), ("Give 2 Coins", false)]
+}
+
+test "the list marks a change that's already so, and words one that turns something off" {
+  expect listed([:set(door, :on), :set(key, :off)]) == [("Take Key", true), ("Open Door", false)]
+}
+
+test "each temporary change is undone in its own words" {
+  expect Override.all.map(it => "{it.label}: {undo_text(it)}") == [
+    "Hide controls: Show the controls", "Borrow camera: Give back the camera",
+    "Letterbox: Remove the letterbox", "Dim lights: Bring up the lights",
+  ]
+}
+
+test "a choice is listed only if the skip reaches it" {
+  inner = Clip { id: 30, start: 30, only_after: refuse, event: question(30) }
+  audit = audit_of(scene_of(toll_scene().clips + [inner]))
+  (paying, refusing) =
+    (with_pick(audit.defaults, toll, pay), with_pick(audit.defaults, toll, refuse))
+  expect pending_choices(audit, 0, paying).map(it => (it.choice, it.ruling)) == [(toll, :must_ask)]
+  expect pending_choices(audit, 0, refusing).map(it => (it.choice, it.ruling))
+    == [(toll, :must_ask), (30, :any_will_do)]
+}
+
+fn state_with(count: Count, held: [Id]) -> State {
+  State { world: World { counts: Map.of([coins], id => (id, count)) }, held }
+}
+
+test "each column of the endings comes from its own state" {
+  found = rows(toll_scene(), state_with(1, []), state_with(2, [10]), state_with(3, [10, 11]))
+  expect found
+      .filter(row => row.watched != row.skipped)
+      .map(row => "{row.name}: {row.watched}, {row.skipped}, {row.other}")
+    == ["Coins: 1, 2, 3", "Temporary: undone, 1 left on, 2 left on"]
+}
+
+test "the stakes of a choice are just the things that end differently" {
+  fork = audit_of(toll_scene()).missing[toll]
+  expect stakes(toll_scene(), fork) == ["Key: held or not held", "Coins: 4 or 7"]
+}
