@@ -139,9 +139,12 @@ fn exportable(take scene: Scene) -> Scene {
   scene
 }
 
-fn expect_every_skip_to_match(scene: Scene, start: World) {
-  text = write_skip_lists(scene, Audit(compile(scene), scene.starting_world()))
-  file = json.decode_strict<SkipFile>(text else "")
+fn exported(scene: Scene) -> Text {
+  write_skip_lists(scene, Audit(compile(scene), scene.starting_world())) else ""
+}
+
+pub fn expect_every_skip_to_match(scene: Scene, skip_lists: Str, start: World) {
+  file = json.decode_strict<SkipFile>(skip_lists)
   var endings = Map<List<Id>, Game>()
   for sheet in every_answer_sheet(scene) {
     for game in watch(scene, start, sheet.values()) {
@@ -160,7 +163,7 @@ fn expect_every_skip_to_match(scene: Scene, start: World) {
 
 test "a game that skips an example by its exported lists ends as watching does" {
   scene = exportable(each(examples.north_gate(), examples.vault(), examples.blank()))
-  expect_every_skip_to_match(scene, scene.starting_world())
+  expect_every_skip_to_match(scene, exported(scene), scene.starting_world())
 }
 
 test "exported lists end a random scene as watching does, whatever the player brings" (
@@ -171,6 +174,7 @@ test "exported lists end a random scene as watching does, whatever the player br
   set_time_limit(120s)
   scene = exportable(scene_from(recipe))
   arrival = Scene { ..scene, things: scene.things.map(thing => Thing { ..thing, stock, is_on }) }
-  expect_every_skip_to_match(scene, scene.starting_world())
-  expect_every_skip_to_match(scene, arrival.starting_world())
+  skip_lists = exported(scene)
+  expect_every_skip_to_match(scene, skip_lists, scene.starting_world())
+  expect_every_skip_to_match(scene, skip_lists, arrival.starting_world())
 }

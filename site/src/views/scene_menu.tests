@@ -1,4 +1,7 @@
 import test_tabs { BrowserTab, css, open_blank_tab, open_tab, role }
+import ../rules/files { write_scene }
+import ../rules/fixtures { refuse, toll_scene }
+import ../rules/game { expect_every_skip_to_match }
 import ./reading { branches, clock, headline, import_text, scrub, to_apply }
 
 with test_tabs
@@ -52,6 +55,23 @@ test "the skip lists can't be exported until the choice has a default" {
   tab.type("A skip answers", "A favor")
   pick(tab, "Export", "Skip lists, for your game")
   expect tab.downloads().map(file => file.name) == ["the-north-gate.skips.json"]
+}
+
+test "an answer that was given to a skip doesn't count as a default" {
+  tab = open_tab("/")
+  import_text(tab, write_scene(toll_scene()))
+  tab.click("Skip now")
+  tab.click(css(".question button", text: "Refuse"))
+  expect headline(tab) == "1 choice needs a default"
+  pick(tab, "Export", "Skip lists, for your game")
+  expect tab.downloads().is_empty()
+}
+
+test "a game can skip by the file that the page downloads" {
+  (tab, scene) = (open_tab("/"), toll_scene(default: refuse))
+  import_text(tab, write_scene(scene))
+  pick(tab, "Export", "Skip lists, for your game")
+  expect_every_skip_to_match(scene, tab.downloads()[0].text(), scene.starting_world())
 }
 
 test "saved text that makes no sense gives way to the examples" {

@@ -40,6 +40,13 @@ test "a skip in mid-walk gives the key, places everyone and gives back the contr
   expect belongings(tab) == ["12 Coins"] and shows(tab, "Wren, mid-walk")
 }
 
+test "moving the playhead takes a skip back" {
+  tab = open_tab("/")
+  tab.click("Skip now")
+  scrub(tab, 60)
+  expect belongings(tab) == ["7 Coins"] and not has_controls(tab)
+}
+
 test "a skip doesn't take the toll or give the tonics a second time, and returns the camera" {
   tab = open_tab("/")
   tab.set_frame_rate(10)
