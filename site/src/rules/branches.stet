@@ -121,8 +121,6 @@ pub fn settle_picks(script: Script, wanted: Picks) -> Picks {
 
   var picks = Picks()
   for done, cue in script.cues {
-    invariant is_way(script.cues[..done], picks)
-
     :ask(options, _) = cue.action else continue
     if not cue.plays(picks) { continue }
     spec before = picks

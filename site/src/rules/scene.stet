@@ -166,9 +166,6 @@ pub fn Scene.ids(self) -> List<Id> {
   var ids = @things.map(thing => thing.id)
   for done, clip in @clips {
     invariant every it in @clips[..done] { ids.has(it.id) }
-    invariant if ids.all_distinct(id => id) {
-      @clips[..done].all_distinct(it => it.id) and @things.all_distinct(thing => thing.id)
-    }
 
     ids.push(clip.id)
     ids.append(clip.options().map(option => option.id))

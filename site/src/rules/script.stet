@@ -101,9 +101,7 @@ pub fn still_held(cues: [Cue], picks: Picks) -> List<Id> {
   claim every clip: Id { result.has(clip) == is_in_force(cues, picks, clip) }
 
   var held = List<Id>()
-  for done, cue in cues {
-    invariant every clip: Id { held.has(clip) == is_in_force(cues[..done], picks, clip) }
-
+  for cue in cues {
     if cue.action is :hold and cue.plays(picks) { held.push(cue.clip) }
     if cue.action is :release and cue.plays(picks) { held.retain(id => id != cue.clip) }
   }

@@ -48,7 +48,6 @@ proof fn guesses_are_harmless(
       }
     }
 
-    prove agrees_before(cues, played, branch.picks, taken)
     prove differs_harmlessly(audit, played, branch.picks, taken)
     ends_as_taken(audit, played, branch, taken)
   }
@@ -88,6 +87,7 @@ proof fn ends_as_taken(audit: Audit, at: Size, branch: Branch, taken: Picks) {
   if cues[at].action is :ask(_, _)
       and branch.picks.has(choice)
       and branch.picks.get(choice) != taken.get(choice) {
+    // This is the branch's own way, but with the skip's answer here, and at any choice that's new.
     spec sheet =
       SpecMap.of(audit.defaults).union(SpecMap.of(branch.picks)).with_entry(choice, taken[choice])
     prove answers_all(cues, sheet)
@@ -97,12 +97,12 @@ proof fn ends_as_taken(audit: Audit, at: Size, branch: Branch, taken: Picks) {
       }
     } by {
       ways_play_alike(audit.script, at, branch.picks, next.picks)
-      prove next.picks.get(choice) == taken.get(choice)
+
+      // The two branches differ only at this choice, so different endings would have marked it.
       prove not matters(audit.branches, choice)
       prove not shows_stakes(choice, branch, next)
       prove branch.ending == next.ending
       prove agrees_before(cues, at + 1, next.picks, taken)
-      prove differs_harmlessly(audit, at + 1, next.picks, taken)
       ends_as_taken(audit, at + 1, next, taken)
     }
   } else {

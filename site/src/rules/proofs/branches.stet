@@ -29,12 +29,6 @@ proof fn fork_is_way(script: Script, at: Size, options: [Id], picks: Picks, next
     and offered == options
   require is_way(script.cues[..at], picks) and is_fork(picks, script.cues[at], options, next)
   claim is_way(script.cues[..at + 1], next)
-
-  prove every i in 0..=at {
-    every need in script.cues[i].needs { need.choice != script.cues[at].clip }
-  }
-
-  prove every i in 0..=at { script.cues[i].plays(picks) == script.cues[i].plays(next) }
 }
 
 proof fn some_fork_follows(
@@ -70,12 +64,7 @@ pub proof fn ways_play_alike(script: Script, at: Size, a: Picks, b: Picks) {
     if i <= at { cue.plays(a) == cue.plays(b) }
   }
 
-  if at > 0 {
-    ways_play_alike(script, at - 1, a, b)
-    prove every choice: Id {
-      if is_asked(script.cues[..at], choice) { a.get(choice) == b.get(choice) }
-    }
-  }
+  if at > 0 { ways_play_alike(script, at - 1, a, b) }
 }
 
 // Answers to choices that are never reached play no cues.
