@@ -118,6 +118,14 @@ pub fn with_pick(take picks: Picks, choice: Id, option: Id) -> Picks {
 // The branch that has the `wanted` answers where it can, and the first option everywhere else.
 pub fn settle_picks(script: Script, wanted: Picks) -> Picks {
   claim is_way(script.cues, result)
+  claim every cue in script.cues {
+    if cue.action is :ask(options, _)
+        and result.has(cue.clip)
+        and wanted.get(cue.clip) is some(option)
+        and options.has(option) {
+      result.get(cue.clip) == option
+    }
+  }
 
   var picks = Picks()
   for done, cue in script.cues {
