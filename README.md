@@ -20,7 +20,9 @@ experimental, and this one has been tried only in Chromium.
   boundary. Green ends as watching does. Amber has to stop and ask, because a choice has no default.
   *Bare cut* and *Replay all* show what two careless kinds of skip would lose or give twice. They
   are only comparisons, and the Skip button never uses them.
-- **Export** the skip lists as JSON for a game, once no choice needs a default. Each skip point has
+- **Export** the skip lists as JSON for a game, once no choice needs a default. A game looks in any
+  branch that begins with the answers given so far. It takes the last skip point whose `from_ms`
+  has come and whose `waiting_at` is the choice on screen, or is absent if there's none. That has
   the steps to `apply` and the temporary changes to `undo`. For a supply, take up to `take_up_to`,
   and then add `give`.
 
@@ -29,27 +31,62 @@ Scenes are saved in the browser, and can be exported and imported. Press ? for t
 ## The rules that it keeps
 
 The page compiles a scene's clips to a *script*, which is one list of cues for all its branches.
-These are **proved**, mostly in [skipping.stet](site/src/rules/skipping.stet), for any script, any
-point in it, any answers and any starting inventory:
+
+### Proved
+
+These hold for any scene that the page accepts, any point in it, any answers and any starting
+inventory:
 
 1. **Skipping ends as watching does.** Items, flags, doors and positions are exactly those of
    someone who watched it all with the same choices. The answers that the player has given stand,
-   and the rest come from the defaults.
+   and the rest come from the defaults. ([skipping.stet](site/src/rules/skipping.stet))
 2. **Nothing is granted again.** A skip's list gives no more of a supply than the cues that haven't
-   played would give, and sets no key item, flag or door that they don't.
-3. **Temporary changes are undone.** None is in force after a skip, or after the scene's end.
+   played would give, and sets no key item, flag or door that they don't. (skipping.stet)
+3. **Temporary changes are undone.** A skip undoes each one that has begun and not ended, and no
+   other, so none is in force afterward. (skipping.stet)
+4. **A skip never guesses at a choice that matters.** If it doesn't stop, it ends as watching does
+   for every answer to the choices that have no default. It stops only at a marked choice on its
+   way. A choice is marked just when it has no default and its answer alone can change the ending,
+   until the player answers it for that skip. ([audit.stet](site/src/rules/audit.stet))
+5. **The script is what the designer laid out.** On each branch, every lasting change, temporary
+   change and choice of that branch's clips plays exactly once, on time and in order, and nothing
+   else does. ([compile.stet](site/src/rules/compile.stet), against
+   [meaning.stet](site/src/rules/meaning.stet))
+6. **Every branch is found.** However a player answers, one of the branches has just the clips that
+   they see, and each branch is one that a player can take. (compile.stet and
+   [branches.stet](site/src/rules/branches.stet))
+7. **An exported skip point says the same.** Its steps leave each thing as the cues that haven't
+   played would, and it undoes just the kinds of temporary change that are in force. The lists can
+   be exported just when no choice is marked. ([files.stet](site/src/rules/files.stet))
 
-The proofs say nothing of a call that panics, as one would if a count overflowed.
+### Where the proofs stop
 
-These are **only tested**:
+- They're about the functions in rules/, and not about what the page passes to them or draws.
+- They say nothing of a call that panics, as one would if a count overflowed.
+- Rule 4 is about the start that the marks were worked out for, which is the scene's own. For a
+  player who arrives with other things, an unmarked choice may matter. A skip then still ends as
+  watching does with that choice's first answer.
+- The end of a scene that's watched undoes every temporary change by definition. A game has to do
+  that itself, and the last skip point of a branch lists what's left.
+- Rule 7 is about one skip point before it's written as JSON.
 
-- Compiling clips to a script, deciding which cues a branch plays, which temporary changes are in
-  force partway through, finding every branch, and marking the choices that need a default. Scenes
-  made by random edits are compared with a plain model that reads the clips, in
-  [model.tests](site/src/rules/model.tests). Two searches that the marking and the stop rely on are
-  proved to miss nothing in the lists that they're given.
-- The editing, the saving, the exported files, and all that the page draws. Page tests read the
-  lists, the table, the strips and the stage back, and compare them with answers worked out by hand.
+### Checked at run time
+
+- A scene is compiled after each edit, and when it's imported or loaded, and is refused if it has a
+  flaw or is over a limit.
+- Each new script is checked to ask a choice once, and before all that depends on it.
+- An export panics rather than leave a character in mid-walk.
+
+### Only tested
+
+- That a sensible scene is accepted, that no branch is listed twice, and that a skip goes on once
+  the player has answered its stops. Random scenes with up to six choices are compared with a plain
+  model that reads the clips, in [model.tests](site/src/rules/model.tests).
+- Where the boundaries are, and the exported file as a whole. A small game in
+  [game.tests](site/src/rules/game.tests) plays the clips, skips by the file at every moment of
+  every branch, and compares that with watching. The preview's playhead is compared with it too.
+- The editing, the limits, the saving, and all that the page draws. Page tests read the lists, the
+  table, the strips and the stage back, and compare them with answers worked out by hand.
 
 ## Where the brief was silent
 
@@ -71,6 +108,7 @@ These are **only tested**:
 | In site/src | |
 |-|-|
 | rules/ | Plain types and functions, with the claims. Start at world, net, script and skipping. |
+| rules/proofs/ | The lemmas behind the longer proofs. |
 | state/ | The saved scenes and their history, the preview, and the selection. |
 | views/ | What's drawn, with its styles and its page tests beside it. |
 
