@@ -127,6 +127,8 @@ fn answers(scene: Scene, picks: Picks) -> List<Named> {
 }
 
 fn steps(scene: Scene, changes: Net) -> List<Step> {
+  claim if scene.things.all_distinct(thing => thing.id) { result.all_distinct(step => step.id) }
+
   scene.things.filter_map(thing => step_for(thing, changes))
 }
 
