@@ -1,7 +1,8 @@
 import test_tabs { BrowserTab, css, open_blank_tab, open_tab, role }
 import ../rules/files { write_scene }
-import ../rules/fixtures { refuse, toll_scene }
+import ../rules/fixtures { pay, question, refuse, scene_of, toll, toll_scene, transfer }
 import ../rules/game { expect_every_skip_to_match }
+import ../rules/scene { Clip }
 import ./reading { branches, clock, headline, import_text, scrub, to_apply }
 
 with test_tabs
@@ -55,6 +56,19 @@ test "the skip lists can't be exported until the choice has a default" {
   tab.type("A skip answers", "A favor")
   pick(tab, "Export", "Skip lists, for your game")
   expect tab.downloads().map(file => file.name) == ["the-north-gate.skips.json"]
+}
+
+test "a toll needs a default even if the preview's player has nothing to pay it with" {
+  tab = open_tab("/")
+  import_text(tab, write_scene(scene_of([
+    Clip { id: toll, start: 10, event: question(toll) },
+    Clip { id: 10, start: 20, only_after: pay, event: transfer(-5) },
+  ])))
+  tab.click("Edit Coins")
+  tab.type("The player has", "0")
+  expect headline(tab) == "1 choice needs a default"
+  pick(tab, "Export", "Skip lists, for your game")
+  expect tab.downloads().is_empty()
 }
 
 test "an answer that was given to a skip doesn't count as a default" {
