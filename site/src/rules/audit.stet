@@ -5,7 +5,7 @@ import ./branches {
 }
 import ./script { Picks, Script, State, Tick, changes_in, lasting_changes }
 import ./skipping { SkipList, skip, skip_list }
-import ./world { Id, World, leads_to }
+import ./world { Id, World, end_alike, leads_to }
 
 part proofs/audit
 
@@ -143,6 +143,15 @@ pub fn Audit.compare(self, played: Size, picks: Picks, method: Method) -> Compar
     every way: Picks {
       if @could_go_on_as(played, picks, way) {
         leads_to(@start, changes_in(@script.cues, way), result.skipped.world)
+      }
+    }
+  }
+
+  // Nor does a guess cost or give anything to a player who arrives with other things than `start`.
+  claim if method == :list and result.stop is none {
+    every way: Picks {
+      if @could_go_on_as(played, picks, way) {
+        end_alike(changes_in(@script.cues, way), changes_in(@script.cues, result.list.picks))
       }
     }
   }

@@ -3,9 +3,9 @@ import ./audit { Audit, Boundary, boundaries }
 import ./branches { with_pick }
 import ./compile { compile }
 import ./random_scenes { Recipe, scene_from }
-import ./scene { Clip, Scene }
+import ./scene { Clip, Scene, Thing, max_amount }
 import ./script { Picks, State }
-import ./world { Id, World }
+import ./world { Id, Spot, World }
 
 fn model_plays(scene: Scene, clip: Clip, picks: Picks) -> Bool {
   option = clip.only_after else return true
@@ -128,7 +128,16 @@ test "a skip asks each marked choice on its way, and ends as the model does with
   }
 }
 
-test "a choice is marked just when changing that answer alone can change the ending" (
+// The endings for a player who arrives with nothing, and for one who has everything and finds the
+// cast elsewhere. Any difference between two answers shows in at least one of them.
+fn model_endings(scene: Scene, picks: Picks) -> List<World> {
+  [(0, false, 0), (max_amount, true, 1)].map(((stock, is_on, column)) => {
+    things = scene.things.map(it => Thing { ..it, stock, is_on, spot: Spot { column, row: 0 } })
+    model_ending(Scene { ..scene, things }, picks)
+  })
+}
+
+test "a choice is marked just when changing that answer alone can change some player's ending" (
   recipe: Recipe,
 ) {
   set_time_limit(120s)
@@ -137,7 +146,7 @@ test "a choice is marked just when changing that answer alone can change the end
   for clip in scene.choices() {
     :choice(choice) = clip.event else continue
     matters = sheets.any(sheet => choice.options.any(option => {
-      model_ending(scene, sheet) != model_ending(scene, with_pick(sheet, clip.id, option.id))
+      model_endings(scene, sheet) != model_endings(scene, with_pick(sheet, clip.id, option.id))
     }))
 
     expect audit.missing.has(clip.id) == (matters and choice.default is none)

@@ -51,6 +51,14 @@ pub spec fn leads_to(start: World, changes: [Change], end: World) -> Bool {
   }
 }
 
+// Whether two runs of changes leave everything the same, whatever a player had before them.
+pub spec fn end_alike(one: [Change], other: [Change]) -> Bool {
+  every id: Id {
+    last_setting(id, one) == last_setting(id, other)
+      and every start: Count { count_after(start, id, one) == count_after(start, id, other) }
+  }
+}
+
 // Makes the changes one at a time, as watching does.
 pub fn World.after(self, changes: [Change]) -> World {
   claim leads_to(self, changes, result)
