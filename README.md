@@ -63,9 +63,6 @@ inventory:
 
 - They're about the functions in rules/, and not about what the page passes to them or draws.
 - They say nothing of a call that panics, as one would if a count overflowed.
-- Rule 4 is about the start that the marks were worked out for, which is the scene's own. For a
-  player who arrives with other things, an unmarked choice may matter. A skip then still ends as
-  watching does with that choice's first answer.
 - The end of a scene that's watched undoes every temporary change by definition. A game has to do
   that itself, and the last skip point of a branch lists what's left.
 - Rule 7 is about one skip point before it's written as JSON.
@@ -90,9 +87,9 @@ inventory:
 
 ## Where the brief was silent
 
-- A choice needs a default only if changing that answer alone can change the ending, given how the
-  scene starts. Otherwise a skip takes its first answer. A skip never guesses at one that matters,
-  but stops and asks.
+- A choice needs a default if changing that answer alone can change the ending for some player,
+  whatever they arrive with. So a toll needs one even if the scene starts with no coins. A skip
+  stops and asks at such a choice, and takes the first answer at any other that has no default.
 - A key item is one of a kind, so giving it twice leaves one. A supply is counted, so two clips that
   give it both count. Taking more than the player has leaves none.
 - "Already granted" means earlier in this showing of the scene. Whether a scene may be shown twice

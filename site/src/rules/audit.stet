@@ -30,7 +30,7 @@ pub type Audit {
   pub readonly missing: Map<Id, Fork>,
   pub readonly answered: List<Id> = [],
 }
-  claim are_all_branches(@script.cues, @start, @branches)
+  claim are_all_branches(@script.cues, @branches)
 
   // A skip has an option for each choice, which is the designer's default wherever there is one.
   claim every cue in @script.cues {
@@ -55,7 +55,7 @@ pub fn Audit.new(script: Script, start: World) -> Audit {
     and result.answered.is_empty()
 
   ways = all_picks(script) else panic("a scene with too many branches doesn't compile")
-  branches = ways.map(picks => Branch { picks, ending: script.watch(start, picks).world })
+  branches = ways.map(picks => Branch.of(script, picks))
   missing = missing_defaults(script, branches)
   Audit { script, start, branches, defaults: default_picks(script), missing }
 }
@@ -179,10 +179,10 @@ pub fn Audit.compare(self, played: Size, picks: Picks, method: Method) -> Compar
 
   prove every way: Picks {
     if method == :list and comparison.stop is none and @could_go_on_as(played, picks, way) {
-      leads_to(@start, changes_in(@script.cues, way), comparison.skipped.world)
+      end_alike(changes_in(@script.cues, way), changes_in(@script.cues, comparison.list.picks))
     }
   } by {
-    guesses_are_harmless(self, played, picks, comparison.list.picks, way, comparison.skipped.world)
+    guesses_are_harmless(self, played, picks, comparison.list.picks, way)
   }
 
   comparison

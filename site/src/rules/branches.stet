@@ -1,6 +1,7 @@
 // The ways through a script, and the choices that a skip can't answer by itself.
-import ./script { Cue, Picks, Script, changes_in, is_asked }
-import ./world { Id, World, leads_to }
+import ./net { Net, have_same_effect, sums_up }
+import ./script { Cue, Picks, Script, changes_in, is_asked, lasting_changes }
+import ./world { Id }
 
 part proofs/branches
 
@@ -140,12 +141,18 @@ pub fn settle_picks(script: Script, wanted: Picks) -> Picks {
   picks
 }
 
-pub data Branch { picks: Picks, ending: World }
+// A branch has its changes and not an ending, since players arrive with different things. A toll
+// matters even if the scene's own player has nothing to pay it with.
+pub data Branch { picks: Picks, changes: Net }
 
-// Whether these are all the ways through the cues, each with the ending that it leads to.
-pub spec fn are_all_branches(cues: [Cue], start: World, branches: [Branch]) -> Bool {
+pub fn Branch.of(script: Script, picks: Picks) -> Branch {
+  Branch { picks, changes: Net.of(lasting_changes(script.cues, picks)) }
+}
+
+// Whether these are all the ways through the cues, each with the changes that it makes.
+pub spec fn are_all_branches(cues: [Cue], branches: [Branch]) -> Bool {
   (every it in branches {
-    is_way(cues, it.picks) and leads_to(start, changes_in(cues, it.picks), it.ending)
+    is_way(cues, it.picks) and sums_up(it.changes, changes_in(cues, it.picks))
   })
     and every sheet: SpecMap<Id, Id> {
       if answers_all(cues, sheet) {
@@ -154,12 +161,12 @@ pub spec fn are_all_branches(cues: [Cue], start: World, branches: [Branch]) -> B
     }
 }
 
-// Two branches that end differently, though they disagree on only one choice.
+// Two branches that end differently for some player, though they disagree on only one choice.
 pub data Fork { one: Branch, other: Branch }
 
 // Whether the two branches show that the answer to `choice` alone can change the ending.
 pub spec fn shows_stakes(choice: Id, one: Branch, other: Branch) -> Bool {
-  one.ending != other.ending
+  not have_same_effect(one.changes, other.changes)
     and one.picks.has(choice)
     and other.picks.has(choice)
     and every id: Id {
@@ -195,7 +202,7 @@ fn is_decided_by(choice: Id, one: Branch, other: Branch) -> Bool {
   one.picks.has(choice)
     and other.picks.has(choice)
     and one.picks.all((asked, option) => agrees(other.picks, asked, option) == (asked != choice))
-    and one.ending != other.ending
+    and not one.changes.acts_like(other.changes)
 }
 
 fn agrees(picks: Picks, choice: Id, option: Id) -> Bool {

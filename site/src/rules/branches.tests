@@ -2,7 +2,6 @@ import ./script { Answer }
 import ./world { Change }
 
 const coins = 0
-const start = World { counts: Map.of([coins], id => (id, 0)) }
 
 // Choice 10 has the options 11 and 12, choice 20 has 21 and 22, and so on.
 fn answers(options: [Id]) -> List<Answer> {
@@ -27,7 +26,7 @@ fn script_of(cues: [Cue]) -> Script { Script.of(cues) else panic("the cues are i
 fn missing(cues: [Cue]) -> List<Id> {
   script = script_of(cues)
   ways = all_picks(script) else panic("there are few branches")
-  branches = ways.map(picks => Branch { picks, ending: script.watch(start, picks).world })
+  branches = ways.map(picks => Branch.of(script, picks))
   missing_defaults(script, branches).keys()
 }
 
@@ -63,6 +62,12 @@ test "only a choice that can change the ending needs a default" {
 test "answers that reach the same ending in different ways need no default" {
   gifts = [does(:give(coins, 2), after: [11]), does(:give(coins, 5), after: [12])]
   expect missing([ask(10)] + gifts + [does(:spend(coins, 3), after: [12])]) == []
+}
+
+test "a gift that's taken back is as good as none, but a payment that's refunded isn't" {
+  (gift, payment) = (does(:give(coins, 5), after: [11]), does(:spend(coins, 5), after: [11]))
+  expect missing([ask(10), gift, payment]) == []
+  expect missing([ask(10), payment, gift]) == [10]
 }
 
 test "a choice that leads to one that matters needs a default too" {

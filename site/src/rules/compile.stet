@@ -7,7 +7,6 @@ import ./meaning {
 }
 import ./scene { Clip, Kind, Scene, max_options, min_options, switched }
 import ./script { Action, Answer, Cue, Picks, Script }
-import ./world { World }
 
 part proofs/compile
 
@@ -66,15 +65,9 @@ pub fn compile(scene: Scene) -> Script {
 }
 
 // However a player answers, one of the branches that are checked has just the clips that they see.
-pub proof fn no_branch_is_missed(
-  scene: Scene,
-  script: Script,
-  start: World,
-  branches: [Branch],
-  sheet: Picks,
-) {
+pub proof fn no_branch_is_missed(scene: Scene, script: Script, branches: [Branch], sheet: Picks) {
   require compile(scene) returns it and identical(it, script)
-  require are_all_branches(script.cues, start, branches) and answers_every_choice(scene, sheet)
+  require are_all_branches(script.cues, branches) and answers_every_choice(scene, sheet)
   claim any branch in branches {
     every clip in scene.clips {
       is_on_branch(scene, clip, branch.picks) == is_on_branch(scene, clip, sheet)

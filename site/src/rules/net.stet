@@ -27,6 +27,32 @@ pub spec fn total_given(item: Id, changes: [Change]) -> Int {
 
 pub fn Net.gain(self, item: Id) -> Count { @trades.get(item)?.gain else 0 }
 
+// Whether the two leave everything the same, whatever a player had before.
+pub spec fn have_same_effect(one: Net, other: Net) -> Bool {
+  every id: Id {
+    one.settings.get(id) == other.settings.get(id) and every start: Count {
+      traded(start, one.trades.get(id)) == traded(start, other.trades.get(id))
+    }
+  }
+}
+
+pub fn Net.acts_like(self, other: Net) -> Bool {
+  claim result == have_same_effect(self, other)
+
+  ids = @trades.keys() + @settings.keys() + other.trades.keys() + other.settings.keys()
+  ids.all(id => @treats_alike(other, id))
+}
+
+pub fn Net.treats_alike(self, other: Net, id: Id) -> Bool {
+  claim result
+    == (@settings.get(id) == other.settings.get(id) and every start: Count {
+      traded(start, @trades.get(id)) == traded(start, other.trades.get(id))
+    })
+
+  @settings.get(id) == other.settings.get(id)
+    and (@trades.get(id) else Trade {}) == (other.trades.get(id) else Trade {})
+}
+
 pub fn Net.of(changes: [Change]) -> Net {
   claim sums_up(result, changes)
   claim every item: Id { result.gain(item) <= total_given(item, changes) }

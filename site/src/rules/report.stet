@@ -108,8 +108,12 @@ fn leftovers(state: State) -> Text {
 
 // Says what hangs on a choice, as in "Coins: 12 or 4".
 pub fn stakes(scene: Scene, fork: Fork) -> List<Text> {
+  start = scene.starting_world()
+  endings = (fork.one.changes.applied_to(start), fork.other.changes.applied_to(start))
   scene.things.filter_map(thing => {
-    (one, other) = (state_of(thing, fork.one.ending), state_of(thing, fork.other.ending))
-    if one == other { none } else { "{name(thing)}: {one} or {other}" }
+    if fork.one.changes.treats_alike(fork.other.changes, thing.id) { return none }
+    (one, other) = (state_of(thing, endings.0), state_of(thing, endings.1))
+    if one != other { return "{name(thing)}: {one} or {other}" }
+    "{name(thing)}: {one} either way, but only because of how the scene starts"
   })
 }

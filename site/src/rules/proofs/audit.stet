@@ -6,17 +6,11 @@ part of audit
 import ../branches {
   agrees_before, answers_all, follows, plays_as_taken, shows_stakes, ways_play_alike,
 }
+import ../net { have_same_effect, sums_up }
 import ../script { Cue, is_asked }
 
-// `taken` has the skip's answers, and `end` is where they lead.
-proof fn guesses_are_harmless(
-  audit: Audit,
-  played: Size,
-  picks: Picks,
-  taken: Picks,
-  way: Picks,
-  end: World,
-) {
+// `taken` has the skip's answers.
+proof fn guesses_are_harmless(audit: Audit, played: Size, picks: Picks, taken: Picks, way: Picks) {
   spec cues = audit.script.cues
 
   require played <= cues.size and audit.could_go_on_as(played, picks, way)
@@ -30,14 +24,13 @@ proof fn guesses_are_harmless(
   }
 
   require every cue in cues[played..] { not (audit.missing.has(cue.clip) and cue.plays(taken)) }
-  require leads_to(audit.start, changes_in(cues, taken), end)
 
-  claim leads_to(audit.start, changes_in(cues, way), end)
+  claim end_alike(changes_in(cues, way), changes_in(cues, taken))
 
   spec sheet = SpecMap.of(audit.defaults).union(SpecMap.of(way))
   prove answers_all(cues, sheet)
   prove every branch in audit.branches {
-    if follows(branch.picks, sheet) { leads_to(audit.start, changes_in(cues, way), end) }
+    if follows(branch.picks, sheet) { end_alike(changes_in(cues, way), changes_in(cues, taken)) }
   } by {
     ways_play_alike(audit.script, cues.size, way, branch.picks)
     same_changes(cues, way, branch.picks)
@@ -73,7 +66,7 @@ proof fn ends_as_taken(audit: Audit, at: Size, branch: Branch, taken: Picks) {
   require agrees_before(cues, at, branch.picks, taken)
   require differs_harmlessly(audit, at, branch.picks, taken)
 
-  claim leads_to(audit.start, changes_in(cues, taken), branch.ending)
+  claim sums_up(branch.changes, changes_in(cues, taken))
 
   decreases cues.size - at
 
@@ -92,16 +85,14 @@ proof fn ends_as_taken(audit: Audit, at: Size, branch: Branch, taken: Picks) {
       SpecMap.of(audit.defaults).union(SpecMap.of(branch.picks)).with_entry(choice, taken[choice])
     prove answers_all(cues, sheet)
     prove every next in audit.branches {
-      if follows(next.picks, sheet) {
-        leads_to(audit.start, changes_in(cues, taken), branch.ending)
-      }
+      if follows(next.picks, sheet) { sums_up(branch.changes, changes_in(cues, taken)) }
     } by {
       ways_play_alike(audit.script, at, branch.picks, next.picks)
 
       // The two branches differ only at this choice, so different endings would have marked it.
       prove not matters(audit.branches, choice)
       prove not shows_stakes(choice, branch, next)
-      prove branch.ending == next.ending
+      prove have_same_effect(branch.changes, next.changes)
       prove agrees_before(cues, at + 1, next.picks, taken)
       ends_as_taken(audit, at + 1, next, taken)
     }
