@@ -1,6 +1,7 @@
 import test_tabs { BrowserTab, css, open_tab, wait }
 import ../rules/files { write_scene }
-import ../rules/fixtures { two_choice_scene }
+import ../rules/fixtures { scene_of, two_choice_scene, walk_to }
+import ../rules/scene { Clip }
 import ./reading { belongings, clock, has_controls, import_text, scrub, shows }
 
 with test_tabs
@@ -104,6 +105,32 @@ test "a character whose moves overlap walks on from the first spot, and doesn't 
   // She reaches F3 at 2.2s and H1 at 3.6s, so at 2.9s she's at G2.
   scrub(tab, 29)
   expect tab.attribute(css(".character[aria-label^=Wren]"), "transform") == "translate(373 284)"
+}
+
+fn hero_place(tab: BrowserTab) -> Text { tab.attribute(css(".character"), "transform") else "" }
+
+test "two moves that end together leave a character in the same place, watched or skipped" {
+  tab = open_tab("/")
+  import_text(tab, write_scene(scene_of([
+    Clip { id: 10, start: 10, length: 20, event: walk_to(2) },
+    Clip { id: 11, start: 0, length: 30, event: walk_to(12) },
+  ])))
+  tab.click("Skip now")
+  expect shows(tab, "Hero, at M1") and hero_place(tab) == "translate(697 256)"
+  scrub(tab, 40)
+  expect shows(tab, "Hero, at M1") and hero_place(tab) == "translate(697 256)"
+}
+
+test "a move that starts during a longer one sets off from where the character has got to" {
+  tab = open_tab("/")
+  import_text(tab, write_scene(scene_of([
+    Clip { id: 10, start: 0, length: 60, event: walk_to(12) },
+    Clip { id: 11, start: 30, length: 10, event: walk_to(9) },
+  ])))
+
+  // Halfway from A1 to M1 is G1.
+  scrub(tab, 30)
+  expect hero_place(tab) == "translate(373 256)"
 }
 
 test "a skip draws the doors as they end, and takes away the letterbox and the dark" {
