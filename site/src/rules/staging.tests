@@ -78,3 +78,34 @@ test "at each frame, the preview has what a game that plays the clips has" (
 
   expect asked == moments.filter_map(it => it.waiting_at)
 }
+
+test "a character is drawn where the game has them, and gets there without a jump" (
+  recipe: Recipe,
+  n: u8,
+) {
+  set_time_limit(120s)
+  scene = scene_from(recipe)
+  (script, sheets) = (compile(scene), every_answer_sheet(scene))
+  picks = settle_picks(script, sheets[n % sheets.size])
+  for character in scene.things_of(:character) {
+    for game in watch(scene, scene.starting_world(), picks.values()) {
+      if game.waiting_at is not none { continue }
+      ms = game.tick * ms_per_tick
+      started = clips_on(scene, script.cues, picks).filter(clip => clip.start <= game.tick)
+      earlier = started.filter(clip => clip.start < game.tick)
+      (pose, before) = (pose_of(character, started, ms), pose_of(character, earlier, ms - 1))
+
+      // Nobody can cross more than the whole stage in a tick.
+      expect (pose.column - before.column).abs() <= F64(world.columns) / F64(ms_per_tick)
+      expect (pose.row - before.row).abs() <= F64(world.rows) / F64(ms_per_tick)
+
+      // With overlapping moves, a character who has reached one spot may be off to the next.
+      walks = earlier.filter(clip => clip.event is :walk(walk) and walk.character == character.id)
+      is_due =
+        walks.any(clip => clip.end() == game.tick) or walks.all(clip => clip.end() < game.tick)
+      if is_due and game.world.settings[character.id] is :at(spot) {
+        expect (pose.column, pose.row) == (F64(spot.column), F64(spot.row))
+      }
+    }
+  }
+}
