@@ -97,6 +97,8 @@ inventory:
 - All the branches share one clock. A clip can't start before its choice, and a choice takes its
   branches with it when it's moved or deleted. On one tick, clips end first, then choices are asked,
   and then the other clips start, in the order that they were added.
+- A character whose moves overlap heads for the one that ends first. If two end together, the one
+  that was added last counts.
 - A scene can have 64 branches, 300 clips and 60 characters and props, and a clip starts within ten
   minutes. Everything is checked again after each edit, which takes about a second at those limits.
 

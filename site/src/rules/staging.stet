@@ -68,30 +68,39 @@ pub fn Pose.standing(spot: Spot) -> Pose {
   }
 }
 
-// A character reaches each walk's spot just as that walk ends, as the script has it. So where two
-// walks overlap, the one that ends later waits for the other.
-pub fn pose_of(character: Thing, clips: [Clip], ms: Int) -> Pose {
-  var from = character.spot, free_at = 0
-  walks = clips.filter(clip => clip.event is :walk(walk) and walk.character == character.id)
-  for clip in walks.sorted_by(clip => clip.end()) {
-    :walk(walk) = clip.event else continue
-    (sets_off, arrives) = (max(clip.start * ms_per_tick, free_at), clip.end() * ms_per_tick)
-    if ms <= sets_off and ms < arrives { break }
-    if ms < arrives {
-      return between(from, walk.to, F64(ms - sets_off) / F64(arrives - sets_off))
-    }
+// A character reaches each walk's spot just as that walk ends, as the script has it. So where walks
+// overlap, they head for the one that ends first, or if those tie, for the one that was added last.
+pub fn pose_of(scene: Scene, character: Thing, started: [Clip], ms: Int) -> Pose {
+  walks = scene.clips
+    .filter(clip => clip.event is :walk(walk) and walk.character == character.id)
+    .filter(clip => started.any(it => it.id == clip.id))
+  by_priority = walks.reversed().sorted_by(clip => clip.end())
+  turns = walks.flat_map(clip => [clip.start * ms_per_tick, clip.end() * ms_per_tick]).sorted()
 
-    (from, free_at) = (walk.to, arrives)
+  // From one start or end to the next, the character goes in a straight line.
+  var pose = Pose.standing(character.spot)
+  for at in 1..turns.size {
+    (from, until) = (turns[at - 1], min(turns[at], ms))
+    if from >= until { continue }
+    clip = by_priority.first_where(it => is_running(it, from)) else continue
+    :walk(walk) = clip.event else panic("these are all walks")
+    arrives = clip.end() * ms_per_tick
+    pose = if until == arrives {
+      Pose.standing(walk.to)
+    } else {
+      pose.toward(walk.to, F64(until - from) / F64(arrives - from))
+    }
   }
 
-  Pose.standing(from)
+  pose
 }
 
-fn between(from: Spot, to: Spot, progress: F64) -> Pose {
+fn Pose.toward(self, to: Spot, progress: F64) -> Pose {
+  (across, down) = (F64(to.column) - @column, F64(to.row) - @row)
   Pose {
-    column: F64(from.column) + F64(to.column - from.column) * progress,
-    row: F64(from.row) + F64(to.row - from.row) * progress,
-    is_walking: from != to,
-    faces_left: to.column < from.column,
+    column: @column + across * progress,
+    row: @row + down * progress,
+    is_walking: across != 0.0 or down != 0.0,
+    faces_left: across < 0.0,
   }
 }

@@ -25,7 +25,7 @@ test "a branch has only its own clips" {
 fn columns_at(clips: [Clip], times: [Int]) -> List<F64> {
   scene = scene_of(clips)
   character = scene.thing(hero) else panic("it's in the fixture")
-  times.map(ms => pose_of(character, clips, ms).column)
+  times.map(ms => pose_of(scene, character, clips, ms).column)
 }
 
 test "a character walks at an even pace, and then stays" {
@@ -37,7 +37,8 @@ test "overlapping walks each reach their spot on time" {
   long = Clip { id: 10, start: 0, length: 40, event: walk_to(8) }
   short = Clip { id: 11, start: 10, length: 10, event: walk_to(2) }
   twin = Clip { id: 12, start: 30, length: 10, event: walk_to(5) }
-  expect columns_at([long, short, twin], [1500, 2000, 3000, 4000]) == [1.0, 2.0, 5.0, 5.0]
+  expect columns_at([long, short, twin], [500, 1500, 2000, 3000, 3500, 4000])
+    == [1.0, 2.0, 2.0, 5.0, 5.0, 5.0]
 }
 
 test "a choice that was answered is asked again if an edit puts it ahead of the playhead" {
@@ -93,7 +94,8 @@ test "a character is drawn where the game has them, and gets there without a jum
       ms = game.tick * ms_per_tick
       started = clips_on(scene, script.cues, picks).filter(clip => clip.start <= game.tick)
       earlier = started.filter(clip => clip.start < game.tick)
-      (pose, before) = (pose_of(character, started, ms), pose_of(character, earlier, ms - 1))
+      (pose, before) =
+        (pose_of(scene, character, started, ms), pose_of(scene, character, earlier, ms - 1))
 
       // Nobody can cross more than the whole stage in a tick.
       expect (pose.column - before.column).abs() <= F64(world.columns) / F64(ms_per_tick)

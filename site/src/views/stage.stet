@@ -32,7 +32,7 @@ fn pose_now(character: Thing) -> Pose {
     return Pose.standing(spot)
   }
 
-  pose_of(character, preview.started_clips, preview.playhead.ms)
+  pose_of(document.scene, character, preview.started_clips, preview.playhead.ms)
 }
 
 // The point that a borrowed camera looks at.
