@@ -43,6 +43,17 @@ test "an exported scene is imported beside the others" {
   expect tab.texts(role(:menuitemradio)) == ["The North Gate", "The Queen's Vault", "Imported"]
 }
 
+test "a scene with over a megabyte of words is imported again" {
+  tab = open_tab("/")
+  tab.click("Add a line")
+  tab.paste("Says", "word ".repeat(210_000))
+  pick(tab, "Export", "Scene, to edit later")
+  import_text(tab, tab.downloads()[0].text())
+  tab.click("Scenes")
+  expect tab.texts(role(:menuitemradio))
+    == ["The North Gate", "The Queen's Vault", "The North Gate"]
+}
+
 test "a file that isn't a scene changes nothing" {
   tab = open_tab("/")
   import_text(tab, "hello")
