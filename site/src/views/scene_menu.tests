@@ -1,5 +1,5 @@
 import test_tabs { BrowserTab, css, open_blank_tab, open_tab, role }
-import ../rules/files { write_scene }
+import ../rules/files { read_scene, write_scene }
 import ../rules/fixtures { pay, question, refuse, scene_of, toll, toll_scene, transfer }
 import ../rules/game { expect_every_skip_to_match }
 import ../rules/scene { Clip }
@@ -52,6 +52,23 @@ test "a scene with over a megabyte of words is imported again" {
   tab.click("Scenes")
   expect tab.texts(role(:menuitemradio))
     == ["The North Gate", "The Queen's Vault", "The North Gate"]
+}
+
+// The last size is more than a browser will keep, so there the export is the only copy.
+test "whatever the page exports, another browser imports unchanged" {
+  set_time_limit(120s)
+  words = "Å \"b\" \\ 🗝 " + "word ".repeat(each(0, 300_000, 1_100_000))
+  (tab, other) = (open_tab("/"), open_tab("/", browser: "other"))
+  tab.click("Add a line")
+  tab.paste("Says", words)
+  pick(tab, "Export", "Scene, to edit later")
+  exported = tab.downloads()[0].text()
+  expect read_scene(exported).clips.any(clip => clip.event is :line(line) and line.text == words)
+
+  import_text(other, exported)
+  pick(other, "Export", "Scene, to edit later")
+  is_unchanged = other.downloads()[0].text() == exported
+  expect is_unchanged
 }
 
 test "a file that isn't a scene changes nothing" {
