@@ -8,9 +8,6 @@ import ./document
 import ./preview
 import ./selection
 
-// This only stops a file that was picked by mistake, such as a video, from being read.
-const max_file_bytes = 1_000_000
-
 pub fn open(index: Size) {
   document.open(index)
   start_afresh()
@@ -43,14 +40,12 @@ fn start_afresh() {
 pub action import_file(file: File) {
   queue if running
 
-  text = if Files.size(file) <= max_file_bytes { await Files.read_text(file) } else { none }
-  scene = files.read_scene(text else "") catch e {
-    toasts.show("That file can't be opened. {e.reason}", kind: :error)
-    return
-  }
-
+  text = (await Files.read_text(file)) else return refuse("It couldn't be read as text.")
+  scene = files.read_scene(text) catch e { return refuse(e.reason) }
   add(scene)
 }
+
+fn refuse(reason: Str) { toasts.show("That file can't be opened. {reason}", kind: :error) }
 
 pub fn download_scene() { download(files.write_scene(document.scene), "scene") }
 

@@ -1,4 +1,4 @@
-import test_tabs { BrowserTab, css, open_blank_tab, open_tab, role }
+import test_tabs { BrowserTab, css, open_blank_tab, open_tab, role, wait }
 import ../rules/files { read_scene, write_scene }
 import ../rules/fixtures { pay, question, refuse, scene_of, toll, toll_scene, transfer }
 import ../rules/game { expect_every_skip_to_match }
@@ -43,17 +43,6 @@ test "an exported scene is imported beside the others" {
   expect tab.texts(role(:menuitemradio)) == ["The North Gate", "The Queen's Vault", "Imported"]
 }
 
-test "a scene with over a megabyte of words is imported again" {
-  tab = open_tab("/")
-  tab.click("Add a line")
-  tab.paste("Says", "word ".repeat(210_000))
-  pick(tab, "Export", "Scene, to edit later")
-  import_text(tab, tab.downloads()[0].text())
-  tab.click("Scenes")
-  expect tab.texts(role(:menuitemradio))
-    == ["The North Gate", "The Queen's Vault", "The North Gate"]
-}
-
 // The last size is more than a browser will keep, so there the export is the only copy.
 test "whatever the page exports, another browser imports unchanged" {
   set_time_limit(120s)
@@ -75,6 +64,14 @@ test "a file that isn't a scene changes nothing" {
   tab = open_tab("/")
   import_text(tab, "hello")
   expect tab.has_text(css(".toasts"), "That file can't be opened.") and tab.is_disabled("Undo")
+}
+
+test "a file that isn't text is refused as that" {
+  tab = open_tab("/")
+  tab.add_file("film.json", "application/json", [0xff, 0xfe, 0x80])
+  tab.type(css("input[type=file]"), "film.json")
+  wait(1s)
+  expect tab.has_text(css(".toasts"), "It couldn't be read as text.") and tab.is_disabled("Undo")
 }
 
 test "the skip lists can't be exported until the choice has a default" {
