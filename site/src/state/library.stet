@@ -45,7 +45,9 @@ pub action import_file(file: File) {
   add(scene)
 }
 
-fn refuse(reason: Str) { toasts.show("That file can't be opened. {reason}", kind: :error) }
+fn refuse(reason: Str) {
+  toasts.show("That file can't be opened. {reason}", kind: :error)
+}
 
 pub fn download_scene() { download(files.write_scene(document.scene), "scene") }
 

@@ -46,6 +46,11 @@ pub fn enter(tab: BrowserTab, field: Str, text: Str) {
   tab.press("enter")
 }
 
+pub fn pick(tab: BrowserTab, menu: Str, item: Str) {
+  tab.click(menu)
+  tab.click(item)
+}
+
 pub fn import_text(tab: BrowserTab, text: Str) {
   tab.add_file("scene.json", "application/json", text.bytes)
   tab.type(css("input[type=file]"), "scene.json")

@@ -1,16 +1,11 @@
-import test_tabs { BrowserTab, css, open_blank_tab, open_tab, role, wait }
+import test_tabs { css, open_blank_tab, open_tab, role, wait }
 import ../rules/files { read_scene, write_scene }
 import ../rules/fixtures { pay, question, refuse, scene_of, toll, toll_scene, transfer }
 import ../rules/game { expect_every_skip_to_match }
 import ../rules/scene { Clip }
-import ./reading { branches, clock, headline, import_text, scrub, to_apply }
+import ./reading { branches, clock, headline, import_text, pick, scrub, to_apply }
 
 with test_tabs
-
-fn pick(tab: BrowserTab, menu: Str, item: Str) {
-  tab.click(menu)
-  tab.click(item)
-}
 
 test "another scene opens at its start, with nothing selected" {
   tab = open_tab("/")
