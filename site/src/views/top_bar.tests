@@ -1,7 +1,59 @@
-import test_tabs { open_tab }
+import test_tabs { BrowserTab, open_tab, role }
 import ./reading { pick }
 
 with test_tabs
+
+type Change = rename | add | delete
+
+// Each of these starts from the vault, which is the second of the two examples.
+fn make(tab: BrowserTab, change: Change) {
+  pick(tab, "Scenes", "The Queen's Vault")
+  match change {
+    :rename => tab.type("Scene title", "Mine")
+    :add => pick(tab, "Scenes", "New scene")
+    :delete => pick(tab, "Scenes", "Delete this scene")
+  }
+}
+
+fn titles(tab: BrowserTab) -> List<Text> {
+  tab.click("Scenes")
+  found = tab.texts(role(:menuitemradio))
+  tab.press("escape")
+  found
+}
+
+test "looking at another scene, in any tab, leaves each change to undo and redo" {
+  set_time_limit(120s)
+  (tab, other) = (open_tab("/"), open_tab("/"))
+  pick(tab, "Scenes", "New from the gate example")
+  tab.type("Scene title", "Third")
+  before = titles(tab)
+  make(tab, each(Change.all))
+  after = titles(tab)
+  looker = each(tab, other)
+
+  pick(looker, "Scenes", "The North Gate")
+  expect tab.is_enabled("Undo")
+  tab.click("Undo")
+  expect titles(tab) == before and titles(other) == before
+
+  pick(looker, "Scenes", "The North Gate")
+  expect tab.is_enabled("Redo")
+  tab.click("Redo")
+  expect titles(tab) == after and titles(other) == after
+}
+
+test "no change in another tab can be erased by Undo or Redo in this one" {
+  set_time_limit(120s)
+  (tab, other) = (open_tab("/"), open_tab("/"))
+  pick(tab, "Scenes", "New scene")
+  tab.type("Scene title", "Third")
+  tab.click("Undo")
+  expect tab.is_enabled("Undo") and tab.is_enabled("Redo")
+
+  make(other, each(Change.all))
+  expect tab.is_disabled("Undo") and tab.is_disabled("Redo")
+}
 
 test "Undo still brings back a deleted scene after another tab has looked at a different one" {
   (tab, other) = (open_tab("/"), open_tab("/"))
