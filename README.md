@@ -26,7 +26,8 @@ experimental, and this one has been tried only in Chromium.
   the steps to `apply` and the temporary changes to `undo`. For a supply, take up to `take_up_to`,
   and then add `give`.
 
-Scenes are saved in the browser, and can be exported and imported. Press ? for the keys.
+Scenes are saved in the browser, and can be exported and imported. Every tab shows the same scene,
+and Undo lasts until a reload or an edit in another tab. Press ? for the keys.
 
 ## The rules that it keeps
 

@@ -23,8 +23,10 @@ var history = undo.History<Library>.new(max_steps: 200)
 // The field that was last typed in. More typing there joins the same step of the history.
 var typing_in: Text? = none
 
-// Undo would erase what another tab has just saved, so the history is dropped when one does.
-live library = storage.slot("cutscenes", first_library(), on.outside_change: forget_history())
+// The scenes as this tab last saved them, which is where its history leads.
+var own_scenes: List<SoundScene> = []
+
+live library = storage.slot("cutscenes", first_library(), on.outside_change: follow_other_tab())
 
 pub live can_undo = @history.can_undo()
 pub live can_redo = @history.can_redo()
@@ -85,22 +87,29 @@ fn save(next: Library, field: Text? = none) {
   if next == @library.value { return }
   if field is none or field != @typing_in { @history.record(@library.value) }
   @typing_in = field
+  keep(next)
+}
+
+fn keep(next: Library) {
+  @own_scenes = next.scenes
   @library.set(next)
 }
 
 pub fn go_back() {
   var earlier = copy @library.value
-  if @history.undo(edit earlier) { @library.set(earlier) }
+  if @history.undo(edit earlier) { keep(earlier) }
   @typing_in = none
 }
 
 pub fn go_forward() {
   var later = copy @library.value
-  if @history.redo(edit later) { @library.set(later) }
+  if @history.redo(edit later) { keep(later) }
   @typing_in = none
 }
 
-fn forget_history() {
-  @history.clear()
+// Undo would erase another tab's edit, so the history is dropped then. It's kept if that tab only
+// opened a different scene, since it may have the last copy of one that was deleted.
+fn follow_other_tab() {
+  if @library.value.scenes != @own_scenes { @history.clear() }
   @typing_in = none
 }
