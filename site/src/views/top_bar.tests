@@ -65,3 +65,13 @@ test "Undo still brings back a deleted scene after another tab has looked at a d
   tab.click("Undo")
   expect tab.value("Scene title") == "Mine"
 }
+
+test "Redo shows the scene that it changes" {
+  tab = open_tab("/")
+  tab.click("Give Brass key, at 8.8s")
+  tab.click("Delete")
+  pick(tab, "Scenes", "The Queen's Vault")
+  tab.click("Undo")
+  tab.click("Redo")
+  expect tab.value("Scene title") == "The North Gate"
+}
