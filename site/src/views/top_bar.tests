@@ -75,3 +75,35 @@ test "Redo shows the scene that it changes" {
   tab.click("Redo")
   expect tab.value("Scene title") == "The North Gate"
 }
+
+test "Undo and Redo each show their own edit, whichever scenes were open in between" {
+  set_time_limit(120s)
+  tab = open_tab("/")
+  var names: List<Text> = ["The North Gate", "The Queen's Vault"]
+  edits = [(0, "First"), (each(0, 1), "Second")].map(((at, title)) => {
+    pick(tab, "Scenes", names[at])
+    tab.type("Scene title", title)
+    (replace(edit names[at], title), title)
+  })
+
+  pick(tab, "Scenes", names[each(0, 1)])
+  for (before, _) in reverse edits {
+    tab.click("Undo")
+    expect tab.value("Scene title") == before
+  }
+
+  for (_, after) in edits {
+    tab.click("Redo")
+    expect tab.value("Scene title") == after
+  }
+}
+
+test "Redo shows a scene that it adds again" {
+  tab = open_tab("/")
+  make(tab, :add)
+  pick(tab, "Scenes", "The North Gate")
+  tab.click("Undo")
+  expect tab.value("Scene title") == "The Queen's Vault"
+  tab.click("Redo")
+  expect tab.value("Scene title") == "Untitled scene"
+}
