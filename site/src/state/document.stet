@@ -97,13 +97,20 @@ fn keep(next: Library) {
 
 pub fn go_back() {
   var earlier = copy @library.value
-  if @history.undo(edit earlier) { keep(earlier) }
-  @typing_in = none
+  if @history.undo(edit earlier) { restore(earlier) }
 }
 
 pub fn go_forward() {
   var later = copy @library.value
-  if @history.redo(edit later) { keep(later) }
+  if @history.redo(edit later) { restore(later) }
+}
+
+// A step opens the scene that it changes, so that none is changed out of sight.
+fn restore(version: Library) {
+  now = @library.value.scenes
+  positions = List.filled_by(version.scenes.size, at => at)
+  changed = positions.first_where(at => now.get(at) != version.scenes[at])
+  keep(Library { ..version, open: changed else version.open })
   @typing_in = none
 }
 
