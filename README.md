@@ -9,6 +9,15 @@ experimental, and this one has been tried only in Chromium.
     stet prove          # its proofs
     stet release        # writes the site to site/dist
 
+## Open questions
+
+- **Does a player always arrive just as the scene starts?** The page supposes not, which is safer,
+  and so asks for a default wherever some player's ending could change. If they always do, some of
+  those defaults aren't needed.
+- **Should the exported file say when a scene ends?** It doesn't. A game has to notice the end
+  itself, and undo what the branch's last skip point lists, or a player who watches is left without
+  their controls.
+
 ## Using it
 
 - **Watch** the example, and press **Skip now** at any moment. The report lists what that skip must
@@ -35,8 +44,8 @@ The page compiles a scene's clips to a *script*, which is one list of cues for a
 
 ### Proved
 
-These hold for any scene that the page accepts, any point in it, any answers and any starting
-inventory:
+These hold for any scene that the page accepts, any point in it, any answers and whatever the player
+arrives with:
 
 1. **Skipping ends as watching does.** Items, flags, doors and positions are exactly those of
    someone who watched it all with the same choices. The answers that the player has given stand,
@@ -47,8 +56,9 @@ inventory:
    other, so none is in force afterward. (skipping.stet)
 4. **A skip never guesses at a choice that matters.** If it doesn't stop, it ends as watching does
    for every answer to the choices that have no default. It stops only at a marked choice on its
-   way. A choice is marked just when it has no default and its answer alone can change the ending,
-   until the player answers it for that skip. ([audit.stet](site/src/rules/audit.stet))
+   way. A choice is marked just when it has no default and its answer alone can change some
+   player's ending, until the player answers it for that skip.
+   ([audit.stet](site/src/rules/audit.stet))
 5. **The script is what the designer laid out.** On each branch, every lasting change, temporary
    change and choice of that branch's clips plays exactly once, on time and in order, and nothing
    else does. ([compile.stet](site/src/rules/compile.stet), against
@@ -82,7 +92,8 @@ inventory:
   model that reads the clips, in [model.tests](site/src/rules/model.tests).
 - Where the boundaries are, and the exported file as a whole. A small game in
   [game.tests](site/src/rules/game.tests) plays the clips, skips by the file at every moment of
-  every branch, and compares that with watching. The preview's playhead is compared with it too.
+  every branch, and compares that with watching. The preview's playhead, and where it draws each
+  character, are compared with it too.
 - The editing, the limits, the saving, and all that the page draws. Page tests read the lists, the
   table, the strips and the stage back, and compare them with answers worked out by hand.
 
@@ -101,7 +112,9 @@ inventory:
 - A character whose moves overlap heads for the one that ends first. If two end together, the one
   that was added last counts.
 - A scene can have 64 branches, 300 clips and 60 characters and props, and a clip starts within ten
-  minutes. Everything is checked again after each edit, which takes about a second at those limits.
+  minutes. Everything is checked again after each edit, which takes a second or two at those
+  limits, and over ten if 63 choices are each inside the last. The skip lists of such a scene can
+  come to 250 MB.
 
 ## The code
 
