@@ -9,22 +9,14 @@ experimental, and this one has been tried only in Chromium.
     stet prove          # its proofs
     stet release        # writes the site to site/dist
 
-## Open questions
-
-- **Does a player always arrive just as the scene starts?** The page supposes not, which is safer,
-  and so asks for a default wherever some player's ending could change. If they always do, some of
-  those defaults aren't needed.
-- **Should the exported file say when a scene ends?** It doesn't. A game has to notice the end
-  itself, and undo what the branch's last skip point lists, or a player who watches is left without
-  their controls.
-
 ## Using it
 
 - **Watch** the example, and press **Skip now** at any moment. The report lists what that skip must
   still apply, and sets its ending beside the watched one.
 - **Lay out a scene** on the tracks. A track's + adds a move, a line, a choice, a lasting change or
-  a temporary one. Drag a clip to move it, or its end to stretch it. To branch, set a clip to play
-  only after one of a choice's answers.
+  a temporary one. Drag a clip to move it, or its end to stretch it. With Shift, all that starts at
+  or after it moves too, on every branch, and each press of `{` or `}` is such a drag of 0.1s. To
+  branch, set a clip to play only after one of a choice's answers.
 - **Read the strips** above the tracks. There's one for each branch, with a block for each event
   boundary. Green ends as watching does. Amber has to stop and ask, because a choice has no default.
   *Bare cut* and *Replay all* show what two careless kinds of skip would lose or give twice. They
@@ -34,9 +26,15 @@ experimental, and this one has been tried only in Chromium.
   has come and whose `waiting_at` is the choice on screen, or is absent if there's none. That has
   the steps to `apply` and the temporary changes to `undo`. For a supply, take up to `take_up_to`,
   and then add `give`.
+- **End a scene that's watched** by the same file. The game's clock stops while a choice is on
+  screen. Once a branch's `answers` are just those that the player has given, the scene ends when
+  the clock reaches that branch's `ends_at_ms`. The game then undoes each kind of temporary change
+  in its `undo_at_end`, which are named and ordered as in `undo`. A skip ends the scene at once, and
+  needs only its own `undo`.
 
 Scenes are saved in the browser, and can be exported and imported. Every tab shows the same scene,
-and Undo lasts until a reload or an edit in another tab. Press ? for the keys.
+and Undo lasts until a reload or an edit in another tab. Deleting a scene asks first, and a yes is
+only for the scene that the question named. Press ? for the keys.
 
 ## The rules that it keeps
 
