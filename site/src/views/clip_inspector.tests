@@ -1,5 +1,5 @@
 import test_tabs { css, open_tab }
-import ./reading { belongings, enter, headline, scrub, shows, tally, to_apply, track }
+import ./reading { belongings, enter, headline, pick, scrub, shows, tally, to_apply, track }
 
 with test_tabs
 
@@ -50,6 +50,30 @@ test "an amount, a direction and a subject all reach the skip list" {
   expect to_apply(tab)[1] == "Take 14 Coins"
   tab.click("Skip now")
   expect belongings(tab) == ["Brass key", "Paid the toll"]
+}
+
+test "a cost stays a cost, on its own branch, whatever it's changed to" {
+  tab = open_tab("/")
+  tab.click("Take 5 Coins, at 5.6s")
+  for (what, label) in [
+    ("Tonics", "Take 5 Tonics"),
+    ("Sewer map", "Take Sewer map"),
+    ("North gate", "Close North gate"),
+    ("Coins", "Take 1 Coins"),
+  ] {
+    tab.type("What", what)
+    expect tab.texts(css(".clip[aria-pressed=true]")) == [label]
+    expect tab.is_visible("{label}, at 5.6s") and tab.value("Plays") == "21"
+  }
+}
+
+test "a gift stays a gift, even of something that the player starts with" {
+  tab = open_tab("/")
+  pick(tab, "Scenes", "The Queen's Vault")
+  tab.click("Give Moon opal, at 12.2s")
+  tab.type("What", "Old sword")
+  expect tab.texts(css(".clip[aria-pressed=true]")) == ["Give Old sword"]
+  expect tab.is_visible("Give Old sword, at 12.2s")
 }
 
 test "a number that's out of range is brought into it" {
