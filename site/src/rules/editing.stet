@@ -102,6 +102,30 @@ pub fn lasting_change(thing: Thing) -> Event {
   :switch(Switch { thing: thing.id, is_on: not thing.is_on })
 }
 
+// Give, Open and Set are one direction, and their opposites are the other.
+spec fn gives(event: Event) -> Bool {
+  (event is :switch(switch) and switch.is_on) or (event is :transfer(transfer) and transfer.is_gift)
+}
+
+// The same lasting change, made to another thing.
+pub fn with_subject(event: Event, thing: Thing) -> Event {
+  require event is :switch(_) | :transfer(_)
+
+  // Taking never turns into giving, or giving into taking.
+  claim gives(result) == gives(event)
+
+  // Only a supply has an amount to keep.
+  claim if thing.kind == :supply {
+    result is :transfer(now)
+      and now.supply == thing.id
+      and now.amount == if event is :transfer(before) { before.amount } else { 1 }
+  } else {
+    result is :switch(now) and now.thing == thing.id
+  }
+
+  lasting_change(thing)
+}
+
 // Moves a clip and its family as near to `start` as they can go.
 pub fn move_clip(edit scene: Scene, id: Id, start: Tick) {
   clip = scene.clip(id) else return

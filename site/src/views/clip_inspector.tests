@@ -76,6 +76,21 @@ test "a gift stays a gift, even of something that the player starts with" {
   expect tab.is_visible("Give Old sword, at 12.2s")
 }
 
+test "a lasting change keeps its direction from each kind of thing to each other" {
+  set_time_limit(120s)
+  tab = open_tab("/")
+  tab.click("Take 5 Coins, at 5.6s")
+  direction = each(1, 2)
+  tab.click(css("[aria-label=Change] button:nth-child({direction})"))
+
+  // This has each step from one of the four kinds to another.
+  kinds = ["Tonics", "North gate", "Sewer map", "Owes Moth"]
+  for kind in [0, 1, 2, 3, 0, 2, 0, 3, 1, 3, 2, 1, 0] {
+    tab.type("What", kinds[kind])
+    expect tab.count(css("[aria-label=Change] [aria-pressed=true]:nth-child({direction})")) == 1
+  }
+}
+
 test "a number that's out of range is brought into it" {
   tab = open_tab("/")
   tab.click("Take 5 Coins, at 5.6s")

@@ -66,7 +66,7 @@ pub view LastingFields(clip: Clip) {
 
   <label>
     "What"
-    <select value={subject.id} on.change={change_subject(value)}>
+    <select value={subject.id} on.change={change_subject(clip, value)}>
       <ThingOptions things={document.scene.things.filter(thing => thing.kind != :character)}/>
     </select>
   </label>
@@ -89,8 +89,8 @@ pub view LastingFields(clip: Clip) {
   </p>
 }
 
-fn change_subject(id: Id) {
-  set_event(editing.lasting_change(document.scene.thing(id) else return))
+fn change_subject(clip: Clip, id: Id) {
+  set_event(editing.with_subject(clip.event, document.scene.thing(id) else return))
 }
 
 view TransferFields(transfer: Transfer) {
