@@ -67,6 +67,9 @@ arrives with:
 7. **An exported skip point says the same.** Its steps leave each thing as the cues that haven't
    played would, and it undoes just the kinds of temporary change that are in force. The lists can
    be exported just when no choice is marked. ([files.stet](site/src/rules/files.stet))
+8. **Changing what a clip is about never turns taking into giving,** or giving into taking. Give,
+   Open and Set are one direction. From one supply to another it keeps its amount, and from anything
+   else to a supply the amount is 1. ([editing.stet](site/src/rules/editing.stet))
 
 ### Where the proofs stop
 

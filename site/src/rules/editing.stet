@@ -123,7 +123,14 @@ pub fn with_subject(event: Event, thing: Thing) -> Event {
     result is :switch(now) and now.thing == thing.id
   }
 
-  lasting_change(thing)
+  (is_gift, amount) = match event {
+    :switch(switch) => (switch.is_on, 1)
+    :transfer(transfer) => (transfer.is_gift, transfer.amount)
+    else => panic("only a lasting change has a direction")
+  }
+
+  if thing.kind == :supply { return :transfer(Transfer { supply: thing.id, amount, is_gift }) }
+  :switch(Switch { thing: thing.id, is_on: is_gift })
 }
 
 // Moves a clip and its family as near to `start` as they can go.
