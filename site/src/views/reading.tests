@@ -1,5 +1,5 @@
 // Ways for page tests to read what the page shows.
-import test_tabs { BrowserTab, css, wait }
+import test_tabs { BrowserTab, css, role, wait }
 
 pub fn belongings(tab: BrowserTab) -> List<Text> { tab.texts(css(".belongings li")) }
 
@@ -39,6 +39,13 @@ pub fn tally(tab: BrowserTab) -> List<Int> {
 }
 
 pub fn headline(tab: BrowserTab) -> Text { tab.texts(css(".headline")).join("") }
+
+pub fn titles(tab: BrowserTab) -> List<Text> {
+  tab.click("Scenes")
+  found = tab.texts(role(:menuitemradio))
+  tab.press("escape")
+  found
+}
 
 // Types in a field that waits for Enter, such as a number.
 pub fn enter(tab: BrowserTab, field: Str, text: Str) {

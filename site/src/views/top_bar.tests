@@ -1,5 +1,5 @@
-import test_tabs { BrowserTab, open_tab, role }
-import ./reading { pick }
+import test_tabs { BrowserTab, open_tab }
+import ./reading { pick, titles }
 
 with test_tabs
 
@@ -13,13 +13,6 @@ fn make(tab: BrowserTab, change: Change) {
     :add => pick(tab, "Scenes", "New scene")
     :delete => pick(tab, "Scenes", "Delete this scene")
   }
-}
-
-fn titles(tab: BrowserTab) -> List<Text> {
-  tab.click("Scenes")
-  found = tab.texts(role(:menuitemradio))
-  tab.press("escape")
-  found
 }
 
 test "looking at another scene, in any tab, leaves each change to undo and redo" {
