@@ -1,19 +1,9 @@
 // What the page makes of saved text that's damaged.
-import json
 import test_tabs { BrowserTab, css, open_tab }
-import ./rules/fixtures { toll_scene }
-import ./rules/scene { Scene }
+import ./rules/damage { Damage, damaged, saved_text, sound }
 import ./views/reading { titles }
 
 with test_tabs
-
-fn sound(title: Str) -> Text { json.encode(Scene { ..toll_scene(), title }) }
-
-fn damaged(title: Str) -> Text { sound(title).replace(`"start":10`, `"start":-1`) }
-
-fn saved_text(scenes: [Text], open: Int) -> Text {
-  "\{\"scenes\":[{scenes.join(",")}],\"open\":{open}}"
-}
 
 fn reload_with(tab: BrowserTab, text: Str) {
   tab.store(:local, "cutscenes", text)
@@ -40,4 +30,45 @@ test "a damaged scene hides no other, and its text is offered until it's discard
   tab.click("Discard it for good")
   tab.reload()
   expect titles(tab) == ["First", "Three"] and notice(tab) == ""
+}
+
+test "whichever scene is damaged, and however, the others open and its text outlasts an edit" {
+  set_time_limit(120s)
+  (tab, damage) = (open_tab("/"), each(Damage.all))
+  names: List<Text> = ["One", "Two", "Three"]
+  for victim in names {
+    scenes = names.map(name => if name == victim { damaged(name, damage) } else { sound(name) })
+    reload_with(tab, saved_text(scenes, 2))
+    expect tab.value("Scene title") == if victim == "Three" { "One" } else { "Three" }
+
+    tab.click("vault")
+    tab.reload()
+    expect titles(tab) == names.filter(name => name != victim)
+    expect notice(tab) == "1 saved scene couldn't be read."
+    expect download(tab) == damaged(victim, damage)
+  }
+}
+
+test "if no scene can be read, the examples come with the same offer" {
+  tab = open_tab("/")
+  reload_with(tab, saved_text([damaged("One"), damaged("Two")], 1))
+  expect titles(tab) == ["The North Gate", "The Queen's Vault"]
+
+  tab.type("Scene title", "Mine")
+  tab.reload()
+  expect tab.value("Scene title") == "Mine" and notice(tab) == "2 saved scenes couldn't be read."
+  expect download(tab).lines() == [damaged("One"), damaged("Two")]
+}
+
+test "Undo neither drops unread text nor brings it back, whichever tab found or discarded it" {
+  (tab, other) = (open_tab("/"), open_tab("/"))
+  reload_with(tab, saved_text([sound("One")], 0))
+  tab.type("Scene title", "Uno")
+  tab.store(:local, "cutscenes", saved_text([sound("Uno"), damaged("Two")], 0))
+  tab.click("Undo")
+  expect other.value("Scene title") == "One" and download(other) == damaged("Two")
+
+  each(tab, other).click("Discard it for good")
+  tab.click("Redo")
+  expect other.value("Scene title") == "Uno" and notice(tab) == "" and notice(other) == ""
 }
