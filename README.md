@@ -36,6 +36,10 @@ Scenes are saved in the browser, and can be exported and imported. Every tab sho
 and Undo lasts until a reload or an edit in another tab. Deleting a scene asks first, and a yes is
 only for the scene that the question named. Press ? for the keys.
 
+If a saved scene is damaged, the others still open, in their order, or the examples do if there are
+no others. If it was the open one, the first opens in its place. A notice offers its text as a
+download, with a line for each such scene, until you discard it. Undo doesn't take back a discard.
+
 ## The rules that it keeps
 
 The page compiles a scene's clips to a *script*, which is one list of cues for all its branches.
@@ -70,6 +74,9 @@ arrives with:
 8. **Changing what a clip is about never turns taking into giving,** or giving into taking. Give,
    Open and Set are one direction. From one supply to another it keeps its amount, and from anything
    else to a supply the amount is 1. ([editing.stet](site/src/rules/editing.stet))
+9. **A damaged scene hides no other.** Once the saved text has been cut into scenes, each one that
+   can be read is kept, in its order, and the text of each other is set aside. Cutting it is only
+   tested. ([saved.stet](site/src/rules/saved.stet))
 
 ### Where the proofs stop
 
@@ -95,6 +102,9 @@ arrives with:
   [game.tests](site/src/rules/game.tests) plays the clips, skips by the file at every moment of
   every branch, and compares that with watching. The preview's playhead, and where it draws each
   character, are compared with it too.
+- Cutting damaged text into scenes, with any mix of six kinds of damage and with a wrong byte at
+  every place, in [saved.tests](site/src/rules/saved.tests). Where the text is no longer JSON, the
+  notice's count is a guess, since damaged scenes can run together.
 - The editing, the limits, the saving, and all that the page draws. Page tests read the lists, the
   table, the strips and the stage back, and compare them with answers worked out by hand.
 

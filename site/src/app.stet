@@ -13,6 +13,7 @@ import ./views/stage { Stage }
 import ./views/thing_inspector { ThingInspector }
 import ./views/timeline { Timeline }
 import ./views/transport { Transport }
+import ./views/unread_notice { UnreadNotice }
 
 // The built site works in any folder.
 const config = site.Config { base: "./" }
@@ -25,6 +26,7 @@ view Page() {
     on.keydown={if @keys.press(event, commands.all) is some(command) { commands.run(command) }}
   >
     <TopBar/>
+    <UnreadNotice/>
     <main>
       <section class="panel inspector" aria-label="Inspector">
         if selection.clip is some(clip) {

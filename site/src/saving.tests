@@ -72,3 +72,17 @@ test "Undo neither drops unread text nor brings it back, whichever tab found or 
   tab.click("Redo")
   expect other.value("Scene title") == "Uno" and notice(tab) == "" and notice(other) == ""
 }
+
+test "a scene that the page saved, and that no longer makes sense, is set aside" {
+  tab = open_tab("/")
+  tab.type("Scene title", "Mine")
+  saved = tab.stored(:local, "cutscenes") else ""
+  reload_with(
+    tab,
+    saved.replace(
+      `"only_after":23,"event":{"type":"line","speaker":3`,
+      `"only_after":999,"event":{"type":"line","speaker":3`,
+    ),
+  )
+  expect titles(tab) == ["The Queen's Vault"] and download(tab).starts_with(`{"title":"Mine"`)
+}

@@ -97,6 +97,8 @@ pub fn earliest_after(choice: Clip, clip: Clip) -> Int {
 
 // All the answers that lead to a clip, with the nearest first.
 pub fn needs_of(scene: Scene, clip: Clip) -> List<Answer> fails Flaw {
+  decreases 2 * clip.start + if clip.event is :choice(_) { 0 } else { 1 }
+
   claim if succeeds {
     every picks: Picks {
       (every need in result { picks.get(need.choice) == need.option })

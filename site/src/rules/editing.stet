@@ -129,7 +129,10 @@ pub fn with_subject(event: Event, thing: Thing) -> Event {
     else => panic("only a lasting change has a direction")
   }
 
-  if thing.kind == :supply { return :transfer(Transfer { supply: thing.id, amount, is_gift }) }
+  if thing.kind == :supply {
+    return :transfer(Transfer { supply: thing.id, amount, is_gift })
+  }
+
   :switch(Switch { thing: thing.id, is_on: is_gift })
 }
 

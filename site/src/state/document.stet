@@ -1,22 +1,13 @@
 // The designer's scenes, which are saved in the browser, and what's worked out from the open one.
-import json { Json }
 import storage
 import extra/undo
 import widgets/toasts
 import ../rules/audit { Audit }
 import ../rules/compile { compile, flaw_in }
 import ../rules/examples
+import ../rules/saved { Library, SoundScene, first_library, read_library }
 import ../rules/scene { Scene }
 import ../rules/wording
-
-// Only a scene that compiles is ever kept, so the rest of the page can rely on having a script.
-type SoundScene = Scene where flaw_in(it) is none
-
-data Library is Json { scenes: List<SoundScene>, open: Int = 0 } where 0 <= open < scenes.size
-
-fn first_library() -> Library {
-  Library { scenes: [examples.north_gate(), examples.vault()] }
-}
 
 var history = undo.History<Library>.new(max_steps: 200)
 
@@ -26,12 +17,18 @@ var typing_in: Text? = none
 // The scenes as this tab last saved them, which is where its history leads.
 var own_scenes: List<SoundScene> = []
 
-live library = storage.slot("cutscenes", first_library(), on.outside_change: follow_other_tab())
+live library = storage.slot(
+  "cutscenes",
+  first_library(),
+  from_text: read_library,
+  on.outside_change: follow_other_tab(),
+)
 
 pub live can_undo = @history.can_undo()
 pub live can_redo = @history.can_redo()
 
 pub live titles = @library.value.scenes.map(scene => wording.title(scene))
+pub live unread = @library.value.unread
 pub live open_index: Int = @library.value.open
 pub live scene: Scene = @library.value.scenes[@library.value.open]
 
@@ -39,16 +36,6 @@ pub live scene: Scene = @library.value.scenes[@library.value.open]
 pub live script = compile(@scene) catch _ { panic("only sound scenes are kept") }
 pub live start = @scene.starting_world()
 pub live audit = Audit(@script, @start)
-
-task report_unreadable {
-  run while @library.is_unreadable
-
-  toasts.show(
-    "Your saved scenes couldn't be read, so these are the examples.",
-    kind: :error,
-    duration: 0s,
-  )
-}
 
 // Edits the open scene. If that would leave it with a flaw, this says why and returns false.
 pub fn change(make_change: fn(edit Scene), field: Text? = none) -> ignorable Bool {
@@ -72,7 +59,8 @@ pub fn open(index: Size) {
 }
 
 pub fn add(added: Scene) {
-  save(Library { scenes: @library.value.scenes + [added], open: @library.value.scenes.size })
+  scenes = @library.value.scenes + [added]
+  save(Library { ..@library.value, open: scenes.size - 1, scenes })
 }
 
 // There's always a scene to work on, so the last one gives way to a blank.
@@ -80,8 +68,10 @@ pub fn remove_open_scene() {
   var scenes = @library.value.scenes
   _ = scenes.remove(@open_index)
   if scenes.is_empty() { scenes.push(examples.blank()) }
-  save(Library { open: min(@open_index, scenes.size - 1), scenes })
+  save(Library { ..@library.value, open: min(@open_index, scenes.size - 1), scenes })
 }
+
+pub fn discard_unread() { @library.set(Library { ..@library.value, unread: [] }) }
 
 fn save(next: Library, field: Text? = none) {
   if next == @library.value { return }
@@ -90,9 +80,10 @@ fn save(next: Library, field: Text? = none) {
   keep(next)
 }
 
+// No edit, Undo or Redo touches the text that couldn't be read.
 fn keep(next: Library) {
   @own_scenes = next.scenes
-  @library.set(next)
+  @library.set(Library { ..next, unread: @unread })
 }
 
 pub fn go_back() {

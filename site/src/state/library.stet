@@ -63,6 +63,11 @@ pub fn download_skip_lists() {
   selection.select_clip(document.audit.missing.keys().first() else return)
 }
 
+// Each scene has a line of its own.
+pub fn download_unread() {
+  Files.download(File([document.unread.join("\n")], "unread-scenes.txt"))
+}
+
 fn download(text: Str, kind: Str) {
   Files.download(File([text], "{files.file_stem(document.scene)}.{kind}.json"))
 }

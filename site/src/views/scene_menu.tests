@@ -107,13 +107,3 @@ test "a game can skip by the file that the page downloads" {
   pick(tab, "Export", "Skip lists, for your game")
   expect_every_skip_to_match(scene, tab.downloads()[0].text(), scene.starting_world())
 }
-
-test "saved text that makes no sense gives way to the examples" {
-  tab = open_tab("/")
-  tab.type("Scene title", "Mine")
-  saved = tab.stored(:local, "cutscenes") else ""
-  tab.store(:local, "cutscenes", saved.replace(`"only_after":21`, `"only_after":999`))
-  tab.reload()
-  expect tab.value("Scene title") == "The North Gate"
-  expect tab.has_text(css(".toasts"), "couldn't be read")
-}

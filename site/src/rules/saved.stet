@@ -1,0 +1,100 @@
+// What's saved in the browser, and how it's read back when some of it is damaged.
+import json { Json }
+import ./compile { flaw_in }
+import ./examples
+import ./scene { Scene }
+
+// Only a scene that compiles is ever kept, so the rest of the page can rely on having a script.
+pub type SoundScene = Scene where flaw_in(it) is none
+
+// `unread` has the text of each scene that couldn't be read, until the designer discards it.
+pub data Library { scenes: List<SoundScene>, open: Int = 0, unread: List<Text> = [] }
+  where 0 <= open < scenes.size
+
+pub Library is Json
+
+pub fn first_library() -> Library {
+  Library { scenes: [examples.north_gate(), examples.vault()] }
+}
+
+// A library whose scenes haven't been read yet.
+data Outline is Json { scenes: List<json.RawJson>, open: Int = 0, unread: List<Text> = [] }
+
+// This is never none, since the page would then save over the text.
+pub fn read_library(text: Str) -> Library? {
+  claim result is not none
+
+  if json.try_decode<Library>(text) is some(library) { return library }
+  if json.try_decode<Outline>(text) is some(outline) {
+    return salvage(outline.scenes.map(raw => Text(raw.text())), outline.open, outline.unread)
+  }
+
+  // Text that isn't even JSON is cut apart by how the page writes it. The quotes in a designer's
+  // own words are escaped, so those are never taken for a place to cut.
+  body = text.strip_prefix(`{"scenes":[`) else text
+  if body.cut_last_text(`],"open":`) is (list, some(rest))
+      and json.try_decode<Outline>(`{"scenes":[],"open":` + rest) is some(outline) {
+    return salvage(cut_apart(list), outline.open, outline.unread)
+  }
+
+  salvage(cut_apart(body), 0, [])
+}
+
+fn scene_in(text: Str) -> Scene? {
+  scene = try json.try_decode<Scene>(text)
+  if flaw_in(scene) is none { scene } else { none }
+}
+
+// `open` is a position in `texts`, and `unread` is what had been set aside before.
+fn salvage(texts: [Text], open: Int, unread: [Text]) -> Library {
+  spec readable = texts.filter_map(text => scene_in(text))
+
+  // Every scene that can be read is there, in its order, whatever is wrong with the others.
+  claim if not readable.is_empty() { result.scenes == readable }
+
+  // No other text is dropped.
+  claim result.unread == unread + texts.filter(text => scene_in(text) is none)
+
+  var scenes = List<SoundScene>(), set_aside: List<Text> = unread, still_open = 0
+  for at, text in texts {
+    if scene_in(text) is some(scene) {
+      if at == open { still_open = scenes.size }
+      scenes.push(scene)
+    } else {
+      set_aside.push(text)
+    }
+  }
+
+  if scenes.is_empty() { return Library { ..first_library(), unread: set_aside } }
+  Library { scenes, open: still_open, unread: set_aside }
+}
+
+const scene_start = `{"title":`
+
+fn cut_apart(list: Str) -> List<Text> {
+  var texts = List<Text>()
+  for at, part in list.split_text(scene_start) {
+    stretch = if at == 0 { Text(part) } else { scene_start + part }
+
+    // The next scene may have lost its start, so a whole one can have more text after it.
+    whole = leading_scene(stretch)
+    texts.extend([Text(whole), without_commas(stretch[whole.size..])])
+  }
+
+  texts.filter(text => not text.is_empty())
+}
+
+// The scene that the text begins with, or "" if it doesn't begin with a whole one.
+fn leading_scene(text: Str) -> Str {
+  _ = json.decode<Scene>(text) catch e {
+    start = text.first_bytes(e.offset else return "")
+    return if json.try_decode<Scene>(start) is none { "" } else { start }
+  }
+
+  text
+}
+
+fn without_commas(text: Str) -> Text {
+  rest = text.strip_prefix(",") else text
+  rest.strip_suffix(",") else rest
+}

@@ -1,0 +1,68 @@
+import ./damage { Damage, damaged, saved_text, sound }
+import ./fixtures { toll_scene }
+
+fn titles(library: Library) -> List<Text> { library.scenes.map(scene => scene.title) }
+
+fn reading(text: Str) -> Library { read_library(text) else panic("any text gives a library") }
+
+// These are the very marks at which broken text is cut apart.
+const awkward = `Å ],"open":1} {"title":"x", \`
+
+test "a library reads back as it was saved" {
+  library = Library { ..first_library(), open: 1, unread: [damaged("Two"), awkward] }
+  expect reading(json.encode(library)) == library
+}
+
+test "any mix of damage leaves the sound scenes in their order, and keeps the others' text" (
+  damages: List<Damage?>,
+) {
+  var texts = List<Text>(), sound_titles = List<Text>(), broken = List<Text>()
+  for at, damage in damages {
+    title = "{at} {awkward}"
+    texts.push(damage.map(it => damaged(title, it)) else sound(title))
+    if damage is none { sound_titles.push(title) } else { broken.push(texts[at]) }
+  }
+
+  library = reading(saved_text(texts, 0))
+  expect titles(library)
+    == if sound_titles.is_empty() { titles(first_library()) } else { sound_titles }
+  expect library.unread.join(",") == broken.join(",")
+}
+
+test "one wrong byte anywhere costs no more than the scene that it's in" {
+  set_time_limit(120s)
+  texts = [sound("One"), sound("Two"), sound("Three")]
+  (text, wrong) = (saved_text(texts, 2), each("", "\"", "]", "}"))
+  for at in 0..text.size {
+    library = reading(text[..at] + wrong + text[at + 1..])
+    for scene in texts {
+      start = text.find_bytes(scene) else panic("it was put there")
+      if start <= at < start + scene.size { continue }
+      expect library.scenes.any(it => json.encode(it) == scene)
+    }
+
+    expect library.scenes.size == 3 or not library.unread.is_empty()
+  }
+}
+
+test "text that was set aside before is kept through more damage" {
+  scenes: List<SoundScene> = [toll_scene(), Scene { ..toll_scene(), title: "Two" }]
+  (text, broken) =
+    (json.encode(Library { scenes, unread: [awkward] }), damaged("Two", each(Damage.all)))
+  expect reading(text.replace(sound("Two"), broken)).unread == [awkward, broken]
+}
+
+test "text that ends early keeps the scenes that are whole" {
+  library = reading(`{"scenes":[` + sound("One") + `,{"title":"Tw`)
+  expect titles(library) == ["One"] and library.unread == [`{"title":"Tw`]
+}
+
+test "text that's no library at all is set aside whole" {
+  text = each("hello", "[]", "null", `{"scenes":7}`)
+  expect titles(reading(text)) == titles(first_library()) and reading(text).unread == [text]
+}
+
+test "if the open scene isn't there, the first one opens" {
+  library = reading(saved_text([sound("One"), sound("Two")], each(-1, 2)))
+  expect titles(library) == ["One", "Two"] and library.open == 0 and library.unread == []
+}
