@@ -39,6 +39,7 @@ only for the scene that the question named. Press ? for the keys.
 If a saved scene is damaged, the others still open, in their order, or the examples do if there are
 no others. If it was the open one, the first opens in its place. A notice offers its text as a
 download, with a line for each such scene, until you discard it. Undo doesn't take back a discard.
+Scenes that an earlier version of the page hid because of damage come back at the end of the list.
 
 ## The rules that it keeps
 

@@ -86,3 +86,29 @@ test "a scene that the page saved, and that no longer makes sense, is set aside"
   )
   expect titles(tab) == ["The Queen's Vault"] and download(tab).starts_with(`{"title":"Mine"`)
 }
+
+test "scenes that an earlier version of the page hid come back, once" {
+  tab = open_tab("/")
+  hidden = saved_text([sound("One"), damaged("Two"), sound("Three")], 1)
+  tab.store(:local, "cutscenes.unread", hidden)
+  reload_with(tab, saved_text([sound("New"), sound("Three")], 0))
+  expect titles(tab) == ["New", "Three", "One"] and tab.value("Scene title") == "New"
+  expect download(tab) == damaged("Two") and tab.is_disabled("Undo")
+
+  tab.click("Discard it for good")
+  tab.reload()
+  expect titles(tab) == ["New", "Three", "One"] and notice(tab) == ""
+}
+
+test "a full browser loses no scene, and no text that couldn't be read" {
+  tab = open_tab("/")
+  tab.store(:local, "cutscenes.unread", saved_text([sound("Hidden")], 0))
+  tab.store(:local, "cutscenes", saved_text([sound("One"), damaged("Two")], 0))
+  tab.set_storage_full(true)
+  tab.reload()
+  tab.type("Scene title", "Unsaved")
+
+  tab.set_storage_full(false)
+  tab.reload()
+  expect titles(tab) == ["One", "Hidden"] and download(tab) == damaged("Two")
+}

@@ -40,6 +40,13 @@ pub fn read_library(text: Str) -> Library? {
   salvage(cut_apart(body), 0, [])
 }
 
+// Adds what another library has and this one lacks, apart from untouched examples.
+pub fn Library.take_in(edit self, other: Library) {
+  known = @scenes + first_library().scenes
+  @scenes += other.scenes.filter(scene => not known.has(scene))
+  @unread += other.unread.filter(text => not @unread.has(text))
+}
+
 fn scene_in(text: Str) -> Scene? {
   scene = try json.try_decode<Scene>(text)
   if flaw_in(scene) is none { scene } else { none }

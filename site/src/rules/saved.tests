@@ -66,3 +66,9 @@ test "if the open scene isn't there, the first one opens" {
   library = reading(saved_text([sound("One"), sound("Two")], each(-1, 2)))
   expect titles(library) == ["One", "Two"] and library.open == 0 and library.unread == []
 }
+
+test "taking in text with no sound scene adds the text, once, and no examples" {
+  var library = reading(saved_text([sound("One")], 0))
+  for _ in 0..2 { library.take_in(reading("hello")) }
+  expect titles(library) == ["One"] and library.unread == ["hello"]
+}

@@ -37,6 +37,16 @@ pub live script = compile(@scene) catch _ { panic("only sound scenes are kept") 
 pub live start = @scene.starting_world()
 pub live audit = Audit(@script, @start)
 
+// Earlier versions of the page moved every scene to this key if one of them was damaged.
+const hidden_key = "cutscenes.unread"
+
+task recover_hidden_scenes {
+  text = Storage.get(:local, hidden_key) else return
+  hidden = read_library(text) else return
+  @library.change(it => it.take_in(hidden))
+  if not @library.has_failed { _ = Storage.set(:local, hidden_key, none) }
+}
+
 // Edits the open scene. If that would leave it with a flaw, this says why and returns false.
 pub fn change(make_change: fn(edit Scene), field: Text? = none) -> ignorable Bool {
   var changed = @scene
