@@ -1,5 +1,5 @@
-import test_tabs { BrowserTab, open_tab }
-import ./reading { pick, titles }
+import test_tabs { BrowserTab, css, open_tab }
+import ./reading { clock, pick, titles }
 
 with test_tabs
 
@@ -99,4 +99,15 @@ test "Redo shows a scene that it adds again" {
   expect tab.value("Scene title") == "The Queen's Vault"
   tab.click("Redo")
   expect tab.value("Scene title") == "Untitled scene"
+}
+
+test "undoing a deletion doesn't bring another scene's selection and skip along" {
+  tab = open_tab("/")
+  pick(tab, "Scenes", "Delete this scene")
+  tab.click("Edit Moon opal")
+  tab.click("Skip now")
+  tab.click("Undo")
+  expect tab.value("Scene title") == "The North Gate" and clock(tab) == "0.0s / 19.8s"
+  expect tab.texts(css(".branch[aria-pressed=true]")) == ["Pay the toll"]
+  expect tab.is_visible("Cast and props") and tab.is_visible("Skip now")
 }
