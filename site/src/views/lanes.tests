@@ -1,4 +1,5 @@
 import test_tabs { BrowserTab, css, open_tab }
+import ./reading { pick }
 
 with test_tabs
 
@@ -43,6 +44,14 @@ test "Escape abandons a drag" {
   tab.press("escape")
   tab.pointer_up()
   expect tab.is_visible(walk) and tab.is_disabled("Undo")
+}
+
+test "a drag doesn't go on in another scene" {
+  (tab, other) = (open_editor(), open_tab("/"))
+  pull(tab, walk, 20.0, 3.0)
+  pick(other, "Scenes", "The Queen's Vault")
+  tab.pointer_up()
+  expect tab.is_visible("Cast and props") and tab.is_disabled("Undo")
 }
 
 test "a choice brings its branches, but not what plays on all of them" {

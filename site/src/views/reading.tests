@@ -58,6 +58,8 @@ pub fn pick(tab: BrowserTab, menu: Str, item: Str) {
   tab.click(item)
 }
 
+pub fn delete_scene(tab: BrowserTab) { pick(tab, "Scenes", "Delete this scene") }
+
 pub fn import_text(tab: BrowserTab, text: Str) {
   tab.add_file("scene.json", "application/json", text.bytes)
   tab.type(css("input[type=file]"), "scene.json")

@@ -3,7 +3,7 @@ import ../rules/files { read_scene, write_scene }
 import ../rules/fixtures { pay, question, refuse, scene_of, toll, toll_scene, transfer }
 import ../rules/game { expect_every_skip_to_match }
 import ../rules/scene { Clip }
-import ./reading { branches, clock, headline, import_text, pick, scrub, to_apply }
+import ./reading { branches, clock, delete_scene, headline, import_text, pick, scrub, to_apply }
 
 with test_tabs
 
@@ -20,8 +20,8 @@ test "another scene opens at its start, with nothing selected" {
 
 test "deleting every scene leaves a blank one, and Undo brings them back" {
   tab = open_tab("/")
-  pick(tab, "Scenes", "Delete this scene")
-  pick(tab, "Scenes", "Delete this scene")
+  delete_scene(tab)
+  delete_scene(tab)
   expect tab.value("Scene title") == "Untitled scene" and to_apply(tab) == []
   tab.click("Undo")
   tab.click("Undo")

@@ -1,5 +1,5 @@
 import test_tabs { BrowserTab, css, open_tab }
-import ./reading { clock, pick, titles }
+import ./reading { clock, delete_scene, pick, titles }
 
 with test_tabs
 
@@ -11,7 +11,7 @@ fn make(tab: BrowserTab, change: Change) {
   match change {
     :rename => tab.type("Scene title", "Mine")
     :add => pick(tab, "Scenes", "New scene")
-    :delete => pick(tab, "Scenes", "Delete this scene")
+    :delete => delete_scene(tab)
   }
 }
 
@@ -52,7 +52,7 @@ test "Undo still brings back a deleted scene after another tab has looked at a d
   (tab, other) = (open_tab("/"), open_tab("/"))
   pick(tab, "Scenes", "New scene")
   tab.type("Scene title", "Mine")
-  pick(tab, "Scenes", "Delete this scene")
+  delete_scene(tab)
   pick(other, "Scenes", "The North Gate")
   expect tab.is_enabled("Undo")
   tab.click("Undo")
@@ -103,7 +103,7 @@ test "Redo shows a scene that it adds again" {
 
 test "undoing a deletion doesn't bring another scene's selection and skip along" {
   tab = open_tab("/")
-  pick(tab, "Scenes", "Delete this scene")
+  delete_scene(tab)
   tab.click("Edit Moon opal")
   tab.click("Skip now")
   tab.click("Undo")
