@@ -123,6 +123,8 @@ arrives with:
   and then the other clips start, in the order that they were added.
 - A character whose moves overlap heads for the one that ends first. If two end together, the one
   that was added last counts.
+- A different scene starts at 0.0s on its first branch, with nothing selected or skipped, however it
+  comes onto the page. An edit to the open scene, or its Undo, leaves all that as it is.
 - A scene can have 64 branches, 300 clips and 60 characters and props, and a clip starts within ten
   minutes. Everything is checked again after each edit, which takes a second or two at those
   limits, and over ten if 63 choices are each inside the last. The skip lists of such a scene can

@@ -1,4 +1,5 @@
 // What's saved in the browser, and how it's read back when some of it is damaged.
+import fnv
 import json { Json }
 import ./compile { flaw_in }
 import ./examples
@@ -7,17 +8,34 @@ import ./scene { Scene }
 // Only a scene that compiles is ever kept, so the rest of the page can rely on having a script.
 pub type SoundScene = Scene where flaw_in(it) is none
 
+// Two scenes can be just alike, and one can take another's place in the list, so each has an id.
+pub type SceneId = Text
+
 // `unread` has the text of each scene that couldn't be read, until the designer discards it.
-pub data Library { scenes: List<SoundScene>, open: Int = 0, unread: List<Text> = [] }
-  where 0 <= open < scenes.size
+pub data Library {
+  scenes: List<SoundScene>,
+  open: Int = 0,
+  ids: List<SceneId> = [],
+  unread: List<Text> = [],
+} where 0 <= open < scenes.size and ids.size == scenes.size
 
 pub Library is Json
 
-pub fn first_library() -> Library {
-  Library { scenes: [examples.north_gate(), examples.vault()] }
+// The ids come from the text that the scenes were found in, so every tab gives them the same ones.
+fn Library.of(scenes: [SoundScene], source: Str) -> Library {
+  stamp = fnv.hash_32(source)
+  Library { scenes, ids: List.filled_by(scenes.size, at => "{stamp}/{at}") }
 }
 
-// A library whose scenes haven't been read yet.
+pub fn first_library() -> Library { Library.of([examples.north_gate(), examples.vault()], "") }
+
+pub fn Library.add(edit self, take scene: SoundScene, id: SceneId) {
+  @scenes.push(scene)
+  @ids.push(id)
+}
+
+// A library whose scenes haven't been read yet. One that was saved without ids is read this way
+// too.
 data Outline is Json { scenes: List<json.RawJson>, open: Int = 0, unread: List<Text> = [] }
 
 // This is never none, since the page would then save over the text.
@@ -43,7 +61,11 @@ pub fn read_library(text: Str) -> Library? {
 // Adds what another library has and this one lacks, apart from untouched examples.
 pub fn Library.take_in(edit self, other: Library) {
   known = @scenes + first_library().scenes
-  @scenes += other.scenes.filter(scene => not known.has(scene))
+  for at, scene in other.scenes {
+    id = other.ids[at]
+    if not (known.has(scene) or @ids.has(id)) { @add(scene, id) }
+  }
+
   @unread += other.unread.filter(text => not @unread.has(text))
 }
 
@@ -72,8 +94,8 @@ fn salvage(texts: [Text], open: Int, unread: [Text]) -> Library {
     }
   }
 
-  if scenes.is_empty() { return Library { ..first_library(), unread: set_aside } }
-  Library { scenes, open: still_open, unread: set_aside }
+  if scenes.is_empty() { scenes = first_library().scenes }
+  Library { ..Library.of(scenes, texts.join(",")), open: still_open, unread: set_aside }
 }
 
 const scene_start = `{"title":`

@@ -13,6 +13,12 @@ test "a library reads back as it was saved" {
   expect reading(json.encode(library)) == library
 }
 
+test "a library that was saved without ids opens as it was, and its scenes get their own" {
+  library = reading(saved_text([sound("Twin"), sound("Twin")], 1))
+  expect library.scenes.map(scene => json.encode(scene)) == [sound("Twin"), sound("Twin")]
+  expect library.open == 1 and library.unread == [] and library.ids[0] != library.ids[1]
+}
+
 test "any mix of damage leaves the sound scenes in their order, and keeps the others' text" (
   damages: List<Damage?>,
 ) {
@@ -47,8 +53,10 @@ test "one wrong byte anywhere costs no more than the scene that it's in" {
 
 test "text that was set aside before is kept through more damage" {
   scenes: List<SoundScene> = [toll_scene(), Scene { ..toll_scene(), title: "Two" }]
-  (text, broken) =
-    (json.encode(Library { scenes, unread: [awkward] }), damaged("Two", each(Damage.all)))
+  (text, broken) = (
+    json.encode(Library { ..Library.of(scenes, ""), unread: [awkward] }),
+    damaged("Two", each(Damage.all)),
+  )
   expect reading(text.replace(sound("Two"), broken)).unread == [awkward, broken]
 }
 
@@ -71,4 +79,13 @@ test "taking in text with no sound scene adds the text, once, and no examples" {
   var library = reading(saved_text([sound("One")], 0))
   for _ in 0..2 { library.take_in(reading("hello")) }
   expect titles(library) == ["One"] and library.unread == ["hello"]
+}
+
+test "a scene isn't taken in again once it has been edited" {
+  hidden = reading(saved_text([sound("Hidden"), damaged("Two")], 0))
+  var library = reading(saved_text([sound("One")], 0))
+  library.take_in(hidden)
+  library.scenes[1] = toll_scene()
+  library.take_in(hidden)
+  expect titles(library) == ["One", "Toll"]
 }

@@ -1,11 +1,12 @@
 // The designer's scenes, which are saved in the browser, and what's worked out from the open one.
+import page
 import storage
 import extra/undo
 import widgets/toasts
 import ../rules/audit { Audit }
 import ../rules/compile { compile, flaw_in }
 import ../rules/examples
-import ../rules/saved { Library, SoundScene, first_library, read_library }
+import ../rules/saved { Library, SceneId, SoundScene, first_library, read_library }
 import ../rules/scene { Scene }
 import ../rules/wording
 
@@ -30,6 +31,7 @@ pub live can_redo = @history.can_redo()
 pub live titles = @library.value.scenes.map(scene => wording.title(scene))
 pub live unread = @library.value.unread
 pub live open_index: Int = @library.value.open
+pub live open_id: SceneId = @library.value.ids[@library.value.open]
 pub live scene: Scene = @library.value.scenes[@library.value.open]
 
 // These are separate steps so that a change of words alone doesn't run the checks again.
@@ -69,16 +71,19 @@ pub fn open(index: Size) {
 }
 
 pub fn add(added: Scene) {
-  scenes = @library.value.scenes + [added]
-  save(Library { ..@library.value, open: scenes.size - 1, scenes })
+  var next = copy @library.value
+  next.add(added, page.uuid())
+  next.open = next.scenes.size - 1
+  save(next)
 }
 
 // There's always a scene to work on, so the last one gives way to a blank.
 pub fn remove_open_scene() {
-  var scenes = @library.value.scenes
+  var scenes = @library.value.scenes, ids = @library.value.ids
   _ = scenes.remove(@open_index)
-  if scenes.is_empty() { scenes.push(examples.blank()) }
-  save(Library { ..@library.value, open: min(@open_index, scenes.size - 1), scenes })
+  _ = ids.remove(@open_index)
+  if scenes.is_empty() { (scenes, ids) = ([examples.blank()], [page.uuid()]) }
+  save(Library { ..@library.value, open: min(@open_index, scenes.size - 1), scenes, ids })
 }
 
 pub fn discard_unread() { @library.set(Library { ..@library.value, unread: [] }) }
@@ -108,9 +113,12 @@ pub fn go_forward() {
 
 // A step opens the scene that it changes, so that none is changed out of sight.
 fn restore(version: Library) {
-  now = @library.value.scenes
+  now = @library.value
   positions = List.filled_by(version.scenes.size, at => at)
-  changed = positions.first_where(at => now.get(at) != version.scenes[at])
+  changed = positions.first_where(at => {
+    now.ids.get(at) != version.ids[at] or now.scenes[at] != version.scenes[at]
+  })
+
   keep(Library { ..version, open: changed else version.open })
   @typing_in = none
 }

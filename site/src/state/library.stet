@@ -26,7 +26,7 @@ pub fn delete_open_scene() {
 
 // Undo, or another tab, can also put a different scene on the page.
 task follow_open_scene {
-  restart on document.open_index
+  restart on document.open_id
 
   start_afresh()
 }

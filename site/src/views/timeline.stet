@@ -53,7 +53,8 @@ pub view Timeline() {
       <div class="sheet" style.--width="{@width}px">
         <Ruler ticks={@ticks} scale={@scale}/>
         <Strips scale={@scale}/>
-        <Tracks scale={@scale}/>
+        // The key ends a drag if a different scene comes onto the page.
+        <Tracks key={document.open_id} scale={@scale}/>
         <div class="playhead" style.translate="{@playhead_x}px"></div>
       </div>
     </div>
