@@ -71,7 +71,9 @@ arrives with:
    [branches.stet](site/src/rules/branches.stet))
 7. **An exported skip point says the same.** Its steps leave each thing as the cues that haven't
    played would, and it undoes just the kinds of temporary change that are in force. The lists can
-   be exported just when no choice is marked. ([files.stet](site/src/rules/files.stet))
+   be exported just when no choice is marked. A branch's end is a second after its last cue, and
+   undoes each kind that's still in force, once, and no other.
+   ([files.stet](site/src/rules/files.stet))
 8. **Changing what a clip is about never turns taking into giving,** or giving into taking. Give,
    Open and Set are one direction. From one supply to another it keeps its amount, and from anything
    else to a supply the amount is 1. ([editing.stet](site/src/rules/editing.stet))
@@ -83,9 +85,9 @@ arrives with:
 
 - They're about the functions in rules/, and not about what the page passes to them or draws.
 - They say nothing of a call that panics, as one would if a count overflowed.
-- The end of a scene that's watched undoes every temporary change by definition. A game has to do
-  that itself, and the last skip point of a branch lists what's left.
-- Rule 7 is about one skip point before it's written as JSON.
+- In the preview, the end of a scene that's watched undoes every temporary change by definition. A
+  game has to do that itself, by `undo_at_end`.
+- Rule 7 is about one skip point, or one branch's end, before it's written as JSON.
 
 ### Checked at run time
 
@@ -101,8 +103,9 @@ arrives with:
   model that reads the clips, in [model.tests](site/src/rules/model.tests).
 - Where the boundaries are, and the exported file as a whole. A small game in
   [game.tests](site/src/rules/game.tests) plays the clips, skips by the file at every moment of
-  every branch, and compares that with watching. The preview's playhead, and where it draws each
-  character, are compared with it too.
+  every branch, and compares that with watching. It also watches each branch to the end that the
+  file gives for its answers. The preview's playhead, and where it draws each character, are
+  compared with it too.
 - Cutting damaged text into scenes, with any mix of six kinds of damage and with a wrong byte at
   every place, in [saved.tests](site/src/rules/saved.tests). Where the text is no longer JSON, the
   notice's count is a guess, since damaged scenes can run together.

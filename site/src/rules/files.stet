@@ -1,13 +1,13 @@
 // The files that the page reads and writes: a scene, and its skip lists for a game to use.
 import json { Json }
 import unicode
-import ./audit { Audit, Boundary, boundaries }
+import ./audit { Audit, Boundary, boundaries, duration }
 import ./branches { settle_picks }
 import ./compile { flaw_in }
 import ./net { Net, sums_up }
 import ./report { makes, overrides_of }
 import ./scene { Override, Scene, Thing }
-import ./script { Picks, changes_in, is_in_force }
+import ./script { Picks, changes_in, is_in_force, still_held }
 import ./skipping { skip_list }
 import ./staging { ms_per_tick }
 import ./wording
@@ -75,7 +75,13 @@ data SkipPoint is Json {
   undo: List<Override>,
 }
 
-data BranchPlan is Json { answers: List<Named>, skip_points: List<SkipPoint> }
+data BranchPlan is Json {
+  answers: List<Named>,
+  ends_at_ms: Int,
+  undo_at_end: List<Override>,
+  skip_points: List<SkipPoint>,
+}
+
 data Plan is Json { scene: Text, branches: List<BranchPlan> }
 
 // Returns none while a choice needs a default, since some of the lists would then be guesses.
@@ -83,13 +89,34 @@ pub fn write_skip_lists(scene: Scene, audit: Audit) -> Text? {
   claim (result is not none) == audit.missing.is_empty()
 
   if not audit.missing.is_empty() { return none }
-  branches = audit.branches.map(branch => BranchPlan {
-    answers: answers(scene, branch.picks),
-    skip_points: boundaries(audit.script, branch.picks)
-      .map(at => skip_point(scene, audit, branch.picks, at)),
-  })
-
+  branches = audit.branches.map(branch => branch_plan(scene, audit, branch.picks))
   json.pretty(json.encode(Plan { scene: wording.title(scene), branches }))
+}
+
+fn branch_plan(scene: Scene, audit: Audit, picks: Picks) -> BranchPlan {
+  spec cues = audit.script.cues
+
+  // The scene ends a second after the last cue that this branch plays.
+  claim result.ends_at_ms == 1000 + 100 * (cues.last_where(cue => cue.plays(picks))?.time else 0)
+
+  // Each kind of temporary change that's still in force then is undone once, and no other is.
+  claim every override: Override {
+    result.undo_at_end.count_of(override)
+      == if any clip: Id {
+        is_in_force(cues, picks, clip) and makes(scene, clip, override)
+      } {
+        1
+      } else {
+        0
+      }
+  }
+
+  BranchPlan {
+    answers: answers(scene, picks),
+    ends_at_ms: duration(audit.script, picks) * ms_per_tick,
+    undo_at_end: overrides_of(scene, still_held(audit.script.cues, picks)),
+    skip_points: boundaries(audit.script, picks).map(at => skip_point(scene, audit, picks, at)),
+  }
 }
 
 fn skip_point(scene: Scene, audit: Audit, picks: Picks, at: Boundary) -> SkipPoint {

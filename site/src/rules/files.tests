@@ -1,7 +1,8 @@
 import ./compile { compile }
 import ./examples
-import ./fixtures { pay, refuse, toll, toll_scene }
+import ./fixtures { pay, question, refuse, scene_of, toll, toll_scene }
 import ./random_scenes { Recipe, scene_from }
+import ./scene { Clip, Hold, Line }
 
 fn skip_lists(scene: Scene) -> Text? {
   write_skip_lists(scene, Audit(compile(scene), scene.starting_world()))
@@ -57,4 +58,46 @@ test "a door that closes and an item that's taken are written as off" {
   switches = plan.branches[0].skip_points[0].apply.filter_map(step => (step.name, try step.set))
   expect switches
     == [("Vault door", true), ("Stairs", false), ("Moon opal", true), ("Old sword", false)]
+}
+
+fn endings(scene: Scene) -> List<(Int, List<Override>)> {
+  plan = json.decode<Plan>(skip_lists(scene) else "")
+  plan.branches.map(branch => (branch.ends_at_ms, branch.undo_at_end))
+}
+
+fn until_the_end(override: Override) -> Hold { Hold { override, lasts_to_end: true } }
+
+test "each branch of the vault ends at 17.6s, with the controls and the letterbox to undo" {
+  ending: (Int, List<Override>) = (17600, [:controls, :bars])
+  expect endings(examples.vault()) == List.filled(4, ending)
+}
+
+test "a scene with no clips ends after a second, with nothing to undo" {
+  expect endings(examples.blank()) == [(1000, [])]
+}
+
+test "each branch has its own end, and its own temporary changes to undo" {
+  (stay, go) = (toll + 1, toll + 2)
+  scene = scene_of([
+    Clip { id: 10, start: 0, event: :hold(until_the_end(:controls)) },
+    Clip { id: toll, start: 10, event: question(toll) },
+    Clip { id: 11, start: 10, only_after: stay, event: :line(Line { speaker: none, text: "Hm" }) },
+    Clip { id: 12, start: 20, only_after: go, event: :hold(until_the_end(:bars)) },
+    Clip {
+      id: 13,
+      start: 20,
+      length: 40,
+      only_after: go,
+      event: :hold(Hold { override: :camera }),
+    },
+  ])
+
+  expect endings(scene) == [(4000, [:controls]), (7000, [:controls, :bars])]
+}
+
+test "the kinds to undo at the end come once each, in the same order as a skip's" {
+  kinds: List<Override> = [:lights, :bars, :lights, :camera, :controls]
+  clips =
+    List.filled_by(5, n => Clip { id: 10 + n, start: n, event: :hold(until_the_end(kinds[n])) })
+  expect endings(scene_of(clips)) == [(1400, [:controls, :camera, :bars, :lights])]
 }

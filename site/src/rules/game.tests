@@ -1,5 +1,5 @@
-// A small game, which plays a scene's clips and skips by the exported file, as README.md says to.
-// It has its own types for that file, so it also notices a field that's renamed.
+// A small game, which plays a scene's clips and skips or ends it by the exported file, as README.md
+// says to. It has its own types for that file, so it also notices a field that's renamed.
 import json { Json }
 import ./audit { Audit }
 import ./compile { compile }
@@ -31,7 +31,13 @@ data Point is Json {
   undo: List<Text>,
 }
 
-data Route is Json { answers: List<Named>, skip_points: List<Point> }
+data Route is Json {
+  answers: List<Named>,
+  ends_at_ms: Int,
+  undo_at_end: List<Text>,
+  skip_points: List<Point>,
+}
+
 data SkipFile is Json { scene: Text, branches: List<Route> }
 
 // `answers` has the options that the player has picked so far, and `holds` the clips in force.
@@ -159,6 +165,32 @@ pub fn expect_every_skip_to_match(scene: Scene, skip_lists: Str, start: World) {
       expect points[0].undo.sorted() == game.overrides().keys().sorted()
     }
   }
+}
+
+// A player who watches sees all of their branch, and is then left with no temporary change.
+pub fn expect_every_showing_to_end_cleanly(scene: Scene, skip_lists: Str) {
+  file = json.decode_strict<SkipFile>(skip_lists)
+  for sheet in every_answer_sheet(scene) {
+    game = watch(scene, scene.starting_world(), sheet.values()).last() else panic("tick 0 is one")
+    routes = file.branches.filter(route => ids(route.answers) == game.answers)
+    last_tick = scene.clips.filter(clip => game.plays(clip)).map(clip => clip.end()).max() else 0
+    expect routes.size == 1 and routes[0].ends_at_ms == last_tick * 100 + 1000
+    expect routes[0].undo_at_end.sorted() == game.overrides().keys().sorted()
+    expect routes[0].undo_at_end == routes[0].skip_points.last()?.undo
+  }
+}
+
+test "a game that ends an example by its exported lists leaves nothing temporary in force" {
+  scene = exportable(each(examples.north_gate(), examples.vault(), examples.blank()))
+  expect_every_showing_to_end_cleanly(scene, exported(scene))
+}
+
+test "exported lists end each branch of a random scene on time, with nothing left in force" (
+  recipe: Recipe,
+) {
+  set_time_limit(120s)
+  scene = exportable(scene_from(recipe))
+  expect_every_showing_to_end_cleanly(scene, exported(scene))
 }
 
 test "a game that skips an example by its exported lists ends as watching does" {

@@ -1,7 +1,8 @@
 import test_tabs { css, open_blank_tab, open_tab, role, wait }
+import ../rules/examples
 import ../rules/files { read_scene, write_scene }
 import ../rules/fixtures { pay, question, refuse, scene_of, toll, toll_scene, transfer }
-import ../rules/game { expect_every_skip_to_match }
+import ../rules/game { expect_every_showing_to_end_cleanly, expect_every_skip_to_match }
 import ../rules/scene { Clip }
 import ./reading { branches, clock, delete_scene, headline, import_text, pick, scrub, to_apply }
 
@@ -106,4 +107,11 @@ test "a game can skip by the file that the page downloads" {
   import_text(tab, write_scene(scene))
   pick(tab, "Export", "Skip lists, for your game")
   expect_every_skip_to_match(scene, tab.downloads()[0].text(), scene.starting_world())
+}
+
+test "a game can end a watched scene by the file that the page downloads" {
+  tab = open_tab("/")
+  pick(tab, "Scenes", "The Queen's Vault")
+  pick(tab, "Export", "Skip lists, for your game")
+  expect_every_showing_to_end_cleanly(examples.vault(), tab.downloads()[0].text())
 }
