@@ -34,7 +34,8 @@ experimental, and this one has been tried only in Chromium.
 
 Scenes are saved in the browser, and can be exported and imported. Every tab shows the same scene,
 and Undo lasts until a reload or an edit in another tab. Deleting a scene asks first, and a yes is
-only for the scene that the question named. Press ? for the keys.
+only for the scene that the question named. If another tab has renamed or deleted that scene
+meanwhile, nothing is deleted. Press ? for the keys.
 
 If a saved scene is damaged, the others still open, in their order, or the examples do if there are
 no others. If it was the open one, the first opens in its place. A notice offers its text as a
@@ -80,10 +81,14 @@ arrives with:
 9. **A damaged scene hides no other.** Once the saved text has been cut into scenes, each one that
    can be read is kept, in its order, and the text of each other is set aside. Cutting it is only
    tested. ([saved.stet](site/src/rules/saved.stet))
+10. **"Delete this scene" needs a yes,** to a question that gave the scene's title, and it removes
+    just one scene, which has that title. That it's the same scene, if two share a title, is only
+    tested. ([app.stet](site/src/app.stet) and saved.stet)
 
 ### Where the proofs stop
 
-- They're about the functions in rules/, and not about what the page passes to them or draws.
+- Apart from the yes in rule 10, they're about the functions in rules/, and not about what the page
+  passes to them or draws.
 - They say nothing of a call that panics, as one would if a count overflowed.
 - In the preview, the end of a scene that's watched undoes every temporary change by definition. A
   game has to do that itself, by `undo_at_end`.

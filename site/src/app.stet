@@ -1,7 +1,9 @@
 import site
+import widgets/dialog
 import widgets/shortcuts
 import widgets/toasts
 import widgets/tooltips
+import ./rules/saved { Library }
 import ./state/commands
 import ./state/selection
 import ./views/cast { Cast }
@@ -17,6 +19,11 @@ import ./views/unread_notice { UnreadNotice }
 
 // The built site works in any folder.
 const config = site.Config { base: "./" }
+
+// A scene is deleted only after a yes to a question that named it.
+claim before Library.remove(_, _, title, _) {
+  any dialog.confirm(asked) returned true { asked == "Delete “{title}”?" }
+}
 
 view Page() {
   var keys = shortcuts.Listener()
@@ -45,6 +52,7 @@ view Page() {
       <div class="panel findings"><SkipReport/></div>
     </main>
     if commands.shows_help { <Help/> }
+    <dialog.ConfirmDialog/>
     <toasts.ToastList/>
     <tooltips.Tooltips/>
   </div>

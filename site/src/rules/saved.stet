@@ -4,6 +4,7 @@ import json { Json }
 import ./compile { flaw_in }
 import ./examples
 import ./scene { Scene }
+import ./wording
 
 // Only a scene that compiles is ever kept, so the rest of the page can rely on having a script.
 pub type SoundScene = Scene where flaw_in(it) is none
@@ -32,6 +33,31 @@ pub fn first_library() -> Library { Library.of([examples.north_gate(), examples.
 pub fn Library.add(edit self, take scene: SoundScene, id: SceneId) {
   @scenes.push(scene)
   @ids.push(id)
+}
+
+// Returns false if that scene has gone, or has another title by now. There's always a scene to work
+// on, so the last one gives way to a blank.
+pub fn Library.remove(edit self, id: SceneId, title: Str, blank_id: SceneId) -> Bool {
+  spec before = old @scenes
+
+  // Only the scene that's named goes, and the others keep their order.
+  claim if result {
+    any at, scene in before {
+      (old @ids)[at] == id
+        and wording.title(scene) == title
+        and if before.size > 1 { @scenes == before[..at] + before[at + 1..] }
+    }
+  } else {
+    identical(self, old self)
+  }
+
+  at = @ids.find(id) else return false
+  if wording.title(@scenes[at]) != title { return false }
+  if @scenes.size == 1 { @add(examples.blank(), blank_id) }
+  _ = @scenes.remove(at)
+  _ = @ids.remove(at)
+  if at < @open or @open == @scenes.size { @open -= 1 }
+  true
 }
 
 // A library whose scenes haven't been read yet. One that was saved without ids is read this way

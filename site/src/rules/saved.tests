@@ -89,3 +89,12 @@ test "a scene isn't taken in again once it has been edited" {
   library.take_in(hidden)
   expect titles(library) == ["One", "Toll"]
 }
+
+test "removing any scene leaves the rest with their ids, and the open one open if it's still there" {
+  (open, gone) = (each(0..3), each(0..3))
+  before = reading(saved_text([sound("Twin"), sound("Twin"), sound("Twin")], open))
+  var library = copy before
+  expect library.remove(before.ids[gone], "Twin", "blank")
+  expect library.ids == before.ids.filter(id => id != before.ids[gone])
+  expect library.ids[library.open] == before.ids[if open != gone { open } else { [1, 2, 1][gone] }]
+}

@@ -4,7 +4,7 @@ import ./document
 import ./preview
 import ./selection
 
-pub table Command | label: Str                    | keys: shortcuts.Keys {
+pub table Command | label: Str                    | keys: Str {
   watch           | "Watch or pause"              | "w"
   skip            | "Skip, or take the skip back" | "s"
   previous        | "Previous boundary"           | ","
@@ -18,7 +18,8 @@ pub table Command | label: Str                    | keys: shortcuts.Keys {
   help            | "Help"                        | "?"
 }
 
-pub const all = Command.all.map(it => shortcuts.Command { id: it, label: it.label, keys: it.keys })
+// The keys are checked as the page starts. As constants of type Keys, they'd stop app.stet's proof.
+pub live all = Command.all.map(it => shortcuts.Command { id: it, label: it.label, keys: it.keys })
 
 pub var shows_help = false
 

@@ -5,7 +5,6 @@ import extra/undo
 import widgets/toasts
 import ../rules/audit { Audit }
 import ../rules/compile { compile, flaw_in }
-import ../rules/examples
 import ../rules/saved { Library, SceneId, SoundScene, first_library, read_library }
 import ../rules/scene { Scene }
 import ../rules/wording
@@ -77,13 +76,12 @@ pub fn add(added: Scene) {
   save(next)
 }
 
-// There's always a scene to work on, so the last one gives way to a blank.
-pub fn remove_open_scene() {
-  var scenes = @library.value.scenes, ids = @library.value.ids
-  _ = scenes.remove(@open_index)
-  _ = ids.remove(@open_index)
-  if scenes.is_empty() { (scenes, ids) = ([examples.blank()], [page.uuid()]) }
-  save(Library { ..@library.value, open: min(@open_index, scenes.size - 1), scenes, ids })
+// Returns false if that scene has gone, or has another title by now.
+pub fn remove(id: SceneId, title: Str) -> Bool {
+  var next = copy @library.value
+  if not next.remove(id, title, page.uuid()) { return false }
+  save(next)
+  true
 }
 
 pub fn discard_unread() { @library.set(Library { ..@library.value, unread: [] }) }

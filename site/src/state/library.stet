@@ -1,5 +1,6 @@
 // The commands that work on whole scenes.
 import browser
+import widgets/dialog
 import widgets/toasts
 import ../rules/files
 import ../rules/scene { Scene }
@@ -18,13 +19,30 @@ pub fn add(scene: Scene) {
   start_afresh()
 }
 
-pub fn delete_open_scene() {
-  toasts.show("Deleted “{wording.title(document.scene)}”. Undo brings it back.")
-  document.remove_open_scene()
-  start_afresh()
+// Another tab can open or change a scene while the question is up, so this remembers which it was.
+pub action delete_open_scene() {
+  skip if running
+
+  (id, title) = (document.open_id, wording.title(document.scene))
+  is_sure = await dialog.confirm(
+    "Delete “{title}”?",
+    detail: "Undo can bring it back, but only until a reload or an edit in another tab.",
+    accept: "Delete",
+    is_destructive: true,
+  )
+
+  if not is_sure { return }
+  if document.remove(id, title) {
+    toasts.show("Deleted “{title}”. Undo brings it back.")
+  } else {
+    toasts.show(
+      "Nothing was deleted. Another tab has renamed or deleted “{title}”.",
+      kind: :warning,
+    )
+  }
 }
 
-// Undo, or another tab, can also put a different scene on the page.
+// A deletion, Undo or another tab can also put a different scene on the page.
 task follow_open_scene {
   restart on document.open_id
 

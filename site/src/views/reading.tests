@@ -58,7 +58,12 @@ pub fn pick(tab: BrowserTab, menu: Str, item: Str) {
   tab.click(item)
 }
 
-pub fn delete_scene(tab: BrowserTab) { pick(tab, "Scenes", "Delete this scene") }
+pub fn say_yes(tab: BrowserTab) { tab.click(css("dialog button", text: "Delete")) }
+
+pub fn delete_scene(tab: BrowserTab) {
+  pick(tab, "Scenes", "Delete this scene")
+  say_yes(tab)
+}
 
 pub fn import_text(tab: BrowserTab, text: Str) {
   tab.add_file("scene.json", "application/json", text.bytes)
