@@ -84,6 +84,9 @@ arrives with:
 10. **"Delete this scene" needs a yes,** to a question that gave the scene's title, and it removes
     just one scene, which has that title. That it's the same scene, if two share a title, is only
     tested. ([app.stet](site/src/app.stet) and saved.stet)
+11. **Shift-drag, `{` and `}` leave no later clip behind.** Every clip that starts at or after the
+    chosen one moves just as far as it does, on every branch, and no earlier one moves. How far that
+    is, and where they stop, is only tested. (editing.stet)
 
 ### Where the proofs stop
 

@@ -1,4 +1,5 @@
 import test_tabs { css, open_tab, role }
+import ./rules/saved { first_library, read_library }
 import ./views/reading { belongings, clock, scrub, track }
 
 with test_tabs
@@ -31,6 +32,44 @@ test "the keys skip, nudge, delete and undo" {
   expect track(tab, "Lasting").has("Give Brass key")
 }
 
+test "braces move a clip with all that follows it, on every branch" {
+  tab = open_tab("/")
+  tab.click("Give 2 Tonics, at 11.8s")
+  tab.press("}")
+  expect tab.is_visible("Give 2 Tonics, at 11.9s") and tab.is_visible("Open North gate, at 15.7s")
+  expect clock(tab) == "11.9s / 19.9s" and tab.is_visible("Give Brass key, at 8.8s")
+  tab.click("Show Bluff › A favor")
+  expect tab.is_visible("Give Sewer map, at 12.1s") and tab.is_visible("Give Brass key, at 11.2s")
+
+  tab.press("\{")
+  expect tab.is_visible("Give 2 Tonics, at 11.8s") and clock(tab) == "11.8s / 19.8s"
+  expect read_library(tab.stored(:local, "cutscenes") else "") == first_library()
+}
+
+test "braces need a clip and room to move it, and a run of them is one step to undo" {
+  tab = open_tab("/")
+  tab.press("}")
+  tab.click("Edit Wren")
+  tab.press("}")
+  tab.click("Wren to F3, at 0.0s")
+  tab.press("\{")
+  expect tab.is_disabled("Undo")
+
+  tab.press("}")
+  tab.press("}")
+  expect tab.is_visible("Hide controls, at 0.2s")
+  tab.click("Undo")
+  expect tab.is_visible("Hide controls, at 0.0s") and tab.is_disabled("Undo")
+}
+
+test "in a text field, braces are only typed" {
+  tab = open_tab("/")
+  tab.click("Wren: Five coins, and you never saw me., at 5.0s")
+  tab.type("Says", "")
+  for key in ["\{", "}", "}"] { tab.press_in("Says", key) }
+  expect tab.value("Says") == "\{}}" and tab.value("Starts (seconds)") == "5.0"
+}
+
 test "keys that are typed in a field aren't commands" {
   tab = open_tab("/")
   tab.click("Edit Wren")
@@ -43,6 +82,8 @@ test "the help opens and closes" {
   tab = open_tab("/")
   tab.click("Help")
   expect tab.has_text(role(:dialog), "Next boundary")
+  expect tab.has_text(role(:dialog), "Move it and all that follows earlier")
+  expect tab.texts(css("dialog kbd kbd")).has("\{") and tab.texts(css("dialog kbd kbd")).has("}")
   tab.click("Got it")
   expect tab.count(role(:dialog)) == 0
 }

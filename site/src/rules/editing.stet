@@ -144,6 +144,20 @@ pub fn move_clip(edit scene: Scene, id: Id, start: Tick) {
 
 // Moves a clip along with everything that starts at or after it, to open or close a gap.
 pub fn move_with_the_rest(edit scene: Scene, id: Id, start: Tick) {
+  spec before = old scene.clips
+
+  // No later clip is left behind, on any branch, and no earlier one moves.
+  claim if before.all_distinct(clip => clip.id) {
+    scene.clips.size == before.size and every chosen, leader in before {
+      if leader.id == id {
+        every at, clip in before {
+          scene.clips[at].start - clip.start
+            == if clip.start >= leader.start { scene.clips[chosen].start - leader.start } else { 0 }
+        }
+      }
+    }
+  }
+
   from = scene.clip(id)?.start else return
   shift(
     edit scene,

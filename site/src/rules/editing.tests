@@ -1,5 +1,6 @@
 import ./compile { flaw_in }
 import ./fixtures { coins, door, pay, question, refuse, toll, toll_scene, turn_on }
+import ./random_scenes { Recipe, scene_from }
 
 fn starts(scene: Scene) -> List<(Id, Int)> { scene.clips.map(clip => (clip.id, Int(clip.start))) }
 
@@ -31,6 +32,30 @@ test "moving the rest opens a gap" {
   var scene = toll_scene()
   move_with_the_rest(edit scene, 14, 37)
   expect starts(scene) == [(10, 0), (11, 0), (12, 10), (toll, 20), (13, 20), (14, 37), (15, 47)]
+}
+
+test "a step with the rest takes every later clip along, unless one of them has no room" (
+  recipe: Recipe,
+  n: u8,
+  is_later: Bool,
+) {
+  before = scene_from(recipe)
+  leader = before.clips.get(n % max(before.clips.size, 1)) else return
+  distance = if is_later { 1 } else { -1 }
+  var scene = copy before, wanted = copy before
+  drag_clip(edit scene, leader.id, :with_the_rest, distance)
+  for edit clip in wanted.clips {
+    if clip.start >= leader.start and leader.start + distance >= 0 { clip.start += distance }
+  }
+
+  expect scene == if flaw_in(wanted) is none { wanted } else { before }
+}
+
+test "the rest stop together when the last of them reaches the end of the timeline" {
+  var scene = toll_scene()
+  move_clip(edit scene, 15, latest_start - 1)
+  for _ in 0..2 { drag_clip(edit scene, 14, :with_the_rest, 1) }
+  expect starts(scene)[5..] == [(14, 31), (15, latest_start)]
 }
 
 test "a clip that's put on a branch moves up to its choice" {

@@ -11,6 +11,8 @@ pub table Command | label: Str                    | keys: Str {
   next            | "Next boundary"               | "."
   earlier         | "Move the clip earlier"       | "["
   later           | "Move the clip later"         | "]"
+  rest_earlier | "Move it and all that follows earlier" | "\{"
+  rest_later | "Move it and all that follows later" | "}"
   duplicate       | "Duplicate the clip"          | "mod+d"
   delete          | "Delete what's selected"      | "delete"
   undo            | "Undo"                        | "mod+z"
@@ -33,6 +35,8 @@ pub fn run(command: Command) {
     :next => preview.step_forward()
     :earlier => nudge(-1)
     :later => nudge(1)
+    :rest_earlier => selection.nudge_with_the_rest(-1)
+    :rest_later => selection.nudge_with_the_rest(1)
     :duplicate => selection.duplicate()
     :delete => if selection.clip is not none or selection.thing is not none { selection.remove() }
     :undo => document.go_back()

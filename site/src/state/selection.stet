@@ -54,6 +54,16 @@ pub fn drag(dragged: Id, grip: editing.Grip, distance: Tick) {
   select_clip(dragged)
 }
 
+// Does what a drag with Shift would, but a run of these is one step to undo.
+pub fn nudge_with_the_rest(distance: Tick) {
+  chosen = @clip?.id else return
+  document.change(
+    scene => editing.drag_clip(edit scene, chosen, :with_the_rest, distance),
+    field: field_key("rest"),
+  )
+  preview.show_clip(chosen)
+}
+
 pub fn set_length(length: Tick) {
   chosen = @id else return
   document.change(
