@@ -19,6 +19,7 @@
 .portrait { flex: none; width: 1.5em; height: 1.5em }
 
 h2 { margin: 0; font-size: 1.1rem }
+dialog.confirm h2 { margin-bottom: 16px; overflow-wrap: anywhere }
 
 h3 {
   margin: 0 0 6px;
