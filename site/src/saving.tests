@@ -30,6 +30,7 @@ test "a damaged scene hides no other, and its text is offered until it's discard
   tab.click("Discard it for good")
   tab.reload()
   expect titles(tab) == ["First", "Three"] and notice(tab) == ""
+  expect tab.stored_keys(:local) == ["cutscenes"]
 }
 
 test "whichever scene is damaged, and however, the others open and its text outlasts an edit" {

@@ -84,7 +84,11 @@ pub fn remove(id: SceneId, title: Str) -> Bool {
   true
 }
 
-pub fn discard_unread() { @library.set(Library { ..@library.value, unread: [] }) }
+// The slot copies damaged text before it saves over it, and that copy takes room from the scenes.
+pub fn discard_unread() {
+  @library.set(Library { ..@library.value, unread: [] })
+  _ = Storage.set(:local, "cutscenes.replaced", none)
+}
 
 fn save(next: Library, field: Text? = none) {
   if next == @library.value { return }
