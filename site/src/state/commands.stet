@@ -4,20 +4,20 @@ import ./document
 import ./preview
 import ./selection
 
-pub table Command | label: Str                    | keys: Str {
-  watch           | "Watch or pause"              | "w"
-  skip            | "Skip, or take the skip back" | "s"
-  previous        | "Previous boundary"           | ","
-  next            | "Next boundary"               | "."
-  earlier         | "Move the clip earlier"       | "["
-  later           | "Move the clip later"         | "]"
-  rest_earlier | "Move it and all that follows earlier" | "\{"
-  rest_later | "Move it and all that follows later" | "}"
-  duplicate       | "Duplicate the clip"          | "mod+d"
-  delete          | "Delete what's selected"      | "delete"
-  undo            | "Undo"                        | "mod+z"
-  redo            | "Redo"                        | "mod+shift+z"
-  help            | "Help"                        | "?"
+pub table Command | label: Str                             | keys: Str {
+  watch           | "Watch or pause"                       | "w"
+  skip            | "Skip, or take the skip back"          | "s"
+  previous        | "Previous boundary"                    | ","
+  next            | "Next boundary"                        | "."
+  earlier         | "Move the clip earlier"                | "["
+  later           | "Move the clip later"                  | "]"
+  rest_earlier    | "Move it and all that follows earlier" | "\{"
+  rest_later      | "Move it and all that follows later"   | "}"
+  duplicate       | "Duplicate the clip"                   | "mod+d"
+  delete          | "Delete what's selected"               | "delete"
+  undo            | "Undo"                                 | "mod+z"
+  redo            | "Redo"                                 | "mod+shift+z"
+  help            | "Help"                                 | "?"
 }
 
 // The keys are checked as the page starts. As constants of type Keys, they'd stop app.stet's proof.
