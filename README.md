@@ -79,10 +79,10 @@ arrives with:
    Open and Set are one direction. From one supply to another it keeps its amount, and from anything
    else to a supply the amount is 1. ([editing.stet](site/src/rules/editing.stet))
 9. **A damaged scene hides no other.** Once the saved text has been cut into scenes, each one that
-   can be read is kept, in its order, and the text of each other is set aside. Cutting it is only
-   tested. ([saved.stet](site/src/rules/saved.stet))
+   can be read is kept, in its order, and the text of each other is set aside. Cutting it, and
+   reading one scene, are only tested. ([saved.stet](site/src/rules/saved.stet))
 10. **"Delete this scene" needs a yes,** to a question that gave the scene's title, and it removes
-    just one scene, which has that title. That it's the same scene, if two share a title, is only
+    no scene but one that has that title. That it's the same scene, if two share a title, is only
     tested. ([app.stet](site/src/app.stet) and saved.stet)
 11. **Shift-drag, `{` and `}` leave no later clip behind.** Every clip that starts at or after the
     chosen one moves just as far as it does, on every branch, and no earlier one moves. How far that
@@ -149,6 +149,7 @@ arrives with:
 | rules/proofs/ | The lemmas behind the longer proofs. |
 | state/ | The saved scenes and their history, the preview, and the selection. |
 | views/ | What's drawn, with its styles and its page tests beside it. |
+| *.tests | Page tests of what spans several views, such as saving, switching and deleting scenes. |
 
 It uses Stet's look, data table, undo, dragging helper, file button, icons, dialog, menus, toasts,
 tooltips and shortcuts. It leaves out these parts:

@@ -40,6 +40,8 @@ pub fn Library.add(edit self, take scene: SoundScene, id: SceneId) {
 pub fn Library.remove(edit self, id: SceneId, title: Str, blank_id: SceneId) -> Bool {
   spec before = old @scenes
 
+  claim result == ((old @ids).find(id) is some(place) and wording.title(before[place]) == title)
+
   // Only the scene that's named goes, and the others keep their order.
   claim if result {
     any at, scene in before {
