@@ -17,6 +17,7 @@ experimental, and this one has been tried only in Chromium.
   a temporary one. Drag a clip to move it, or its end to stretch it. With Shift, all that starts at
   or after it moves too, on every branch, and each press of `{` or `}` is such a drag of 0.1s. To
   branch, set a clip to play only after one of a choice's answers.
+- **Give an answer a need** in its choice's inspector. See [Needs](#needs).
 - **Read the strips** above the tracks. There's one for each branch, with a block for each event
   boundary. Green ends as watching does. Amber has to stop and ask, because a choice has no default.
   *Bare cut* and *Replay all* show what two careless kinds of skip would lose or give twice. They
@@ -26,6 +27,13 @@ experimental, and this one has been tried only in Chromium.
   has come and whose `waiting_at` is the choice on screen, or is absent if there's none. That has
   the steps to `apply` and the temporary changes to `undo`. For a supply, take up to `take_up_to`,
   and then add `give`.
+- **Pick an outcome,** if a skip point has `outcomes` in place of `ends_as` and `apply`. There's one
+  for each way that the skip can go, in the strips' order. Before changing anything, the game tries
+  the tests in each outcome's `when` on what the player has at the moment of the skip. A test has a
+  thing's `id` and `name`. For a key item, flag or door, `is` says whether it must be held, set or
+  open. For a supply, the count must be `at_least` one number, `less_than` another, or both. Exactly
+  one outcome passes all its tests, and the game uses its `ends_as` and `apply`, with the point's
+  `undo`. A file that would have more than 40,000 `apply` lists is refused.
 - **End a scene that's watched** by the same file. The game's clock stops while a choice is on
   screen. Once a branch's `answers` are just those that the player has given, the scene ends when
   the clock reaches that branch's `ends_at_ms`. The game then undoes each kind of temporary change
@@ -41,6 +49,24 @@ If a saved scene is damaged, the others still open, in their order, or the examp
 no others. If it was the open one, the first opens in its place. A notice offers its text as a
 download, with a line for each such scene, until you discard it. Undo doesn't take back a discard.
 Scenes that an earlier version of the page hid because of damage come back at the end of the list.
+
+### Needs
+
+An answer can have one need: a key item held or not, a flag set or not, a door open or closed, or at
+least 1 to 9999 of a supply. A need takes nothing. It's judged when the choice is asked, from what
+the player arrived with and all that has played since, and a clip that starts on the choice's own
+tick hasn't played yet. An answer whose need isn't met is *locked*, and can't be chosen.
+
+- Every choice keeps an answer that needs nothing. An edit or a file that breaks this is refused, as
+  is a need on a missing or unsuitable thing. Deleting a thing removes the needs on it.
+- A skip takes the default, unless that would be locked by the time that watching reached it. Then
+  it takes the *fallback*, which is the designer's pick from the answers that need nothing, or else
+  the first of those. Where a skip stops to ask, answers are locked as they would be at that choice.
+- Marks are worked out as if no answer were locked. A choice with no default is also marked if a
+  clip on one of its branches changes a thing that's needed at a choice that starts after that clip.
+- The preview, the report and the strips are for the player that the cast list describes. A branch
+  that they can't take has a lock and the first need that they fail, or says that no player can take
+  it. It can still be picked, edited and exported.
 
 ## The rules that it keeps
 
@@ -124,7 +150,15 @@ arrives with:
 
 - A choice needs a default if changing that answer alone can change the ending for some player,
   whatever they arrive with. So a toll needs one even if the scene starts with no coins. A skip
-  stops and asks at such a choice, and takes the first answer at any other that has no default.
+  stops and asks at such a choice. At any other that has no default, it takes the first answer that
+  needs nothing.
+- The pick of a fallback is forgotten if that answer is deleted or given a need, and a file whose
+  fallback isn't an answer that needs nothing is refused. Otherwise the pick is kept, even while the
+  default has no need, but it's only used in place of a locked default.
+- A later need marks a choice even if no branch has both the clip and the choice with that need.
+- A player can arrive with any amount of a supply, even more than the cast list's 9999. So only key
+  items, flags and doors can make a branch one that no player can take.
+- If an edit locks an answer that the player has given to a skip, the skip asks again.
 - A key item is one of a kind, so giving it twice leaves one. A supply is counted, so two clips that
   give it both count. Taking more than the player has leaves none.
 - "Already granted" means earlier in this showing of the scene. Whether a scene may be shown twice
