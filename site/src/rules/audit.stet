@@ -3,7 +3,7 @@ import ./branches {
   Branch, Fork, all_picks, are_all_branches, default_picks, first_stop, is_way, lacks_default,
   matters, missing_defaults,
 }
-import ./script { Picks, Script, State, Tick, changes_in, lasting_changes }
+import ./script { Picks, Question, Script, State, Tick, changes_in, lasting_changes }
 import ./skipping { SkipList, skip, skip_list }
 import ./world { Id, World, end_alike, leads_to }
 
@@ -34,7 +34,7 @@ pub type Audit {
 
   // A skip has an option for each choice, which is the designer's default wherever there is one.
   claim every cue in @script.cues {
-    if cue.action is :ask(options, default) {
+    if cue.action is :ask(Question { options, default }) {
       @defaults.get(cue.clip) is some(option)
         and options.has(option)
         and option == (default else option)
@@ -103,7 +103,7 @@ pub fn boundaries(script: Script, picks: Picks) -> List<Boundary> {
     if not cue.plays(picks) { continue }
     if cue.time > time { found.push(Boundary { time, played }) }
     time = cue.time
-    if cue.action is :ask(_, _) { found.push(Boundary { time, played, waiting_at: cue.clip }) }
+    if cue.action is :ask(_) { found.push(Boundary { time, played, waiting_at: cue.clip }) }
   }
 
   found.push(Boundary { time, played: script.cues.size })
@@ -117,7 +117,7 @@ pub data Comparison { list: SkipList, stop: Id?, watched: State, skipped: State 
 // each default and keep to each answer that they gave the skip. Their other answers are free.
 pub spec fn Audit.could_go_on_as(self, played: Size, picks: Picks, way: Picks) -> Bool {
   is_way(@script.cues, way) and every at, cue in @script.cues {
-    if cue.action is :ask(_, default) and way.has(cue.clip) {
+    if cue.action is :ask(Question { default, .. }) and way.has(cue.clip) {
       if at < played {
         way.get(cue.clip) == picks.get(cue.clip)
       } else if default is not none {

@@ -1,6 +1,6 @@
 // The ways through a script, and the choices that a skip can't answer by itself.
 import ./net { Net, have_same_effect, sums_up }
-import ./script { Cue, Picks, Script, changes_in, is_asked, lasting_changes }
+import ./script { Cue, Picks, Question, Script, changes_in, is_asked, lasting_changes }
 import ./world { Id }
 
 part proofs/branches
@@ -14,7 +14,7 @@ pub spec fn is_way(cues: [Cue], picks: Picks) -> Bool {
     if picks.has(choice) { is_asked(cues, choice) }
   })
     and every cue in cues {
-      if cue.action is :ask(options, _) {
+      if cue.action is :ask(Question { options, .. }) {
         picks.has(cue.clip) == cue.plays(picks)
           and if picks.get(cue.clip) is some(option) { options.has(option) }
       }
@@ -24,7 +24,7 @@ pub spec fn is_way(cues: [Cue], picks: Picks) -> Bool {
 // Whether a sheet has one of the options for every choice, even one that it never reaches.
 pub spec fn answers_all(cues: [Cue], sheet: SpecMap<Id, Id>) -> Bool {
   every cue in cues {
-    if cue.action is :ask(options, _) {
+    if cue.action is :ask(Question { options, .. }) {
       sheet.get(cue.clip) is some(option) and options.has(option)
     }
   }
@@ -62,7 +62,7 @@ pub fn all_picks(script: Script) -> List<Picks>? {
       }
     }
 
-    :ask(options, _) = cue.action else continue
+    :ask(Question { options, .. }) = cue.action else continue
     spec before = found
     found = fork_all(found, cue, options)
     prove every next in found { is_way(script.cues[..done + 1], next) } by {
@@ -120,7 +120,7 @@ pub fn with_pick(take picks: Picks, choice: Id, option: Id) -> Picks {
 pub fn settle_picks(script: Script, wanted: Picks) -> Picks {
   claim is_way(script.cues, result)
   claim every cue in script.cues {
-    if cue.action is :ask(options, _)
+    if cue.action is :ask(Question { options, .. })
         and result.has(cue.clip)
         and wanted.get(cue.clip) is some(option)
         and options.has(option) {
@@ -130,7 +130,7 @@ pub fn settle_picks(script: Script, wanted: Picks) -> Picks {
 
   var picks = Picks()
   for done, cue in script.cues {
-    :ask(options, _) = cue.action else continue
+    :ask(Question { options, .. }) = cue.action else continue
     if not cue.plays(picks) { continue }
     spec before = picks
     liked = options.first_where(option => wanted.get(cue.clip) == option)
@@ -213,14 +213,14 @@ fn agrees(picks: Picks, choice: Id, option: Id) -> Bool {
 // is only allowed for a choice that can't change the ending.
 pub fn default_picks(script: Script) -> Picks {
   claim every cue in script.cues {
-    if cue.action is :ask(options, default) {
+    if cue.action is :ask(Question { options, default }) {
       result.get(cue.clip) == some(default else options[0])
     }
   }
 
   var picks = Picks()
   for cue in script.cues {
-    :ask(options, default) = cue.action else continue
+    :ask(Question { options, default }) = cue.action else continue
     picks[cue.clip] = default else options.first() else continue
   }
 
@@ -228,7 +228,9 @@ pub fn default_picks(script: Script) -> Picks {
 }
 
 pub spec fn lacks_default(cues: [Cue], choice: Id) -> Bool {
-  any cue in cues { cue.clip == choice and cue.action is :ask(_, none) }
+  any cue in cues {
+    cue.clip == choice and cue.action is :ask(Question { default: none, .. })
+  }
 }
 
 // The choices that have no default although they can change the ending, each with the evidence.
@@ -239,7 +241,7 @@ pub fn missing_defaults(script: Script, branches: [Branch]) -> Map<Id, Fork> {
 
   var missing = Map<Id, Fork>()
   for cue in script.cues {
-    :ask(_, none) = cue.action else continue
+    :ask(Question { default: none, .. }) = cue.action else continue
     missing[cue.clip] = deciding_fork(branches, cue.clip) else continue
   }
 

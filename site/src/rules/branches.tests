@@ -1,4 +1,4 @@
-import ./script { Answer }
+import ./script { Answer, Question }
 import ./world { Change }
 
 const coins = 0
@@ -12,13 +12,13 @@ fn ask(choice: Id, after: [Id] = [], default: Id? = none) -> Cue {
   Cue {
     time: 0,
     clip: choice,
-    needs: answers(after),
-    action: :ask(options: [choice + 1, choice + 2], default: default),
+    path: answers(after),
+    action: :ask(Question { options: [choice + 1, choice + 2], default }),
   }
 }
 
 fn does(change: Change, after: [Id] = []) -> Cue {
-  Cue { time: 0, clip: 1, needs: answers(after), action: :change(change) }
+  Cue { time: 0, clip: 1, path: answers(after), action: :change(change) }
 }
 
 fn script_of(cues: [Cue]) -> Script { Script.of(cues) else panic("the cues are in order") }
@@ -33,7 +33,7 @@ fn missing(cues: [Cue]) -> List<Id> {
 test "a script is refused if its branches wouldn't make sense" {
   expect Script.of([ask(10), ask(10)]) is none
   expect Script.of([ask(10, default: 21)]) is none
-  expect Script.of([Cue { time: 0, clip: 10, action: :ask(options: [], default: none) }]) is none
+  expect Script.of([Cue { time: 0, clip: 10, action: :ask(Question { options: [] }) }]) is none
   expect Script.of([ask(10), ask(20, after: [12]), does(:give(coins, 1), after: [22])]) is none
 }
 

@@ -5,8 +5,8 @@ import ./branches {
 import ./meaning {
   answers_every_choice, are_in_order, is_on_branch, match_up, plays_each_once, takes_effect,
 }
-import ./scene { Clip, Kind, Scene, max_options, min_options, switched }
-import ./script { Action, Answer, Cue, Picks, Script }
+import ./scene { Choice, Clip, Kind, Scene, max_options, min_options, switched }
+import ./script { Action, Answer, Cue, Picks, Question, Script }
 
 part proofs/compile
 
@@ -54,7 +54,7 @@ pub fn compile(scene: Scene) -> Script {
     invariant come_from(timed, scene, scene.clips[..done])
     invariant keep_clip_order(timed, scene.clips[..done])
 
-    timed.append(cues_of(clip, needs_of(scene, clip)))
+    timed.append(cues_of(clip, path_to(scene, clip)))
   }
 
   timed.sort_by(((phase, cue)) => (cue.time, Int(phase)))
@@ -96,12 +96,12 @@ pub fn earliest_after(choice: Clip, clip: Clip) -> Int {
 }
 
 // All the answers that lead to a clip, with the nearest first.
-pub fn needs_of(scene: Scene, clip: Clip) -> List<Answer> fails Flaw {
+pub fn path_to(scene: Scene, clip: Clip) -> List<Answer> fails Flaw {
   decreases 2 * clip.start + if clip.event is :choice(_) { 0 } else { 1 }
 
   claim if succeeds {
     every picks: Picks {
-      (every need in result { picks.get(need.choice) == need.option })
+      (every answer in result { picks.get(answer.choice) == answer.option })
         == is_on_branch(scene, clip, picks)
     }
   }
@@ -109,20 +109,20 @@ pub fn needs_of(scene: Scene, clip: Clip) -> List<Answer> fails Flaw {
   option = clip.only_after else return []
   choice = scene.choice_with(option) else fail Flaw.before_its_choice
   if clip.start < earliest_after(choice, clip) { fail Flaw.before_its_choice }
-  [Answer { choice: choice.id, option }] + needs_of(scene, choice)
+  [Answer { choice: choice.id, option }] + path_to(scene, choice)
 }
 
 // The order of the cues that fall on one tick. Within a phase, they keep the order of their clips.
 type Phase = ending | asking | starting
 
-fn cues_of(clip: Clip, needs: [Answer]) -> List<(Phase, Cue)> {
+fn cues_of(clip: Clip, path: [Answer]) -> List<(Phase, Cue)> {
   (first, last) = actions_of(clip)
   phase = if clip.event is :choice(_) { Phase.asking } else { Phase.starting }
   var cues: List<(Phase, Cue)> = [
-    (phase, Cue { time: clip.start, clip: clip.id, needs, action: first }),
+    (phase, Cue { time: clip.start, clip: clip.id, path, action: first }),
   ]
   if clip.has_length() {
-    cues.push((:ending, Cue { time: clip.end(), clip: clip.id, needs, action: last }))
+    cues.push((:ending, Cue { time: clip.end(), clip: clip.id, path, action: last }))
   }
 
   cues
@@ -133,12 +133,16 @@ fn actions_of(clip: Clip) -> (Action, Action) {
   match clip.event {
     :walk(it) => (:change(:set(it.character, :walking)), :change(:set(it.character, :at(it.to))))
     :line(_) => (:mark, :mark)
-    :choice(it) => (:ask(options: it.options.map(option => option.id), default: it.default), :mark)
+    :choice(it) => (:ask(question_of(it)), :mark)
     :switch(it) => (:change(:set(it.thing, switched(it.is_on))), :mark)
     :transfer(it) if it.is_gift => (:change(:give(it.supply, it.amount)), :mark)
     :transfer(it) => (:change(:spend(it.supply, it.amount)), :mark)
     :hold(_) => (:hold, :release)
   }
+}
+
+fn question_of(choice: Choice) -> Question {
+  Question { options: choice.options.map(option => option.id), default: choice.default }
 }
 
 fn has_right_subject(scene: Scene, clip: Clip) -> Bool {

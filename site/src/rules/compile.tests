@@ -16,7 +16,7 @@ test "a clip inside two choices needs both answers" {
     Clip { id: 30, start: 5, only_after: refuse, event: question(30) },
     Clip { id: toll, start: 0, event: question(toll) },
   ])
-  expect compile(scene).cues.last()?.needs
+  expect compile(scene).cues.last()?.path
     == [Answer { choice: 30, option: 32 }, Answer { choice: toll, option: refuse }]
 }
 

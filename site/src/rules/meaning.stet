@@ -1,7 +1,7 @@
 // What a scene's clips mean, said without a script. The claims of compile are held to this, so it
 // mustn't share that module's code.
 import ./scene { Clip, Scene }
-import ./script { Action, Cue, Picks, Tick }
+import ./script { Action, Cue, Picks, Question, Tick }
 import ./world { Id, World }
 
 // Whether the player has picked the option that the clip waits for, at a choice that they reached.
@@ -28,7 +28,7 @@ pub spec fn does(clip: Clip, time: Tick, action: Action) -> Bool {
       or (ends and action == :change(:set(it.character, :at(it.to))))
     :line(_) => (starts or ends) and action == :mark
     :choice(it) => starts
-      and action is :ask(options, default)
+      and action is :ask(Question { options, default })
       and options == it.options.map(option => option.id)
       and default == it.default
     :switch(it) => starts and action == :change(:set(it.thing, if it.is_on { :on } else { :off }))

@@ -4,7 +4,7 @@ import ./audit { Audit }
 import ./branches { Fork }
 import ./net { Net }
 import ./scene { Override, Scene, Thing, switched }
-import ./script { Picks, State }
+import ./script { Picks, Question, State }
 import ./wording { branch_name, name, spot_name, state_of, switch_state, switch_verb }
 import ./world { Id, World }
 
@@ -62,7 +62,7 @@ pub data Pending { key choice: Id, option: Id, ruling: Ruling }
 
 pub fn pending_choices(audit: Audit, played: Size, picks: Picks) -> List<Pending> {
   audit.script.cues[played..].filter_map(cue => {
-    :ask(_, default) = cue.action else return none
+    :ask(Question { default, .. }) = cue.action else return none
     if not cue.plays(picks) { return none }
     ruling: Ruling = if default is not none {
       :by_default

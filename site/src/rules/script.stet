@@ -9,39 +9,42 @@ pub data Answer { choice: Id, option: Id }
 // The option that's taken at each choice.
 pub type Picks = Map<Id, Id>
 
+// What a choice asks, without its words.
+pub data Question { options: List<Id>, default: Id? = none }
+
 // `hold` and `release` begin and end a temporary change. A `mark` changes nothing, but is still a
 // boundary to check, such as the start of a line of dialogue.
-pub type Action = change(Change) | hold | release | ask(options: List<Id>, default: Id?) | mark
+pub type Action = change(Change) | hold | release | ask(Question) | mark
 
-// A cue plays only if the player has given all the answers that it `needs`.
-pub data Cue { time: Tick, clip: Id, needs: List<Answer> = [], action: Action }
+// A cue plays only if the player has given all the answers on its `path`.
+pub data Cue { time: Tick, clip: Id, path: List<Answer> = [], action: Action }
 
 pub fn Cue.plays(self, picks: Picks) -> Bool {
-  @needs.all(need => picks.get(need.choice) == need.option)
+  @path.all(answer => picks.get(answer.choice) == answer.option)
 }
 
-pub fn Cue.asks(self, choice: Id) -> Bool { @clip == choice and @action is :ask(_, _) }
+pub fn Cue.asks(self, choice: Id) -> Bool { @clip == choice and @action is :ask(_) }
 
 pub fn is_asked(cues: [Cue], choice: Id) -> Bool { cues.any(cue => cue.asks(choice)) }
 
 pub type Script { pub readonly cues: List<Cue> }
   // No cue depends on an answer that's still to come.
   claim every at in 0..@cues.size {
-    every need in @cues[at].needs { is_asked(@cues[..at], need.choice) }
+    every answer in @cues[at].path { is_asked(@cues[..at], answer.choice) }
   }
 
-  // A cue on a choice's branch also needs all that the choice does.
+  // The path of a cue on a choice's branch has all of that choice's path.
   claim every at, cue in @cues {
-    every need in cue.needs {
-      any question in @cues[..at] {
-        question.asks(need.choice) and every outer in question.needs { cue.needs.has(outer) }
+    every answer in cue.path {
+      any asking in @cues[..at] {
+        asking.asks(answer.choice) and every outer in asking.path { cue.path.has(outer) }
       }
     }
   }
 
   // Each choice is asked once, and has an option for a skip to take.
   claim every at, cue in @cues {
-    if cue.action is :ask(options, default) {
+    if cue.action is :ask(Question { options, default }) {
       not is_asked(@cues[..at], cue.clip)
         and not options.is_empty()
         and options.has(default else options[0])
@@ -58,13 +61,13 @@ pub fn Script.of(take cues: List<Cue>) -> Script? {
 }
 
 fn can_follow(earlier: [Cue], cue: Cue) -> Bool {
-  if cue.action is :ask(options, default) {
+  if cue.action is :ask(Question { options, default }) {
     first = options.first() else return false
     if is_asked(earlier, cue.clip) or not options.has(default else first) { return false }
   }
 
-  cue.needs.all(need => earlier.any(question => {
-    question.asks(need.choice) and question.needs.all(outer => cue.needs.has(outer))
+  cue.path.all(answer => earlier.any(asking => {
+    asking.asks(answer.choice) and asking.path.all(outer => cue.path.has(outer))
   }))
 }
 

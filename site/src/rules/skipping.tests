@@ -1,4 +1,4 @@
-import ./script { Action, Answer }
+import ./script { Action, Answer, Question }
 import ./world { Setting }
 
 const coins = 0
@@ -16,14 +16,14 @@ const start = World {
 fn picking(option: Id) -> Picks { Map.of([toll], choice => (choice, option)) }
 
 fn only_after(option: Id, change: Change) -> Cue {
-  Cue { time: 2, clip: 30, needs: [Answer { choice: toll, option }], action: :change(change) }
+  Cue { time: 2, clip: 30, path: [Answer { choice: toll, option }], action: :change(change) }
 }
 
 fn toll_script() -> Script {
   Script.of([
     Cue { time: 0, clip: no_controls, action: :hold },
     Cue { time: 0, clip: 21, action: :change(:give(coins, 2)) },
-    Cue { time: 1, clip: toll, action: :ask(options: [pay, refuse], default: none) },
+    Cue { time: 1, clip: toll, action: :ask(Question { options: [pay, refuse] }) },
     only_after(pay, :spend(coins, 3)),
     only_after(pay, :set(key, :on)),
     Cue { time: 3, clip: no_controls, action: :release },
@@ -56,6 +56,6 @@ test "a skip at the end has nothing to do" {
 }
 
 test "a cue can't come before the choice that it depends on" {
-  question = Cue { time: 3, clip: toll, action: :ask(options: [pay, refuse], default: none) }
+  question = Cue { time: 3, clip: toll, action: :ask(Question { options: [pay, refuse] }) }
   expect Script.of([only_after(pay, :set(key, :on)), question]) is none
 }

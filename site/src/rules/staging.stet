@@ -13,7 +13,7 @@ pub data Playhead { ms: Int = 0, answered: List<Id> = [] }
 
 // The playhead at `time`, once the first `played` cues have gone by.
 pub fn Playhead.at(script: Script, time: Tick, played: Size) -> Playhead {
-  asked = script.cues[..played].filter(cue => cue.action is :ask(_, _))
+  asked = script.cues[..played].filter(cue => cue.action is :ask(_))
   Playhead { ms: time * ms_per_tick, answered: asked.map(cue => cue.clip) }
 }
 
@@ -22,7 +22,7 @@ fn Playhead.next_question(self, script: Script, picks: Picks) -> Size? {
   script.cues.find_where(cue => {
     due = cue.time * ms_per_tick
     is_behind = due < @ms or (due == @ms and @answered.has(cue.clip))
-    cue.action is :ask(_, _) and cue.plays(picks) and not is_behind
+    cue.action is :ask(_) and cue.plays(picks) and not is_behind
   })
 }
 

@@ -115,7 +115,7 @@ pub fn show_clip(id: Id) {
   at = document.script.cues.find_where(cue => cue.clip == id) else return
   cue = document.script.cues[at]
   var branch = copy @picks
-  for need in cue.needs { branch[need.choice] = need.option }
+  for step in cue.path { branch[step.choice] = step.option }
   go_to(branch, Boundary { time: cue.time, played: at })
 }
 

@@ -36,7 +36,7 @@ proof fn guesses_are_harmless(audit: Audit, played: Size, picks: Picks, taken: P
     same_changes(cues, way, branch.picks)
     prove every choice: Id { branch.picks.get(choice) == way.get(choice) }
     prove every at in played..cues.size {
-      if cues[at].action is :ask(_, _) {
+      if cues[at].action is :ask(_) {
         taken.get(cues[at].clip) == audit.defaults.get(cues[at].clip)
       }
     }
@@ -50,7 +50,7 @@ proof fn guesses_are_harmless(audit: Audit, played: Size, picks: Picks, taken: P
 // skip doesn't reach it.
 spec fn differs_harmlessly(audit: Audit, at: Size, way: Picks, taken: Picks) -> Bool {
   every i, cue in audit.script.cues {
-    if i >= at and cue.action is :ask(_, _) {
+    if i >= at and cue.action is :ask(_) {
       taken.get(cue.clip) == audit.defaults.get(cue.clip)
         and if way.has(cue.clip) and way.get(cue.clip) != taken.get(cue.clip) and cue.plays(taken) {
           not matters(audit.branches, cue.clip)
@@ -77,7 +77,7 @@ proof fn ends_as_taken(audit: Audit, at: Size, branch: Branch, taken: Picks) {
   }
 
   spec choice = cues[at].clip
-  if cues[at].action is :ask(_, _)
+  if cues[at].action is :ask(_)
       and branch.picks.has(choice)
       and branch.picks.get(choice) != taken.get(choice) {
     // This is the branch's own way, but with the skip's answer here, and at any choice that's new.

@@ -25,7 +25,7 @@ spec fn has_every_fork(picks: Picks, question: Cue, options: [Id], found: [Picks
 // No earlier cue depends on a new answer, so adding one leaves the way so far as it was.
 proof fn fork_is_way(script: Script, at: Size, options: [Id], picks: Picks, next: Picks) {
   require at < script.cues.size
-    and script.cues[at].action is :ask(offered, _)
+    and script.cues[at].action is :ask(Question { options: offered, .. })
     and offered == options
   require is_way(script.cues[..at], picks) and is_fork(picks, script.cues[at], options, next)
   claim is_way(script.cues[..at + 1], next)
@@ -45,7 +45,7 @@ proof fn some_fork_follows(
 
 pub spec fn agrees_before(cues: [Cue], at: Size, way: Picks, taken: Picks) -> Bool {
   every i, cue in cues {
-    if i < at and cue.action is :ask(_, _) and way.has(cue.clip) {
+    if i < at and cue.action is :ask(_) and way.has(cue.clip) {
       way.get(cue.clip) == taken.get(cue.clip)
     }
   }
@@ -55,7 +55,7 @@ pub spec fn agrees_before(cues: [Cue], at: Size, way: Picks, taken: Picks) -> Bo
 pub proof fn ways_play_alike(script: Script, at: Size, a: Picks, b: Picks) {
   require at <= script.cues.size and is_way(script.cues, a) and is_way(script.cues, b)
   require every i, cue in script.cues {
-    if i < at and cue.action is :ask(_, _) and a.has(cue.clip) and b.has(cue.clip) {
+    if i < at and cue.action is :ask(_) and a.has(cue.clip) and b.has(cue.clip) {
       a.get(cue.clip) == b.get(cue.clip)
     }
   }
