@@ -34,7 +34,7 @@ pub type Audit {
 
   // A skip has an option for each choice, which is the designer's default wherever there is one.
   claim every cue in @script.cues {
-    if cue.action is :ask(Question { options, default }) {
+    if cue.action is :ask(Question { options, default, .. }) {
       @defaults.get(cue.clip) is some(option)
         and options.has(option)
         and option == (default else option)

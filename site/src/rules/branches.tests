@@ -1,4 +1,5 @@
-import ./script { Answer, Question }
+import ./fixtures { at_least }
+import ./script { Answer, Lock, Question }
 import ./world { Change }
 
 const coins = 0
@@ -13,7 +14,7 @@ fn ask(choice: Id, after: [Id] = [], default: Id? = none) -> Cue {
     time: 0,
     clip: choice,
     path: answers(after),
-    action: :ask(Question { options: [choice + 1, choice + 2], default }),
+    action: :ask(Question { options: [choice + 1, choice + 2], default, fallback: choice + 1 }),
   }
 }
 
@@ -33,8 +34,17 @@ fn missing(cues: [Cue]) -> List<Id> {
 test "a script is refused if its branches wouldn't make sense" {
   expect Script.of([ask(10), ask(10)]) is none
   expect Script.of([ask(10, default: 21)]) is none
-  expect Script.of([Cue { time: 0, clip: 10, action: :ask(Question { options: [] }) }]) is none
+  expect Script.of([
+    Cue { time: 0, clip: 10, action: :ask(Question { options: [], fallback: 11 }) },
+  ]) is none
   expect Script.of([ask(10), ask(20, after: [12]), does(:give(coins, 1), after: [22])]) is none
+}
+
+test "a script is refused if a skip's fallback could be locked" {
+  locks = [Lock { option: 11, need: at_least(5) }]
+  question = Question { options: [11, 12], locks, fallback: each(11, 12) }
+  script = Script.of([Cue { time: 0, clip: 10, action: :ask(question) }])
+  expect (script is none) == (question.fallback == 11)
 }
 
 test "a choice inside a branch forks only that branch" {

@@ -3,10 +3,11 @@ import ./branches {
   Branch, all_picks, answers_all, are_all_branches, follows, max_branches, plays_as_taken,
 }
 import ./meaning {
-  answers_every_choice, are_in_order, is_on_branch, match_up, plays_each_once, takes_effect,
+  answers_every_choice, are_in_order, has_sound_needs, is_on_branch, match_up, plays_each_once,
+  takes_effect,
 }
 import ./scene { Choice, Clip, Kind, Scene, max_options, min_options, switched }
-import ./script { Action, Answer, Cue, Picks, Question, Script }
+import ./script { Action, Answer, Cue, Lock, Picks, Question, Script }
 
 part proofs/compile
 
@@ -17,6 +18,9 @@ pub table Flaw      | message: Str {
   repeated_id       | "Two parts of the scene have the same id."
   wrong_subject     | "A clip is about something that isn't in the cast, or is of the wrong kind."
   wrong_options     | "A choice needs two to four answers, and its default has to be one of them."
+  wrong_need        | "An answer needs something that isn't in the cast, or is of the wrong kind."
+  no_free_answer    | "A choice has to keep an answer that needs nothing, or a player could be stuck."
+  wrong_fallback    | "A choice's fallback has to be one of its answers that need nothing."
   before_its_choice | "A clip comes before the choice that it depends on."
   too_many_branches | "A scene can have at most 64 branches, so that all of them can be checked."
   too_many_clips    | "A scene can have at most 300 clips, so that checking it stays quick."
@@ -36,6 +40,11 @@ pub fn compile(scene: Scene) -> Script {
     every clip in scene.clips { takes_effect(clip, scene.starting_world()) }
   }
 
+  // Every choice has an answer that nothing can lock, and each need is on something that suits it.
+  claim if succeeds {
+    every clip in scene.clips { has_sound_needs(clip, scene.starting_world()) }
+  }
+
   claim if succeeds {
     scene.clips.all_distinct(clip => clip.id) and scene.things.all_distinct(thing => thing.id)
   }
@@ -47,6 +56,9 @@ pub fn compile(scene: Scene) -> Script {
   if Set.of(ids).size != ids.size { fail Flaw.repeated_id }
   if not scene.clips.all(clip => has_right_subject(scene, clip)) { fail Flaw.wrong_subject }
   if not scene.clips.all(has_right_options) { fail Flaw.wrong_options }
+  if not scene.clips.all(clip => has_right_needs(scene, clip)) { fail Flaw.wrong_need }
+  if not scene.clips.all(has_free_option) { fail Flaw.no_free_answer }
+  if not scene.clips.all(has_right_fallback) { fail Flaw.wrong_fallback }
 
   var timed = List<(Phase, Cue)>()
   for done, clip in scene.clips {
@@ -142,7 +154,14 @@ fn actions_of(clip: Clip) -> (Action, Action) {
 }
 
 fn question_of(choice: Choice) -> Question {
-  Question { options: choice.options.map(option => option.id), default: choice.default }
+  picked = if choice.default is none { none } else { choice.fallback }
+  first = choice.options.first_where(option => option.need is none)?.id
+  Question {
+    options: choice.options.map(option => option.id),
+    locks: choice.options.filter_map(option => Lock { option: option.id, need: try option.need }),
+    default: choice.default,
+    fallback: picked else first else panic("every choice has an answer that needs nothing"),
+  }
 }
 
 fn has_right_subject(scene: Scene, clip: Clip) -> Bool {
@@ -160,4 +179,23 @@ fn has_right_options(clip: Clip) -> Bool {
   :choice(choice) = clip.event else return true
   if choice.default is some(id) and not choice.options.any(it => it.id == id) { return false }
   min_options <= choice.options.size <= max_options
+}
+
+fn has_right_needs(scene: Scene, clip: Clip) -> Bool {
+  clip.options().all(option => match option.need {
+    none => true
+    some(:switch(it)) => scene.thing(it.thing) is some(thing) and thing.kind.is_switch()
+    some(:at_least(it)) => scene.thing(it.supply) is some(thing) and thing.kind == :supply
+  })
+}
+
+fn has_free_option(clip: Clip) -> Bool {
+  :choice(choice) = clip.event else return true
+  choice.options.any(option => option.need is none)
+}
+
+fn has_right_fallback(clip: Clip) -> Bool {
+  :choice(choice) = clip.event else return true
+  id = choice.fallback else return true
+  choice.options.any(option => option.id == id and option.need is none)
 }

@@ -1,7 +1,9 @@
+import ./editing
 import ./fixtures {
-  coins, door, pay, question, refuse, scene_of, toll, toll_scene, transfer, turn_on,
+  at_least, coins, door, fallback_scene, having, key, needing, pay, question, refuse, scene_of,
+  toll, toll_scene, transfer, turn_on,
 }
-import ./scene { Choice, Event, Hold, Line, Option, Thing, Transfer, Walk }
+import ./scene { Choice, Event, Hold, Line, Need, Option, Thing, Transfer, Walk }
 import ./world { Id, Spot }
 
 test "on one tick, endings come first, then a choice, and then what it starts" {
@@ -57,6 +59,35 @@ test flaw_with_options {
   [11, 12, 13, 14]     => none
   [11, 12, 13, 14, 15] => :wrong_options
   [11, 11]             => :repeated_id
+}
+
+fn kinds_needed(need: Need) -> List<Kind> {
+  Kind.all.filter(kind => {
+    things = [Thing { id: 1, kind, name: "" }]
+    scene = Scene { title: "", things, clips: [Clip { id: toll, start: 0, event: question(toll) }] }
+    flaw_in(needing(scene, pay, need)) is none
+  })
+}
+
+test "a need can only be on a thing that's in the cast, and of a kind that suits it" {
+  expect kinds_needed(having(1, each(true, false))) == [:door, :key_item, :flag]
+  expect kinds_needed(at_least(1, supply: 1)) == [:supply]
+  missing = each(having(99, true), at_least(1, supply: 99))
+  expect flaw_in(needing(toll_scene(), pay, missing)) == :wrong_need
+}
+
+test "a choice keeps an answer that needs nothing, even if its needs can't all fail" {
+  scene = needing(toll_scene(), pay, having(key, true))
+  expect flaw_in(scene) is none
+  expect flaw_in(needing(scene, refuse, having(key, false))) == :no_free_answer
+}
+
+test "a fallback has to be one of the choice's answers that need nothing" {
+  var scene = fallback_scene()
+  expect flaw_in(scene) is none
+  wrong = each(pay, 99)
+  editing.change_choice(edit scene, toll, choice => choice.fallback = wrong)
+  expect flaw_in(scene) == :wrong_fallback
 }
 
 test "a scene can have 300 clips and 60 things, and no more" {

@@ -1,8 +1,8 @@
 // The edits that a designer makes to a scene. Each keeps a choice and its branches together.
 import ./compile { earliest_after }
 import ./scene {
-  Switch, Transfer, longest_clip, Choice, Clip, Event, Kind, Look, Option, Scene, Start, Thing,
-  Tint, latest_start, max_options, min_options,
+  Switch, Transfer, longest_clip, Choice, Clip, Event, Kind, Look, Need, Option, Scene, Start,
+  Thing, Tint, latest_start, max_options, min_options,
 }
 import ./script { Tick }
 import ./world { Id, Spot, columns, rows }
@@ -38,13 +38,20 @@ pub fn replace_thing(edit scene: Scene, thing: Thing) {
   if edit scene.things.first_where(it => it.id == thing.id) is some(found) { found = thing }
 }
 
-// The clips that are about the thing go with it.
+// The clips that are about the thing go with it, and so do the needs on it.
 pub fn remove_thing(edit scene: Scene, id: Id) {
   scene.things.retain(thing => thing.id != id)
   scene.clips.retain(clip => clip.subject() != id)
+  for edit clip in scene.clips {
+    if edit clip.event is :choice(choice) {
+      for edit option in choice.options {
+        if option.need?.subject() == id { option.need = none }
+      }
+    }
+  }
 }
 
-// A choice's options are given fresh ids, and its default follows them.
+// A choice's options are given fresh ids, and its default and fallback follow them.
 pub fn add_clip(edit scene: Scene, clip: Clip) -> Id {
   id = unused_id(scene)
   var added = Clip { ..clip, id }
@@ -54,9 +61,11 @@ pub fn add_clip(edit scene: Scene, clip: Clip) -> Id {
   if clip.event is :choice(original) {
     for option in original.options {
       new_option = add_option(edit scene, id, option.label)
-      if original.default == option.id {
-        change_choice(edit scene, id, it => it.default = new_option)
-      }
+      set_need(edit scene, new_option else continue, option.need)
+      change_choice(edit scene, id, it => {
+        if original.default == option.id { it.default = new_option }
+        if original.fallback == option.id { it.fallback = new_option }
+      })
     }
   }
 
@@ -214,6 +223,15 @@ pub fn add_option(edit scene: Scene, id: Id, label: Str) -> Id? {
   option.id
 }
 
+// An option that needs something can't stay the fallback.
+pub fn set_need(edit scene: Scene, option: Id, need: Need?) {
+  owner = scene.choice_with(option)?.id else return
+  change_choice(edit scene, owner, choice => {
+    if edit choice.options.first_where(it => it.id == option) is some(found) { found.need = need }
+    if need is not none and choice.fallback == option { choice.fallback = none }
+  })
+}
+
 // The clips on the option's branch go with it.
 pub fn remove_option(edit scene: Scene, option: Id) {
   owner = copy (scene.choice_with(option) else return)
@@ -224,5 +242,6 @@ pub fn remove_option(edit scene: Scene, option: Id) {
   change_choice(edit scene, owner.id, choice => {
     choice.options.retain(it => it.id != option)
     if choice.default == option { choice.default = none }
+    if choice.fallback == option { choice.fallback = none }
   })
 }

@@ -1,5 +1,8 @@
 import ./compile { flaw_in }
-import ./fixtures { coins, door, pay, question, refuse, toll, toll_scene, turn_on }
+import ./fixtures {
+  at_least, coins, door, fallback_scene, having, key, needing, pay, question, refuse, run, toll,
+  toll_scene, turn_on,
+}
 import ./random_scenes { Recipe, scene_from }
 
 fn starts(scene: Scene) -> List<(Id, Int)> { scene.clips.map(clip => (clip.id, Int(clip.start))) }
@@ -102,4 +105,40 @@ test "a copy of a choice has its own options, and the same default" {
   id = add_clip(edit scene, original)
   expect scene.clip(id)?.event is some(:choice(choice)) and choice.default == choice.options[1].id
   expect flaw_in(scene) is none
+}
+
+fn choice_in(scene: Scene, id: Id = toll) -> Choice {
+  some(:choice(choice)) = scene.clip(id)?.event else panic("that clip is a choice")
+  choice
+}
+
+fn needs_in(choice: Choice) -> List<Need?> { choice.options.map(option => option.need) }
+
+test "a copy of a choice has the same needs, and falls back to its own option" {
+  var scene = fallback_scene()
+  original = copy (scene.clip(toll) else panic("it's in the fixture"))
+  id = add_clip(edit scene, original)
+  copied = choice_in(scene, id: id)
+  expect needs_in(copied) == [at_least(3), none, none]
+  expect copied.default == copied.options[0].id and copied.fallback == copied.options[2].id
+  expect flaw_in(scene) is none and choice_in(scene) == choice_in(fallback_scene())
+}
+
+test "removing a thing removes the needs on it, and no others" {
+  var scene = needing(fallback_scene(), refuse, having(key, false))
+  remove_thing(edit scene, coins)
+  expect needs_in(choice_in(scene)) == [none, having(key, false), none]
+  remove_thing(edit scene, key)
+  expect needs_in(choice_in(scene)) == [none, none, none] and flaw_in(scene) is none
+}
+
+test "the pick of a fallback is forgotten if that option is removed or gets a need" {
+  expect choice_in(needing(fallback_scene(), refuse, at_least(1))).fallback == run
+  expect choice_in(needing(fallback_scene(), run, none)).fallback == run
+  expect choice_in(needing(fallback_scene(), run, at_least(1))).fallback is none
+
+  var scene = fallback_scene()
+  removed = each(refuse, run)
+  remove_option(edit scene, removed)
+  expect (choice_in(scene).fallback == run) == (removed == refuse) and flaw_in(scene) is none
 }

@@ -1,11 +1,18 @@
 import ./compile { compile }
 import ./examples
-import ./fixtures { pay, question, refuse, scene_of, toll, toll_scene }
+import ./fixtures {
+  at_least, fallback_scene, having, key, needing, pay, question, refuse, scene_of, toll, toll_scene,
+}
 import ./random_scenes { Recipe, scene_from }
 import ./scene { Clip, Hold, Line }
 
 fn skip_lists(scene: Scene) -> Text? {
   write_skip_lists(scene, Audit(compile(scene), scene.starting_world()))
+}
+
+fn refusal_of(text: Str) -> Text {
+  _ = read_scene(text) catch e { return e.reason }
+  ""
 }
 
 test "a scene reads back as it was written" {
@@ -16,6 +23,22 @@ test "a scene reads back as it was written" {
 test "a random scene reads back too" (recipe: Recipe) {
   scene = scene_from(recipe)
   expect read_scene(write_scene(scene)) == scene
+}
+
+test "needs and a fallback read back, and a scene without them doesn't mention them" {
+  scene = needing(fallback_scene(), refuse, having(key, false))
+  expect read_scene(write_scene(scene)) == scene
+  plain = write_scene(toll_scene(default: pay))
+  expect not plain.contains("need") and not plain.contains("fallback")
+}
+
+test "a file is refused, with the reason, if a need is unsound" {
+  text = json.encode(needing(toll_scene(), pay, at_least(77)))
+  expect refusal_of(text.replace(":77", each(":0", ":10000"))).contains("from 1 to 9999")
+  expect refusal_of(text.replace(`"supply":4,"amount":77`, `"supply":3,"amount":77`))
+    == "An answer needs something that isn't in the cast, or is of the wrong kind."
+  expect refusal_of(write_scene(needing(read_scene(text), refuse, at_least(1))))
+    == "A choice has to keep an answer that needs nothing, or a player could be stuck."
 }
 
 test "a damaged file is refused" {

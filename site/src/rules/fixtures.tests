@@ -1,5 +1,8 @@
 // A small scene that tests share, whose outcomes are easy to work out by hand.
-import ./scene { Choice, Clip, Event, Hold, Option, Scene, Switch, Thing, Transfer, Walk }
+import ./editing
+import ./scene {
+  Choice, Clip, Event, Hold, Minimum, Need, Option, Scene, Switch, Thing, Transfer, Walk,
+}
 import ./world { Id, Spot }
 
 pub const hero = 1
@@ -9,6 +12,7 @@ pub const coins = 4
 pub const toll = 20
 pub const pay = 21
 pub const refuse = 22
+pub const run = 23
 pub const tip = 30
 
 pub fn question(id: Id, default: Id? = none) -> Event {
@@ -21,6 +25,15 @@ pub fn transfer(amount: Int) -> Event {
 }
 
 pub fn turn_on(thing: Id) -> Event { :switch(Switch { thing, is_on: true }) }
+
+pub fn at_least(amount: Int, supply: Id = coins) -> Need { :at_least(Minimum { supply, amount }) }
+
+pub fn having(thing: Id, is_on: Bool) -> Need { :switch(Switch { thing, is_on }) }
+
+pub fn needing(take scene: Scene, option: Id, need: Need?) -> Scene {
+  editing.set_need(edit scene, option, need)
+  scene
+}
 
 pub fn walk_to(column: Int) -> Event {
   :walk(Walk { character: hero, to: Spot { column, row: 0 } })
@@ -60,4 +73,15 @@ pub fn two_choice_scene() -> Scene {
       Clip { id: 16, start: 45, only_after: tip + 2, event: transfer(10) },
     ]
   )
+}
+
+// Paying needs 3 coins and is the default, and running is a third answer, which is the fallback.
+pub fn fallback_scene() -> Scene {
+  var scene = needing(toll_scene(default: pay), pay, at_least(3))
+  editing.change_choice(edit scene, toll, choice => {
+    choice.options.push(Option { id: run, label: "Run" })
+    choice.fallback = run
+  })
+
+  scene
 }

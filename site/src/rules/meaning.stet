@@ -1,7 +1,7 @@
 // What a scene's clips mean, said without a script. The claims of compile are held to this, so it
 // mustn't share that module's code.
-import ./scene { Clip, Scene }
-import ./script { Action, Cue, Picks, Question, Tick }
+import ./scene { Choice, Clip, Scene }
+import ./script { Action, Cue, Lock, Picks, Question, Tick }
 import ./world { Id, World }
 
 // Whether the player has picked the option that the clip waits for, at a choice that they reached.
@@ -27,16 +27,27 @@ pub spec fn does(clip: Clip, time: Tick, action: Action) -> Bool {
     :walk(it) => (starts and action == :change(:set(it.character, :walking)))
       or (ends and action == :change(:set(it.character, :at(it.to))))
     :line(_) => (starts or ends) and action == :mark
-    :choice(it) => starts
-      and action is :ask(Question { options, default })
-      and options == it.options.map(option => option.id)
-      and default == it.default
+    :choice(it) => starts and action is :ask(question) and is_question_of(question, it)
     :switch(it) => starts and action == :change(:set(it.thing, if it.is_on { :on } else { :off }))
     :transfer(it) if it.is_gift => starts and action == :change(:give(it.supply, it.amount))
     :transfer(it) => starts and action == :change(:spend(it.supply, it.amount))
     :hold(it) =>
       (starts and action == :hold) or (ends and not it.lasts_to_end and action == :release)
   }
+}
+
+// The designer's pick of a fallback only ever stands in for a default.
+spec fn is_question_of(question: Question, choice: Choice) -> Bool {
+  question.options == choice.options.map(option => option.id)
+    and question.locks
+      == choice.options.filter_map(option => Lock { option: option.id, need: try option.need })
+    and question.default == choice.default
+    and some(question.fallback)
+      == if choice.default is not none and choice.fallback is not none {
+        choice.fallback
+      } else {
+        choice.options.first_where(option => option.need is none)?.id
+      }
 }
 
 // Whether each branch plays all that its clips do, exactly once and on time, and nothing else.
@@ -115,5 +126,17 @@ pub spec fn takes_effect(clip: Clip, world: World) -> Bool {
     :switch(it) => world.settings.has(it.thing)
     :transfer(it) => world.counts.has(it.supply)
     else => true
+  }
+}
+
+// Whether a choice has an answer that needs nothing, and the world has all that the others need.
+pub spec fn has_sound_needs(clip: Clip, world: World) -> Bool {
+  :choice(choice) = clip.event else return true
+  (any option in choice.options { option.need is none }) and every option in choice.options {
+    match option.need {
+      none => true
+      some(:switch(it)) => world.settings.has(it.thing)
+      some(:at_least(it)) => world.counts.has(it.supply)
+    }
   }
 }

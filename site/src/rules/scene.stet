@@ -54,12 +54,18 @@ pub data Walk { character: Id, to: Spot }
 
 // A line with no speaker is the narrator's.
 pub data Line { speaker: Id?, text: Text }
-pub data Option { key id: Id, label: Text }
-pub data Choice { prompt: Text, options: List<Option>, default: Id? = none }
+pub data Option { key id: Id, label: Text, need: Need? = none }
+
+// `fallback` is the designer's pick of what a skip takes when the default is locked.
+pub data Choice { prompt: Text, options: List<Option>, default: Id? = none, fallback: Id? = none }
 
 // Opens or closes a door, sets or clears a flag, or gives or takes a key item.
 pub data Switch { thing: Id, is_on: Bool }
 pub data Transfer { supply: Id, amount: Amount, is_gift: Bool }
+
+// What a player must have to pick an option. It takes nothing from them.
+pub type Need = switch(Switch) | at_least(Minimum)
+pub data Minimum { supply: Id, amount: Amount }
 
 // A temporary change. `focus` is the character or door that a borrowed camera looks at.
 pub data Hold { override: Override, focus: Id? = none, lasts_to_end: Bool = false }
@@ -96,6 +102,8 @@ pub Option is Json
 pub Choice is Json
 pub Switch is Json
 pub Transfer is Json
+pub Minimum is Json
+pub Need is Json { tag = :member("type") }
 pub Hold is Json
 pub Event is Json { tag = :member("type") }
 pub Clip is Json
@@ -107,6 +115,16 @@ pub fn Kind.is_on_stage(self) -> Bool { self is :character | :door }
 pub fn switched(is_on: Bool) -> Setting {
   if is_on { :on } else { :off }
 }
+
+pub fn Need.subject(self) -> Id {
+  match self {
+    :switch(it) => it.thing
+    :at_least(it) => it.supply
+  }
+}
+
+// The options that need nothing.
+pub fn Choice.free_options(self) -> List<Option> { @options.filter(option => option.need is none) }
 
 // Whether the clip takes time. The rest happen in an instant, and their `length` isn't used.
 pub fn Clip.has_length(self) -> Bool {

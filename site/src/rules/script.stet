@@ -1,4 +1,5 @@
 // A script is a scene as the game runs it: one list of cues, in order, that covers every branch.
+import ./scene { Need }
 import ./world { Change, Id, World, leads_to }
 
 // Time is counted in tenths of a second.
@@ -9,8 +10,15 @@ pub data Answer { choice: Id, option: Id }
 // The option that's taken at each choice.
 pub type Picks = Map<Id, Id>
 
-// What a choice asks, without its words.
-pub data Question { options: List<Id>, default: Id? = none }
+// An option is locked for a player who doesn't meet its need.
+pub data Lock { option: Id, need: Need }
+
+// What a choice asks, without its words. A skip takes `fallback` if there's no default to take.
+pub data Question { options: List<Id>, locks: List<Lock> = [], default: Id? = none, fallback: Id }
+
+pub fn Question.need_of(self, option: Id) -> Need? {
+  @locks.first_where(lock => lock.option == option)?.need
+}
 
 // `hold` and `release` begin and end a temporary change. A `mark` changes nothing, but is still a
 // boundary to check, such as the start of a line of dialogue.
@@ -42,12 +50,13 @@ pub type Script { pub readonly cues: List<Cue> }
     }
   }
 
-  // Each choice is asked once, and has an option for a skip to take.
+  // Each choice is asked once, and has an option that needs nothing for a skip to take.
   claim every at, cue in @cues {
-    if cue.action is :ask(Question { options, default }) {
+    if cue.action is :ask(question) {
       not is_asked(@cues[..at], cue.clip)
-        and not options.is_empty()
-        and options.has(default else options[0])
+        and question.options.has(question.default else question.fallback)
+        and question.options.has(question.fallback)
+        and question.need_of(question.fallback) is none
     }
   }
 
@@ -61,9 +70,11 @@ pub fn Script.of(take cues: List<Cue>) -> Script? {
 }
 
 fn can_follow(earlier: [Cue], cue: Cue) -> Bool {
-  if cue.action is :ask(Question { options, default }) {
-    first = options.first() else return false
-    if is_asked(earlier, cue.clip) or not options.has(default else first) { return false }
+  if cue.action is :ask(it) {
+    if is_asked(earlier, cue.clip) or it.need_of(it.fallback) is not none { return false }
+    if not (it.options.has(it.fallback) and it.options.has(it.default else it.fallback)) {
+      return false
+    }
   }
 
   cue.path.all(answer => earlier.any(asking => {

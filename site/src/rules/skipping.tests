@@ -23,7 +23,7 @@ fn toll_script() -> Script {
   Script.of([
     Cue { time: 0, clip: no_controls, action: :hold },
     Cue { time: 0, clip: 21, action: :change(:give(coins, 2)) },
-    Cue { time: 1, clip: toll, action: :ask(Question { options: [pay, refuse] }) },
+    Cue { time: 1, clip: toll, action: :ask(Question { options: [pay, refuse], fallback: pay }) },
     only_after(pay, :spend(coins, 3)),
     only_after(pay, :set(key, :on)),
     Cue { time: 3, clip: no_controls, action: :release },
@@ -56,6 +56,11 @@ test "a skip at the end has nothing to do" {
 }
 
 test "a cue can't come before the choice that it depends on" {
-  question = Cue { time: 3, clip: toll, action: :ask(Question { options: [pay, refuse] }) }
+  question = Cue {
+    time: 3,
+    clip: toll,
+    action: :ask(Question { options: [pay, refuse], fallback: pay }),
+  }
+
   expect Script.of([only_after(pay, :set(key, :on)), question]) is none
 }
