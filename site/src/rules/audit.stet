@@ -1,8 +1,9 @@
 // Compares skipping with watching, at every boundary of every branch.
 import ./branches {
-  Branch, Fork, all_picks, are_all_branches, default_picks, first_stop, is_way, lacks_default,
-  matters, missing_defaults,
+  Branch, Fork, all_picks, are_all_branches, first_stop, is_way, lacks_default, matters,
+  missing_defaults,
 }
+import ./locks { is_locked, is_skips_way, skip_answer, skip_picks }
 import ./script { Picks, Question, Script, State, Tick, changes_in, lasting_changes }
 import ./skipping { SkipList, skip, skip_list }
 import ./world { Id, World, end_alike, leads_to }
@@ -20,74 +21,63 @@ pub table Method | label: Str   | meaning: Str {
   replay         | "Replay all" | "What if a skip ran every change from the top?"
 }
 
-// `answered` has the choices that a skip stopped at and the player then answered. Those answers
-// are in `defaults`.
+// `missing` has the marked choices, and `answers` what the player said when a skip stopped at one.
 pub type Audit {
   pub readonly script: Script,
   pub readonly start: World,
   pub readonly branches: List<Branch>,
-  pub readonly defaults: Picks,
   pub readonly missing: Map<Id, Fork>,
-  pub readonly answered: List<Id> = [],
+  pub readonly answers: Picks = Map(),
 }
   claim are_all_branches(@script.cues, @branches)
 
-  // A skip has an option for each choice, which is the designer's default wherever there is one.
-  claim every cue in @script.cues {
-    if cue.action is :ask(Question { options, default, .. }) {
-      @defaults.get(cue.clip) is some(option)
-        and options.has(option)
-        and option == (default else option)
-    }
+  // A choice is marked just when it has no default, and can change the ending.
+  claim every choice: Id {
+    @missing.has(choice) == (lacks_default(@script.cues, choice) and matters(@branches, choice))
   }
 
-  // A choice is marked just when it can change the ending and nobody has said what to answer.
-  claim every choice: Id {
-    @missing.has(choice)
-      == (lacks_default(@script.cues, choice)
-        and matters(@branches, choice)
-        and not @answered.has(choice))
+  // A skip is only ever told the answer to a marked choice, and that's one of its options.
+  claim every cue in @script.cues {
+    if cue.action is :ask(question) and @answers.get(cue.clip) is some(option) {
+      @missing.has(cue.clip) and question.options.has(option)
+    }
   }
 
 pub fn Audit.new(script: Script, start: World) -> Audit {
   claim identical(result.script, script)
     and identical(result.start, start)
-    and result.answered.is_empty()
+    and result.answers.is_empty()
 
   ways = all_picks(script) else panic("a scene with too many branches doesn't compile")
   branches = ways.map(picks => Branch.of(script, picks))
-  missing = missing_defaults(script, branches)
-  Audit { script, start, branches, defaults: default_picks(script), missing }
+  Audit { script, start, branches, missing: missing_defaults(script, branches) }
 }
 
 // The audit as it is once the player has answered some of the choices that a skip stopped at.
 pub fn Audit.with_answers(self, answers: Picks) -> Audit {
-  // An answer settles its own choice and no other, and only if that was marked.
+  // An answer counts for its own choice and no other, and only if that's marked.
   claim every choice: Id {
-    if answers.get(choice) is some(option) and @awaits(choice, option) {
-      result.answered.has(choice) and result.defaults.get(choice) == option
-    } else {
-      result.answered.has(choice) == @answered.has(choice)
-        and result.defaults.get(choice) == @defaults.get(choice)
-    }
+    result.answers.get(choice)
+      == if answers.get(choice) is some(option) and @awaits(choice, option) {
+        some(option)
+      } else {
+        none
+      }
   }
 
   claim identical(result.script, @script) and identical(result.start, @start)
 
-  var defaults = @defaults, missing = @missing, answered = @answered
-  for choice, option in answers {
-    if @awaits(choice, option) {
-      defaults[choice] = option
-      missing.retain((id, _) => id != choice)
-      answered.push(choice)
-    }
-  }
-
-  Audit { ..self, defaults, missing, answered }
+  Audit { ..self, answers: answers.filter((choice, option) => @awaits(choice, option)) }
 }
 
 fn Audit.awaits(self, choice: Id, option: Id) -> Bool {
   @missing.has(choice) and @branches.any(branch => branch.picks.get(choice) == option)
+}
+
+// The marked choices that a skip with these picks has to ask. It doesn't take a locked answer, so
+// that settles nothing.
+pub fn Audit.undecided(self, picks: Picks) -> List<Id> {
+  @missing.keys().filter(choice => @answers.get(choice) != picks.get(choice))
 }
 
 pub fn duration(script: Script, picks: Picks) -> Tick {
@@ -110,20 +100,22 @@ pub fn boundaries(script: Script, picks: Picks) -> List<Boundary> {
   found
 }
 
-// `stop` is a choice that the skip would have to ask. The rest then assumes its first option.
+// `stop` is a choice that the skip would have to ask. The rest then assumes its fallback.
 pub data Comparison { list: SkipList, stop: Id?, watched: State, skipped: State }
 
 // Whether a player who has seen `played` cues could go on to answer as `way` does, and still take
-// each default and keep to each answer that they gave the skip. Their other answers are free.
+// each default, or its fallback if it's locked on that way, and keep to each answer that they gave
+// the skip. Their other answers are free.
 pub spec fn Audit.could_go_on_as(self, played: Size, picks: Picks, way: Picks) -> Bool {
   is_way(@script.cues, way) and every at, cue in @script.cues {
-    if cue.action is :ask(Question { default, .. }) and way.has(cue.clip) {
+    if cue.action is :ask(question) and way.has(cue.clip) {
       if at < played {
         way.get(cue.clip) == picks.get(cue.clip)
-      } else if default is not none {
-        way.get(cue.clip) == default
-      } else if @answered.has(cue.clip) {
-        way.get(cue.clip) == @defaults.get(cue.clip)
+      } else if question.default is not none {
+        way.get(cue.clip)
+          == skip_answer(question, none, @start, changes_in(@script.cues[..at], way))
+      } else if @answers.has(cue.clip) {
+        way.get(cue.clip) == @answers.get(cue.clip)
       }
     }
   }
@@ -136,6 +128,23 @@ pub fn Audit.compare(self, played: Size, picks: Picks, method: Method) -> Compar
   claim if method == :list {
     result.skipped == result.watched and result.skipped.held.is_empty()
   }
+
+  // It never takes an answer that would have been locked had the player watched.
+  claim every at in played..@script.cues.size {
+    if @script.cues[at].action is :ask(question) {
+      result.list.picks.get(@script.cues[at].clip) is some(option)
+        and question.options.has(option)
+        and not is_locked(
+          question,
+          option,
+          @start,
+          changes_in(@script.cues[..at], result.list.picks),
+        )
+    }
+  }
+
+  // It takes each default unless that would be locked by then, and otherwise the fallback.
+  claim is_skips_way(@script.cues, played, @start, @answers, result.list.picks)
 
   // It never guesses at a choice that matters. If it doesn't stop, it ends the same as watching
   // does for every answer to the choices that have no default.
@@ -162,12 +171,13 @@ pub fn Audit.compare(self, played: Size, picks: Picks, method: Method) -> Compar
       and any cue in @script.cues[played..] { cue.clip == choice and cue.plays(result.list.picks) }
   }
 
-  list = skip_list(@script, played, picks, @defaults)
+  taken = skip_picks(@script, played, @start, picks, @answers)
+  list = skip_list(@script, played, picks, taken)
   comparison = Comparison {
-    stop: first_stop(@script.cues[played..], list.picks, @missing.keys()),
+    stop: first_stop(@script.cues[played..], list.picks, @undecided(list.picks)),
     watched: @script.watch(@start, list.picks),
     skipped: match method {
-      :list => skip(@script, played, @start, picks, @defaults)
+      :list => skip(@script, played, @start, picks, taken)
       :cut => @script.watch_until(played, @start, picks)
       :replay => {
         now = @script.watch_until(played, @start, picks)

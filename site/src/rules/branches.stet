@@ -209,24 +209,6 @@ fn agrees(picks: Picks, choice: Id, option: Id) -> Bool {
   (picks.get(choice) else option) == option
 }
 
-// What a skip answers for the player. Where there's no default it takes the fallback, which
-// is only allowed for a choice that can't change the ending.
-pub fn default_picks(script: Script) -> Picks {
-  claim every cue in script.cues {
-    if cue.action is :ask(Question { default, fallback, .. }) {
-      result.get(cue.clip) == some(default else fallback)
-    }
-  }
-
-  var picks = Picks()
-  for cue in script.cues {
-    :ask(Question { default, fallback, .. }) = cue.action else continue
-    picks[cue.clip] = default else fallback
-  }
-
-  picks
-}
-
 pub spec fn lacks_default(cues: [Cue], choice: Id) -> Bool {
   any cue in cues {
     cue.clip == choice and cue.action is :ask(Question { default: none, .. })

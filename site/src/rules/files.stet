@@ -4,6 +4,7 @@ import unicode
 import ./audit { Audit, Boundary, boundaries, duration }
 import ./branches { settle_picks }
 import ./compile { flaw_in }
+import ./locks { skip_picks }
 import ./net { Net, sums_up }
 import ./report { makes, overrides_of }
 import ./scene { Override, Scene, Thing }
@@ -123,7 +124,12 @@ fn skip_point(scene: Scene, audit: Audit, picks: Picks, at: Boundary) -> SkipPoi
   require at.played <= audit.script.cues.size
 
   spec seen = audit.script.cues[..at.played]
-  spec taken = skip_list(audit.script, at.played, picks, audit.defaults).picks
+  spec taken = skip_list(
+    audit.script,
+    at.played,
+    picks,
+    skip_picks(audit.script, at.played, audit.start, picks, audit.answers),
+  ).picks
   spec unplayed = changes_in(audit.script.cues[at.played..], taken)
 
   // The steps do just what the cues that haven't played would, and no thing has two of them.
@@ -139,7 +145,12 @@ fn skip_point(scene: Scene, audit: Audit, picks: Picks, at: Boundary) -> SkipPoi
     }
   }
 
-  list = skip_list(audit.script, at.played, picks, audit.defaults)
+  list = skip_list(
+    audit.script,
+    at.played,
+    picks,
+    skip_picks(audit.script, at.played, audit.start, picks, audit.answers),
+  )
   SkipPoint {
     from_ms: at.time * ms_per_tick,
     waiting_at: at.waiting_at.map(id => Named { id, name: wording.label_of(scene, id) }),

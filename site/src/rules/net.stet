@@ -25,6 +25,7 @@ pub spec fn total_given(item: Id, changes: [Change]) -> Int {
   changes.sum(change => if change is :give(id, count) and id == item { count } else { 0 })
 }
 
+pub fn Net.trade(self, item: Id) -> Trade { @trades.get(item) else Trade {} }
 pub fn Net.gain(self, item: Id) -> Count { @trades.get(item)?.gain else 0 }
 
 // Whether the two leave everything the same, whatever a player had before.
@@ -68,7 +69,7 @@ pub fn Net.of(changes: [Change]) -> Net {
   net
 }
 
-fn Net.add(edit self, change: Change) {
+pub fn Net.add(edit self, change: Change) {
   match change {
     :give(id, count) => @trades.get_or_insert(id, Trade {}).gain += count
     :spend(id, count) => {

@@ -4,7 +4,7 @@ import ./audit { Audit }
 import ./branches { Fork }
 import ./net { Net }
 import ./scene { Override, Scene, Thing, switched }
-import ./script { Picks, Question, State }
+import ./script { Lock, Picks, State }
 import ./wording { branch_name, name, spot_name, state_of, switch_state, switch_verb }
 import ./world { Id, World }
 
@@ -56,17 +56,20 @@ pub table undo_text(override: Override) -> Str {
   :lights   => "Bring up the lights"
 }
 
-// How a skip settles a choice that's still to come.
-pub type Ruling = by_default | by_player | any_will_do | must_ask
+// How a skip settles a choice that's still to come. A fallback has the lock on the default.
+pub type Ruling = by_default | by_fallback(Lock) | by_player | any_will_do | must_ask
 pub data Pending { key choice: Id, option: Id, ruling: Ruling }
 
 pub fn pending_choices(audit: Audit, played: Size, picks: Picks) -> List<Pending> {
   audit.script.cues[played..].filter_map(cue => {
-    :ask(Question { default, .. }) = cue.action else return none
+    :ask(question) = cue.action else return none
     if not cue.plays(picks) { return none }
-    ruling: Ruling = if default is not none {
+    option = try picks.get(cue.clip)
+    ruling: Ruling = if question.default == option {
       :by_default
-    } else if audit.answered.has(cue.clip) {
+    } else if question.locks.first_where(lock => question.default == lock.option) is some(lock) {
+      :by_fallback(lock)
+    } else if audit.answers.get(cue.clip) == option {
       :by_player
     } else if audit.missing.has(cue.clip) {
       :must_ask
@@ -74,7 +77,7 @@ pub fn pending_choices(audit: Audit, played: Size, picks: Picks) -> List<Pending
       :any_will_do
     }
 
-    Pending { choice: cue.clip, option: try picks.get(cue.clip), ruling }
+    Pending { choice: cue.clip, option, ruling }
   })
 }
 

@@ -30,8 +30,8 @@ test "each temporary change is undone in its own words" {
 test "a choice is listed only if the skip reaches it" {
   inner = Clip { id: 30, start: 30, only_after: refuse, event: question(30) }
   audit = audit_of(scene_of(toll_scene().clips + [inner]))
-  (paying, refusing) =
-    (with_pick(audit.defaults, toll, pay), with_pick(audit.defaults, toll, refuse))
+  second = with_pick(Picks(), 30, 31)
+  (paying, refusing) = (with_pick(second, toll, pay), with_pick(second, toll, refuse))
   expect pending_choices(audit, 0, paying).map(it => (it.choice, it.ruling)) == [(toll, :must_ask)]
   expect pending_choices(audit, 0, refusing).map(it => (it.choice, it.ruling))
     == [(toll, :must_ask), (30, :any_will_do)]

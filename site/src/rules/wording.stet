@@ -1,6 +1,6 @@
 // The words for times, places, things and clips.
 import unicode
-import ./scene { Clip, Kind, Scene, Thing, ticks_per_second }
+import ./scene { Clip, Kind, Need, Scene, Thing, ticks_per_second }
 import ./script { Picks, Tick }
 import ./world { Column, Id, Setting, Spot, World }
 
@@ -48,6 +48,15 @@ pub fn state_of(thing: Thing, world: World) -> Text {
     :off => switch_state(thing.kind, false)
     :at(spot) => "at {spot_name(spot)}"
     :walking => "mid-walk"
+  }
+}
+
+// What an answer needs, such as "5 Coins" or "Stairs open".
+pub fn need_text(scene: Scene, need: Need) -> Text {
+  subject = name_of(scene, need.subject())
+  match need {
+    :switch(it) => "{subject} {switch_state(scene.thing(it.thing)?.kind else Kind.flag, it.is_on)}"
+    :at_least(it) => "{it.amount} {subject}"
   }
 }
 

@@ -19,6 +19,9 @@ pub type Change = give(Id, Count) | spend(Id, Count) | set(Id, Setting)
 
 pub data World { counts: Map<Id, Count> = Map(), settings: Map<Id, Setting> = Map() }
 
+pub fn World.count(self, item: Id) -> Count { @counts.get(item) else 0 }
+pub fn World.setting(self, thing: Id) -> Setting { @settings.get(thing) else Setting.off }
+
 // How many of an item are left after some changes. Nobody can spend more than they have.
 pub spec fn count_after(start: Int, item: Id, changes: [Change]) -> Int {
   last = changes.last() else return start

@@ -57,6 +57,11 @@ fn ruling_text(pending: Pending) -> Text {
   option = wording.option_label(document.scene, pending.option)
   match pending.ruling {
     :by_default => "“{option}”, by default"
+    :by_fallback(lock) => {
+      default = wording.option_label(document.scene, lock.option)
+      need = wording.need_text(document.scene, lock.need)
+      "“{option}”, the fallback. “{default}” needs {need}, and would be locked."
+    }
     :by_player => "“{option}”, as the player answered"
     :any_will_do => "Every answer ends the same"
     :must_ask => "No default. What follows supposes “{option}”."

@@ -1,5 +1,7 @@
 import test_tabs { css, open_tab, wait }
-import ./reading { endings, to_apply, verdict }
+import ../rules/cases { favor, toll_gate, with_default }
+import ../rules/files { write_scene }
+import ./reading { belongings, endings, import_text, to_apply, verdict }
 
 with test_tabs
 
@@ -55,4 +57,22 @@ test "a choice with no default is called out until the player answers it" {
   tab.click("Eight coins")
   expect tab.texts(css(".choices small")) == ["“Eight coins”, as the player answered"]
   expect to_apply(tab)[..2] == ["Give Brass key", "Take 8 Coins"]
+}
+
+test "the report says why a skip falls back, and follows the cast list's player" {
+  tab = open_tab("/")
+  import_text(tab, write_scene(with_default(toll_gate(5), favor)))
+  expect tab.texts(css(".choices small")) == ["“Pay the toll”, by default"]
+  tab.click("Skip now")
+  expect belongings(tab) == ["Brass key", "2 Tonics", "Paid the toll"]
+
+  tab.click("Edit Coins")
+  tab.type("The player has", "4")
+  expect tab.texts(css(".choices small")) == [
+    "“Bluff”, the fallback. “Pay the toll” needs 5 Coins, and would be locked.",
+    "“A favor”, by default",
+  ]
+  tab.click("Skip now")
+  expect belongings(tab) == ["Brass key", "Sewer map", "4 Coins", "Owes Moth"]
+  expect verdict(tab) == "Same as watching"
 }

@@ -7,27 +7,27 @@ import ../branches {
   agrees_before, answers_all, follows, plays_as_taken, shows_stakes, ways_play_alike,
 }
 import ../net { have_same_effect, sums_up }
-import ../script { Cue, is_asked }
+import ../script { Cue }
 
 // `taken` has the skip's answers.
 proof fn guesses_are_harmless(audit: Audit, played: Size, picks: Picks, taken: Picks, way: Picks) {
   spec cues = audit.script.cues
 
   require played <= cues.size and audit.could_go_on_as(played, picks, way)
-  require every choice: Id {
-    taken.get(choice)
-      == if is_asked(cues[..played], choice) {
-        picks.get(choice)
-      } else {
-        audit.defaults.get(choice)
-      }
+  require every cue in cues[..played] {
+    if cue.action is :ask(_) { taken.get(cue.clip) == picks.get(cue.clip) }
   }
 
-  require every cue in cues[played..] { not (audit.missing.has(cue.clip) and cue.plays(taken)) }
+  require is_skips_way(cues, played, audit.start, audit.answers, taken)
+  require every cue in cues[played..] {
+    if audit.missing.has(cue.clip) and cue.plays(taken) {
+      audit.answers.get(cue.clip) == taken.get(cue.clip)
+    }
+  }
 
   claim end_alike(changes_in(cues, way), changes_in(cues, taken))
 
-  spec sheet = SpecMap.of(audit.defaults).union(SpecMap.of(way))
+  spec sheet = filled_in(cues, taken).union(SpecMap.of(way))
   prove answers_all(cues, sheet)
   prove every branch in audit.branches {
     if follows(branch.picks, sheet) { end_alike(changes_in(cues, way), changes_in(cues, taken)) }
@@ -37,7 +37,7 @@ proof fn guesses_are_harmless(audit: Audit, played: Size, picks: Picks, taken: P
     prove every choice: Id { branch.picks.get(choice) == way.get(choice) }
     prove every at in played..cues.size {
       if cues[at].action is :ask(_) {
-        taken.get(cues[at].clip) == audit.defaults.get(cues[at].clip)
+        taken.get(cues[at].clip) == filled_in(cues, taken).get(cues[at].clip)
       }
     }
 
@@ -46,12 +46,24 @@ proof fn guesses_are_harmless(audit: Audit, played: Size, picks: Picks, taken: P
   }
 }
 
+// A sheet that has the skip's answers, and the fallback wherever those have none of the options.
+spec fn filled_in(cues: [Cue], taken: Picks) -> SpecMap<Id, Id> {
+  last = cues.last() else return SpecMap<Id, Id>()
+  before = filled_in(cues[..cues.size - 1], taken)
+  :ask(question) = last.action else return before
+  option = taken.get(last.clip) else question.fallback
+  before.with_entry(
+    last.clip,
+    if question.options.has(option) { option } else { question.fallback },
+  )
+}
+
 // From `at` on, the way differs from the skip only where the choice doesn't matter, or where the
 // skip doesn't reach it.
 spec fn differs_harmlessly(audit: Audit, at: Size, way: Picks, taken: Picks) -> Bool {
   every i, cue in audit.script.cues {
     if i >= at and cue.action is :ask(_) {
-      taken.get(cue.clip) == audit.defaults.get(cue.clip)
+      taken.get(cue.clip) == filled_in(audit.script.cues, taken).get(cue.clip)
         and if way.has(cue.clip) and way.get(cue.clip) != taken.get(cue.clip) and cue.plays(taken) {
           not matters(audit.branches, cue.clip)
         }
@@ -82,7 +94,7 @@ proof fn ends_as_taken(audit: Audit, at: Size, branch: Branch, taken: Picks) {
       and branch.picks.get(choice) != taken.get(choice) {
     // This is the branch's own way, but with the skip's answer here, and at any choice that's new.
     spec sheet =
-      SpecMap.of(audit.defaults).union(SpecMap.of(branch.picks)).with_entry(choice, taken[choice])
+      filled_in(cues, taken).union(SpecMap.of(branch.picks)).with_entry(choice, taken[choice])
     prove answers_all(cues, sheet)
     prove every next in audit.branches {
       if follows(next.picks, sheet) { sums_up(branch.changes, changes_in(cues, taken)) }

@@ -1,0 +1,52 @@
+// The two examples with needs added, which tests of the rules and of the page share.
+import ./editing
+import ./examples
+import ./fixtures { at_least, needing }
+import ./scene { Clip, Event, Scene, Switch, Transfer }
+import ./script { Tick }
+import ./world { Id }
+
+// In The North Gate.
+pub const coins = 7
+pub const pay = 21
+pub const bluff = 22
+pub const favor = 23
+pub const eight_coins = 24
+
+// "Pay the toll" needs 5 Coins.
+pub fn toll_gate(stock: Int) -> Scene {
+  var scene = needing(examples.north_gate(), pay, at_least(5, supply: coins))
+  for edit thing in scene.things {
+    if thing.id == coins { thing.stock = stock }
+  }
+
+  scene
+}
+
+// "Eight coins" needs 8 as well.
+pub fn two_toll_gate(stock: Int) -> Scene {
+  needing(toll_gate(stock), eight_coins, at_least(8, supply: coins))
+}
+
+pub fn with_default(take scene: Scene, option: Id) -> Scene {
+  owner = scene.choice_with(option)?.id else panic("a choice has that option")
+  editing.change_choice(edit scene, owner, choice => choice.default = option)
+  scene
+}
+
+pub fn with_clip(take scene: Scene, start: Tick, event: Event, only_after: Id? = none) -> Scene {
+  _ = editing.add_clip(edit scene, Clip { id: 0, start, only_after, event })
+  scene
+}
+
+pub fn coin_change(amount: Int) -> Event {
+  :transfer(Transfer { supply: coins, amount: amount.abs(), is_gift: amount > 0 })
+}
+
+// In The Queen's Vault.
+pub const stairs = 4
+pub const cursed = 7
+pub const joke = 21
+pub const trade = 24
+
+pub fn turn(thing: Id, is_on: Bool) -> Event { :switch(Switch { thing, is_on }) }

@@ -1,0 +1,81 @@
+// Which answers are locked for a player, and so which ones a skip takes.
+import ./net { Net, sums_up }
+import ./scene { Need }
+import ./script { Cue, Picks, Question, Script, changes_in, is_asked }
+import ./world { Change, Id, World, count_after, last_setting }
+
+// Whether a player who had `start` meets the need once the changes have been made.
+pub spec fn is_met_after(need: Need, start: World, changes: [Change]) -> Bool {
+  match need {
+    :switch(it) =>
+      ((last_setting(it.thing, changes) else start.setting(it.thing)) == :on) == it.is_on
+    :at_least(it) => count_after(start.count(it.supply), it.supply, changes) >= it.amount
+  }
+}
+
+pub spec fn is_locked(question: Question, option: Id, start: World, changes: [Change]) -> Bool {
+  question.need_of(option) is some(need) and not is_met_after(need, start, changes)
+}
+
+pub fn is_met(need: Need, start: World, since: Net) -> Bool {
+  claim every changes: [Change] {
+    if sums_up(since, changes) { result == is_met_after(need, start, changes) }
+  }
+
+  match need {
+    :switch(it) => ((since.settings.get(it.thing) else start.setting(it.thing)) == :on) == it.is_on
+    :at_least(it) => {
+      trade = since.trade(it.supply)
+      max(start.count(it.supply) - trade.spend, 0) >= it.amount - trade.gain
+    }
+  }
+}
+
+// What a skip answers after these changes. `given` is what the player said, if it stopped to ask.
+pub spec fn skip_answer(question: Question, given: Id?, start: World, changes: [Change]) -> Id {
+  wanted = question.default else given else question.fallback
+  if is_locked(question, wanted, start, changes) { question.fallback } else { wanted }
+}
+
+// Whether `taken` has a skip's answer to each choice after the first `played` cues. Each is judged
+// from all that would have played by then, and not from the moment of the skip.
+pub spec fn is_skips_way(
+  cues: [Cue],
+  played: Size,
+  start: World,
+  given: Picks,
+  taken: Picks,
+) -> Bool {
+  every at, cue in cues {
+    if at >= played and cue.action is :ask(question) {
+      taken.get(cue.clip)
+        == skip_answer(question, given.get(cue.clip), start, changes_in(cues[..at], taken))
+    }
+  }
+}
+
+// The player's own answers, and a skip's for each choice after the first `played` cues. `given` has
+// the player's answers to the choices that it stopped at.
+pub fn skip_picks(script: Script, played: Size, start: World, picks: Picks, given: Picks) -> Picks {
+  require played <= script.cues.size
+
+  spec cues = script.cues
+
+  claim every choice: Id {
+    if not is_asked(cues[played..], choice) { result.get(choice) == picks.get(choice) }
+  }
+
+  claim is_skips_way(cues, played, start, given, result)
+
+  var taken = picks, since = Net {}
+  for at, cue in script.cues {
+    if cue.action is :change(change) and cue.plays(taken) { since.add(change) }
+    if cue.action is :ask(question) and at >= played {
+      wanted = question.default else given.get(cue.clip) else question.fallback
+      is_shut = question.need_of(wanted) is some(need) and not is_met(need, start, since)
+      taken[cue.clip] = if is_shut { question.fallback } else { wanted }
+    }
+  }
+
+  taken
+}
