@@ -1,7 +1,6 @@
 // Compares skipping with watching, at every boundary of every branch.
 import ./branches {
-  Branch, Fork, all_picks, are_all_branches, first_stop, is_way, lacks_default, matters,
-  missing_defaults,
+  Branch, Mark, all_picks, are_all_branches, first_stop, is_way, is_marked, missing_defaults,
 }
 import ./locks { is_locked, is_skips_way, skip_answer, skip_picks }
 import ./script { Picks, Question, Script, State, Tick, changes_in, lasting_changes }
@@ -26,14 +25,14 @@ pub type Audit {
   pub readonly script: Script,
   pub readonly start: World,
   pub readonly branches: List<Branch>,
-  pub readonly missing: Map<Id, Fork>,
+  pub readonly missing: Map<Id, Mark>,
   pub readonly answers: Picks = Map(),
 }
   claim are_all_branches(@script.cues, @branches)
 
-  // A choice is marked just when it has no default, and can change the ending.
+  // A choice is marked just when it has no default, and can change the ending or a later lock.
   claim every choice: Id {
-    @missing.has(choice) == (lacks_default(@script.cues, choice) and matters(@branches, choice))
+    @missing.has(choice) == is_marked(@script.cues, @branches, choice)
   }
 
   // A skip is only ever told the answer to a marked choice, and that's one of its options.

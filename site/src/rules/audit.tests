@@ -1,9 +1,12 @@
 import ./branches { with_pick }
+import ./cases { cursed, cursed_vault, stairs, trade, with_clip }
 import ./compile { compile }
 import ./fixtures {
-  coins, key, pay, refuse, scene_of, tip, toll, toll_scene, transfer, two_choice_scene,
+  at_least, coins, having, key, needing, pay, question, refuse, scene_of, tip, toll, toll_scene,
+  transfer, two_choice_scene,
 }
 import ./scene { Clip, Scene }
+import ./wording
 import ./world { Setting }
 
 fn audit_of(scene: Scene) -> Audit { Audit(compile(scene), scene.starting_world()) }
@@ -63,4 +66,35 @@ test "an answer can't replace a default, or be one that the choice doesn't have"
   (settled, open) = (audit_of(toll_scene(default: pay)), audit_of(toll_scene()))
   expect settled.with_answers(picking(refuse)) == settled
   expect open.with_answers(picking(99)) == open
+}
+
+fn marked(scene: Scene) -> List<Text> {
+  audit_of(scene).missing.keys().map(id => wording.label_of(scene, id))
+}
+
+test "a choice is marked if its branch changes a thing before a choice that needs it" {
+  need = having(cursed, false)
+  expect marked(cursed_vault(60)) == []
+  expect marked(needing(cursed_vault(each(60, 105)), trade, need)) == ["How do you greet a ghost?"]
+  expect marked(needing(cursed_vault(106), trade, need)) == []
+  expect marked(needing(cursed_vault(60), trade, having(stairs, false))) == []
+}
+
+test "a change to a needed thing marks each choice that it's under, unless that has a default" {
+  default = each(none, some(tip + 1))
+  clips: List<Clip> = [
+    Clip { id: toll, start: 10, event: question(toll) },
+    Clip { id: tip, start: 20, only_after: pay, event: question(tip, default) },
+    Clip { id: 10, start: 30, only_after: tip + 2, event: transfer(1) },
+    Clip { id: 40, start: 40, event: question(40) },
+    Clip { id: 11, start: 50, only_after: tip + 2, event: transfer(-1) },
+  ]
+  expect audit_of(scene_of(clips)).missing.keys() == []
+  expect audit_of(needing(scene_of(clips), 41, at_least(6))).missing.keys()
+    == if default is none { [toll, tip] } else { [toll] }
+}
+
+test "a choice is marked even if the only answer that changes the ending is always locked" {
+  scene = with_clip(toll_scene(), 0, cases.turn(key, false))
+  expect audit_of(needing(scene, pay, having(key, true))).missing.keys() == [toll]
 }

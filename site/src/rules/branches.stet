@@ -215,16 +215,50 @@ pub spec fn lacks_default(cues: [Cue], choice: Id) -> Bool {
   }
 }
 
-// The choices that have no default although they can change the ending, each with the evidence.
-pub fn missing_defaults(script: Script, branches: [Branch]) -> Map<Id, Fork> {
-  claim every choice: Id {
-    result.has(choice) == (lacks_default(script.cues, choice) and matters(branches, choice))
+// Whether a cue on one of the choice's branches changes a thing that's needed at a later choice.
+pub spec fn sways(cues: [Cue], choice: Id) -> Bool {
+  any at, cue in cues {
+    cue.is_under(choice)
+      and cue.action is :change(change)
+      and any later in at..cues.size { cues[later].needs(change.subject()) }
+  }
+}
+
+// A clip that changes a thing, and a later choice at which that's needed.
+pub data Sway { clip: Id, thing: Id, needed_at: Id }
+
+fn first_sway(cues: [Cue], choice: Id) -> Sway? {
+  claim (result is not none) == sways(cues, choice)
+
+  for at, cue in cues {
+    :change(change) = cue.action else continue
+    if not cue.is_under(choice) { continue }
+    if cues[at..].first_where(later => later.needs(change.subject())) is some(later) {
+      return Sway { clip: cue.clip, thing: change.subject(), needed_at: later.clip }
+    }
   }
 
-  var missing = Map<Id, Fork>()
+  none
+}
+
+// Why a skip can't guess at a choice. It has at least one of the two reasons.
+pub data Mark { fork: Fork?, sway: Sway? }
+
+pub spec fn is_marked(cues: [Cue], branches: [Branch], choice: Id) -> Bool {
+  lacks_default(cues, choice) and (matters(branches, choice) or sways(cues, choice))
+}
+
+// The choices that have no default although they can change the ending, or what's locked later on.
+pub fn missing_defaults(script: Script, branches: [Branch]) -> Map<Id, Mark> {
+  claim every choice: Id {
+    result.has(choice) == is_marked(script.cues, branches, choice)
+  }
+
+  var missing = Map<Id, Mark>()
   for cue in script.cues {
     :ask(Question { default: none, .. }) = cue.action else continue
-    missing[cue.clip] = deciding_fork(branches, cue.clip) else continue
+    (fork, sway) = (deciding_fork(branches, cue.clip), first_sway(script.cues, cue.clip))
+    if fork is not none or sway is not none { missing[cue.clip] = Mark { fork, sway } }
   }
 
   missing

@@ -50,3 +50,9 @@ pub const joke = 21
 pub const trade = 24
 
 pub fn turn(thing: Id, is_on: Bool) -> Event { :switch(Switch { thing, is_on }) }
+
+// Joking sets Cursed at `start`, and every branch clears it at 11.0s.
+pub fn cursed_vault(start: Tick) -> Scene {
+  scene = with_clip(examples.vault(), start, turn(cursed, true), only_after: joke)
+  with_clip(scene, 110, turn(cursed, false))
+}

@@ -1,11 +1,13 @@
 // Puts a skip list and a comparison into words.
 import fields
 import ./audit { Audit }
-import ./branches { Fork }
+import ./branches { Fork, Sway }
 import ./net { Net }
 import ./scene { Override, Scene, Thing, switched }
 import ./script { Lock, Picks, State }
-import ./wording { branch_name, name, spot_name, state_of, switch_state, switch_verb }
+import ./wording {
+  branch_name, label_of, name, name_of, spot_name, state_of, switch_state, switch_verb,
+}
 import ./world { Id, World }
 
 // `is_already_so` marks a door, flag or key item that's as it should be, which the skip leaves.
@@ -119,4 +121,9 @@ pub fn stakes(scene: Scene, fork: Fork) -> List<Text> {
     if one != other { return "{name(thing)}: {one} or {other}" }
     "{name(thing)}: {one} either way, but only because of how the scene starts"
   })
+}
+
+pub fn sway_text(scene: Scene, sway: Sway) -> Text {
+  (clip, choice) = (label_of(scene, sway.clip), label_of(scene, sway.needed_at))
+  "“{clip}” changes {name_of(scene, sway.thing)}, which is needed at “{choice}”"
 }

@@ -50,13 +50,14 @@ test "each column of the endings comes from its own state" {
 }
 
 test "the stakes of a choice are just the things that end differently" {
-  fork = audit_of(toll_scene()).missing[toll]
+  fork = audit_of(toll_scene()).missing[toll].fork else panic("the toll changes the ending")
   expect stakes(toll_scene(), fork) == ["Key: held or not held", "Coins: 4 or 7"]
 }
 
 test "the stakes include a thing that only the scene's own start hides" {
   var scene = toll_scene()
   scene.things = scene.things.map(thing => Thing { ..thing, is_on: true })
-  expect stakes(scene, audit_of(scene).missing[toll])
+  fork = audit_of(scene).missing[toll].fork else panic("the toll changes the ending")
+  expect stakes(scene, fork)
     == ["Key: held either way, but only because of how the scene starts", "Coins: 4 or 7"]
 }

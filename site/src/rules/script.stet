@@ -31,6 +31,16 @@ pub fn Cue.plays(self, picks: Picks) -> Bool {
   @path.all(answer => picks.get(answer.choice) == answer.option)
 }
 
+// Whether the cue is on one of the choice's branches, however deep.
+pub fn Cue.is_under(self, choice: Id) -> Bool { @path.any(answer => answer.choice == choice) }
+
+pub fn Cue.changes(self, thing: Id) -> Bool { @action is :change(it) and it.subject() == thing }
+
+// Whether the cue is a choice with an answer that needs the thing.
+pub fn Cue.needs(self, thing: Id) -> Bool {
+  @action is :ask(question) and question.locks.any(lock => lock.need.subject() == thing)
+}
+
 pub fn Cue.asks(self, choice: Id) -> Bool { @clip == choice and @action is :ask(_) }
 
 pub fn is_asked(cues: [Cue], choice: Id) -> Bool { cues.any(cue => cue.asks(choice)) }

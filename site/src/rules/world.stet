@@ -17,6 +17,12 @@ pub type Setting = on | off | at(Spot) | walking
 
 pub type Change = give(Id, Count) | spend(Id, Count) | set(Id, Setting)
 
+pub fn Change.subject(self) -> Id {
+  match self {
+    :give(id, _) | :spend(id, _) | :set(id, _) => id
+  }
+}
+
 pub data World { counts: Map<Id, Count> = Map(), settings: Map<Id, Setting> = Map() }
 
 pub fn World.count(self, item: Id) -> Count { @counts.get(item) else 0 }

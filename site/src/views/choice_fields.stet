@@ -56,14 +56,23 @@ pub view ChoiceFields(id: Id, choice: Choice) {
       }
     </select>
   </label>
-  if document.audit.missing.get(id) is some(fork) {
-    <div class="stakes">
-      <b>"Pick a default. The answer changes the ending:"</b>
-      <ul>
-        for at, stake in report.stakes(document.scene, fork) key at { <li>{stake}</li> }
-      </ul>
-    </div>
+  if document.audit.missing.get(id) is some(mark) {
+    if mark.fork is some(fork) {
+      <Stakes what="the ending" items={report.stakes(document.scene, fork)}/>
+    }
+    if mark.sway is some(sway) {
+      <Stakes what="what a later choice needs" items={[report.sway_text(document.scene, sway)]}/>
+    }
   } else if choice.default is none {
     <p class="muted">"Every answer ends the same way, so this needs no default."</p>
   }
+}
+
+view Stakes(what: Str, items: List<Text>) {
+  <div class="stakes">
+    <b>"Pick a default. The answer changes {what}:"</b>
+    <ul>
+      for at, item in items key at { <li>{item}</li> }
+    </ul>
+  </div>
 }

@@ -4,7 +4,7 @@
 part of audit
 
 import ../branches {
-  agrees_before, answers_all, follows, plays_as_taken, shows_stakes, ways_play_alike,
+  agrees_before, answers_all, follows, matters, plays_as_taken, shows_stakes, ways_play_alike,
 }
 import ../net { have_same_effect, sums_up }
 import ../script { Cue }
