@@ -1,7 +1,7 @@
 // The edits that a designer makes to a scene. Each keeps a choice and its branches together.
 import ./compile { earliest_after }
 import ./scene {
-  Switch, Transfer, longest_clip, Choice, Clip, Event, Kind, Look, Need, Option, Scene, Start,
+  Switch, Transfer, longest_clip, Choice, Clip, Event, Kind, Look, Minimum, Need, Option, Scene, Start,
   Thing, Tint, latest_start, max_options, min_options,
 }
 import ./script { Tick }
@@ -221,6 +221,16 @@ pub fn add_option(edit scene: Scene, id: Id, label: Str) -> Id? {
   option = Option { id: unused_id(scene), label }
   change_choice(edit scene, id, choice => choice.options.push(option))
   option.id
+}
+
+// A need on the thing, which keeps as much of the earlier one as suits it.
+pub fn need_on(thing: Thing, earlier: Need?) -> Need {
+  if thing.kind == :supply {
+    amount = if earlier is some(:at_least(it)) { it.amount } else { 1 }
+    return :at_least(Minimum { supply: thing.id, amount })
+  }
+
+  :switch(Switch { thing: thing.id, is_on: earlier is not some(:switch(Switch { is_on: false, .. })) })
 }
 
 // An option that needs something can't stay the fallback.

@@ -1,7 +1,7 @@
 // The clip or the thing that's being edited, and the commands that act on it.
 import widgets/toasts
 import ../rules/editing
-import ../rules/scene { Clip, Event, Kind, Scene, Thing, Walk, latest_start }
+import ../rules/scene { Clip, Event, Kind, Need, Scene, Thing, Walk, latest_start }
 import ../rules/script { Tick }
 import ../rules/staging { clips_on, ms_per_tick }
 import ../rules/tracks { free_time, track_of }
@@ -121,6 +121,10 @@ fn insert(new_clip: Clip) {
 pub fn add_option() {
   chosen = @id else return
   document.change(scene => _ = editing.add_option(edit scene, chosen, ""))
+}
+
+pub fn set_need(option: Id, need: Need?, field: Str? = none) {
+  document.change(scene => editing.set_need(edit scene, option, need), field: field_key(field))
 }
 
 pub fn remove_option(option: Id) {

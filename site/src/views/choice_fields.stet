@@ -1,4 +1,5 @@
-// The fields for a choice: its question, its answers, and the one that a skip takes.
+// The fields for a choice: its question, its answers and their needs, and the one that a skip
+// takes.
 import icons { Icon }
 import ../rules/report
 import ../rules/scene { Choice, max_options, min_options }
@@ -7,6 +8,7 @@ import ../rules/world { Id }
 import ../state/document
 import ../state/selection { set_event }
 import ./icon_button { IconButton }
+import ./need_fields { NeedFields }
 
 pub view ChoiceFields(id: Id, choice: Choice) {
   fn rename(at: Size, label: Str) {
@@ -39,6 +41,7 @@ pub view ChoiceFields(id: Id, choice: Choice) {
           />
         }
       </div>
+      <NeedFields option={option} title="Answer {at + 1}"/>
     }
     if choice.options.size < max_options {
       <button class="link" on.click={selection.add_option()}>"Add an answer"</button>
@@ -56,6 +59,9 @@ pub view ChoiceFields(id: Id, choice: Choice) {
       }
     </select>
   </label>
+  if choice.options.any(option => choice.default == option.id and option.need is not none) {
+    <FallbackField choice={choice}/>
+  }
   if document.audit.missing.get(id) is some(mark) {
     if mark.fork is some(fork) {
       <Stakes what="the ending" items={report.stakes(document.scene, fork)}/>
@@ -66,6 +72,26 @@ pub view ChoiceFields(id: Id, choice: Choice) {
   } else if choice.default is none {
     <p class="muted">"Every answer ends the same way, so this needs no default."</p>
   }
+}
+
+view FallbackField(choice: Choice) {
+  free = choice.free_options()
+  first = free.first() else return
+
+  <label>
+    "If that's locked"
+    <select
+      value={choice.fallback}
+      on.change={set_event(:choice(Choice { ..choice, fallback: value }))}
+    >
+      <option value="">
+        "{wording.option_label(document.scene, first.id)} (first with no need)"
+      </option>
+      for option in free {
+        <option value={option.id}>{wording.option_label(document.scene, option.id)}</option>
+      }
+    </select>
+  </label>
 }
 
 view Stakes(what: Str, items: List<Text>) {

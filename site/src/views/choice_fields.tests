@@ -1,8 +1,8 @@
-import test_tabs { css, open_tab }
-import ../rules/cases { cursed, cursed_vault, trade }
+import test_tabs { BrowserTab, css, open_tab }
+import ../rules/cases { cursed, cursed_vault, toll_gate, trade }
 import ../rules/files { write_scene }
 import ../rules/fixtures { having, needing }
-import ./reading { enter, headline, import_text, pick }
+import ./reading { enter, headline, import_text, pick, scrub }
 
 with test_tabs
 
@@ -18,4 +18,98 @@ test "a choice that changes what a later one needs is marked, with the reason" {
   tab.click("Set Cursed, at 6.0s")
   enter(tab, "Starts (seconds)", "10.6")
   expect headline(tab) == "Safe to skip at any moment"
+}
+
+const toll = "How do you get past him?, at 5.0s"
+
+// What a skip at 0.0s answers at the first choice, and why.
+fn ruling(tab: BrowserTab) -> Text {
+  scrub(tab, 0)
+  tab.texts(css(".choices small")).first() else ""
+}
+
+fn falling_back_to(answer: Str, need: Str = "5 Coins") -> Text {
+  "“{answer}”, the fallback. “Pay the toll” needs {need}, and would be locked."
+}
+
+test "an answer can need an amount, a key item, a flag or a door, or nothing again" {
+  tab = open_tab("/")
+  tab.click(toll)
+  tab.type("Answer 1 needs", "Needs Coins")
+  enter(tab, "Answer 1 needs at least", "12")
+  expect ruling(tab) == "“Pay the toll”, by default" and tab.is_visible("If that's locked")
+  enter(tab, "Answer 1 needs at least", "13")
+  expect ruling(tab) == falling_back_to("Bluff", need: "13 Coins")
+  tab.type("Answer 1 needs", "Needs Tonics")
+  expect ruling(tab) == falling_back_to("Bluff", need: "13 Tonics")
+
+  for (thing, on, off) in [
+    ("Brass key", "held", "not held"),
+    ("Owes Moth", "set", "not set"),
+    ("North gate", "open", "closed"),
+  ] {
+    tab.type("Answer 1 needs", "Needs {thing}")
+    tab.type("Answer 1 needs it", on)
+    expect ruling(tab) == falling_back_to("Bluff", need: "{thing} {on}")
+    tab.type("Answer 1 needs it", off)
+    expect ruling(tab) == "“Pay the toll”, by default"
+  }
+
+  tab.type("Answer 1 needs", "Needs Brass key")
+  expect tab.value("Answer 1 needs it") == "off"
+  tab.type("Answer 1 needs", "Needs nothing")
+  expect ruling(tab) == "“Pay the toll”, by default" and not tab.is_visible("If that's locked")
+}
+
+test "a need's amount is brought into range, and Undo takes back the amount and then the need" {
+  tab = open_tab("/")
+  tab.click(toll)
+  tab.type("Answer 1 needs", "Needs Coins")
+  enter(tab, "Answer 1 needs at least", "0")
+  expect tab.value("Answer 1 needs at least") == "1"
+  enter(tab, "Answer 1 needs at least", "50")
+  enter(tab, "Answer 1 needs at least", "10000")
+  expect tab.value("Answer 1 needs at least") == "9999"
+  tab.click("Undo")
+  expect tab.value("Answer 1 needs at least") == "1"
+  tab.click("Undo")
+  expect tab.value("Answer 1 needs") == "" and tab.is_disabled("Undo")
+}
+
+test "a choice keeps an answer that needs nothing, and a skip falls back to one of those" {
+  set_time_limit(120s)
+  tab = open_tab("/")
+  import_text(tab, write_scene(toll_gate(4)))
+  tab.click(toll)
+  saved = tab.stored(:local, "cutscenes")
+  tab.type("Answer 2 needs", "Needs Sewer map")
+  expect tab.has_text(css(".toasts"), "has to keep an answer that needs nothing")
+  expect tab.value("Answer 2 needs") == "" and tab.stored(:local, "cutscenes") == saved
+
+  tab.click("Add an answer")
+  tab.type(css("[aria-label='Answer 3']"), "Fight")
+  tab.type("Answer 2 needs", "Needs Sewer map")
+  expect ruling(tab) == falling_back_to("Fight")
+  tab.click("Delete answer 3")
+  expect tab.value("Answer 3") == "Fight" and ruling(tab) == falling_back_to("Fight")
+
+  tab.click("Back to the cast")
+  tab.click("Edit Sewer map")
+  tab.click("Delete")
+  tab.click(toll)
+  expect tab.value("Answer 2 needs") == "" and ruling(tab) == falling_back_to("Bluff")
+  expect tab.is_visible("Bluff (first with no need)")
+
+  tab.type("If that's locked", "Fight")
+  expect ruling(tab) == falling_back_to("Fight")
+  tab.click("Undo")
+  expect ruling(tab) == falling_back_to("Bluff")
+  tab.click("Redo")
+  tab.reload()
+  expect ruling(tab) == falling_back_to("Fight")
+
+  pick(tab, "Export", "Scene, to edit later")
+  other = open_tab("/", browser: "other")
+  import_text(other, tab.downloads()[0].text())
+  expect ruling(other) == falling_back_to("Fight")
 }
