@@ -1,7 +1,7 @@
 // Which answers are locked for a player, and so which ones a skip takes.
 import ./net { Net, sums_up }
 import ./scene { Need }
-import ./script { Cue, Picks, Question, Script, changes_in, is_asked }
+import ./script { Cue, Lock, Picks, Question, Script, changes_in, is_asked, lasting_changes }
 import ./world { Change, Id, World, count_after, last_setting }
 
 // Whether a player who had `start` meets the need once the changes have been made.
@@ -29,6 +29,28 @@ pub fn is_met(need: Need, start: World, since: Net) -> Bool {
       max(start.count(it.supply) - trade.spend, 0) >= it.amount - trade.gain
     }
   }
+}
+
+// The answers that are locked when a choice is asked, for a player who gets there with these picks.
+pub fn locks_at(script: Script, choice: Id, start: World, picks: Picks) -> List<Lock> {
+  spec cues = script.cues
+
+  claim every at, cue in cues {
+    if cue.clip == choice and cue.action is :ask(question) {
+      every option in question.options {
+        result.any(lock => lock.option == option)
+          == is_locked(question, option, start, changes_in(cues[..at], picks))
+      }
+    }
+  }
+
+  asked = script.cues.find_where(cue => cue.asks(choice)) else return []
+  :ask(question) = script.cues[asked].action else panic("that cue asks")
+  since = Net.of(lasting_changes(script.cues[..asked], picks))
+  question.options.filter_map(option => {
+    need = try question.need_of(option)
+    if is_met(need, start, since) { none } else { Lock { option, need } }
+  })
 }
 
 // What a skip answers after these changes. `given` is what the player said, if it stopped to ask.

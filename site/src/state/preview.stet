@@ -1,7 +1,8 @@
 // The preview: which branch is showing, and how far into it the playhead is.
 import ../rules/audit { Boundary, boundaries, duration }
 import ../rules/branches { settle_picks }
-import ../rules/script { Picks }
+import ../rules/locks { locks_at }
+import ../rules/script { Lock, Picks }
 import ../rules/staging { Playhead, clips_on, ms_per_tick }
 import ../rules/tracks { span }
 import ../rules/world { Id }
@@ -38,6 +39,13 @@ pub live question: Id? = if @is_skipping {
   @comparison.stop
 } else {
   @playhead.waiting_at(document.script, @picks)
+}
+
+// Its locked answers. Where a skip stops to ask, they're those of a player who had watched so far.
+pub live locks: List<Lock> = if @question is some(choice) {
+  locks_at(document.script, choice, document.start, @comparison.list.picks)
+} else {
+  []
 }
 
 pub live started_clips = clips_on(document.scene, document.script.cues[..@played], @picks)

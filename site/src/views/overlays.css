@@ -77,4 +77,6 @@
 .question p { margin: 0; font-weight: 600; overflow-wrap: anywhere }
 .question div { display: flex; flex-wrap: wrap; justify-content: center; gap: 0.6em }
 .question button { box-shadow: 0 0 0 1px var(--choice); background: rgb(40 28 70 / 0.9); font-size: inherit }
-.question button:hover { background: var(--choice); color: #1a1030 }
+.question button:enabled:hover { background: var(--choice); color: #1a1030 }
+.question button:disabled { flex-wrap: wrap; height: auto; box-shadow: 0 0 0 1px var(--temporary); background: rgb(20 20 32 / 0.9); color: var(--temporary); opacity: 1; white-space: normal }
+.need { display: inline-flex; align-items: center; gap: 0.3em; color: var(--lasting); font-size: 0.85em; overflow-wrap: anywhere }

@@ -92,8 +92,14 @@ pub view Question(id: Id) {
     <p>{wording.clip_label(document.scene, clip)}</p>
     <div>
       for option in clip.options() {
-        <button on.click={preview.answer(id, option.id)}>
+        lock = preview.locks.first_where(it => it.option == option.id)
+        <button disabled={lock is not none} on.click={preview.answer(id, option.id)}>
           {wording.option_label(document.scene, option.id)}
+          if lock is some(it) {
+            <span class="need">
+              <Icon name={icons.lock}/> " Needs {wording.need_text(document.scene, it.need)}"
+            </span>
+          }
         </button>
       }
     </div>

@@ -1,0 +1,67 @@
+import test_tabs { BrowserTab, css, open_tab, wait }
+import ../rules/cases { coin_change, toll_gate, two_toll_gate, with_clip }
+import ../rules/files { write_scene }
+import ../rules/scene { Scene }
+import ./reading { belongings, clock, import_text, scrub }
+
+with test_tabs
+
+fn tab_with(scene: Scene) -> BrowserTab {
+  tab = open_tab("/")
+  import_text(tab, write_scene(scene))
+  tab
+}
+
+fn offered(tab: BrowserTab) -> List<Text> { tab.texts(css(".question button:enabled")) }
+fn locked(tab: BrowserTab) -> List<Text> { tab.texts(css(".question button:disabled")) }
+
+test "a player who watches can't choose an answer whose need they don't meet" {
+  tab = tab_with(toll_gate(4))
+  tab.set_frame_rate(10)
+  tab.click("Watch")
+  wait(7s)
+  expect clock(tab).starts_with("5.0s")
+  expect locked(tab) == ["Pay the toll Needs 5 Coins"] and offered(tab) == ["Bluff"]
+}
+
+test "a gift unlocks an answer if it's before the choice, and the need takes nothing" {
+  tab = tab_with(with_clip(toll_gate(4), 49, coin_change(1)))
+  scrub(tab, 50)
+  expect offered(tab) == ["Pay the toll", "Bluff"]
+  tab.click(css(".question button", text: "Pay the toll"))
+  expect belongings(tab) == ["5 Coins"]
+
+  import_text(tab, write_scene(with_clip(toll_gate(4), 50, coin_change(1))))
+  scrub(tab, 50)
+  expect offered(tab) == ["Bluff"]
+}
+
+test "where a skip stops to ask, answers are locked as they would be at that choice" {
+  tab = tab_with(with_clip(two_toll_gate(9), 30, coin_change(-5)))
+  tab.click("Skip now")
+  expect tab.texts(css(".question p")) == ["What do you offer Moth?"]
+  expect belongings(tab) == ["9 Coins"]
+  expect locked(tab) == ["Eight coins Needs 8 Coins"] and offered(tab) == ["A favor"]
+  tab.click(css(".question button", text: "A favor"))
+  expect belongings(tab) == ["Brass key", "Sewer map", "4 Coins", "Owes Moth"]
+}
+
+test "a skip's locks count the changes on the branch that the skip takes, and not the one shown" {
+  scene = with_clip(two_toll_gate(4), 70, coin_change(4), only_after: cases.bluff)
+  tab = tab_with(scene)
+  expect tab.texts(css(".branch[aria-pressed=true]")) == ["Pay the toll"]
+  tab.click("Skip now")
+  expect offered(tab) == ["A favor", "Eight coins"]
+}
+
+test "a skip asks again if an edit locks the answer that it was given" {
+  tab = tab_with(two_toll_gate(9))
+  tab.click("1 choice needs a default")
+  tab.click("Skip now")
+  tab.click(css(".question button", text: "Eight coins"))
+  expect belongings(tab) == ["Brass key", "1 Coins"] and offered(tab) == []
+
+  tab.type("Answer 2 needs at least", "10")
+  expect belongings(tab) == ["9 Coins"] and locked(tab) == ["Eight coins Needs 10 Coins"]
+  expect tab.is_visible("Take back skip")
+}
