@@ -1,8 +1,8 @@
 // The edits that a designer makes to a scene. Each keeps a choice and its branches together.
 import ./compile { earliest_after }
 import ./scene {
-  Switch, Transfer, longest_clip, Choice, Clip, Event, Kind, Look, Minimum, Need, Option, Scene, Start,
-  Thing, Tint, latest_start, max_options, min_options,
+  Switch, Transfer, longest_clip, Choice, Clip, Event, Kind, Look, Minimum, Need, Option, Scene,
+  Start, Thing, Tint, latest_start, max_options, min_options,
 }
 import ./script { Tick }
 import ./world { Id, Spot, columns, rows }
@@ -230,7 +230,10 @@ pub fn need_on(thing: Thing, earlier: Need?) -> Need {
     return :at_least(Minimum { supply: thing.id, amount })
   }
 
-  :switch(Switch { thing: thing.id, is_on: earlier is not some(:switch(Switch { is_on: false, .. })) })
+  :switch(Switch {
+    thing: thing.id,
+    is_on: earlier is not some(:switch(Switch { is_on: false, .. })),
+  })
 }
 
 // An option that needs something can't stay the fallback.

@@ -28,6 +28,11 @@ i { width: 10px; height: 10px; border-radius: 2px; background: var(--fill) }
 .showing .branch { background: none; color: var(--foreground); font-weight: 600 }
 .showing .branch::before { border: 4px solid var(--choice) }
 
+.row-head { flex-direction: column; align-items: stretch; gap: 0 }
+.lock { display: flex; align-items: center; gap: 4px; margin-top: -4px; padding: 0 0 3px 28px; color: var(--lasting); font-size: 11.5px; line-height: 1.25; white-space: normal; overflow-wrap: anywhere }
+.lock :global(svg) { flex: none }
+.impossible { color: var(--differs) }
+
 .points { position: relative; opacity: 0.7 }
 .showing .points, .points:hover { opacity: 1 }
 

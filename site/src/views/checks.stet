@@ -1,5 +1,7 @@
 // A strip for each branch, which has the verdict on a skip from each of its boundaries.
+import icons { Icon }
 import ../rules/audit { Check, Method, Verdict }
+import ../rules/players { Access }
 import ../rules/wording
 import ../state/checking { Strip }
 import ../state/document
@@ -73,6 +75,12 @@ view BranchStrip(strip: Strip, scale: F64) {
       >
         <span>{@name}</span>
       </button>
+      if lock_text(strip.access) is some(text) {
+        <small class="lock" class.impossible={strip.access is :impossible} data-tip={text}>
+          <Icon name={icons.lock}/>
+          <span>{text}</span>
+        </small>
+      }
     </div>
     <div class="points">
       for at, check in strip.checks key at {
@@ -89,6 +97,14 @@ view BranchStrip(strip: Strip, scale: F64) {
       }
     </div>
   </div>
+}
+
+fn lock_text(access: Access) -> Text? {
+  match access {
+    :open => none
+    :locked(lock) => "Needs {wording.need_text(document.scene, lock.need)}"
+    :impossible => "No player can take this"
+  }
 }
 
 fn caption(check: Check) -> Text {

@@ -1,0 +1,106 @@
+// Works back from needs to the players who meet them, whatever the cast list says.
+import ./locks { is_locked, is_met, is_met_after }
+import ./net { Net, sums_up }
+import ./scene { Need }
+import ./script { Cue, Lock, Picks, Script, changes_in }
+import ./world { Change, Count, Id, World }
+
+// Some counts of a supply. There's always at least one.
+pub data Range { at_least: Count = 0, less_than: Count? = none }
+  where less_than is none or at_least < (less_than else 0)
+
+pub spec fn Range.includes(self, count: Int) -> Bool {
+  count >= @at_least and if @less_than is some(limit) { count < limit }
+}
+
+// All who have these counts, and these doors, flags and key items on or off. They may have any of
+// the things that aren't listed.
+pub data Players { counts: Map<Id, Range> = Map(), switches: Map<Id, Bool> = Map() }
+
+pub spec fn Players.includes(self, world: World) -> Bool {
+  (every id, range in @counts { range.includes(world.count(id)) })
+    and every id, is_on in @switches { (world.setting(id) == :on) == is_on }
+}
+
+// Those of the players who meet the need once the changes are made, or else those who don't. It's
+// none if that leaves nobody. A thing is only listed if it makes a difference.
+pub fn Players.narrowed(take self, need: Need, since: Net, must_meet: Bool) -> Players? {
+  claim every changes: [Change] {
+    every world: World {
+      if sums_up(since, changes) {
+        (result is some(rest) and rest.includes(world))
+          == ((old self).includes(world) and is_met_after(need, world, changes) == must_meet)
+      }
+    }
+  }
+
+  match need {
+    :switch(it) => {
+      is_on = it.is_on == must_meet
+      last = since.settings.get(it.thing) else return @with_switch(it.thing, is_on)
+      if (last == :on) == is_on { self } else { none }
+    }
+    :at_least(it) => {
+      trade = since.trade(it.supply)
+      if trade.gain >= it.amount {
+        return if must_meet { self } else { none }
+      }
+
+      @with_count(it.supply, it.amount - trade.gain + trade.spend, must_meet)
+    }
+  }
+}
+
+fn Players.with_switch(take self, thing: Id, is_on: Bool) -> Players? {
+  if (@switches.get(thing) else is_on) != is_on { return none }
+  @switches[thing] = is_on
+  self
+}
+
+// Those who have at least `bound` of the supply, or else those who have less.
+fn Players.with_count(take self, supply: Id, bound: Count, has_enough: Bool) -> Players? {
+  range = @counts.get(supply) else Range {}
+  (at_least, less_than) = if has_enough {
+    (max(range.at_least, bound), range.less_than)
+  } else {
+    (range.at_least, some(min(range.less_than else bound, bound)))
+  }
+
+  if less_than is some(limit) and limit <= at_least { return none }
+  @counts[supply] = Range { at_least, less_than }
+  self
+}
+
+// Whether a player who arrives with `start` finds none of these answers locked.
+pub spec fn can_take(cues: [Cue], start: World, picks: Picks) -> Bool {
+  every at, cue in cues {
+    if cue.action is :ask(question) and cue.plays(picks) and picks.get(cue.clip) is some(option) {
+      not is_locked(question, option, start, changes_in(cues[..at], picks))
+    }
+  }
+}
+
+// `locked` has the first need that this player fails, on a branch that some other player can take.
+pub type Access = open | locked(Lock) | impossible
+
+pub fn access_to(script: Script, picks: Picks, start: World) -> Access {
+  claim (result is :open) == can_take(script.cues, start, picks)
+  claim if result is :impossible {
+    every anyone: World { not can_take(script.cues, anyone, picks) }
+  }
+
+  var able = Players {}, since = Net {}, access = Access.open
+  for cue in script.cues {
+    if not cue.plays(picks) { continue }
+    if cue.action is :change(change) { since.add(change) }
+    :ask(question) = cue.action else continue
+    option = picks.get(cue.clip) else continue
+    need = question.need_of(option) else continue
+    able = able.narrowed(need, since, true) else return :impossible
+    if access is :open and not is_met(need, start, since) {
+      access = :locked(Lock { option, need })
+    }
+  }
+
+  access
+}

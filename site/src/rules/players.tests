@@ -1,0 +1,57 @@
+import ./audit { Audit }
+import ./cases {
+  bluff, coin_change, coins, cursed, joke, stairs, toll_gate, trade, turn, two_toll_gate, with_clip,
+}
+import ./compile { compile }
+import ./examples
+import ./fixtures { at_least, having, needing }
+import ./scene { Scene }
+import ./wording
+
+fn accesses(scene: Scene) -> List<Text> {
+  audit = Audit(compile(scene), scene.starting_world())
+  audit.branches.map(branch => match access_to(audit.script, branch.picks, audit.start) {
+    :open => "open"
+    :locked(lock) => wording.need_text(scene, lock.need)
+    :impossible => "impossible"
+  })
+}
+
+test "a branch is locked only for a player who fails one of its needs" {
+  expect accesses(toll_gate(5)) == ["open", "open", "open"]
+  expect accesses(toll_gate(4)) == ["5 Coins", "open", "open"]
+  expect accesses(two_toll_gate(7)) == ["open", "open", "8 Coins"]
+}
+
+test "a need counts the changes on its own branch" {
+  scene = with_clip(two_toll_gate(2), 70, coin_change(6), only_after: bluff)
+  expect accesses(scene) == ["5 Coins", "open", "open"]
+}
+
+test "a lock names the first need that fails" {
+  scene = needing(needing(examples.vault(), joke, having(5, true)), trade, having(cursed, true))
+  expect accesses(scene) == ["Moon opal held", "Moon opal held", "Cursed set", "open"]
+}
+
+test "no player can take a branch that the scene itself locks, even after an earlier lock" {
+  scene = needing(examples.vault(), trade, having(stairs, true))
+  expect accesses(scene) == ["impossible", "open", "impossible", "open"]
+  expect accesses(needing(scene, joke, having(cursed, true)))
+    == ["impossible", "Cursed set", "impossible", "open"]
+}
+
+test "no player can meet two opposite needs, unless the thing changes in between" {
+  scene =
+    needing(needing(examples.vault(), joke, having(cursed, false)), trade, having(cursed, true))
+  expect accesses(scene) == ["impossible", "open", "Cursed set", "open"]
+  expect accesses(with_clip(scene, 50, turn(cursed, true))) == ["open", "open", "open", "open"]
+}
+
+test "some player has enough of a supply, however much the scene takes first" {
+  scene = with_clip(
+    needing(toll_gate(9999), cases.pay, at_least(9999, supply: coins)),
+    0,
+    coin_change(-9999),
+  )
+  expect accesses(scene) == ["9999 Coins", "open", "open"]
+}
