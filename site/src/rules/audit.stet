@@ -129,16 +129,12 @@ pub fn Audit.compare(self, played: Size, picks: Picks, method: Method) -> Compar
   }
 
   // It never takes an answer that would have been locked had the player watched.
-  claim every at in played..@script.cues.size {
-    if @script.cues[at].action is :ask(question) {
-      result.list.picks.get(@script.cues[at].clip) is some(option)
+  claim every at, cue in @script.cues {
+    if at >= played and cue.action is :ask(question) and cue.plays(result.list.picks) {
+      before = changes_in(@script.cues[..at], result.list.picks)
+      result.list.picks.get(cue.clip) is some(option)
         and question.options.has(option)
-        and not is_locked(
-          question,
-          option,
-          @start,
-          changes_in(@script.cues[..at], result.list.picks),
-        )
+        and not is_locked(question, option, @start, before)
     }
   }
 

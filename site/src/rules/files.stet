@@ -4,15 +4,16 @@ import unicode
 import ./audit { Audit, Boundary, boundaries, duration }
 import ./branches { settle_picks }
 import ./compile { flaw_in }
-import ./locks { skip_picks }
+import ./locks { is_skips_way, keeps_answers }
 import ./net { Net, sums_up }
+import ./outcomes { Outcome, outcomes }
+import ./players { Players }
 import ./report { makes, overrides_of }
 import ./scene { Override, Scene, Thing }
-import ./script { Picks, changes_in, is_in_force, still_held }
-import ./skipping { skip_list }
+import ./script { Cue, Picks, Script, changes_in, is_in_force, still_held }
 import ./staging { ms_per_tick }
 import ./wording
-import ./world { Change, Count, Id, Setting, Spot, count_after, last_setting }
+import ./world { Change, Count, Id, Setting, Spot, World, count_after, last_setting }
 
 pub data Unreadable { reason: Text }
 
@@ -68,12 +69,49 @@ spec fn has_effect_of(step: Step?, thing: Thing, changes: [Change]) -> Bool {
   }
 }
 
+// Whether the steps do just what the unseen cues would for a player who has `now`, with the answers
+// that their skip should take. No thing has two steps.
+spec fn finishes(apply: [Step], scene: Scene, unseen: [Cue], picks: Picks, now: World) -> Bool {
+  apply.all_distinct(step => step.id) and any taken: Picks {
+    keeps_answers(unseen, picks, taken)
+      and is_skips_way(unseen, 0, now, Picks(), taken)
+      and every thing in scene.things {
+        has_effect_of(apply.first_where(it => it.id == thing.id), thing, changes_in(unseen, taken))
+      }
+  }
+}
+
+// Only the fields that apply are written.
+data Test { id: Id, name: Text, is_on: Bool? = none, at_least: Int? = none, less_than: Int? = none }
+
+Test is Json { is_on as "is" }
+
+spec fn passes(when: [Test], now: World) -> Bool {
+  every test in when {
+    (if test.is_on is some(is_on) { (now.setting(test.id) == :on) == is_on })
+      and (if test.at_least is some(least) { now.count(test.id) >= least })
+      and (if test.less_than is some(limit) { now.count(test.id) < limit })
+  }
+}
+
+data Ending is Json { when: List<Test>, ends_as: List<Named>, apply: List<Step> }
+
+// It has `ends_as` and `apply` if every player's skip goes the same way, and otherwise `outcomes`.
 data SkipPoint is Json {
   from_ms: Int,
   waiting_at: Named?,
-  ends_as: List<Named>,
-  apply: List<Step>,
+  ends_as: List<Named>? = none,
+  apply: List<Step>? = none,
+  outcomes: List<Ending>? = none,
   undo: List<Override>,
+}
+
+spec fn SkipPoint.endings(self) -> [Ending] {
+  match (@outcomes, @ends_as, @apply) {
+    (some(outcomes), none, none) => outcomes
+    (none, some(ends_as), some(apply)) => [Ending { when: [], ends_as, apply }]
+    else => []
+  }
 }
 
 data BranchPlan is Json {
@@ -116,26 +154,27 @@ fn branch_plan(scene: Scene, audit: Audit, picks: Picks) -> BranchPlan {
     answers: answers(scene, picks),
     ends_at_ms: duration(audit.script, picks) * ms_per_tick,
     undo_at_end: overrides_of(scene, still_held(audit.script.cues, picks)),
-    skip_points: boundaries(audit.script, picks).map(at => skip_point(scene, audit, picks, at)),
+    skip_points: boundaries(audit.script, picks)
+      .map(at => skip_point(scene, audit.script, picks, at)),
   }
 }
 
-fn skip_point(scene: Scene, audit: Audit, picks: Picks, at: Boundary) -> SkipPoint {
-  require at.played <= audit.script.cues.size
+fn skip_point(scene: Scene, script: Script, picks: Picks, at: Boundary) -> SkipPoint {
+  require at.played <= script.cues.size
 
-  spec seen = audit.script.cues[..at.played]
-  spec taken = skip_list(
-    audit.script,
-    at.played,
-    picks,
-    skip_picks(audit.script, at.played, audit.start, picks, audit.answers),
-  ).picks
-  spec unplayed = changes_in(audit.script.cues[at.played..], taken)
+  spec seen = script.cues[..at.played]
+  spec unseen = script.cues[at.played..]
 
-  // The steps do just what the cues that haven't played would, and no thing has two of them.
+  // Whatever a player has as they skip, exactly one ending passes all its tests, and it's right.
+  claim every now: World {
+    result.endings().count(ending => passes(ending.when, now)) == 1
+  }
+
   claim if scene.things.all_distinct(thing => thing.id) {
-    result.apply.all_distinct(step => step.id) and every thing in scene.things {
-      has_effect_of(result.apply.first_where(step => step.id == thing.id), thing, unplayed)
+    every now: World {
+      every ending in result.endings() {
+        if passes(ending.when, now) { finishes(ending.apply, scene, unseen, picks, now) }
+      }
     }
   }
 
@@ -145,19 +184,42 @@ fn skip_point(scene: Scene, audit: Audit, picks: Picks, at: Boundary) -> SkipPoi
     }
   }
 
-  list = skip_list(
-    audit.script,
-    at.played,
-    picks,
-    skip_picks(audit.script, at.played, audit.start, picks, audit.answers),
-  )
-  SkipPoint {
+  point = SkipPoint {
     from_ms: at.time * ms_per_tick,
     waiting_at: at.waiting_at.map(id => Named { id, name: wording.label_of(scene, id) }),
-    ends_as: answers(scene, settle_picks(audit.script, list.picks)),
-    apply: steps(scene, list.changes),
-    undo: overrides_of(scene, list.undo),
+    undo: overrides_of(scene, still_held(script.cues[..at.played], picks)),
   }
+
+  endings = outcomes(script, at.played, picks).map(outcome => ending_of(scene, script, outcome))
+  if endings is [only] {
+    return SkipPoint { ..point, ends_as: only.ends_as, apply: only.apply }
+  }
+
+  SkipPoint { ..point, outcomes: endings }
+}
+
+fn ending_of(scene: Scene, script: Script, outcome: Outcome) -> Ending {
+  Ending {
+    when: tests(scene, outcome.when),
+    ends_as: answers(scene, settle_picks(script, outcome.picks)),
+    apply: steps(scene, outcome.changes),
+  }
+}
+
+// They're in the cast's order, as the steps are.
+fn tests(scene: Scene, players: Players) -> List<Test> {
+  claim every now: World { passes(result, now) == players.includes(now) }
+
+  counts = players.counts.map((id, range) => Test {
+    id,
+    name: wording.name_of(scene, id),
+    at_least: if range.at_least > 0 { range.at_least } else { none },
+    less_than: range.less_than,
+  })
+
+  switches =
+    players.switches.map((id, is_on) => Test { id, name: wording.name_of(scene, id), is_on })
+  (counts + switches).sorted_by(test => scene.things.find_where(it => it.id == test.id) else 0)
 }
 
 fn answers(scene: Scene, picks: Picks) -> List<Named> {

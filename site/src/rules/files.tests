@@ -1,3 +1,6 @@
+import ./cases {
+  bluff, coin_change, eight_coins, stairs, trade, two_toll_gate, with_clip, with_default,
+}
 import ./compile { compile }
 import ./examples
 import ./fixtures {
@@ -64,21 +67,23 @@ test "the skip lists follow the default until the choice, and the player after i
   points = plan.branches[1].skip_points
   expect plan.branches[1].answers == [Named { id: refuse, name: "Refuse" }]
   expect points.map(point => point.from_ms) == [0, 1000, 2000, 2000, 4000, 5000]
-  expect points.map(point => point.ends_as[0].id) == [pay, pay, pay, refuse, refuse, refuse]
+  expect points.map(point => (point.ends_as else [])[0].id)
+    == [pay, pay, pay, refuse, refuse, refuse]
   expect points.map(point => point.undo.size) == [1, 1, 1, 1, 1, 0]
   expect points[2].waiting_at == Named { id: toll, name: "Pay?" }
-  expect points[0].apply == [
+  expect (points[0].apply else []) == [
     Step { id: 1, name: "Hero", place: Spot { column: 4, row: 0 } },
     Step { id: 2, name: "Door", set: true },
     Step { id: 3, name: "Key", set: true },
     Step { id: 4, name: "Coins", take_up_to: 1, give: 0 },
   ]
-  expect points[3].apply == [Step { id: 2, name: "Door", set: true }]
+  expect (points[3].apply else []) == [Step { id: 2, name: "Door", set: true }]
 }
 
 test "a door that closes and an item that's taken are written as off" {
   plan = json.decode<Plan>(skip_lists(examples.vault()) else "")
-  switches = plan.branches[0].skip_points[0].apply.filter_map(step => (step.name, try step.set))
+  switches =
+    (plan.branches[0].skip_points[0].apply else []).filter_map(step => (step.name, try step.set))
   expect switches
     == [("Vault door", true), ("Stairs", false), ("Moon opal", true), ("Old sword", false)]
 }
@@ -123,4 +128,66 @@ test "the kinds to undo at the end come once each, in the same order as a skip's
   clips =
     List.filled_by(5, n => Clip { id: 10 + n, start: n, event: :hold(until_the_end(kinds[n])) })
   expect endings(scene_of(clips)) == [(1400, [:controls, :camera, :bars, :lights])]
+}
+
+fn point_at(scene: Scene, branch: Size, ms: Int) -> SkipPoint {
+  points = json.decode<Plan>(skip_lists(scene) else "").branches[branch].skip_points
+  points.first_where(it => it.from_ms == ms and it.waiting_at is none) else panic("it's a boundary")
+}
+
+fn names(answers: [Named]) -> Text { answers.map(it => it.name).join(", ") }
+
+// Each outcome's answers, and its tests as they're written.
+fn ways(point: SkipPoint) -> List<(Text, Text)> {
+  expect point.ends_as is none and point.apply is none
+  (point.outcomes else []).map(it => (names(it.ends_as), json.encode(it.when)))
+}
+
+fn on_coins(bounds: Str) -> Text { `[{"id":7,"name":"Coins",` + bounds + "}]" }
+
+test "a skip point has an outcome for each way that some player's skip goes" {
+  scene = with_default(two_toll_gate(each(0, 12)), eight_coins)
+  expect ways(point_at(scene, each(0, 1, 2), 0))
+    == [("Pay the toll", on_coins(`"at_least":5`)), ("Bluff, A favor", on_coins(`"less_than":5`))]
+}
+
+test "an outcome's tests are on what the player has as they skip, before any later gift" {
+  gate = with_default(two_toll_gate(12), eight_coins)
+  scene = with_clip(gate, 70, coin_change(6), only_after: bluff)
+  first = point_at(scene, 0, 0)
+  expect ways(first) == [
+    ("Pay the toll", on_coins(`"at_least":5`)),
+    ("Bluff, A favor", on_coins(`"less_than":2`)),
+    ("Bluff, Eight coins", on_coins(`"at_least":2,"less_than":5`)),
+  ]
+  expect (first.outcomes else [])[2].apply.has(Step {
+    id: 7,
+    name: "Coins",
+    take_up_to: 2,
+    give: 0,
+  })
+
+  branch = each(1, 2)
+  expect ways(point_at(scene, branch, 7000)) == [
+    ("Bluff, A favor", on_coins(`"less_than":8`)),
+    ("Bluff, Eight coins", on_coins(`"at_least":8`)),
+  ]
+  last = point_at(scene, branch, 10800)
+  expect last.outcomes is none and last.apply is not none
+  expect names(last.ends_as else []) == ["Bluff, A favor", "Bluff, Eight coins"][branch - 1]
+}
+
+test "a thing that the skip itself sets decides nothing, until that has played" {
+  scene = needing(examples.vault(), trade, having(stairs, true))
+  first = point_at(scene, 0, 0)
+  expect first.outcomes is none and names(first.ends_as else []) == "Joke, Grab the opal"
+  expect ways(point_at(scene, 0, 1200)) == [
+    ("Joke, Trade", `[{"id":4,"name":"Stairs","is":true}]`),
+    ("Joke, Grab the opal", `[{"id":4,"name":"Stairs","is":false}]`),
+  ]
+}
+
+test "a need on an answer that isn't the default decides nothing" {
+  expect skip_lists(needing(toll_scene(default: refuse), pay, at_least(3)))
+    == skip_lists(toll_scene(default: refuse))
 }

@@ -59,8 +59,8 @@ pub spec fn skip_answer(question: Question, given: Id?, start: World, changes: [
   if is_locked(question, wanted, start, changes) { question.fallback } else { wanted }
 }
 
-// Whether `taken` has a skip's answer to each choice after the first `played` cues. Each is judged
-// from all that would have played by then, and not from the moment of the skip.
+// Whether `taken` has a skip's answer to each choice that it reaches after `played` cues. Each is
+// judged from all that would have played by then, and not from the moment of the skip.
 pub spec fn is_skips_way(
   cues: [Cue],
   played: Size,
@@ -69,10 +69,16 @@ pub spec fn is_skips_way(
   taken: Picks,
 ) -> Bool {
   every at, cue in cues {
-    if at >= played and cue.action is :ask(question) {
+    if at >= played and cue.action is :ask(question) and cue.plays(taken) {
       taken.get(cue.clip)
         == skip_answer(question, given.get(cue.clip), start, changes_in(cues[..at], taken))
     }
+  }
+}
+
+pub spec fn keeps_answers(unseen: [Cue], picks: Picks, taken: Picks) -> Bool {
+  every choice: Id {
+    if not is_asked(unseen, choice) { taken.get(choice) == picks.get(choice) }
   }
 }
 
@@ -83,15 +89,13 @@ pub fn skip_picks(script: Script, played: Size, start: World, picks: Picks, give
 
   spec cues = script.cues
 
-  claim every choice: Id {
-    if not is_asked(cues[played..], choice) { result.get(choice) == picks.get(choice) }
-  }
-
+  claim keeps_answers(cues[played..], picks, result)
   claim is_skips_way(cues, played, start, given, result)
 
   var taken = picks, since = Net {}
   for at, cue in script.cues {
-    if cue.action is :change(change) and cue.plays(taken) { since.add(change) }
+    if not cue.plays(taken) { continue }
+    if cue.action is :change(change) { since.add(change) }
     if cue.action is :ask(question) and at >= played {
       wanted = question.default else given.get(cue.clip) else question.fallback
       is_shut = question.need_of(wanted) is some(need) and not is_met(need, start, since)
