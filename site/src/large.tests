@@ -1,9 +1,10 @@
 // The largest scene that the page accepts.
 import test_tabs { css, open_tab, wait }
+import ./rules/cases { six_flag_scene }
 import ./rules/files { write_scene }
 import ./rules/fixtures { key, question, scene_of, transfer, turn_on, walk_to }
 import ./rules/scene { Clip, Scene }
-import ./views/reading { belongings, tally }
+import ./views/reading { belongings, import_text, pick, tally, verdict }
 
 fn largest_scene() -> Scene {
   choices = List.filled_by(6, n => Clip {
@@ -38,4 +39,19 @@ test "the largest scene is checked in full, and can be edited and skipped" with 
   tab.type("The player has", "3")
   tab.click("Skip now")
   expect belongings(tab) == ["150 Coins"]
+}
+
+test "a scene with too many lists to export says so, and can be edited and skipped" with test_tabs {
+  set_time_limit(120s)
+  tab = open_tab("/")
+  import_text(tab, write_scene(six_flag_scene(3)))
+  pick(tab, "Export", "Skip lists, for your game")
+  expect tab.has_text(css(".toasts"), "more than 40,000 skip lists") and tab.downloads().is_empty()
+
+  tab.click("Edit Flag 2")
+  tab.click("Already set")
+  tab.click("Skip now")
+  expect tab.texts(css(".choices small")).map(text => text.contains("fallback"))
+    == [true, false, true, true, true, true]
+  expect belongings(tab) == ["Flag 2"] and verdict(tab) == "Same as watching"
 }

@@ -123,13 +123,32 @@ data BranchPlan is Json {
 
 data Plan is Json { scene: Text, branches: List<BranchPlan> }
 
-// Returns none while a choice needs a default, since some of the lists would then be guesses.
-pub fn write_skip_lists(scene: Scene, audit: Audit) -> Text? {
-  claim (result is not none) == audit.missing.is_empty()
+// A scene with no needs has at most 64 branches of 601 points, so it's always within this.
+pub const max_lists = 40_000
 
-  if not audit.missing.is_empty() { return none }
+// While a choice needs a default, some of the lists would be guesses.
+pub type Refusal = needs_default(choice: Id) | too_many_lists
+
+pub fn write_skip_lists(scene: Scene, audit: Audit, most_lists: Int = max_lists) -> Text {
+  claim succeeds == (audit.missing.is_empty() and not has_more_lists_than(audit, most_lists))
+
+  if audit.missing.keys().first() is some(choice) { fail Refusal.needs_default(choice) }
+  if has_more_lists_than(audit, most_lists) { fail Refusal.too_many_lists }
   branches = audit.branches.map(branch => branch_plan(scene, audit, branch.picks))
   json.pretty(json.encode(Plan { scene: wording.title(scene), branches }))
+}
+
+// A scene can have millions, so this stops counting once it's past the limit.
+fn has_more_lists_than(audit: Audit, limit: Int) -> Bool {
+  var count = 0
+  for branch in audit.branches {
+    for at in boundaries(audit.script, branch.picks) {
+      count += outcomes(audit.script, at.played, branch.picks).size
+      if count > limit { return true }
+    }
+  }
+
+  false
 }
 
 fn branch_plan(scene: Scene, audit: Audit, picks: Picks) -> BranchPlan {

@@ -1,5 +1,6 @@
 import ./cases {
-  bluff, coin_change, eight_coins, stairs, trade, two_toll_gate, with_clip, with_default,
+  bluff, coin_change, eight_coins, six_flag_scene, stairs, trade, two_toll_gate, with_clip,
+  with_default,
 }
 import ./compile { compile }
 import ./examples
@@ -9,8 +10,8 @@ import ./fixtures {
 import ./random_scenes { Recipe, scene_from }
 import ./scene { Clip, Hold, Line }
 
-fn skip_lists(scene: Scene) -> Text? {
-  write_skip_lists(scene, Audit(compile(scene), scene.starting_world()))
+fn skip_lists(scene: Scene, most_lists: Int = max_lists) -> Text {
+  write_skip_lists(scene, Audit(compile(scene), scene.starting_world()), most_lists: most_lists)
 }
 
 fn refusal_of(text: Str) -> Text {
@@ -59,11 +60,11 @@ expect file_stem(Scene { ..toll_scene(), title: " Café: Act 2/3 " }) == "café-
 expect file_stem(Scene { ..toll_scene(), title: "?" }) == "scene"
 
 test "there are no skip lists while a choice needs a default" {
-  expect skip_lists(toll_scene()) is none
+  expect skip_lists(toll_scene()) fails Refusal.needs_default(_)
 }
 
 test "the skip lists follow the default until the choice, and the player after it" {
-  plan = json.decode<Plan>(skip_lists(toll_scene(default: pay)) else "")
+  plan = json.decode<Plan>(skip_lists(toll_scene(default: pay)))
   points = plan.branches[1].skip_points
   expect plan.branches[1].answers == [Named { id: refuse, name: "Refuse" }]
   expect points.map(point => point.from_ms) == [0, 1000, 2000, 2000, 4000, 5000]
@@ -81,7 +82,7 @@ test "the skip lists follow the default until the choice, and the player after i
 }
 
 test "a door that closes and an item that's taken are written as off" {
-  plan = json.decode<Plan>(skip_lists(examples.vault()) else "")
+  plan = json.decode<Plan>(skip_lists(examples.vault()))
   switches =
     (plan.branches[0].skip_points[0].apply else []).filter_map(step => (step.name, try step.set))
   expect switches
@@ -89,7 +90,7 @@ test "a door that closes and an item that's taken are written as off" {
 }
 
 fn endings(scene: Scene) -> List<(Int, List<Override>)> {
-  plan = json.decode<Plan>(skip_lists(scene) else "")
+  plan = json.decode<Plan>(skip_lists(scene))
   plan.branches.map(branch => (branch.ends_at_ms, branch.undo_at_end))
 }
 
@@ -131,7 +132,7 @@ test "the kinds to undo at the end come once each, in the same order as a skip's
 }
 
 fn point_at(scene: Scene, branch: Size, ms: Int) -> SkipPoint {
-  points = json.decode<Plan>(skip_lists(scene) else "").branches[branch].skip_points
+  points = json.decode<Plan>(skip_lists(scene)).branches[branch].skip_points
   points.first_where(it => it.from_ms == ms and it.waiting_at is none) else panic("it's a boundary")
 }
 
@@ -190,4 +191,23 @@ test "a thing that the skip itself sets decides nothing, until that has played" 
 test "a need on an answer that isn't the default decides nothing" {
   expect skip_lists(needing(toll_scene(default: refuse), pay, at_least(3)))
     == skip_lists(toll_scene(default: refuse))
+}
+
+fn list_count(skip_lists: Str) -> Int { skip_lists.split_text(`"apply":`).list().size - 1 }
+
+test "a file can have just as many lists as the limit, and not one more" {
+  scene = with_default(two_toll_gate(12), eight_coins)
+  count = list_count(skip_lists(scene))
+  expect list_count(skip_lists(scene, most_lists: count)) == count
+  expect skip_lists(scene, most_lists: count - 1) fails Refusal.too_many_lists
+}
+
+test "six defaults that each need a flag make 32,576 lists, and one more line makes too many" {
+  set_time_limit(120s)
+  expect list_count(skip_lists(six_flag_scene(2))) == 32_576
+
+  scene = six_flag_scene(3)
+  expect skip_lists(scene) fails Refusal.too_many_lists
+  audit = Audit(compile(scene), scene.starting_world())
+  expect has_more_lists_than(audit, 40_767) and not has_more_lists_than(audit, 40_768)
 }

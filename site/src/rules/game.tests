@@ -146,7 +146,7 @@ fn exportable(take scene: Scene) -> Scene {
 }
 
 fn exported(scene: Scene) -> Text {
-  write_skip_lists(scene, Audit(compile(scene), scene.starting_world())) else ""
+  write_skip_lists(scene, Audit(compile(scene), scene.starting_world()))
 }
 
 pub fn expect_every_skip_to_match(scene: Scene, skip_lists: Str, start: World) {

@@ -70,15 +70,27 @@ fn refuse(reason: Str) {
 pub fn download_scene() { download(files.write_scene(document.scene), "scene") }
 
 pub fn download_skip_lists() {
-  if files.write_skip_lists(document.scene, document.audit) is some(text) {
-    return download(text, "skips")
+  text = files.write_skip_lists(document.scene, document.audit) catch refusal {
+    return explain(refusal)
   }
 
-  toasts.show(
-    "This choice needs a default first, or its skip lists would be guesses.",
-    kind: :warning,
-  )
-  selection.select_clip(document.audit.missing.keys().first() else return)
+  download(text, "skips")
+}
+
+fn explain(refusal: files.Refusal) {
+  match refusal {
+    :needs_default(choice) => {
+      toasts.show(
+        "This choice needs a default first, or its skip lists would be guesses.",
+        kind: :warning,
+      )
+      selection.select_clip(choice)
+    }
+    :too_many_lists => toasts.show(
+      "This scene has more than {files.max_lists.with_commas()} skip lists, which is too many to export. Each default with a need adds lists to the skip points before it, so use fewer such needs, or fewer clips before them.",
+      kind: :warning,
+    )
+  }
 }
 
 // Each scene has a line of its own.
