@@ -2,13 +2,14 @@
 // says to. It has its own types for that file, so it also notices a field that's renamed.
 import json { Json }
 import ./audit { Audit }
+import ./cases { bluff, coin_change, eight_coins, two_toll_gate, with_clip, with_default }
 import ./compile { compile }
 import ./editing
 import ./examples
 import ./files { write_skip_lists }
 import ./model { every_answer_sheet }
 import ./random_scenes { Few, Recipe, scene_from }
-import ./scene { Clip, Scene, Thing }
+import ./scene { Choice, Clip, Scene, Thing }
 import ./world { Id, Spot, World }
 
 data Named is Json { id: Id, name: Text }
@@ -23,11 +24,17 @@ data Step is Json {
   place: Place? = none,
 }
 
+data Test { id: Id, name: Text, is_on: Bool? = none, at_least: Int? = none, less_than: Int? = none }
+Test is Json { is_on as "is" }
+
+data Outcome is Json { when: List<Test>, ends_as: List<Named>, apply: List<Step> }
+
 data Point is Json {
   from_ms: Int,
   waiting_at: Named?,
-  ends_as: List<Named>,
-  apply: List<Step>,
+  ends_as: List<Named>? = none,
+  apply: List<Step>? = none,
+  outcomes: List<Outcome>? = none,
   undo: List<Text>,
 }
 
@@ -49,7 +56,7 @@ pub data Game {
   holds: List<Clip> = [],
 }
 
-// Every moment of one showing. A choice takes its `wanted` option, or its default, or its first.
+// Every moment of one showing. A choice takes its `wanted` option, or else what a skip should.
 pub fn watch(scene: Scene, start: World, wanted: [Id]) -> List<Game> {
   var game = Game { world: start }, moments = List<Game>()
   last_tick = scene.clips.map(clip => clip.start + clip.length).max() else 0
@@ -64,7 +71,7 @@ pub fn watch(scene: Scene, start: World, wanted: [Id]) -> List<Game> {
       if clip.start != tick or not game.plays(clip) { continue }
       moments.push(Game { ..game, waiting_at: clip.id })
       picked = choice.options.first_where(option => wanted.has(option.id))?.id
-      game.answers.push(picked else choice.default else choice.options[0].id)
+      game.answers.push(picked else game.answer_to(choice))
     }
 
     for clip in scene.clips {
@@ -78,6 +85,18 @@ pub fn watch(scene: Scene, start: World, wanted: [Id]) -> List<Game> {
 }
 
 fn Game.plays(self, clip: Clip) -> Bool { @answers.has(clip.only_after else return true) }
+
+fn Game.answer_to(self, choice: Choice) -> Id {
+  first_free = choice.options.filter(option => option.need is none)[0].id
+  default = choice.options.first_where(option => choice.default == option.id) else return first_free
+  is_met = match default.need {
+    none => true
+    some(:switch(it)) => (@world.settings[it.thing] == :on) == it.is_on
+    some(:at_least(it)) => @world.counts[it.supply] >= it.amount
+  }
+
+  if is_met { default.id } else { choice.fallback else first_free }
+}
 
 fn Game.begin(edit self, clip: Clip) {
   match clip.event {
@@ -106,9 +125,27 @@ fn Game.overrides(self) -> Set<Text> {
   }))
 }
 
-fn Game.skipped_by(self, point: Point) -> World {
+fn Game.passes(self, test: Test) -> Bool {
+  if test.is_on is some(is_on) { return (@world.settings[test.id] == :on) == is_on }
+  count = @world.counts[test.id]
+  count >= (test.at_least else 0) and count < (test.less_than else Int.max_value())
+}
+
+fn Game.outcome_at(self, point: Point) -> Outcome {
+  match (point.outcomes, point.ends_as, point.apply) {
+    (none, some(ends_as), some(apply)) => Outcome { when: [], ends_as, apply }
+    (some(outcomes), none, none) => {
+      passed = outcomes.filter(it => it.when.all(test => @passes(test)))
+      expect passed.size == 1
+      passed[0]
+    }
+    else => panic("a point has outcomes, or else ends_as and apply")
+  }
+}
+
+fn Game.skipped_by(self, outcome: Outcome) -> World {
   var world = @world
-  for step in point.apply {
+  for step in outcome.apply {
     if step.take_up_to is some(most) { world.counts[step.id] -= min(most, world.counts[step.id]) }
     if step.give is some(count) { world.counts[step.id] += count }
     if step.set is some(is_on) {
@@ -160,8 +197,9 @@ pub fn expect_every_skip_to_match(scene: Scene, skip_lists: Str, start: World) {
 
       (points, watched) = (points_for(game, file), endings[game.answers])
       expect not points.is_empty() and points.all(point => point == points[0])
-      expect ids(points[0].ends_as) == watched.answers
-      expect game.skipped_by(points[0]) == watched.world
+      outcome = game.outcome_at(points[0])
+      expect ids(outcome.ends_as) == watched.answers
+      expect game.skipped_by(outcome) == watched.world
       expect points[0].undo.sorted() == game.overrides().keys().sorted()
     }
   }
@@ -209,4 +247,35 @@ test "exported lists end a random scene as watching does, whatever the player br
   skip_lists = exported(scene)
   expect_every_skip_to_match(scene, skip_lists, scene.starting_world())
   expect_every_skip_to_match(scene, skip_lists, arrival.starting_world())
+}
+
+// Whether some players pass the test and others don't.
+fn Test.decides(self) -> Bool {
+  if @is_on is not none { return @at_least is none and @less_than is none }
+  (@at_least else @less_than) is not none
+    and @at_least != 0
+    and (@at_least else 0) < (@less_than else Int.max_value())
+}
+
+test "outcomes come in the strips' order, and have one test for each thing that decides them" (
+  recipe: Recipe,
+) {
+  set_time_limit(120s)
+  file = json.decode_strict<SkipFile>(exported(exportable(scene_from(recipe))))
+  strips = file.branches.map(route => route.answers)
+  for point in file.branches.flat_map(route => route.skip_points) {
+    outcomes = point.outcomes else continue
+    ways = outcomes.map(outcome => outcome.ends_as)
+    expect ways.size > 1 and ways == strips.filter(strip => ways.has(strip))
+    for outcome in outcomes {
+      expect outcome.when.all(test => test.decides())
+      expect Set.of(outcome.when.map(test => test.id)).size == outcome.when.size
+    }
+  }
+}
+
+test "a game skips the gate by its exported lists as watching does, with any number of coins" {
+  scene =
+    with_clip(with_default(two_toll_gate(0), eight_coins), 70, coin_change(6), only_after: bluff)
+  expect_every_skip_to_match(scene, exported(scene), two_toll_gate(each(0..10)).starting_world())
 }

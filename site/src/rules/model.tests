@@ -2,9 +2,11 @@
 import ./audit { Audit, Boundary, boundaries }
 import ./branches { with_pick }
 import ./compile { compile }
+import ./locks { locks_at }
+import ./players { Access, access_to }
 import ./random_scenes { Recipe, scene_from }
 import ./scene { Clip, Scene, Thing, max_amount }
-import ./script { Picks, State }
+import ./script { Lock, Picks, State }
 import ./world { Id, Spot, World }
 
 fn model_plays(scene: Scene, clip: Clip, picks: Picks) -> Bool {
@@ -13,11 +15,14 @@ fn model_plays(scene: Scene, clip: Clip, picks: Picks) -> Bool {
   picks.get(choice.id) == option and model_plays(scene, choice, picks)
 }
 
-// Goes through the scene a tick at a time.
 fn model_ending(scene: Scene, picks: Picks) -> World {
+  model_world_before(scene, picks, (scene.clips.map(clip => clip.end()).max() else 0) + 1)
+}
+
+// Goes through the scene a tick at a time.
+fn model_world_before(scene: Scene, picks: Picks, time: Int) -> World {
   var world = scene.starting_world()
-  last_tick = scene.clips.map(clip => clip.end()).max() else 0
-  for tick in 0..=last_tick {
+  for tick in 0..time {
     for clip in scene.clips {
       if clip.end() != tick or not model_plays(scene, clip, picks) { continue }
       match clip.event {
@@ -33,6 +38,28 @@ fn model_ending(scene: Scene, picks: Picks) -> World {
   }
 
   world
+}
+
+fn model_locks(scene: Scene, picks: Picks, choice: Clip) -> List<Lock> {
+  if choice.options().all(option => option.need is none) { return [] }
+  world = model_world_before(scene, picks, choice.start)
+  choice.options().filter_map(option => {
+    need = try option.need
+    is_met = match need {
+      :switch(it) => world.settings[it.thing] == if it.is_on { :on } else { :off }
+      :at_least(it) => world.counts[it.supply] >= it.amount
+    }
+
+    if is_met { none } else { Lock { option: option.id, need } }
+  })
+}
+
+fn is_shut(scene: Scene, picks: Picks, choice: Clip, option: Id) -> Bool {
+  model_locks(scene, picks, choice).any(lock => lock.option == option)
+}
+
+fn first_free(choice: Clip) -> Id {
+  choice.options().first_where(option => option.need is none)?.id else panic("the scene compiled")
 }
 
 // A clip that starts on the same tick as a choice waits for its answer.
@@ -63,12 +90,14 @@ fn reached(scene: Scene, sheet: Picks) -> Picks {
   Map.of(asked, choice => (choice.id, sheet[choice.id]))
 }
 
-// The player keeps the answers that they've given, and a default overrides any other.
+// The player keeps the answers that they've given, and a default or its fallback overrides any
+// other.
 fn with_defaults(scene: Scene, take sheet: Picks, at: Boundary) -> Picks {
   for clip in scene.choices() {
     is_to_come = clip.start > at.time or (clip.start == at.time and is_waiting_for(scene, clip, at))
     if is_to_come and clip.event is :choice(it) and it.default is some(default) {
-      sheet[clip.id] = default
+      fallback = it.fallback else first_free(clip)
+      sheet[clip.id] = if is_shut(scene, sheet, clip, default) { fallback } else { default }
     }
   }
 
@@ -97,6 +126,14 @@ test "a skip that doesn't stop to ask ends as the model does, whatever it had to
       comparison = audit.compare(at.played, sheet, :list)
       expect comparison.verdict() != :differs
       expect comparison.list.undo.sorted() == model_held(scene, sheet, at)
+      for choice in scene.choices() {
+        is_to_come = choice.start > at.time or is_waiting_for(scene, choice, at)
+        taken = comparison.list.picks
+        if is_to_come and model_plays(scene, choice, taken) {
+          expect not is_shut(scene, taken, choice, taken[choice.id])
+        }
+      }
+
       if comparison.stop is none {
         expect comparison.skipped
           == State { world: model_ending(scene, with_defaults(scene, sheet, at)) }
@@ -111,18 +148,25 @@ test "a skip asks each marked choice on its way, and ends as the model does with
   set_time_limit(120s)
   scene = scene_from(recipe)
   audit = Audit(compile(scene), scene.starting_world())
-  for sheet in every_answer_sheet(scene) {
-    var answers = Picks()
+  before_it_all = Boundary { time: -1, played: 0 }
+  for wanted in every_answer_sheet(scene) {
+    var answers = Picks(), sheet = wanted
     while audit.with_answers(answers).compare(0, Picks(), :list).stop is some(choice) {
       expect audit.missing.has(choice) and not answers.has(choice)
       answers[choice] = sheet[choice]
+
+      // A locked answer gets the skip no further, so the player has to pick another.
+      clip = scene.clip(choice) else panic("a skip stops at a choice")
+      if is_shut(scene, with_defaults(scene, sheet, before_it_all), clip, sheet[choice]) {
+        expect audit.with_answers(answers).compare(0, Picks(), :list).stop == choice
+        sheet[choice] = first_free(clip)
+        answers[choice] = sheet[choice]
+      }
     }
 
     comparison = audit.with_answers(answers).compare(0, Picks(), :list)
     on_the_way = reached(scene, comparison.list.picks).filter((id, _) => audit.missing.has(id))
     expect answers.keys() == on_the_way.keys() and answers == on_the_way
-
-    before_it_all = Boundary { time: -1, played: 0 }
     expect comparison.skipped.world
       == model_ending(scene, with_defaults(scene, sheet, before_it_all))
   }
@@ -137,7 +181,21 @@ fn model_endings(scene: Scene, picks: Picks) -> List<World> {
   })
 }
 
-test "a choice is marked just when changing that answer alone can change some player's ending" (
+fn is_under(scene: Scene, clip: Clip, choice: Id) -> Bool {
+  parent = scene.choice_with(clip.only_after else return false) else panic("the scene compiled")
+  parent.id == choice or is_under(scene, parent, choice)
+}
+
+fn model_sways(scene: Scene, choice: Id) -> Bool {
+  changes = scene.clips.filter(clip => clip.event is :switch(_) | :transfer(_))
+  changes.any(
+    clip => is_under(scene, clip, choice) and scene.choices().any(later => {
+      later.start > clip.start and later.options().any(it => it.need?.subject() == clip.subject())
+    })
+  )
+}
+
+test "a choice is marked just when its answer can change some player's ending or a later need" (
   recipe: Recipe,
 ) {
   set_time_limit(120s)
@@ -149,6 +207,48 @@ test "a choice is marked just when changing that answer alone can change some pl
       model_endings(scene, sheet) != model_endings(scene, with_pick(sheet, clip.id, option.id))
     }))
 
-    expect audit.missing.has(clip.id) == (matters and choice.default is none)
+    expect audit.missing.has(clip.id)
+      == ((matters or model_sways(scene, clip.id)) and choice.default is none)
+  }
+}
+
+fn first_failed(scene: Scene, picks: Picks) -> Lock? {
+  asked = scene.choices().filter(choice => picks.has(choice.id))
+  asked
+    .flat_map(it => model_locks(scene, picks, it))
+    .first_where(it => picks.values().has(it.option))
+}
+
+// A player with plenty of each supply, for each way that the doors, flags and key items can be.
+fn rich_arrivals(scene: Scene) -> List<Scene> {
+  var things: List<List<Thing>> = [[]]
+  for thing in scene.things {
+    states: List<Bool> = if thing.kind.is_switch() { [false, true] } else { [false] }
+    things = things.flat_map(so_far => {
+      states.map(is_on => so_far + [Thing { ..thing, is_on, stock: max_amount }])
+    })
+  }
+
+  things.map(it => Scene { ..scene, things: it })
+}
+
+test "each branch, and each choice on it, is locked as in the model" (recipe: Recipe) {
+  set_time_limit(120s)
+  scene = scene_from(recipe)
+  audit = Audit(compile(scene), scene.starting_world())
+  arrivals = rich_arrivals(scene)
+  for branch in audit.branches {
+    picks = branch.picks
+    is_possible = arrivals.any(it => first_failed(it, picks) is none)
+    expected: Access = match first_failed(scene, picks) {
+      none => :open
+      some(lock) => if is_possible { :locked(lock) } else { :impossible }
+    }
+
+    expect access_to(audit.script, picks, audit.start) == expected
+    for choice in scene.choices().filter(it => picks.has(it.id)) {
+      locks = locks_at(audit.script, choice.id, audit.start, picks)
+      expect locks == model_locks(scene, picks, choice) and locks.size < choice.options().size
+    }
   }
 }

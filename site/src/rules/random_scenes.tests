@@ -1,7 +1,7 @@
 // Builds scenes for generated tests, by making random edits as a designer would.
 import ./compile { max_clips }
 import ./editing
-import ./fixtures { coins, door, hero, key, question, toll_scene }
+import ./fixtures { at_least, coins, door, having, hero, key, question, toll_scene }
 import ./scene { Clip, Event, Hold, Line, Override, Scene, Switch, Thing, Transfer, Walk }
 import ./world { Id, Spot }
 
@@ -19,10 +19,13 @@ pub type Sort = walk | line | gift | payment | switch | hold
 
 pub data NewClip { sort: Sort, subject: Few, detail: Few, start: Few, branch: u8 }
 pub data NewChoice { start: Few, branch: u8, default: Few }
+pub data NewNeed { branch: u8, subject: Few, detail: Few, is_default: Bool }
 
 pub type Edit =
   | add(NewClip)
   | add_choice(NewChoice)
+  | add_need(NewNeed)
+  | pick_fallback(branch: u8)
   | move(clip: u8, start: Few)
   | move_the_rest(clip: u8, start: Few)
   | resize(clip: u8, length: Few)
@@ -32,8 +35,13 @@ pub type Edit =
   | remove(clip: u8)
   | start_as(thing: u8, value: Few)
 
-// The choices and clips come first, since edits alone would leave most branches empty.
-pub data Recipe { choices: List<NewChoice>, clips: List<NewClip>, edits: List<Edit> }
+// The choices, clips and needs come first, since edits alone would leave most branches empty.
+pub data Recipe {
+  choices: List<NewChoice>,
+  clips: List<NewClip>,
+  needs: List<NewNeed>,
+  edits: List<Edit>,
+}
 
 pub fn scene_from(recipe: Recipe) -> Scene {
   var scene = toll_scene()
@@ -44,9 +52,10 @@ pub fn scene_from(recipe: Recipe) -> Scene {
   ])
 
   additions = recipe.choices.map(it => Edit.add_choice(it)) + recipe.clips.map(it => Edit.add(it))
-  for step in additions + recipe.edits {
+  for step in additions + recipe.needs.map(it => Edit.add_need(it)) + recipe.edits {
     var changed = scene
     make(edit changed, step)
+    if changed.choices().any(it => it.options().all(option => option.need is not none)) { continue }
     if changed.clips.size <= max_clips and sheet_count(changed) <= max_sheets { scene = changed }
   }
 
@@ -97,6 +106,26 @@ fn make(edit scene: Scene, step: Edit) {
       event = question(0, if default is 1 | 2 { default } else { none })
       id = editing.add_clip(edit scene, Clip { id: 0, start, event })
       editing.set_branch(edit scene, id, branch_from(choices, branch))
+    }
+    :add_need(NewNeed { branch, subject, detail, is_default }) => {
+      option = nth(options_in(choices), branch) else return
+      need = if subject < 3 {
+        having([key, door, warned][subject], detail % 2 == 0)
+      } else {
+        at_least(2 * detail + 1, supply: if subject == 3 { tonics } else { coins })
+      }
+
+      editing.set_need(edit scene, option, need)
+      owner = scene.choice_with(option)?.id else return
+      if is_default {
+        editing.change_choice(edit scene, owner, it => it.default = option)
+      }
+    }
+    :pick_fallback(n) => {
+      option = nth(options_in(choices), n) else return
+      editing.change_choice(edit scene, scene.choice_with(option)?.id else return, it => {
+        if it.free_options().any(free => free.id == option) { it.fallback = option }
+      })
     }
     :move(n, start) => editing.move_clip(edit scene, nth(clips, n) else return, start)
     :move_the_rest(n, start) =>
