@@ -92,15 +92,20 @@ pub fn skip_picks(script: Script, played: Size, start: World, picks: Picks, give
   claim keeps_answers(cues[played..], picks, result)
   claim is_skips_way(cues, played, start, given, result)
 
-  var taken = picks, since = Net {}
-  for at, cue in script.cues {
+  // This runs at every boundary after every edit, so changes are only summed as far as a need asks.
+  var taken = picks, since = Net {}, summed = 0
+  for at in played..script.cues.size {
+    cue = script.cues[at]
+    :ask(question) = cue.action else continue
     if not cue.plays(taken) { continue }
-    if cue.action is :change(change) { since.add(change) }
-    if cue.action is :ask(question) and at >= played {
-      wanted = question.default else given.get(cue.clip) else question.fallback
-      is_shut = question.need_of(wanted) is some(need) and not is_met(need, start, since)
-      taken[cue.clip] = if is_shut { question.fallback } else { wanted }
+    var answer = question.default else given.get(cue.clip) else question.fallback
+    if question.need_of(answer) is some(need) {
+      since.add_all(lasting_changes(script.cues[summed..at], taken))
+      summed = at
+      if not is_met(need, start, since) { answer = question.fallback }
     }
+
+    taken[cue.clip] = answer
   }
 
   taken

@@ -69,6 +69,14 @@ pub fn Net.of(changes: [Change]) -> Net {
   net
 }
 
+pub fn Net.add_all(edit self, changes: [Change]) {
+  claim every earlier: [Change] {
+    if sums_up(old self, earlier) { sums_up(self, earlier + changes) }
+  }
+
+  for change in changes { @add(change) }
+}
+
 pub fn Net.add(edit self, change: Change) {
   match change {
     :give(id, count) => @trades.get_or_insert(id, Trade {}).gain += count
