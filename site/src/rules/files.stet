@@ -135,7 +135,14 @@ pub fn write_skip_lists(scene: Scene, audit: Audit, most_lists: Int = max_lists)
   if audit.missing.keys().first() is some(choice) { fail Refusal.needs_default(choice) }
   if has_more_lists_than(audit, most_lists) { fail Refusal.too_many_lists }
   branches = audit.branches.map(branch => branch_plan(scene, audit, branch.picks))
-  json.pretty(json.encode(Plan { scene: wording.title(scene), branches }))
+  written(Plan { scene: wording.title(scene), branches })
+}
+
+// Indenting outcomes makes them four times the size, and a browser can't save much over 500 MB.
+fn written(plan: Plan, most_to_indent: Int = 50_000_000) -> Text {
+  text = json.encode(plan)
+  has_outcomes = plan.branches.any(it => it.skip_points.any(point => point.outcomes is not none))
+  if has_outcomes and text.size > most_to_indent { text } else { json.pretty(text) }
 }
 
 // A scene can have millions, so this stops counting once it's past the limit.

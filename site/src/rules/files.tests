@@ -211,3 +211,11 @@ test "six defaults that each need a flag make 32,576 lists, and one more line ma
   audit = Audit(compile(scene), scene.starting_world())
   expect has_more_lists_than(audit, 40_767) and not has_more_lists_than(audit, 40_768)
 }
+
+test "a large file isn't indented if it has outcomes, and is written as ever if it has none" {
+  (plain, forked) = (skip_lists(toll_scene(default: pay)), skip_lists(fallback_scene()))
+  expect written(json.decode<Plan>(plain), most_to_indent: 100) == plain
+  plan = json.decode<Plan>(forked)
+  expect written(plan) == json.pretty(json.encode(plan))
+  expect written(plan, most_to_indent: 100) == json.encode(plan)
+}
