@@ -2,7 +2,7 @@
 import ./branches {
   Branch, Mark, all_picks, are_all_branches, first_stop, is_way, is_marked, missing_defaults,
 }
-import ./locks { is_locked, is_skips_way, skip_answer, skip_picks }
+import ./locks { is_locked, is_skips_way, skip_answer, skip_picks, way_stays }
 import ./script { Picks, Question, Script, State, Tick, changes_in, lasting_changes }
 import ./skipping { SkipList, skip, skip_list }
 import ./world { Id, World, end_alike, leads_to }
@@ -75,7 +75,11 @@ fn Audit.awaits(self, choice: Id, option: Id) -> Bool {
 
 // The marked choices that a skip with these picks has to ask. It doesn't take a locked answer, so
 // that settles nothing.
-pub fn Audit.undecided(self, picks: Picks) -> List<Id> {
+fn Audit.undecided(self, picks: Picks) -> List<Id> {
+  claim every choice: Id {
+    result.has(choice) == (@missing.has(choice) and @answers.get(choice) != picks.get(choice))
+  }
+
   @missing.keys().filter(choice => @answers.get(choice) != picks.get(choice))
 }
 
@@ -168,6 +172,8 @@ pub fn Audit.compare(self, played: Size, picks: Picks, method: Method) -> Compar
 
   taken = skip_picks(@script, played, @start, picks, @answers)
   list = skip_list(@script, played, picks, taken)
+  prove every choice: Id { list.picks.get(choice) == taken.get(choice) }
+  proof way_stays(@script.cues, played, @start, @answers, taken, list.picks)
   comparison = Comparison {
     stop: first_stop(@script.cues[played..], list.picks, @undecided(list.picks)),
     watched: @script.watch(@start, list.picks),

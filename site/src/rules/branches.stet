@@ -255,7 +255,13 @@ pub fn missing_defaults(script: Script, branches: [Branch]) -> Map<Id, Mark> {
   }
 
   var missing = Map<Id, Mark>()
-  for cue in script.cues {
+  for done, cue in script.cues {
+    invariant every choice: Id {
+      missing.has(choice)
+        == (lacks_default(script.cues[..done], choice)
+          and (matters(branches, choice) or sways(script.cues, choice)))
+    }
+
     :ask(Question { default: none, .. }) = cue.action else continue
     (fork, sway) = (deciding_fork(branches, cue.clip), first_sway(script.cues, cue.clip))
     if fork is not none or sway is not none { missing[cue.clip] = Mark { fork, sway } }

@@ -69,15 +69,19 @@ spec fn has_effect_of(step: Step?, thing: Thing, changes: [Change]) -> Bool {
   }
 }
 
+spec fn have_effect_of(apply: [Step], scene: Scene, changes: [Change]) -> Bool {
+  every thing in scene.things {
+    has_effect_of(apply.first_where(step => step.id == thing.id), thing, changes)
+  }
+}
+
 // Whether the steps do just what the unseen cues would for a player who has `now`, with the answers
 // that their skip should take. No thing has two steps.
 spec fn finishes(apply: [Step], scene: Scene, unseen: [Cue], picks: Picks, now: World) -> Bool {
   apply.all_distinct(step => step.id) and any taken: Picks {
     keeps_answers(unseen, picks, taken)
       and is_skips_way(unseen, 0, now, Picks(), taken)
-      and every thing in scene.things {
-        has_effect_of(apply.first_where(it => it.id == thing.id), thing, changes_in(unseen, taken))
-      }
+      and have_effect_of(apply, scene, changes_in(unseen, taken))
   }
 }
 
@@ -216,7 +220,7 @@ fn skip_point(scene: Scene, script: Script, picks: Picks, at: Boundary) -> SkipP
     undo: overrides_of(scene, still_held(script.cues[..at.played], picks)),
   }
 
-  endings = outcomes(script, at.played, picks).map(outcome => ending_of(scene, script, outcome))
+  endings = endings_after(scene, script, at.played, picks)
   if endings is [only] {
     return SkipPoint { ..point, ends_as: only.ends_as, apply: only.apply }
   }
@@ -224,7 +228,31 @@ fn skip_point(scene: Scene, script: Script, picks: Picks, at: Boundary) -> SkipP
   SkipPoint { ..point, outcomes: endings }
 }
 
+fn endings_after(scene: Scene, script: Script, played: Size, picks: Picks) -> List<Ending> {
+  require played <= script.cues.size
+
+  claim every now: World { result.count(ending => passes(ending.when, now)) == 1 }
+  claim if scene.things.all_distinct(thing => thing.id) {
+    every now: World {
+      every ending in result {
+        if passes(ending.when, now) {
+          finishes(ending.apply, scene, script.cues[played..], picks, now)
+        }
+      }
+    }
+  }
+
+  outcomes(script, played, picks).map(outcome => ending_of(scene, script, outcome))
+}
+
 fn ending_of(scene: Scene, script: Script, outcome: Outcome) -> Ending {
+  claim every now: World { passes(result.when, now) == outcome.when.includes(now) }
+  claim if scene.things.all_distinct(thing => thing.id) {
+    result.apply.all_distinct(step => step.id) and every changes: [Change] {
+      if sums_up(outcome.changes, changes) { have_effect_of(result.apply, scene, changes) }
+    }
+  }
+
   Ending {
     when: tests(scene, outcome.when),
     ends_as: answers(scene, settle_picks(script, outcome.picks)),

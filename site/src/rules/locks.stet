@@ -4,6 +4,8 @@ import ./scene { Need }
 import ./script { Cue, Lock, Picks, Question, Script, changes_in, is_asked, lasting_changes }
 import ./world { Change, Id, World, count_after, last_setting }
 
+part proofs/locks
+
 // Whether a player who had `start` meets the need once the changes have been made.
 pub spec fn is_met_after(need: Need, start: World, changes: [Change]) -> Bool {
   match need {
@@ -95,17 +97,37 @@ pub fn skip_picks(script: Script, played: Size, start: World, picks: Picks, give
   // This runs at every boundary after every edit, so changes are only summed as far as a need asks.
   var taken = picks, since = Net {}, summed = 0
   for at in played..script.cues.size {
+    invariant 0 <= summed <= at and sums_up(since, changes_in(cues[..summed], taken))
+    invariant keeps_answers(cues[played..], picks, taken)
+    invariant is_skips_way(cues[..at], played, start, given, taken)
+
     cue = script.cues[at]
+    prove if not (cue.action is :ask(_) and cue.plays(taken)) {
+      is_skips_way(cues[..at + 1], played, start, given, taken)
+    } by {
+      way_goes_on(cues, at, played, start, given, taken)
+    }
+
     :ask(question) = cue.action else continue
     if not cue.plays(taken) { continue }
     var answer = question.default else given.get(cue.clip) else question.fallback
     if question.need_of(answer) is some(need) {
       since.add_all(lasting_changes(script.cues[summed..at], taken))
+      proof changes_split(cues[..at], summed, taken)
+      prove cues[..at][..summed] == cues[..summed] and cues[..at][summed..] == cues[summed..at]
+      prove sums_up(since, changes_in(cues[..summed], taken) + changes_in(cues[summed..at], taken))
+      prove sums_up(since, changes_in(cues[..at], taken))
       summed = at
       if not is_met(need, start, since) { answer = question.fallback }
     }
 
+    spec before = taken
     taken[cue.clip] = answer
+    proof answer_comes_later(script, at, before, taken)
+    proof same_changes(cues[..summed], before, taken)
+    proof same_changes(cues[..at], before, taken)
+    proof way_stays(cues[..at], played, start, given, before, taken)
+    proof way_goes_on(cues, at, played, start, given, taken)
   }
 
   taken

@@ -7,6 +7,8 @@ import ./scene { Need }
 import ./script { Cue, Picks, Question, Script, changes_in }
 import ./world { Id, World }
 
+part proofs/outcomes
+
 // `when` is about what a player has at the moment of the skip, and `changes` is what's left to do.
 pub data Outcome { when: Players, picks: Picks, changes: Net }
 
@@ -29,11 +31,27 @@ pub fn outcomes(script: Script, played: Size, picks: Picks) -> List<Outcome> {
   }
 
   var found: List<Outcome> = [Outcome { when: Players {}, picks, changes: Net {} }]
-  for cue in script.cues[played..] {
-    if cue.action is :ask(question) { found = found.flat_map(it => split(it, cue, question)) }
-    if cue.action is :change(change) {
-      for edit it in found {
-        if cue.plays(it.picks) { it.changes.add(change) }
+  for at in played..script.cues.size {
+    invariant every now: World { found.count(it => it.when.includes(now)) == 1 }
+    invariant every it in found { is_right_until(script, played, at, picks, it) }
+
+    cue = script.cues[at]
+    spec before = found
+    if cue.action is :ask(question) {
+      found = split_all(found, cue, question)
+      prove every piece in found { is_right_until(script, played, at + 1, picks, piece) } by {
+        prove every it in before {
+          if is_piece(it, cue, question, piece) {
+            is_right_until(script, played, at + 1, picks, piece)
+          }
+        } by {
+          piece_is_right(script, played, at, picks, question, it, piece)
+        }
+      }
+    } else {
+      play_in_all(edit found, cue)
+      prove every i, next in found { is_right_until(script, played, at + 1, picks, next) } by {
+        next_is_right(script, played, at, picks, before[i], next)
       }
     }
   }
@@ -41,8 +59,52 @@ pub fn outcomes(script: Script, played: Size, picks: Picks) -> List<Outcome> {
   found
 }
 
+fn play_in_all(edit found: List<Outcome>, cue: Cue) {
+  claim found.size == old found.size
+    and every i, next in found { is_after((old found)[i], cue, next) }
+  claim every now: World {
+    found.count(it => it.when.includes(now)) == (old found).count(it => it.when.includes(now))
+  }
+
+  :change(change) = cue.action else return
+  for edit it in found {
+    if cue.plays(it.picks) { it.changes.add(change) }
+  }
+}
+
+fn split_all(found: [Outcome], cue: Cue, question: Question) -> List<Outcome> {
+  claim every piece in result {
+    any it in found { is_piece(it, cue, question, piece) }
+  }
+
+  claim every now: World {
+    result.count(it => it.when.includes(now)) == found.count(it => it.when.includes(now))
+  }
+
+  var pieces = List<Outcome>()
+  for done, it in found {
+    invariant every piece in pieces {
+      any whole in found { is_piece(whole, cue, question, piece) }
+    }
+
+    invariant every now: World {
+      pieces.count(piece => piece.when.includes(now))
+        == found[..done].count(whole => whole.when.includes(now))
+    }
+
+    pieces.append(split(it, cue, question))
+  }
+
+  pieces
+}
+
 // Parts the players who can take the default from those who have to fall back.
 fn split(outcome: Outcome, cue: Cue, question: Question) -> List<Outcome> {
+  claim every piece in result { is_piece(outcome, cue, question, piece) }
+  claim every now: World {
+    result.count(it => it.when.includes(now)) == if outcome.when.includes(now) { 1 } else { 0 }
+  }
+
   if not cue.plays(outcome.picks) { return [outcome] }
   wanted = question.default else question.fallback
   need = question.need_of(wanted) else return [outcome.answering(cue.clip, wanted)]

@@ -34,6 +34,12 @@ pub fn Players.narrowed(take self, need: Need, since: Net, must_meet: Bool) -> P
     }
   }
 
+  // Each player is in just one of the two groups.
+  claim every world: World {
+    (result is some(rest) and rest.includes(world))
+      == ((old self).includes(world) and is_met(need, world, since) == must_meet)
+  }
+
   match need {
     :switch(it) => {
       is_on = it.is_on == must_meet
@@ -73,8 +79,15 @@ fn Players.with_count(take self, supply: Id, bound: Count, has_enough: Bool) -> 
 
 // Whether a player who arrives with `start` finds none of these answers locked.
 pub spec fn can_take(cues: [Cue], start: World, picks: Picks) -> Bool {
+  can_take_until(cues, cues.size, start, picks)
+}
+
+spec fn can_take_until(cues: [Cue], end: Int, start: World, picks: Picks) -> Bool {
   every at, cue in cues {
-    if cue.action is :ask(question) and cue.plays(picks) and picks.get(cue.clip) is some(option) {
+    if at < end
+        and cue.action is :ask(question)
+        and cue.plays(picks)
+        and picks.get(cue.clip) is some(option) {
       not is_locked(question, option, start, changes_in(cues[..at], picks))
     }
   }
@@ -90,7 +103,14 @@ pub fn access_to(script: Script, picks: Picks, start: World) -> Access {
   }
 
   var able = Players {}, since = Net {}, access = Access.open
-  for cue in script.cues {
+  for at, cue in script.cues {
+    invariant sums_up(since, changes_in(script.cues[..at], picks))
+    invariant every anyone: World {
+      able.includes(anyone) == can_take_until(script.cues, at, anyone, picks)
+    }
+
+    invariant access is not :impossible and (access is :open) == able.includes(start)
+
     if not cue.plays(picks) { continue }
     if cue.action is :change(change) { since.add(change) }
     :ask(question) = cue.action else continue

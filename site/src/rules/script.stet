@@ -107,6 +107,8 @@ pub fn lasting_changes(cues: [Cue], picks: Picks) -> List<Change> {
 }
 
 pub spec fn changes_in(cues: [Cue], picks: Picks) -> [Change] {
+  claim result.size <= cues.size
+
   last = cues.last() else return []
   before = changes_in(cues[..cues.size - 1], picks)
   if last.action is :change(change) and last.plays(picks) { before + [change] } else { before }

@@ -97,7 +97,7 @@ proof fn past_is_fixed(script: Script, played: Size, upto: Size, a: Picks, b: Pi
   if upto > 0 { past_is_fixed(script, played, upto - 1, a, b) }
 }
 
-proof fn changes_split(cues: [Cue], at: Size, picks: Picks) {
+pub proof fn changes_split(cues: [Cue], at: Size, picks: Picks) {
   require at <= cues.size
   claim changes_in(cues, picks) == changes_in(cues[..at], picks) + changes_in(cues[at..], picks)
 

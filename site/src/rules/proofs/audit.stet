@@ -4,9 +4,12 @@
 part of audit
 
 import ../branches {
-  agrees_before, answers_all, follows, matters, plays_as_taken, shows_stakes, ways_play_alike,
+  agrees_before, answers_all, follows, lacks_default, matters, plays_as_taken, shows_stakes, sways,
+  ways_play_alike,
 }
+import ../locks { is_met_after, parts_at, same_changes, same_for_thing, ways_part }
 import ../net { have_same_effect, sums_up }
+import ../scene { Need }
 import ../script { Cue }
 
 // `taken` has the skip's answers.
@@ -14,36 +17,102 @@ proof fn guesses_are_harmless(audit: Audit, played: Size, picks: Picks, taken: P
   spec cues = audit.script.cues
 
   require played <= cues.size and audit.could_go_on_as(played, picks, way)
-  require every cue in cues[..played] {
-    if cue.action is :ask(_) { taken.get(cue.clip) == picks.get(cue.clip) }
-  }
-
-  require is_skips_way(cues, played, audit.start, audit.answers, taken)
-  require every cue in cues[played..] {
-    if audit.missing.has(cue.clip) and cue.plays(taken) {
-      audit.answers.get(cue.clip) == taken.get(cue.clip)
-    }
-  }
+  require goes_through(audit, played, picks, taken)
 
   claim end_alike(changes_in(cues, way), changes_in(cues, taken))
 
-  spec sheet = filled_in(cues, taken).union(SpecMap.of(way))
+  parts_only_at_guesses(audit, played, picks, taken, way, cues.size)
+  fills_in(audit.script, cues.size, taken)
+  spec defaults = filled_in(cues, taken)
+  spec sheet = defaults.union(SpecMap.of(way))
   prove answers_all(cues, sheet)
+  prove every at in played..cues.size {
+    if cues[at].action is :ask(question) and cues[at].plays(taken) {
+      taken.get(cues[at].clip) is some(option) and question.options.has(option)
+    }
+  }
+
   prove every branch in audit.branches {
     if follows(branch.picks, sheet) { end_alike(changes_in(cues, way), changes_in(cues, taken)) }
   } by {
     ways_play_alike(audit.script, cues.size, way, branch.picks)
     same_changes(cues, way, branch.picks)
     prove every choice: Id { branch.picks.get(choice) == way.get(choice) }
-    prove every at in played..cues.size {
-      if cues[at].action is :ask(_) {
-        taken.get(cues[at].clip) == filled_in(cues, taken).get(cues[at].clip)
+    prove differs_harmlessly(audit, played, branch.picks, taken, defaults)
+    ends_as_taken(audit, played, branch, taken, defaults)
+  }
+}
+
+// Whether `taken` has the answers of a skip that doesn't stop.
+spec fn goes_through(audit: Audit, played: Size, picks: Picks, taken: Picks) -> Bool {
+  is_skips_way(audit.script.cues, played, audit.start, audit.answers, taken)
+    and every at, cue in audit.script.cues {
+      if cue.action is :ask(_) {
+        if at < played {
+          taken.get(cue.clip) == picks.get(cue.clip)
+        } else if audit.missing.has(cue.clip) and cue.plays(taken) {
+          audit.answers.get(cue.clip) == taken.get(cue.clip)
+        }
       }
     }
+}
 
-    prove differs_harmlessly(audit, played, branch.picks, taken)
-    ends_as_taken(audit, played, branch, taken)
+// An unmarked choice changes nothing that's needed later, so the way and the skip find the same
+// defaults locked. They can only part at a choice that the skip guesses at.
+proof fn parts_only_at_guesses(
+  audit: Audit,
+  played: Size,
+  picks: Picks,
+  taken: Picks,
+  way: Picks,
+  end: Size,
+) {
+  spec cues = audit.script.cues
+
+  require end <= cues.size and audit.could_go_on_as(played, picks, way)
+  require goes_through(audit, played, picks, taken)
+
+  claim every at in 0..end {
+    if parts_at(cues[at], way, taken) {
+      not matters(audit.branches, cues[at].clip) and not sways(cues, cues[at].clip)
+    }
   }
+
+  if end == 0 { return }
+  spec last = end - 1
+  parts_only_at_guesses(audit, played, picks, taken, way, last)
+  if last >= played and parts_at(cues[last], way, taken) and cues[last].action is :ask(question) {
+    if question.default is some(default) {
+      if question.need_of(default) is some(need) {
+        meets_alike(audit.script, last, need, audit.start, way, taken)
+      }
+
+      prove way.get(cues[last].clip) == taken.get(cues[last].clip)
+    } else {
+      prove lacks_default(cues, cues[last].clip) and not audit.missing.has(cues[last].clip)
+    }
+  }
+}
+
+proof fn meets_alike(script: Script, end: Size, need: Need, start: World, a: Picks, b: Picks) {
+  spec cues = script.cues
+
+  require end < cues.size and cues[end].needs(need.subject())
+  require every at in 0..end {
+    if parts_at(cues[at], a, b) { not sways(cues, cues[at].clip) }
+  }
+
+  claim is_met_after(need, start, changes_in(cues[..end], a))
+    == is_met_after(need, start, changes_in(cues[..end], b))
+
+  prove every at in 0..end {
+    if cues[at].changes(need.subject()) { cues[at].plays(a) == cues[at].plays(b) }
+  } by {
+    if cues[at].plays(a) and not cues[at].plays(b) { ways_part(script, at, a, b) }
+    if cues[at].plays(b) and not cues[at].plays(a) { ways_part(script, at, b, a) }
+  }
+
+  same_for_thing(cues[..end], need.subject(), start.count(need.subject()), a, b)
 }
 
 // A sheet that has the skip's answers, and the fallback wherever those have none of the options.
@@ -58,25 +127,56 @@ spec fn filled_in(cues: [Cue], taken: Picks) -> SpecMap<Id, Id> {
   )
 }
 
-// From `at` on, the way differs from the skip only where the choice doesn't matter, or where the
-// skip doesn't reach it.
-spec fn differs_harmlessly(audit: Audit, at: Size, way: Picks, taken: Picks) -> Bool {
+proof fn fills_in(script: Script, end: Size, taken: Picks) {
+  require end <= script.cues.size
+
+  spec sheet = filled_in(script.cues[..end], taken)
+
+  claim every at in 0..end {
+    if script.cues[at].action is :ask(question) {
+      sheet.get(script.cues[at].clip) is some(filled)
+        and question.options.has(filled)
+        and if taken.get(script.cues[at].clip) is some(option) and question.options.has(option) {
+          filled == option
+        }
+    }
+  }
+
+  if end > 0 { fills_in(script, end - 1, taken) }
+}
+
+// From `at` on, `defaults` has the skip's answers, and the way differs from those only where the
+// choice doesn't matter, or where the skip doesn't reach it.
+spec fn differs_harmlessly(
+  audit: Audit,
+  at: Size,
+  way: Picks,
+  taken: Picks,
+  defaults: SpecMap<Id, Id>,
+) -> Bool {
   every i, cue in audit.script.cues {
-    if i >= at and cue.action is :ask(_) {
-      taken.get(cue.clip) == filled_in(audit.script.cues, taken).get(cue.clip)
-        and if way.has(cue.clip) and way.get(cue.clip) != taken.get(cue.clip) and cue.plays(taken) {
+    if i >= at and cue.action is :ask(_) and cue.plays(taken) {
+      taken.get(cue.clip) == defaults.get(cue.clip)
+        and if way.has(cue.clip) and way.get(cue.clip) != taken.get(cue.clip) {
           not matters(audit.branches, cue.clip)
         }
     }
   }
 }
 
-proof fn ends_as_taken(audit: Audit, at: Size, branch: Branch, taken: Picks) {
+proof fn ends_as_taken(
+  audit: Audit,
+  at: Size,
+  branch: Branch,
+  taken: Picks,
+  defaults: SpecMap<Id, Id>,
+) {
   spec cues = audit.script.cues
 
   require at <= cues.size and any it in audit.branches { identical(it, branch) }
   require agrees_before(cues, at, branch.picks, taken)
-  require differs_harmlessly(audit, at, branch.picks, taken)
+  require answers_all(cues, defaults)
+    and differs_harmlessly(audit, at, branch.picks, taken, defaults)
 
   claim sums_up(branch.changes, changes_in(cues, taken))
 
@@ -93,8 +193,7 @@ proof fn ends_as_taken(audit: Audit, at: Size, branch: Branch, taken: Picks) {
       and branch.picks.has(choice)
       and branch.picks.get(choice) != taken.get(choice) {
     // This is the branch's own way, but with the skip's answer here, and at any choice that's new.
-    spec sheet =
-      filled_in(cues, taken).union(SpecMap.of(branch.picks)).with_entry(choice, taken[choice])
+    spec sheet = defaults.union(SpecMap.of(branch.picks)).with_entry(choice, taken[choice])
     prove answers_all(cues, sheet)
     prove every next in audit.branches {
       if follows(next.picks, sheet) { sums_up(branch.changes, changes_in(cues, taken)) }
@@ -106,16 +205,9 @@ proof fn ends_as_taken(audit: Audit, at: Size, branch: Branch, taken: Picks) {
       prove not shows_stakes(choice, branch, next)
       prove have_same_effect(branch.changes, next.changes)
       prove agrees_before(cues, at + 1, next.picks, taken)
-      ends_as_taken(audit, at + 1, next, taken)
+      ends_as_taken(audit, at + 1, next, taken, defaults)
     }
   } else {
-    ends_as_taken(audit, at + 1, branch, taken)
+    ends_as_taken(audit, at + 1, branch, taken, defaults)
   }
-}
-
-proof fn same_changes(cues: [Cue], a: Picks, b: Picks) {
-  require every cue in cues { cue.plays(a) == cue.plays(b) }
-  claim changes_in(cues, a) == changes_in(cues, b)
-
-  if not cues.is_empty() { same_changes(cues[..cues.size - 1], a, b) }
 }

@@ -1,0 +1,98 @@
+// What's true of each outcome once the cues before `end` have been gone through.
+part of outcomes
+
+import ../locks { answer_comes_later, same_changes, skip_answer, way_goes_on, way_stays }
+import ../script { is_asked }
+import ../world { Change }
+
+spec fn is_right_until(script: Script, played: Size, end: Size, picks: Picks, it: Outcome) -> Bool {
+  require played <= end <= script.cues.size
+
+  so_far = script.cues[played..end]
+  keeps_answers(script.cues[played..], picks, it.picks)
+    and sums_up(it.changes, changes_in(so_far, it.picks))
+    and every now: World {
+      if it.when.includes(now) { is_skips_way(so_far, 0, now, Picks(), it.picks) }
+    }
+}
+
+// Whether `piece` is for some of the outcome's players, and adds the answer that their skip takes.
+spec fn is_piece(whole: Outcome, cue: Cue, question: Question, piece: Outcome) -> Bool {
+  if not cue.plays(whole.picks) { return identical(piece, whole) }
+  identical(piece.changes, whole.changes)
+    and (every id: Id { id == cue.clip or piece.picks.get(id) == whole.picks.get(id) })
+    and every now: World {
+      if piece.when.includes(now) {
+        whole.when.includes(now) and every changes: [Change] {
+          if sums_up(whole.changes, changes) {
+            piece.picks.get(cue.clip) == skip_answer(question, none, now, changes)
+          }
+        }
+      }
+    }
+}
+
+// Whether `next` is the outcome once a cue that asks nothing has had its turn.
+spec fn is_after(it: Outcome, cue: Cue, next: Outcome) -> Bool {
+  identical(next.when, it.when) and identical(next.picks, it.picks) and every changes: [Change] {
+    if sums_up(it.changes, changes) {
+      if cue.action is :change(change) and cue.plays(it.picks) {
+        sums_up(next.changes, changes + [change])
+      } else {
+        sums_up(next.changes, changes)
+      }
+    }
+  }
+}
+
+proof fn piece_is_right(
+  script: Script,
+  played: Size,
+  at: Size,
+  picks: Picks,
+  question: Question,
+  whole: Outcome,
+  piece: Outcome,
+) {
+  require played <= at < script.cues.size and script.cues[at].action == :ask(question)
+  require is_right_until(script, played, at, picks, whole)
+  require is_piece(whole, script.cues[at], question, piece)
+  claim is_right_until(script, played, at + 1, picks, piece)
+
+  spec so_far = script.cues[played..at]
+  spec further = script.cues[played..at + 1]
+  prove further[..at - played] == so_far and further[at - played] == script.cues[at]
+  answer_comes_later(script, at, whole.picks, piece.picks)
+  same_changes(so_far, whole.picks, piece.picks)
+  prove sums_up(piece.changes, changes_in(further, piece.picks))
+  prove is_asked(script.cues[played..], script.cues[at].clip)
+  prove every now: World {
+    if piece.when.includes(now) { is_skips_way(further, 0, now, Picks(), piece.picks) }
+  } by {
+    way_stays(so_far, 0, now, Picks(), whole.picks, piece.picks)
+    way_goes_on(further, at - played, 0, now, Picks(), piece.picks)
+  }
+}
+
+proof fn next_is_right(
+  script: Script,
+  played: Size,
+  at: Size,
+  picks: Picks,
+  it: Outcome,
+  next: Outcome,
+) {
+  require played <= at < script.cues.size and script.cues[at].action is not :ask(_)
+  require is_right_until(script, played, at, picks, it) and is_after(it, script.cues[at], next)
+  claim is_right_until(script, played, at + 1, picks, next)
+
+  spec further = script.cues[played..at + 1]
+  prove further[..at - played] == script.cues[played..at]
+    and further[at - played] == script.cues[at]
+  prove sums_up(next.changes, changes_in(further, next.picks))
+  prove every now: World {
+    if next.when.includes(now) { is_skips_way(further, 0, now, Picks(), next.picks) }
+  } by {
+    way_goes_on(further, at - played, 0, now, Picks(), next.picks)
+  }
+}
