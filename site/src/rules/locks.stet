@@ -2,7 +2,7 @@
 import ./net { Net, sums_up }
 import ./scene { Need }
 import ./script { Cue, Lock, Picks, Question, Script, changes_in, is_asked, lasting_changes }
-import ./world { Change, Id, World, count_after, last_setting }
+import ./world { Change, Id, World, count_after, last_setting, leads_to }
 
 part proofs/locks
 
@@ -17,6 +17,31 @@ pub spec fn is_met_after(need: Need, start: World, changes: [Change]) -> Bool {
 
 pub spec fn is_locked(question: Question, option: Id, start: World, changes: [Change]) -> Bool {
   question.need_of(option) is some(need) and not is_met_after(need, start, changes)
+}
+
+// Whether the world keeps track of the thing that's needed, as it does of all a scene's cast.
+pub spec fn knows(world: World, need: Need) -> Bool {
+  match need {
+    :switch(it) => world.settings.has(it.thing)
+    :at_least(it) => world.counts.has(it.supply)
+  }
+}
+
+// A need can be judged from any moment on the way. With no changes to come, that's by just what a
+// player who has watched so far is holding.
+pub proof fn judged_on_the_way(
+  need: Need,
+  start: World,
+  past: [Change],
+  now: World,
+  rest: [Change],
+) {
+  require knows(start, need) and leads_to(start, past, now)
+  claim is_met_after(need, now, rest) == is_met_after(need, start, past + rest)
+
+  if not rest.is_empty() {
+    judged_on_the_way(need, start, past, now, rest[..rest.size - 1])
+  }
 }
 
 pub fn is_met(need: Need, start: World, since: Net) -> Bool {
@@ -43,6 +68,13 @@ pub fn locks_at(script: Script, choice: Id, start: World, picks: Picks) -> List<
         result.any(lock => lock.option == option)
           == is_locked(question, option, start, changes_in(cues[..at], picks))
       }
+    }
+  }
+
+  // No player ever finds every answer locked.
+  claim every cue in cues {
+    if cue.clip == choice and cue.action is :ask(question) {
+      any option in question.options { not result.any(lock => lock.option == option) }
     }
   }
 

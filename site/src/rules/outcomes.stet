@@ -1,11 +1,12 @@
 // Every way that a skip can go, for a game whose player may have anything as they skip.
 import ./branches { with_pick }
-import ./locks { is_skips_way, keeps_answers }
+import ./locks { is_skips_way, judged_on_the_way, keeps_answers, knows }
 import ./net { Net, sums_up }
 import ./players { Players }
 import ./scene { Need }
 import ./script { Cue, Picks, Question, Script, changes_in }
-import ./world { Id, World }
+import ./skipping { changes_split, leads_on, past_is_fixed }
+import ./world { Id, World, leads_to }
 
 part proofs/outcomes
 
@@ -57,6 +58,61 @@ pub fn outcomes(script: Script, played: Size, picks: Picks) -> List<Outcome> {
   }
 
   found
+}
+
+// A game judges needs from what a player has as they skip, which is `now`. That gives the answers,
+// and the ending, of someone who arrived with `start` and watched.
+pub proof fn same_as_watching(
+  script: Script,
+  played: Size,
+  start: World,
+  picks: Picks,
+  now: World,
+  taken: Picks,
+) {
+  spec cues = script.cues
+
+  require played <= cues.size and leads_to(start, changes_in(cues[..played], picks), now)
+  require keeps_answers(cues[played..], picks, taken)
+    and is_skips_way(cues[played..], 0, now, Picks(), taken)
+  require every cue in cues {
+    if cue.action is :ask(question) {
+      every lock in question.locks { knows(start, lock.need) }
+    }
+  }
+
+  claim is_skips_way(cues, played, start, Picks(), taken)
+  claim every end: World {
+    if leads_to(now, changes_in(cues[played..], taken), end) {
+      leads_to(start, changes_in(cues, taken), end)
+    }
+  }
+
+  past_is_fixed(script, played, played, picks, taken)
+  spec past = changes_in(cues[..played], taken)
+  prove every at in played..cues.size {
+    if cues[at].action is :ask(question) and cues[at].plays(taken) {
+      taken.get(cues[at].clip) == skip_answer(question, none, start, changes_in(cues[..at], taken))
+    }
+  } by {
+    changes_split(cues[..at], played, taken)
+    prove cues[..at][..played] == cues[..played]
+      and cues[..at][played..] == cues[played..][..at - played]
+    prove cues[played..][at - played] == cues[at]
+    if cues[at].action is :ask(asked)
+        and asked.need_of(asked.default else asked.fallback) is some(need) {
+      judged_on_the_way(need, start, past, now, changes_in(cues[played..][..at - played], taken))
+    }
+  }
+
+  changes_split(cues, played, taken)
+  prove every end: World {
+    if leads_to(now, changes_in(cues[played..], taken), end) {
+      leads_to(start, changes_in(cues, taken), end)
+    }
+  } by {
+    leads_on(start, past, now, changes_in(cues[played..], taken), end)
+  }
 }
 
 fn play_in_all(edit found: List<Outcome>, cue: Cue) {

@@ -86,7 +86,7 @@ pub fn skip(script: Script, played: Size, start: World, picks: Picks, defaults: 
 }
 
 // Answers that are still to come can't alter what has already happened.
-proof fn past_is_fixed(script: Script, played: Size, upto: Size, a: Picks, b: Picks) {
+pub proof fn past_is_fixed(script: Script, played: Size, upto: Size, a: Picks, b: Picks) {
   require upto <= played <= script.cues.size
   require every choice: Id {
     if is_asked(script.cues[..played], choice) { a.get(choice) == b.get(choice) }
@@ -104,7 +104,7 @@ pub proof fn changes_split(cues: [Cue], at: Size, picks: Picks) {
   if at < cues.size { changes_split(cues[..cues.size - 1], at, picks) }
 }
 
-proof fn leads_on(start: World, first: [Change], middle: World, second: [Change], end: World) {
+pub proof fn leads_on(start: World, first: [Change], middle: World, second: [Change], end: World) {
   require leads_to(start, first, middle) and leads_to(middle, second, end)
   claim leads_to(start, first + second, end)
 }
