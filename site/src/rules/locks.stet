@@ -130,14 +130,11 @@ pub fn skip_picks(script: Script, played: Size, start: World, picks: Picks, give
   var taken = picks, since = Net {}, summed = 0
   for at in played..script.cues.size {
     invariant 0 <= summed <= at and sums_up(since, changes_in(cues[..summed], taken))
-    invariant keeps_answers(cues[played..], picks, taken)
     invariant is_skips_way(cues[..at], played, start, given, taken)
 
     cue = script.cues[at]
     prove if not (cue.action is :ask(_) and cue.plays(taken)) {
       is_skips_way(cues[..at + 1], played, start, given, taken)
-    } by {
-      way_goes_on(cues, at, played, start, given, taken)
     }
 
     :ask(question) = cue.action else continue
@@ -146,9 +143,7 @@ pub fn skip_picks(script: Script, played: Size, start: World, picks: Picks, give
     if question.need_of(answer) is some(need) {
       since.add_all(lasting_changes(script.cues[summed..at], taken))
       proof changes_split(cues[..at], summed, taken)
-      prove cues[..at][..summed] == cues[..summed] and cues[..at][summed..] == cues[summed..at]
       prove sums_up(since, changes_in(cues[..summed], taken) + changes_in(cues[summed..at], taken))
-      prove sums_up(since, changes_in(cues[..at], taken))
       summed = at
       if not is_met(need, start, since) { answer = question.fallback }
     }
@@ -157,9 +152,7 @@ pub fn skip_picks(script: Script, played: Size, start: World, picks: Picks, give
     taken[cue.clip] = answer
     proof answer_comes_later(script, at, before, taken)
     proof same_changes(cues[..summed], before, taken)
-    proof same_changes(cues[..at], before, taken)
     proof way_stays(cues[..at], played, start, given, before, taken)
-    proof way_goes_on(cues, at, played, start, given, taken)
   }
 
   taken

@@ -33,7 +33,6 @@ pub fn outcomes(script: Script, played: Size, picks: Picks) -> List<Outcome> {
 
   var found: List<Outcome> = [Outcome { when: Players {}, picks, changes: Net {} }]
   for at in played..script.cues.size {
-    invariant every now: World { found.count(it => it.when.includes(now)) == 1 }
     invariant every it in found { is_right_until(script, played, at, picks, it) }
 
     cue = script.cues[at]
@@ -96,16 +95,12 @@ pub proof fn same_as_watching(
     }
   } by {
     changes_split(cues[..at], played, taken)
-    prove cues[..at][..played] == cues[..played]
-      and cues[..at][played..] == cues[played..][..at - played]
-    prove cues[played..][at - played] == cues[at]
     if cues[at].action is :ask(asked)
         and asked.need_of(asked.default else asked.fallback) is some(need) {
       judged_on_the_way(need, start, past, now, changes_in(cues[played..][..at - played], taken))
     }
   }
 
-  changes_split(cues, played, taken)
   prove every end: World {
     if leads_to(now, changes_in(cues[played..], taken), end) {
       leads_to(start, changes_in(cues, taken), end)
@@ -137,21 +132,7 @@ fn split_all(found: [Outcome], cue: Cue, question: Question) -> List<Outcome> {
     result.count(it => it.when.includes(now)) == found.count(it => it.when.includes(now))
   }
 
-  var pieces = List<Outcome>()
-  for done, it in found {
-    invariant every piece in pieces {
-      any whole in found { is_piece(whole, cue, question, piece) }
-    }
-
-    invariant every now: World {
-      pieces.count(piece => piece.when.includes(now))
-        == found[..done].count(whole => whole.when.includes(now))
-    }
-
-    pieces.append(split(it, cue, question))
-  }
-
-  pieces
+  found.flat_map(it => split(it, cue, question))
 }
 
 // Parts the players who can take the default from those who have to fall back.

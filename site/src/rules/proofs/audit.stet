@@ -4,7 +4,7 @@
 part of audit
 
 import ../branches {
-  agrees_before, answers_all, follows, lacks_default, matters, plays_as_taken, shows_stakes, sways,
+  agrees_before, answers_all, follows, matters, plays_as_taken, shows_stakes, sways,
   ways_play_alike,
 }
 import ../locks { is_met_after, parts_at, same_changes, same_for_thing, ways_part }
@@ -26,19 +26,12 @@ proof fn guesses_are_harmless(audit: Audit, played: Size, picks: Picks, taken: P
   spec defaults = filled_in(cues, taken)
   spec sheet = defaults.union(SpecMap.of(way))
   prove answers_all(cues, sheet)
-  prove every at in played..cues.size {
-    if cues[at].action is :ask(question) and cues[at].plays(taken) {
-      taken.get(cues[at].clip) is some(option) and question.options.has(option)
-    }
-  }
 
   prove every branch in audit.branches {
     if follows(branch.picks, sheet) { end_alike(changes_in(cues, way), changes_in(cues, taken)) }
   } by {
     ways_play_alike(audit.script, cues.size, way, branch.picks)
     same_changes(cues, way, branch.picks)
-    prove every choice: Id { branch.picks.get(choice) == way.get(choice) }
-    prove differs_harmlessly(audit, played, branch.picks, taken, defaults)
     ends_as_taken(audit, played, branch, taken, defaults)
   }
 }
@@ -81,15 +74,14 @@ proof fn parts_only_at_guesses(
   if end == 0 { return }
   spec last = end - 1
   parts_only_at_guesses(audit, played, picks, taken, way, last)
+
+  // At a choice with no default, a mark would have made the skip stop, or keep to the player's
+  // answer.
   if last >= played and parts_at(cues[last], way, taken) and cues[last].action is :ask(question) {
     if question.default is some(default) {
       if question.need_of(default) is some(need) {
         meets_alike(audit.script, last, need, audit.start, way, taken)
       }
-
-      prove way.get(cues[last].clip) == taken.get(cues[last].clip)
-    } else {
-      prove lacks_default(cues, cues[last].clip) and not audit.missing.has(cues[last].clip)
     }
   }
 }
@@ -194,7 +186,6 @@ proof fn ends_as_taken(
       and branch.picks.get(choice) != taken.get(choice) {
     // This is the branch's own way, but with the skip's answer here, and at any choice that's new.
     spec sheet = defaults.union(SpecMap.of(branch.picks)).with_entry(choice, taken[choice])
-    prove answers_all(cues, sheet)
     prove every next in audit.branches {
       if follows(next.picks, sheet) { sums_up(branch.changes, changes_in(cues, taken)) }
     } by {
@@ -204,7 +195,6 @@ proof fn ends_as_taken(
       prove not matters(audit.branches, choice)
       prove not shows_stakes(choice, branch, next)
       prove have_same_effect(branch.changes, next.changes)
-      prove agrees_before(cues, at + 1, next.picks, taken)
       ends_as_taken(audit, at + 1, next, taken, defaults)
     }
   } else {

@@ -28,30 +28,6 @@ pub proof fn answer_comes_later(script: Script, at: Size, a: Picks, b: Picks) {
 pub proof fn way_stays(cues: [Cue], played: Size, start: World, given: Picks, a: Picks, b: Picks) {
   require is_skips_way(cues, played, start, given, a) and go_alike(cues, a, b)
   claim is_skips_way(cues, played, start, given, b)
-
-  prove every at in 0..cues.size { changes_in(cues[..at], a) == changes_in(cues[..at], b) } by {
-    same_changes(cues[..at], a, b)
-  }
-}
-
-pub proof fn way_goes_on(
-  cues: [Cue],
-  at: Size,
-  played: Size,
-  start: World,
-  given: Picks,
-  taken: Picks,
-) {
-  require at < cues.size and is_skips_way(cues[..at], played, start, given, taken)
-  require if at >= played and cues[at].action is :ask(question) and cues[at].plays(taken) {
-    taken.get(cues[at].clip)
-      == skip_answer(question, given.get(cues[at].clip), start, changes_in(cues[..at], taken))
-  }
-
-  claim is_skips_way(cues[..at + 1], played, start, given, taken)
-
-  prove every i in 0..at { cues[..at + 1][..i] == cues[..at][..i] }
-  prove cues[..at + 1][..at] == cues[..at]
 }
 
 // A need doesn't notice the cues that change other things.

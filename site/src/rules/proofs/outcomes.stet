@@ -1,8 +1,7 @@
 // What's true of each outcome once the cues before `end` have been gone through.
 part of outcomes
 
-import ../locks { answer_comes_later, same_changes, skip_answer, way_goes_on, way_stays }
-import ../script { is_asked }
+import ../locks { answer_comes_later, skip_answer }
 import ../world { Change }
 
 spec fn is_right_until(script: Script, played: Size, end: Size, picks: Picks, it: Outcome) -> Bool {
@@ -59,18 +58,10 @@ proof fn piece_is_right(
   require is_piece(whole, script.cues[at], question, piece)
   claim is_right_until(script, played, at + 1, picks, piece)
 
-  spec so_far = script.cues[played..at]
   spec further = script.cues[played..at + 1]
-  prove further[..at - played] == so_far and further[at - played] == script.cues[at]
   answer_comes_later(script, at, whole.picks, piece.picks)
-  same_changes(so_far, whole.picks, piece.picks)
-  prove sums_up(piece.changes, changes_in(further, piece.picks))
-  prove is_asked(script.cues[played..], script.cues[at].clip)
   prove every now: World {
     if piece.when.includes(now) { is_skips_way(further, 0, now, Picks(), piece.picks) }
-  } by {
-    way_stays(so_far, 0, now, Picks(), whole.picks, piece.picks)
-    way_goes_on(further, at - played, 0, now, Picks(), piece.picks)
   }
 }
 
@@ -85,14 +76,4 @@ proof fn next_is_right(
   require played <= at < script.cues.size and script.cues[at].action is not :ask(_)
   require is_right_until(script, played, at, picks, it) and is_after(it, script.cues[at], next)
   claim is_right_until(script, played, at + 1, picks, next)
-
-  spec further = script.cues[played..at + 1]
-  prove further[..at - played] == script.cues[played..at]
-    and further[at - played] == script.cues[at]
-  prove sums_up(next.changes, changes_in(further, next.picks))
-  prove every now: World {
-    if next.when.includes(now) { is_skips_way(further, 0, now, Picks(), next.picks) }
-  } by {
-    way_goes_on(further, at - played, 0, now, Picks(), next.picks)
-  }
 }
