@@ -79,28 +79,31 @@ arrives with:
 
 1. **Skipping ends as watching does.** Items, flags, doors and positions are exactly those of
    someone who watched it all with the same choices. The answers that the player has given stand,
-   and the rest come from the defaults. ([skipping.stet](site/src/rules/skipping.stet))
+   and the rest are those of rule 12. ([skipping.stet](site/src/rules/skipping.stet))
 2. **Nothing is granted again.** A skip's list gives no more of a supply than the cues that haven't
    played would give, and sets no key item, flag or door that they don't. (skipping.stet)
 3. **Temporary changes are undone.** A skip undoes each one that has begun and not ended, and no
    other, so none is in force afterward. (skipping.stet)
 4. **A skip never guesses at a choice that matters.** If it doesn't stop, it ends as watching does
    for every answer to the choices that have no default. It stops only at a marked choice on its
-   way. A choice is marked just when it has no default and its answer alone can change some
-   player's ending, until the player answers it for that skip.
+   way. A choice is marked just when it has no default, and either its answer alone can change some
+   player's ending, or one of its branches changes a thing that a later choice needs.
    ([audit.stet](site/src/rules/audit.stet))
 5. **The script is what the designer laid out.** On each branch, every lasting change, temporary
    change and choice of that branch's clips plays exactly once, on time and in order, and nothing
-   else does. ([compile.stet](site/src/rules/compile.stet), against
+   else does. Each choice has the designer's needs, default and fallback.
+   ([compile.stet](site/src/rules/compile.stet), against
    [meaning.stet](site/src/rules/meaning.stet))
 6. **Every branch is found.** However a player answers, one of the branches has just the clips that
-   they see, and each branch is one that a player can take. (compile.stet and
+   they see, and each branch is one that a player can take if nothing is locked. (compile.stet and
    [branches.stet](site/src/rules/branches.stet))
-7. **An exported skip point says the same.** Its steps leave each thing as the cues that haven't
-   played would, and it undoes just the kinds of temporary change that are in force. The lists can
-   be exported just when no choice is marked. A branch's end is a second after its last cue, and
-   undoes each kind that's still in force, once, and no other.
-   ([files.stet](site/src/rules/files.stet))
+7. **An exported skip point says the same.** Whatever a player has as they skip, it has a plain
+   list, or exactly one outcome passes all its tests. Those steps leave each thing as the cues that
+   haven't played would, with the answers that rule 12 gives a player who watched. It undoes just
+   the kinds of temporary change that are in force. The lists can be exported just when no choice
+   is marked and there aren't too many. Counting them is only tested. A branch's end is a second
+   after its last cue, and undoes each kind that's still in force, once, and no other.
+   ([files.stet](site/src/rules/files.stet) and [outcomes.stet](site/src/rules/outcomes.stet))
 8. **Changing what a clip is about never turns taking into giving,** or giving into taking. Give,
    Open and Set are one direction. From one supply to another it keeps its amount, and from anything
    else to a supply the amount is 1. ([editing.stet](site/src/rules/editing.stet))
@@ -113,6 +116,14 @@ arrives with:
 11. **Shift-drag, `{` and `}` leave no later clip behind.** Every clip that starts at or after the
     chosen one moves just as far as it does, on every branch, and no earlier one moves. How far that
     is, and where they stop, is only tested. (editing.stet)
+12. **A skip never takes an answer that would have been locked had the player watched.** It takes
+    each default that wouldn't be locked by then, or the player's answer to a marked choice if that
+    wouldn't, and otherwise the fallback. (audit.stet and [locks.stet](site/src/rules/locks.stet))
+13. **No player finds every answer locked.** An answer is locked just when its need isn't met by
+    what the player arrived with and the cues before its choice. (locks.stet and compile.stet)
+14. **A branch has a lock just when this player can't take it,** and if it says that no player can,
+    none can. That it says so whenever none can, and which need it names, is only tested.
+    ([players.stet](site/src/rules/players.stet))
 
 ### Where the proofs stop
 
@@ -121,7 +132,8 @@ arrives with:
 - They say nothing of a call that panics, as one would if a count overflowed.
 - In the preview, the end of a scene that's watched undoes every temporary change by definition. A
   game has to do that itself, by `undo_at_end`.
-- Rule 7 is about one skip point, or one branch's end, before it's written as JSON.
+- Rule 7 is about one skip point, or one branch's end, before it's written as JSON. It doesn't cover
+  `ends_as`, and it takes it that the game keeps track of each thing that's needed.
 
 ### Checked at run time
 
@@ -133,13 +145,15 @@ arrives with:
 ### Only tested
 
 - That a sensible scene is accepted, that no branch is listed twice, and that a skip goes on once
-  the player has answered its stops. Random scenes with up to six choices are compared with a plain
-  model that reads the clips, in [model.tests](site/src/rules/model.tests).
+  the player has answered its stops. Random scenes with needs and up to six choices are compared
+  with a plain model that reads the clips, in [model.tests](site/src/rules/model.tests).
 - Where the boundaries are, and the exported file as a whole. A small game in
   [game.tests](site/src/rules/game.tests) plays the clips, skips by the file at every moment of
   every branch, and compares that with watching. It also watches each branch to the end that the
   file gives for its answers. The preview's playhead, and where it draws each character, are
   compared with it too.
+- That outcomes come in the strips' order, that some player gets each one, and that each has one
+  test for each thing that decides it. That's in game.tests too.
 - Cutting damaged text into scenes, with any mix of six kinds of damage and with a wrong byte at
   every place, in [saved.tests](site/src/rules/saved.tests). Where the text is no longer JSON, the
   notice's count is a guess, since damaged scenes can run together.
@@ -159,6 +173,10 @@ arrives with:
 - A player can arrive with any amount of a supply, even more than the cast list's 9999. So only key
   items, flags and doors can make a branch one that no player can take.
 - If an edit locks an answer that the player has given to a skip, the skip asks again.
+- Watching stops at every choice, so it never takes a locked answer. Moving the playhead past a
+  choice shows the branch that's picked, even if that's locked, and a skip from there keeps to it.
+- The tests in a `when` are in the cast's order. A file that has outcomes isn't indented if it's
+  over 50 MB without that, since a browser couldn't save the largest ones otherwise.
 - A key item is one of a kind, so giving it twice leaves one. A supply is counted, so two clips that
   give it both count. Taking more than the player has leaves none.
 - "Already granted" means earlier in this showing of the scene. Whether a scene may be shown twice

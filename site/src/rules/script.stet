@@ -17,6 +17,9 @@ pub data Lock { option: Id, need: Need }
 pub data Question { options: List<Id>, locks: List<Lock> = [], default: Id? = none, fallback: Id }
 
 pub fn Question.need_of(self, option: Id) -> Need? {
+  claim (result is none) == every lock in @locks { lock.option != option }
+  claim if result is some(need) { @locks.has(Lock { option, need }) }
+
   @locks.first_where(lock => lock.option == option)?.need
 }
 

@@ -16,7 +16,7 @@ pub view Help() {
         </li>
         <li>
           <b>"Branch it. "</b>
-          "Add a choice, and set other clips to play only after one of its answers."
+          "Add a choice, and set other clips to play only after one of its answers. An answer can need an item, a flag, a door or enough of a supply, and is locked for a player without it."
         </li>
         <li>
           <b>"Read the strips. "</b>
