@@ -18,6 +18,7 @@ experimental, and this one has been tried only in Chromium.
   or after it moves too, on every branch, and each press of `{` or `}` is such a drag of 0.1s. To
   branch, set a clip to play only after one of a choice's answers.
 - **Give an answer a need** in its choice's inspector. See [Needs](#needs).
+- **Give a supply a limit** in its inspector. See [Limits](#limits).
 - **Read the strips** above the tracks. There's one for each branch, with a block for each event
   boundary. Green ends as watching does. Amber has to stop and ask, because a choice has no default.
   *Bare cut* and *Replay all* show what two careless kinds of skip would lose or give twice. They
@@ -26,7 +27,8 @@ experimental, and this one has been tried only in Chromium.
   branch that begins with the answers given so far. It takes the last skip point whose `from_ms`
   has come and whose `waiting_at` is the choice on screen, or is absent if there's none. That has
   the steps to `apply` and the temporary changes to `undo`. For a supply, take up to `take_up_to`,
-  and then add `give`.
+  and then add `give`. If it has a limit, its step also has `at_most`, and the game then drops
+  whatever the player has over that. Use the step's number, which can be less than the limit.
 - **Pick an outcome,** if a skip point has `outcomes` in place of `ends_as` and `apply`. There's one
   for each way that the skip can go, in the strips' order. Before changing anything, the game tries
   the tests in each outcome's `when` on what the player has at the moment of the skip. A test has a
@@ -67,6 +69,18 @@ tick hasn't played yet. An answer whose need isn't met is *locked*, and can't be
 - The preview, the report and the strips are for the player that the cast list describes. A branch
   that they can't take has a lock and the first need that they fail, or says that no player can take
   it. It can still be picked, edited and exported.
+
+### Limits
+
+A supply can have a limit, from 1 to 9999, and a blank means none. The cast list shows it beside the
+starting amount, as in "2 of 3". A gift fills the supply up to its limit, and the rest is lost.
+
+- No player arrives with more than the limit, so marks, strips and outcomes count only the players
+  within it. A clip may give more. An answer may need more, though no player can then take it.
+- The starting amount can't be over the limit, so whichever is being edited stops at the other. A
+  file is refused if a supply starts over its limit, a limit is outside the range, or something that
+  isn't a supply has one.
+- Where a skip's `at_most` drops something for the player being previewed, the report's list says so.
 
 ## The rules that it keeps
 
@@ -170,8 +184,10 @@ arrives with:
   fallback isn't an answer that needs nothing is refused. Otherwise the pick is kept, even while the
   default has no need, but it's only used in place of a locked default.
 - A later need marks a choice even if no branch has both the clip and the choice with that need.
-- A player can arrive with any amount of a supply, even more than the cast list's 9999. So only key
-  items, flags and doors can make a branch one that no player can take.
+- A player can arrive with any amount of a supply that has no limit, even more than the cast list's
+  9999. So such a supply never makes a branch one that no player can take.
+- A payment after a gift lowers `at_most`. With a limit of 15, giving 10 and then taking 5 leaves
+  nobody more than 10. If a skip only takes, `at_most` is the limit.
 - If an edit locks an answer that the player has given to a skip, the skip asks again.
 - Watching stops at every choice, so it never takes a locked answer. Moving the playhead past a
   choice shows the branch that's picked, even if that's locked, and a skip from there keeps to it.
