@@ -2,8 +2,8 @@ import ./branches { with_pick }
 import ./cases { cursed, cursed_vault, stairs, trade, with_clip }
 import ./compile { compile }
 import ./fixtures {
-  at_least, coins, having, key, needing, pay, question, refuse, scene_of, tip, toll, toll_scene,
-  transfer, two_choice_scene,
+  at_least, coins, having, key, limited, needing, pay, question, refuse, scene_of, tip, toll,
+  toll_scene, transfer, two_choice_scene,
 }
 import ./scene { Clip, Scene }
 import ./wording
@@ -97,4 +97,17 @@ test "a change to a needed thing marks each choice that it's under, unless that 
 test "a choice is marked even if the only answer that changes the ending is always locked" {
   scene = with_clip(toll_scene(), 0, cases.turn(key, false))
   expect audit_of(needing(scene, pay, having(key, true))).missing.keys() == [toll]
+}
+
+test "a gift that's lost over the limit doesn't pay for a later need" {
+  scene = limited(needing(toll_scene(default: pay), pay, at_least(7)), coins, 5, each(6, 7))
+  comparison = audit_of(scene).compare(0, Picks(), :list)
+  expect (comparison.list.picks[toll], comparison.skipped.world.count(coins))
+    == if scene.thing(coins)?.limit == 6 { (refuse, 6) } else { (pay, 4) }
+  expect comparison.verdict() == :same
+}
+
+test "even a careless skip stops at the limit" {
+  audit = audit_of(limited(toll_scene(default: refuse), coins, 5, 8))
+  expect audit.compare(3, picking(refuse), :replay).skipped.world.count(coins) == 8
 }

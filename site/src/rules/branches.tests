@@ -1,6 +1,6 @@
 import ./fixtures { at_least }
 import ./script { Answer, Lock, Question }
-import ./world { Change }
+import ./world { Change, Limits }
 
 const coins = 0
 
@@ -37,7 +37,8 @@ test "a script is refused if its branches wouldn't make sense" {
   expect Script.of([
     Cue { time: 0, clip: 10, action: :ask(Question { options: [], fallback: 11 }) },
   ]) is none
-  expect Script.of([ask(10), ask(20, after: [12]), does(:give(coins, 1), after: [22])]) is none
+  expect Script.of([ask(10), ask(20, after: [12]), does(:give(coins, 1, none), after: [22])])
+    is none
 }
 
 test "a script is refused if a skip's fallback could be locked" {
@@ -45,6 +46,12 @@ test "a script is refused if a skip's fallback could be locked" {
   question = Question { options: [11, 12], locks, fallback: each(11, 12) }
   script = Script.of([Cue { time: 0, clip: 10, action: :ask(question) }])
   expect (script is none) == (question.fallback == 11)
+}
+
+test "a script is refused if a gift doesn't stop at its supply's limit" {
+  limits: Limits = Map.of([coins], id => (id, 3))
+  expect Script.of([does(:give(coins, 1, 3))], limits: limits) is not none
+  expect Script.of([does(:give(coins, 1, each(none, some(4))))], limits: limits) is none
 }
 
 test "a choice inside a branch forks only that branch" {
@@ -65,28 +72,33 @@ test "a 65th branch is one too many" {
 }
 
 test "only a choice that can change the ending needs a default" {
-  expect missing([ask(10), ask(20), does(:give(coins, 1), after: [22])]) == [20]
-  expect missing([ask(10, default: 11), does(:give(coins, 1), after: [12])]) == []
+  expect missing([ask(10), ask(20), does(:give(coins, 1, none), after: [22])]) == [20]
+  expect missing([ask(10, default: 11), does(:give(coins, 1, none), after: [12])]) == []
 }
 
 test "answers that reach the same ending in different ways need no default" {
-  gifts = [does(:give(coins, 2), after: [11]), does(:give(coins, 5), after: [12])]
+  gifts = [does(:give(coins, 2, none), after: [11]), does(:give(coins, 5, none), after: [12])]
   expect missing([ask(10)] + gifts + [does(:spend(coins, 3), after: [12])]) == []
 }
 
 test "a gift that's taken back is as good as none, but a payment that's refunded isn't" {
-  (gift, payment) = (does(:give(coins, 5), after: [11]), does(:spend(coins, 5), after: [11]))
+  (gift, payment) = (does(:give(coins, 5, none), after: [11]), does(:spend(coins, 5), after: [11]))
   expect missing([ask(10), gift, payment]) == []
   expect missing([ask(10), payment, gift]) == [10]
 }
 
 test "a choice that leads to one that matters needs a default too" {
-  cues = [ask(10), ask(20, after: [12]), does(:give(coins, 1), after: [12, 22])]
+  cues = [ask(10), ask(20, after: [12]), does(:give(coins, 1, none), after: [12, 22])]
   expect missing(cues) == [10, 20]
 }
 
 test "a choice needs a default even if it only matters after another one" {
-  cues = [ask(10), ask(20), does(:give(coins, 1), after: [12]), does(:spend(coins, 1), after: [22])]
+  cues = [
+    ask(10),
+    ask(20),
+    does(:give(coins, 1, none), after: [12]),
+    does(:spend(coins, 1), after: [22]),
+  ]
   expect missing(cues) == [10, 20]
 }
 

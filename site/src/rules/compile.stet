@@ -8,6 +8,7 @@ import ./meaning {
 }
 import ./scene { Choice, Clip, Kind, Scene, max_options, min_options, switched }
 import ./script { Action, Answer, Cue, Lock, Picks, Question, Script }
+import ./world { Limits }
 
 part proofs/compile
 
@@ -17,6 +18,8 @@ const max_things = 60
 pub table Flaw      | message: Str {
   repeated_id       | "Two parts of the scene have the same id."
   wrong_subject     | "A clip is about something that isn't in the cast, or is of the wrong kind."
+  wrong_limit       | "Only a supply can have a limit."
+  over_its_limit    | "A supply can't start with more than its limit."
   wrong_options     | "A choice needs two to four answers, and its default has to be one of them."
   wrong_need        | "An answer needs something that isn't in the cast, or is of the wrong kind."
   no_free_answer    | "A choice has to keep an answer that needs nothing, or a player could be stuck."
@@ -54,24 +57,27 @@ pub fn compile(scene: Scene) -> Script {
 
   ids = scene.ids()
   if Set.of(ids).size != ids.size { fail Flaw.repeated_id }
+  if scene.things.any(it => it.limit is not none and it.kind != :supply) { fail Flaw.wrong_limit }
+  if scene.things.any(it => it.limit is some(most) and it.stock > most) { fail Flaw.over_its_limit }
   if not scene.clips.all(clip => has_right_subject(scene, clip)) { fail Flaw.wrong_subject }
   if not scene.clips.all(has_right_options) { fail Flaw.wrong_options }
   if not scene.clips.all(clip => has_right_needs(scene, clip)) { fail Flaw.wrong_need }
   if not scene.clips.all(has_free_option) { fail Flaw.no_free_answer }
   if not scene.clips.all(has_right_fallback) { fail Flaw.wrong_fallback }
 
+  limits = scene.limits()
   var timed = List<(Phase, Cue)>()
   for done, clip in scene.clips {
     invariant counts_match(timed, scene, scene.clips[..done])
     invariant come_from(timed, scene, scene.clips[..done])
     invariant keep_clip_order(timed, scene.clips[..done])
 
-    timed.append(cues_of(clip, path_to(scene, clip)))
+    timed.append(cues_of(clip, path_to(scene, clip), limits))
   }
 
   timed.sort_by(((phase, cue)) => (cue.time, Int(phase)))
 
-  script = Script.of(timed.map(pair => pair.1)) else fail Flaw.before_its_choice
+  script = Script.of(timed.map(pair => pair.1), limits: limits) else fail Flaw.before_its_choice
   if all_picks(script) is none { fail Flaw.too_many_branches }
   script
 }
@@ -127,8 +133,8 @@ pub fn path_to(scene: Scene, clip: Clip) -> List<Answer> fails Flaw {
 // The order of the cues that fall on one tick. Within a phase, they keep the order of their clips.
 type Phase = ending | asking | starting
 
-fn cues_of(clip: Clip, path: [Answer]) -> List<(Phase, Cue)> {
-  (first, last) = actions_of(clip)
+fn cues_of(clip: Clip, path: [Answer], limits: Limits) -> List<(Phase, Cue)> {
+  (first, last) = actions_of(clip, limits)
   phase = if clip.event is :choice(_) { Phase.asking } else { Phase.starting }
   var cues: List<(Phase, Cue)> = [
     (phase, Cue { time: clip.start, clip: clip.id, path, action: first }),
@@ -141,13 +147,14 @@ fn cues_of(clip: Clip, path: [Answer]) -> List<(Phase, Cue)> {
 }
 
 // What happens when a clip starts, and when it ends.
-fn actions_of(clip: Clip) -> (Action, Action) {
+fn actions_of(clip: Clip, limits: Limits) -> (Action, Action) {
   match clip.event {
     :walk(it) => (:change(:set(it.character, :walking)), :change(:set(it.character, :at(it.to))))
     :line(_) => (:mark, :mark)
     :choice(it) => (:ask(question_of(it)), :mark)
     :switch(it) => (:change(:set(it.thing, switched(it.is_on))), :mark)
-    :transfer(it) if it.is_gift => (:change(:give(it.supply, it.amount)), :mark)
+    :transfer(it) if it.is_gift =>
+      (:change(:give(it.supply, it.amount, limits.get(it.supply))), :mark)
     :transfer(it) => (:change(:spend(it.supply, it.amount)), :mark)
     :hold(_) => (:hold, :release)
   }

@@ -1,7 +1,7 @@
 import ./editing
 import ./fixtures {
-  at_least, coins, door, fallback_scene, having, key, needing, pay, question, refuse, scene_of,
-  toll, toll_scene, transfer, turn_on,
+  at_least, coins, door, fallback_scene, having, key, limited, needing, pay, question, refuse,
+  scene_of, toll, toll_scene, transfer, turn_on,
 }
 import ./scene { Choice, Event, Hold, Line, Need, Option, Thing, Transfer, Walk }
 import ./world { Id, Spot }
@@ -88,6 +88,17 @@ test "a fallback has to be one of the choice's answers that need nothing" {
   wrong = each(pay, 99)
   editing.change_choice(edit scene, toll, choice => choice.fallback = wrong)
   expect flaw_in(scene) == :wrong_fallback
+}
+
+test "only a supply can have a limit, and it can start at that but not over it" {
+  kinds = Kind.all.filter(kind => {
+    things = [Thing { id: 1, kind, name: "", limit: 1 }]
+    flaw_in(Scene { title: "", things, clips: [] }) != :wrong_limit
+  })
+
+  expect kinds == [:supply]
+  expect flaw_in(limited(toll_scene(), coins, 5, 5)) is none
+  expect flaw_in(limited(toll_scene(), coins, 6, 5)) == :over_its_limit
 }
 
 test "a scene can have 300 clips and 60 things, and no more" {

@@ -5,7 +5,8 @@ import ./cases {
 import ./compile { compile }
 import ./examples
 import ./fixtures {
-  at_least, fallback_scene, having, key, needing, pay, question, refuse, scene_of, toll, toll_scene,
+  at_least, fallback_scene, having, key, limited, needing, pay, question, refuse, scene_of, toll,
+  toll_scene,
 }
 import ./random_scenes { Recipe, scene_from }
 import ./scene { Clip, Hold, Line }
@@ -43,6 +44,12 @@ test "a file is refused, with the reason, if a need is unsound" {
     == "An answer needs something that isn't in the cast, or is of the wrong kind."
   expect refusal_of(write_scene(needing(read_scene(text), refuse, at_least(1))))
     == "A choice has to keep an answer that needs nothing, or a player could be stuck."
+}
+
+test "a limit reads back, and a scene without one doesn't mention it" {
+  scene = limited(examples.north_gate(), cases.coins, 1, each(1, 9999))
+  expect read_scene(write_scene(scene)) == scene
+  expect not write_scene(examples.north_gate()).contains("limit")
 }
 
 test "a damaged file is refused" {

@@ -1,7 +1,8 @@
 // A small scene that tests share, whose outcomes are easy to work out by hand.
 import ./editing
 import ./scene {
-  Choice, Clip, Event, Hold, Minimum, Need, Option, Scene, Switch, Thing, Transfer, Walk,
+  Amount, Choice, Clip, Event, Hold, Minimum, Need, Option, Scene, Stock, Switch, Thing, Transfer,
+  Walk,
 }
 import ./world { Id, Spot }
 
@@ -32,6 +33,15 @@ pub fn having(thing: Id, is_on: Bool) -> Need { :switch(Switch { thing, is_on })
 
 pub fn needing(take scene: Scene, option: Id, need: Need?) -> Scene {
   editing.set_need(edit scene, option, need)
+  scene
+}
+
+// The supply starts at `stock`, and has that limit.
+pub fn limited(take scene: Scene, supply: Id, stock: Stock, limit: Amount?) -> Scene {
+  for edit thing in scene.things {
+    if thing.id == supply { thing = Thing { ..thing, stock, limit } }
+  }
+
   scene
 }
 

@@ -2,7 +2,7 @@
 // mustn't share that module's code.
 import ./scene { Choice, Clip, Scene }
 import ./script { Action, Cue, Lock, Picks, Question, Tick }
-import ./world { Id, World }
+import ./world { Count, Id, World }
 
 // Whether the player has picked the option that the clip waits for, at a choice that they reached.
 pub spec fn is_on_branch(scene: Scene, clip: Clip, picks: Picks) -> Bool {
@@ -21,7 +21,7 @@ spec fn turn_of(clip: Clip) -> Int {
 }
 
 // Whether the clip does this at that time.
-pub spec fn does(clip: Clip, time: Tick, action: Action) -> Bool {
+pub spec fn does(scene: Scene, clip: Clip, time: Tick, action: Action) -> Bool {
   (starts, ends) = (time == clip.start, time == clip.start + clip.length)
   match clip.event {
     :walk(it) => (starts and action == :change(:set(it.character, :walking)))
@@ -29,11 +29,17 @@ pub spec fn does(clip: Clip, time: Tick, action: Action) -> Bool {
     :line(_) => (starts or ends) and action == :mark
     :choice(it) => starts and action is :ask(question) and is_question_of(question, it)
     :switch(it) => starts and action == :change(:set(it.thing, if it.is_on { :on } else { :off }))
-    :transfer(it) if it.is_gift => starts and action == :change(:give(it.supply, it.amount))
+    :transfer(it) if it.is_gift =>
+      starts and action == :change(:give(it.supply, it.amount, limit_of(scene, it.supply)))
     :transfer(it) => starts and action == :change(:spend(it.supply, it.amount))
     :hold(it) =>
       (starts and action == :hold) or (ends and not it.lasts_to_end and action == :release)
   }
+}
+
+pub spec fn limit_of(scene: Scene, id: Id) -> Count? {
+  limit = try (try scene.thing(id)).limit
+  limit
 }
 
 // The designer's pick of a fallback only ever stands in for a default.
@@ -67,7 +73,9 @@ pub spec fn is_played(deed: Deed, cue: Cue, picks: Picks) -> Bool {
 }
 
 pub spec fn is_due(deed: Deed, scene: Scene, clip: Clip, picks: Picks) -> Bool {
-  is_on_branch(scene, clip, picks) and clip.id == deed.clip and does(clip, deed.time, deed.action)
+  is_on_branch(scene, clip, picks)
+    and clip.id == deed.clip
+    and does(scene, clip, deed.time, deed.action)
 }
 
 pub spec fn are_in_order(cues: [Cue], clips: [Clip]) -> Bool {
@@ -105,7 +113,7 @@ pub spec fn match_up(cues: [Cue], scene: Scene) -> Bool {
 // Whether the cue is something that the clip does, and plays on the same branches.
 pub spec fn stands_for(cue: Cue, scene: Scene, clip: Clip) -> Bool {
   cue.clip == clip.id
-    and does(clip, cue.time, cue.action)
+    and does(scene, clip, cue.time, cue.action)
     and every picks: Picks { cue.plays(picks) == is_on_branch(scene, clip, picks) }
 }
 

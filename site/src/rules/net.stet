@@ -1,15 +1,16 @@
 // Boils any run of changes down to one entry for each thing. It never looks at a world, so the
 // answer is right whatever the player came into the scene with.
-import ./world { Change, Count, Id, Setting, World, count_after, last_setting, leads_to }
+import ./world { Change, Count, Id, Setting, World, capped, count_after, last_setting, leads_to }
 
-// Take up to `spend` of an item, and then give `gain`. A single difference wouldn't do, since
-// paying 5 coins and getting 5 back leaves a penniless player 5 coins richer.
-pub data Trade { spend: Count = 0, gain: Count = 0 }
+// Take up to `spend` of an item, give `gain`, and then drop whatever is over `at_most`. A single
+// difference wouldn't do, since paying 5 coins and getting 5 back leaves a penniless player 5 coins
+// richer. Nor would the supply's limit, since what's paid after a gift comes out of a full purse.
+pub data Trade { spend: Count = 0, gain: Count = 0, at_most: Count? = none }
 
 pub data Net { trades: Map<Id, Trade> = Map(), settings: Map<Id, Setting> = Map() }
 
 spec fn traded(start: Int, trade: Trade?) -> Int {
-  if trade is some(it) { max(start - it.spend, 0) + it.gain } else { start }
+  if trade is some(it) { capped(max(start - it.spend, 0) + it.gain, it.at_most) } else { start }
 }
 
 pub spec fn sums_up(net: Net, changes: [Change]) -> Bool {
@@ -22,7 +23,17 @@ pub spec fn sums_up(net: Net, changes: [Change]) -> Bool {
 
 // How many of an item some changes hand over in all.
 pub spec fn total_given(item: Id, changes: [Change]) -> Int {
-  changes.sum(change => if change is :give(id, count) and id == item { count } else { 0 })
+  changes.sum(change => if change is :give(id, count, _) and id == item { count } else { 0 })
+}
+
+// What a player who had `held` has once the trade has taken and given.
+fn Trade.before_dropping(self, held: Count) -> Count { max(held - @spend, 0) + @gain }
+
+pub fn Trade.applied_to(self, held: Count) -> Count {
+  claim result == traded(held, self)
+
+  count = @before_dropping(held)
+  min(count, @at_most else count)
 }
 
 pub fn Net.trade(self, item: Id) -> Trade { @trades.get(item) else Trade {} }
@@ -79,12 +90,18 @@ pub fn Net.add_all(edit self, changes: [Change]) {
 
 pub fn Net.add(edit self, change: Change) {
   match change {
-    :give(id, count) => @trades.get_or_insert(id, Trade {}).gain += count
+    :give(id, count, limit) => {
+      edit trade = @trades.get_or_insert(id, Trade {})
+      trade.gain += count
+      if edit trade.at_most is some(most) { most += count }
+      if limit is some(most) { trade.at_most = min(trade.at_most else most, most) }
+    }
     :spend(id, count) => {
       edit trade = @trades.get_or_insert(id, Trade {})
       canceled = min(trade.gain, count)
       trade.gain -= canceled
       trade.spend += count - canceled
+      if edit trade.at_most is some(most) { most = max(most - count, 0) }
     }
     :set(id, setting) => @settings[id] = setting
   }
@@ -98,7 +115,7 @@ pub fn Net.applied_to(self, start: World) -> World {
 
   var world = start
   for id, edit count in world.counts {
-    if @trades.get(id) is some(trade) { count = max(count - trade.spend, 0) + trade.gain }
+    if @trades.get(id) is some(trade) { count = trade.applied_to(count) }
   }
 
   for id, edit setting in world.settings {

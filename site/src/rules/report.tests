@@ -12,7 +12,7 @@ fn listed(changes: [Change]) -> List<(Text, Bool)> {
 }
 
 test "the list takes before it gives, since the order matters to a player who's short" {
-  expect listed([:spend(coins, 9), :give(coins, 2)])
+  expect listed([:spend(coins, 9), :give(coins, 2, none)])
     == [("Take 9 Coins", false), ("Give 2 Coins", false)]
 }
 

@@ -1,7 +1,7 @@
 // A scene as its designer lays it out, which is also what's saved.
 import json { Json }
 import ./script { Tick }
-import ./world { Id, Setting, Spot, World }
+import ./world { Id, Limits, Setting, Spot, World }
 
 pub const ticks_per_second = 10
 pub const latest_start = 600 * ticks_per_second
@@ -45,6 +45,7 @@ pub data Thing {
   spot: Spot = Spot { column: 0, row: 0 },
   is_on: Bool = false,
   stock: Stock = 0,
+  limit: Amount? = none,
   look: Look = :hood,
   tint: Tint = :teal,
   emblem: Emblem = :key,
@@ -190,6 +191,15 @@ pub fn Scene.ids(self) -> List<Id> {
   }
 
   ids
+}
+
+pub fn Scene.limits(self) -> Limits {
+  var limits = Limits()
+  for thing in @things {
+    if thing.limit is some(limit) { limits[thing.id] = limit }
+  }
+
+  limits
 }
 
 pub fn Scene.starting_world(self) -> World {

@@ -1,6 +1,6 @@
 // A script is a scene as the game runs it: one list of cues, in order, that covers every branch.
 import ./scene { Need }
-import ./world { Change, Id, World, leads_to }
+import ./world { Change, Id, Limits, World, leads_to }
 
 // Time is counted in tenths of a second.
 pub type Tick = Int
@@ -48,7 +48,7 @@ pub fn Cue.asks(self, choice: Id) -> Bool { @clip == choice and @action is :ask(
 
 pub fn is_asked(cues: [Cue], choice: Id) -> Bool { cues.any(cue => cue.asks(choice)) }
 
-pub type Script { pub readonly cues: List<Cue> }
+pub type Script { pub readonly cues: List<Cue>, pub readonly limits: Limits }
   // No cue depends on an answer that's still to come.
   claim every at in 0..@cues.size {
     every answer in @cues[at].path { is_asked(@cues[..at], answer.choice) }
@@ -73,13 +73,19 @@ pub type Script { pub readonly cues: List<Cue> }
     }
   }
 
-// Returns none if the cues would break one of a script's claims.
-pub fn Script.of(take cues: List<Cue>) -> Script? {
-  for at, cue in cues {
-    if not can_follow(cues[..at], cue) { return none }
+  // Every gift stops at its supply's limit.
+  claim every cue in @cues {
+    if cue.action is :change(:give(item, _, limit)) { limit == @limits.get(item) }
   }
 
-  Script { cues }
+// Returns none if the cues would break one of a script's claims.
+pub fn Script.of(take cues: List<Cue>, limits: Limits = Map()) -> Script? {
+  for at, cue in cues {
+    if not can_follow(cues[..at], cue) { return none }
+    if cue.action is :change(:give(item, _, limit)) and limit != limits.get(item) { return none }
+  }
+
+  Script { cues, limits }
 }
 
 fn can_follow(earlier: [Cue], cue: Cue) -> Bool {

@@ -22,7 +22,7 @@ fn only_after(option: Id, change: Change) -> Cue {
 fn toll_script() -> Script {
   Script.of([
     Cue { time: 0, clip: no_controls, action: :hold },
-    Cue { time: 0, clip: 21, action: :change(:give(coins, 2)) },
+    Cue { time: 0, clip: 21, action: :change(:give(coins, 2, none)) },
     Cue { time: 1, clip: toll, action: :ask(Question { options: [pay, refuse], fallback: pay }) },
     only_after(pay, :spend(coins, 3)),
     only_after(pay, :set(key, :on)),

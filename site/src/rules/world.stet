@@ -15,11 +15,15 @@ pub data Spot is Json { column: Column, row: Row }
 // A door, a story flag or a key item is on or off. A character is at a spot, or between two.
 pub type Setting = on | off | at(Spot) | walking
 
-pub type Change = give(Id, Count) | spend(Id, Count) | set(Id, Setting)
+// A gift fills its supply up to the limit, if there is one, and the rest is lost.
+pub type Change = give(Id, Count, limit: Count?) | spend(Id, Count) | set(Id, Setting)
+
+// The most of a supply that a player can have, for each one that has a limit.
+pub type Limits = Map<Id, Count>
 
 pub fn Change.subject(self) -> Id {
   match self {
-    :give(id, _) | :spend(id, _) | :set(id, _) => id
+    :give(id, _, _) | :spend(id, _) | :set(id, _) => id
   }
 }
 
@@ -28,12 +32,20 @@ pub data World { counts: Map<Id, Count> = Map(), settings: Map<Id, Setting> = Ma
 pub fn World.count(self, item: Id) -> Count { @counts.get(item) else 0 }
 pub fn World.setting(self, thing: Id) -> Setting { @settings.get(thing) else Setting.off }
 
+pub fn World.is_within(self, limits: Limits) -> Bool {
+  limits.all((item, limit) => @count(item) <= limit)
+}
+
+pub spec fn capped(count: Int, limit: Count?) -> Int {
+  if limit is some(most) and count > most { most } else { count }
+}
+
 // How many of an item are left after some changes. Nobody can spend more than they have.
 pub spec fn count_after(start: Int, item: Id, changes: [Change]) -> Int {
   last = changes.last() else return start
   before = count_after(start, item, changes[..changes.size - 1])
   match last {
-    :give(id, count) if id == item => before + count
+    :give(id, count, limit) if id == item => capped(before + count, limit)
     :spend(id, count) if id == item => max(before - count, 0)
     else => before
   }
@@ -84,7 +96,10 @@ pub fn World.after(self, changes: [Change]) -> World {
 
 pub fn World.apply(edit self, change: Change) {
   match change {
-    :give(id, count) => if edit @counts.get(id) is some(held) { held += count }
+    :give(id, count, limit) => if edit @counts.get(id) is some(held) {
+      held += count
+      if limit is some(most) { held = min(held, most) }
+    }
     :spend(id, count) => if edit @counts.get(id) is some(held) { held = max(held - count, 0) }
     :set(id, setting) => if @settings.has(id) { @settings[id] = setting }
   }

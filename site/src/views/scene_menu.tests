@@ -4,7 +4,9 @@ import ../rules/files { read_scene, write_scene }
 import ../rules/fixtures { pay, question, refuse, scene_of, toll, toll_scene, transfer }
 import ../rules/game { expect_every_showing_to_end_cleanly, expect_every_skip_to_match }
 import ../rules/scene { Clip }
-import ./reading { branches, clock, delete_scene, headline, import_text, pick, scrub, to_apply }
+import ./reading {
+  branches, clock, delete_scene, headline, import_text, pick, scrub, titles, to_apply,
+}
 
 with test_tabs
 
@@ -60,6 +62,21 @@ test "a file that isn't a scene changes nothing" {
   tab = open_tab("/")
   import_text(tab, "hello")
   expect tab.has_text(css(".toasts"), "That file can't be opened.") and tab.is_disabled("Undo")
+}
+
+test "a file with an unsound limit is refused with the reason, and changes nothing" {
+  (name, limit, reason) = each(
+    ("Coins", 11, "A supply can't start with more than its limit."),
+    ("Tonics", 0, "must be from 1 to 9999"),
+    ("Tonics", 10000, "must be from 1 to 9999"),
+    ("Brass key", 1, "Only a supply can have a limit."),
+  )
+  tab = open_tab("/")
+  field = "\"name\": \"{name}\","
+  import_text(tab, write_scene(examples.north_gate()).replace(field, "{field} \"limit\": {limit},"))
+  expect tab.has_text(css(".toasts"), "That file can't be opened.")
+  expect tab.has_text(css(".toasts"), reason) and tab.is_disabled("Undo")
+  expect titles(tab) == ["The North Gate", "The Queen's Vault"]
 }
 
 test "a file that isn't text is refused as that" {
