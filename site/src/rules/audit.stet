@@ -30,9 +30,12 @@ pub type Audit {
 }
   claim are_all_branches(@script.cues, @branches)
 
+  // No player arrives with more than a limit.
+  claim @start.is_within(@script.limits)
+
   // A choice is marked just when it has no default, and can change the ending or a later lock.
   claim every choice: Id {
-    @missing.has(choice) == is_marked(@script.cues, @branches, choice)
+    @missing.has(choice) == is_marked(@script, @branches, choice)
   }
 
   // A skip is only ever told the answer to a marked choice, and that's one of its options.
@@ -43,6 +46,8 @@ pub type Audit {
   }
 
 pub fn Audit.new(script: Script, start: World) -> Audit {
+  require start.is_within(script.limits)
+
   claim identical(result.script, script)
     and identical(result.start, start)
     and result.answers.is_empty()
@@ -159,7 +164,11 @@ pub fn Audit.compare(self, played: Size, picks: Picks, method: Method) -> Compar
   claim if method == :list and result.stop is none {
     every way: Picks {
       if @could_go_on_as(played, picks, way) {
-        end_alike(changes_in(@script.cues, way), changes_in(@script.cues, result.list.picks))
+        end_alike(
+          changes_in(@script.cues, way),
+          changes_in(@script.cues, result.list.picks),
+          @script.limits,
+        )
       }
     }
   }
@@ -190,7 +199,11 @@ pub fn Audit.compare(self, played: Size, picks: Picks, method: Method) -> Compar
 
   prove every way: Picks {
     if method == :list and comparison.stop is none and @could_go_on_as(played, picks, way) {
-      end_alike(changes_in(@script.cues, way), changes_in(@script.cues, comparison.list.picks))
+      end_alike(
+        changes_in(@script.cues, way),
+        changes_in(@script.cues, comparison.list.picks),
+        @script.limits,
+      )
     }
   } by {
     guesses_are_harmless(self, played, picks, comparison.list.picks, way)

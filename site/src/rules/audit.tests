@@ -1,5 +1,5 @@
 import ./branches { with_pick }
-import ./cases { cursed, cursed_vault, stairs, trade, with_clip }
+import ./cases { candle_vault, cursed, cursed_vault, stairs, trade, with_clip }
 import ./compile { compile }
 import ./fixtures {
   at_least, coins, having, key, limited, needing, pay, question, refuse, scene_of, tip, toll,
@@ -110,4 +110,28 @@ test "a gift that's lost over the limit doesn't pay for a later need" {
 test "even a careless skip stops at the limit" {
   audit = audit_of(limited(toll_scene(default: refuse), coins, 5, 8))
   expect audit.compare(3, picking(refuse), :replay).skipped.world.count(coins) == 8
+}
+
+test "two gifts that both fill a supply don't mark their choice" {
+  expect marked(candle_vault(each(none, some(4)))) == ["How do you greet a ghost?"]
+  expect marked(candle_vault(3)) == []
+}
+
+test "two payments that both empty a supply don't mark their choice" {
+  scene = scene_of([
+    Clip { id: toll, start: 10, event: question(toll) },
+    Clip { id: 10, start: 20, only_after: pay, event: transfer(-5) },
+    Clip { id: 11, start: 20, only_after: refuse, event: transfer(-8) },
+  ])
+  expect marked(limited(scene, coins, 0, 5)) == []
+  expect marked(limited(scene, coins, 0, 6)) == ["Pay?"]
+}
+
+test "a gift that's taken back marks its choice, since it costs a player who's near the limit" {
+  scene = scene_of([
+    Clip { id: toll, start: 10, event: question(toll) },
+    Clip { id: 10, start: 20, only_after: pay, event: transfer(5) },
+    Clip { id: 11, start: 30, only_after: pay, event: transfer(-5) },
+  ])
+  expect marked(scene) == [] and marked(limited(scene, coins, 0, 9999)) == ["Pay?"]
 }

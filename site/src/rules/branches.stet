@@ -1,7 +1,7 @@
 // The ways through a script, and the choices that a skip can't answer by itself.
 import ./net { Net, have_same_effect, sums_up }
 import ./script { Cue, Picks, Question, Script, changes_in, is_asked, lasting_changes }
-import ./world { Id }
+import ./world { Id, Limits }
 
 part proofs/branches
 
@@ -165,8 +165,8 @@ pub spec fn are_all_branches(cues: [Cue], branches: [Branch]) -> Bool {
 pub data Fork { one: Branch, other: Branch }
 
 // Whether the two branches show that the answer to `choice` alone can change the ending.
-pub spec fn shows_stakes(choice: Id, one: Branch, other: Branch) -> Bool {
-  not have_same_effect(one.changes, other.changes)
+pub spec fn shows_stakes(choice: Id, one: Branch, other: Branch, limits: Limits) -> Bool {
+  not have_same_effect(one.changes, other.changes, limits)
     and one.picks.has(choice)
     and other.picks.has(choice)
     and every id: Id {
@@ -176,33 +176,33 @@ pub spec fn shows_stakes(choice: Id, one: Branch, other: Branch) -> Bool {
     }
 }
 
-pub spec fn matters(branches: [Branch], choice: Id) -> Bool {
+pub spec fn matters(branches: [Branch], choice: Id, limits: Limits) -> Bool {
   any one in branches {
-    any other in branches { shows_stakes(choice, one, other) }
+    any other in branches { shows_stakes(choice, one, other, limits) }
   }
 }
 
 // Shows that the answer to a choice can change how the scene ends, if it can.
-pub fn deciding_fork(branches: [Branch], choice: Id) -> Fork? {
-  claim (result is not none) == matters(branches, choice)
-  claim if result is some(fork) { shows_stakes(choice, fork.one, fork.other) }
+pub fn deciding_fork(branches: [Branch], choice: Id, limits: Limits) -> Fork? {
+  claim (result is not none) == matters(branches, choice, limits)
+  claim if result is some(fork) { shows_stakes(choice, fork.one, fork.other, limits) }
 
   for one in branches {
     for other in branches {
-      if is_decided_by(choice, one, other) { return Fork { one, other } }
+      if is_decided_by(choice, one, other, limits) { return Fork { one, other } }
     }
   }
 
   none
 }
 
-fn is_decided_by(choice: Id, one: Branch, other: Branch) -> Bool {
-  claim result == shows_stakes(choice, one, other)
+fn is_decided_by(choice: Id, one: Branch, other: Branch, limits: Limits) -> Bool {
+  claim result == shows_stakes(choice, one, other, limits)
 
   one.picks.has(choice)
     and other.picks.has(choice)
     and one.picks.all((asked, option) => agrees(other.picks, asked, option) == (asked != choice))
-    and not one.changes.acts_like(other.changes)
+    and not one.changes.acts_like(other.changes, limits)
 }
 
 fn agrees(picks: Picks, choice: Id, option: Id) -> Bool {
@@ -244,26 +244,26 @@ fn first_sway(cues: [Cue], choice: Id) -> Sway? {
 // Why a skip can't guess at a choice. It has at least one of the two reasons.
 pub data Mark { fork: Fork?, sway: Sway? }
 
-pub spec fn is_marked(cues: [Cue], branches: [Branch], choice: Id) -> Bool {
-  lacks_default(cues, choice) and (matters(branches, choice) or sways(cues, choice))
+pub spec fn is_marked(script: Script, branches: [Branch], choice: Id) -> Bool {
+  lacks_default(script.cues, choice)
+    and (matters(branches, choice, script.limits) or sways(script.cues, choice))
 }
 
 // The choices that have no default although they can change the ending, or what's locked later on.
 pub fn missing_defaults(script: Script, branches: [Branch]) -> Map<Id, Mark> {
-  claim every choice: Id {
-    result.has(choice) == is_marked(script.cues, branches, choice)
-  }
+  claim every choice: Id { result.has(choice) == is_marked(script, branches, choice) }
 
   var missing = Map<Id, Mark>()
   for done, cue in script.cues {
     invariant every choice: Id {
       missing.has(choice)
         == (lacks_default(script.cues[..done], choice)
-          and (matters(branches, choice) or sways(script.cues, choice)))
+          and (matters(branches, choice, script.limits) or sways(script.cues, choice)))
     }
 
     :ask(Question { default: none, .. }) = cue.action else continue
-    (fork, sway) = (deciding_fork(branches, cue.clip), first_sway(script.cues, cue.clip))
+    fork = deciding_fork(branches, cue.clip, script.limits)
+    sway = first_sway(script.cues, cue.clip)
     if fork is not none or sway is not none { missing[cue.clip] = Mark { fork, sway } }
   }
 

@@ -1,13 +1,14 @@
-// The two examples with needs added, which tests of the rules and of the page share.
+// The two examples with needs or limits added, which tests of the rules and of the page share.
 import ./editing
 import ./examples
 import ./fixtures { at_least, having, needing, question }
-import ./scene { Clip, Event, Line, Scene, Switch, Thing, Transfer }
+import ./scene { Amount, Clip, Event, Line, Scene, Switch, Thing, Transfer }
 import ./script { Tick }
 import ./world { Id }
 
 // In The North Gate.
 pub const coins = 7
+pub const tonics = 8
 pub const pay = 21
 pub const bluff = 22
 pub const favor = 23
@@ -47,6 +48,8 @@ pub fn coin_change(amount: Int) -> Event {
 pub const stairs = 4
 pub const cursed = 7
 pub const joke = 21
+pub const bow = 22
+pub const candles = 8
 pub const trade = 24
 
 pub fn turn(thing: Id, is_on: Bool) -> Event { :switch(Switch { thing, is_on }) }
@@ -55,6 +58,18 @@ pub fn turn(thing: Id, is_on: Bool) -> Event { :switch(Switch { thing, is_on }) 
 pub fn cursed_vault(start: Tick) -> Scene {
   scene = with_clip(examples.vault(), start, turn(cursed, true), only_after: joke)
   with_clip(scene, 110, turn(cursed, false))
+}
+
+// Joking is worth 3 Candles, and bowing 5.
+pub fn candle_vault(limit: Amount?) -> Scene {
+  var scene = examples.vault()
+  scene.things.push(Thing { id: candles, kind: :supply, name: "Candles", limit })
+  for (option, amount) in [(joke, 3), (bow, 5)] {
+    gift = Transfer { supply: candles, amount, is_gift: true }
+    scene = with_clip(scene, 60, :transfer(gift), only_after: option)
+  }
+
+  scene
 }
 
 // Six choices from 30.0s, whose defaults each need a flag, after lines at 1.0s, 4.0s and so on.

@@ -1,6 +1,8 @@
 // Boils any run of changes down to one entry for each thing. It never looks at a world, so the
 // answer is right whatever the player came into the scene with.
-import ./world { Change, Count, Id, Setting, World, capped, count_after, last_setting, leads_to }
+import ./world {
+  Change, Count, Id, Limits, Setting, World, capped, count_after, fits, last_setting, leads_to,
+}
 
 // Take up to `spend` of an item, give `gain`, and then drop whatever is over `at_most`. A single
 // difference wouldn't do, since paying 5 coins and getting 5 back leaves a penniless player 5 coins
@@ -39,30 +41,42 @@ pub fn Trade.applied_to(self, held: Count) -> Count {
 pub fn Net.trade(self, item: Id) -> Trade { @trades.get(item) else Trade {} }
 pub fn Net.gain(self, item: Id) -> Count { @trades.get(item)?.gain else 0 }
 
-// Whether the two leave everything the same, whatever a player had before.
-pub spec fn have_same_effect(one: Net, other: Net) -> Bool {
+// Whether the two leave everything the same, for any player within the limits.
+pub spec fn have_same_effect(one: Net, other: Net, limits: Limits) -> Bool {
   every id: Id {
-    one.settings.get(id) == other.settings.get(id) and every start: Count {
-      traded(start, one.trades.get(id)) == traded(start, other.trades.get(id))
-    }
+    one.settings.get(id) == other.settings.get(id)
+      and trade_alike(one.trade(id), other.trade(id), limits.get(id))
   }
 }
 
-pub fn Net.acts_like(self, other: Net) -> Bool {
-  claim result == have_same_effect(self, other)
-
-  ids = @trades.keys() + @settings.keys() + other.trades.keys() + other.settings.keys()
-  ids.all(id => @treats_alike(other, id))
+spec fn trade_alike(one: Trade, other: Trade, limit: Count?) -> Bool {
+  every start: Count {
+    if fits(start, limit) { traded(start, one) == traded(start, other) }
+  }
 }
 
-pub fn Net.treats_alike(self, other: Net, id: Id) -> Bool {
+pub fn Net.acts_like(self, other: Net, limits: Limits) -> Bool {
+  claim result == have_same_effect(self, other, limits)
+
+  ids = @trades.keys() + @settings.keys() + other.trades.keys() + other.settings.keys()
+  ids.all(id => @treats_alike(other, id, limits.get(id)))
+}
+
+pub fn Net.treats_alike(self, other: Net, id: Id, limit: Count?) -> Bool {
   claim result
-    == (@settings.get(id) == other.settings.get(id) and every start: Count {
-      traded(start, @trades.get(id)) == traded(start, other.trades.get(id))
-    })
+    == (@settings.get(id) == other.settings.get(id)
+      and trade_alike(@trade(id), other.trade(id), limit))
 
   @settings.get(id) == other.settings.get(id)
-    and (@trades.get(id) else Trade {}) == (other.trades.get(id) else Trade {})
+    and @trade(id).simplest(limit) == other.trade(id).simplest(limit)
+}
+
+// Trades that no player within the limit can tell apart have the same simplest form. It's fixed by
+// the least and the most that anyone is left with, and if those differ, by what's taken.
+fn Trade.simplest(self, limit: Count?) -> Trade {
+  least = @applied_to(0)
+  most = if limit is some(full) { some(@applied_to(full)) } else { @at_most }
+  Trade { spend: if most == least { 0 } else { @spend }, gain: least, at_most: most }
 }
 
 pub fn Net.of(changes: [Change]) -> Net {

@@ -1,3 +1,5 @@
+import ./random_scenes { Few }
+
 const coins = 0
 const gate = 1
 
@@ -48,4 +50,21 @@ test "with a limit too, and nobody goes over it" (start: u8, room: u8, steps: Li
   }
 
   expect Net.of(changes).applied_to(purse(start)) == purse(held)
+}
+
+fn net_of(steps: [(Bool, Few)], limit: Count) -> Net {
+  Net.of(steps.map(((is_gift, count)) => {
+    if is_gift { Change.give(coins, count, limit) } else { Change.spend(coins, count) }
+  }))
+}
+
+test "two runs of changes act alike just when nobody within the limit can tell them apart" (
+  first: List<(Bool, Few)>,
+  second: List<(Bool, Few)>,
+  limit: Few,
+) {
+  (one, other) = (net_of(first, limit), net_of(second, limit))
+  purses = List.filled_by(limit + 1, held => purse(held))
+  expect one.treats_alike(other, coins, limit)
+    == purses.all(it => one.applied_to(it) == other.applied_to(it))
 }

@@ -116,7 +116,7 @@ pub fn stakes(scene: Scene, fork: Fork) -> List<Text> {
   start = scene.starting_world()
   endings = (fork.one.changes.applied_to(start), fork.other.changes.applied_to(start))
   scene.things.filter_map(thing => {
-    if fork.one.changes.treats_alike(fork.other.changes, thing.id) { return none }
+    if fork.one.changes.treats_alike(fork.other.changes, thing.id, thing.limit) { return none }
     (one, other) = (state_of(thing, endings.0), state_of(thing, endings.1))
     if one != other { return "{name(thing)}: {one} or {other}" }
     "{name(thing)}: {one} either way, but only because of how the scene starts"

@@ -1,6 +1,8 @@
 import ./branches { with_pick }
 import ./compile { compile }
-import ./fixtures { coins, door, key, pay, question, refuse, scene_of, toll, toll_scene }
+import ./fixtures {
+  coins, door, key, limited, pay, question, refuse, scene_of, toll, toll_scene, transfer,
+}
 import ./scene { Clip }
 import ./world { Change, Count }
 
@@ -60,4 +62,11 @@ test "the stakes include a thing that only the scene's own start hides" {
   fork = audit_of(scene).missing[toll].fork else panic("the toll changes the ending")
   expect stakes(scene, fork)
     == ["Key: held either way, but only because of how the scene starts", "Coins: 4 or 7"]
+}
+
+test "the stakes leave out a supply that only a player over its limit could end differently with" {
+  toll_for_all = Clip { id: 16, start: 50, event: transfer(-9) }
+  scene = limited(scene_of(toll_scene().clips + [toll_for_all]), coins, 5, 9)
+  fork = audit_of(scene).missing[toll].fork else panic("the toll changes the ending")
+  expect stakes(scene, fork) == ["Key: held or not held"]
 }

@@ -36,6 +36,10 @@ pub fn World.is_within(self, limits: Limits) -> Bool {
   limits.all((item, limit) => @count(item) <= limit)
 }
 
+pub spec fn fits(count: Int, limit: Count?) -> Bool {
+  if limit is some(most) { count <= most }
+}
+
 pub spec fn capped(count: Int, limit: Count?) -> Int {
   if limit is some(most) and count > most { most } else { count }
 }
@@ -72,11 +76,14 @@ pub spec fn leads_to(start: World, changes: [Change], end: World) -> Bool {
   }
 }
 
-// Whether two runs of changes leave everything the same, whatever a player had before them.
-pub spec fn end_alike(one: [Change], other: [Change]) -> Bool {
+// Whether two runs of changes leave everything the same, for any player within the limits.
+pub spec fn end_alike(one: [Change], other: [Change], limits: Limits) -> Bool {
   every id: Id {
-    last_setting(id, one) == last_setting(id, other)
-      and every start: Count { count_after(start, id, one) == count_after(start, id, other) }
+    last_setting(id, one) == last_setting(id, other) and every start: Count {
+      if fits(start, limits.get(id)) {
+        count_after(start, id, one) == count_after(start, id, other)
+      }
+    }
   }
 }
 

@@ -8,7 +8,7 @@ import ../branches {
   ways_play_alike,
 }
 import ../locks { is_met_after, parts_at, same_changes, same_for_thing, ways_part }
-import ../net { have_same_effect, sums_up }
+import ../net { have_same_effect }
 import ../scene { Need }
 import ../script { Cue }
 
@@ -19,7 +19,7 @@ proof fn guesses_are_harmless(audit: Audit, played: Size, picks: Picks, taken: P
   require played <= cues.size and audit.could_go_on_as(played, picks, way)
   require goes_through(audit, played, picks, taken)
 
-  claim end_alike(changes_in(cues, way), changes_in(cues, taken))
+  claim end_alike(changes_in(cues, way), changes_in(cues, taken), audit.script.limits)
 
   parts_only_at_guesses(audit, played, picks, taken, way, cues.size)
   fills_in(audit.script, cues.size, taken)
@@ -28,7 +28,9 @@ proof fn guesses_are_harmless(audit: Audit, played: Size, picks: Picks, taken: P
   prove answers_all(cues, sheet)
 
   prove every branch in audit.branches {
-    if follows(branch.picks, sheet) { end_alike(changes_in(cues, way), changes_in(cues, taken)) }
+    if follows(branch.picks, sheet) {
+      end_alike(changes_in(cues, way), changes_in(cues, taken), audit.script.limits)
+    }
   } by {
     ways_play_alike(audit.script, cues.size, way, branch.picks)
     same_changes(cues, way, branch.picks)
@@ -67,7 +69,8 @@ proof fn parts_only_at_guesses(
 
   claim every at in 0..end {
     if parts_at(cues[at], way, taken) {
-      not matters(audit.branches, cues[at].clip) and not sways(cues, cues[at].clip)
+      not matters(audit.branches, cues[at].clip, audit.script.limits)
+        and not sways(cues, cues[at].clip)
     }
   }
 
@@ -150,7 +153,7 @@ spec fn differs_harmlessly(
     if i >= at and cue.action is :ask(_) and cue.plays(taken) {
       taken.get(cue.clip) == defaults.get(cue.clip)
         and if way.has(cue.clip) and way.get(cue.clip) != taken.get(cue.clip) {
-          not matters(audit.branches, cue.clip)
+          not matters(audit.branches, cue.clip, audit.script.limits)
         }
     }
   }
@@ -164,13 +167,14 @@ proof fn ends_as_taken(
   defaults: SpecMap<Id, Id>,
 ) {
   spec cues = audit.script.cues
+  spec limits = audit.script.limits
 
   require at <= cues.size and any it in audit.branches { identical(it, branch) }
   require agrees_before(cues, at, branch.picks, taken)
   require answers_all(cues, defaults)
     and differs_harmlessly(audit, at, branch.picks, taken, defaults)
 
-  claim sums_up(branch.changes, changes_in(cues, taken))
+  claim end_alike(changes_in(cues, branch.picks), changes_in(cues, taken), limits)
 
   decreases cues.size - at
 
@@ -187,14 +191,16 @@ proof fn ends_as_taken(
     // This is the branch's own way, but with the skip's answer here, and at any choice that's new.
     spec sheet = defaults.union(SpecMap.of(branch.picks)).with_entry(choice, taken[choice])
     prove every next in audit.branches {
-      if follows(next.picks, sheet) { sums_up(branch.changes, changes_in(cues, taken)) }
+      if follows(next.picks, sheet) {
+        end_alike(changes_in(cues, branch.picks), changes_in(cues, taken), limits)
+      }
     } by {
       ways_play_alike(audit.script, at, branch.picks, next.picks)
 
       // The two branches differ only at this choice, so different endings would have marked it.
-      prove not matters(audit.branches, choice)
-      prove not shows_stakes(choice, branch, next)
-      prove have_same_effect(branch.changes, next.changes)
+      prove not matters(audit.branches, choice, limits)
+      prove not shows_stakes(choice, branch, next, limits)
+      prove have_same_effect(branch.changes, next.changes, limits)
       ends_as_taken(audit, at + 1, next, taken, defaults)
     }
   } else {
