@@ -1,7 +1,7 @@
 // The two examples with needs or limits added, which tests of the rules and of the page share.
 import ./editing
 import ./examples
-import ./fixtures { at_least, having, needing, question }
+import ./fixtures { at_least, having, limited, needing, question }
 import ./scene { Amount, Clip, Event, Line, Scene, Switch, Thing, Transfer }
 import ./script { Tick }
 import ./world { Id }
@@ -27,6 +27,12 @@ pub fn toll_gate(stock: Int) -> Scene {
 // "Eight coins" needs 8 as well.
 pub fn two_toll_gate(stock: Int) -> Scene {
   needing(toll_gate(stock), eight_coins, at_least(8, supply: coins))
+}
+
+// The player has 6 Coins, and "Eight coins" needs 8 and is its choice's default.
+pub fn small_purse_gate(limit: Amount) -> Scene {
+  scene = needing(examples.north_gate(), eight_coins, at_least(8, supply: coins))
+  limited(with_default(scene, eight_coins), coins, 6, limit)
 }
 
 pub fn with_default(take scene: Scene, option: Id) -> Scene {

@@ -1,6 +1,6 @@
 import ./cases {
-  bluff, coin_change, eight_coins, six_flag_scene, stairs, trade, two_toll_gate, with_clip,
-  with_default,
+  bluff, coin_change, eight_coins, six_flag_scene, small_purse_gate, stairs, trade, two_toll_gate,
+  with_clip, with_default,
 }
 import ./compile { compile }
 import ./examples
@@ -192,6 +192,20 @@ test "a thing that the skip itself sets decides nothing, until that has played" 
   expect ways(point_at(scene, 0, 1200)) == [
     ("Joke, Trade", `[{"id":4,"name":"Stairs","is":true}]`),
     ("Joke, Grab the opal", `[{"id":4,"name":"Stairs","is":false}]`),
+  ]
+}
+
+fn point_at_moth(scene: Scene) -> SkipPoint {
+  points = json.decode<Plan>(skip_lists(scene)).branches[1].skip_points
+  points.first_where(it => it.from_ms == 10800 and it.waiting_at is not none) else panic("it asks")
+}
+
+test "there's no outcome for players who are over a limit" {
+  point = point_at_moth(small_purse_gate(each(6, 7)))
+  expect point.outcomes is none and names(point.ends_as else []) == "Bluff, A favor"
+  expect ways(point_at_moth(small_purse_gate(8))) == [
+    ("Bluff, A favor", on_coins(`"less_than":8`)),
+    ("Bluff, Eight coins", on_coins(`"at_least":8`)),
   ]
 }
 

@@ -38,6 +38,9 @@ pub fn Trade.applied_to(self, held: Count) -> Count {
   min(count, @at_most else count)
 }
 
+// The most that the trade leaves any player within the limit, or none if there's no end to that.
+pub fn Trade.most_left(self, limit: Count?) -> Count? { @applied_to(limit else return @at_most) }
+
 pub fn Net.trade(self, item: Id) -> Trade { @trades.get(item) else Trade {} }
 pub fn Net.gain(self, item: Id) -> Count { @trades.get(item)?.gain else 0 }
 
@@ -74,8 +77,7 @@ pub fn Net.treats_alike(self, other: Net, id: Id, limit: Count?) -> Bool {
 // Trades that no player within the limit can tell apart have the same simplest form. It's fixed by
 // the least and the most that anyone is left with, and if those differ, by what's taken.
 fn Trade.simplest(self, limit: Count?) -> Trade {
-  least = @applied_to(0)
-  most = if limit is some(full) { some(@applied_to(full)) } else { @at_most }
+  (least, most) = (@applied_to(0), @most_left(limit))
   Trade { spend: if most == least { 0 } else { @spend }, gain: least, at_most: most }
 }
 

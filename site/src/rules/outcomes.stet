@@ -1,4 +1,4 @@
-// Every way that a skip can go, for a game whose player may have anything as they skip.
+// Every way that a skip can go, for a game whose player may have anything within the limits.
 import ./branches { with_pick }
 import ./locks { is_skips_way, judged_on_the_way, keeps_answers, knows }
 import ./net { Net, sums_up }
@@ -6,7 +6,7 @@ import ./players { Players }
 import ./scene { Need }
 import ./script { Cue, Picks, Question, Script, changes_in }
 import ./skipping { changes_split, leads_on, past_is_fixed }
-import ./world { Id, World, leads_to }
+import ./world { Id, Limits, World, leads_to }
 
 part proofs/outcomes
 
@@ -19,11 +19,14 @@ pub fn outcomes(script: Script, played: Size, picks: Picks) -> List<Outcome> {
 
   spec unseen = script.cues[played..]
 
-  // Whatever a player has, exactly one outcome is theirs, and it answers as their skip should.
+  // Whatever a player has, exactly one outcome is theirs. If they're within the limits, it answers
+  // as their skip should.
   claim every now: World { result.count(it => it.when.includes(now)) == 1 }
   claim every it in result {
     every now: World {
-      if it.when.includes(now) { is_skips_way(unseen, 0, now, Picks(), it.picks) }
+      if it.when.includes(now) and now.is_within(script.limits) {
+        is_skips_way(unseen, 0, now, Picks(), it.picks)
+      }
     }
   }
 
@@ -38,10 +41,10 @@ pub fn outcomes(script: Script, played: Size, picks: Picks) -> List<Outcome> {
     cue = script.cues[at]
     spec before = found
     if cue.action is :ask(question) {
-      found = split_all(found, cue, question)
+      found = split_all(found, cue, question, script.limits)
       prove every piece in found { is_right_until(script, played, at + 1, picks, piece) } by {
         prove every it in before {
-          if is_piece(it, cue, question, piece) {
+          if is_piece(it, cue, question, script.limits, piece) {
             is_right_until(script, played, at + 1, picks, piece)
           }
         } by {
@@ -123,21 +126,21 @@ fn play_in_all(edit found: List<Outcome>, cue: Cue) {
   }
 }
 
-fn split_all(found: [Outcome], cue: Cue, question: Question) -> List<Outcome> {
+fn split_all(found: [Outcome], cue: Cue, question: Question, limits: Limits) -> List<Outcome> {
   claim every piece in result {
-    any it in found { is_piece(it, cue, question, piece) }
+    any it in found { is_piece(it, cue, question, limits, piece) }
   }
 
   claim every now: World {
     result.count(it => it.when.includes(now)) == found.count(it => it.when.includes(now))
   }
 
-  found.flat_map(it => split(it, cue, question))
+  found.flat_map(it => split(it, cue, question, limits))
 }
 
 // Parts the players who can take the default from those who have to fall back.
-fn split(outcome: Outcome, cue: Cue, question: Question) -> List<Outcome> {
-  claim every piece in result { is_piece(outcome, cue, question, piece) }
+fn split(outcome: Outcome, cue: Cue, question: Question, limits: Limits) -> List<Outcome> {
+  claim every piece in result { is_piece(outcome, cue, question, limits, piece) }
   claim every now: World {
     result.count(it => it.when.includes(now)) == if outcome.when.includes(now) { 1 } else { 0 }
   }
@@ -146,8 +149,8 @@ fn split(outcome: Outcome, cue: Cue, question: Question) -> List<Outcome> {
   wanted = question.default else question.fallback
   need = question.need_of(wanted) else return [outcome.answering(cue.clip, wanted)]
 
-  able = outcome.answering(cue.clip, wanted).only_for(need, true)
-  unable = outcome.answering(cue.clip, question.fallback).only_for(need, false)
+  able = outcome.answering(cue.clip, wanted).only_for(need, limits, true)
+  unable = outcome.answering(cue.clip, question.fallback).only_for(need, limits, false)
   first = question.options.first_where(option => option == wanted or option == question.fallback)
   if first == wanted { able + unable } else { unable + able }
 }
@@ -157,7 +160,7 @@ fn Outcome.answering(self, choice: Id, option: Id) -> Outcome {
 }
 
 // The outcome for those of its players who meet the need, or those who don't, if there are any.
-fn Outcome.only_for(take self, need: Need, must_meet: Bool) -> List<Outcome> {
-  when = @when.narrowed(need, @changes, must_meet) else return []
+fn Outcome.only_for(take self, need: Need, limits: Limits, must_meet: Bool) -> List<Outcome> {
+  when = @when.narrowed(need, @changes, limits, must_meet) else return []
   [Outcome { ..self, when }]
 }

@@ -3,7 +3,7 @@ import ./locks { is_locked, is_met, is_met_after }
 import ./net { Net, sums_up }
 import ./scene { Need }
 import ./script { Cue, Lock, Picks, Script, changes_in }
-import ./world { Change, Count, Id, World }
+import ./world { Change, Count, Id, Limits, World }
 
 // Some counts of a supply. There's always at least one.
 pub data Range { at_least: Count = 0, less_than: Count? = none }
@@ -22,22 +22,39 @@ pub spec fn Players.includes(self, world: World) -> Bool {
     and every id, is_on in @switches { (world.setting(id) == :on) == is_on }
 }
 
+// Whether the need is for more than any player within the limits has once the changes are made.
+fn is_out_of_reach(need: Need, since: Net, limits: Limits) -> Bool {
+  :at_least(it) = need else return false
+  since.trade(it.supply).most_left(limits.get(it.supply)) is some(most) and most < it.amount
+}
+
 // Those of the players who meet the need once the changes are made, or else those who don't. It's
-// none if that leaves nobody. A thing is only listed if it makes a difference.
-pub fn Players.narrowed(take self, need: Need, since: Net, must_meet: Bool) -> Players? {
+// none if that leaves nobody. A thing is only listed if it makes a difference within the limits.
+pub fn Players.narrowed(
+  take self,
+  need: Need,
+  since: Net,
+  limits: Limits,
+  must_meet: Bool,
+) -> Players? {
   claim every changes: [Change] {
     every world: World {
-      if sums_up(since, changes) {
+      if sums_up(since, changes) and world.is_within(limits) {
         (result is some(rest) and rest.includes(world))
           == ((old self).includes(world) and is_met_after(need, world, changes) == must_meet)
       }
     }
   }
 
-  // Each player is in just one of the two groups.
+  // Each player is in just one of the two groups, even one who's over a limit.
   claim every world: World {
+    is_able = is_met(need, world, since) and not is_out_of_reach(need, since, limits)
     (result is some(rest) and rest.includes(world))
-      == ((old self).includes(world) and is_met(need, world, since) == must_meet)
+      == ((old self).includes(world) and is_able == must_meet)
+  }
+
+  if is_out_of_reach(need, since, limits) {
+    return if must_meet { none } else { self }
   }
 
   match need {
@@ -97,16 +114,22 @@ spec fn can_take_until(cues: [Cue], end: Int, start: World, picks: Picks) -> Boo
 pub type Access = open | locked(Lock) | impossible
 
 pub fn access_to(script: Script, picks: Picks, start: World) -> Access {
+  require start.is_within(script.limits)
+
   claim (result is :open) == can_take(script.cues, start, picks)
   claim if result is :impossible {
-    every anyone: World { not can_take(script.cues, anyone, picks) }
+    every anyone: World {
+      if anyone.is_within(script.limits) { not can_take(script.cues, anyone, picks) }
+    }
   }
 
   var able = Players {}, since = Net {}, access = Access.open
   for at, cue in script.cues {
     invariant sums_up(since, changes_in(script.cues[..at], picks))
     invariant every anyone: World {
-      able.includes(anyone) == can_take_until(script.cues, at, anyone, picks)
+      if anyone.is_within(script.limits) {
+        able.includes(anyone) == can_take_until(script.cues, at, anyone, picks)
+      }
     }
 
     invariant access is not :impossible and (access is :open) == able.includes(start)
@@ -116,7 +139,7 @@ pub fn access_to(script: Script, picks: Picks, start: World) -> Access {
     :ask(question) = cue.action else continue
     option = picks.get(cue.clip) else continue
     need = question.need_of(option) else continue
-    able = able.narrowed(need, since, true) else return :impossible
+    able = able.narrowed(need, since, script.limits, true) else return :impossible
     if access is :open and not is_met(need, start, since) {
       access = :locked(Lock { option, need })
     }

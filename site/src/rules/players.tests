@@ -1,6 +1,7 @@
 import ./audit { Audit }
 import ./cases {
-  bluff, coin_change, coins, cursed, joke, stairs, toll_gate, trade, turn, two_toll_gate, with_clip,
+  bluff, coin_change, coins, cursed, joke, small_purse_gate, stairs, toll_gate, trade, turn,
+  two_toll_gate, with_clip,
 }
 import ./compile { compile }
 import ./examples
@@ -54,4 +55,18 @@ test "some player has enough of a supply, however much the scene takes first" {
     coin_change(-9999),
   )
   expect accesses(scene) == ["9999 Coins", "open", "open"]
+}
+
+test "no player can take an answer that needs more than the limit, whatever they're given" {
+  expect accesses(small_purse_gate(7)) == ["open", "open", "impossible"]
+  expect accesses(small_purse_gate(8)) == ["open", "open", "8 Coins"]
+  expect accesses(with_clip(small_purse_gate(7), 0, coin_change(20)))[2] == "impossible"
+  expect accesses(with_clip(small_purse_gate(8), 0, coin_change(20)))[2] == "open"
+}
+
+test "nor one that needs more than a full supply has left after a payment" {
+  expect accesses(with_clip(small_purse_gate(10), 0, coin_change(-2)))[2] == "8 Coins"
+  expect accesses(with_clip(small_purse_gate(10), 0, coin_change(-3)))[2] == "impossible"
+  filled = with_clip(small_purse_gate(10), 0, coin_change(20))
+  expect accesses(with_clip(filled, 1, coin_change(-3)))[2] == "impossible"
 }

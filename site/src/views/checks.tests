@@ -1,5 +1,5 @@
 import test_tabs { BrowserTab, css, open_tab }
-import ../rules/cases { stairs, toll_gate, trade }
+import ../rules/cases { small_purse_gate, stairs, toll_gate, trade }
 import ../rules/examples
 import ../rules/files { write_scene }
 import ../rules/fixtures { having, needing }
@@ -39,4 +39,12 @@ test "a strip that no player can take says so" {
   ]
   tab.click("Skip now")
   expect belongings(tab) == ["Moon opal", "Old sword", "Cursed"]
+}
+
+test "a strip that needs more than the limit says that no player can take it" {
+  tab = open_tab("/")
+  import_text(tab, write_scene(small_purse_gate(6)))
+  expect heads(tab)[2] == "Bluff › Eight coins No player can take this"
+  import_text(tab, write_scene(small_purse_gate(8)))
+  expect heads(tab)[2] == "Bluff › Eight coins Needs 8 Coins"
 }

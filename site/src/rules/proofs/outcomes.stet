@@ -11,19 +11,27 @@ spec fn is_right_until(script: Script, played: Size, end: Size, picks: Picks, it
   keeps_answers(script.cues[played..], picks, it.picks)
     and sums_up(it.changes, changes_in(so_far, it.picks))
     and every now: World {
-      if it.when.includes(now) { is_skips_way(so_far, 0, now, Picks(), it.picks) }
+      if it.when.includes(now) and now.is_within(script.limits) {
+        is_skips_way(so_far, 0, now, Picks(), it.picks)
+      }
     }
 }
 
 // Whether `piece` is for some of the outcome's players, and adds the answer that their skip takes.
-spec fn is_piece(whole: Outcome, cue: Cue, question: Question, piece: Outcome) -> Bool {
+spec fn is_piece(
+  whole: Outcome,
+  cue: Cue,
+  question: Question,
+  limits: Limits,
+  piece: Outcome,
+) -> Bool {
   if not cue.plays(whole.picks) { return identical(piece, whole) }
   identical(piece.changes, whole.changes)
     and (every id: Id { id == cue.clip or piece.picks.get(id) == whole.picks.get(id) })
     and every now: World {
       if piece.when.includes(now) {
         whole.when.includes(now) and every changes: [Change] {
-          if sums_up(whole.changes, changes) {
+          if sums_up(whole.changes, changes) and now.is_within(limits) {
             piece.picks.get(cue.clip) == skip_answer(question, none, now, changes)
           }
         }
@@ -55,13 +63,15 @@ proof fn piece_is_right(
 ) {
   require played <= at < script.cues.size and script.cues[at].action == :ask(question)
   require is_right_until(script, played, at, picks, whole)
-  require is_piece(whole, script.cues[at], question, piece)
+  require is_piece(whole, script.cues[at], question, script.limits, piece)
   claim is_right_until(script, played, at + 1, picks, piece)
 
   spec further = script.cues[played..at + 1]
   answer_comes_later(script, at, whole.picks, piece.picks)
   prove every now: World {
-    if piece.when.includes(now) { is_skips_way(further, 0, now, Picks(), piece.picks) }
+    if piece.when.includes(now) and now.is_within(script.limits) {
+      is_skips_way(further, 0, now, Picks(), piece.picks)
+    }
   }
 }
 
