@@ -39,12 +39,14 @@ pub fn file_stem(scene: Scene) -> Text {
 
 data Named is Json { id: Id, name: Text }
 
-// Only the fields that apply are written. A game takes first, stopping at zero, and then gives.
+// Only the fields that apply are written. A game takes first, stopping at zero, then gives, and
+// then drops whatever is over `at_most`.
 data Step is Json {
   id: Id,
   name: Text,
   take_up_to: Int? = none,
   give: Int? = none,
+  at_most: Count? = none,
   set: Bool? = none,
   place: Spot? = none,
 }
@@ -295,7 +297,8 @@ fn step_for(thing: Thing, net: Net) -> Step? {
   step = Step { id: thing.id, name: wording.name(thing) }
   if thing.kind == :supply {
     trade = try net.trades.get(thing.id)
-    return Step { ..step, take_up_to: trade.spend, give: trade.gain }
+    at_most: Count? = if trade.at_most is none { thing.limit } else { trade.at_most }
+    return Step { ..step, take_up_to: trade.spend, give: trade.gain, at_most }
   }
 
   match try net.settings.get(thing.id) {

@@ -1,6 +1,6 @@
 import ./cases {
-  bluff, coin_change, eight_coins, six_flag_scene, small_purse_gate, stairs, trade, two_toll_gate,
-  with_clip, with_default,
+  bluff, coin_change, eight_coins, favor, six_flag_scene, small_purse_gate, stairs, tonics, trade,
+  two_toll_gate, with_clip, with_default,
 }
 import ./compile { compile }
 import ./examples
@@ -207,6 +207,29 @@ test "there's no outcome for players who are over a limit" {
     ("Bluff, A favor", on_coins(`"less_than":8`)),
     ("Bluff, Eight coins", on_coins(`"at_least":8`)),
   ]
+}
+
+// The steps for supplies, as they're written.
+fn trades(point: SkipPoint) -> List<Text> {
+  (point.apply else []).filter(step => step.give is not none).map(step => json.encode(step))
+}
+
+test "a step has at_most just when its supply has a limit" {
+  scene = limited(with_default(examples.north_gate(), favor), tonics, 2, 3)
+  expect trades(point_at(scene, 0, 0)) == [
+    `{"id":7,"name":"Coins","take_up_to":5,"give":0}`,
+    `{"id":8,"name":"Tonics","take_up_to":0,"give":2,"at_most":3}`,
+  ]
+  expect trades(point_at(scene, 0, 11800)) == []
+}
+
+test "at_most is less than the limit if a payment follows a gift, and is there with no gift too" {
+  gate = limited(with_default(examples.north_gate(), favor), cases.coins, 12, 15)
+  scene = with_clip(gate, 10, coin_change(10))
+  expect trades(point_at(scene, 0, 0))[0]
+    == `{"id":7,"name":"Coins","take_up_to":0,"give":5,"at_most":10}`
+  expect trades(point_at(scene, 0, 1000))[0]
+    == `{"id":7,"name":"Coins","take_up_to":5,"give":0,"at_most":15}`
 }
 
 test "a need on an answer that isn't the default decides nothing" {

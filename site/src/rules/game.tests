@@ -2,11 +2,12 @@
 // says to. It has its own types for that file, so it also notices a field that's renamed.
 import json { Json }
 import ./audit { Audit }
-import ./cases { bluff, coin_change, eight_coins, two_toll_gate, with_clip, with_default }
+import ./cases { bluff, coin_change, coins, eight_coins, two_toll_gate, with_clip, with_default }
 import ./compile { compile }
 import ./editing
 import ./examples
 import ./files { write_skip_lists }
+import ./fixtures { limited }
 import ./model { every_answer_sheet }
 import ./random_scenes { Few, Recipe, scene_from }
 import ./scene { Choice, Clip, Scene, Thing }
@@ -20,6 +21,7 @@ data Step is Json {
   name: Text,
   take_up_to: Int? = none,
   give: Int? = none,
+  at_most: Int? = none,
   set: Bool? = none,
   place: Place? = none,
 }
@@ -75,7 +77,7 @@ pub fn watch(scene: Scene, start: World, wanted: [Id]) -> List<Game> {
     }
 
     for clip in scene.clips {
-      if clip.start == tick and game.plays(clip) { game.begin(clip) }
+      if clip.start == tick and game.plays(clip) { game.begin(scene, clip) }
     }
 
     moments.push(game)
@@ -98,11 +100,14 @@ fn Game.answer_to(self, choice: Choice) -> Id {
   if is_met { default.id } else { choice.fallback else first_free }
 }
 
-fn Game.begin(edit self, clip: Clip) {
+fn Game.begin(edit self, scene: Scene, clip: Clip) {
   match clip.event {
     :walk(it) => @world.settings[it.character] = :walking
     :switch(it) => @world.settings[it.thing] = if it.is_on { :on } else { :off }
-    :transfer(it) if it.is_gift => @world.counts[it.supply] += it.amount
+    :transfer(it) if it.is_gift => {
+      room = scene.thing(it.supply)?.limit.map(limit => limit - @world.counts[it.supply])
+      @world.counts[it.supply] += min(it.amount, room else it.amount)
+    }
     :transfer(it) => @world.counts[it.supply] -= min(it.amount, @world.counts[it.supply])
     :hold(_) => @holds.push(clip)
     :line(_) | :choice(_) => {}
@@ -148,6 +153,7 @@ fn Game.skipped_by(self, outcome: Outcome) -> World {
   for step in outcome.apply {
     if step.take_up_to is some(most) { world.counts[step.id] -= min(most, world.counts[step.id]) }
     if step.give is some(count) { world.counts[step.id] += count }
+    if step.at_most is some(most) { world.counts[step.id] = min(world.counts[step.id], most) }
     if step.set is some(is_on) {
       world.settings[step.id] = if is_on { :on } else { :off }
     }
@@ -278,4 +284,14 @@ test "a game skips the gate by its exported lists as watching does, with any num
   scene =
     with_clip(with_default(two_toll_gate(0), eight_coins), 70, coin_change(6), only_after: bluff)
   expect_every_skip_to_match(scene, exported(scene), two_toll_gate(each(0..10)).starting_world())
+}
+
+test "a game skips the gate as watching does, when a gift that overflows comes before the tolls" {
+  gate = with_clip(with_default(two_toll_gate(0), eight_coins), 10, coin_change(4))
+  limit = each(4, 5, 8, 10)
+  skip_lists = exported(limited(gate, coins, 0, limit))
+  for stock in 0..=limit {
+    scene = limited(gate, coins, stock, limit)
+    expect_every_skip_to_match(scene, skip_lists, scene.starting_world())
+  }
 }
