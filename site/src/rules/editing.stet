@@ -2,7 +2,7 @@
 import ./compile { earliest_after }
 import ./scene {
   Switch, Transfer, longest_clip, Choice, Clip, Event, Kind, Look, Minimum, Need, Option, Scene,
-  Start, Thing, Tint, latest_start, max_options, min_options,
+  Start, Thing, Tint, latest_start, max_amount, max_options, min_options,
 }
 import ./script { Tick }
 import ./world { Id, Spot, columns, rows }
@@ -36,6 +36,21 @@ pub fn add_thing(edit scene: Scene, kind: Kind) -> Id {
 
 pub fn replace_thing(edit scene: Scene, thing: Thing) {
   if edit scene.things.first_where(it => it.id == thing.id) is some(found) { found = thing }
+}
+
+// A supply can't start over its limit, so whichever of the two is being edited stops at the other.
+pub fn with_stock(supply: Thing, wanted: Int) -> Thing {
+  claim result == Thing { ..supply, stock: result.stock }
+  claim result.stock == max(0, min(wanted, supply.limit else 9999))
+
+  Thing { ..supply, stock: wanted.clamp(0, supply.limit else max_amount) }
+}
+
+pub fn with_limit(supply: Thing, wanted: Int) -> Thing {
+  claim result == Thing { ..supply, limit: result.limit }
+  claim result.limit is some(limit) and limit == max(max(1, supply.stock), min(wanted, 9999))
+
+  Thing { ..supply, limit: wanted.clamp(max(supply.stock, 1), max_amount) }
 }
 
 // The clips that are about the thing go with it, and so do the needs on it.

@@ -51,6 +51,12 @@ pub fn state_of(thing: Thing, world: World) -> Text {
   }
 }
 
+// How a thing starts, with its limit if it has one, as in "2 of 3".
+pub fn start_of(thing: Thing, start: World) -> Text {
+  state = state_of(thing, start)
+  if thing.limit is some(limit) { "{state} of {limit}" } else { state }
+}
+
 // What an answer needs, such as "5 Coins" or "Stairs open".
 pub fn need_text(scene: Scene, need: Need) -> Text {
   subject = name_of(scene, need.subject())

@@ -63,6 +63,8 @@ pub fn change(make_change: fn(edit Scene), field: Text? = none) -> ignorable Boo
   true
 }
 
+pub fn end_typing() { @typing_in = none }
+
 // Looking at another scene isn't a step to undo.
 pub fn open(index: Size) {
   @library.set(Library { ..@library.value, open: index })

@@ -33,7 +33,7 @@ pub view Cast() {
           >
             <ThingIcon thing={thing}/>
             <span>{wording.name(thing)}</span>
-            <small>{wording.state_of(thing, document.start)}</small>
+            <small>{wording.start_of(thing, document.start)}</small>
           </button>
         </li>
       }

@@ -1,6 +1,8 @@
 // The form for the character, door, item or flag that's selected.
-import ../rules/scene { Emblem, Look, Thing, Tint, max_amount }
+import ../rules/editing
+import ../rules/scene { Emblem, Look, Thing, Tint }
 import ../rules/wording
+import ../state/document
 import ../state/selection { set_thing }
 import ./event_fields { SpotFields }
 import ./figure { ThingIcon }
@@ -55,19 +57,35 @@ pub view ThingInspector(thing: Thing) {
         "Already {wording.switch_state(thing.kind, true)}"
       </label>
     }
-    if thing.kind == :supply {
-      <label>
-        "The player has"
-        <NumberField
-          units={thing.stock}
-          on.set={set_thing(Thing { ..thing, stock: value.clamp(0, max_amount) }, field: "stock")}
-        />
-      </label>
-    }
+    if thing.kind == :supply { <SupplyFields supply={thing}/> }
     if thing.kind == :key_item {
       <p class="muted">"A key item is one of a kind, so it's never held twice."</p>
     }
   </div>
+}
+
+view SupplyFields(supply: Thing) {
+  <div class="pair">
+    <label>
+      "The player has"
+      <NumberField
+        units={supply.stock}
+        on.set={set_thing(editing.with_stock(supply, value), field: "stock")}
+      />
+    </label>
+    <label>
+      "Limit"
+      // Each entry is a step of its own, so that Undo brings back a limit that was only just set.
+      <NumberField
+        placeholder="None"
+        units={supply.limit}
+        on.set={set_thing(editing.with_limit(supply, value), field: "limit")}
+        on.clear={set_thing(Thing { ..supply, limit: none }, field: "limit")}
+        on.change={document.end_typing()}
+      />
+    </label>
+  </div>
+  <p class="muted">"A gift fills it up to its limit, and the rest is lost."</p>
 }
 
 // A row of pictures of the thing as it could be, to pick from.

@@ -1,0 +1,65 @@
+import test_tabs { BrowserTab, css, open_tab }
+import ./reading { enter, import_text, pick }
+
+with test_tabs
+
+fn amounts(tab: BrowserTab) -> List<Text> { [tab.value("The player has"), tab.value("Limit")] }
+
+test "only a supply has a limit, which the cast list shows beside its starting amount" {
+  tab = open_tab("/")
+  tab.click("Edit Brass key")
+  expect not tab.is_visible("Limit")
+  tab.click("Back to the cast")
+  tab.click("Edit Tonics")
+  expect amounts(tab) == ["0", ""]
+  enter(tab, "Limit", "3")
+  enter(tab, "The player has", "2")
+  tab.click("Back to the cast")
+  expect tab.texts(css(".cast small"))[6..8] == ["12", "2 of 3"]
+}
+
+test "a limit stays from 1 to 9999" {
+  tab = open_tab("/")
+  tab.click("Edit Tonics")
+  (typed, kept) = each(("0", "1"), ("-4", "1"), ("10000", "9999"))
+  enter(tab, "Limit", typed)
+  expect amounts(tab) == ["0", kept]
+}
+
+test "the limit and the starting amount stop at each other, and the limit is kept with the scene" {
+  set_time_limit(120s)
+  tab = open_tab("/")
+  tab.click("Edit Coins")
+  enter(tab, "Limit", "5")
+  expect amounts(tab) == ["12", "12"]
+  enter(tab, "Limit", "15")
+  enter(tab, "The player has", "20")
+  expect amounts(tab) == ["15", "15"]
+
+  tab.reload()
+  tab.click("Edit Coins")
+  expect amounts(tab) == ["15", "15"]
+  pick(tab, "Export", "Scene, to edit later")
+  import_text(tab, tab.downloads()[0].text())
+  tab.click("Edit Coins")
+  expect amounts(tab) == ["15", "15"]
+
+  enter(tab, "Limit", "")
+  expect amounts(tab) == ["15", ""]
+  tab.click("Undo")
+  expect amounts(tab) == ["15", "15"]
+  enter(tab, "Limit", "")
+  enter(tab, "The player has", "20")
+  expect amounts(tab) == ["20", ""]
+}
+
+test "Undo brings back a limit that was only just set, and none of its half-typed numbers" {
+  tab = open_tab("/")
+  tab.click("Edit Coins")
+  for key in ["1", "5", "enter", "backspace", "backspace"] { tab.press_in("Limit", key) }
+  expect amounts(tab) == ["12", ""]
+  tab.click("Undo")
+  expect amounts(tab) == ["12", "15"]
+  tab.click("Undo")
+  expect amounts(tab) == ["12", ""] and tab.is_disabled("Undo")
+}
