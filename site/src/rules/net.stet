@@ -38,6 +38,8 @@ pub fn Trade.applied_to(self, held: Count) -> Count {
   min(count, @at_most else count)
 }
 
+pub fn Trade.dropped(self, held: Count) -> Count { @before_dropping(held) - @applied_to(held) }
+
 // The most that the trade leaves any player within the limit, or none if there's no end to that.
 pub fn Trade.most_left(self, limit: Count?) -> Count? { @applied_to(limit else return @at_most) }
 

@@ -16,14 +16,21 @@ pub data Entry { thing: Thing, text: Text, is_already_so: Bool = false }
 pub fn entries(scene: Scene, changes: Net, now: World) -> List<Entry> {
   // What the player carries matters most, so it comes first.
   things = scene.things.sorted_by(thing => thing.kind.is_on_stage())
-  things.flat_map(thing => trade_entries(thing, changes) + setting_entries(thing, changes, now))
+  things.flat_map(
+    thing => trade_entries(thing, changes, now) + setting_entries(thing, changes, now)
+  )
 }
 
-fn trade_entries(thing: Thing, changes: Net) -> List<Entry> {
+fn trade_entries(thing: Thing, changes: Net, now: World) -> List<Entry> {
   trade = changes.trades.get(thing.id) else return []
-  [("Take", trade.spend), ("Give", trade.gain)]
+  steps = [("Take", trade.spend), ("Give", trade.gain)]
     .filter(((_, count)) => count > 0)
     .map(((verb, count)) => Entry { thing, text: "{verb} {count} {name(thing)}" })
+
+  held = now.count(thing.id)
+  (dropped, left) = (trade.dropped(held), trade.applied_to(held))
+  if dropped == 0 { return steps }
+  steps + [Entry { thing, text: "Drop {dropped} {name(thing)}, to leave {left}" }]
 }
 
 fn setting_entries(thing: Thing, changes: Net, now: World) -> List<Entry> {

@@ -18,6 +18,13 @@ test "the list takes before it gives, since the order matters to a player who's 
     == [("Take 9 Coins", false), ("Give 2 Coins", false)]
 }
 
+test "the list says what's dropped, which is nothing for a player who only just fills up" {
+  expect listed([:give(coins, 3, 8)]) == [("Give 3 Coins", false)]
+  expect listed([:give(coins, 7, 8), :spend(coins, 2)])
+    == [("Give 5 Coins", false), ("Drop 4 Coins, to leave 6", false)]
+  expect listed([:give(coins, 2, 6), :spend(coins, 2)]) == [("Drop 1 Coins, to leave 4", false)]
+}
+
 test "the list marks a change that's already so, and words one that turns something off" {
   expect listed([:set(door, :on), :set(key, :off)]) == [("Take Key", true), ("Open Door", false)]
 }

@@ -1,7 +1,9 @@
 import test_tabs { css, open_tab, wait }
-import ../rules/cases { favor, toll_gate, with_default }
+import ../rules/cases { coin_change, coins, favor, pay, toll_gate, tonics, with_clip, with_default }
+import ../rules/examples
 import ../rules/files { write_scene }
-import ./reading { belongings, endings, import_text, to_apply, verdict }
+import ../rules/fixtures { limited }
+import ./reading { belongings, endings, import_text, scrub, to_apply, verdict }
 
 with test_tabs
 
@@ -75,4 +77,38 @@ test "the report says why a skip falls back, and follows the cast list's player"
   tab.click("Skip now")
   expect belongings(tab) == ["Brass key", "Sewer map", "4 Coins", "Owes Moth"]
   expect verdict(tab) == "Same as watching"
+}
+
+test "watching and skipping both stop at the limit, and the list says if that drops anything" {
+  (stock, left, entries) = each(
+    (2, "3 Tonics", "Give 2 Tonics; Drop 1 Tonics, to leave 3"),
+    (0, "2 Tonics", "Give 2 Tonics"),
+  )
+  ending: List<Text> = ["Brass key", "7 Coins", left, "Paid the toll"]
+  tab = open_tab("/")
+  tab.set_frame_rate(10)
+  import_text(tab, write_scene(limited(examples.north_gate(), tonics, stock, 3)))
+  expect to_apply(tab).filter(it => it.contains("Tonics")).join("; ") == entries
+  tab.click("Skip now")
+  expect belongings(tab) == ending
+
+  tab.click("Take back skip")
+  tab.click("Watch")
+  wait(6s)
+  tab.click(css(".question button", text: "Pay the toll"))
+  wait(20s)
+  expect belongings(tab) == ending
+}
+
+test "a gift after a payment fills the room that it made, wherever the skip is" {
+  (stock, left, drops) = each((12, "15 Coins", "Drop 2 Coins, to leave 15"), (3, "10 Coins", ""))
+  scene = with_clip(examples.north_gate(), 130, coin_change(10), only_after: pay)
+  tab = open_tab("/")
+  import_text(tab, write_scene(limited(scene, coins, stock, 15)))
+  for time in [0, 100] {
+    scrub(tab, time)
+    expect to_apply(tab).filter(it => it.starts_with("Drop")).join("") == drops
+    tab.click("Skip now")
+    expect belongings(tab).has(left) and verdict(tab) == "Same as watching"
+  }
 }
