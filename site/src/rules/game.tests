@@ -8,7 +8,7 @@ import ./editing
 import ./examples
 import ./files { write_skip_lists }
 import ./fixtures { limited }
-import ./model { every_answer_sheet }
+import ./model { every_answer_sheet, stocked }
 import ./random_scenes { Few, Recipe, scene_from }
 import ./scene { Choice, Clip, Scene, Thing }
 import ./world { Id, Spot, World }
@@ -166,6 +166,10 @@ fn Game.skipped_by(self, outcome: Outcome) -> World {
   world
 }
 
+fn Step.keeps_to(self, limit: Int?) -> Bool {
+  if limit is some(full) { @at_most is some(most) and most <= full } else { @at_most is none }
+}
+
 fn ids(list: [Named]) -> List<Id> { list.map(it => it.id) }
 
 // A game doesn't know the answers to come, so it may look in any branch that has those so far.
@@ -206,6 +210,7 @@ pub fn expect_every_skip_to_match(scene: Scene, skip_lists: Str, start: World) {
       outcome = game.outcome_at(points[0])
       expect ids(outcome.ends_as) == watched.answers
       expect game.skipped_by(outcome) == watched.world
+      expect outcome.apply.all(step => step.keeps_to(scene.thing(step.id)?.limit))
       expect points[0].undo.sorted() == game.overrides().keys().sorted()
     }
   }
@@ -249,15 +254,17 @@ test "exported lists end a random scene as watching does, whatever the player br
 ) {
   set_time_limit(120s)
   scene = exportable(scene_from(recipe))
-  arrival = Scene { ..scene, things: scene.things.map(thing => Thing { ..thing, stock, is_on }) }
+  things = scene.things.map(thing => Thing { ..stocked(thing, stock), is_on })
+  arrival = Scene { ..scene, things }
   skip_lists = exported(scene)
   expect_every_skip_to_match(scene, skip_lists, scene.starting_world())
   expect_every_skip_to_match(scene, skip_lists, arrival.starting_world())
 }
 
-// Whether some players pass the test and others don't.
-fn Test.decides(self) -> Bool {
+// Whether some players within the limit pass the test and others don't.
+fn Test.decides(self, limit: Int?) -> Bool {
   if @is_on is not none { return @at_least is none and @less_than is none }
+  if limit is some(full) and max(@at_least else 0, @less_than else 0) > full { return false }
   (@at_least else @less_than) is not none
     and @at_least != 0
     and (@at_least else 0) < (@less_than else Int.max_value())
@@ -267,14 +274,15 @@ test "outcomes come in the strips' order, and have one test for each thing that 
   recipe: Recipe,
 ) {
   set_time_limit(120s)
-  file = json.decode_strict<SkipFile>(exported(exportable(scene_from(recipe))))
+  scene = exportable(scene_from(recipe))
+  file = json.decode_strict<SkipFile>(exported(scene))
   strips = file.branches.map(route => route.answers)
   for point in file.branches.flat_map(route => route.skip_points) {
     outcomes = point.outcomes else continue
     ways = outcomes.map(outcome => outcome.ends_as)
     expect ways.size > 1 and ways == strips.filter(strip => ways.has(strip))
     for outcome in outcomes {
-      expect outcome.when.all(test => test.decides())
+      expect outcome.when.all(test => test.decides(scene.thing(test.id)?.limit))
       expect Set.of(outcome.when.map(test => test.id)).size == outcome.when.size
     }
   }

@@ -5,7 +5,7 @@ import ./compile { compile }
 import ./locks { locks_at }
 import ./players { Access, access_to }
 import ./random_scenes { Recipe, scene_from }
-import ./scene { Clip, Scene, Thing, max_amount }
+import ./scene { Clip, Scene, Stock, Thing, max_amount }
 import ./script { Lock, Picks, State }
 import ./world { Id, Spot, World }
 
@@ -30,7 +30,8 @@ fn model_world_before(scene: Scene, picks: Picks, time: Int) -> World {
         :switch(it) => world.settings[it.thing] = if it.is_on { :on } else { :off }
         :transfer(it) => {
           gain = if it.is_gift { Int(it.amount) } else { -it.amount }
-          world.counts[it.supply] = max(world.counts[it.supply] + gain, 0)
+          count = max(world.counts[it.supply] + gain, 0)
+          world.counts[it.supply] = min(count, scene.thing(it.supply)?.limit else count)
         }
         else => {}
       }
@@ -172,11 +173,23 @@ test "a skip asks each marked choice on its way, and ends as the model does with
   }
 }
 
-// The endings for a player who arrives with nothing, and for one who has everything and finds the
-// cast elsewhere. Any difference between two answers shows in at least one of them.
+// The thing for a player who arrives with `stock` of it, or with its limit if that's less.
+pub fn stocked(thing: Thing, stock: Stock) -> Thing {
+  Thing { ..thing, stock: min(stock, thing.limit else stock) }
+}
+
+// The endings for a player who arrives with nothing, for one who has everything and finds the cast
+// elsewhere, and for one with each count under a limit. Any difference between two answers shows in
+// at least one of them.
 fn model_endings(scene: Scene, picks: Picks) -> List<World> {
-  [(0, false, 0), (max_amount, true, 1)].map(((stock, is_on, column)) => {
-    things = scene.things.map(it => Thing { ..it, stock, is_on, spot: Spot { column, row: 0 } })
+  var arrivals: List<(Int, Bool, Int)> = [(0, false, 0), (max_amount, true, 1)]
+  for stock in 1..(scene.things.filter_map(it => it.limit).max() else 0) {
+    arrivals.push((stock, false, 0))
+  }
+
+  arrivals.map(((stock, is_on, column)) => {
+    spot = Spot { column, row: 0 }
+    things = scene.things.map(it => Thing { ..stocked(it, stock), is_on, spot })
     model_ending(Scene { ..scene, things }, picks)
   })
 }
@@ -219,13 +232,14 @@ fn first_failed(scene: Scene, picks: Picks) -> Lock? {
     .first_where(it => picks.values().has(it.option))
 }
 
-// A player with plenty of each supply, for each way that the doors, flags and key items can be.
+// A player with all that they can have of each supply, for each way that the doors, flags and key
+// items can be.
 fn rich_arrivals(scene: Scene) -> List<Scene> {
   var things: List<List<Thing>> = [[]]
   for thing in scene.things {
     states: List<Bool> = if thing.kind.is_switch() { [false, true] } else { [false] }
     things = things.flat_map(so_far => {
-      states.map(is_on => so_far + [Thing { ..thing, is_on, stock: max_amount }])
+      states.map(is_on => so_far + [Thing { ..stocked(thing, max_amount), is_on }])
     })
   }
 

@@ -36,11 +36,14 @@ pub type Edit =
   | start_as(thing: u8, value: Few)
 
 // The choices, clips and needs come first, since edits alone would leave most branches empty.
+// A supply has a limit if it has a room, which is how far that's above its starting amount.
 pub data Recipe {
   choices: List<NewChoice>,
   clips: List<NewClip>,
   needs: List<NewNeed>,
   edits: List<Edit>,
+  coin_room: Few?,
+  tonic_room: Few?,
 }
 
 pub fn scene_from(recipe: Recipe) -> Scene {
@@ -50,6 +53,11 @@ pub fn scene_from(recipe: Recipe) -> Scene {
     Thing { id: tonics, kind: :supply, name: "Tonics" },
     Thing { id: warned, kind: :flag, name: "Warned", is_on: true },
   ])
+
+  for (supply, room) in [(coins, recipe.coin_room), (tonics, recipe.tonic_room)] {
+    thing = scene.thing(supply) else panic("it's in the cast")
+    editing.replace_thing(edit scene, editing.with_limit(thing, thing.stock + (room else continue)))
+  }
 
   additions = recipe.choices.map(it => Edit.add_choice(it)) + recipe.clips.map(it => Edit.add(it))
   for step in additions + recipe.needs.map(it => Edit.add_need(it)) + recipe.edits {
@@ -141,8 +149,8 @@ fn make(edit scene: Scene, step: Edit) {
     :remove_option(n) => editing.remove_option(edit scene, nth(options_in(choices), n) else return)
     :remove(n) => editing.remove_clip(edit scene, nth(clips, n) else return)
     :start_as(n, value) => {
-      thing = scene.things[n % scene.things.size]
-      editing.replace_thing(edit scene, Thing { ..thing, stock: value, is_on: value % 2 == 1 })
+      thing = editing.with_stock(scene.things[n % scene.things.size], value)
+      editing.replace_thing(edit scene, Thing { ..thing, is_on: value % 2 == 1 })
     }
   }
 }

@@ -1,5 +1,7 @@
 import test_tabs { BrowserTab, css, open_tab }
-import ./reading { enter, import_text, pick }
+import ../rules/cases { candle_vault }
+import ../rules/files { write_scene }
+import ./reading { enter, headline, import_text, pick }
 
 with test_tabs
 
@@ -62,4 +64,15 @@ test "Undo brings back a limit that was only just set, and none of its half-type
   expect amounts(tab) == ["12", "15"]
   tab.click("Undo")
   expect amounts(tab) == ["12", ""] and tab.is_disabled("Undo")
+}
+
+test "a choice's mark follows the limit" {
+  tab = open_tab("/")
+  import_text(tab, write_scene(candle_vault(none)))
+  expect headline(tab) == "1 choice needs a default"
+  tab.click("Edit Candles")
+  enter(tab, "Limit", "3")
+  expect headline(tab) == "Safe to skip at any moment"
+  enter(tab, "Limit", "4")
+  expect headline(tab) == "1 choice needs a default"
 }
