@@ -3,7 +3,7 @@ import ./branches {
   Branch, Mark, all_picks, are_all_branches, first_stop, is_way, is_marked, missing_defaults,
 }
 import ./locks { is_locked, is_skips_way, skip_answer, skip_picks, way_stays }
-import ./script { Picks, Question, Script, State, Tick, changes_in, lasting_changes }
+import ./script { Picks, Question, Script, State, Tick, changes_in, keeps_limits, lasting_changes }
 import ./skipping { SkipList, skip, skip_list }
 import ./world { Id, World, end_alike, leads_to }
 
@@ -137,6 +137,9 @@ pub fn Audit.compare(self, played: Size, picks: Picks, method: Method) -> Compar
     result.skipped == result.watched and result.skipped.held.is_empty()
   }
 
+  // No way of skipping, not even a careless one, leaves the player with more than a limit.
+  claim result.skipped.world.is_within(@script.limits)
+
   // It never takes an answer that would have been locked had the player watched.
   claim every at, cue in @script.cues {
     if at >= played and cue.action is :ask(question) and cue.plays(result.list.picks) {
@@ -183,6 +186,7 @@ pub fn Audit.compare(self, played: Size, picks: Picks, method: Method) -> Compar
   list = skip_list(@script, played, picks, taken)
   prove every choice: Id { list.picks.get(choice) == taken.get(choice) }
   proof way_stays(@script.cues, played, @start, @answers, taken, list.picks)
+  proof keeps_limits(@script, 0, @script.cues.size, list.picks)
   comparison = Comparison {
     stop: first_stop(@script.cues[played..], list.picks, @undecided(list.picks)),
     watched: @script.watch(@start, list.picks),

@@ -3,12 +3,12 @@ import ./branches {
   Branch, all_picks, answers_all, are_all_branches, follows, max_branches, plays_as_taken,
 }
 import ./meaning {
-  answers_every_choice, are_in_order, has_sound_needs, is_on_branch, match_up, plays_each_once,
-  takes_effect,
+  answers_every_choice, are_in_order, has_limits_of, has_sound_needs, is_on_branch, limit_of,
+  match_up, plays_each_once, takes_effect,
 }
 import ./scene { Choice, Clip, Kind, Scene, max_options, min_options, switched }
 import ./script { Action, Answer, Cue, Lock, Picks, Question, Script }
-import ./world { Limits }
+import ./world { Id, Limits }
 
 part proofs/compile
 
@@ -42,6 +42,14 @@ pub fn compile(scene: Scene) -> Script {
   claim if succeeds {
     every clip in scene.clips { takes_effect(clip, scene.starting_world()) }
   }
+
+  // The limits are the designer's, and the cast list's player is within them.
+  claim if succeeds {
+    every id: Id { result.limits.get(id) == limit_of(scene, id) }
+  }
+
+  claim if succeeds { has_limits_of(result, scene) }
+  claim if succeeds { scene.starting_world().is_within(result.limits) }
 
   // Every choice has an answer that nothing can lock, and each need is on something that suits it.
   claim if succeeds {

@@ -5,15 +5,18 @@ import ./audit { Audit, Boundary, boundaries, duration }
 import ./branches { settle_picks }
 import ./compile { flaw_in }
 import ./locks { is_skips_way, keeps_answers }
+import ./meaning { has_limits_of }
 import ./net { Net, sums_up }
 import ./outcomes { Outcome, outcomes }
 import ./players { Players }
 import ./report { makes, overrides_of }
 import ./scene { Override, Scene, Thing }
-import ./script { Cue, Picks, Script, changes_in, is_in_force, still_held }
+import ./script { Cue, Picks, Script, changes_in, is_in_force, keeps_limits, still_held }
 import ./staging { ms_per_tick }
 import ./wording
-import ./world { Change, Count, Id, Setting, Spot, World, count_after, last_setting }
+import ./world {
+  Change, Count, Id, Setting, Spot, World, capped, count_after, fits, last_setting, stays_within,
+}
 
 pub data Unreadable { reason: Text }
 
@@ -51,12 +54,13 @@ data Step is Json {
   place: Spot? = none,
 }
 
-// Whether a game that runs the step leaves the thing as the changes would, however it was before.
-// With no step, it leaves the thing alone.
+// Whether a game that runs the step leaves the thing as the changes would, however it was before,
+// within its limit. With no step, it leaves the thing alone.
 spec fn has_effect_of(step: Step?, thing: Thing, changes: [Change]) -> Bool {
   if thing.kind != :supply {
     return step?.take_up_to is none
       and step?.give is none
+      and step?.at_most is none
       and match last_setting(thing.id, changes) {
         none => step is none
         some(:at(spot)) => step?.place == spot and step?.set is none
@@ -65,9 +69,12 @@ spec fn has_effect_of(step: Step?, thing: Thing, changes: [Change]) -> Bool {
       }
   }
 
+  if step is some(it) and thing.limit is not none and it.at_most is none { return false }
   step?.set is none and step?.place is none and every held: Count {
-    max(held - (step?.take_up_to else 0), 0) + (step?.give else 0)
-      == count_after(held, thing.id, changes)
+    if fits(held, thing.limit) {
+      capped(max(held - (step?.take_up_to else 0), 0) + (step?.give else 0), step?.at_most)
+        == count_after(held, thing.id, changes)
+    }
   }
 }
 
@@ -75,6 +82,10 @@ spec fn have_effect_of(apply: [Step], scene: Scene, changes: [Change]) -> Bool {
   every thing in scene.things {
     has_effect_of(apply.first_where(step => step.id == thing.id), thing, changes)
   }
+}
+
+spec fn keep_to_limits(scene: Scene, changes: [Change]) -> Bool {
+  every thing in scene.things { stays_within(thing.id, thing.limit, changes) }
 }
 
 // Whether the steps do just what the unseen cues would for a player who has `now`, with the answers
@@ -197,15 +208,18 @@ fn skip_point(scene: Scene, script: Script, picks: Picks, at: Boundary) -> SkipP
   spec seen = script.cues[..at.played]
   spec unseen = script.cues[at.played..]
 
-  // Whatever a player has as they skip, exactly one ending passes all its tests, and it's right.
+  // Whatever a player has as they skip, exactly one ending passes all its tests. If they're
+  // within the limits, it's right.
   claim every now: World {
     result.endings().count(ending => passes(ending.when, now)) == 1
   }
 
-  claim if scene.things.all_distinct(thing => thing.id) {
+  claim if scene.things.all_distinct(thing => thing.id) and has_limits_of(script, scene) {
     every now: World {
       every ending in result.endings() {
-        if passes(ending.when, now) { finishes(ending.apply, scene, unseen, picks, now) }
+        if passes(ending.when, now) and now.is_within(script.limits) {
+          finishes(ending.apply, scene, unseen, picks, now)
+        }
       }
     }
   }
@@ -234,14 +248,22 @@ fn endings_after(scene: Scene, script: Script, played: Size, picks: Picks) -> Li
   require played <= script.cues.size
 
   claim every now: World { result.count(ending => passes(ending.when, now)) == 1 }
-  claim if scene.things.all_distinct(thing => thing.id) {
+  claim if scene.things.all_distinct(thing => thing.id) and has_limits_of(script, scene) {
     every now: World {
       every ending in result {
-        if passes(ending.when, now) {
+        if passes(ending.when, now) and now.is_within(script.limits) {
           finishes(ending.apply, scene, script.cues[played..], picks, now)
         }
       }
     }
+  }
+
+  prove every taken: Picks {
+    if has_limits_of(script, scene) {
+      keep_to_limits(scene, changes_in(script.cues[played..], taken))
+    }
+  } by {
+    keeps_limits(script, played, script.cues.size, taken)
   }
 
   outcomes(script, played, picks).map(outcome => ending_of(scene, script, outcome))
@@ -251,7 +273,9 @@ fn ending_of(scene: Scene, script: Script, outcome: Outcome) -> Ending {
   claim every now: World { passes(result.when, now) == outcome.when.includes(now) }
   claim if scene.things.all_distinct(thing => thing.id) {
     result.apply.all_distinct(step => step.id) and every changes: [Change] {
-      if sums_up(outcome.changes, changes) { have_effect_of(result.apply, scene, changes) }
+      if sums_up(outcome.changes, changes) and keep_to_limits(scene, changes) {
+        have_effect_of(result.apply, scene, changes)
+      }
     }
   }
 
@@ -291,7 +315,9 @@ fn steps(scene: Scene, changes: Net) -> List<Step> {
 fn step_for(thing: Thing, net: Net) -> Step? {
   claim if result is some(step) { step.id == thing.id }
   claim every changes: [Change] {
-    if sums_up(net, changes) { has_effect_of(result, thing, changes) }
+    if sums_up(net, changes) and stays_within(thing.id, thing.limit, changes) {
+      has_effect_of(result, thing, changes)
+    }
   }
 
   step = Step { id: thing.id, name: wording.name(thing) }

@@ -51,7 +51,7 @@ pub fn is_met(need: Need, start: World, since: Net) -> Bool {
 
   match need {
     :switch(it) => ((since.settings.get(it.thing) else start.setting(it.thing)) == :on) == it.is_on
-    :at_least(it) => since.trade(it.supply).applied_to(start.count(it.supply)) >= it.amount
+    :at_least(it) => since.trade(it.supply).leaves_at_least(start.count(it.supply), it.amount)
   }
 }
 

@@ -1,7 +1,7 @@
 // What a scene's clips mean, said without a script. The claims of compile are held to this, so it
 // mustn't share that module's code.
 import ./scene { Choice, Clip, Scene }
-import ./script { Action, Cue, Lock, Picks, Question, Tick }
+import ./script { Action, Cue, Lock, Picks, Question, Script, Tick }
 import ./world { Count, Id, World }
 
 // Whether the player has picked the option that the clip waits for, at a choice that they reached.
@@ -37,9 +37,10 @@ pub spec fn does(scene: Scene, clip: Clip, time: Tick, action: Action) -> Bool {
   }
 }
 
-pub spec fn limit_of(scene: Scene, id: Id) -> Count? {
-  limit = try (try scene.thing(id)).limit
-  limit
+pub spec fn limit_of(scene: Scene, id: Id) -> Count? { scene.thing(id)?.limit }
+
+pub spec fn has_limits_of(script: Script, scene: Scene) -> Bool {
+  every thing in scene.things { script.limits.get(thing.id) == thing.limit }
 }
 
 // The designer's pick of a fallback only ever stands in for a default.

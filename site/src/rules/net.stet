@@ -4,6 +4,8 @@ import ./world {
   Change, Count, Id, Limits, Setting, World, capped, count_after, fits, last_setting, leads_to,
 }
 
+part proofs/net
+
 // Take up to `spend` of an item, give `gain`, and then drop whatever is over `at_most`. A single
 // difference wouldn't do, since paying 5 coins and getting 5 back leaves a penniless player 5 coins
 // richer. Nor would the supply's limit, since what's paid after a gift comes out of a full purse.
@@ -40,8 +42,10 @@ pub fn Trade.applied_to(self, held: Count) -> Count {
 
 pub fn Trade.dropped(self, held: Count) -> Count { @before_dropping(held) - @applied_to(held) }
 
-// The most that the trade leaves any player within the limit, or none if there's no end to that.
-pub fn Trade.most_left(self, limit: Count?) -> Count? { @applied_to(limit else return @at_most) }
+// This adds nothing up, so it can't overflow however much is held.
+pub fn Trade.leaves_at_least(self, held: Count, amount: Count) -> Bool {
+  max(held - @spend, 0) >= amount - @gain and (@at_most else amount) >= amount
+}
 
 pub fn Net.trade(self, item: Id) -> Trade { @trades.get(item) else Trade {} }
 pub fn Net.gain(self, item: Id) -> Count { @trades.get(item)?.gain else 0 }
@@ -54,9 +58,16 @@ pub spec fn have_same_effect(one: Net, other: Net, limits: Limits) -> Bool {
   }
 }
 
+// Unlike a Count, this has no largest value, so a player with no limit can always have more.
+spec data Purse { count: Int }
+
 spec fn trade_alike(one: Trade, other: Trade, limit: Count?) -> Bool {
-  every start: Count {
-    if fits(start, limit) { traded(start, one) == traded(start, other) }
+  every purse: Purse { leave_alike(one, other, limit, purse) }
+}
+
+spec fn leave_alike(one: Trade, other: Trade, limit: Count?, purse: Purse) -> Bool {
+  if purse.count >= 0 and fits(purse.count, limit) {
+    traded(purse.count, one) == traded(purse.count, other)
   }
 }
 
@@ -72,6 +83,7 @@ pub fn Net.treats_alike(self, other: Net, id: Id, limit: Count?) -> Bool {
     == (@settings.get(id) == other.settings.get(id)
       and trade_alike(@trade(id), other.trade(id), limit))
 
+  proof few_players_tell_apart(@trade(id), other.trade(id), limit)
   @settings.get(id) == other.settings.get(id)
     and @trade(id).simplest(limit) == other.trade(id).simplest(limit)
 }
@@ -79,7 +91,8 @@ pub fn Net.treats_alike(self, other: Net, id: Id, limit: Count?) -> Bool {
 // Trades that no player within the limit can tell apart have the same simplest form. It's fixed by
 // the least and the most that anyone is left with, and if those differ, by what's taken.
 fn Trade.simplest(self, limit: Count?) -> Trade {
-  (least, most) = (@applied_to(0), @most_left(limit))
+  least = @applied_to(0)
+  most = if limit is some(full) { some(@applied_to(full)) } else { @at_most }
   Trade { spend: if most == least { 0 } else { @spend }, gain: least, at_most: most }
 }
 

@@ -25,7 +25,9 @@ pub spec fn Players.includes(self, world: World) -> Bool {
 // Whether the need is for more than any player within the limits has once the changes are made.
 fn is_out_of_reach(need: Need, since: Net, limits: Limits) -> Bool {
   :at_least(it) = need else return false
-  since.trade(it.supply).most_left(limits.get(it.supply)) is some(most) and most < it.amount
+  trade = since.trade(it.supply)
+  full = limits.get(it.supply) else return trade.at_most is some(most) and most < it.amount
+  not trade.leaves_at_least(full, it.amount)
 }
 
 // Those of the players who meet the need once the changes are made, or else those who don't. It's

@@ -1,6 +1,6 @@
 // A script is a scene as the game runs it: one list of cues, in order, that covers every branch.
 import ./scene { Need }
-import ./world { Change, Id, Limits, World, leads_to }
+import ./world { Change, Id, Limits, World, leads_to, stays_within }
 
 // Time is counted in tenths of a second.
 pub type Tick = Int
@@ -123,6 +123,16 @@ pub spec fn changes_in(cues: [Cue], picks: Picks) -> [Change] {
   if last.action is :change(change) and last.plays(picks) { before + [change] } else { before }
 }
 
+// No stretch of a script takes a player over a limit.
+pub proof fn keeps_limits(script: Script, from: Size, until: Size, picks: Picks) {
+  require from <= until <= script.cues.size
+  claim every item: Id {
+    stays_within(item, script.limits.get(item), changes_in(script.cues[from..until], picks))
+  }
+
+  if from < until { keeps_limits(script, from, until - 1, picks) }
+}
+
 // Whether one of these cues begins the clip's temporary change, and no later one ends it.
 pub spec fn is_in_force(cues: [Cue], picks: Picks, clip: Id) -> Bool {
   any at, cue in cues {
@@ -152,6 +162,10 @@ pub fn Script.watch_until(self, played: Size, start: World, picks: Picks) -> Sta
     result.held.has(clip) == is_in_force(@cues[..played], picks, clip)
   }
 
+  // At no point has a player more than a limit.
+  claim if start.is_within(@limits) { result.world.is_within(@limits) }
+
+  proof keeps_limits(self, 0, played, picks)
   seen = @cues[..played]
   State { world: start.after(lasting_changes(seen, picks)), held: still_held(seen, picks) }
 }
@@ -160,6 +174,8 @@ pub fn Script.watch_until(self, played: Size, start: World, picks: Picks) -> Sta
 pub fn Script.watch(self, start: World, picks: Picks) -> State {
   claim leads_to(start, changes_in(@cues, picks), result.world)
   claim result.held.is_empty()
+  claim if start.is_within(@limits) { result.world.is_within(@limits) }
 
+  proof keeps_limits(self, 0, @cues.size, picks)
   State { world: start.after(lasting_changes(@cues, picks)) }
 }

@@ -87,6 +87,13 @@ pub spec fn end_alike(one: [Change], other: [Change], limits: Limits) -> Bool {
   }
 }
 
+// Whether a player who's within the item's limit before the changes is still within it afterward.
+pub spec fn stays_within(item: Id, limit: Count?, changes: [Change]) -> Bool {
+  every start: Count {
+    if fits(start, limit) { fits(count_after(start, item, changes), limit) }
+  }
+}
+
 // Makes the changes one at a time, as watching does.
 pub fn World.after(self, changes: [Change]) -> World {
   claim leads_to(self, changes, result)

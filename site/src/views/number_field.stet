@@ -1,7 +1,7 @@
 // A field whose number takes effect as it's typed. If it waited for the focus to leave, the tracks
 // would shift under the very click that took the focus away.
-// `units` counts in steps of the last decimal place, so with one place, 15 shows as 1.5. It's none for
-// a blank.
+// `units` counts in steps of the last decimal place, so with one place, 15 shows as 1.5. It's none
+// for a blank.
 pub view NumberField(units: Int?, places: Size = 0, on.set: Int, on.clear, ...input) {
   // What's been typed stays until the edit is over, even if the number had to be brought into
   // range.
