@@ -33,7 +33,6 @@ proof fn guesses_are_harmless(audit: Audit, played: Size, picks: Picks, taken: P
     }
   } by {
     ways_play_alike(audit.script, cues.size, way, branch.picks)
-    same_changes(cues, way, branch.picks)
     ends_as_taken(audit, played, branch, taken, defaults)
   }
 }

@@ -14,6 +14,8 @@ proof fn few_players_tell_apart(one: Trade, other: Trade, limit: Count?) {
   spec plenty = one.spend + other.spend + (one.at_most else 0) + (other.at_most else 0) + 1
   spec richest = limit else plenty
   spec just_over = min(min(one.spend, other.spend) + 1, richest)
+
+  // These are the three players.
   prove leave_alike(one, other, limit, Purse { count: 0 })
   prove leave_alike(one, other, limit, Purse { count: richest })
   prove leave_alike(one, other, limit, Purse { count: just_over })

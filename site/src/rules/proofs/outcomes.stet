@@ -66,13 +66,7 @@ proof fn piece_is_right(
   require is_piece(whole, script.cues[at], question, script.limits, piece)
   claim is_right_until(script, played, at + 1, picks, piece)
 
-  spec further = script.cues[played..at + 1]
   answer_comes_later(script, at, whole.picks, piece.picks)
-  prove every now: World {
-    if piece.when.includes(now) and now.is_within(script.limits) {
-      is_skips_way(further, 0, now, Picks(), piece.picks)
-    }
-  }
 }
 
 proof fn next_is_right(
