@@ -89,7 +89,7 @@ The page compiles a scene's clips to a *script*, which is one list of cues for a
 ### Proved
 
 These hold for any scene that the page accepts, any point in it, any answers and whatever the player
-arrives with:
+arrives with, within the supplies' limits:
 
 1. **Skipping ends as watching does.** Items, flags, doors and positions are exactly those of
    someone who watched it all with the same choices. The answers that the player has given stand,
@@ -105,18 +105,19 @@ arrives with:
    ([audit.stet](site/src/rules/audit.stet))
 5. **The script is what the designer laid out.** On each branch, every lasting change, temporary
    change and choice of that branch's clips plays exactly once, on time and in order, and nothing
-   else does. Each choice has the designer's needs, default and fallback.
-   ([compile.stet](site/src/rules/compile.stet), against
+   else does. Each choice has the designer's needs, default and fallback, and each gift its supply's
+   limit. ([compile.stet](site/src/rules/compile.stet), against
    [meaning.stet](site/src/rules/meaning.stet))
 6. **Every branch is found.** However a player answers, one of the branches has just the clips that
    they see, and each branch is one that a player can take if nothing is locked. (compile.stet and
    [branches.stet](site/src/rules/branches.stet))
 7. **An exported skip point says the same.** Whatever a player has as they skip, it has a plain
    list, or exactly one outcome passes all its tests. Those steps leave each thing as the cues that
-   haven't played would, with the answers that rule 12 gives a player who watched. It undoes just
-   the kinds of temporary change that are in force. The lists can be exported just when no choice
-   is marked and there aren't too many. Counting them is only tested. A branch's end is a second
-   after its last cue, and undoes each kind that's still in force, once, and no other.
+   haven't played would, with the answers that rule 12 gives a player who watched. A step for a
+   supply with a limit has `at_most`. That no other has one is only tested. The point undoes just
+   the kinds of temporary change that are in force. The lists can be exported just when no choice is
+   marked and there aren't too many. Counting them is only tested. A branch's end is a second after
+   its last cue, and undoes each kind that's still in force, once, and no other.
    ([files.stet](site/src/rules/files.stet) and [outcomes.stet](site/src/rules/outcomes.stet))
 8. **Changing what a clip is about never turns taking into giving,** or giving into taking. Give,
    Open and Set are one direction. From one supply to another it keeps its amount, and from anything
@@ -138,6 +139,10 @@ arrives with:
 14. **A branch has a lock just when this player can't take it,** and if it says that no player can,
     none can. That it says so whenever none can, and which need it names, is only tested.
     ([players.stet](site/src/rules/players.stet))
+15. **No player ever has more of a supply than its limit,** at any point of watching or after any
+    skip, even a *Bare cut* or *Replay all*. A gift loses only what's over the limit, and the cast
+    list's player starts within it. ([script.stet](site/src/rules/script.stet),
+    [world.stet](site/src/rules/world.stet), audit.stet and compile.stet)
 
 ### Where the proofs stop
 
@@ -152,15 +157,16 @@ arrives with:
 ### Checked at run time
 
 - A scene is compiled after each edit, and when it's imported or loaded, and is refused if it has a
-  flaw or is over a limit.
-- Each new script is checked to ask a choice once, and before all that depends on it.
+  flaw or is too large.
+- Each new script is checked to ask a choice once, and before all that depends on it, and to stop
+  each gift at its supply's limit. The player being previewed is checked to start within the limits.
 - An export panics rather than leave a character in mid-walk.
 
 ### Only tested
 
 - That a sensible scene is accepted, that no branch is listed twice, and that a skip goes on once
-  the player has answered its stops. Random scenes with needs and up to six choices are compared
-  with a plain model that reads the clips, in [model.tests](site/src/rules/model.tests).
+  the player has answered its stops. Random scenes with needs, limits and up to six choices are
+  compared with a plain model that reads the clips, in [model.tests](site/src/rules/model.tests).
 - Where the boundaries are, and the exported file as a whole. A small game in
   [game.tests](site/src/rules/game.tests) plays the clips, skips by the file at every moment of
   every branch, and compares that with watching. It also watches each branch to the end that the
@@ -171,8 +177,9 @@ arrives with:
 - Cutting damaged text into scenes, with any mix of six kinds of damage and with a wrong byte at
   every place, in [saved.tests](site/src/rules/saved.tests). Where the text is no longer JSON, the
   notice's count is a guess, since damaged scenes can run together.
-- The editing, the limits, the saving, and all that the page draws. Page tests read the lists, the
-  table, the strips and the stage back, and compare them with answers worked out by hand.
+- The editing, a scene's greatest size, the saving, and all that the page draws, such as how much
+  the report says is dropped. Page tests read the lists, the table, the strips and the stage back,
+  and compare them with answers worked out by hand.
 
 ## Where the brief was silent
 
@@ -188,6 +195,8 @@ arrives with:
   9999. So such a supply never makes a branch one that no player can take.
 - A payment after a gift lowers `at_most`. With a limit of 15, giving 10 and then taking 5 leaves
   nobody more than 10. If a skip only takes, `at_most` is the limit.
+- A skip point's outcomes cover every count up to a supply's limit, even one that nobody could have
+  after the clips that have played.
 - If an edit locks an answer that the player has given to a skip, the skip asks again.
 - Watching stops at every choice, so it never takes a locked answer. Moving the playhead past a
   choice shows the branch that's picked, even if that's locked, and a skip from there keeps to it.
@@ -205,8 +214,8 @@ arrives with:
 - A different scene starts at 0.0s on its first branch, with nothing selected or skipped, however it
   comes onto the page. An edit to the open scene, or its Undo, leaves all that as it is.
 - A scene can have 64 branches, 300 clips and 60 characters and props, and a clip starts within ten
-  minutes. Everything is checked again after each edit, which takes a second or two at those
-  limits, and over ten if 63 choices are each inside the last. The skip lists of such a scene can
+  minutes. Everything is checked again after each edit, which takes a second or two at that
+  size, and over ten if 63 choices are each inside the last. The skip lists of such a scene can
   come to 250 MB.
 
 ## The code
