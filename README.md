@@ -80,7 +80,7 @@ starting amount, as in "2 of 3". A gift fills the supply up to its limit, and th
 - The starting amount can't be over the limit, so whichever is being edited stops at the other. A
   file is refused if a supply starts over its limit, a limit is outside the range, or something that
   isn't a supply has one.
-- Where a skip's `at_most` drops something for the player being previewed, the report's list says so.
+- Where `at_most` drops something for the player being previewed, the report's list says so.
 
 ## The rules that it keeps
 
