@@ -84,7 +84,9 @@ starting amount, as in "2 of 3". A gift fills the supply up to its limit, and th
 
 ## The rules that it keeps
 
-The page compiles a scene's clips to a *script*, which is one list of cues for all its branches.
+The page compiles a scene's clips to a *script*, which is one list of *cues* for all its branches. A
+cue is the start or the end of a clip. A choice is *marked* when the page says that it needs a
+default.
 
 ### Proved
 
@@ -94,14 +96,15 @@ arrives with, within the supplies' limits:
 1. **Skipping ends as watching does.** Items, flags, doors and positions are exactly those of
    someone who watched it all with the same choices. The answers that the player has given stand,
    and the rest are those of rule 12. ([skipping.stet](site/src/rules/skipping.stet))
-2. **Nothing is granted again.** A skip's list gives no more of a supply than the cues that haven't
-   played would give, and sets no key item, flag or door that they don't. (skipping.stet)
+2. **Nothing is granted again.** A skip gives no more of a supply than the rest of the scene would,
+   and sets no key item, flag or door that the rest wouldn't. (skipping.stet)
 3. **Temporary changes are undone.** A skip undoes each one that has begun and not ended, and no
    other, so none is in force afterward. (skipping.stet)
-4. **A skip never guesses at a choice that matters.** If it doesn't stop, it ends as watching does
-   for every answer to the choices that have no default. It stops only at a marked choice on its
-   way. A choice is marked just when it has no default, and either its answer alone can change some
-   player's ending, or one of its branches changes a thing that a later choice needs.
+4. **A skip never guesses at a choice that matters.** If it doesn't stop to ask, it ends as watching
+   does, however the choices with no default would have been answered. It stops only at a marked
+   choice on its way. A choice with no default is marked just when its answer alone can change some
+   player's ending, or one of its branches changes a thing that a later choice needs. Every answer
+   counts for this, even one that's locked for every player.
    ([audit.stet](site/src/rules/audit.stet))
 5. **The script is what the designer laid out.** On each branch, every lasting change, temporary
    change and choice of that branch's clips plays exactly once, on time and in order, and nothing
@@ -111,33 +114,37 @@ arrives with, within the supplies' limits:
 6. **Every branch is found.** However a player answers, one of the branches has just the clips that
    they see, and each branch is one that a player can take if nothing is locked. (compile.stet and
    [branches.stet](site/src/rules/branches.stet))
-7. **An exported skip point says the same.** Whatever a player has as they skip, it has a plain
-   list, or exactly one outcome passes all its tests. Those steps leave each thing as the cues that
-   haven't played would, with the answers that rule 12 gives a player who watched. A step for a
-   supply with a limit has `at_most`. That no other has one is only tested. The point undoes just
-   the kinds of temporary change that are in force. The lists can be exported just when no choice is
-   marked and there aren't too many. Counting them is only tested. A branch's end is a second after
-   its last cue, and undoes each kind that's still in force, once, and no other.
-   ([files.stet](site/src/rules/files.stet) and [outcomes.stet](site/src/rules/outcomes.stet))
+7. **A game that skips by the exported lists ends as watching does.** These parts of that are
+   proved. ([files.stet](site/src/rules/files.stet) and
+   [outcomes.stet](site/src/rules/outcomes.stet))
+   - Whatever a player has, a skip point has exactly one list for them. It leaves each thing as the
+     rest of the scene would, with the answers of rule 12.
+   - A step for a supply with a limit has `at_most`. That no other step has one is only tested.
+   - A skip point undoes just the kinds of temporary change that are in force. So does a branch's
+     end, which comes a second after its last cue.
+   - An export is refused just when a choice is marked or there are too many lists. Counting them is
+     only tested.
 8. **Changing what a clip is about never turns taking into giving,** or giving into taking. Give,
-   Open and Set are one direction. From one supply to another it keeps its amount, and from anything
-   else to a supply the amount is 1. ([editing.stet](site/src/rules/editing.stet))
+   Open and Set all count as giving. From one supply to another it keeps its amount, and from
+   anything else to a supply the amount is 1. ([editing.stet](site/src/rules/editing.stet))
 9. **A damaged scene hides no other.** Once the saved text has been cut into scenes, each one that
    can be read is kept, in its order, and the text of each other is set aside. Cutting it, and
    reading one scene, are only tested. ([saved.stet](site/src/rules/saved.stet))
 10. **"Delete this scene" needs a yes,** to a question that gave the scene's title, and it removes
-    no scene but one that has that title. That it's the same scene, if two share a title, is only
-    tested. ([app.stet](site/src/app.stet) and saved.stet)
+    only a scene with that title. That it's the right one, if two share a title, is only tested.
+    ([app.stet](site/src/app.stet) and saved.stet)
 11. **Shift-drag, `{` and `}` leave no later clip behind.** Every clip that starts at or after the
     chosen one moves just as far as it does, on every branch, and no earlier one moves. How far that
     is, and where they stop, is only tested. (editing.stet)
-12. **A skip never takes an answer that would have been locked had the player watched.** It takes
-    each default that wouldn't be locked by then, or the player's answer to a marked choice if that
-    wouldn't, and otherwise the fallback. (audit.stet and [locks.stet](site/src/rules/locks.stet))
-13. **No player finds every answer locked.** An answer is locked just when its need isn't met by
-    what the player arrived with and the cues before its choice. (locks.stet and compile.stet)
-14. **A branch has a lock just when this player can't take it,** and if it says that no player can,
-    none can. That it says so whenever none can, and which need it names, is only tested.
+12. **A skip never takes an answer that would have been locked had the player watched.** At each
+    choice still to come, it takes the default, or the fallback if that would be locked by then.
+    With no default, it takes the answer that the player gave when it stopped to ask, unless that's
+    locked, and otherwise the first that needs nothing. (audit.stet and
+    [locks.stet](site/src/rules/locks.stet))
+13. **No player finds every answer locked.** An answer is locked just when the player, having
+    watched up to its choice, doesn't meet its need. (locks.stet and compile.stet)
+14. **A branch has a lock just when the cast list's player can't take it.** If it says that no player
+    can, none can. That it says so whenever none can, and which need it names, is only tested.
     ([players.stet](site/src/rules/players.stet))
 15. **No player ever has more of a supply than its limit,** at any point of watching or after any
     skip, even a *Bare cut* or *Replay all*. A gift loses only what's over the limit, and the cast
@@ -147,12 +154,14 @@ arrives with, within the supplies' limits:
 ### Where the proofs stop
 
 - Apart from the yes in rule 10, they're about the functions in rules/, and not about what the page
-  passes to them or draws.
-- They say nothing of a call that panics, as one would if a count overflowed.
-- In the preview, the end of a scene that's watched undoes every temporary change by definition. A
-  game has to do that itself, by `undo_at_end`.
-- Rule 7 is about one skip point, or one branch's end, before it's written as JSON. It doesn't cover
-  `ends_as`, and it takes it that the game keeps track of each thing that's needed.
+  passes to them, draws or saves.
+- They say nothing of a call that panics, as one would if a count overflowed. So an export that
+  isn't refused can still fail, as one of about 500 MB or more does. See [REVIEWS.md](REVIEWS.md).
+- A game has to do two things itself while a scene is watched: stop each gift at its supply's limit,
+  and undo what's in `undo_at_end`. The preview's end undoes every temporary change by definition.
+- Rule 7 is about one skip point, or one branch's end, before it's written as JSON. That a game finds
+  the right one, by `answers`, `from_ms` and `waiting_at`, is only tested, and so is `ends_as`. The
+  game must also keep track of each thing that an answer needs.
 
 ### Checked at run time
 
@@ -216,7 +225,7 @@ arrives with, within the supplies' limits:
 - A scene can have 64 branches, 300 clips and 60 characters and props, and a clip starts within ten
   minutes. Everything is checked again after each edit, which takes a second or two at that
   size, and over ten if 63 choices are each inside the last. The skip lists of such a scene can
-  come to 250 MB.
+  come to 360 MB, and more if its names are long.
 
 ## The code
 
