@@ -1,5 +1,84 @@
 # Reviews
 
+## 2027-01-09, a second look, at the keys, the pointer and the preview
+
+No wrong skip, mark or lock was found. The four bugs are in Undo, in dragging, and in exporting under
+a long title. All were seen in headless Chromium, on the site from `stet build`. The code is as it
+was for the review below, whose bugs weren't tried again.
+
+### Bugs, worst first
+
+**1. Ctrl+Z in a field can write a value that nobody typed, or change something else.** In each
+input, to *retype* a field is to click it, press Ctrl+A and Backspace, and type. Each begins in The
+North Gate as it comes.
+
+| Input | Right | Seen |
+|-|-|-|
+| Pick "Take 5 Coins", and retype its amount as 8. Press the Undo button, click the amount, and press Ctrl+Z. | It stays 5, since there's nothing left to undo. | The clip takes **55** Coins, and Redo is gone. |
+| The same with Coins' starting amount, retyped as 5. | It stays 12. | The player starts with **1212**, and Redo is gone. |
+| Retype the title as "Act one". Open The Queen's Vault, press + to add a line, and press Ctrl+Z. | The new line goes. | The line stays, and this scene is renamed **"The Queen's VaultThe North Gate"**. |
+| Retype the title as "Act one", add a line, and press Ctrl+Z. | The new line goes. | The line stays, and the title goes back to "The North Gate". |
+
+The help lists Ctrl+Z as Undo, and an undo should only bring back what was there before. Adding a
+line or a choice puts the focus in a field, so the last two take no extra click. Each wrong value is
+saved with no warning. The Undo button takes it back, if the designer notices.
+
+**2. Undo stops after 200 steps, so a deleted scene can be lost sooner than the page promises.**
+
+- Input: delete The Queen's Vault. Make 200 edits to The North Gate, in the same tab, with no reload.
+  I switched its backdrop back and forth. Then undo all that can be undone.
+- Right: the scene comes back, or the page names this limit. It says "Undo can bring it back, but only
+  until a reload or an edit in another tab", and README.md says that Undo lasts that long.
+- Seen: Undo is disabled after 200 steps, and the scene is gone for good. After 199 edits it came back.
+
+**3. A dragged clip is left behind when the timeline scrolls.**
+
+- Input: in The North Gate, in a window 1440 pixels wide, zoom in twice. Drag "Take 5 Coins" a little
+  to the right. With the button still down, scroll the timeline sideways by the wheel until the
+  pointer is at 9.8s, and let go.
+- Right: the clip stays under the pointer, and lands at about 9.8s.
+- Seen: it slid away with the timeline, and landed at 5.8s. Holding a clip at the timeline's edge
+  doesn't scroll it either.
+
+**4. A scene with a very long title can't be exported.**
+
+- Input: make the title 80 Chinese characters, or "north gate " 24 times, and export the scene.
+- Right: a file with a shorter name, or a refusal that says why. A title has no limit.
+- Seen: no file arrives, and the page says nothing. With the Chinese title I tried the skip lists
+  too, and they fail alike. 70 characters work. A browser with a window might offer another name.
+
+### For the owner to decide
+
+- **A choice can be refused far below 64 branches.** Import a scene with three choices on every
+  branch, of 3, 3 and 4 answers, which makes 36 branches. The Choices track's + then says that a scene
+  can have at most 64, since a new choice starts out on every branch. Under one answer it would make
+  only 45 or 48, but it can't be added there.
+- **A deleted thing's id goes to the next new one.** In The North Gate, delete Brass key and add a
+  story flag. The flag has id 5, which was the key's. A game that knows things by the exported `id`
+  would take one for the other. Should ids last from one export to the next?
+- **README.md doesn't explain a step's `set` or `place`.** `place` counts from 0, so the page's H1 is
+  column 7, row 0. A game's programmer has to guess that.
+- **A misspelled field in an imported file isn't refused.** A scene with `only_afer` in place of a
+  clip's `only_after` opens with no message.
+- **`[`, `]` and `}` do nothing while Alt or Option is down,** which is how a German Mac types them.
+  I sent those key events, and had no such keyboard.
+- **A large inventory hides the stage.** With 50 more things held or set, their labels cover the
+  characters, and the last ones are cut off.
+
+### What was tried, and held
+
+- 1,856 skips from random boundaries of 232 random scenes, made by the page's own buttons, with 511
+  stops answered. A separate model agreed on the stage before and after, the locked answers, the
+  report's list, and its table with *Bare cut* and *Replay all*. It also agreed on 115 of those
+  scenes watched to the end in real time.
+- Deleting or undoing in mid-drag, a drag by the right button, and a drag and a swipe by touch.
+  Japanese typed through an input method. Shortcuts with nothing focused, and on a Russian layout.
+- Storage blocked, a tab closed straight after an edit, and the site in a folder over plain HTTP.
+- 50 files imported at once. Files with ids that were huge, zero or negative, a repeated field, half a
+  surrogate pair, a NUL, or Latin-1 text.
+- 75 saved scenes of 298 clips loaded in under a second, and took 0.15 seconds for each key typed.
+  With one of them damaged, editing, discarding and reloading all worked.
+
 ## 2027-01-09, after supplies got limits
 
 No wrong skip, mark, lock or exported list was found. The three bugs are in saving, in exporting
