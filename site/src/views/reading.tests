@@ -70,3 +70,11 @@ pub fn import_text(tab: BrowserTab, text: Str) {
   tab.type(css("input[type=file]"), "scene.json")
   wait(1s)
 }
+
+// Clicks a field, presses Ctrl+A and Backspace, and types, so the browser remembers each edit.
+pub fn retype(tab: BrowserTab, field: Str, text: Str) {
+  tab.click(field)
+  tab.press("ctrl+a")
+  tab.press("backspace")
+  for char in text.chars { tab.press(if char == ' ' { "space" } else { "{char}" }) }
+}
