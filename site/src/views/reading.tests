@@ -1,5 +1,6 @@
 // Ways for page tests to read what the page shows.
 import test_tabs { BrowserTab, css, role, wait }
+import ../rules/saved { SoundScene, first_library, read_library }
 
 pub fn belongings(tab: BrowserTab) -> List<Text> { tab.texts(css(".belongings li")) }
 
@@ -45,6 +46,12 @@ pub fn titles(tab: BrowserTab) -> List<Text> {
   found = tab.texts(role(:menuitemradio))
   tab.press("escape")
   found
+}
+
+// The scenes that a reload would bring.
+pub fn saved_scenes(tab: BrowserTab) -> List<SoundScene> {
+  text = tab.stored(:local, "cutscenes") else return first_library().scenes
+  read_library(text)?.scenes else panic("any text is read as some library")
 }
 
 // Types in a field that waits for Enter, such as a number.
