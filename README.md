@@ -45,7 +45,10 @@ experimental, and this one has been tried only in Chromium.
 Scenes are saved in the browser, and can be exported and imported. Every tab shows the same scene,
 and Undo lasts until a reload or an edit in another tab. Deleting a scene asks first, and a yes is
 only for the scene that the question named. If another tab has renamed or deleted that scene
-meanwhile, nothing is deleted. Press ? for the keys.
+meanwhile, nothing is deleted.
+
+Press ? for the keys. In a field too, Ctrl+Z and Ctrl+Shift+Z do just what the Undo and Redo buttons
+do, and nothing if that button is disabled. So does the Undo in the browser's own menus.
 
 If a saved scene is damaged, the others still open, in their order, or the examples do if there are
 no others. If it was the open one, the first opens in its place. A notice offers its text as a

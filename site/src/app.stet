@@ -1,6 +1,6 @@
+import browser
 import site
 import widgets/dialog
-import widgets/shortcuts
 import widgets/toasts
 import widgets/tooltips
 import ./rules/saved { Library }
@@ -26,11 +26,10 @@ claim before Library.remove(_, _, title, _) {
 }
 
 view Page() {
-  var keys = shortcuts.Listener()
-
   <div
     class="editor dark"
-    on.keydown={if @keys.press(event, commands.all) is some(command) { commands.run(command) }}
+    on.keydown={commands.press(event)}
+    on.mount={commands.take_over_undo(element)}
   >
     <TopBar/>
     <UnreadNotice/>

@@ -1,4 +1,5 @@
 // The keyboard's commands. One list feeds both the keys and the help.
+import browser
 import widgets/shortcuts
 import ./document
 import ./preview
@@ -23,11 +24,36 @@ pub table Command | label: Str                             | keys: Str {
 // The keys are checked as the page starts. As constants of type Keys, they'd stop app.stet's proof.
 pub live all = Command.all.map(it => shortcuts.Command { id: it, label: it.label, keys: it.keys })
 
+var listener = shortcuts.Listener()
+
 pub var shows_help = false
 
 pub fn set_help(is_shown: Bool) { @shows_help = is_shown }
 
-pub fn run(command: Command) {
+// The listener leaves a field's Undo and Redo to the browser, which would replay old typing into
+// whatever the field holds by now. So those two are heard as if no field had the focus.
+pub fn press(key: KeyEvent) {
+  keys = shortcuts.keys_of(key)
+  is_history = keys == Command.undo.keys or keys == Command.redo.keys
+  heard = KeyEvent { ..key, in_text_field: key.in_text_field and not is_history }
+  if @listener.press(heard, @all) is some(command) { run(command) }
+}
+
+// The browser's own Undo can still come from its menus, or from a key that's pressed in a dialog.
+pub fn take_over_undo(editor: HTMLElement) {
+  editor.on_beforeinput(event => {
+    command: Command = match event.input_type {
+      "historyUndo" => :undo
+      "historyRedo" => :redo
+      else => return
+    }
+
+    event.prevent_default()
+    if editor.query_selector(":modal") is none { run(command) }
+  })
+}
+
+fn run(command: Command) {
   match command {
     :watch => preview.play_or_pause()
     :skip => if preview.is_skipping { preview.take_back_skip() } else { preview.skip() }

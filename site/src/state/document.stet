@@ -14,6 +14,9 @@ var history = undo.History<Library>.new(max_steps: 200)
 // The field that was last typed in. More typing there joins the same step of the history.
 var typing_in: Text? = none
 
+// This goes up at each Undo and Redo, so that a field can drop what was being typed in it.
+pub var steps_taken = 0
+
 // The scenes as this tab last saved them, which is where its history leads.
 var own_scenes: List<SoundScene> = []
 
@@ -125,6 +128,7 @@ fn restore(version: Library) {
 
   keep(Library { ..version, open: changed else version.open })
   @typing_in = none
+  @steps_taken += 1
 }
 
 // Undo would erase another tab's edit, so the history is dropped then. It's kept if that tab only

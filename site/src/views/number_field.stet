@@ -1,3 +1,5 @@
+import ../state/document
+
 // A field whose number takes effect as it's typed. If it waited for the focus to leave, the tracks
 // would shift under the very click that took the focus away.
 // `units` counts in steps of the last decimal place, so with one place, 15 shows as 1.5. It's none
@@ -8,6 +10,12 @@ pub view NumberField(units: Int?, places: Size = 0, on.set: Int, on.clear, ...in
   var typed: Text? = none
   live per_one = F64(10.pow(places))
   live shown: Text = if units is some(it) { (F64(it) / @per_one).to_fixed(places) } else { "" }
+
+  task follow_undo {
+    restart on document.steps_taken
+
+    @typed = none
+  }
 
   fn take_in(text: Str) {
     @typed = text
