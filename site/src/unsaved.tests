@@ -1,7 +1,8 @@
 // What the page does with work that the browser won't store.
 import test_tabs { BrowserTab, css, open_tab, wait }
-import ./rules/files { read_scene }
-import ./views/reading { pick, titles, track }
+import ./rules/examples
+import ./rules/files { read_scene, write_scene }
+import ./views/reading { delete_scene, import_text, pick, saved_scenes, titles, track }
 
 with test_tabs
 
@@ -37,4 +38,56 @@ test "unsaved work has a warning, whatever is dismissed, until it's saved" {
   expect track(tab, "Dialogue").size == 2
   pick(tab, "Scenes", "Act one")
   expect track(tab, "Dialogue").size == lines + 1
+}
+
+// Every way to change what's kept.
+type Change = typing | clicking | adding | importing | deleting | undoing | redoing
+
+fn make(tab: BrowserTab, change: Change) {
+  match change {
+    :typing => tab.press_in("Scene title", "x")
+    :clicking => tab.click("Add a line")
+    :adding => pick(tab, "Scenes", "New from the vault example")
+    :importing => import_text(tab, write_scene(examples.vault()))
+    :deleting => delete_scene(tab)
+    :undoing => tab.click("Undo")
+    :redoing => tab.click("Redo")
+  }
+}
+
+// Whether a reload would bring all the titles that the page shows, and all of the open scene.
+fn is_all_saved(tab: BrowserTab) -> Bool {
+  pick(tab, "Export", "Scene, to edit later")
+  open = read_scene(tab.downloads().last()?.text() else "")
+  saved = saved_scenes(tab)
+  titles(tab) == saved.map(scene => scene.title) and saved.has(open)
+}
+
+test "after any kind of change, the page warns just if a reload would lose something" {
+  set_time_limit(120s)
+  (tab, change) = (open_tab("/"), each(Change.all))
+  for _ in 0..3 { tab.click("Add a line") }
+  if change == :redoing {
+    for _ in 0..3 { tab.click("Undo") }
+  }
+
+  for is_full in [true, true, false] {
+    tab.set_storage_full(is_full)
+    make(tab, change)
+    dismiss_everything(tab)
+    expect is_all_saved(tab) == not is_full and warns(tab) == is_full
+  }
+}
+
+test "the warning is in sight wherever the page is scrolled to" {
+  tab = open_tab("/")
+  tab.resize(each(390, 1280), 500)
+  tab.set_storage_full(true)
+  tab.click("forest")
+  dismiss_everything(tab)
+  tab.hover(css(".endings"))
+  expect warns(tab) and tab.bounding_box(css("h1")).y < 0.0
+  box = tab.bounding_box(css(".unsaved"))
+  expect box.y >= 0.0 and box.y + box.height < 250.0
+  expect not tab.overflows_horizontally(css("html"))
 }
