@@ -47,6 +47,9 @@ and Undo lasts until a reload or an edit in another tab. Deleting a scene asks f
 only for the scene that the question named. If another tab has renamed or deleted that scene
 meanwhile, nothing is deleted.
 
+If the browser's storage is full or blocked, a warning stays in sight until everything is saved, and
+can't be dismissed. The page tries again at each edit. Meanwhile, exporting a scene keeps it.
+
 Press ? for the keys. In a field too, Ctrl+Z and Ctrl+Shift+Z do just what the Undo and Redo buttons
 do, and nothing if that button is disabled. So does the Undo in the browser's own menus.
 

@@ -16,6 +16,7 @@ import ./views/thing_inspector { ThingInspector }
 import ./views/timeline { Timeline }
 import ./views/transport { Transport }
 import ./views/unread_notice { UnreadNotice }
+import ./views/unsaved_notice { UnsavedNotice }
 
 // The built site works in any folder.
 const config = site.Config { base: "./" }
@@ -32,6 +33,7 @@ view Page() {
     on.mount={commands.take_over_undo(element)}
   >
     <TopBar/>
+    <UnsavedNotice/>
     <UnreadNotice/>
     <main>
       <section class="panel inspector" aria-label="Inspector">

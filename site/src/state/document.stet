@@ -24,8 +24,12 @@ live library = storage.slot(
   "cutscenes",
   first_library(),
   from_text: read_library,
+  shows_notice: false,
   on.outside_change: follow_other_tab(),
 )
+
+// Each save has all the scenes, so one that works makes up for any that failed.
+pub live is_unsaved = @library.has_failed
 
 pub live can_undo = @history.can_undo()
 pub live can_redo = @history.can_redo()
