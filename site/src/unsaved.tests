@@ -91,3 +91,16 @@ test "the warning is in sight wherever the page is scrolled to" {
   expect box.y >= 0.0 and box.y + box.height < 250.0
   expect not tab.overflows_horizontally(css("html"))
 }
+
+test "a tab that can save again doesn't erase what another saved meanwhile" {
+  (tab, other) = (open_tab("/"), open_tab("/"))
+  tab.set_storage_full(true)
+  tab.type("Scene title", "Mine")
+  tab.set_storage_full(false)
+  pick(other, "Scenes", "The Queen's Vault")
+  other.type("Scene title", "Theirs")
+  expect warns(tab) and not warns(other)
+
+  tab.click("Add a line")
+  expect saved_scenes(tab).map(scene => scene.title) == ["Mine", "Theirs"] and not warns(tab)
+}
