@@ -104,3 +104,38 @@ test "a tab that can save again doesn't erase what another saved meanwhile" {
   tab.click("Add a line")
   expect saved_scenes(tab).map(scene => scene.title) == ["Mine", "Theirs"] and not warns(tab)
 }
+
+type Retry = editing | looking | undoing
+
+test "both tabs' work is kept, whichever scenes it's in and whatever leads to the save" {
+  set_time_limit(120s)
+  (tab, other) = (open_tab("/"), open_tab("/"))
+  tab.set_storage_full(true)
+  tab.paste("Scene title", "!")
+  mine = tab.value("Scene title")
+  tab.click("forest")
+  tab.set_storage_full(false)
+
+  vault = "The Queen's Vault"
+  (item, kept) = each(
+    (vault, "{mine}, Theirs"),
+    ("The North Gate", "{mine}, {vault}, Theirs"),
+    ("New scene", "{mine}, {vault}, Theirs"),
+  )
+  pick(other, "Scenes", item)
+  other.type("Scene title", "Theirs")
+
+  match each(Retry.all) {
+    :editing => {
+      tab.click("Add a line")
+      tab.click("Undo")
+    }
+    :looking => pick(tab, "Scenes", vault)
+    :undoing => tab.click("Undo")
+  }
+
+  expect saved_scenes(tab).map(scene => scene.title).join(", ") == kept
+
+  // Any earlier step would bring back the scenes without the other tab's work.
+  expect tab.is_disabled("Undo") and not warns(tab)
+}
