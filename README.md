@@ -49,6 +49,8 @@ meanwhile, nothing is deleted.
 
 If the browser's storage is full or blocked, a warning stays in sight until everything is saved, and
 can't be dismissed. The page tries again at each edit. Meanwhile, exporting a scene keeps it.
+Such a tab takes in other tabs' work only when it next tries to save, which ends its earlier Undo
+steps. A scene that both have changed is then kept twice, and one that the other deleted comes back.
 
 Press ? for the keys. In a field too, Ctrl+Z and Ctrl+Shift+Z do just what the Undo and Redo buttons
 do, and nothing if that button is disabled. So does the Undo in the browser's own menus.

@@ -97,6 +97,28 @@ pub fn Library.take_in(edit self, other: Library) {
   @unread += other.unread.filter(text => not @unread.has(text))
 }
 
+fn Library.has(self, id: SceneId, scene: Scene) -> Bool {
+  @ids.find(id) is some(at) and @scenes[at] == scene
+}
+
+// Takes in the scenes that another tab has added or changed since both tabs had `base`. If both
+// changed one, theirs is added as a new scene, whose id begins with `stamp`.
+pub fn Library.catch_up(edit self, base: Library, theirs: Library, stamp: Str) {
+  // Neither tab's work is lost.
+  claim every scene in old @scenes { base.scenes.has(scene) or @scenes.has(scene) }
+  claim every scene in theirs.scenes { base.scenes.has(scene) or @scenes.has(scene) }
+
+  for at, scene in theirs.scenes {
+    id = theirs.ids[at]
+    if base.has(id, scene) or @has(id, scene) { continue }
+    match @ids.find(id) {
+      none => @add(scene, id)
+      some(own) if base.has(id, @scenes[own]) => @scenes[own] = scene
+      some(_) => @add(scene, "{stamp}/{at}")
+    }
+  }
+}
+
 fn scene_in(text: Str) -> Scene? {
   scene = try json.try_decode<Scene>(text)
   if flaw_in(scene) is none { scene } else { none }

@@ -20,8 +20,13 @@ pub var steps_taken = 0
 // The scenes as this tab last saved them, which is where its history leads.
 var own_scenes: List<SoundScene> = []
 
+// What the browser had when a save last failed.
+var text_at_failure: Text? = none
+
+const library_key = "cutscenes"
+
 live library = storage.slot(
-  "cutscenes",
+  library_key,
   first_library(),
   from_text: read_library,
   shows_notice: false,
@@ -51,8 +56,10 @@ const hidden_key = "cutscenes.unread"
 task recover_hidden_scenes {
   text = Storage.get(:local, hidden_key) else return
   hidden = read_library(text) else return
-  @library.change(it => it.take_in(hidden))
-  if not @library.has_failed { _ = Storage.set(:local, hidden_key, none) }
+  var next = copy @library.value
+  next.take_in(hidden)
+  store(next)
+  if not @is_unsaved { _ = Storage.set(:local, hidden_key, none) }
 }
 
 // Edits the open scene. If that would leave it with a flaw, this says why and returns false.
@@ -74,7 +81,7 @@ pub fn end_typing() { @typing_in = none }
 
 // Looking at another scene isn't a step to undo.
 pub fn open(index: Size) {
-  @library.set(Library { ..@library.value, open: index })
+  store(Library { ..@library.value, open: index })
   @typing_in = none
 }
 
@@ -95,21 +102,46 @@ pub fn remove(id: SceneId, title: Str) -> Bool {
 
 // The slot copies damaged text before it saves over it, and that copy takes room from the scenes.
 pub fn discard_unread() {
-  @library.set(Library { ..@library.value, unread: [] })
+  store(Library { ..@library.value, unread: [] })
   _ = Storage.set(:local, "cutscenes.replaced", none)
 }
 
 fn save(next: Library, field: Text? = none) {
   if next == @library.value { return }
-  if field is none or field != @typing_in { @history.record(@library.value) }
-  @typing_in = field
+  before = caught_up(@library.value)
   keep(next)
+  if field is none or field != @typing_in { @history.record(before) }
+  @typing_in = field
 }
 
 // No edit, Undo or Redo touches the text that couldn't be read.
 fn keep(next: Library) {
-  @own_scenes = next.scenes
-  @library.set(Library { ..next, unread: @unread })
+  store(Library { ..next, unread: @unread })
+  @own_scenes = @library.value.scenes
+}
+
+// Every save goes through here.
+fn store(next: Library) {
+  whole = caught_up(next)
+  if whole.scenes != next.scenes {
+    @history.clear()
+    @typing_in = none
+  }
+
+  @library.set(whole)
+  if @is_unsaved { @text_at_failure = Storage.get(:local, library_key) }
+}
+
+// While its saves fail, the slot doesn't follow other tabs, so its next save would erase their work.
+fn caught_up(take own: Library) -> Library {
+  if not @is_unsaved { return own }
+  text = Storage.get(:local, library_key)
+  if text != @text_at_failure { own.catch_up(library_in(@text_at_failure), library_in(text), page.uuid()) }
+  own
+}
+
+fn library_in(text: Text?) -> Library {
+  read_library(text else return first_library()) else panic("any text gives a library")
 }
 
 pub fn go_back() {
