@@ -87,3 +87,10 @@ test "a yes is for the scene that was named, whatever another tab does meanwhile
   // There's a step to undo just if this tab deleted something, and otherwise the page says so.
   expect tab.has_text(css(".toasts"), "Nothing was deleted.") == tab.is_disabled("Undo")
 }
+
+test "the question names Undo's limit" {
+  tab = open_tab("/")
+  pick(tab, "Scenes", "The Queen's Vault")
+  pick(tab, "Scenes", "Delete this scene")
+  expect tab.has_text(css("dialog"), "200 steps")
+}
