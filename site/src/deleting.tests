@@ -94,3 +94,24 @@ test "the question names Undo's limit" {
   pick(tab, "Scenes", "Delete this scene")
   expect tab.has_text(css("dialog"), "200 steps")
 }
+
+// The number comes from the question, so this holds the page to whatever it promises.
+test "Undo brings a scene back for just as many steps as the question says" {
+  set_time_limit(10m)
+  tab = open_tab("/")
+  pick(tab, "Scenes", "The Queen's Vault")
+  pick(tab, "Scenes", "Delete this scene")
+  limit = tab.texts(css("dialog"))[0].words().list().filter_map(word => word.to_int()).first()
+  expect limit is not none
+  steps = limit else 0
+  say_yes(tab)
+
+  edits = each(steps - 1, steps)
+  for at in 0..edits {
+    tab.click(if at % 2 == 0 { "forest" } else { "vault" })
+  }
+
+  for _ in 0..steps { tab.press("ctrl+z") }
+  expect tab.is_disabled("Undo")
+  expect titles(tab) == if edits < steps { both } else { ["The North Gate"] }
+}
