@@ -9,7 +9,9 @@ import ../rules/saved { Library, SceneId, SoundScene, first_library, read_librar
 import ../rules/scene { Scene }
 import ../rules/wording
 
-var history = undo.History<Library>.new(max_steps: 200)
+pub const max_undo_steps = 200
+
+var history = undo.History<Library>.new(max_steps: max_undo_steps)
 
 // The field that was last typed in. More typing there joins the same step of the history.
 var typing_in: Text? = none

@@ -26,7 +26,7 @@ pub action delete_open_scene() {
   (id, title) = (document.open_id, wording.title(document.scene))
   is_sure = await dialog.confirm(
     "Delete “{title}”?",
-    detail: "Undo can bring it back, but only until a reload or an edit in another tab.",
+    detail: "Undo can bring it back, but only until a reload or an edit in another tab. Undo goes back at most {document.max_undo_steps} steps, and this is one of them.",
     accept: "Delete",
     is_destructive: true,
   )
