@@ -1,7 +1,7 @@
 import test_tabs { BrowserTab, css, open_tab }
 import ../rules/cases { candle_vault }
 import ../rules/files { write_scene }
-import ./reading { enter, headline, import_text, pick }
+import ./reading { enter, headline, import_text, pick, retype }
 
 with test_tabs
 
@@ -75,4 +75,23 @@ test "a choice's mark follows the limit" {
   expect headline(tab) == "Safe to skip at any moment"
   enter(tab, "Limit", "4")
   expect headline(tab) == "1 choice needs a default"
+}
+
+test "a slip after a limit leaves it as it was, and only a blank removes it" {
+  tab = open_tab("/")
+  tab.click("Edit Coins")
+  retype(tab, "Limit", "15")
+  tab.press("tab")
+  tab.click("Limit")
+  for key in ["end", each("e", "-"), "tab"] { tab.press(key) }
+  expect amounts(tab) == ["12", "15"]
+  tab.click("Back to the cast")
+  expect tab.texts(css(".cast small"))[6] == "12 of 15"
+
+  tab.click("Edit Coins")
+  retype(tab, "Limit", "")
+  tab.press("tab")
+  expect amounts(tab) == ["12", ""]
+  tab.click("Undo")
+  expect amounts(tab) == ["12", "15"]
 }
