@@ -1,7 +1,7 @@
 import test_tabs { BrowserTab, css, open_tab }
 import ../rules/cases { candle_vault }
 import ../rules/files { write_scene }
-import ./reading { enter, headline, import_text, pick, retype }
+import ./reading { enter, headline, import_text, pick, retype, saved_scenes }
 
 with test_tabs
 
@@ -94,4 +94,22 @@ test "a slip after a limit leaves it as it was, and only a blank removes it" {
   expect amounts(tab) == ["12", ""]
   tab.click("Undo")
   expect amounts(tab) == ["12", "15"]
+}
+
+test "whatever is typed that isn't a number, the limit stays, and the field goes back to it" {
+  set_time_limit(120s)
+  (tab, limit) = (open_tab("/"), each(some(15), none))
+  shown = limit.map(it => "{it}") else ""
+  tab.click("Edit Coins")
+  enter(tab, "Limit", shown)
+
+  // Each of these begins after the number, in its place, or once it has been erased.
+  for opening in ["end", "ctrl+a", "ctrl+a backspace", "end backspace backspace"] {
+    for slip in ["e", "-", "e -"] {
+      tab.focus("Limit")
+      for key in "{opening} {slip} tab".words() { tab.press(key) }
+      expect saved_scenes(tab)[0].thing(cases.coins)?.limit == limit
+      expect amounts(tab) == ["12", shown] and tab.count(css(".inspector :invalid")) == 0
+    }
+  }
 }
