@@ -84,6 +84,8 @@ tick hasn't played yet. An answer whose need isn't met is *locked*, and can't be
 A supply can have a limit, from 1 to 9999, and a blank means none. The cast list shows it beside the
 starting amount, as in "2 of 3". A gift fills the supply up to its limit, and the rest is lost.
 
+- Text that isn't a number, such as "15e", isn't a blank. The limit stays at the last number that
+  was typed. If the field was erased on the way, it goes back to what it was before that entry.
 - No player arrives with more than the limit, so marks, strips and outcomes count only the players
   within it. A clip may give more. An answer may need more, though no player can then take it.
 - The starting amount can't be over the limit, so whichever is being edited stops at the other. A

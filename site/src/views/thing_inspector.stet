@@ -82,6 +82,7 @@ view SupplyFields(supply: Thing) {
         on.set={set_thing(editing.with_limit(supply, value), field: "limit")}
         on.clear={set_thing(Thing { ..supply, limit: none }, field: "limit")}
         on.change={document.end_typing()}
+        on.blur={document.end_typing()}
       />
     </label>
   </div>

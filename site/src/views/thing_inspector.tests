@@ -113,3 +113,16 @@ test "whatever is typed that isn't a number, the limit stays, and the field goes
     }
   }
 }
+
+test "an entry that ends in a slip is a step of its own, and Ctrl+Z wipes a slip" {
+  tab = open_tab("/")
+  tab.click("Edit Coins")
+  retype(tab, "Limit", "15e")
+  tab.press("tab")
+  retype(tab, "Limit", "")
+  tab.press("ctrl+z")
+  expect amounts(tab) == ["12", "15"]
+
+  for key in ["end", "e", "ctrl+z"] { tab.press(key) }
+  expect amounts(tab) == ["12", ""] and tab.count(css(".inspector :invalid")) == 0
+}
