@@ -65,3 +65,29 @@ test "a skip asks again if an edit locks the answer that it was given" {
   expect belongings(tab) == ["9 Coins"] and locked(tab) == ["Eight coins Needs 10 Coins"]
   expect tab.is_visible("Take back skip")
 }
+
+const speech = "I am the royal inspector of gates, and I have ridden all night from the capital to see this one. Stand aside!"
+
+// Whether all of the target is on the stage, with nothing cut off.
+fn is_readable(tab: BrowserTab, target: Str) -> Bool {
+  (stage, box) = (tab.bounding_box(css(".stage")), tab.bounding_box(target))
+  stage.x <= box.x
+    and box.x + box.width <= stage.x + stage.width
+    and stage.y <= box.y
+    and box.y + box.height <= stage.y + stage.height
+    and not tab.overflows_horizontally(target)
+}
+
+test "a long answer can be read on the stage, with its lock and its need" {
+  tab = open_tab("/")
+  tab.resize(each(1440, 390), 900)
+  tab.click("How do you get past him?, at 5.0s")
+  tab.press_in("Answer 2", "ctrl+a")
+  tab.paste("Answer 2", speech)
+  tab.type("Answer 2 needs", "Needs Coins")
+  tab.type("Answer 2 needs at least", "20")
+  expect locked(tab) == ["{speech} Needs 20 Coins"]
+  for part in ["p", "button:enabled", "button:disabled", ".need", ".need svg"] {
+    expect is_readable(tab, css(".question {part}"))
+  }
+}
