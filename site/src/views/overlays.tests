@@ -1,7 +1,8 @@
 import test_tabs { BrowserTab, css, open_tab, wait }
 import ../rules/cases { coin_change, toll_gate, two_toll_gate, with_clip }
 import ../rules/files { write_scene }
-import ../rules/scene { Scene }
+import ../rules/fixtures { at_least, coins, scene_of, toll }
+import ../rules/scene { Choice, Clip, Option, Scene }
 import ./reading { belongings, clock, import_text, scrub }
 
 with test_tabs
@@ -90,4 +91,45 @@ test "a long answer can be read on the stage, with its lock and its need" {
   for part in ["p", "button:enabled", "button:disabled", ".need", ".need svg"] {
     expect is_readable(tab, css(".question {part}"))
   }
+}
+
+// A question and four answers that all have these words. The second and the last need a supply
+// that's named with them too, and are locked.
+fn wordy_scene(words: Str) -> Scene {
+  options = List.filled_by(4, at => Option {
+    id: toll + 1 + at,
+    label: words,
+    need: if at % 2 == 1 { at_least(20) } else { none },
+  })
+
+  var scene =
+    scene_of([Clip { id: toll, start: 10, event: :choice(Choice { prompt: words, options }) }])
+  for edit thing in scene.things {
+    if thing.id == coins { thing.name = words.first_bytes(60) }
+  }
+
+  scene
+}
+
+fn scrolls_to(tab: BrowserTab, target: Str) -> Bool {
+  for _ in 0..20 {
+    if is_readable(tab, target) { return true }
+    tab.scroll_by(css(".question"), 0.0, 30.0)
+  }
+
+  false
+}
+
+test "whatever their words, scrolling down shows the question and each answer, which can be picked" {
+  set_time_limit(120s)
+  tab = tab_with(wordy_scene(each(speech, "W".repeat(110), "北".repeat(110))))
+  tab.resize(each(1440, 390), 900)
+  scrub(tab, 10)
+  expect is_readable(tab, css(".question p")) and not tab.overflows_horizontally(css(".question"))
+  for number in 1..=4 {
+    expect scrolls_to(tab, css(".question button:nth-child({number})"))
+  }
+
+  tab.click(css(".question button:nth-child({each(1, 3)})"))
+  expect tab.count(css(".question")) == 0
 }
