@@ -67,6 +67,7 @@ An answer can have one need: a key item held or not, a flag set or not, a door o
 least 1 to 9999 of a supply. A need takes nothing. It's judged when the choice is asked, from what
 the player arrived with and all that has played since, and a clip that starts on the choice's own
 tick hasn't played yet. An answer whose need isn't met is *locked*, and can't be chosen.
+On the stage, a long answer wraps, with its lock and need, and a choice that's too tall scrolls.
 
 - Every choice keeps an answer that needs nothing. An edit or a file that breaks this is refused, as
   is a need on a missing or unsuitable thing. Deleting a thing removes the needs on it.

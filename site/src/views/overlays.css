@@ -63,20 +63,36 @@
 .hint { color: #cfd3e6; font-size: 0.85em }
 .narration { font-style: italic }
 
+/* It grows up from the foot of the stage, and scrolls once it has filled it. */
 .question {
   inset: auto 0 0;
   display: grid;
+  grid-template-columns: minmax(0, 1fr);
   justify-items: center;
   gap: 0.6em;
+  max-height: 100%;
   padding: 2.4em 1em 1em;
-  background: linear-gradient(transparent, rgb(8 8 16 / 0.92) 35%);
+  overflow-y: auto;
+  background: linear-gradient(transparent, rgb(8 8 16 / 0.92) 2.6em);
   text-align: center;
+  overflow-wrap: anywhere;
 }
 
 .question small { color: var(--asks); font-size: 0.85em }
-.question p { margin: 0; font-weight: 600; overflow-wrap: anywhere }
+.question p { margin: 0; font-weight: 600 }
 .question div { display: flex; flex-wrap: wrap; justify-content: center; gap: 0.6em }
-.question button { box-shadow: 0 0 0 1px var(--choice); background: rgb(40 28 70 / 0.9); font-size: inherit }
+
+.question button {
+  flex-wrap: wrap;
+  max-width: 100%;
+  height: auto;
+  padding-block: 2px;
+  box-shadow: 0 0 0 1px var(--choice);
+  background: rgb(40 28 70 / 0.9);
+  font-size: inherit;
+  white-space: normal;
+}
+
 .question button:enabled:hover { background: var(--choice); color: #1a1030 }
-.question button:disabled { flex-wrap: wrap; height: auto; box-shadow: 0 0 0 1px var(--temporary); background: rgb(20 20 32 / 0.9); color: var(--temporary); opacity: 1; white-space: normal }
-.need { display: inline-flex; align-items: center; gap: 0.3em; color: var(--lasting); font-size: 0.85em; overflow-wrap: anywhere }
+.question button:disabled { box-shadow: 0 0 0 1px var(--temporary); background: rgb(20 20 32 / 0.9); color: var(--temporary); opacity: 1 }
+.need { display: inline-flex; align-items: center; gap: 0.3em; color: var(--lasting); font-size: 0.85em }

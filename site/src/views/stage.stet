@@ -65,7 +65,7 @@ pub view Stage() {
     <Belongings/>
     if not is_in_force(:controls) { <Gamepad/> }
     if preview.question is some(id) {
-      <Question id={id}/>
+      <Question key={id} id={id}/>
     } else if preview.has_skipped {
       <Skipped/>
     } else {
