@@ -132,3 +132,22 @@ test "a game can end a watched scene by the file that the page downloads" {
   pick(tab, "Export", "Skip lists, for your game")
   expect_every_showing_to_end_cleanly(examples.vault(), tab.downloads()[0].text())
 }
+
+// A test's tab takes a download under any name, so this measures it. A disk allows 255 bytes, and
+// Chromium adds to the name while it writes a file whose name is already taken.
+test "both exports of a scene with a long title have a name that fits, and the whole title inside" {
+  (tab, title) = (open_tab("/"), each("北".repeat(80), "north gate ".repeat(24)))
+  tab.click("1 choice needs a default")
+  tab.type("A skip answers", "A favor")
+  tab.press_in("Scene title", "ctrl+a")
+  tab.paste("Scene title", title)
+  pick(tab, "Export", "Scene, to edit later")
+  pick(tab, "Export", "Skip lists, for your game")
+
+  for at, ending in [".scene.json", ".skips.json"] {
+    file = tab.downloads()[at]
+    expect "{file.name} (100).crdownload".size <= 255
+    expect file.name.starts_with(title.first_bytes(5)) and file.name.ends_with(ending)
+    expect file.text().contains("\"{title}\"")
+  }
+}
