@@ -134,11 +134,15 @@ fn store(next: Library) {
   if @is_unsaved { @text_at_failure = Storage.get(:local, library_key) }
 }
 
-// While its saves fail, the slot doesn't follow other tabs, so its next save would erase their work.
+// While its saves fail, the slot doesn't follow other tabs, so its next save would erase their
+// work.
 fn caught_up(take own: Library) -> Library {
   if not @is_unsaved { return own }
   text = Storage.get(:local, library_key)
-  if text != @text_at_failure { own.catch_up(library_in(@text_at_failure), library_in(text), page.uuid()) }
+  if text != @text_at_failure {
+    own.catch_up(library_in(@text_at_failure), library_in(text), page.uuid())
+  }
+
   own
 }
 

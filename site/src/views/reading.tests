@@ -83,5 +83,7 @@ pub fn retype(tab: BrowserTab, field: Str, text: Str) {
   tab.click(field)
   tab.press("ctrl+a")
   tab.press("backspace")
-  for char in text.chars { tab.press(if char == ' ' { "space" } else { "{char}" }) }
+  for char in text.chars {
+    tab.press(if char == ' ' { "space" } else { "{char}" })
+  }
 }
