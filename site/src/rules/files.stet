@@ -31,7 +31,19 @@ pub fn read_scene(text: Str) -> Scene {
   scene
 }
 
-pub fn file_stem(scene: Scene) -> Text {
+pub type Export = scene | skips
+
+// A disk allows 255 bytes, and a browser may add " (100).crdownload" while it writes the file.
+const max_name_bytes = 238
+
+pub fn file_name(scene: Scene, export: Export) -> Text {
+  claim result.size <= max_name_bytes
+  claim result.ends_with(".{export.name}.json")
+
+  "{file_stem(scene)}.{export.name}.json"
+}
+
+fn file_stem(scene: Scene) -> Text {
   var spaced = ""
   for char in unicode.lower(scene.title).chars {
     spaced.push_char(if unicode.is_word_char(char) { char } else { ' ' })

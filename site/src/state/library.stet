@@ -67,14 +67,14 @@ fn refuse(reason: Str) {
   toasts.show("That file can't be opened. {reason}", kind: :error)
 }
 
-pub fn download_scene() { download(files.write_scene(document.scene), "scene") }
+pub fn download_scene() { download(files.write_scene(document.scene), :scene) }
 
 pub fn download_skip_lists() {
   text = files.write_skip_lists(document.scene, document.audit) catch refusal {
     return explain(refusal)
   }
 
-  download(text, "skips")
+  download(text, :skips)
 }
 
 fn explain(refusal: files.Refusal) {
@@ -98,6 +98,6 @@ pub fn download_unread() {
   Files.download(File([document.unread.join("\n")], "unread-scenes.txt"))
 }
 
-fn download(text: Str, kind: Str) {
-  Files.download(File([text], "{files.file_stem(document.scene)}.{kind}.json"))
+fn download(text: Str, export: files.Export) {
+  Files.download(File([text], files.file_name(document.scene, export)))
 }
