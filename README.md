@@ -42,11 +42,13 @@ experimental, and this one has been tried only in Chromium.
   in its `undo_at_end`, which are named and ordered as in `undo`. A skip ends the scene at once, and
   needs only its own `undo`.
 
-Scenes are saved in the browser, and can be exported and imported. Every tab shows the same scene.
-Undo goes back at most 200 steps, and lasts until a reload or an edit in another tab. So a deleted
-scene is gone for good after 200 more edits. Deleting a scene asks first, and a yes is only for the
-scene that the question named. If another tab has renamed or deleted that scene meanwhile, nothing
-is deleted.
+Scenes are saved in the browser, and can be exported and imported. Both kinds of file are named for
+the scene's title, which is cut short there if need be, and is whole inside.
+
+Every tab shows the same scene. Undo goes back at most 200 steps, and lasts until a reload or an
+edit in another tab. So a deleted scene is gone for good after 200 more edits. Deleting a scene asks
+first, and a yes is only for the scene that the question named. If another tab has renamed or
+deleted that scene meanwhile, nothing is deleted.
 
 If the browser's storage is full or blocked, a warning stays in sight until everything is saved, and
 can't be dismissed. The page tries again at each edit. Meanwhile, exporting a scene keeps it.

@@ -40,7 +40,9 @@ pub fn file_name(scene: Scene, export: Export) -> Text {
   claim result.size <= max_name_bytes
   claim result.ends_with(".{export.name}.json")
 
-  "{file_stem(scene)}.{export.name}.json"
+  (stem, ending) = (file_stem(scene), ".{export.name}.json")
+  start = stem.first_bytes(max_name_bytes - ending.size)
+  (start.strip_suffix("-") else start) + ending
 }
 
 fn file_stem(scene: Scene) -> Text {
