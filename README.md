@@ -29,6 +29,16 @@ experimental, and this one has been tried only in Chromium.
   the steps to `apply` and the temporary changes to `undo`. For a supply, take up to `take_up_to`,
   and then add `give`. If it has a limit, its step also has `at_most`, and the game then drops
   whatever the player has over that. Use the step's number, which can be less than the limit.
+- **Play what's due before picking a skip point.** The game first plays every clip on the player's
+  branch whose start has come, even at 0.0s, except those that wait for the choice on screen. Those
+  are the clips that start on that choice's own tick. A skip point takes the rest as played, so a
+  key given at 0.0s would otherwise be lost.
+- **Read a step's `set` and `place`.** `set: true` means that a key item is held, a flag set or a
+  door open, and `set: false` that it isn't, however it was before. `place` is the square to put a
+  character on. Its `column` and `row` both count from 0, from the left and from the back, so the
+  page's H1 is column 7, row 0.
+- **An `id` holds within one file.** A later export may give it to something else, as when a thing
+  is deleted and another is added.
 - **Pick an outcome,** if a skip point has `outcomes` in place of `ends_as` and `apply`. There's one
   for each way that the skip can go, in the strips' order. Before changing anything, the game tries
   the tests in each outcome's `when` on what the player has at the moment of the skip. A test has a

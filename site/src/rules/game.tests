@@ -303,3 +303,17 @@ test "a game skips the gate as watching does, when a gift that overflows comes b
     expect_every_skip_to_match(scene, skip_lists, scene.starting_world())
   }
 }
+
+test "a key given at 0.0s is the game's to play, since no skip list has it" {
+  scene = exportable(with_clip(examples.blank(), 0, cases.turn(3, true)))
+  file = json.decode_strict<SkipFile>(exported(scene))
+  expect file.branches[0].skip_points.map(point => point.apply) == [some([])]
+  expect_every_skip_to_match(scene, exported(scene), scene.starting_world())
+}
+
+test "an open door is `set`, and the page's H1 is the `place` at column 7, row 0" {
+  file = json.decode_strict<SkipFile>(exported(exportable(examples.north_gate())))
+  steps = file.branches[0].skip_points[0].apply else []
+  expect steps.has(Step { id: 1, name: "Wren", place: Place { column: 7, row: 0 } })
+  expect steps.has(Step { id: 4, name: "North gate", set: true })
+}
