@@ -174,6 +174,12 @@ arrives with, within the supplies' limits:
     skip, even a *Bare cut* or *Replay all*. A gift loses only what's over the limit, and the cast
     list's player starts within it. ([script.stet](site/src/rules/script.stet),
     [world.stet](site/src/rules/world.stet), audit.stet and compile.stet)
+16. **An exported file's name is at most 238 bytes,** whatever the title, and ends in ".scene.json"
+    or ".skips.json". What comes before that is only tested. That a browser writes such a name to
+    disk was tried by hand. (files.stet)
+17. **Merging two tabs' scenes loses no new work.** Each scene that's unlike all those they began
+    with is kept. That a tab merges before it saves, which scenes it takes them to have begun with,
+    and that it makes no needless copy, are only tested. (saved.stet)
 
 ### Where the proofs stop
 
@@ -210,6 +216,9 @@ arrives with, within the supplies' limits:
 - Cutting damaged text into scenes, with any mix of six kinds of damage and with a wrong byte at
   every place, in [saved.tests](site/src/rules/saved.tests). Where the text is no longer JSON, the
   notice's count is a guess, since damaged scenes can run together.
+- Undo and Redo by key in every field, in [undoing.tests](site/src/undoing.tests), and the warning
+  after each kind of change, in [unsaved.tests](site/src/unsaved.tests). The Undo in the browser's
+  menus was only tried by hand.
 - The editing, a scene's greatest size, the saving, and all that the page draws, such as how much
   the report says is dropped. Page tests read the lists, the table, the strips and the stage back,
   and compare them with answers worked out by hand.

@@ -1,5 +1,9 @@
 # Reviews
 
+Two of the bugs below are still open: the dragged clip that's left behind, and the export that fails
+at about 500 MB. The others are fixed. On the questions for the owner, the page stays as it is, and
+README.md now explains ids, `set`, `place` and clips at 0.0s.
+
 ## 2027-01-09, a second look, at the keys, the pointer and the preview
 
 No wrong skip, mark or lock was found. The four bugs are in Undo, in dragging, and in exporting under
