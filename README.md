@@ -30,15 +30,13 @@ experimental, and this one has been tried only in Chromium.
   and then add `give`. If it has a limit, its step also has `at_most`, and the game then drops
   whatever the player has over that. Use the step's number, which can be less than the limit.
 - **Play what's due before picking a skip point.** The game first plays every clip on the player's
-  branch whose start has come, even at 0.0s, except those that wait for the choice on screen. Those
-  are the clips that start on that choice's own tick. A skip point takes the rest as played, so a
-  key given at 0.0s would otherwise be lost.
+  branch whose start has come, even at 0.0s, except those that wait for the choice on screen. (Those
+  are the ones that start on that choice's own tick.) A skip point's steps leave out what has already
+  started, so a key given at 0.0s would otherwise be lost.
 - **Read a step's `set` and `place`.** `set: true` means that a key item is held, a flag set or a
   door open, and `set: false` that it isn't, however it was before. `place` is the square to put a
   character on. Its `column` and `row` both count from 0, from the left and from the back, so the
   page's H1 is column 7, row 0.
-- **An `id` holds within one file.** A later export may give it to something else, as when a thing
-  is deleted and another is added.
 - **Pick an outcome,** if a skip point has `outcomes` in place of `ends_as` and `apply`. There's one
   for each way that the skip can go, in the strips' order. Before changing anything, the game tries
   the tests in each outcome's `when` on what the player has at the moment of the skip. A test has a
@@ -51,6 +49,8 @@ experimental, and this one has been tried only in Chromium.
   the clock reaches that branch's `ends_at_ms`. The game then undoes each kind of temporary change
   in its `undo_at_end`, which are named and ordered as in `undo`. A skip ends the scene at once, and
   needs only its own `undo`.
+- **An `id` holds within one file.** A later export may give it to something else, as when a thing
+  is deleted and another is added.
 
 Scenes are saved in the browser, and can be exported and imported. Both kinds of file are named for
 the scene's title, which is cut short there if need be, and is whole inside.
@@ -61,9 +61,10 @@ first, and a yes is only for the scene that the question named. If another tab h
 deleted that scene meanwhile, nothing is deleted.
 
 If the browser's storage is full or blocked, a warning stays in sight until everything is saved, and
-can't be dismissed. The page tries again at each edit. Meanwhile, exporting a scene keeps it.
-Such a tab takes in other tabs' work only when it next tries to save, which ends its earlier Undo
-steps. A scene that both have changed is then kept twice, and one that the other deleted comes back.
+can't be dismissed. The page tries again at each edit. Meanwhile, exporting a scene keeps it. A tab
+with that warning takes in other tabs' work only when it next tries to save, which ends its earlier
+Undo steps. A scene that both have changed is then kept twice, and one that the other tab deleted
+comes back.
 
 Press ? for the keys. In a field too, Ctrl+Z and Ctrl+Shift+Z do just what the Undo and Redo buttons
 do, and nothing if that button is disabled. So does the Undo in the browser's own menus.

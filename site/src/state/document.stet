@@ -122,7 +122,8 @@ fn keep(next: Library) {
   @own_scenes = @library.value.scenes
 }
 
-// Every save goes through here.
+// Every save goes through here. If it takes in another tab's work, the history is dropped, since
+// Undo would erase that work.
 fn store(next: Library) {
   whole = caught_up(next)
   if whole.scenes != next.scenes {
