@@ -1,4 +1,4 @@
-import test_tabs { css, open_tab, role }
+import test_tabs { css, open_tab, role, wait }
 import ./rules/saved { first_library, read_library }
 import ./views/reading { belongings, clock, scrub, track }
 
@@ -30,6 +30,26 @@ test "the keys skip, nudge, delete and undo" {
   expect not track(tab, "Lasting").has("Give Brass key")
   tab.press("ctrl+z")
   expect track(tab, "Lasting").has("Give Brass key")
+}
+
+test "the keys nudge a clip earlier and duplicate it, and W watches and pauses" {
+  tab = open_tab("/")
+  tab.set_frame_rate(10)
+  tab.click("Give 2 Tonics, at 11.8s")
+  tab.press("[")
+  tab.press("ctrl+d")
+  expect track(tab, "Lasting").count(label => label == "Give 2 Tonics") == 2
+  expect tab.is_visible("Give 2 Tonics, at 11.7s") and tab.is_visible("Give 2 Tonics, at 12.2s")
+
+  before = clock(tab)
+  tab.press("w")
+  wait(1s)
+  expect tab.is_visible("Pause") and clock(tab) != before
+
+  tab.press("w")
+  paused = clock(tab)
+  wait(1s)
+  expect tab.is_visible("Watch") and clock(tab) == paused
 }
 
 test "braces move a clip with all that follows it, on every branch" {

@@ -8,6 +8,8 @@ with test_tabs
 
 fn warns(tab: BrowserTab) -> Bool { tab.has_text(css("body"), "aren't saved") }
 
+fn saved_titles(tab: BrowserTab) -> List<Text> { saved_scenes(tab).map(scene => scene.title) }
+
 fn dismiss_everything(tab: BrowserTab) {
   while tab.is_visible("Dismiss") { tab.click("Dismiss") }
 }
@@ -79,6 +81,18 @@ test "after any kind of change, the page warns just if a reload would lose somet
   }
 }
 
+test "the warning follows the latest save, even one that only opened another scene" {
+  tab = open_tab("/")
+  tab.set_storage_full(true)
+  pick(tab, "Scenes", "The Queen's Vault")
+  expect warns(tab)
+  tab.set_storage_full(false)
+  wait(1m)
+  expect warns(tab)
+  tab.click("Add a line")
+  expect not warns(tab)
+}
+
 test "the warning is in sight wherever the page is scrolled to" {
   tab = open_tab("/")
   tab.resize(each(390, 1280), 500)
@@ -102,7 +116,37 @@ test "a tab that can save again doesn't erase what another saved meanwhile" {
   expect warns(tab) and not warns(other)
 
   tab.click("Add a line")
-  expect saved_scenes(tab).map(scene => scene.title) == ["Mine", "Theirs"] and not warns(tab)
+  expect saved_titles(tab) == ["Mine", "Theirs"] and not warns(tab)
+}
+
+test "a scene that another tab deleted meanwhile comes back" {
+  (tab, other) = (open_tab("/"), open_tab("/"))
+  tab.set_storage_full(true)
+  tab.type("Scene title", "Mine")
+  tab.set_storage_full(false)
+  pick(other, "Scenes", "The Queen's Vault")
+  delete_scene(other)
+  expect saved_titles(other) == ["The North Gate"]
+
+  pick(tab, "Scenes", "New scene")
+  expect saved_titles(tab) == ["Mine", "The Queen's Vault", "Untitled scene"] and not warns(tab)
+}
+
+test "an unsaved deletion stands, unless another tab has changed that scene meanwhile" {
+  (tab, other) = (open_tab("/"), open_tab("/"))
+  tab.set_storage_full(true)
+  pick(tab, "Scenes", "The Queen's Vault")
+  delete_scene(tab)
+  tab.set_storage_full(false)
+
+  (retitled, kept) = each(
+    ("The North Gate", "Theirs, Untitled scene"),
+    ("The Queen's Vault", "The North Gate, Untitled scene, Theirs"),
+  )
+  pick(other, "Scenes", retitled)
+  other.type("Scene title", "Theirs")
+  pick(tab, "Scenes", "New scene")
+  expect saved_titles(tab).join(", ") == kept
 }
 
 type Retry = editing | looking | undoing
@@ -134,7 +178,7 @@ test "both tabs' work is kept, whichever scenes it's in and whatever leads to th
     :undoing => tab.click("Undo")
   }
 
-  expect saved_scenes(tab).map(scene => scene.title).join(", ") == kept
+  expect saved_titles(tab).join(", ") == kept
 
   // Any earlier step would bring back the scenes without the other tab's work.
   expect tab.is_disabled("Undo") and not warns(tab)

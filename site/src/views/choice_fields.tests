@@ -1,4 +1,4 @@
-import test_tabs { BrowserTab, css, open_tab }
+import test_tabs { BrowserTab, css, open_tab, role }
 import ../rules/cases { cursed, cursed_vault, toll_gate, trade }
 import ../rules/files { write_scene }
 import ../rules/fixtures { having, needing }
@@ -18,6 +18,33 @@ test "a choice that changes what a later one needs is marked, with the reason" {
   tab.click("Set Cursed, at 6.0s")
   enter(tab, "Starts (seconds)", "10.6")
   expect headline(tab) == "Safe to skip at any moment"
+}
+
+test "a mark's reasons name a supply only if its limit leaves room for a difference" {
+  tab = open_tab("/")
+  tab.click("Edit Coins")
+  enter(tab, "The player has", "5")
+  enter(tab, "Limit", "5")
+  scrub(tab, 130)
+  tab.click("Add a lasting change")
+  tab.click(role(:menuitem, "Give 1 Coins"))
+  tab.click("Take")
+  enter(tab, "How many", "5")
+  tab.type("Plays", "Only after “A favor”")
+  expect tab.is_visible("Take 5 Coins, at 13.0s")
+  tab.click("1 choice needs a default")
+  expect tab.texts(css(".stakes li"))
+    == ["Sewer map: held or not held", "Owes Moth: set or not set"]
+
+  tab.click("Back to the cast")
+  tab.click("Edit Coins")
+  enter(tab, "Limit", "6")
+  tab.click("1 choice needs a default")
+  expect tab.texts(css(".stakes li")) == [
+    "Sewer map: held or not held",
+    "Coins: 0 either way, but only because of how the scene starts",
+    "Owes Moth: set or not set",
+  ]
 }
 
 const toll = "How do you get past him?, at 5.0s"

@@ -99,6 +99,14 @@ test "a number that's out of range is brought into it" {
   expect tab.value("How many") == "1" and tab.value("Starts (seconds)") == "5.0"
 }
 
+test "a slip after an amount changes nothing, and is wiped when the focus leaves" {
+  tab = open_tab("/")
+  tab.click("Take 5 Coins, at 5.6s")
+  tab.click("How many")
+  for key in ["end", "e", "tab"] { tab.press(key) }
+  expect tab.value("How many") == "5" and tab.is_disabled("Undo")
+}
+
 test "a clip that's put on another branch stays in sight" {
   tab = open_tab("/")
   tab.click("Give 2 Tonics, at 11.8s")

@@ -5,7 +5,7 @@ import ../rules/fixtures { pay, question, refuse, scene_of, toll, toll_scene, tr
 import ../rules/game { expect_every_showing_to_end_cleanly, expect_every_skip_to_match }
 import ../rules/scene { Clip }
 import ./reading {
-  branches, clock, delete_scene, headline, import_text, pick, scrub, titles, to_apply,
+  branches, clock, delete_scene, enter, headline, import_text, pick, scrub, titles, to_apply,
 }
 
 with test_tabs
@@ -19,6 +19,19 @@ test "another scene opens at its start, with nothing selected" {
     == ["Joke › Trade", "Joke › Grab the opal", "Bow › Trade", "Bow › Grab the opal"]
   expect headline(tab) == "Safe to skip at any moment"
   expect tab.texts(css(".choices small")) == ["Every answer ends the same", "“Trade”, by default"]
+}
+
+test "a duplicate opens as a scene of its own, and editing it leaves the original alone" {
+  tab = open_tab("/")
+  pick(tab, "Scenes", "Duplicate this scene")
+  expect titles(tab) == ["The North Gate", "The Queen's Vault", "The North Gate (copy)"]
+  expect tab.value("Scene title") == "The North Gate (copy)"
+  tab.click("Take 5 Coins, at 5.6s")
+  enter(tab, "How many", "8")
+  expect tab.is_visible("Take 8 Coins, at 5.6s")
+
+  pick(tab, "Scenes", "The North Gate")
+  expect tab.is_visible("Take 5 Coins, at 5.6s")
 }
 
 test "deleting every scene leaves a blank one, and Undo brings them back" {

@@ -3,7 +3,7 @@ import ../rules/cases { coin_change, coins, favor, pay, toll_gate, tonics, with_
 import ../rules/examples
 import ../rules/files { write_scene }
 import ../rules/fixtures { limited }
-import ./reading { belongings, endings, import_text, scrub, to_apply, verdict }
+import ./reading { belongings, endings, enter, import_text, scrub, to_apply, verdict }
 
 with test_tabs
 
@@ -98,6 +98,16 @@ test "watching and skipping both stop at the limit, and the list says if that dr
   tab.click(css(".question button", text: "Pay the toll"))
   wait(20s)
   expect belongings(tab) == ending
+}
+
+test "a gift of more than the limit is listed whole, and then what's dropped" {
+  tab = open_tab("/")
+  tab.click("Edit Tonics")
+  enter(tab, "Limit", "1")
+  expect to_apply(tab).filter(it => it.contains("Tonics"))
+    == ["Give 2 Tonics", "Drop 1 Tonics, to leave 1"]
+  tab.click("Skip now")
+  expect belongings(tab) == ["Brass key", "7 Coins", "1 Tonics", "Paid the toll"]
 }
 
 test "a gift after a payment fills the room that it made, wherever the skip is" {
