@@ -1,9 +1,10 @@
 // The largest scene that the page accepts.
 import test_tabs { css, open_tab, wait }
-import ./rules/cases { six_flag_scene }
+import ./rules/building { question, transfer }
 import ./rules/files { write_scene }
-import ./rules/fixtures { key, question, scene_of, transfer, turn_on, walk_to }
+import ./rules/flag_scenes { six_flag_scene }
 import ./rules/scene { Clip, Scene }
+import ./rules/toll_scenes { coins, scene_of, walk_to }
 import ./views/reading { belongings, import_text, pick, tally, verdict }
 
 fn largest_scene() -> Scene {
@@ -17,7 +18,7 @@ fn largest_scene() -> Scene {
     id: 100 + n,
     start: 10 * n,
     length: 7,
-    event: if n % 2 == 0 { walk_to(n % 14) } else { transfer(1) },
+    event: if n % 2 == 0 { walk_to(n % 14) } else { transfer(coins, 1) },
   })
 
   scene_of(choices + others)

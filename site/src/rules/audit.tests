@@ -1,15 +1,12 @@
 import ./branches { with_pick }
-import ./cases { candle_vault, cursed, cursed_vault, stairs, trade, with_clip }
-import ./compile { compile }
-import ./fixtures {
-  at_least, coins, having, key, limited, needing, pay, question, refuse, scene_of, tip, toll,
-  toll_scene, transfer, two_choice_scene,
+import ./building {
+  at_least, audit_of, having, limited, needing, question, transfer, turn, with_clip,
 }
 import ./scene { Clip, Scene }
+import ./toll_scenes { coins, key, pay, refuse, scene_of, tip, toll, toll_scene, two_choice_scene }
+import ./vault_scenes { candle_vault, cursed, cursed_vault, stairs, trade }
 import ./wording
 import ./world { Setting }
-
-fn audit_of(scene: Scene) -> Audit { Audit(compile(scene), scene.starting_world()) }
 
 fn picking(option: Id) -> Picks { with_pick(Picks(), toll, option) }
 
@@ -45,8 +42,9 @@ test "replaying everything gives the coins twice" {
 }
 
 test "a branch ends after its own last cue, and not another's" {
-  scene =
-    scene_of(toll_scene().clips + [Clip { id: 16, start: 90, only_after: pay, event: transfer(1) }])
+  scene = scene_of(
+    toll_scene().clips + [Clip { id: 16, start: 90, only_after: pay, event: transfer(coins, 1) }]
+  )
   expect verdicts(scene, pay, :list).ends_with("50-90 same, 90-100 same")
   expect verdicts(scene, refuse, :list).ends_with("40-50 same, 50-60 same")
 }
@@ -85,22 +83,22 @@ test "a change to a needed thing marks each choice that it's under, unless that 
   clips: List<Clip> = [
     Clip { id: toll, start: 10, event: question(toll) },
     Clip { id: tip, start: 20, only_after: pay, event: question(tip, default) },
-    Clip { id: 10, start: 30, only_after: tip + 2, event: transfer(1) },
+    Clip { id: 10, start: 30, only_after: tip + 2, event: transfer(coins, 1) },
     Clip { id: 40, start: 40, event: question(40) },
-    Clip { id: 11, start: 50, only_after: tip + 2, event: transfer(-1) },
+    Clip { id: 11, start: 50, only_after: tip + 2, event: transfer(coins, -1) },
   ]
   expect audit_of(scene_of(clips)).missing.keys() == []
-  expect audit_of(needing(scene_of(clips), 41, at_least(6))).missing.keys()
+  expect audit_of(needing(scene_of(clips), 41, at_least(coins, 6))).missing.keys()
     == if default is none { [toll, tip] } else { [toll] }
 }
 
 test "a choice is marked even if the only answer that changes the ending is always locked" {
-  scene = with_clip(toll_scene(), 0, cases.turn(key, false))
+  scene = with_clip(toll_scene(), 0, turn(key, false))
   expect audit_of(needing(scene, pay, having(key, true))).missing.keys() == [toll]
 }
 
 test "a gift that's lost over the limit doesn't pay for a later need" {
-  scene = limited(needing(toll_scene(default: pay), pay, at_least(7)), coins, 5, each(6, 7))
+  scene = limited(needing(toll_scene(default: pay), pay, at_least(coins, 7)), coins, 5, each(6, 7))
   comparison = audit_of(scene).compare(0, Picks(), :list)
   expect (comparison.list.picks[toll], comparison.skipped.world.count(coins))
     == if scene.thing(coins)?.limit == 6 { (refuse, 6) } else { (pay, 4) }
@@ -120,8 +118,8 @@ test "two gifts that both fill a supply don't mark their choice" {
 test "two payments that both empty a supply don't mark their choice" {
   scene = scene_of([
     Clip { id: toll, start: 10, event: question(toll) },
-    Clip { id: 10, start: 20, only_after: pay, event: transfer(-5) },
-    Clip { id: 11, start: 20, only_after: refuse, event: transfer(-8) },
+    Clip { id: 10, start: 20, only_after: pay, event: transfer(coins, -5) },
+    Clip { id: 11, start: 20, only_after: refuse, event: transfer(coins, -8) },
   ])
   expect marked(limited(scene, coins, 0, 5)) == []
   expect marked(limited(scene, coins, 0, 6)) == ["Pay?"]
@@ -130,8 +128,8 @@ test "two payments that both empty a supply don't mark their choice" {
 test "a gift that's taken back marks its choice, since it costs a player who's near the limit" {
   scene = scene_of([
     Clip { id: toll, start: 10, event: question(toll) },
-    Clip { id: 10, start: 20, only_after: pay, event: transfer(5) },
-    Clip { id: 11, start: 30, only_after: pay, event: transfer(-5) },
+    Clip { id: 10, start: 20, only_after: pay, event: transfer(coins, 5) },
+    Clip { id: 11, start: 30, only_after: pay, event: transfer(coins, -5) },
   ])
   expect marked(scene) == [] and marked(limited(scene, coins, 0, 9999)) == ["Pay?"]
 }

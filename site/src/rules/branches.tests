@@ -1,4 +1,4 @@
-import ./fixtures { at_least }
+import ./building { at_least }
 import ./script { Answer, Lock, Question }
 import ./world { Change, Limits }
 
@@ -42,7 +42,7 @@ test "a script is refused if its branches wouldn't make sense" {
 }
 
 test "a script is refused if a skip's fallback could be locked" {
-  locks = [Lock { option: 11, need: at_least(5) }]
+  locks = [Lock { option: 11, need: at_least(coins, 5) }]
   question = Question { options: [11, 12], locks, fallback: each(11, 12) }
   script = Script.of([Cue { time: 0, clip: 10, action: :ask(question) }])
   expect (script is none) == (question.fallback == 11)

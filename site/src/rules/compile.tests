@@ -1,9 +1,7 @@
+import ./building { at_least, having, limited, needing, question, transfer, turn }
 import ./editing
-import ./fixtures {
-  at_least, coins, door, fallback_scene, having, key, limited, needing, pay, question, refuse,
-  scene_of, toll, toll_scene, transfer, turn_on,
-}
 import ./scene { Choice, Event, Hold, Line, Need, Option, Thing, Transfer, Walk }
+import ./toll_scenes { coins, door, fallback_scene, key, pay, refuse, scene_of, toll, toll_scene }
 import ./world { Id, Spot }
 
 test "on one tick, endings come first, then a choice, and then what it starts" {
@@ -14,7 +12,7 @@ test "on one tick, endings come first, then a choice, and then what it starts" {
 
 test "a clip inside two choices needs both answers" {
   scene = scene_of([
-    Clip { id: 10, start: 9, only_after: 32, event: turn_on(door) },
+    Clip { id: 10, start: 9, only_after: 32, event: turn(door, true) },
     Clip { id: 30, start: 5, only_after: refuse, event: question(30) },
     Clip { id: toll, start: 0, event: question(toll) },
   ])
@@ -23,11 +21,11 @@ test "a clip inside two choices needs both answers" {
 }
 
 test "a scene that makes no sense is refused" {
-  expect flaw_in(scene_of([Clip { id: door, start: 0, event: transfer(1) }])) == :repeated_id
-  expect flaw_in(scene_of([Clip { id: 10, start: 0, event: turn_on(coins) }])) == :wrong_subject
-  expect flaw_in(scene_of([Clip { id: 10, start: 0, event: turn_on(99) }])) == :wrong_subject
+  expect flaw_in(scene_of([Clip { id: door, start: 0, event: transfer(coins, 1) }])) == :repeated_id
+  expect flaw_in(scene_of([Clip { id: 10, start: 0, event: turn(coins, true) }])) == :wrong_subject
+  expect flaw_in(scene_of([Clip { id: 10, start: 0, event: turn(99, true) }])) == :wrong_subject
   expect flaw_in(toll_scene(default: 99)) == :wrong_options
-  expect flaw_in(scene_of([Clip { id: 10, start: 0, only_after: pay, event: transfer(1) }]))
+  expect flaw_in(scene_of([Clip { id: 10, start: 0, only_after: pay, event: transfer(coins, 1) }]))
     == :before_its_choice
 }
 
@@ -42,7 +40,7 @@ test "each sort of clip can only be about the kinds of thing that suit it" {
   spot = Spot { column: 0, row: 0 }
   expect kinds_allowed(:walk(Walk { character: 1, to: spot })) == [:character]
   expect kinds_allowed(:line(Line { speaker: 1, text: "" })) == [:character]
-  expect kinds_allowed(turn_on(1)) == [:door, :key_item, :flag]
+  expect kinds_allowed(turn(1, true)) == [:door, :key_item, :flag]
   expect kinds_allowed(:transfer(Transfer { supply: 1, amount: 1, is_gift: true })) == [:supply]
   expect kinds_allowed(:hold(Hold { override: :camera, focus: 1 })) == [:character, :door]
 }
@@ -71,8 +69,8 @@ fn kinds_needed(need: Need) -> List<Kind> {
 
 test "a need can only be on a thing that's in the cast, and of a kind that suits it" {
   expect kinds_needed(having(1, each(true, false))) == [:door, :key_item, :flag]
-  expect kinds_needed(at_least(1, supply: 1)) == [:supply]
-  missing = each(having(99, true), at_least(1, supply: 99))
+  expect kinds_needed(at_least(1, 1)) == [:supply]
+  missing = each(having(99, true), at_least(99, 1))
   expect flaw_in(needing(toll_scene(), pay, missing)) == :wrong_need
 }
 
@@ -102,7 +100,7 @@ test "only a supply can have a limit, and it can start at that but not over it" 
 }
 
 test "a scene can have 300 clips and 60 things, and no more" {
-  clips = List.filled_by(301, n => Clip { id: 10 + n, start: 6000, event: transfer(1) })
+  clips = List.filled_by(301, n => Clip { id: 10 + n, start: 6000, event: transfer(coins, 1) })
   expect flaw_in(scene_of(clips[..300])) is none
   expect flaw_in(scene_of(clips)) == :too_many_clips
 

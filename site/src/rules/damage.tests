@@ -1,7 +1,7 @@
 // Saved text as the page's first version wrote it, and ways for a scene in it to be damaged.
 import json
-import ./fixtures { toll_scene }
 import ./scene { Scene }
+import ./toll_scenes { toll_scene }
 
 pub type Damage = out_of_range | flawed | no_title | not_a_scene | lost_quote | cut_short
 

@@ -1,9 +1,7 @@
+import ./building { at_least, having, needing, question, turn }
 import ./compile { flaw_in }
-import ./fixtures {
-  at_least, coins, door, fallback_scene, having, key, needing, pay, question, refuse, run, toll,
-  toll_scene, turn_on,
-}
 import ./random_scenes { Recipe, scene_from }
+import ./toll_scenes { coins, door, fallback_scene, key, pay, refuse, run, toll, toll_scene }
 
 fn starts(scene: Scene) -> List<(Id, Int)> { scene.clips.map(clip => (clip.id, Int(clip.start))) }
 
@@ -18,7 +16,7 @@ test "a choice takes its branches along when it moves" {
 test "a choice takes its branches along, however deep" {
   var scene = toll_scene()
   scene.clips.push(Clip { id: 30, start: 30, only_after: refuse, event: question(30) })
-  scene.clips.push(Clip { id: 40, start: 90, only_after: 31, event: turn_on(door) })
+  scene.clips.push(Clip { id: 40, start: 90, only_after: 31, event: turn(door, true) })
   move_clip(edit scene, toll, 15)
   expect starts(scene)[7..] == [(30, 25), (40, 85)]
 }
@@ -70,7 +68,7 @@ test "a clip that's put on a branch moves up to its choice" {
 test "removing a choice removes its branches, however deep" {
   var scene = toll_scene()
   scene.clips.push(Clip { id: 30, start: 30, only_after: refuse, event: question(30) })
-  scene.clips.push(Clip { id: 40, start: 30, only_after: 31, event: turn_on(door) })
+  scene.clips.push(Clip { id: 40, start: 30, only_after: 31, event: turn(door, true) })
   remove_clip(edit scene, toll)
   expect clip_ids(scene) == [10, 11, 12, 15]
 }
@@ -119,7 +117,7 @@ test "a copy of a choice has the same needs, and falls back to its own option" {
   original = copy (scene.clip(toll) else panic("it's in the fixture"))
   id = add_clip(edit scene, original)
   copied = choice_in(scene, id: id)
-  expect needs_in(copied) == [at_least(3), none, none]
+  expect needs_in(copied) == [at_least(coins, 3), none, none]
   expect copied.default == copied.options[0].id and copied.fallback == copied.options[2].id
   expect flaw_in(scene) is none and choice_in(scene) == choice_in(fallback_scene())
 }
@@ -133,9 +131,9 @@ test "removing a thing removes the needs on it, and no others" {
 }
 
 test "the pick of a fallback is forgotten if that option is removed or gets a need" {
-  expect choice_in(needing(fallback_scene(), refuse, at_least(1))).fallback == run
+  expect choice_in(needing(fallback_scene(), refuse, at_least(coins, 1))).fallback == run
   expect choice_in(needing(fallback_scene(), run, none)).fallback == run
-  expect choice_in(needing(fallback_scene(), run, at_least(1))).fallback is none
+  expect choice_in(needing(fallback_scene(), run, at_least(coins, 1))).fallback is none
 
   var scene = fallback_scene()
   removed = each(refuse, run)

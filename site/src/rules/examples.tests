@@ -1,8 +1,7 @@
-import ./audit { Audit }
-import ./compile { compile }
+import ./building { audit_of }
 
 fn branches_and_missing_defaults(scene: Scene) -> (Int, Int) {
-  audit = Audit(compile(scene), scene.starting_world())
+  audit = audit_of(scene)
   (audit.branches.size, audit.missing.size)
 }
 

@@ -1,18 +1,18 @@
-import ./cases {
-  bluff, coin_change, eight_coins, favor, six_flag_scene, small_purse_gate, stairs, tonics, trade,
-  two_toll_gate, with_clip, with_default,
+import ./building {
+  at_least, audit_of, having, limited, needing, question, transfer, with_clip, with_default,
 }
-import ./compile { compile }
 import ./examples
-import ./fixtures {
-  at_least, fallback_scene, having, key, limited, needing, pay, question, refuse, scene_of, toll,
-  toll_scene,
+import ./flag_scenes { six_flag_scene }
+import ./gate_scenes {
+  bluff, eight_coins, favor, gate_coins, small_purse_gate, tonics, two_toll_gate,
 }
 import ./random_scenes { Recipe, scene_from }
 import ./scene { Clip, Hold, Line }
+import ./toll_scenes { coins, fallback_scene, key, pay, refuse, scene_of, toll, toll_scene }
+import ./vault_scenes { stairs, trade }
 
 fn skip_lists(scene: Scene, most_lists: Int = max_lists) -> Text {
-  write_skip_lists(scene, Audit(compile(scene), scene.starting_world()), most_lists: most_lists)
+  write_skip_lists(scene, audit_of(scene), most_lists: most_lists)
 }
 
 fn refusal_of(text: Str) -> Text {
@@ -38,16 +38,16 @@ test "needs and a fallback read back, and a scene without them doesn't mention t
 }
 
 test "a file is refused, with the reason, if a need is unsound" {
-  text = json.encode(needing(toll_scene(), pay, at_least(77)))
+  text = json.encode(needing(toll_scene(), pay, at_least(coins, 77)))
   expect refusal_of(text.replace(":77", each(":0", ":10000"))).contains("from 1 to 9999")
   expect refusal_of(text.replace(`"supply":4,"amount":77`, `"supply":3,"amount":77`))
     == "An answer needs something that isn't in the cast, or is of the wrong kind."
-  expect refusal_of(write_scene(needing(read_scene(text), refuse, at_least(1))))
+  expect refusal_of(write_scene(needing(read_scene(text), refuse, at_least(coins, 1))))
     == "A choice has to keep an answer that needs nothing, or a player could be stuck."
 }
 
 test "a limit reads back, and a scene without one doesn't mention it" {
-  scene = limited(examples.north_gate(), cases.coins, 1, each(1, 9999))
+  scene = limited(examples.north_gate(), gate_coins, 1, each(1, 9999))
   expect read_scene(write_scene(scene)) == scene
   expect not write_scene(examples.north_gate()).contains("limit")
 }
@@ -171,7 +171,7 @@ test "a skip point has an outcome for each way that some player's skip goes" {
 
 test "an outcome's tests are on what the player has as they skip, before any later gift" {
   gate = with_default(two_toll_gate(12), eight_coins)
-  scene = with_clip(gate, 70, coin_change(6), only_after: bluff)
+  scene = with_clip(gate, 70, transfer(gate_coins, 6), only_after: bluff)
   first = point_at(scene, 0, 0)
   expect ways(first) == [
     ("Pay the toll", on_coins(`"at_least":5`)),
@@ -234,8 +234,8 @@ test "a step has at_most just when its supply has a limit" {
 }
 
 test "at_most is less than the limit if a payment follows a gift, and is there with no gift too" {
-  gate = limited(with_default(examples.north_gate(), favor), cases.coins, 12, 15)
-  scene = with_clip(gate, 10, coin_change(10))
+  gate = limited(with_default(examples.north_gate(), favor), gate_coins, 12, 15)
+  scene = with_clip(gate, 10, transfer(gate_coins, 10))
   expect trades(point_at(scene, 0, 0))[0]
     == `{"id":7,"name":"Coins","take_up_to":0,"give":5,"at_most":10}`
   expect trades(point_at(scene, 0, 1000))[0]
@@ -243,7 +243,7 @@ test "at_most is less than the limit if a payment follows a gift, and is there w
 }
 
 test "a need on an answer that isn't the default decides nothing" {
-  expect skip_lists(needing(toll_scene(default: refuse), pay, at_least(3)))
+  expect skip_lists(needing(toll_scene(default: refuse), pay, at_least(coins, 3)))
     == skip_lists(toll_scene(default: refuse))
 }
 
@@ -262,7 +262,7 @@ test "six defaults that each need a flag make 32,576 lists, and one more line ma
 
   scene = six_flag_scene(3)
   expect skip_lists(scene) fails Refusal.too_many_lists
-  audit = Audit(compile(scene), scene.starting_world())
+  audit = audit_of(scene)
   expect has_more_lists_than(audit, 40_767) and not has_more_lists_than(audit, 40_768)
 }
 

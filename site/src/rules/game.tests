@@ -1,13 +1,11 @@
 // A small game, which plays a scene's clips and skips or ends it by the exported file, as README.md
 // says to. It has its own types for that file, so it also notices a field that's renamed.
 import json { Json }
-import ./audit { Audit }
-import ./cases { bluff, coin_change, coins, eight_coins, two_toll_gate, with_clip, with_default }
-import ./compile { compile }
+import ./building { audit_of, limited, transfer, turn, with_clip, with_default }
 import ./editing
 import ./examples
 import ./files { write_skip_lists }
-import ./fixtures { limited }
+import ./gate_scenes { bluff, eight_coins, gate_coins, two_toll_gate }
 import ./model { every_answer_sheet, stocked }
 import ./random_scenes { Few, Recipe, scene_from }
 import ./scene { Choice, Clip, Scene, Thing }
@@ -185,16 +183,14 @@ fn points_for(game: Game, file: SkipFile) -> List<Point> {
 
 // Gives each marked choice its last option as a default, since the first is what a guess takes.
 fn exportable(take scene: Scene) -> Scene {
-  for id in Audit(compile(scene), scene.starting_world()).missing.keys() {
+  for id in audit_of(scene).missing.keys() {
     editing.change_choice(edit scene, id, choice => choice.default = choice.options.last()?.id)
   }
 
   scene
 }
 
-fn exported(scene: Scene) -> Text {
-  write_skip_lists(scene, Audit(compile(scene), scene.starting_world()))
-}
+fn exported(scene: Scene) -> Text { write_skip_lists(scene, audit_of(scene)) }
 
 pub fn expect_every_skip_to_match(scene: Scene, skip_lists: Str, start: World) {
   file = json.decode_strict<SkipFile>(skip_lists)
@@ -289,23 +285,27 @@ test "outcomes come in the strips' order, and have one test for each thing that 
 }
 
 test "a game skips the gate by its exported lists as watching does, with any number of coins" {
-  scene =
-    with_clip(with_default(two_toll_gate(0), eight_coins), 70, coin_change(6), only_after: bluff)
+  scene = with_clip(
+    with_default(two_toll_gate(0), eight_coins),
+    70,
+    transfer(gate_coins, 6),
+    only_after: bluff,
+  )
   expect_every_skip_to_match(scene, exported(scene), two_toll_gate(each(0..10)).starting_world())
 }
 
 test "a game skips the gate as watching does, when a gift that overflows comes before the tolls" {
-  gate = with_clip(with_default(two_toll_gate(0), eight_coins), 10, coin_change(4))
+  gate = with_clip(with_default(two_toll_gate(0), eight_coins), 10, transfer(gate_coins, 4))
   limit = each(4, 5, 8, 10)
-  skip_lists = exported(limited(gate, coins, 0, limit))
+  skip_lists = exported(limited(gate, gate_coins, 0, limit))
   for stock in 0..=limit {
-    scene = limited(gate, coins, stock, limit)
+    scene = limited(gate, gate_coins, stock, limit)
     expect_every_skip_to_match(scene, skip_lists, scene.starting_world())
   }
 }
 
 test "a key given at 0.0s is the game's to play, since no skip list has it" {
-  scene = exportable(with_clip(examples.blank(), 0, cases.turn(3, true)))
+  scene = exportable(with_clip(examples.blank(), 0, turn(3, true)))
   file = json.decode_strict<SkipFile>(exported(scene))
   expect file.branches[0].skip_points.map(point => point.apply) == [some([])]
   expect_every_skip_to_match(scene, exported(scene), scene.starting_world())

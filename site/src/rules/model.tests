@@ -1,7 +1,7 @@
 // A plain model that reads the clips, against which the audit of random scenes is checked.
-import ./audit { Audit, Boundary, boundaries }
+import ./audit { Boundary, boundaries }
 import ./branches { with_pick }
-import ./compile { compile }
+import ./building { audit_of }
 import ./locks { locks_at }
 import ./players { Access, access_to }
 import ./random_scenes { Recipe, scene_from }
@@ -115,7 +115,7 @@ test "a skip that doesn't stop to ask ends as the model does, whatever it had to
 ) {
   set_time_limit(120s)
   scene = scene_from(recipe)
-  audit = Audit(compile(scene), scene.starting_world())
+  audit = audit_of(scene)
   sheets = every_answer_sheet(scene)
   expect audit.branches.all(it => sheets.any(sheet => it.picks == reached(scene, sheet)))
   for sheet in sheets {
@@ -148,7 +148,7 @@ test "a skip asks each marked choice on its way, and ends as the model does with
 ) {
   set_time_limit(120s)
   scene = scene_from(recipe)
-  audit = Audit(compile(scene), scene.starting_world())
+  audit = audit_of(scene)
   before_it_all = Boundary { time: -1, played: 0 }
   for wanted in every_answer_sheet(scene) {
     var answers = Picks(), sheet = wanted
@@ -213,7 +213,7 @@ test "a choice is marked just when its answer can change some player's ending or
 ) {
   set_time_limit(120s)
   scene = scene_from(recipe)
-  (audit, sheets) = (Audit(compile(scene), scene.starting_world()), every_answer_sheet(scene))
+  (audit, sheets) = (audit_of(scene), every_answer_sheet(scene))
   for clip in scene.choices() {
     :choice(choice) = clip.event else continue
     matters = sheets.any(sheet => choice.options.any(option => {
@@ -249,7 +249,7 @@ fn rich_arrivals(scene: Scene) -> List<Scene> {
 test "each branch, and each choice on it, is locked as in the model" (recipe: Recipe) {
   set_time_limit(120s)
   scene = scene_from(recipe)
-  audit = Audit(compile(scene), scene.starting_world())
+  audit = audit_of(scene)
   arrivals = rich_arrivals(scene)
   for branch in audit.branches {
     picks = branch.picks

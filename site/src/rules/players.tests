@@ -1,16 +1,12 @@
-import ./audit { Audit }
-import ./cases {
-  bluff, coin_change, coins, cursed, joke, small_purse_gate, stairs, toll_gate, trade, turn,
-  two_toll_gate, with_clip,
-}
-import ./compile { compile }
+import ./building { at_least, audit_of, having, needing, transfer, turn, with_clip }
 import ./examples
-import ./fixtures { at_least, having, needing }
+import ./gate_scenes { bluff, gate_coins, pay_the_toll, small_purse_gate, toll_gate, two_toll_gate }
 import ./scene { Scene }
+import ./vault_scenes { cursed, joke, stairs, trade }
 import ./wording
 
 fn accesses(scene: Scene) -> List<Text> {
-  audit = Audit(compile(scene), scene.starting_world())
+  audit = audit_of(scene)
   audit.branches.map(branch => match access_to(audit.script, branch.picks, audit.start) {
     :open => "open"
     :locked(lock) => wording.need_text(scene, lock.need)
@@ -25,7 +21,7 @@ test "a branch is locked only for a player who fails one of its needs" {
 }
 
 test "a need counts the changes on its own branch" {
-  scene = with_clip(two_toll_gate(2), 70, coin_change(6), only_after: bluff)
+  scene = with_clip(two_toll_gate(2), 70, transfer(gate_coins, 6), only_after: bluff)
   expect accesses(scene) == ["5 Coins", "open", "open"]
 }
 
@@ -50,9 +46,9 @@ test "no player can meet two opposite needs, unless the thing changes in between
 
 test "some player has enough of a supply, however much the scene takes first" {
   scene = with_clip(
-    needing(toll_gate(9999), cases.pay, at_least(9999, supply: coins)),
+    needing(toll_gate(9999), pay_the_toll, at_least(gate_coins, 9999)),
     0,
-    coin_change(-9999),
+    transfer(gate_coins, -9999),
   )
   expect accesses(scene) == ["9999 Coins", "open", "open"]
 }
@@ -60,13 +56,13 @@ test "some player has enough of a supply, however much the scene takes first" {
 test "no player can take an answer that needs more than the limit, whatever they're given" {
   expect accesses(small_purse_gate(7)) == ["open", "open", "impossible"]
   expect accesses(small_purse_gate(8)) == ["open", "open", "8 Coins"]
-  expect accesses(with_clip(small_purse_gate(7), 0, coin_change(20)))[2] == "impossible"
-  expect accesses(with_clip(small_purse_gate(8), 0, coin_change(20)))[2] == "open"
+  expect accesses(with_clip(small_purse_gate(7), 0, transfer(gate_coins, 20)))[2] == "impossible"
+  expect accesses(with_clip(small_purse_gate(8), 0, transfer(gate_coins, 20)))[2] == "open"
 }
 
 test "nor one that needs more than a full supply has left after a payment" {
-  expect accesses(with_clip(small_purse_gate(10), 0, coin_change(-2)))[2] == "8 Coins"
-  expect accesses(with_clip(small_purse_gate(10), 0, coin_change(-3)))[2] == "impossible"
-  filled = with_clip(small_purse_gate(10), 0, coin_change(20))
-  expect accesses(with_clip(filled, 1, coin_change(-3)))[2] == "impossible"
+  expect accesses(with_clip(small_purse_gate(10), 0, transfer(gate_coins, -2)))[2] == "8 Coins"
+  expect accesses(with_clip(small_purse_gate(10), 0, transfer(gate_coins, -3)))[2] == "impossible"
+  filled = with_clip(small_purse_gate(10), 0, transfer(gate_coins, 20))
+  expect accesses(with_clip(filled, 1, transfer(gate_coins, -3)))[2] == "impossible"
 }

@@ -1,8 +1,9 @@
 // Builds scenes for generated tests, by making random edits as a designer would.
+import ./building { at_least, having, question }
 import ./compile { max_clips }
 import ./editing
-import ./fixtures { at_least, coins, door, having, hero, key, question, toll_scene }
 import ./scene { Clip, Event, Hold, Line, Override, Scene, Switch, Thing, Transfer, Walk }
+import ./toll_scenes { coins, door, hero, key, toll_scene }
 import ./world { Id, Spot }
 
 const guard = 5
@@ -120,7 +121,7 @@ fn make(edit scene: Scene, step: Edit) {
       need = if subject < 3 {
         having([key, door, warned][subject], detail % 2 == 0)
       } else {
-        at_least(2 * detail + 1, supply: if subject == 3 { tonics } else { coins })
+        at_least(if subject == 3 { tonics } else { coins }, 2 * detail + 1)
       }
 
       editing.set_need(edit scene, option, need)

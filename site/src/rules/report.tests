@@ -1,14 +1,10 @@
 import ./branches { with_pick }
-import ./cases { coin_change, favor, with_clip }
-import ./compile { compile }
+import ./building { audit_of, limited, question, transfer, with_clip }
 import ./examples
-import ./fixtures {
-  coins, door, key, limited, pay, question, refuse, scene_of, toll, toll_scene, transfer,
-}
+import ./gate_scenes { favor, gate_coins }
 import ./scene { Clip }
+import ./toll_scenes { coins, door, key, pay, refuse, scene_of, toll, toll_scene }
 import ./world { Change, Count }
-
-fn audit_of(scene: Scene) -> Audit { Audit(compile(scene), scene.starting_world()) }
 
 fn listed(changes: [Change]) -> List<(Text, Bool)> {
   scene = toll_scene()
@@ -76,15 +72,15 @@ test "the stakes include a thing that only the scene's own start hides" {
 test "the stakes leave out a supply that only a player over its limit could end differently with" {
   (limit, about_coins) =
     each((5, ""), (6, "Coins: 0 either way, but only because of how the scene starts; "))
-  gate = limited(examples.north_gate(), cases.coins, 5, limit)
-  scene = with_clip(gate, 130, coin_change(-5), only_after: favor)
+  gate = limited(examples.north_gate(), gate_coins, 5, limit)
+  scene = with_clip(gate, 130, transfer(gate_coins, -5), only_after: favor)
   fork = audit_of(scene).missing.values()[0].fork else panic("Moth's offer changes the ending")
   expect stakes(scene, fork).join("; ")
     == "Sewer map: held or not held; {about_coins}Owes Moth: set or not set"
 }
 
 test "the stakes leave out a supply that a later toll empties on both branches" {
-  toll_for_all = Clip { id: 16, start: 50, event: transfer(-9) }
+  toll_for_all = Clip { id: 16, start: 50, event: transfer(coins, -9) }
   scene = limited(scene_of(toll_scene().clips + [toll_for_all]), coins, 5, 9)
   fork = audit_of(scene).missing[toll].fork else panic("the toll changes the ending")
   expect stakes(scene, fork) == ["Key: held or not held"]

@@ -1,5 +1,5 @@
 import ./damage { Damage, damaged, saved_text, sound }
-import ./fixtures { toll_scene }
+import ./toll_scenes { toll_scene }
 
 fn titles(library: Library) -> List<Text> { library.scenes.map(scene => scene.title) }
 

@@ -1,9 +1,9 @@
 import ./branches { settle_picks, with_pick }
 import ./compile { compile }
-import ./fixtures { hero, pay, refuse, scene_of, toll, toll_scene, walk_to }
 import ./game { watch }
 import ./model { every_answer_sheet }
 import ./random_scenes { Recipe, scene_from }
+import ./toll_scenes { hero, pay, refuse, scene_of, toll, toll_scene, walk_to }
 
 test "the playhead waits at a choice, however long a frame takes" {
   (script, picks) = (compile(toll_scene()), with_pick(Picks(), toll, pay))

@@ -1,4 +1,4 @@
-import ./fixtures { scene_of, toll_scene, walk_to }
+import ./toll_scenes { scene_of, toll_scene, walk_to }
 
 test "clips that touch share a lane, and clips that overlap don't" {
   clips = [(0, 20), (10, 30), (20, 5), (22, 5), (40, 5)].map(((start, length)) => {

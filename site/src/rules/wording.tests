@@ -1,4 +1,4 @@
-import ./fixtures { toll_scene }
+import ./toll_scenes { toll_scene }
 
 expect seconds(0) == "0.0s" and seconds(125) == "12.5s"
 expect spot_name(Spot { column: 13, row: 4 }) == "N5"

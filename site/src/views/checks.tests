@@ -1,8 +1,9 @@
 import test_tabs { BrowserTab, css, open_tab }
-import ../rules/cases { small_purse_gate, stairs, toll_gate, trade }
+import ../rules/building { having, needing }
 import ../rules/examples
 import ../rules/files { write_scene }
-import ../rules/fixtures { having, needing }
+import ../rules/gate_scenes { small_purse_gate, toll_gate }
+import ../rules/vault_scenes { stairs, trade }
 import ./reading { belongings, import_text, scrub, tally }
 
 with test_tabs

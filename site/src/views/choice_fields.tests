@@ -1,7 +1,8 @@
 import test_tabs { BrowserTab, css, open_tab, role }
-import ../rules/cases { cursed, cursed_vault, toll_gate, trade }
+import ../rules/building { having, needing }
 import ../rules/files { write_scene }
-import ../rules/fixtures { having, needing }
+import ../rules/gate_scenes { toll_gate }
+import ../rules/vault_scenes { cursed, cursed_vault, trade }
 import ./reading { enter, headline, import_text, pick, scrub }
 
 with test_tabs

@@ -1,8 +1,9 @@
 import test_tabs { BrowserTab, css, open_tab, wait }
-import ../rules/cases { coin_change, toll_gate, two_toll_gate, with_clip }
+import ../rules/building { at_least, transfer, with_clip }
 import ../rules/files { write_scene }
-import ../rules/fixtures { at_least, coins, scene_of, toll }
+import ../rules/gate_scenes { bluff, gate_coins, toll_gate, two_toll_gate }
 import ../rules/scene { Choice, Clip, Option, Scene }
+import ../rules/toll_scenes { coins, scene_of, toll }
 import ./reading { belongings, clock, import_text, scrub }
 
 with test_tabs
@@ -26,19 +27,19 @@ test "a player who watches can't choose an answer whose need they don't meet" {
 }
 
 test "a gift unlocks an answer if it's before the choice, and the need takes nothing" {
-  tab = tab_with(with_clip(toll_gate(4), 49, coin_change(1)))
+  tab = tab_with(with_clip(toll_gate(4), 49, transfer(gate_coins, 1)))
   scrub(tab, 50)
   expect offered(tab) == ["Pay the toll", "Bluff"]
   tab.click(css(".question button", text: "Pay the toll"))
   expect belongings(tab) == ["5 Coins"]
 
-  import_text(tab, write_scene(with_clip(toll_gate(4), 50, coin_change(1))))
+  import_text(tab, write_scene(with_clip(toll_gate(4), 50, transfer(gate_coins, 1))))
   scrub(tab, 50)
   expect offered(tab) == ["Bluff"]
 }
 
 test "where a skip stops to ask, answers are locked as they would be at that choice" {
-  tab = tab_with(with_clip(two_toll_gate(9), 30, coin_change(-5)))
+  tab = tab_with(with_clip(two_toll_gate(9), 30, transfer(gate_coins, -5)))
   tab.click("Skip now")
   expect tab.texts(css(".question p")) == ["What do you offer Moth?"]
   expect belongings(tab) == ["9 Coins"]
@@ -48,7 +49,7 @@ test "where a skip stops to ask, answers are locked as they would be at that cho
 }
 
 test "a skip's locks count the changes on the branch that the skip takes, and not the one shown" {
-  scene = with_clip(two_toll_gate(4), 70, coin_change(4), only_after: cases.bluff)
+  scene = with_clip(two_toll_gate(4), 70, transfer(gate_coins, 4), only_after: bluff)
   tab = tab_with(scene)
   expect tab.texts(css(".branch[aria-pressed=true]")) == ["Pay the toll"]
   tab.click("Skip now")
@@ -99,7 +100,7 @@ fn wordy_scene(words: Str) -> Scene {
   options = List.filled_by(4, at => Option {
     id: toll + 1 + at,
     label: words,
-    need: if at % 2 == 1 { at_least(20) } else { none },
+    need: if at % 2 == 1 { at_least(coins, 20) } else { none },
   })
 
   var scene =

@@ -1,11 +1,12 @@
-import test_tabs { css, open_blank_tab, open_tab, role, wait }
+import test_tabs { css, open_tab, role, wait }
+import ../rules/building { question, transfer }
 import ../rules/examples
 import ../rules/files { read_scene, write_scene }
-import ../rules/fixtures { pay, question, refuse, scene_of, toll, toll_scene, transfer }
 import ../rules/game { expect_every_showing_to_end_cleanly, expect_every_skip_to_match }
 import ../rules/scene { Clip }
+import ../rules/toll_scenes { coins, pay, refuse, scene_of, toll, toll_scene }
 import ./reading {
-  branches, clock, delete_scene, enter, headline, import_text, pick, scrub, titles, to_apply,
+  branches, clock, delete_scene, enter, headline, import_text, pick, titles, to_apply,
 }
 
 with test_tabs
@@ -113,7 +114,7 @@ test "a toll needs a default even if the preview's player has nothing to pay it 
   tab = open_tab("/")
   import_text(tab, write_scene(scene_of([
     Clip { id: toll, start: 10, event: question(toll) },
-    Clip { id: 10, start: 20, only_after: pay, event: transfer(-5) },
+    Clip { id: 10, start: 20, only_after: pay, event: transfer(coins, -5) },
   ])))
   tab.click("Edit Coins")
   tab.type("The player has", "0")

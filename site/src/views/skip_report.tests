@@ -1,8 +1,8 @@
 import test_tabs { css, open_tab, wait }
-import ../rules/cases { coin_change, coins, favor, pay, toll_gate, tonics, with_clip, with_default }
+import ../rules/building { limited, transfer, with_clip, with_default }
 import ../rules/examples
 import ../rules/files { write_scene }
-import ../rules/fixtures { limited }
+import ../rules/gate_scenes { favor, gate_coins, pay_the_toll, toll_gate, tonics }
 import ./reading { belongings, endings, enter, import_text, scrub, to_apply, verdict }
 
 with test_tabs
@@ -112,9 +112,9 @@ test "a gift of more than the limit is listed whole, and then what's dropped" {
 
 test "a gift after a payment fills the room that it made, wherever the skip is" {
   (stock, left, drops) = each((12, "15 Coins", "Drop 2 Coins, to leave 15"), (3, "10 Coins", ""))
-  scene = with_clip(examples.north_gate(), 130, coin_change(10), only_after: pay)
+  scene = with_clip(examples.north_gate(), 130, transfer(gate_coins, 10), only_after: pay_the_toll)
   tab = open_tab("/")
-  import_text(tab, write_scene(limited(scene, coins, stock, 15)))
+  import_text(tab, write_scene(limited(scene, gate_coins, stock, 15)))
   for time in [0, 100] {
     scrub(tab, time)
     expect to_apply(tab).filter(it => it.starts_with("Drop")).join("") == drops

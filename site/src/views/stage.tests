@@ -1,7 +1,7 @@
 import test_tabs { BrowserTab, css, open_tab, wait }
 import ../rules/files { write_scene }
-import ../rules/fixtures { scene_of, two_choice_scene, walk_to }
 import ../rules/scene { Clip }
+import ../rules/toll_scenes { scene_of, two_choice_scene, walk_to }
 import ./reading { belongings, clock, has_controls, import_text, scrub, shows }
 
 with test_tabs

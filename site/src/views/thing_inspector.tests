@@ -1,6 +1,7 @@
 import test_tabs { BrowserTab, css, open_tab }
-import ../rules/cases { candle_vault }
 import ../rules/files { write_scene }
+import ../rules/gate_scenes { gate_coins }
+import ../rules/vault_scenes { candle_vault }
 import ./reading { enter, headline, import_text, pick, retype, saved_scenes }
 
 with test_tabs
@@ -108,7 +109,7 @@ test "whatever is typed that isn't a number, the limit stays, and the field goes
     for slip in ["e", "-", "e -"] {
       tab.focus("Limit")
       for key in "{opening} {slip} tab".words() { tab.press(key) }
-      expect saved_scenes(tab)[0].thing(cases.coins)?.limit == limit
+      expect saved_scenes(tab)[0].thing(gate_coins)?.limit == limit
       expect amounts(tab) == ["12", shown] and tab.count(css(".inspector :invalid")) == 0
     }
   }

@@ -1,9 +1,7 @@
-// A small scene that tests share, whose outcomes are easy to work out by hand.
+// Toll, a small scene whose endings are easy to work out by hand, with its ids and its variations.
+import ./building { at_least, needing, question, transfer, turn }
 import ./editing
-import ./scene {
-  Amount, Choice, Clip, Event, Hold, Minimum, Need, Option, Scene, Stock, Switch, Thing, Transfer,
-  Walk,
-}
+import ./scene { Clip, Event, Hold, Option, Scene, Thing, Walk }
 import ./world { Id, Spot }
 
 pub const hero = 1
@@ -15,35 +13,6 @@ pub const pay = 21
 pub const refuse = 22
 pub const run = 23
 pub const tip = 30
-
-pub fn question(id: Id, default: Id? = none) -> Event {
-  options = [Option { id: id + 1, label: "Pay" }, Option { id: id + 2, label: "Refuse" }]
-  :choice(Choice { prompt: "Pay?", options, default })
-}
-
-pub fn transfer(amount: Int) -> Event {
-  :transfer(Transfer { supply: coins, amount: amount.abs(), is_gift: amount > 0 })
-}
-
-pub fn turn_on(thing: Id) -> Event { :switch(Switch { thing, is_on: true }) }
-
-pub fn at_least(amount: Int, supply: Id = coins) -> Need { :at_least(Minimum { supply, amount }) }
-
-pub fn having(thing: Id, is_on: Bool) -> Need { :switch(Switch { thing, is_on }) }
-
-pub fn needing(take scene: Scene, option: Id, need: Need?) -> Scene {
-  editing.set_need(edit scene, option, need)
-  scene
-}
-
-// The supply starts at `stock`, and has that limit.
-pub fn limited(take scene: Scene, supply: Id, stock: Stock, limit: Amount?) -> Scene {
-  for edit thing in scene.things {
-    if thing.id == supply { thing = Thing { ..thing, stock, limit } }
-  }
-
-  scene
-}
 
 pub fn walk_to(column: Int) -> Event {
   :walk(Walk { character: hero, to: Spot { column, row: 0 } })
@@ -67,11 +36,11 @@ pub fn toll_scene(default: Id? = none) -> Scene {
   scene_of([
     Clip { id: 10, start: 0, length: 50, event: :hold(Hold { override: :controls }) },
     Clip { id: 11, start: 0, length: 20, event: walk_to(4) },
-    Clip { id: 12, start: 10, event: transfer(2) },
+    Clip { id: 12, start: 10, event: transfer(coins, 2) },
     Clip { id: toll, start: 20, event: question(toll, default) },
-    Clip { id: 13, start: 20, only_after: pay, event: transfer(-3) },
-    Clip { id: 14, start: 30, only_after: pay, event: turn_on(key) },
-    Clip { id: 15, start: 40, event: turn_on(door) },
+    Clip { id: 13, start: 20, only_after: pay, event: transfer(coins, -3) },
+    Clip { id: 14, start: 30, only_after: pay, event: turn(key, true) },
+    Clip { id: 15, start: 40, event: turn(door, true) },
   ])
 }
 
@@ -80,14 +49,14 @@ pub fn two_choice_scene() -> Scene {
   scene_of(
     toll_scene().clips + [
       Clip { id: tip, start: 45, event: question(tip) },
-      Clip { id: 16, start: 45, only_after: tip + 2, event: transfer(10) },
+      Clip { id: 16, start: 45, only_after: tip + 2, event: transfer(coins, 10) },
     ]
   )
 }
 
 // Paying needs 3 coins and is the default, and running is a third answer, which is the fallback.
 pub fn fallback_scene() -> Scene {
-  var scene = needing(toll_scene(default: pay), pay, at_least(3))
+  var scene = needing(toll_scene(default: pay), pay, at_least(coins, 3))
   editing.change_choice(edit scene, toll, choice => {
     choice.options.push(Option { id: run, label: "Run" })
     choice.fallback = run
