@@ -1,6 +1,6 @@
 import test_tabs { css, open_tab, role, wait }
 import ./rules/saved { first_library, read_library }
-import ./views/reading { belongings, clock, scrub, track }
+import ./views/reading { belongings, clock, track }
 
 with test_tabs
 

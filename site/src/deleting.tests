@@ -1,6 +1,7 @@
 // A scene is deleted only after a yes, and only if it's the one that the question named.
 import test_tabs { css, open_tab }
-import ./views/reading { clock, delete_scene, pick, say_yes, scrub, titles }
+import ./views/acting { delete_scene, pick, say_yes, scrub }
+import ./views/reading { clock, titles }
 
 with test_tabs
 

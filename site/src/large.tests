@@ -1,11 +1,11 @@
 // The largest scene that the page accepts.
-import test_tabs { css, open_tab, wait }
+import test_tabs { css }
 import ./rules/building { question, transfer }
-import ./rules/files { write_scene }
 import ./rules/flag_scenes { six_flag_scene }
 import ./rules/scene { Clip, Scene }
 import ./rules/toll_scenes { coins, scene_of, walk_to }
-import ./views/reading { belongings, import_text, pick, tally, verdict }
+import ./views/acting { pick, tab_with }
+import ./views/reading { belongings, tally, verdict }
 
 fn largest_scene() -> Scene {
   choices = List.filled_by(6, n => Clip {
@@ -26,10 +26,7 @@ fn largest_scene() -> Scene {
 
 test "the largest scene is checked in full, and can be edited and skipped" with test_tabs {
   set_time_limit(120s)
-  tab = open_tab("/")
-  tab.add_file("large.json", "application/json", write_scene(largest_scene()).bytes)
-  tab.type(css("input[type=file]"), "large.json")
-  wait(1s)
+  tab = tab_with(largest_scene())
 
   // Each branch has 294 starts, 147 arrivals, and a point before and after each of 6 choices.
   expect tally(tab) == [64 * (294 + 147 + 12), 0, 0]
@@ -44,8 +41,7 @@ test "the largest scene is checked in full, and can be edited and skipped" with 
 
 test "a scene with too many lists to export says so, and can be edited and skipped" with test_tabs {
   set_time_limit(120s)
-  tab = open_tab("/")
-  import_text(tab, write_scene(six_flag_scene(3)))
+  tab = tab_with(six_flag_scene(3))
   pick(tab, "Export", "Skip lists, for your game")
   expect tab.has_text(css(".toasts"), "more than 40,000 skip lists") and tab.downloads().is_empty()
 

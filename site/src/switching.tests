@@ -1,7 +1,8 @@
 // A different scene starts afresh, however it comes onto the page, and the same scene doesn't.
 import test_tabs { BrowserTab, css, open_tab }
 import ./rules/damage { damaged, saved_text, sound }
-import ./views/reading { branches, clock, delete_scene, import_text, pick, scrub }
+import ./views/acting { delete_scene, import_text, pick, scrub }
+import ./views/reading { branches, clock }
 
 with test_tabs
 

@@ -1,7 +1,8 @@
 // Ctrl+Z and Ctrl+Shift+Z do just what the Undo and Redo buttons do, wherever the focus is.
 import test_tabs { BrowserTab, open_tab }
 import ./rules/saved { first_library }
-import ./views/reading { pick, retype, saved_scenes, track }
+import ./views/acting { pick, retype }
+import ./views/reading { saved_scenes, track }
 
 with test_tabs
 

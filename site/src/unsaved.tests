@@ -1,8 +1,9 @@
 // What the page does with work that the browser won't store.
 import test_tabs { BrowserTab, css, open_tab, wait }
 import ./rules/examples
-import ./rules/files { read_scene, write_scene }
-import ./views/reading { delete_scene, import_text, pick, saved_scenes, titles, track }
+import ./rules/files { read_scene }
+import ./views/acting { delete_scene, import_scene, pick }
+import ./views/reading { saved_scenes, titles, track }
 
 with test_tabs
 
@@ -50,7 +51,7 @@ fn make(tab: BrowserTab, change: Change) {
     :typing => tab.press_in("Scene title", "x")
     :clicking => tab.click("Add a line")
     :adding => pick(tab, "Scenes", "New from the vault example")
-    :importing => import_text(tab, write_scene(examples.vault()))
+    :importing => import_scene(tab, examples.vault())
     :deleting => delete_scene(tab)
     :undoing => tab.click("Undo")
     :redoing => tab.click("Redo")

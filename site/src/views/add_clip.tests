@@ -1,5 +1,6 @@
 import test_tabs { css, open_tab, role }
-import ./reading { belongings, branches, headline, scrub, shows, to_apply, track }
+import ./acting { scrub }
+import ./reading { belongings, branches, headline, shows, to_apply, track }
 
 with test_tabs
 

@@ -1,5 +1,6 @@
 import test_tabs { css, open_tab, role }
-import ./reading { belongings, endings, enter, scrub, shows, to_apply, track }
+import ./acting { enter }
+import ./reading { belongings, endings, shows, to_apply, track }
 
 with test_tabs
 

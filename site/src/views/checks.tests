@@ -1,18 +1,17 @@
-import test_tabs { BrowserTab, css, open_tab }
+import test_tabs { BrowserTab, css }
 import ../rules/building { having, needing }
 import ../rules/examples
-import ../rules/files { write_scene }
 import ../rules/gate_scenes { small_purse_gate, toll_gate }
 import ../rules/vault_scenes { stairs, trade }
-import ./reading { belongings, import_text, scrub, tally }
+import ./acting { import_scene, scrub, tab_with }
+import ./reading { belongings, tally }
 
 with test_tabs
 
 fn heads(tab: BrowserTab) -> List<Text> { tab.texts(css(".strip .row-head")) }
 
 test "a strip that the cast list's player can't take has a lock, which names the need" {
-  tab = open_tab("/")
-  import_text(tab, write_scene(toll_gate(4)))
+  tab = tab_with(toll_gate(4))
   expect heads(tab) == ["Pay the toll Needs 5 Coins", "Bluff › A favor", "Bluff › Eight coins"]
   tab.click("Edit Coins")
   tab.type("The player has", "5")
@@ -20,8 +19,7 @@ test "a strip that the cast list's player can't take has a lock, which names the
 }
 
 test "a locked branch can still be picked, edited and skipped from" {
-  tab = open_tab("/")
-  import_text(tab, write_scene(toll_gate(4)))
+  tab = tab_with(toll_gate(4))
   tab.click("Show Bluff › A favor")
   tab.click("Show Pay the toll")
   tab.click("Give 2 Tonics, at 11.8s")
@@ -32,8 +30,7 @@ test "a locked branch can still be picked, edited and skipped from" {
 }
 
 test "a strip that no player can take says so" {
-  tab = open_tab("/")
-  import_text(tab, write_scene(needing(examples.vault(), trade, having(stairs, true))))
+  tab = tab_with(needing(examples.vault(), trade, having(stairs, true)))
   expect heads(tab) == [
     "Joke › Trade No player can take this", "Joke › Grab the opal",
     "Bow › Trade No player can take this", "Bow › Grab the opal",
@@ -43,9 +40,8 @@ test "a strip that no player can take says so" {
 }
 
 test "a strip that needs more than the limit says that no player can take it" {
-  tab = open_tab("/")
-  import_text(tab, write_scene(small_purse_gate(6)))
+  tab = tab_with(small_purse_gate(6))
   expect heads(tab)[2] == "Bluff › Eight coins No player can take this"
-  import_text(tab, write_scene(small_purse_gate(8)))
+  import_scene(tab, small_purse_gate(8))
   expect heads(tab)[2] == "Bluff › Eight coins Needs 8 Coins"
 }

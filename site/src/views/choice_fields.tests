@@ -1,15 +1,14 @@
 import test_tabs { BrowserTab, css, open_tab, role }
 import ../rules/building { having, needing }
-import ../rules/files { write_scene }
 import ../rules/gate_scenes { toll_gate }
 import ../rules/vault_scenes { cursed, cursed_vault, trade }
-import ./reading { enter, headline, import_text, pick, scrub }
+import ./acting { enter, import_text, pick, scrub, tab_with }
+import ./reading { headline }
 
 with test_tabs
 
 test "a choice that changes what a later one needs is marked, with the reason" {
-  tab = open_tab("/")
-  import_text(tab, write_scene(needing(cursed_vault(60), trade, having(cursed, false))))
+  tab = tab_with(needing(cursed_vault(60), trade, having(cursed, false)))
   expect headline(tab) == "1 choice needs a default"
   pick(tab, "Export", "Skip lists, for your game")
   expect tab.downloads().is_empty() and tab.value("Question") == "How do you greet a ghost?"
@@ -106,8 +105,7 @@ test "a need's amount is brought into range, and Undo takes back the amount and 
 
 test "a choice keeps an answer that needs nothing, and a skip falls back to one of those" {
   set_time_limit(120s)
-  tab = open_tab("/")
-  import_text(tab, write_scene(toll_gate(4)))
+  tab = tab_with(toll_gate(4))
   tab.click(toll)
   saved = tab.stored(:local, "cutscenes")
   tab.type("Answer 2 needs", "Needs Sewer map")

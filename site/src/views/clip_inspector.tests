@@ -1,5 +1,6 @@
 import test_tabs { css, open_tab }
-import ./reading { belongings, enter, headline, pick, scrub, shows, tally, to_apply, track }
+import ./acting { enter, pick, scrub }
+import ./reading { belongings, headline, shows, tally, to_apply, track }
 
 with test_tabs
 

@@ -1,5 +1,5 @@
-import test_tabs { BrowserTab, css, open_tab }
-import ./reading { pick }
+import test_tabs { BrowserTab, open_tab }
+import ./acting { pick }
 
 with test_tabs
 

@@ -1,18 +1,12 @@
 import test_tabs { BrowserTab, css, open_tab, wait }
 import ../rules/building { at_least, transfer, with_clip }
-import ../rules/files { write_scene }
 import ../rules/gate_scenes { bluff, gate_coins, toll_gate, two_toll_gate }
 import ../rules/scene { Choice, Clip, Option, Scene }
 import ../rules/toll_scenes { coins, scene_of, toll }
-import ./reading { belongings, clock, import_text, scrub }
+import ./acting { import_scene, scrub, tab_with }
+import ./reading { belongings, clock }
 
 with test_tabs
-
-fn tab_with(scene: Scene) -> BrowserTab {
-  tab = open_tab("/")
-  import_text(tab, write_scene(scene))
-  tab
-}
 
 fn offered(tab: BrowserTab) -> List<Text> { tab.texts(css(".question button:enabled")) }
 fn locked(tab: BrowserTab) -> List<Text> { tab.texts(css(".question button:disabled")) }
@@ -33,7 +27,7 @@ test "a gift unlocks an answer if it's before the choice, and the need takes not
   tab.click(css(".question button", text: "Pay the toll"))
   expect belongings(tab) == ["5 Coins"]
 
-  import_text(tab, write_scene(with_clip(toll_gate(4), 50, transfer(gate_coins, 1))))
+  import_scene(tab, with_clip(toll_gate(4), 50, transfer(gate_coins, 1)))
   scrub(tab, 50)
   expect offered(tab) == ["Bluff"]
 }

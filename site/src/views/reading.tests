@@ -1,5 +1,5 @@
-// Ways for page tests to read what the page shows.
-import test_tabs { BrowserTab, css, role, wait }
+// Ways for page tests to read what the page shows or has saved. None of them changes a scene.
+import test_tabs { BrowserTab, css, role }
 import ../rules/saved { SoundScene, first_library, read_library }
 
 pub fn belongings(tab: BrowserTab) -> List<Text> { tab.texts(css(".belongings li")) }
@@ -25,9 +25,6 @@ pub fn endings(tab: BrowserTab) -> List<Text> {
     .map(cells => cells.join(" | "))
 }
 
-// Moves the playhead to a time in tenths of a second.
-pub fn scrub(tab: BrowserTab, time: Int) { tab.type("Playhead", "{time}") }
-
 pub fn track(tab: BrowserTab, name: Str) -> List<Text> {
   tab.texts(css("[aria-label='{name} track'] .clip"))
 }
@@ -41,6 +38,7 @@ pub fn tally(tab: BrowserTab) -> List<Int> {
 
 pub fn headline(tab: BrowserTab) -> Text { tab.texts(css(".headline")).join("") }
 
+// Opens the Scenes menu to read it, and closes it again.
 pub fn titles(tab: BrowserTab) -> List<Text> {
   tab.click("Scenes")
   found = tab.texts(role(:menuitemradio))
@@ -52,38 +50,4 @@ pub fn titles(tab: BrowserTab) -> List<Text> {
 pub fn saved_scenes(tab: BrowserTab) -> List<SoundScene> {
   text = tab.stored(:local, "cutscenes") else return first_library().scenes
   read_library(text)?.scenes else panic("any text is read as some library")
-}
-
-// Types in a field that waits for Enter, such as a number.
-pub fn enter(tab: BrowserTab, field: Str, text: Str) {
-  tab.type(field, text)
-  tab.press("enter")
-}
-
-pub fn pick(tab: BrowserTab, menu: Str, item: Str) {
-  tab.click(menu)
-  tab.click(item)
-}
-
-pub fn say_yes(tab: BrowserTab) { tab.click(css("dialog button", text: "Delete")) }
-
-pub fn delete_scene(tab: BrowserTab) {
-  pick(tab, "Scenes", "Delete this scene")
-  say_yes(tab)
-}
-
-pub fn import_text(tab: BrowserTab, text: Str) {
-  tab.add_file("scene.json", "application/json", text.bytes)
-  tab.type(css("input[type=file]"), "scene.json")
-  wait(1s)
-}
-
-// Clicks a field, presses Ctrl+A and Backspace, and types, so the browser remembers each edit.
-pub fn retype(tab: BrowserTab, field: Str, text: Str) {
-  tab.click(field)
-  tab.press("ctrl+a")
-  tab.press("backspace")
-  for char in text.chars {
-    tab.press(if char == ' ' { "space" } else { "{char}" })
-  }
 }

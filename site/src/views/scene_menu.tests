@@ -5,9 +5,8 @@ import ../rules/files { read_scene, write_scene }
 import ../rules/game { expect_every_showing_to_end_cleanly, expect_every_skip_to_match }
 import ../rules/scene { Clip }
 import ../rules/toll_scenes { coins, pay, refuse, scene_of, toll, toll_scene }
-import ./reading {
-  branches, clock, delete_scene, enter, headline, import_text, pick, titles, to_apply,
-}
+import ./acting { delete_scene, enter, import_text, pick, tab_with }
+import ./reading { branches, clock, headline, titles, to_apply }
 
 with test_tabs
 
@@ -111,11 +110,10 @@ test "the skip lists can't be exported until the choice has a default" {
 }
 
 test "a toll needs a default even if the preview's player has nothing to pay it with" {
-  tab = open_tab("/")
-  import_text(tab, write_scene(scene_of([
+  tab = tab_with(scene_of([
     Clip { id: toll, start: 10, event: question(toll) },
     Clip { id: 10, start: 20, only_after: pay, event: transfer(coins, -5) },
-  ])))
+  ]))
   tab.click("Edit Coins")
   tab.type("The player has", "0")
   expect headline(tab) == "1 choice needs a default"
@@ -124,8 +122,7 @@ test "a toll needs a default even if the preview's player has nothing to pay it 
 }
 
 test "an answer that was given to a skip doesn't count as a default" {
-  tab = open_tab("/")
-  import_text(tab, write_scene(toll_scene()))
+  tab = tab_with(toll_scene())
   tab.click("Skip now")
   tab.click(css(".question button", text: "Refuse"))
   expect headline(tab) == "1 choice needs a default"
@@ -134,8 +131,8 @@ test "an answer that was given to a skip doesn't count as a default" {
 }
 
 test "a game can skip by the file that the page downloads" {
-  (tab, scene) = (open_tab("/"), toll_scene(default: refuse))
-  import_text(tab, write_scene(scene))
+  scene = toll_scene(default: refuse)
+  tab = tab_with(scene)
   pick(tab, "Export", "Skip lists, for your game")
   expect_every_skip_to_match(scene, tab.downloads()[0].text(), scene.starting_world())
 }

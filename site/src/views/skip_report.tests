@@ -1,9 +1,9 @@
 import test_tabs { css, open_tab, wait }
 import ../rules/building { limited, transfer, with_clip, with_default }
 import ../rules/examples
-import ../rules/files { write_scene }
 import ../rules/gate_scenes { favor, gate_coins, pay_the_toll, toll_gate, tonics }
-import ./reading { belongings, endings, enter, import_text, scrub, to_apply, verdict }
+import ./acting { enter, scrub, tab_with }
+import ./reading { belongings, endings, to_apply, verdict }
 
 with test_tabs
 
@@ -62,8 +62,7 @@ test "a choice with no default is called out until the player answers it" {
 }
 
 test "the report says why a skip falls back, and follows the cast list's player" {
-  tab = open_tab("/")
-  import_text(tab, write_scene(with_default(toll_gate(5), favor)))
+  tab = tab_with(with_default(toll_gate(5), favor))
   expect tab.texts(css(".choices small")) == ["“Pay the toll”, by default"]
   tab.click("Skip now")
   expect belongings(tab) == ["Brass key", "2 Tonics", "Paid the toll"]
@@ -85,9 +84,8 @@ test "watching and skipping both stop at the limit, and the list says if that dr
     (0, "2 Tonics", "Give 2 Tonics"),
   )
   ending: List<Text> = ["Brass key", "7 Coins", left, "Paid the toll"]
-  tab = open_tab("/")
+  tab = tab_with(limited(examples.north_gate(), tonics, stock, 3))
   tab.set_frame_rate(10)
-  import_text(tab, write_scene(limited(examples.north_gate(), tonics, stock, 3)))
   expect to_apply(tab).filter(it => it.contains("Tonics")).join("; ") == entries
   tab.click("Skip now")
   expect belongings(tab) == ending
@@ -113,8 +111,7 @@ test "a gift of more than the limit is listed whole, and then what's dropped" {
 test "a gift after a payment fills the room that it made, wherever the skip is" {
   (stock, left, drops) = each((12, "15 Coins", "Drop 2 Coins, to leave 15"), (3, "10 Coins", ""))
   scene = with_clip(examples.north_gate(), 130, transfer(gate_coins, 10), only_after: pay_the_toll)
-  tab = open_tab("/")
-  import_text(tab, write_scene(limited(scene, gate_coins, stock, 15)))
+  tab = tab_with(limited(scene, gate_coins, stock, 15))
   for time in [0, 100] {
     scrub(tab, time)
     expect to_apply(tab).filter(it => it.starts_with("Drop")).join("") == drops

@@ -1,8 +1,8 @@
 import test_tabs { BrowserTab, css, open_tab, wait }
-import ../rules/files { write_scene }
 import ../rules/scene { Clip }
 import ../rules/toll_scenes { scene_of, two_choice_scene, walk_to }
-import ./reading { belongings, clock, has_controls, import_text, scrub, shows }
+import ./acting { scrub, tab_with }
+import ./reading { belongings, clock, has_controls, shows }
 
 with test_tabs
 
@@ -80,8 +80,7 @@ test "a skip stops to ask a choice that has no default, and then finishes" {
 }
 
 test "a skip asks both of two choices that have no default, and gives nothing until it has" {
-  tab = open_tab("/")
-  import_text(tab, write_scene(two_choice_scene()))
+  tab = tab_with(two_choice_scene())
   tab.click("Skip now")
   tab.click(css(".question button", text: "Pay"))
   expect tab.count(css(".question")) == 1 and belongings(tab) == ["5 Coins"]
@@ -110,11 +109,10 @@ test "a character whose moves overlap walks on from the first spot, and doesn't 
 fn hero_place(tab: BrowserTab) -> Text { tab.attribute(css(".character"), "transform") else "" }
 
 test "two moves that end together leave a character in the same place, watched or skipped" {
-  tab = open_tab("/")
-  import_text(tab, write_scene(scene_of([
+  tab = tab_with(scene_of([
     Clip { id: 10, start: 10, length: 20, event: walk_to(2) },
     Clip { id: 11, start: 0, length: 30, event: walk_to(12) },
-  ])))
+  ]))
   tab.click("Skip now")
   expect shows(tab, "Hero, at M1") and hero_place(tab) == "translate(697 256)"
   scrub(tab, 40)
@@ -122,11 +120,10 @@ test "two moves that end together leave a character in the same place, watched o
 }
 
 test "a move that starts during a longer one sets off from where the character has got to" {
-  tab = open_tab("/")
-  import_text(tab, write_scene(scene_of([
+  tab = tab_with(scene_of([
     Clip { id: 10, start: 0, length: 60, event: walk_to(12) },
     Clip { id: 11, start: 30, length: 10, event: walk_to(9) },
-  ])))
+  ]))
 
   // Halfway from A1 to M1 is G1.
   scrub(tab, 30)

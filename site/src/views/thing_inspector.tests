@@ -1,8 +1,8 @@
 import test_tabs { BrowserTab, css, open_tab }
-import ../rules/files { write_scene }
 import ../rules/gate_scenes { gate_coins }
 import ../rules/vault_scenes { candle_vault }
-import ./reading { enter, headline, import_text, pick, retype, saved_scenes }
+import ./acting { enter, import_text, pick, retype, tab_with }
+import ./reading { headline, saved_scenes }
 
 with test_tabs
 
@@ -68,8 +68,7 @@ test "Undo brings back a limit that was only just set, and none of its half-type
 }
 
 test "a choice's mark follows the limit" {
-  tab = open_tab("/")
-  import_text(tab, write_scene(candle_vault(none)))
+  tab = tab_with(candle_vault(none))
   expect headline(tab) == "1 choice needs a default"
   tab.click("Edit Candles")
   enter(tab, "Limit", "3")

@@ -1,5 +1,6 @@
 import test_tabs { css, open_tab }
-import ./reading { belongings, branches, clock, endings, scrub, tally, to_apply, track, verdict }
+import ./acting { scrub }
+import ./reading { belongings, branches, clock, endings, tally, to_apply, track, verdict }
 
 with test_tabs
 

@@ -1,5 +1,6 @@
 import test_tabs { BrowserTab, css, open_tab }
-import ./reading { clock, delete_scene, pick, titles }
+import ./acting { delete_scene, pick }
+import ./reading { clock, titles }
 
 with test_tabs
 
