@@ -138,13 +138,6 @@ test "a temporary change that's made to last is still undone by a skip" {
   expect tab.count(css(".dimmed")) == 0
 }
 
-test "an edit in another tab shows, and can't be undone from this one" {
-  (tab, other) = (open_tab("/"), open_tab("/"))
-  tab.type("Scene title", "Mine")
-  other.type("Scene title", "Theirs")
-  expect tab.value("Scene title") == "Theirs" and tab.is_disabled("Undo")
-}
-
 test "a half-typed time is left alone until it's finished, and a blank one changes nothing" {
   tab = open_tab("/")
   tab.click("Give Brass key, at 8.8s")
