@@ -1,6 +1,6 @@
 // Compares skipping with watching, at every boundary of every branch.
 import ./branches {
-  Branch, Mark, all_picks, are_all_branches, first_stop, is_way, is_marked, missing_defaults,
+  Branch, Mark, all_picks, are_all_branches, first_stop, is_way, is_marked, find_marks,
 }
 import ./locks { is_locked, is_skips_way, skip_answer, skip_picks, way_stays }
 import ./script { Picks, Question, Script, State, Tick, changes_in, keeps_limits, lasting_changes }
@@ -20,12 +20,12 @@ pub table Method | label: Str   | meaning: Str {
   replay         | "Replay all" | "What if a skip ran every change from the top?"
 }
 
-// `missing` has the marked choices, and `answers` what the player said when a skip stopped at one.
+// `marks` has each marked choice, and `answers` what the player said when a skip stopped at one.
 pub type Audit {
   pub readonly script: Script,
   pub readonly start: World,
   pub readonly branches: List<Branch>,
-  pub readonly missing: Map<Id, Mark>,
+  pub readonly marks: Map<Id, Mark>,
   pub readonly answers: Picks = Map(),
 }
   claim are_all_branches(@script.cues, @branches)
@@ -34,14 +34,12 @@ pub type Audit {
   claim @start.is_within(@script.limits)
 
   // A choice is marked just when it has no default, and can change the ending or a later lock.
-  claim every choice: Id {
-    @missing.has(choice) == is_marked(@script, @branches, choice)
-  }
+  claim every choice: Id { @marks.has(choice) == is_marked(@script, @branches, choice) }
 
   // A skip is only ever told the answer to a marked choice, and that's one of its options.
   claim every cue in @script.cues {
     if cue.action is :ask(question) and @answers.get(cue.clip) is some(option) {
-      @missing.has(cue.clip) and question.options.has(option)
+      @marks.has(cue.clip) and question.options.has(option)
     }
   }
 
@@ -54,7 +52,7 @@ pub fn Audit.new(script: Script, start: World) -> Audit {
 
   ways = all_picks(script) else panic("a scene with too many branches doesn't compile")
   branches = ways.map(picks => Branch.of(script, picks))
-  Audit { script, start, branches, missing: missing_defaults(script, branches) }
+  Audit { script, start, branches, marks: find_marks(script, branches) }
 }
 
 // The audit as it is once the player has answered some of the choices that a skip stopped at.
@@ -75,17 +73,17 @@ pub fn Audit.with_answers(self, answers: Picks) -> Audit {
 }
 
 fn Audit.awaits(self, choice: Id, option: Id) -> Bool {
-  @missing.has(choice) and @branches.any(branch => branch.picks.get(choice) == option)
+  @marks.has(choice) and @branches.any(branch => branch.picks.get(choice) == option)
 }
 
 // The marked choices that a skip with these picks has to ask. It doesn't take a locked answer, so
 // that settles nothing.
 fn Audit.undecided(self, picks: Picks) -> List<Id> {
   claim every choice: Id {
-    result.has(choice) == (@missing.has(choice) and @answers.get(choice) != picks.get(choice))
+    result.has(choice) == (@marks.has(choice) and @answers.get(choice) != picks.get(choice))
   }
 
-  @missing.keys().filter(choice => @answers.get(choice) != picks.get(choice))
+  @marks.keys().filter(choice => @answers.get(choice) != picks.get(choice))
 }
 
 pub fn duration(script: Script, picks: Picks) -> Tick {
@@ -178,7 +176,7 @@ pub fn Audit.compare(self, played: Size, picks: Picks, method: Method) -> Compar
 
   // It stops only at a marked choice that's still to come on its way.
   claim if result.stop is some(choice) {
-    @missing.has(choice)
+    @marks.has(choice)
       and any cue in @script.cues[played..] { cue.clip == choice and cue.plays(result.list.picks) }
   }
 

@@ -67,7 +67,7 @@ test "an answer can't replace a default, or be one that the choice doesn't have"
 }
 
 fn marked(scene: Scene) -> List<Text> {
-  audit_of(scene).missing.keys().map(id => wording.label_of(scene, id))
+  audit_of(scene).marks.keys().map(id => wording.label_of(scene, id))
 }
 
 test "a choice is marked if its branch changes a thing before a choice that needs it" {
@@ -87,14 +87,14 @@ test "a change to a needed thing marks each choice that it's under, unless that 
     Clip { id: 40, start: 40, event: question(40) },
     Clip { id: 11, start: 50, only_after: tip + 2, event: transfer(coins, -1) },
   ]
-  expect audit_of(scene_of(clips)).missing.keys() == []
-  expect audit_of(needing(scene_of(clips), 41, at_least(coins, 6))).missing.keys()
+  expect audit_of(scene_of(clips)).marks.keys() == []
+  expect audit_of(needing(scene_of(clips), 41, at_least(coins, 6))).marks.keys()
     == if default is none { [toll, tip] } else { [toll] }
 }
 
 test "a choice is marked even if the only answer that changes the ending is always locked" {
   scene = with_clip(toll_scene(), 0, turn(key, false))
-  expect audit_of(needing(scene, pay, having(key, true))).missing.keys() == [toll]
+  expect audit_of(needing(scene, pay, having(key, true))).marks.keys() == [toll]
 }
 
 test "a gift that's lost over the limit doesn't pay for a later need" {

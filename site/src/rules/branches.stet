@@ -249,14 +249,14 @@ pub spec fn is_marked(script: Script, branches: [Branch], choice: Id) -> Bool {
     and (matters(branches, choice, script.limits) or sways(script.cues, choice))
 }
 
-// The choices that have no default although they can change the ending, or what's locked later on.
-pub fn missing_defaults(script: Script, branches: [Branch]) -> Map<Id, Mark> {
+// Marks each choice that has no default although it can change the ending, or what's locked later.
+pub fn find_marks(script: Script, branches: [Branch]) -> Map<Id, Mark> {
   claim every choice: Id { result.has(choice) == is_marked(script, branches, choice) }
 
-  var missing = Map<Id, Mark>()
+  var marks = Map<Id, Mark>()
   for done, cue in script.cues {
     invariant every choice: Id {
-      missing.has(choice)
+      marks.has(choice)
         == (lacks_default(script.cues[..done], choice)
           and (matters(branches, choice, script.limits) or sways(script.cues, choice)))
     }
@@ -264,10 +264,10 @@ pub fn missing_defaults(script: Script, branches: [Branch]) -> Map<Id, Mark> {
     :ask(Question { default: none, .. }) = cue.action else continue
     fork = deciding_fork(branches, cue.clip, script.limits)
     sway = first_sway(script.cues, cue.clip)
-    if fork is not none or sway is not none { missing[cue.clip] = Mark { fork, sway } }
+    if fork is not none or sway is not none { marks[cue.clip] = Mark { fork, sway } }
   }
 
-  missing
+  marks
 }
 
 // The first choice in `unseen` at which a skip has to stop and ask, because it mustn't guess.

@@ -24,11 +24,11 @@ fn does(change: Change, after: [Id] = []) -> Cue {
 
 fn script_of(cues: [Cue]) -> Script { Script.of(cues) else panic("the cues are in order") }
 
-fn missing(cues: [Cue]) -> List<Id> {
+fn marked(cues: [Cue]) -> List<Id> {
   script = script_of(cues)
   ways = all_picks(script) else panic("there are few branches")
   branches = ways.map(picks => Branch.of(script, picks))
-  missing_defaults(script, branches).keys()
+  find_marks(script, branches).keys()
 }
 
 test "a script is refused if its branches wouldn't make sense" {
@@ -72,24 +72,24 @@ test "a 65th branch is one too many" {
 }
 
 test "only a choice that can change the ending needs a default" {
-  expect missing([ask(10), ask(20), does(:give(coins, 1, none), after: [22])]) == [20]
-  expect missing([ask(10, default: 11), does(:give(coins, 1, none), after: [12])]) == []
+  expect marked([ask(10), ask(20), does(:give(coins, 1, none), after: [22])]) == [20]
+  expect marked([ask(10, default: 11), does(:give(coins, 1, none), after: [12])]) == []
 }
 
 test "answers that reach the same ending in different ways need no default" {
   gifts = [does(:give(coins, 2, none), after: [11]), does(:give(coins, 5, none), after: [12])]
-  expect missing([ask(10)] + gifts + [does(:spend(coins, 3), after: [12])]) == []
+  expect marked([ask(10)] + gifts + [does(:spend(coins, 3), after: [12])]) == []
 }
 
 test "a gift that's taken back is as good as none, but a payment that's refunded isn't" {
   (gift, payment) = (does(:give(coins, 5, none), after: [11]), does(:spend(coins, 5), after: [11]))
-  expect missing([ask(10), gift, payment]) == []
-  expect missing([ask(10), payment, gift]) == [10]
+  expect marked([ask(10), gift, payment]) == []
+  expect marked([ask(10), payment, gift]) == [10]
 }
 
 test "a choice that leads to one that matters needs a default too" {
   cues = [ask(10), ask(20, after: [12]), does(:give(coins, 1, none), after: [12, 22])]
-  expect missing(cues) == [10, 20]
+  expect marked(cues) == [10, 20]
 }
 
 test "a choice needs a default even if it only matters after another one" {
@@ -99,7 +99,7 @@ test "a choice needs a default even if it only matters after another one" {
     does(:give(coins, 1, none), after: [12]),
     does(:spend(coins, 1), after: [22]),
   ]
-  expect missing(cues) == [10, 20]
+  expect marked(cues) == [10, 20]
 }
 
 test "a skip stops only at a choice that's on its way" {

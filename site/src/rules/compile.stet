@@ -158,12 +158,12 @@ fn cues_of(clip: Clip, path: [Answer], limits: Limits) -> List<(Phase, Cue)> {
 fn actions_of(clip: Clip, limits: Limits) -> (Action, Action) {
   match clip.event {
     :walk(it) => (:change(:set(it.character, :walking)), :change(:set(it.character, :at(it.to))))
-    :line(_) => (:mark, :mark)
-    :choice(it) => (:ask(question_of(it)), :mark)
-    :switch(it) => (:change(:set(it.thing, switched(it.is_on))), :mark)
+    :line(_) => (:nothing, :nothing)
+    :choice(it) => (:ask(question_of(it)), :nothing)
+    :switch(it) => (:change(:set(it.thing, switched(it.is_on))), :nothing)
     :transfer(it) if it.is_gift =>
-      (:change(:give(it.supply, it.amount, limits.get(it.supply))), :mark)
-    :transfer(it) => (:change(:spend(it.supply, it.amount)), :mark)
+      (:change(:give(it.supply, it.amount, limits.get(it.supply))), :nothing)
+    :transfer(it) => (:change(:spend(it.supply, it.amount)), :nothing)
     :hold(_) => (:hold, :release)
   }
 }

@@ -121,7 +121,7 @@ spec fn passes(when: [Test], now: World) -> Bool {
   every test in when {
     (if test.is_on is some(is_on) { (now.setting(test.id) == :on) == is_on })
       and (if test.at_least is some(least) { now.count(test.id) >= least })
-      and (if test.less_than is some(limit) { now.count(test.id) < limit })
+      and (if test.less_than is some(bound) { now.count(test.id) < bound })
   }
 }
 
@@ -161,9 +161,9 @@ pub const max_lists = 40_000
 pub type Refusal = needs_default(choice: Id) | too_many_lists
 
 pub fn write_skip_lists(scene: Scene, audit: Audit, most_lists: Int = max_lists) -> Text {
-  claim succeeds == (audit.missing.is_empty() and not has_more_lists_than(audit, most_lists))
+  claim succeeds == (audit.marks.is_empty() and not has_more_lists_than(audit, most_lists))
 
-  if audit.missing.keys().first() is some(choice) { fail Refusal.needs_default(choice) }
+  if audit.marks.keys().first() is some(choice) { fail Refusal.needs_default(choice) }
   if has_more_lists_than(audit, most_lists) { fail Refusal.too_many_lists }
   branches = audit.branches.map(branch => branch_plan(scene, audit, branch.picks))
   written(Plan { scene: wording.title(scene), branches })
@@ -176,13 +176,13 @@ fn written(plan: Plan, most_to_indent: Int = 50_000_000) -> Text {
   if has_outcomes and text.size > most_to_indent { text } else { json.pretty(text) }
 }
 
-// A scene can have millions, so this stops counting once it's past the limit.
-fn has_more_lists_than(audit: Audit, limit: Int) -> Bool {
+// A scene can have millions, so this stops counting once it's past `most`.
+fn has_more_lists_than(audit: Audit, most: Int) -> Bool {
   var count = 0
   for branch in audit.branches {
     for at in boundaries(audit.script, branch.picks) {
       count += outcomes(audit.script, at.played, branch.picks).size
-      if count > limit { return true }
+      if count > most { return true }
     }
   }
 

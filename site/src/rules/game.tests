@@ -183,7 +183,7 @@ fn points_for(game: Game, file: SkipFile) -> List<Point> {
 
 // Gives each marked choice its last option as a default, since the first is what a guess takes.
 fn exportable(take scene: Scene) -> Scene {
-  for id in audit_of(scene).missing.keys() {
+  for id in audit_of(scene).marks.keys() {
     editing.change_choice(edit scene, id, choice => choice.default = choice.options.last()?.id)
   }
 

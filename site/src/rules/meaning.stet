@@ -26,7 +26,7 @@ pub spec fn does(scene: Scene, clip: Clip, time: Tick, action: Action) -> Bool {
   match clip.event {
     :walk(it) => (starts and action == :change(:set(it.character, :walking)))
       or (ends and action == :change(:set(it.character, :at(it.to))))
-    :line(_) => (starts or ends) and action == :mark
+    :line(_) => (starts or ends) and action == :nothing
     :choice(it) => starts and action is :ask(question) and is_question_of(question, it)
     :switch(it) => starts and action == :change(:set(it.thing, if it.is_on { :on } else { :off }))
     :transfer(it) if it.is_gift =>

@@ -153,7 +153,7 @@ test "a skip asks each marked choice on its way, and ends as the model does with
   for wanted in every_answer_sheet(scene) {
     var answers = Picks(), sheet = wanted
     while audit.with_answers(answers).compare(0, Picks(), :list).stop is some(choice) {
-      expect audit.missing.has(choice) and not answers.has(choice)
+      expect audit.marks.has(choice) and not answers.has(choice)
       answers[choice] = sheet[choice]
 
       // A locked answer gets the skip no further, so the player has to pick another.
@@ -166,7 +166,7 @@ test "a skip asks each marked choice on its way, and ends as the model does with
     }
 
     comparison = audit.with_answers(answers).compare(0, Picks(), :list)
-    on_the_way = reached(scene, comparison.list.picks).filter((id, _) => audit.missing.has(id))
+    on_the_way = reached(scene, comparison.list.picks).filter((id, _) => audit.marks.has(id))
     expect answers.keys() == on_the_way.keys() and answers == on_the_way
     expect comparison.skipped.world
       == model_ending(scene, with_defaults(scene, sheet, before_it_all))
@@ -220,7 +220,7 @@ test "a choice is marked just when its answer can change some player's ending or
       model_endings(scene, sheet) != model_endings(scene, with_pick(sheet, clip.id, option.id))
     }))
 
-    expect audit.missing.has(clip.id)
+    expect audit.marks.has(clip.id)
       == ((matters or model_sways(scene, clip.id)) and choice.default is none)
   }
 }

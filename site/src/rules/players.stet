@@ -10,7 +10,7 @@ pub data Range { at_least: Count = 0, less_than: Count? = none }
   where less_than is none or at_least < (less_than else 0)
 
 pub spec fn Range.includes(self, count: Int) -> Bool {
-  count >= @at_least and if @less_than is some(limit) { count < limit }
+  count >= @at_least and if @less_than is some(bound) { count < bound }
 }
 
 // All who have these counts, and these doors, flags and key items on or off. They may have any of
@@ -91,7 +91,7 @@ fn Players.with_count(take self, supply: Id, bound: Count, has_enough: Bool) -> 
     (range.at_least, some(min(range.less_than else bound, bound)))
   }
 
-  if less_than is some(limit) and limit <= at_least { return none }
+  if less_than is some(upper) and upper <= at_least { return none }
   @counts[supply] = Range { at_least, less_than }
   self
 }

@@ -80,7 +80,7 @@ pub fn pending_choices(audit: Audit, played: Size, picks: Picks) -> List<Pending
       :by_fallback(lock)
     } else if audit.answers.get(cue.clip) == option {
       :by_player
-    } else if audit.missing.has(cue.clip) {
+    } else if audit.marks.has(cue.clip) {
       :must_ask
     } else {
       :any_will_do

@@ -57,14 +57,14 @@ test "each column of the endings comes from its own state" {
 }
 
 test "the stakes of a choice are just the things that end differently" {
-  fork = audit_of(toll_scene()).missing[toll].fork else panic("the toll changes the ending")
+  fork = audit_of(toll_scene()).marks[toll].fork else panic("the toll changes the ending")
   expect stakes(toll_scene(), fork) == ["Key: held or not held", "Coins: 4 or 7"]
 }
 
 test "the stakes include a thing that only the scene's own start hides" {
   var scene = toll_scene()
   scene.things = scene.things.map(thing => Thing { ..thing, is_on: true })
-  fork = audit_of(scene).missing[toll].fork else panic("the toll changes the ending")
+  fork = audit_of(scene).marks[toll].fork else panic("the toll changes the ending")
   expect stakes(scene, fork)
     == ["Key: held either way, but only because of how the scene starts", "Coins: 4 or 7"]
 }
@@ -74,7 +74,7 @@ test "the stakes leave out a supply that only a player over its limit could end 
     each((5, ""), (6, "Coins: 0 either way, but only because of how the scene starts; "))
   gate = limited(examples.north_gate(), gate_coins, 5, limit)
   scene = with_clip(gate, 130, transfer(gate_coins, -5), only_after: favor)
-  fork = audit_of(scene).missing.values()[0].fork else panic("Moth's offer changes the ending")
+  fork = audit_of(scene).marks.values()[0].fork else panic("Moth's offer changes the ending")
   expect stakes(scene, fork).join("; ")
     == "Sewer map: held or not held; {about_coins}Owes Moth: set or not set"
 }
@@ -82,6 +82,6 @@ test "the stakes leave out a supply that only a player over its limit could end 
 test "the stakes leave out a supply that a later toll empties on both branches" {
   toll_for_all = Clip { id: 16, start: 50, event: transfer(coins, -9) }
   scene = limited(scene_of(toll_scene().clips + [toll_for_all]), coins, 5, 9)
-  fork = audit_of(scene).missing[toll].fork else panic("the toll changes the ending")
+  fork = audit_of(scene).marks[toll].fork else panic("the toll changes the ending")
   expect stakes(scene, fork) == ["Key: held or not held"]
 }

@@ -23,9 +23,9 @@ pub fn Question.need_of(self, option: Id) -> Need? {
   @locks.first_where(lock => lock.option == option)?.need
 }
 
-// `hold` and `release` begin and end a temporary change. A `mark` changes nothing, but is still a
+// `hold` and `release` begin and end a temporary change. A cue that does `nothing` is still a
 // boundary to check, such as the start of a line of dialogue.
-pub type Action = change(Change) | hold | release | ask(Question) | mark
+pub type Action = change(Change) | hold | release | ask(Question) | nothing
 
 // A cue plays only if the player has given all the answers on its `path`.
 pub data Cue { time: Tick, clip: Id, path: List<Answer> = [], action: Action }

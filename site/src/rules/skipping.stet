@@ -8,8 +8,9 @@ import ./world { Change, Id, World, count_after, last_setting, leads_to }
 // `picks` is the branch that the skip finishes, and `undo` has the temporary changes to end.
 pub data SkipList { picks: Picks, changes: Net, undo: List<Id> }
 
-// The list for a skip after `played` cues. The choices to come are answered from `defaults`.
-pub fn skip_list(script: Script, played: Size, picks: Picks, defaults: Picks) -> SkipList {
+// The list for a skip after `played` cues. `picks` answers the choices that have been asked, and
+// `to_come` the rest. Each of those may be a default, a fallback or what the player told the skip.
+pub fn skip_list(script: Script, played: Size, picks: Picks, to_come: Picks) -> SkipList {
   require played <= script.cues.size
 
   spec seen = script.cues[..played]
@@ -18,7 +19,7 @@ pub fn skip_list(script: Script, played: Size, picks: Picks, defaults: Picks) ->
   // The player's own answers stand.
   claim every choice: Id {
     result.picks.get(choice)
-      == if is_asked(seen, choice) { picks.get(choice) } else { defaults.get(choice) }
+      == if is_asked(seen, choice) { picks.get(choice) } else { to_come.get(choice) }
   }
 
   // Nothing is granted again: the list gives no more than the cues that haven't played would,
@@ -32,7 +33,7 @@ pub fn skip_list(script: Script, played: Size, picks: Picks, defaults: Picks) ->
   // It undoes each temporary change that has begun and not ended, and no other.
   claim every clip: Id { result.undo.has(clip) == is_in_force(seen, picks, clip) }
 
-  finished = finish_picks(script.cues[..played], picks, defaults)
+  finished = finish_picks(script.cues[..played], picks, to_come)
   SkipList {
     changes: Net.of(lasting_changes(script.cues[played..], finished)),
     undo: still_held(script.cues[..played], picks),
@@ -40,13 +41,13 @@ pub fn skip_list(script: Script, played: Size, picks: Picks, defaults: Picks) ->
   }
 }
 
-fn finish_picks(seen: [Cue], picks: Picks, defaults: Picks) -> Picks {
+fn finish_picks(seen: [Cue], picks: Picks, to_come: Picks) -> Picks {
   claim every choice: Id {
     result.get(choice)
-      == if is_asked(seen, choice) { picks.get(choice) } else { defaults.get(choice) }
+      == if is_asked(seen, choice) { picks.get(choice) } else { to_come.get(choice) }
   }
 
-  var finished = defaults
+  var finished = to_come
   finished.retain((choice, _) => not is_asked(seen, choice))
   for choice, option in picks {
     if is_asked(seen, choice) { finished[choice] = option }
@@ -63,10 +64,10 @@ pub fn SkipList.applied_to(self, state: State) -> State {
 }
 
 // The state of a player who watches `played` cues and then skips.
-pub fn skip(script: Script, played: Size, start: World, picks: Picks, defaults: Picks) -> State {
+pub fn skip(script: Script, played: Size, start: World, picks: Picks, to_come: Picks) -> State {
   require played <= script.cues.size
 
-  spec same_choices = skip_list(script, played, picks, defaults).picks
+  spec same_choices = skip_list(script, played, picks, to_come).picks
 
   // Items, flags, doors and positions are exactly those of someone who watched it all.
   claim result.world == script.watch(start, same_choices).world
@@ -74,7 +75,7 @@ pub fn skip(script: Script, played: Size, start: World, picks: Picks, defaults: 
   // No temporary change is left in force.
   claim result.held.is_empty()
 
-  list = skip_list(script, played, picks, defaults)
+  list = skip_list(script, played, picks, to_come)
   now = script.watch_until(played, start, picks)
   proof past_is_fixed(script, played, played, picks, list.picks)
   proof changes_split(script.cues, played, list.picks)

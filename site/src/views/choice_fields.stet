@@ -62,7 +62,7 @@ pub view ChoiceFields(id: Id, choice: Choice) {
   if choice.options.any(option => choice.default == option.id and option.need is not none) {
     <FallbackField choice={choice}/>
   }
-  if document.audit.missing.get(id) is some(mark) {
+  if document.audit.marks.get(id) is some(mark) {
     if mark.fork is some(fork) {
       <Stakes what="the ending" items={report.stakes(document.scene, fork)}/>
     }

@@ -133,7 +133,7 @@ view TrackIcon(track: Track) {
 }
 
 view ClipBar(bar: Bar, on.press: Press) {
-  live needs_default = document.audit.missing.has(bar.clip.id)
+  live needs_default = document.audit.marks.has(bar.clip.id)
 
   fn press(event: PointerEvent) {
     is_at_end = bar.clip.has_length() and event.width - event.x < min(edge_width, event.width / 3.0)

@@ -43,13 +43,13 @@ pub view TopBar() {
 }
 
 view Headline() {
-  live missing = document.audit.missing.keys()
+  live marked = document.audit.marks.keys()
 
   <div class="headline" role="status">
-    if @missing.first() is some(first) {
+    if @marked.first() is some(first) {
       <button class="unsafe" on.click={selection.select_clip(first)}>
         <Icon name={icons.triangle_alert}/>
-        "{@missing.size.with_noun("choice needs", "choices need")} a default"
+        "{@marked.size.with_noun("choice needs", "choices need")} a default"
         <Icon name={icons.arrow_right}/>
       </button>
     } else {

@@ -23,8 +23,8 @@ proof fn guesses_are_harmless(audit: Audit, played: Size, picks: Picks, taken: P
 
   parts_only_at_guesses(audit, played, picks, taken, way, cues.size)
   fills_in(audit.script, cues.size, taken)
-  spec defaults = filled_in(cues, taken)
-  spec sheet = defaults.union(SpecMap.of(way))
+  spec skips_sheet = filled_in(cues, taken)
+  spec sheet = skips_sheet.union(SpecMap.of(way))
   prove answers_all(cues, sheet)
 
   prove every branch in audit.branches {
@@ -33,7 +33,7 @@ proof fn guesses_are_harmless(audit: Audit, played: Size, picks: Picks, taken: P
     }
   } by {
     ways_play_alike(audit.script, cues.size, way, branch.picks)
-    ends_as_taken(audit, played, branch, taken, defaults)
+    ends_as_taken(audit, played, branch, taken, skips_sheet)
   }
 }
 
@@ -44,7 +44,7 @@ spec fn goes_through(audit: Audit, played: Size, picks: Picks, taken: Picks) -> 
       if cue.action is :ask(_) {
         if at < played {
           taken.get(cue.clip) == picks.get(cue.clip)
-        } else if audit.missing.has(cue.clip) and cue.plays(taken) {
+        } else if audit.marks.has(cue.clip) and cue.plays(taken) {
           audit.answers.get(cue.clip) == taken.get(cue.clip)
         }
       }
@@ -139,18 +139,18 @@ proof fn fills_in(script: Script, end: Size, taken: Picks) {
   if end > 0 { fills_in(script, end - 1, taken) }
 }
 
-// From `at` on, `defaults` has the skip's answers, and the way differs from those only where the
-// choice doesn't matter, or where the skip doesn't reach it.
+// From `at` on, `skips_sheet` has the skip's answers, and the way differs from those only where
+// the choice doesn't matter, or where the skip doesn't reach it.
 spec fn differs_harmlessly(
   audit: Audit,
   at: Size,
   way: Picks,
   taken: Picks,
-  defaults: SpecMap<Id, Id>,
+  skips_sheet: SpecMap<Id, Id>,
 ) -> Bool {
   every i, cue in audit.script.cues {
     if i >= at and cue.action is :ask(_) and cue.plays(taken) {
-      taken.get(cue.clip) == defaults.get(cue.clip)
+      taken.get(cue.clip) == skips_sheet.get(cue.clip)
         and if way.has(cue.clip) and way.get(cue.clip) != taken.get(cue.clip) {
           not matters(audit.branches, cue.clip, audit.script.limits)
         }
@@ -163,15 +163,15 @@ proof fn ends_as_taken(
   at: Size,
   branch: Branch,
   taken: Picks,
-  defaults: SpecMap<Id, Id>,
+  skips_sheet: SpecMap<Id, Id>,
 ) {
   spec cues = audit.script.cues
   spec limits = audit.script.limits
 
   require at <= cues.size and any it in audit.branches { identical(it, branch) }
   require agrees_before(cues, at, branch.picks, taken)
-  require answers_all(cues, defaults)
-    and differs_harmlessly(audit, at, branch.picks, taken, defaults)
+  require answers_all(cues, skips_sheet)
+    and differs_harmlessly(audit, at, branch.picks, taken, skips_sheet)
 
   claim end_alike(changes_in(cues, branch.picks), changes_in(cues, taken), limits)
 
@@ -188,7 +188,7 @@ proof fn ends_as_taken(
       and branch.picks.has(choice)
       and branch.picks.get(choice) != taken.get(choice) {
     // This is the branch's own way, but with the skip's answer here, and at any choice that's new.
-    spec sheet = defaults.union(SpecMap.of(branch.picks)).with_entry(choice, taken[choice])
+    spec sheet = skips_sheet.union(SpecMap.of(branch.picks)).with_entry(choice, taken[choice])
     prove every next in audit.branches {
       if follows(next.picks, sheet) {
         end_alike(changes_in(cues, branch.picks), changes_in(cues, taken), limits)
@@ -200,9 +200,9 @@ proof fn ends_as_taken(
       prove not matters(audit.branches, choice, limits)
       prove not shows_stakes(choice, branch, next, limits)
       prove have_same_effect(branch.changes, next.changes, limits)
-      ends_as_taken(audit, at + 1, next, taken, defaults)
+      ends_as_taken(audit, at + 1, next, taken, skips_sheet)
     }
   } else {
-    ends_as_taken(audit, at + 1, branch, taken, defaults)
+    ends_as_taken(audit, at + 1, branch, taken, skips_sheet)
   }
 }
