@@ -1,7 +1,7 @@
 // What the page does with work that the browser won't store.
 import test_tabs { BrowserTab, css, open_tab, wait }
 import ./rules/examples
-import ./rules/files { read_scene }
+import ./rules/scene_file { read_scene }
 import ./views/acting { delete_scene, import_scene, pick }
 import ./views/reading { saved_scenes, titles, track }
 

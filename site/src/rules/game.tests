@@ -4,11 +4,11 @@ import json { Json }
 import ./building { audit_of, limited, transfer, turn, with_clip, with_default }
 import ./editing
 import ./examples
-import ./files { write_skip_lists }
 import ./gate_scenes { bluff, eight_coins, gate_coins, two_toll_gate }
 import ./model { every_answer_sheet, stocked }
 import ./random_scenes { Few, Recipe, scene_from }
 import ./scene { Choice, Clip, Scene, Thing }
+import ./skip_file { write_skip_lists }
 import ./world { Id, Spot, World }
 
 data Named is Json { id: Id, name: Text }

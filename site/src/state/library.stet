@@ -2,8 +2,10 @@
 import browser
 import widgets/dialog
 import widgets/toasts
-import ../rules/files
+import ../rules/file_names { Export, file_name }
 import ../rules/scene { Scene }
+import ../rules/scene_file
+import ../rules/skip_file
 import ../rules/wording
 import ./document
 import ./preview
@@ -59,7 +61,7 @@ pub action import_file(file: File) {
   queue if running
 
   text = (await Files.read_text(file)) else return refuse("It couldn't be read as text.")
-  scene = files.read_scene(text) catch e { return refuse(e.reason) }
+  scene = scene_file.read_scene(text) catch e { return refuse(e.reason) }
   add(scene)
 }
 
@@ -67,17 +69,17 @@ fn refuse(reason: Str) {
   toasts.show("That file can't be opened. {reason}", kind: :error)
 }
 
-pub fn download_scene() { download(files.write_scene(document.scene), :scene) }
+pub fn download_scene() { download(scene_file.write_scene(document.scene), :scene) }
 
 pub fn download_skip_lists() {
-  text = files.write_skip_lists(document.scene, document.audit) catch refusal {
+  text = skip_file.write_skip_lists(document.scene, document.audit) catch refusal {
     return explain(refusal)
   }
 
   download(text, :skips)
 }
 
-fn explain(refusal: files.Refusal) {
+fn explain(refusal: skip_file.Refusal) {
   match refusal {
     :needs_default(choice) => {
       toasts.show(
@@ -87,7 +89,7 @@ fn explain(refusal: files.Refusal) {
       selection.select_clip(choice)
     }
     :too_many_lists => toasts.show(
-      "This scene has more than {files.max_lists.with_commas()} skip lists, which is too many to export. Each default with a need adds lists to the skip points before it, so use fewer such needs, or fewer clips before them.",
+      "This scene has more than {skip_file.max_lists.with_commas()} skip lists, which is too many to export. Each default with a need adds lists to the skip points before it, so use fewer such needs, or fewer clips before them.",
       kind: :warning,
     )
   }
@@ -98,6 +100,6 @@ pub fn download_unread() {
   Files.download(File([document.unread.join("\n")], "unread-scenes.txt"))
 }
 
-fn download(text: Str, export: files.Export) {
-  Files.download(File([text], files.file_name(document.scene, export)))
+fn download(text: Str, export: Export) {
+  Files.download(File([text], file_name(document.scene, export)))
 }

@@ -1,7 +1,7 @@
 // Ways for page tests to click and type, as a designer would.
 import test_tabs { BrowserTab, css, open_tab, wait }
-import ../rules/files { write_scene }
 import ../rules/scene { Scene }
+import ../rules/scene_file { write_scene }
 
 // Moves the playhead to a time in tenths of a second.
 pub fn scrub(tab: BrowserTab, time: Int) { tab.type("Playhead", "{time}") }

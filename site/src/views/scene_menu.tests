@@ -1,9 +1,9 @@
 import test_tabs { css, open_tab, role, wait }
 import ../rules/building { question, transfer }
 import ../rules/examples
-import ../rules/files { read_scene, write_scene }
 import ../rules/game { expect_every_showing_to_end_cleanly, expect_every_skip_to_match }
 import ../rules/scene { Clip }
+import ../rules/scene_file { read_scene, write_scene }
 import ../rules/toll_scenes { coins, pay, refuse, scene_of, toll, toll_scene }
 import ./acting { delete_scene, enter, import_text, pick, tab_with }
 import ./reading { branches, clock, headline, titles, to_apply }

@@ -1,9 +1,7 @@
-// The files that the page reads and writes: a scene, and its skip lists for a game to use.
+// Writes a scene's skip lists, for a game to use.
 import json { Json }
-import unicode
 import ./audit { Audit, Boundary, boundaries, duration }
 import ./branches { settle_picks }
-import ./compile { flaw_in }
 import ./locks { is_skips_way, keeps_answers }
 import ./meaning { has_limits_of }
 import ./net { Net, sums_up }
@@ -15,43 +13,7 @@ import ./script { Cue, Picks, Script, changes_in, is_in_force, keeps_limits, sti
 import ./staging { ms_per_tick }
 import ./wording
 import ./world {
-  Change, Count, Id, Setting, Spot, World, capped, count_after, fits, last_setting, stays_within,
-}
-
-pub data Unreadable { reason: Text }
-
-pub fn write_scene(scene: Scene) -> Text { json.pretty(json.encode(scene)) }
-
-pub fn read_scene(text: Str) -> Scene {
-  scene = json.decode<Scene>(text) catch e {
-    fail Unreadable { reason: "It isn't a scene file ({e})." }
-  }
-
-  if flaw_in(scene) is some(flaw) { fail Unreadable { reason: flaw.message } }
-  scene
-}
-
-pub type Export = scene | skips
-
-// A disk allows 255 bytes, and a browser may add " (100).crdownload" while it writes the file.
-const max_name_bytes = 238
-
-pub fn file_name(scene: Scene, export: Export) -> Text {
-  claim result.size <= max_name_bytes
-  claim result.ends_with(".{export.name}.json")
-
-  (stem, ending) = (file_stem(scene), ".{export.name}.json")
-  start = stem.first_bytes(max_name_bytes - ending.size)
-  (start.strip_suffix("-") else start) + ending
-}
-
-fn file_stem(scene: Scene) -> Text {
-  var spaced = ""
-  for char in unicode.lower(scene.title).chars {
-    spaced.push_char(if unicode.is_word_char(char) { char } else { ' ' })
-  }
-
-  wording.or_else(spaced.words().list().join("-"), "scene")
+  Change, Count, Id, Spot, World, capped, count_after, fits, last_setting, stays_within,
 }
 
 data Named is Json { id: Id, name: Text }

@@ -6,74 +6,12 @@ import ./flag_scenes { six_flag_scene }
 import ./gate_scenes {
   bluff, eight_coins, favor, gate_coins, small_purse_gate, tonics, two_toll_gate,
 }
-import ./random_scenes { Recipe, scene_from }
 import ./scene { Clip, Hold, Line }
-import ./toll_scenes { coins, fallback_scene, key, pay, refuse, scene_of, toll, toll_scene }
+import ./toll_scenes { coins, fallback_scene, pay, refuse, scene_of, toll, toll_scene }
 import ./vault_scenes { stairs, trade }
 
 fn skip_lists(scene: Scene, most_lists: Int = max_lists) -> Text {
   write_skip_lists(scene, audit_of(scene), most_lists: most_lists)
-}
-
-fn refusal_of(text: Str) -> Text {
-  _ = read_scene(text) catch e { return e.reason }
-  ""
-}
-
-test "a scene reads back as it was written" {
-  scene = each(examples.north_gate(), examples.vault(), examples.blank())
-  expect read_scene(write_scene(scene)) == scene
-}
-
-test "a random scene reads back too" (recipe: Recipe) {
-  scene = scene_from(recipe)
-  expect read_scene(write_scene(scene)) == scene
-}
-
-test "needs and a fallback read back, and a scene without them doesn't mention them" {
-  scene = needing(fallback_scene(), refuse, having(key, false))
-  expect read_scene(write_scene(scene)) == scene
-  plain = write_scene(toll_scene(default: pay))
-  expect not plain.contains("need") and not plain.contains("fallback")
-}
-
-test "a file is refused, with the reason, if a need is unsound" {
-  text = json.encode(needing(toll_scene(), pay, at_least(coins, 77)))
-  expect refusal_of(text.replace(":77", each(":0", ":10000"))).contains("from 1 to 9999")
-  expect refusal_of(text.replace(`"supply":4,"amount":77`, `"supply":3,"amount":77`))
-    == "An answer needs something that isn't in the cast, or is of the wrong kind."
-  expect refusal_of(write_scene(needing(read_scene(text), refuse, at_least(coins, 1))))
-    == "A choice has to keep an answer that needs nothing, or a player could be stuck."
-}
-
-test "a limit reads back, and a scene without one doesn't mention it" {
-  scene = limited(examples.north_gate(), gate_coins, 1, each(1, 9999))
-  expect read_scene(write_scene(scene)) == scene
-  expect not write_scene(examples.north_gate()).contains("limit")
-}
-
-test "a damaged file is refused" {
-  expect read_scene("[]") fails Unreadable { .. }
-  expect read_scene(
-    write_scene(toll_scene()).replace(`"start": 10`, `"start": -1`)
-  ) fails Unreadable { .. }
-  expect read_scene(
-    write_scene(toll_scene()).replace(`"start": 10`, `"start": 6001`)
-  ) fails Unreadable { .. }
-  expect read_scene(write_scene(toll_scene(default: 99))) fails Unreadable { .. }
-}
-
-expect file_stem(Scene { ..toll_scene(), title: " Café: Act 2/3 " }) == "café-act-2-3"
-expect file_stem(Scene { ..toll_scene(), title: "?" }) == "scene"
-
-test "a file's name is cut only if it's too long, and never within a character or after a dash" {
-  (title, stem) = each(
-    ("a".repeat(227), "a".repeat(227)),
-    ("a".repeat(228), "a".repeat(227)),
-    ("北".repeat(80), "北".repeat(75)),
-    ("a".repeat(226) + " b", "a".repeat(226)),
-  )
-  expect file_name(Scene { ..toll_scene(), title }, :skips) == "{stem}.skips.json"
 }
 
 test "there are no skip lists while a choice needs a default" {
