@@ -1,120 +1,21 @@
-// Writes a scene's skip lists, for a game to use.
-import json { Json }
+// Writes a scene's skip lists for a game, in the format that skip_format.stet lays out.
+import json
 import ./audit { Audit, Boundary, boundaries, duration }
 import ./branches { settle_picks }
-import ./locks { is_skips_way, keeps_answers }
 import ./meaning { has_limits_of }
 import ./net { Net, sums_up }
-import ./outcomes { Outcome, outcomes }
+import ./outcomes { outcomes }
 import ./players { Players }
 import ./report { makes, overrides_of }
 import ./scene { Override, Scene, Thing }
-import ./script { Cue, Picks, Script, changes_in, is_in_force, keeps_limits, still_held }
+import ./script { Picks, Script, changes_in, is_in_force, keeps_limits, still_held }
+import ./skip_format { BranchPlan, Named, Outcome, Plan, SkipPoint, Step, Test }
+import ./skip_meaning {
+  finishes, has_effect_of, have_effect_of, keep_to_limits, outcomes_at, passes,
+}
 import ./staging { ms_per_tick }
 import ./wording
-import ./world {
-  Change, Count, Id, Spot, World, capped, count_after, fits, last_setting, stays_within,
-}
-
-data Named is Json { id: Id, name: Text }
-
-// Only the fields that apply are written. A game takes first, stopping at zero, then gives, and
-// then drops whatever is over `at_most`.
-data Step is Json {
-  id: Id,
-  name: Text,
-  take_up_to: Int? = none,
-  give: Int? = none,
-  at_most: Count? = none,
-  set: Bool? = none,
-  place: Spot? = none,
-}
-
-// Whether a game that runs the step leaves the thing as the changes would, however it was before,
-// within its limit. With no step, it leaves the thing alone.
-spec fn has_effect_of(step: Step?, thing: Thing, changes: [Change]) -> Bool {
-  if thing.kind != :supply {
-    return step?.take_up_to is none
-      and step?.give is none
-      and step?.at_most is none
-      and match last_setting(thing.id, changes) {
-        none => step is none
-        some(:at(spot)) => step?.place == spot and step?.set is none
-        some(setting) =>
-          setting != :walking and step?.set == (setting == :on) and step?.place is none
-      }
-  }
-
-  if step is some(it) and thing.limit is not none and it.at_most is none { return false }
-  step?.set is none and step?.place is none and every held: Count {
-    if fits(held, thing.limit) {
-      capped(max(held - (step?.take_up_to else 0), 0) + (step?.give else 0), step?.at_most)
-        == count_after(held, thing.id, changes)
-    }
-  }
-}
-
-spec fn have_effect_of(apply: [Step], scene: Scene, changes: [Change]) -> Bool {
-  every thing in scene.things {
-    has_effect_of(apply.first_where(step => step.id == thing.id), thing, changes)
-  }
-}
-
-spec fn keep_to_limits(scene: Scene, changes: [Change]) -> Bool {
-  every thing in scene.things { stays_within(thing.id, thing.limit, changes) }
-}
-
-// Whether the steps do just what the unseen cues would for a player who has `now`, with the answers
-// that their skip should take. No thing has two steps.
-spec fn finishes(apply: [Step], scene: Scene, unseen: [Cue], picks: Picks, now: World) -> Bool {
-  apply.all_distinct(step => step.id) and any taken: Picks {
-    keeps_answers(unseen, picks, taken)
-      and is_skips_way(unseen, 0, now, Picks(), taken)
-      and have_effect_of(apply, scene, changes_in(unseen, taken))
-  }
-}
-
-// Only the fields that apply are written.
-data Test { id: Id, name: Text, is_on: Bool? = none, at_least: Int? = none, less_than: Int? = none }
-
-Test is Json { is_on as "is" }
-
-spec fn passes(when: [Test], now: World) -> Bool {
-  every test in when {
-    (if test.is_on is some(is_on) { (now.setting(test.id) == :on) == is_on })
-      and (if test.at_least is some(least) { now.count(test.id) >= least })
-      and (if test.less_than is some(bound) { now.count(test.id) < bound })
-  }
-}
-
-data Ending is Json { when: List<Test>, ends_as: List<Named>, apply: List<Step> }
-
-// It has `ends_as` and `apply` if every player's skip goes the same way, and otherwise `outcomes`.
-data SkipPoint is Json {
-  from_ms: Int,
-  waiting_at: Named?,
-  ends_as: List<Named>? = none,
-  apply: List<Step>? = none,
-  outcomes: List<Ending>? = none,
-  undo: List<Override>,
-}
-
-spec fn SkipPoint.endings(self) -> [Ending] {
-  match (@outcomes, @ends_as, @apply) {
-    (some(outcomes), none, none) => outcomes
-    (none, some(ends_as), some(apply)) => [Ending { when: [], ends_as, apply }]
-    else => []
-  }
-}
-
-data BranchPlan is Json {
-  answers: List<Named>,
-  ends_at_ms: Int,
-  undo_at_end: List<Override>,
-  skip_points: List<SkipPoint>,
-}
-
-data Plan is Json { scene: Text, branches: List<BranchPlan> }
+import ./world { Change, Count, Id, World, stays_within }
 
 // A scene with no needs has at most 64 branches of 601 points, so it's always within this.
 pub const max_lists = 40_000
@@ -184,17 +85,17 @@ fn skip_point(scene: Scene, script: Script, picks: Picks, at: Boundary) -> SkipP
   spec seen = script.cues[..at.played]
   spec unseen = script.cues[at.played..]
 
-  // Whatever a player has as they skip, exactly one ending passes all its tests. If they're
+  // Whatever a player has as they skip, exactly one outcome passes all its tests. If they're
   // within the limits, it's right.
   claim every now: World {
-    result.endings().count(ending => passes(ending.when, now)) == 1
+    outcomes_at(result).count(outcome => passes(outcome.when, now)) == 1
   }
 
   claim if scene.things.all_distinct(thing => thing.id) and has_limits_of(script, scene) {
     every now: World {
-      every ending in result.endings() {
-        if passes(ending.when, now) and now.is_within(script.limits) {
-          finishes(ending.apply, scene, unseen, picks, now)
+      every outcome in outcomes_at(result) {
+        if passes(outcome.when, now) and now.is_within(script.limits) {
+          finishes(outcome.apply, scene, unseen, picks, now)
         }
       }
     }
@@ -212,23 +113,23 @@ fn skip_point(scene: Scene, script: Script, picks: Picks, at: Boundary) -> SkipP
     undo: overrides_of(scene, still_held(script.cues[..at.played], picks)),
   }
 
-  endings = endings_after(scene, script, at.played, picks)
-  if endings is [only] {
+  found = outcomes_after(scene, script, at.played, picks)
+  if found is [only] {
     return SkipPoint { ..point, ends_as: only.ends_as, apply: only.apply }
   }
 
-  SkipPoint { ..point, outcomes: endings }
+  SkipPoint { ..point, outcomes: found }
 }
 
-fn endings_after(scene: Scene, script: Script, played: Size, picks: Picks) -> List<Ending> {
+fn outcomes_after(scene: Scene, script: Script, played: Size, picks: Picks) -> List<Outcome> {
   require played <= script.cues.size
 
-  claim every now: World { result.count(ending => passes(ending.when, now)) == 1 }
+  claim every now: World { result.count(outcome => passes(outcome.when, now)) == 1 }
   claim if scene.things.all_distinct(thing => thing.id) and has_limits_of(script, scene) {
     every now: World {
-      every ending in result {
-        if passes(ending.when, now) and now.is_within(script.limits) {
-          finishes(ending.apply, scene, script.cues[played..], picks, now)
+      every outcome in result {
+        if passes(outcome.when, now) and now.is_within(script.limits) {
+          finishes(outcome.apply, scene, script.cues[played..], picks, now)
         }
       }
     }
@@ -242,10 +143,11 @@ fn endings_after(scene: Scene, script: Script, played: Size, picks: Picks) -> Li
     keeps_limits(script, played, script.cues.size, taken)
   }
 
-  outcomes(script, played, picks).map(outcome => ending_of(scene, script, outcome))
+  outcomes(script, played, picks).map(outcome => spelled_out(scene, script, outcome))
 }
 
-fn ending_of(scene: Scene, script: Script, outcome: Outcome) -> Ending {
+// The outcome as the file has it, with names, and with tests and steps for a game to run.
+fn spelled_out(scene: Scene, script: Script, outcome: outcomes.Outcome) -> Outcome {
   claim every now: World { passes(result.when, now) == outcome.when.includes(now) }
   claim if scene.things.all_distinct(thing => thing.id) {
     result.apply.all_distinct(step => step.id) and every changes: [Change] {
@@ -255,7 +157,7 @@ fn ending_of(scene: Scene, script: Script, outcome: Outcome) -> Ending {
     }
   }
 
-  Ending {
+  Outcome {
     when: tests(scene, outcome.when),
     ends_as: answers(scene, settle_picks(script, outcome.picks)),
     apply: steps(scene, outcome.changes),

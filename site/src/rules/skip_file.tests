@@ -9,6 +9,7 @@ import ./gate_scenes {
 import ./scene { Clip, Hold, Line }
 import ./toll_scenes { coins, fallback_scene, pay, refuse, scene_of, toll, toll_scene }
 import ./vault_scenes { stairs, trade }
+import ./world { Spot }
 
 fn skip_lists(scene: Scene, most_lists: Int = max_lists) -> Text {
   write_skip_lists(scene, audit_of(scene), most_lists: most_lists)
