@@ -86,24 +86,26 @@ pub fn read_library(text: Str) -> Library? {
   salvage(cut_apart(body), 0, [])
 }
 
-// Adds what another library has and this one lacks, apart from untouched examples.
-pub fn Library.take_in(edit self, other: Library) {
+// For a page that starts up and finds a library that an earlier version hid. This adds what that
+// has and this one lacks, apart from untouched examples.
+pub fn Library.recover_hidden(edit self, hidden: Library) {
   known = @scenes + first_library().scenes
-  for at, scene in other.scenes {
-    id = other.ids[at]
+  for at, scene in hidden.scenes {
+    id = hidden.ids[at]
     if not (known.has(scene) or @ids.has(id)) { @add(scene, id) }
   }
 
-  @unread += other.unread.filter(text => not @unread.has(text))
+  @unread += hidden.unread.filter(text => not @unread.has(text))
 }
 
 fn Library.has(self, id: SceneId, scene: Scene) -> Bool {
   @ids.find(id) is some(at) and @scenes[at] == scene
 }
 
-// Takes in the scenes that another tab has added or changed since both tabs had `base`. If both
-// changed one, theirs is added as a new scene, whose id begins with `stamp`.
-pub fn Library.catch_up(edit self, base: Library, theirs: Library, stamp: Str) {
+// For a tab whose saves have been failing. This takes in the scenes that another tab has added or
+// changed since both had `base`. If both changed one, theirs is added as a new scene, whose id
+// begins with `stamp`.
+pub fn Library.merge_after_failed_save(edit self, base: Library, theirs: Library, stamp: Str) {
   // Neither tab's work is lost.
   claim every scene in old @scenes { base.scenes.has(scene) or @scenes.has(scene) }
   claim every scene in theirs.scenes { base.scenes.has(scene) or @scenes.has(scene) }

@@ -77,16 +77,16 @@ test "if the open scene isn't there, the first one opens" {
 
 test "taking in text with no sound scene adds the text, once, and no examples" {
   var library = reading(saved_text([sound("One")], 0))
-  for _ in 0..2 { library.take_in(reading("hello")) }
+  for _ in 0..2 { library.recover_hidden(reading("hello")) }
   expect titles(library) == ["One"] and library.unread == ["hello"]
 }
 
 test "a scene isn't taken in again once it has been edited" {
   hidden = reading(saved_text([sound("Hidden"), damaged("Two")], 0))
   var library = reading(saved_text([sound("One")], 0))
-  library.take_in(hidden)
+  library.recover_hidden(hidden)
   library.scenes[1] = toll_scene()
-  library.take_in(hidden)
+  library.recover_hidden(hidden)
   expect titles(library) == ["One", "Toll"]
 }
 

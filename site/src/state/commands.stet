@@ -65,8 +65,8 @@ fn run(command: Command) {
     :rest_later => selection.nudge_with_the_rest(1)
     :duplicate => selection.duplicate()
     :delete => if selection.clip is not none or selection.thing is not none { selection.remove() }
-    :undo => document.go_back()
-    :redo => document.go_forward()
+    :undo => document.undo()
+    :redo => document.redo()
     :help => set_help(true)
   }
 }

@@ -8,6 +8,7 @@ import ../rules/scene_file
 import ../rules/skip_file
 import ../rules/wording
 import ./document
+import ./history
 import ./preview
 import ./selection
 
@@ -28,7 +29,7 @@ pub action delete_open_scene() {
   (id, title) = (document.open_id, wording.title(document.scene))
   is_sure = await dialog.confirm(
     "Delete “{title}”?",
-    detail: "Undo can bring it back, but only until a reload or an edit in another tab. Undo goes back at most {document.max_undo_steps} steps, and this is one of them.",
+    detail: "Undo can bring it back, but only until a reload or an edit in another tab. Undo goes back at most {history.max_steps} steps, and this is one of them.",
     accept: "Delete",
     is_destructive: true,
   )
@@ -93,11 +94,6 @@ fn explain(refusal: skip_file.Refusal) {
       kind: :warning,
     )
   }
-}
-
-// Each scene has a line of its own.
-pub fn download_unread() {
-  Files.download(File([document.unread.join("\n")], "unread-scenes.txt"))
 }
 
 fn download(text: Str, export: Export) {

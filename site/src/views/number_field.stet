@@ -1,5 +1,5 @@
 import browser
-import ../state/document
+import ../state/history
 
 // A field whose number takes effect as it's typed. If it waited for the focus to leave, the tracks
 // would shift under the very click that took the focus away.
@@ -15,7 +15,7 @@ pub view NumberField(units: Int?, places: Size = 0, on.set: Int, on.clear, ...in
   live shown: Text = if units is some(it) { (F64(it) / @per_one).to_fixed(places) } else { "" }
 
   task follow_undo {
-    restart on document.steps_taken
+    restart on history.undos_and_redos
 
     finish()
   }

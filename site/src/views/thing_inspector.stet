@@ -2,7 +2,7 @@
 import ../rules/editing
 import ../rules/scene { Emblem, Look, Thing, Tint }
 import ../rules/wording
-import ../state/document
+import ../state/history
 import ../state/selection { set_thing }
 import ./event_fields { SpotFields }
 import ./figure { ThingIcon }
@@ -81,8 +81,8 @@ view SupplyFields(supply: Thing) {
         units={supply.limit}
         on.set={set_thing(editing.with_limit(supply, value), field: "limit")}
         on.clear={set_thing(Thing { ..supply, limit: none }, field: "limit")}
-        on.change={document.end_typing()}
-        on.blur={document.end_typing()}
+        on.change={history.end_typing()}
+        on.blur={history.end_typing()}
       />
     </label>
   </div>

@@ -2,6 +2,7 @@
 import icons { Icon }
 import ../state/commands
 import ../state/document
+import ../state/history
 import ../state/selection
 import ./icon_button { IconButton }
 import ./scene_menu { SceneMenus }
@@ -23,14 +24,14 @@ pub view TopBar() {
       <IconButton
         label="Undo"
         icon={icons.undo_2}
-        disabled={not document.can_undo}
-        on.click={document.go_back()}
+        disabled={not history.can_undo}
+        on.click={document.undo()}
       />
       <IconButton
         label="Redo"
         icon={icons.redo_2}
-        disabled={not document.can_redo}
-        on.click={document.go_forward()}
+        disabled={not history.can_redo}
+        on.click={document.redo()}
       />
       <SceneMenus/>
       <IconButton

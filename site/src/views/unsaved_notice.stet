@@ -1,8 +1,8 @@
 // The warning that the browser hasn't stored the latest changes. It can't be dismissed.
-import ../state/document
+import ../state/saving
 
 pub view UnsavedNotice() {
-  if not document.is_unsaved { return }
+  if not saving.is_unsaved { return }
   <div class="pinned">
     <p class="alert danger unsaved" role="alert">
       <span>
