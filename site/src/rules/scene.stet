@@ -1,9 +1,8 @@
 // A scene as its designer lays it out, which is also what's saved.
 import json { Json }
-import ./script { Tick }
+import ./script { Tick, ticks_per_second }
 import ./world { Id, Limits, Setting, Spot, World }
 
-pub const ticks_per_second = 10
 pub const latest_start = 600 * ticks_per_second
 pub const longest_clip = 120 * ticks_per_second
 pub const max_amount = 9999
@@ -163,6 +162,9 @@ pub fn Clip.subject(self) -> Id? {
 pub fn Scene.thing(self, id: Id) -> read Thing? { @things.first_where(thing => thing.id == id) }
 pub fn Scene.clip(self, id: Id) -> read Clip? { @clips.first_where(clip => clip.id == id) }
 pub fn Scene.things_of(self, kind: Kind) -> List<Thing> { @things.filter(it => it.kind == kind) }
+
+// The doors, items and flags. Only these can be given a lasting change, or be needed by an answer.
+pub fn Scene.props(self) -> List<Thing> { @things.filter(it => it.kind != :character) }
 
 // The choices, in the order that they're asked.
 pub fn Scene.choices(self) -> List<Clip> {

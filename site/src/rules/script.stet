@@ -5,6 +5,9 @@ import ./world { Change, Id, Limits, World, leads_to, stays_within }
 // Time is counted in tenths of a second.
 pub type Tick = Int
 
+pub const ticks_per_second = 10
+pub const ms_per_tick = 1000 / ticks_per_second
+
 pub data Answer { choice: Id, option: Id }
 
 // The option that's taken at each choice.

@@ -8,12 +8,11 @@ import ./outcomes { outcomes }
 import ./players { Players }
 import ./report { makes, overrides_of }
 import ./scene { Override, Scene, Thing }
-import ./script { Picks, Script, changes_in, is_in_force, keeps_limits, still_held }
+import ./script { Picks, Script, changes_in, is_in_force, keeps_limits, ms_per_tick, still_held }
 import ./skip_format { BranchPlan, Named, Outcome, Plan, SkipPoint, Step, Test }
 import ./skip_meaning {
   finishes, has_effect_of, have_effect_of, keep_to_limits, outcomes_at, passes,
 }
-import ./staging { ms_per_tick }
 import ./wording
 import ./world { Change, Count, Id, World, stays_within }
 

@@ -1,9 +1,7 @@
 // What the stage shows at one moment of a branch.
 import ./scene { Clip, Scene, Thing }
-import ./script { Cue, Picks, Script, Tick }
+import ./script { Cue, Picks, Script, Tick, ms_per_tick }
 import ./world { Id, Spot }
-
-pub const ms_per_tick = 100
 
 // A lasting change is announced on the stage for this long.
 const notice_ms = 1500
@@ -16,6 +14,12 @@ pub fn Playhead.at(script: Script, time: Tick, played: Size) -> Playhead {
   asked = script.cues[..played].filter(cue => cue.action is :ask(_))
   Playhead { ms: time * ms_per_tick, answered: asked.map(cue => cue.clip) }
 }
+
+// The tick that the playhead is in.
+pub fn Playhead.tick(self) -> Tick { @ms / ms_per_tick }
+
+// The same, with the fraction of a tick, so that it can be drawn moving smoothly.
+pub fn Playhead.exact_ticks(self) -> F64 { F64(@ms) / F64(ms_per_tick) }
 
 // The position of the next choice that will hold the scene up.
 fn Playhead.next_question(self, script: Script, picks: Picks) -> Size? {

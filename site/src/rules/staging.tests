@@ -62,8 +62,8 @@ test "at each frame, the preview has what a game that plays the clips has" (
   moments = watch(scene, start, picks.values())
 
   var playhead = Playhead {}, asked = List<Id>()
-  while playhead.ms / ms_per_tick <= (moments.last()?.tick else 0) {
-    (tick, waiting_at) = (playhead.ms / ms_per_tick, playhead.waiting_at(script, picks))
+  while playhead.tick() <= (moments.last()?.tick else 0) {
+    (tick, waiting_at) = (playhead.tick(), playhead.waiting_at(script, picks))
     game = moments.first_where(it => it.tick == tick and it.waiting_at == waiting_at)
       else panic("the game has no such moment")
     state = script.watch_until(playhead.cues_played(script, picks), start, picks)

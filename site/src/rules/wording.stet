@@ -1,8 +1,8 @@
 // The words for times, places, things and clips.
 import unicode
-import ./scene { Clip, Kind, Need, Scene, Thing, ticks_per_second }
-import ./script { Picks, Tick }
-import ./world { Column, Id, Setting, Spot, World }
+import ./scene { Clip, Kind, Need, Scene, Thing }
+import ./script { Picks, Tick, ticks_per_second }
+import ./world { Column, Id, Spot, World }
 
 pub fn seconds(time: Tick) -> Text { "{time / ticks_per_second}.{time % ticks_per_second}s" }
 
@@ -43,7 +43,7 @@ pub table switch_state(kind: Kind, is_on: Bool) -> Str {
 // How a thing is in a world, such as "open", "7" or "at C2".
 pub fn state_of(thing: Thing, world: World) -> Text {
   if world.counts.get(thing.id) is some(count) { return "{count}" }
-  match world.settings.get(thing.id) else Setting.off {
+  match world.setting(thing.id) {
     :on => switch_state(thing.kind, true)
     :off => switch_state(thing.kind, false)
     :at(spot) => "at {spot_name(spot)}"

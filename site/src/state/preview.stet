@@ -2,8 +2,8 @@
 import ../rules/audit { Boundary, boundaries, duration }
 import ../rules/branches { settle_picks }
 import ../rules/locks { locks_at }
-import ../rules/script { Lock, Picks }
-import ../rules/staging { Playhead, clips_on, ms_per_tick }
+import ../rules/script { Lock, Picks, Tick, ms_per_tick }
+import ../rules/staging { Playhead, clips_on }
 import ../rules/tracks { span }
 import ../rules/world { Id }
 import ./document
@@ -18,13 +18,13 @@ pub var is_playing = false
 var skip_answers: Picks? = none
 
 pub live picks = settle_picks(document.script, @wanted_picks)
-pub live length_ms = duration(document.script, @picks) * ms_per_tick
+pub live length: Tick = duration(document.script, @picks)
 
 // The playhead can be put past the scene's end, since that's where new clips are often wanted.
 live last_ms = span(document.scene) * ms_per_tick
 pub live playhead = Playhead { ..@wanted_playhead, ms: min(@wanted_playhead.ms, @last_ms) }
 pub live played = @playhead.cues_played(document.script, @picks)
-pub live is_over = @playhead.ms >= @length_ms
+pub live is_over = @playhead.tick() >= @length
 
 // What skipping at the playhead comes to, whether or not Skip has been pressed.
 pub live audit = document.audit.with_answers(@skip_answers else Picks())
@@ -69,7 +69,7 @@ task run_clock {
     elapsed = (now.round() - last_frame.round()).to_int_clamped(0, 250)
     last_frame = now
     @wanted_playhead.advance(elapsed, document.script, @picks)
-    if @is_over { seek(@length_ms) }
+    if @is_over { seek(@length) }
   }
 }
 
@@ -79,7 +79,9 @@ pub fn play_or_pause() {
   @is_playing = not @is_playing
 }
 
-pub fn seek(ms: Int) {
+pub fn seek(time: Tick) { pause_at(time * ms_per_tick) }
+
+fn pause_at(ms: Int) {
   @is_playing = false
   @skip_answers = none
   @wanted_playhead = Playhead { ms: ms.clamp(0, @last_ms) }
@@ -92,7 +94,7 @@ pub fn reset() {
 
 pub fn show_branch(branch: Picks) {
   @wanted_picks = branch
-  seek(@playhead.ms)
+  pause_at(@playhead.ms)
 }
 
 pub fn go_to(branch: Picks, boundary: Boundary) {
@@ -102,7 +104,7 @@ pub fn go_to(branch: Picks, boundary: Boundary) {
 
 pub fn step_forward() {
   ahead = boundaries(document.script, @picks).first_where(it => progress_at(it) > progress())
-  if ahead is some(boundary) { go_to(@picks, boundary) } else if not @is_over { seek(@length_ms) }
+  if ahead is some(boundary) { go_to(@picks, boundary) } else if not @is_over { seek(@length) }
 }
 
 pub fn step_back() {

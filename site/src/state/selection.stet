@@ -3,7 +3,7 @@ import widgets/toasts
 import ../rules/editing
 import ../rules/scene { Clip, Event, Kind, Need, Scene, Thing, Walk, latest_start }
 import ../rules/script { Tick }
-import ../rules/staging { clips_on, ms_per_tick }
+import ../rules/staging { clips_on }
 import ../rules/tracks { free_time, track_of }
 import ../rules/world { Id, Spot }
 import ./document
@@ -101,7 +101,7 @@ pub fn add_thing(kind: Kind) {
 pub fn add_clip(event: Event) {
   added = Clip { id: 0, start: 0, event }
   others = clips_on(document.scene, document.script.cues, preview.picks)
-  start = free_time(others, track_of(added), preview.playhead.ms / ms_per_tick)
+  start = free_time(others, track_of(added), preview.playhead.tick())
   insert(Clip { ..added, start: start.clamp(0, latest_start) })
 }
 

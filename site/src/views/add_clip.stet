@@ -27,8 +27,8 @@ pub view AddClip(track: Track) {
 
 // The move starts out as a few steps toward the middle of the stage.
 fn add_walk(character: Id) {
-  from = match preview.state.world.settings.get(character) {
-    some(:at(spot)) => spot
+  from = match preview.state.world.setting(character) {
+    :at(spot) => spot
     else => document.scene.thing(character)?.spot else return
   }
 
@@ -46,7 +46,7 @@ fn add_choice() {
 }
 
 view LastingItems() {
-  live things = document.scene.things.filter(thing => thing.kind != :character)
+  live things = document.scene.props()
 
   for thing in @things {
     <menus.MenuItem on.click={add_clip(editing.lasting_change(thing))}>

@@ -67,7 +67,7 @@ pub view LastingFields(clip: Clip) {
   <label>
     "What"
     <select value={subject.id} on.change={change_subject(clip, value)}>
-      <ThingOptions things={document.scene.things.filter(thing => thing.kind != :character)}/>
+      <ThingOptions things={document.scene.props()}/>
     </select>
   </label>
   <div class="pair">

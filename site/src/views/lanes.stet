@@ -3,7 +3,7 @@ import icons { Icon }
 import extra/sortable/dragging
 import ../rules/editing { Grip }
 import ../rules/scene { Clip, Scene, latest_start }
-import ../rules/staging { clips_on, ms_per_tick }
+import ../rules/staging { clips_on }
 import ../rules/tracks { Bar, Track, bars, track_of, tracks_of }
 import ../rules/wording
 import ../rules/world { Id }
@@ -97,7 +97,7 @@ fn color_for(scene: Scene, track: Track) -> Literal {
 }
 
 view TrackRow(track: Track, clips: List<Clip>, scale: F64, on.press: Press) {
-  live placed = bars(document.scene, clips, scale, preview.length_ms / ms_per_tick)
+  live placed = bars(document.scene, clips, scale, preview.length)
   live lanes = (@placed.map(bar => bar.lane).max() else 0) + 1
   live name = name_of(document.scene, track)
 

@@ -19,7 +19,7 @@ pub view NeedFields(option: Option, title: Str) {
   <div class="need">
     <select aria-label="{title} needs" value={@subject} on.change={change_subject(value)}>
       <option value="">"Needs nothing"</option>
-      for thing in document.scene.things.filter(thing => thing.kind != :character) {
+      for thing in document.scene.props() {
         <option value={thing.id}>"Needs {wording.name(thing)}"</option>
       }
     </select>

@@ -1,7 +1,7 @@
 // What's drawn over the stage, as the game's own interface would be.
 import icons { Icon }
 import ../rules/scene { Thing }
-import ../rules/staging { is_news, is_running, ms_per_tick }
+import ../rules/staging { is_news, is_running }
 import ../rules/wording
 import ../rules/world { Id, World }
 import ../state/document
@@ -11,8 +11,8 @@ import ./figure { ThingIcon, color_of }
 
 fn is_carried(thing: Thing, world: World) -> Bool {
   match thing.kind {
-    :supply => (world.counts.get(thing.id) else 0) > 0
-    :key_item | :flag => world.settings.get(thing.id) == some(:on)
+    :supply => world.count(thing.id) > 0
+    :key_item | :flag => world.setting(thing.id) == :on
     :character | :door => false
   }
 }
@@ -77,7 +77,7 @@ pub view Subtitles() {
 pub view Skipped() {
   <div class="subtitles" role="status">
     <p class="skipped">
-      "Skipped at {wording.seconds(preview.playhead.ms / ms_per_tick)}. This is where the player lands."
+      "Skipped at {wording.seconds(preview.playhead.tick())}. This is where the player lands."
     </p>
   </div>
 }

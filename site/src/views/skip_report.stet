@@ -1,10 +1,9 @@
 // The panel that says what a skip at the playhead would do.
 import icons { Icon }
 import extra/data_table
-import ../rules/report { Pending, Row }
-import ../rules/staging { ms_per_tick }
-import ../rules/wording
 import ../rules/audit { Method }
+import ../rules/report { Pending, Row }
+import ../rules/wording
 import ../state/checking
 import ../state/document
 import ../state/preview
@@ -17,7 +16,7 @@ pub view SkipReport() {
         if preview.is_over {
           "The scene is over"
         } else {
-          "A skip at {wording.seconds(preview.playhead.ms / ms_per_tick)}"
+          "A skip at {wording.seconds(preview.playhead.tick())}"
         }
       </h2>
       match preview.comparison.verdict() {

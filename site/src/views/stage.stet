@@ -28,7 +28,7 @@ fn is_in_force(override: Override) -> Bool { @holds.any(hold => hold.override ==
 
 // After a skip, a character is drawn where the skip put them, and not where the clips would.
 fn pose_now(character: Thing) -> Pose {
-  if preview.has_skipped and preview.state.world.settings.get(character.id) is some(:at(spot)) {
+  if preview.has_skipped and preview.state.world.setting(character.id) is :at(spot) {
     return Pose.standing(spot)
   }
 
@@ -86,7 +86,7 @@ view Door(door: Thing) {
     aria-label="{wording.name(door)}, {wording.state_of(door, preview.state.world)}"
     transform="translate({x_of(F64(door.spot.column))} {wall_foot})"
   >
-    <Doorway is_open={preview.state.world.settings.get(door.id) == some(:on)}/>
+    <Doorway is_open={preview.state.world.setting(door.id) == :on}/>
     <text y="-124">{wording.name(door)}</text>
   </g>
 }

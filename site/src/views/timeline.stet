@@ -1,10 +1,9 @@
 // The timeline: a ruler, the tracks of the branch that's showing, and the checks of every branch.
 import browser
-import icons { Icon }
+import icons
 import page
-import ../rules/staging { ms_per_tick }
+import ../rules/script { ticks_per_second }
 import ../rules/tracks { ruler_step, span }
-import ../rules/scene { ticks_per_second }
 import ../rules/wording
 import ../state/document
 import ../state/preview
@@ -24,7 +23,7 @@ pub view Timeline() {
   live ticks = span(document.scene)
   live width = max(@room, least_width) * F64(@zoom)
   live scale = @width / F64(@ticks)
-  live playhead_x = F64(preview.playhead.ms) / F64(ms_per_tick) * @scale
+  live playhead_x = preview.playhead.exact_ticks() * @scale
 
   task measure {
     loop {
@@ -91,11 +90,11 @@ view Ruler(ticks: Int, scale: F64) {
       <input
         type="range"
         aria-label="Playhead"
-        aria-valuetext={wording.seconds(preview.playhead.ms / ms_per_tick)}
+        aria-valuetext={wording.seconds(preview.playhead.tick())}
         min="0"
         max={ticks}
-        value={preview.playhead.ms / ms_per_tick}
-        on.input={preview.seek(value * ms_per_tick)}
+        value={preview.playhead.tick()}
+        on.input={preview.seek(value)}
       />
     </div>
   </div>

@@ -1,6 +1,5 @@
 // The buttons under the stage.
 import icons { Icon }
-import ../rules/staging { ms_per_tick }
 import ../rules/wording { seconds }
 import ../state/preview
 import ./icon_button { IconButton }
@@ -28,8 +27,8 @@ pub view Transport() {
       on.click={preview.step_forward()}
     />
     <span class="clock">
-      <b>{seconds(preview.playhead.ms / ms_per_tick)}</b>
-      " / {seconds(preview.length_ms / ms_per_tick)}"
+      <b>{seconds(preview.playhead.tick())}</b>
+      " / {seconds(preview.length)}"
     </span>
     if preview.is_skipping {
       <button on.click={preview.take_back_skip()}>
