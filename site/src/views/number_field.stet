@@ -5,11 +5,24 @@ import ../state/history
 // would shift under the very click that took the focus away.
 // `units` counts in steps of the last decimal place, so with one place, 15 shows as 1.5. It's none
 // for a blank.
-pub view NumberField(units: Int?, places: Size = 0, on.set: Int, on.clear, ...input) {
-  // What's been typed stays until the edit is over, even if the number had to be brought into
+//
+// An entry runs from its first key until Enter, or until the focus leaves, and then calls
+// `on.finish`. Each key leaves a number, a blank or a slip, which is text such as "15e". The field
+// only says which, so a blank or a slip changes nothing unless the caller handles it, as LimitField
+// does. `on.slip` sends the number that the entry began with.
+pub view NumberField(
+  units: Int?,
+  places: Size = 0,
+  on.set: Int,
+  on.blank,
+  on.slip: Int?,
+  on.finish,
+  ...input,
+) {
+  // What's been typed stays until the entry is over, even if the number had to be brought into
   // range.
   var typed: Text? = none
-  var before_typing: Int? = none
+  var before_entry: Int? = none
   var field: HTMLInputElement? = none
   live per_one = F64(10.pow(places))
   live shown: Text = if units is some(it) { (F64(it) / @per_one).to_fixed(places) } else { "" }
@@ -17,28 +30,28 @@ pub view NumberField(units: Int?, places: Size = 0, on.set: Int, on.clear, ...in
   task follow_undo {
     restart on history.undos_and_redos
 
-    finish()
+    drop_typing()
   }
 
-  // The browser gives "" for text that isn't a number, just as it does for a blank.
+  // The browser gives "" for a slip, just as it does for a blank.
   fn has_slip() -> Bool { @field?.validity.bad_input == true }
 
-  fn take_in(text: Str) {
-    if @typed is none { @before_typing = units }
+  fn report(text: Str) {
+    if @typed is none { @before_entry = units }
     @typed = text
-    if has_slip() {
-      // The field may have been blank only on the way to this.
-      if units is none and @before_typing is some(number) { on.set(number) }
-      return
-    }
-
-    if text.is_empty() { return on.clear() }
+    if has_slip() { return on.slip(@before_entry) }
+    if text.is_empty() { return on.blank() }
     number = text.to_float() else return
     on.set((number * @per_one).round().to_int_clamped(0, 1_000_000))
   }
 
-  // A slip has to be wiped by hand, since it passes for the blank that may be due.
   fn finish() {
+    drop_typing()
+    on.finish()
+  }
+
+  // A slip has to be wiped by hand, since it passes for the blank that may be due.
+  fn drop_typing() {
     @typed = none
     if has_slip() and @field is some(input) { input.value = "" }
   }
@@ -48,7 +61,7 @@ pub view NumberField(units: Int?, places: Size = 0, on.set: Int, on.clear, ...in
     min="0"
     step={1.0 / @per_one}
     value={@typed else @shown}
-    on.input={take_in(value)}
+    on.input={report(value)}
     on.change={finish()}
     on.blur={finish()}
     on.mount={@field = element}

@@ -2,11 +2,11 @@
 import ../rules/editing
 import ../rules/scene { Emblem, Look, Thing, Tint }
 import ../rules/wording
-import ../state/history
 import ../state/selection { set_thing }
 import ./event_fields { SpotFields }
 import ./figure { ThingIcon }
 import ./inspector_header { InspectorHeader }
+import ./limit_field { LimitField }
 import ./number_field { NumberField }
 
 pub view ThingInspector(thing: Thing) {
@@ -75,15 +75,7 @@ view SupplyFields(supply: Thing) {
     </label>
     <label>
       "Limit"
-      // Each entry is a step of its own, so that Undo brings back a limit that was only just set.
-      <NumberField
-        placeholder="None"
-        units={supply.limit}
-        on.set={set_thing(editing.with_limit(supply, value), field: "limit")}
-        on.clear={set_thing(Thing { ..supply, limit: none }, field: "limit")}
-        on.change={history.end_typing()}
-        on.blur={history.end_typing()}
-      />
+      <LimitField supply={supply}/>
     </label>
   </div>
   <p class="muted">"A gift fills it up to its limit, and the rest is lost."</p>
